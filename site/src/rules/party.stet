@@ -1,0 +1,83 @@
+// Everything that the parents have told the page. The lists, the questions and the recommendation
+// are all worked out from this one value.
+import json { Json }
+
+pub type HouseholdId = distinct Int
+pub type CircleId = distinct Int
+
+// How much the parents want a household, from the most to the least.
+pub table Wish | label: Str {
+  essential    | "Essential"
+  wanted       | "Worth a bigger room"
+  if_space     | "If there's space"
+  undecided    | "Not decided yet"
+  if_obliged   | "Only if we have to"
+}
+
+// A person is kept in their household and only names their circles, so joining a second circle
+// can't make a second person.
+pub data Person { name: Text, circles: List<CircleId> = [] }
+
+pub data Household { name: Text, members: List<Person>, wish: Wish = :undecided }
+  where members.size > 0
+
+pub table CircleRule | label: Str {
+  undecided          | "Not decided yet"
+  all_or_none        | "All or none"
+  pick_and_choose    | "Pick and choose"
+}
+
+pub data Circle {
+  name: Text,
+  rule: CircleRule = :undecided,
+  // The parents have said that no one wish suits all of its households.
+  has_mixed_wishes: Bool = false,
+}
+
+// Inviting the household `from` means inviting the household `to`.
+pub data Tie { from: HouseholdId, to: HouseholdId }
+
+// The floor plan draws every seat, so there has to be a limit.
+pub type Seats = Int where 1 <= it <= 1000, "A room has from 1 to 1,000 seats."
+pub data Room { name: Text, seats: Seats }
+pub type Rooms = List<Room> where it.size > 0
+
+pub data Party {
+  baby: Text = "",
+  households: Map<HouseholdId, Household> = Map(),
+  circles: Map<CircleId, Circle> = Map(),
+  ties: List<Tie> = [],
+  // The ties that the parents have said no to, so that they aren't asked again.
+  denied_ties: List<Tie> = [],
+  rooms: Rooms,
+  // The name of a room that the parents have picked in place of the recommended one.
+  chosen_room: Text? = none,
+}
+
+pub Party is Json
+
+pub fn Household.is_in(self, circle: CircleId) -> Bool {
+  @members.any(person => person.circles.has(circle))
+}
+
+pub fn Party.household(self, id: HouseholdId) -> edit Household {
+  @households.get(id) else panic("no household has this id")
+}
+
+pub fn Party.circle(self, id: CircleId) -> edit Circle {
+  @circles.get(id) else panic("no circle has this id")
+}
+
+pub fn Party.households_where(self, is_match: fn(Household) -> Bool) -> List<HouseholdId> {
+  var found = List<HouseholdId>()
+  for id, household in @households {
+    if is_match(household) { found.push(id) }
+  }
+
+  found
+}
+
+// The households that have at least one member in a circle.
+pub fn Party.households_in(self, circle: CircleId) -> List<HouseholdId> {
+  @households_where(household => household.is_in(circle))
+}
