@@ -68,13 +68,8 @@ pub fn Party.circle(self, id: CircleId) -> edit Circle {
   @circles.get(id) else panic("no circle has this id")
 }
 
-pub fn Party.households_where(self, is_match: fn(Household) -> Bool) -> List<HouseholdId> {
-  var found = List<HouseholdId>()
-  for id, household in @households {
-    if is_match(household) { found.push(id) }
-  }
-
-  found
+pub fn Party.households_where(self, is_match: pure fn(Household) -> Bool) -> List<HouseholdId> {
+  @households.keys().filter(id => is_match(@household(id)))
 }
 
 // The households that have at least one member in a circle.

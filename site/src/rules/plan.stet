@@ -1,0 +1,131 @@
+// Recommends a room, and proposes a guest list for each room.
+import ./guests { headcount }
+import ./obligations { Invited, honors_obligations, invite }
+import ./party { HouseholdId, Party, Room, Wish }
+
+// The households that are wanted at least as much as `weakest`, and all that they oblige.
+pub fn down_to(party: Party, weakest: Wish) -> Invited {
+  claim honors_obligations(party, result)
+  claim has_all_down_to(party, result, weakest)
+  claim every other: Invited {
+    if honors_obligations(party, other) and has_all_down_to(party, other, weakest) {
+      every id in result { other.has(id) }
+    }
+  }
+
+  invite(party, Set(), party.households_where(household => Int(household.wish) <= Int(weakest)))
+}
+
+spec fn has_all_down_to(party: Party, invited: Invited, weakest: Wish) -> Bool {
+  every id, household in party.households {
+    if Int(household.wish) <= Int(weakest) { invited.has(id) }
+  }
+}
+
+pub fn smallest_room_for(party: Party, people: Int) -> Room? {
+  claim (result is none) == every room in party.rooms { room.seats < people }
+  claim if result is some(found) {
+    party.rooms.has(found)
+      and found.seats >= people
+      and every room in party.rooms { room.seats < people or room.seats >= found.seats }
+  }
+
+  party.rooms.filter(room => room.seats >= people).min_by(room => room.seats)
+}
+
+pub fn largest_room(party: Party) -> Room {
+  claim party.rooms.has(result) and every room in party.rooms { room.seats <= result.seats }
+
+  party.rooms.max_by(room => room.seats) else panic("a party has at least one room")
+}
+
+// The smallest room for everyone who's worth a bigger room, or failing that the largest. It's none
+// if even the essential guests don't fit anywhere.
+pub fn recommended_room(party: Party) -> Room? {
+  spec essential_count = headcount(party, down_to(party, :essential))
+  claim (result is none) == every room in party.rooms { room.seats < essential_count }
+  claim if result is some(room) { party.rooms.has(room) and room.seats >= essential_count }
+
+  spec needed = max(essential_count, headcount(party, down_to(party, :wanted)))
+  claim every other in party.rooms {
+    if other.seats >= needed { result is some(room) and needed <= room.seats <= other.seats }
+  }
+
+  essential = headcount(party, down_to(party, :essential))
+  if essential > largest_room(party).seats { return none }
+  wanted = max(essential, headcount(party, down_to(party, :wanted)))
+  smallest_room_for(party, wanted) else largest_room(party)
+}
+
+// The guest list for a room with this many seats.
+pub fn propose(party: Party, seats: Int) -> Invited {
+  claim honors_obligations(party, result)
+  claim has_all_down_to(party, result, :essential)
+
+  // A list only overflows its room if the essential guests do, and then it has nobody else.
+  claim headcount(party, result) <= seats or identical(result, down_to(party, :essential))
+
+  // If everyone who's worth a bigger room fits, they all come.
+  claim if headcount(party, down_to(party, :wanted)) <= seats {
+    has_all_down_to(party, result, :wanted)
+  }
+
+  wanted = down_to(party, :wanted)
+  if headcount(party, wanted) <= seats { return fill(party, wanted, :if_space, seats) }
+
+  essential = down_to(party, :essential)
+  if headcount(party, essential) > seats { return essential }
+  fill(party, fill(party, essential, :wanted, seats), :if_space, seats)
+}
+
+// Gives spare seats to the households that have this wish. Those that bring the fewest people go
+// first, so that one large group doesn't use up the seats of several small ones.
+fn fill(party: Party, take start: Invited, wish: Wish, seats: Int) -> Invited {
+  proved require honors_obligations(party, start) and headcount(party, start) <= seats
+  claim honors_obligations(party, result) and headcount(party, result) <= seats
+  claim every id in start { result.has(id) }
+
+  hopefuls = party.households_where(household => household.wish == wish)
+  var invited = copy start
+  for (_, id) in hopefuls.map(id => (added_people(party, start, [id]), id)).sorted_by(it => it.0) {
+    invariant honors_obligations(party, invited) and headcount(party, invited) <= seats
+    invariant every kept in start { invited.has(kept) }
+
+    larger = invite(party, invited, [id])
+    if headcount(party, larger) <= seats { invited = larger }
+  }
+
+  invited
+}
+
+// How many people would join a list if these households were invited.
+pub fn added_people(party: Party, invited: Invited, added: [HouseholdId]) -> Int {
+  headcount(party, invite(party, invited, added)) - headcount(party, invited)
+}
+
+// The room that the parents are planning for, and its list. When no room can be recommended, `room`
+// is the largest, and the list overflows it.
+pub data Plan { recommended: Room?, room: Room, invited: Invited, headcount: Int }
+
+pub fn plan(party: Party) -> Plan {
+  claim honors_obligations(party, result.invited)
+  claim has_all_down_to(party, result.invited, :essential)
+  claim result.headcount == headcount(party, result.invited)
+  claim party.rooms.has(result.room)
+
+  // Nobody is left without a seat unless the parents are told that no room will do.
+  claim result.recommended is none or result.headcount <= result.room.seats
+  claim (result.recommended is none)
+    == every room in party.rooms { room.seats < headcount(party, down_to(party, :essential)) }
+
+  recommended = recommended_room(party)
+  room = chosen_room(party) else recommended else largest_room(party)
+  invited = propose(party, room.seats)
+  Plan { recommended, room, headcount: headcount(party, invited), invited }
+}
+
+// The parents' own choice only counts while it holds the essential guests.
+fn chosen_room(party: Party) -> Room? {
+  essential = headcount(party, down_to(party, :essential))
+  party.rooms.first_where(room => party.chosen_room == room.name and room.seats >= essential)
+}
