@@ -76,3 +76,12 @@ pub fn Party.households_where(self, is_match: pure fn(Household) -> Bool) -> Lis
 pub fn Party.households_in(self, circle: CircleId) -> List<HouseholdId> {
   @households_where(household => household.is_in(circle))
 }
+
+pub fn Tie.reversed(self) -> Tie { Tie { from: @to, to: @from } }
+
+pub fn Party.add_tie(edit self, tie: Tie) {
+  claim @ties.has(tie) and every earlier in old @ties { @ties.has(earlier) }
+
+  if not @ties.has(tie) { @ties.push(tie) }
+  @denied_ties.retain(other => other != tie)
+}
