@@ -1,0 +1,16 @@
+import ./guests { headcount }
+import ./interview { questions }
+import ./plan { plan }
+
+test "a new party seats the parents and the baby" {
+  expect plan(blank(each("", "Haneul"))).headcount == 3
+}
+
+test "the sample has 51 people, and opens with one aunt who brings all the cousins" {
+  party = sample()
+  first = copy questions(party, plan(party).invited)[0]
+  expect headcount(party, Set.of(party.households.keys())) == 51
+  expect first.topic
+    == :tie(Tie { from: named(party, "Aunt Eunsook"), to: named(party, "Aunt Eunhee") })
+  expect first.stake == 13
+}
