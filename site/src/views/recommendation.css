@@ -1,0 +1,29 @@
+aside { --gap: 0.8rem }
+.verdict { --gap: 0.3rem }
+.headline { display: flex; flex-wrap: wrap; align-items: baseline; justify-content: space-between; gap: 0 0.75rem }
+.count { font-weight: 600 }
+.why { font-size: 0.875rem }
+
+.rooms { display: grid; gap: 2px }
+
+.room {
+  display: grid;
+  grid-template-columns: 2.6rem minmax(0, 1fr) auto;
+  align-items: center;
+  gap: 0.6rem;
+  padding: 0.35rem 0.6rem 0.35rem 0.35rem;
+  border-radius: 10px;
+  text-align: start;
+}
+
+.room:hover:enabled { background: var(--muted) }
+.room[aria-pressed="true"]:enabled { background: var(--selected) }
+.room[aria-pressed="true"] .size { background: var(--primary); color: var(--primary-foreground) }
+.size { padding: 0.15rem 0; border-radius: 7px; background: var(--secondary); font-weight: 700; text-align: center }
+.name { overflow-wrap: anywhere }
+.star { color: var(--primary-text) }
+.outcome { color: var(--muted-foreground); font-size: 0.82rem }
+
+@media screen and (min-width: 60.01rem) {
+  aside { position: sticky; top: 1rem; max-height: calc(100dvh - 2rem); overflow-y: auto }
+}

@@ -1,0 +1,95 @@
+// The panel that names the room, says why, and lets the parents try the others.
+import ../rules/guests { headcount }
+import ../rules/party { Room }
+import ../rules/plan
+import ../state
+import ./wording { people, seats }
+
+live essential_count = headcount(state.current, plan.down_to(state.current, :essential))
+live wanted = plan.down_to(state.current, :wanted)
+live wanted_count = headcount(state.current, @wanted)
+
+pub view Recommendation() {
+  <aside class="card stack" aria-label="Recommendation">
+    <div class="stack verdict" aria-live="polite">
+      if state.proposal.recommended is some(recommended) {
+        <Verdict recommended={recommended}/>
+      } else {
+        <NoRoom/>
+      }
+    </div>
+    <div class="rooms" role="group" aria-label="Try another room">
+      for room in state.current.rooms.sorted_by(room => room.seats) key room.name {
+        <RoomButton room={room}/>
+      }
+    </div>
+  </aside>
+}
+
+view Verdict(recommended: Room) {
+  live room = state.proposal.room
+
+  <p class="eyebrow">
+    if @room == recommended { "Recommended" } else { "Your choice" }
+  </p>
+  <div class="headline">
+    <h2>{@room.name}</h2>
+    <p class="count">"{people(state.proposal.headcount)}, {seats(@room.seats)}"</p>
+  </div>
+  <p class="why muted">
+    if @room != recommended {
+      "We'd recommend {recommended.name}. This is the list that fits here."
+    } else if @wanted_count <= @room.seats {
+      "It's the smallest room that holds the {people(@wanted_count)} above your line."
+    } else {
+      "You have {people(@wanted_count)} above your line, and this is your largest room. Everyone essential has a seat."
+    }
+  </p>
+}
+
+view NoRoom() {
+  live room = state.proposal.room
+
+  <p class="eyebrow">"Nobody has been dropped"</p>
+  <h2>"No room is big enough"</h2>
+  <p class="why alert danger">
+    "Your essential guests and those they bring come to {people(state.proposal.headcount)}. Your largest room, {@room.name}, is {seats(state.proposal.headcount - @room.seats)} short. Add a bigger room, or change an answer."
+  </p>
+}
+
+view RoomButton(room: Room) {
+  live is_recommended = state.proposal.recommended == room
+  live is_too_small = room.seats < @essential_count
+  live invited = plan.propose(state.current, room.seats)
+  live left_out = headcount(state.current, @wanted.difference(@invited))
+
+  // Picking the recommended room goes back to following the recommendation as it changes.
+  fn choose() {
+    choice: Text? = if @is_recommended { none } else { room.name }
+    state.change(it => it.chosen_room = copy choice)
+  }
+
+  <button
+    class="plain room"
+    aria-pressed={state.proposal.room == room and not @is_too_small}
+    disabled={@is_too_small}
+    on.click={choose()}
+  >
+    <span class="size">"{room.seats}"<span class="sr-only">" seats"</span></span>
+    <span class="name">
+      {room.name}
+      if @is_recommended {
+        <span class="star" role="img" aria-label="recommended">" ★"</span>
+      }
+    </span>
+    <span class="outcome">
+      if @is_too_small {
+        "Too small"
+      } else if @left_out > 0 {
+        "{headcount(state.current, @invited)} invited, {@left_out} cut"
+      } else {
+        "{headcount(state.current, @invited)} invited"
+      }
+    </span>
+  </button>
+}

@@ -1,0 +1,22 @@
+// Steps that the page tests share.
+import json
+import test_tabs { BrowserTab, css, open_blank_tab, open_tab }
+import ../rules/party { Party }
+
+pub fn open_sample() -> BrowserTab {
+  tab = open_tab("/")
+  tab.click("Try a sample family")
+  tab
+}
+
+pub fn open_party(party: Party) -> BrowserTab {
+  tab = open_blank_tab()
+  tab.store(:local, "dol", "\{\"party\":{json.encode(party)}}")
+  tab.visit("/")
+  tab
+}
+
+// The room and its numbers, as in "Family meal: 10 people, 12 seats".
+pub fn verdict(tab: BrowserTab) -> Text {
+  tab.texts(css(".verdict h2, .verdict .count")).join(": ")
+}
