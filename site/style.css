@@ -42,3 +42,14 @@ h1, h2, h3, p, li { overflow-wrap: anywhere }
 }
 
 .bare { list-style: none; margin: 0; padding: 0 }
+
+/* A circle has the same color everywhere. The first is for people who are in no circle. */
+[data-color] { --color: light-dark(#75655a, #b5a497) }
+[data-color="1"] { --color: var(--blue) }
+[data-color="2"] { --color: var(--red) }
+[data-color="3"] { --color: var(--yellow) }
+[data-color="4"] { --color: var(--green) }
+[data-color="5"] { --color: var(--purple) }
+[data-color="6"] { --color: var(--pink) }
+[data-color="7"] { --color: #e2793a }
+[data-color="8"] { --color: #45b2c4 }

@@ -1,4 +1,5 @@
 // A guest list interview for a dol, a Korean baby's first birthday.
+import widgets/tooltips
 import ./state
 import ./views/recommendation { Recommendation }
 import ./views/welcome { Welcome }
@@ -6,6 +7,7 @@ import ./views/welcome { Welcome }
 view Page() {
   <div class="page">
     if state.has_started { <Planner/> } else { <Welcome/> }
+    <tooltips.Tooltips/>
   </div>
 }
 
@@ -19,6 +21,6 @@ view Planner() {
     </h1>
   </header>
   <main>
-    <Recommendation/>
+    <Recommendation considered={[]}/>
   </main>
 }

@@ -1,15 +1,16 @@
 // The panel that names the room, says why, and lets the parents try the others.
 import ../rules/guests { headcount }
-import ../rules/party { Room }
+import ../rules/party { HouseholdId, Room }
 import ../rules/plan
 import ../state
+import ./floor_plan { FloorPlan }
 import ./wording { people, seats }
 
 live essential_count = headcount(state.current, plan.down_to(state.current, :essential))
 live wanted = plan.down_to(state.current, :wanted)
 live wanted_count = headcount(state.current, @wanted)
 
-pub view Recommendation() {
+pub view Recommendation(considered: [HouseholdId]) {
   <aside class="card stack" aria-label="Recommendation">
     <div class="stack verdict" aria-live="polite">
       if state.proposal.recommended is some(recommended) {
@@ -18,6 +19,7 @@ pub view Recommendation() {
         <NoRoom/>
       }
     </div>
+    <FloorPlan considered={considered}/>
     <div class="rooms" role="group" aria-label="Try another room">
       for room in state.current.rooms.sorted_by(room => room.seats) key room.name {
         <RoomButton room={room}/>
