@@ -31,7 +31,7 @@ body::before {
 h2 { font-size: 1.6rem; line-height: 1.15; letter-spacing: -0.01em }
 h3 { font-size: 1.2rem }
 h2, h3 { font-family: var(--font-heading) }
-h1, h2, h3, p, li { overflow-wrap: anywhere }
+h1, h2, h3, p, li { margin-block: 0; overflow-wrap: anywhere }
 
 .eyebrow {
   color: var(--primary-text);

@@ -1,6 +1,7 @@
 // A guest list interview for a dol, a Korean baby's first birthday.
 import widgets/tooltips
 import ./state
+import ./views/interview { Interview }
 import ./views/recommendation { Recommendation }
 import ./views/welcome { Welcome }
 
@@ -13,6 +14,7 @@ view Page() {
 
 view Planner() {
   live baby = state.current.baby
+  live considered = interview.queue.first()?.households else []
 
   <header>
     <img src="/seal.svg" alt="" width="40" height="40"/>
@@ -21,6 +23,7 @@ view Planner() {
     </h1>
   </header>
   <main>
-    <Recommendation considered={[]}/>
+    <Interview/>
+    <Recommendation considered={@considered}/>
   </main>
 }

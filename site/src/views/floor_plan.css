@@ -13,7 +13,7 @@ svg { display: block; width: 100%; max-height: 22rem }
 .maybe .ring { fill: var(--card); stroke: var(--color); stroke-width: 1.6; stroke-dasharray: 3 2 }
 .maybe .core { fill: var(--color); opacity: 0.3 }
 
-figcaption { display: flex; justify-content: center; gap: 1rem; color: var(--muted-foreground); font-size: 0.78rem }
+figcaption { margin-top: 0.3rem; display: flex; justify-content: center; gap: 1rem; color: var(--muted-foreground); font-size: 0.78rem }
 .key { display: flex; align-items: center; gap: 0.3rem }
 .key::before { content: ""; width: 0.75rem; height: 0.75rem; border: 1px solid; border-radius: 50% }
 .filled::before { background: currentColor }

@@ -14,6 +14,7 @@ const least_width = 290.0
 pub view FloorPlan(considered: [HouseholdId]) {
   live floor = Floor(state.proposal.room.seats)
   live everyone = guests(state.current, invite(state.current, state.proposal.invited, considered))
+    .sorted_by(guest => (not state.proposal.invited.has(guest.household), Int(guest.household)))
   live places = @floor.places(@everyone.size)
   live width = max(@floor.width + 8.0, least_width)
   live height = max(@floor.depth, @places.last()?.y else 0.0) + 16.0

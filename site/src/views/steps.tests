@@ -20,3 +20,5 @@ pub fn open_party(party: Party) -> BrowserTab {
 pub fn verdict(tab: BrowserTab) -> Text {
   tab.texts(css(".verdict h2, .verdict .count")).join(": ")
 }
+
+pub fn answer(tab: BrowserTab, label: Str) { tab.click(css(".choice strong", text: label)) }

@@ -1,0 +1,22 @@
+.arrivals { display: flex; flex-wrap: wrap; gap: 0.45rem }
+
+li {
+  display: grid;
+  grid-template-columns: auto auto;
+  place-content: center space-between;
+  align-items: center;
+  gap: 0 0.6rem;
+  padding: 0.4rem 0.7rem;
+  border: 1px solid var(--border);
+  border-radius: 10px;
+  background: var(--paper);
+  font-size: 0.9rem;
+}
+
+li.brought { border: 1px dashed var(--input); background: none }
+strong { font-weight: 600 }
+small { grid-column: 1 / -1; color: var(--muted-foreground); font-size: 0.75rem }
+
+.dots { display: inline-flex; flex-wrap: wrap; gap: 2px }
+.ring, .core { display: grid; border-radius: 50%; background: var(--color); print-color-adjust: exact }
+.ring { width: 12px; height: 12px; padding: 3px }

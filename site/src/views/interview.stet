@@ -1,0 +1,78 @@
+// Asks one question at a time, and shows what each answer would do.
+import ../rules/interview { Answer, Question, Topic, questions, record }
+import ../rules/plan { Plan, plan }
+import ../state
+import ./arrivals { Arrivals }
+import ./prompts { Choice, choices, prompt }
+import ./wording { outcome_text, people }
+
+// The questions that have been put off, in the order that they'll come back.
+var postponed: List<Topic> = []
+
+live open_questions = questions(state.current, state.proposal.invited)
+pub live queue = @open_questions.sorted_by(question => @postponed.find(question.topic) else -1)
+
+fn postpone(topic: Topic) {
+  @postponed.retain(other => other != topic)
+  @postponed.push(topic)
+  Window.focus("question")
+}
+
+fn give(answer: Answer) {
+  state.change(it => record(edit it, answer))
+  Window.focus("question")
+}
+
+fn plan_after(answer: Answer) -> Plan {
+  var imagined = copy state.current
+  record(edit imagined, answer)
+  plan(imagined)
+}
+
+pub view Interview() {
+  if @queue.first() is some(question) {
+    <QuestionCard question={question}/>
+  } else {
+    <Finished/>
+  }
+}
+
+view QuestionCard(question: Question) {
+  <section class="card stack question">
+    <p class="eyebrow stake">"{people(question.stake)} at stake"</p>
+    <h2 id="question" tabindex="-1">{prompt(state.current, question)}</h2>
+    <Arrivals added={question.households}/>
+    <div class="choices">
+      for choice in choices(state.current, state.proposal.invited, question) {
+        <ChoiceButton choice={choice}/>
+      }
+    </div>
+    <footer class="row">
+      <small class="muted">
+        "{@queue.size.with_noun("open question", "open questions")}. An answer can settle several, or raise another."
+      </small>
+      if @queue.size > 1 {
+        <button class="ghost small end" on.click={postpone(question.topic)}>"Ask me later"</button>
+      }
+    </footer>
+  </section>
+}
+
+view ChoiceButton(choice: Choice) {
+  live outcome = plan_after(choice.answer)
+  live changes_room = @outcome.room != state.proposal.room or @outcome.recommended is none
+
+  // The second half of a double click would land on the next question, which nobody has read.
+  <button class="plain choice" on.click={if event.click_count < 2 { give(choice.answer) }}>
+    <strong>{choice.label}</strong>
+    <small class.changes-room={@changes_room}>"→ {outcome_text(@outcome)}"</small>
+  </button>
+}
+
+view Finished() {
+  <section class="card stack question">
+    <p class="eyebrow">"No more questions"</p>
+    <h2 id="question" tabindex="-1">"You've drawn your line"</h2>
+    <p class="result">"It comes to {outcome_text(state.proposal)}."</p>
+  </section>
+}

@@ -1,0 +1,67 @@
+import test_tabs { BrowserTab, css }
+import ./steps { answer, open_sample, verdict }
+
+with test_tabs
+
+fn asked(tab: BrowserTab) -> Text { tab.texts(css(".stake, #question")).join(": ") }
+
+test "the first question shows who's at stake, and what each answer would do" {
+  tab = open_sample()
+  expect asked(tab) == "13 people at stake: Does inviting Aunt Eunsook mean inviting Aunt Eunhee?"
+  expect tab.texts(css(".arrivals strong"))
+    == ["Aunt Eunhee", "Cousin Jiho", "Cousin Seoyeon", "Cousin Hyunwoo", "Cousin Mina"]
+  expect tab.texts(css(".arrivals small"))[..2]
+    == ["Comes with Aunt Eunhee", "Cousins: all or none"]
+  expect tab.count(css(".maybe")) == 13 and tab.is_visible("13 in question")
+  expect tab.texts(css(".choice small")) == [
+    "→ 23 people, Private dining room", "→ 23 people, Private dining room",
+    "→ 10 people, Family meal", "→ 10 people, Family meal",
+  ]
+  answer(tab, "Yes, it does")
+  expect verdict(tab) == "Private dining room: 23 people, 24 seats"
+}
+
+test "a whole interview goes from the largest stakes to the smallest" {
+  tab = open_sample()
+  for (question, reply) in [
+    ("13 people at stake: Does inviting Aunt Eunsook", "Yes, and the other way too"),
+    ("10 people at stake: If you invite anyone from Mom's coworkers,", "Yes, it's all or none"),
+    ("12 people at stake: If you invite anyone from College friends,", "Yes, it's all or none"),
+    (
+      "12 people at stake: How much do you want Mom's coworkers and College",
+      "Only if there's space",
+    ),
+    ("10 people at stake: If you invite anyone from Baby class,", "No, we can pick and choose"),
+    ("10 people at stake: How much do you want Baby class there?", "Only if we have to"),
+    ("6 people at stake: If you invite anyone from Mom's side,", "Yes, it's all or none"),
+  ] {
+    expect asked(tab).starts_with(question)
+    answer(tab, reply)
+  }
+
+  // The twelve coworkers and friends are one too many for the eleven spare seats.
+  expect asked(tab) == "2 people at stake: How much do you want Director Han there?"
+  answer(tab, "We'd book a bigger room for them")
+  expect asked(tab) == "You've drawn your line"
+  expect verdict(tab) == "Small hall: 31 people, 40 seats"
+}
+
+test "a question that's put off comes back after the others" {
+  tab = open_sample()
+  first = asked(tab)
+  var seen = List<Text>()
+  while not seen.has(asked(tab)) {
+    seen.push(asked(tab))
+    tab.click("Ask me later")
+  }
+
+  expect asked(tab) == first
+  expect tab.texts(css(".question footer small"))[0].starts_with("{seen.size} open questions.")
+}
+
+test "a double click answers one question" {
+  tab = open_sample()
+  answer(tab, "Yes, it does")
+  tab.double_click(css(".choice strong", text: "Yes, it's all or none"))
+  expect asked(tab).contains("College friends, must you")
+}

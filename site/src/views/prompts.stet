@@ -1,0 +1,55 @@
+// Puts each question into words, with the answers that it can have.
+import ../rules/interview { Answer, Question, possible_ties }
+import ../rules/obligations { Invited }
+import ../rules/party { HouseholdId, Party, Tie }
+import ./wording { group_name }
+
+pub data Choice { key label: Text, answer: Answer }
+
+pub fn prompt(party: Party, question: Question) -> Text {
+  match question.topic {
+    :circle_rule(circle) =>
+      "If you invite anyone from {party.circle(circle).name}, must you invite them all?"
+    :tie(tie) =>
+      "Does inviting {party.household(tie.from).name} mean inviting {party.household(tie.to).name}?"
+    :circle_wish(circle) if question.households.size < party.households_in(circle).size =>
+      "How much do you want the rest of {party.circle(circle).name} there?"
+    :circle_wish(circle) => "How much do you want {party.circle(circle).name} there?"
+    :group_wish(_) => "How much do you want {group_name(party, question.households)} there?"
+  }
+}
+
+pub fn choices(party: Party, invited: Invited, question: Question) -> List<Choice> {
+  match question.topic {
+    :circle_rule(circle) => [
+      Choice { label: "Yes, it's all or none", answer: :rule(circle, :all_or_none) },
+      Choice { label: "No, we can pick and choose", answer: :rule(circle, :pick_and_choose) },
+    ]
+    :tie(tie) => tie_choices(tie, possible_ties(party, invited, tie.to))
+    :circle_wish(circle) => wish_choices(question.households)
+      + [Choice { label: "It depends on the household", answer: :mixed_wishes(circle) }]
+    :group_wish(_) => wish_choices(question.households)
+  }
+}
+
+fn tie_choices(tie: Tie, possible: List<Tie>) -> List<Choice> {
+  var found: List<Choice> = [
+    Choice { label: "Yes, it does", answer: :ties([tie]) },
+    Choice { label: "Yes, and the other way too", answer: :ties([tie, tie.reversed()]) },
+    Choice { label: "No, it doesn't", answer: :no_ties([tie]) },
+  ]
+  if possible.size > 1 {
+    found.push(Choice { label: "No, and nobody else on the list does", answer: :no_ties(possible) })
+  }
+
+  found
+}
+
+fn wish_choices(households: List<HouseholdId>) -> List<Choice> {
+  [
+    Choice { label: "They're essential", answer: :wish(households, :essential) },
+    Choice { label: "We'd book a bigger room for them", answer: :wish(households, :wanted) },
+    Choice { label: "Only if there's space", answer: :wish(households, :if_space) },
+    Choice { label: "Only if we have to", answer: :wish(households, :if_obliged) },
+  ]
+}
