@@ -5,6 +5,8 @@ h1 { flex: 1; font-size: clamp(1.1rem, 3vw, 1.7rem); line-height: 1.1 }
 
 main { display: grid; grid-template-columns: minmax(0, 1fr) 25rem; gap: 2rem; align-items: start }
 
+.panel { --gap: 1.75rem }
+
 @media (max-width: 60rem) {
   main { grid-template-columns: minmax(0, 1fr) }
 }

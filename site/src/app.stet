@@ -23,7 +23,7 @@ view Planner() {
     </h1>
   </header>
   <main>
-    <Interview/>
+    <div class="stack panel"><Interview/></div>
     <Recommendation considered={@considered}/>
   </main>
 }

@@ -3,6 +3,7 @@ import ../rules/interview { Answer, Question, Topic, questions, record }
 import ../rules/plan { Plan, plan }
 import ../state
 import ./arrivals { Arrivals }
+import ./line { Line }
 import ./prompts { Choice, choices, prompt }
 import ./wording { outcome_text, people }
 
@@ -35,6 +36,7 @@ pub view Interview() {
   } else {
     <Finished/>
   }
+  <Line/>
 }
 
 view QuestionCard(question: Question) {
