@@ -1,0 +1,163 @@
+// Adds, changes and removes households and circles, from what the parents type.
+import unicode
+import ./guests { Guest }
+import ./party { Circle, CircleId, CircleRule, Household, HouseholdId, Party, Person, Wish }
+
+// Why a form can't be saved, in words for the person who filled it in.
+pub data Refusal { message: Text }
+
+// Circles are given by name, since some may not exist yet.
+pub data MemberForm { name: Text = "", circles: List<Text> = [] }
+pub data HouseholdForm { name: Text = "", members: List<MemberForm>, wish: Wish = :undecided }
+
+pub fn is_same_name(first: Str, second: Str) -> Bool {
+  unicode.name_key(first) == unicode.name_key(second)
+}
+
+pub fn household_form(party: Party, id: HouseholdId?) -> HouseholdForm {
+  household = party.household(id else return HouseholdForm { members: [MemberForm {}] })
+  members = household.members.map(person => MemberForm {
+    name: person.name,
+    circles: person.circles.map(circle => copy party.circle(circle).name),
+  })
+
+  HouseholdForm { name: household.name, members, wish: household.wish }
+}
+
+// Saves a form over the household that has this id, or as a new one. Blank rows are ignored.
+pub fn with_household(take party: Party, id: HouseholdId?, form: HouseholdForm) -> Party {
+  var members = List<Person>()
+  for member in form.members {
+    name = unicode.trim(member.name)
+    if name.is_empty() and member.circles.is_empty() { continue }
+    if name.is_empty() {
+      fail Refusal { message: "Someone has a circle but no name." }
+    }
+
+    circles = Set.of(member.circles.map(circle => find_or_add_circle(edit party, circle)))
+    members.push(Person { name, circles: circles.keys() })
+  }
+
+  put_household(edit party, id, new_household(form.name, members, form.wish))
+  party
+}
+
+// A household that isn't given a name is called after its members.
+fn new_household(typed_name: Str, take members: List<Person>, wish: Wish) -> Household {
+  fallback = match members[..] {
+    [] => fail Refusal { message: "A household needs at least one person." }
+    [only] => "{only.name}"
+    [first, second] => "{first.name} and {second.name}"
+    [first, ..] => "{first.name}'s family"
+  }
+
+  name = unicode.trim(typed_name)
+  Household { name: if name.is_empty() { fallback } else { name }, members, wish }
+}
+
+// The questions name households, so two with one name couldn't be told apart.
+fn put_household(edit party: Party, id: HouseholdId?, take household: Household) {
+  if party.households.any((other, it) => other != id and is_same_name(it.name, household.name)) {
+    fail Refusal { message: "There's already a household called {household.name}." }
+  }
+
+  place = id else HouseholdId(unused_number(party.households.map((other, _) => Int(other))))
+  party.households[place] = household
+}
+
+fn unused_number(used: [Int]) -> Int { (used.max() else -1) + 1 }
+
+fn find_circle(party: Party, name: Str) -> CircleId? {
+  party.circles.keys().first_where(id => is_same_name(party.circle(id).name, name))
+}
+
+fn find_or_add_circle(edit party: Party, name: Str) -> CircleId {
+  if find_circle(party, name) is some(found) { return found }
+  id = CircleId(unused_number(party.circles.map((other, _) => Int(other))))
+  party.circles[id] = Circle { name: unicode.trim(name) }
+  id
+}
+
+// Its ties go too, or a later household that's given the same id would inherit them.
+pub fn remove_household(edit party: Party, id: HouseholdId) {
+  claim party.ties == (old party.ties).filter(tie => tie.from != id and tie.to != id)
+
+  party.households.retain((other, _) => other != id)
+  party.ties.retain(tie => tie.from != id and tie.to != id)
+  party.denied_ties.retain(tie => tie.from != id and tie.to != id)
+}
+
+// `members` are already listed, and `new_households` has a line for each household to add.
+pub data CircleForm {
+  name: Text = "",
+  rule: CircleRule = :undecided,
+  members: List<Guest> = [],
+  new_households: Text = "",
+}
+
+pub fn with_circle(take party: Party, id: CircleId?, form: CircleForm) -> Party {
+  name = unicode.trim(form.name)
+  if name.is_empty() { fail Refusal { message: "Give the circle a name." } }
+  if find_circle(party, name) is some(other) and other != id {
+    fail Refusal { message: "There's already a circle called {name}." }
+  }
+
+  circle = id else find_or_add_circle(edit party, name)
+  party.circle(circle).name = name
+  party.circle(circle).rule = form.rule
+  set_members(edit party, circle, form.members)
+  for line in form.new_households.lines() {
+    if not unicode.trim(line).is_empty() {
+      put_household(edit party, none, read_household(line, circle))
+    }
+  }
+
+  party
+}
+
+// Reads "Jiho, Nari" or "Cousin Jiho: Jiho, Nari". The first person is the one in the circle.
+fn read_household(line: Str, circle: CircleId) -> Household {
+  (before, after) = line.cut(':')
+  names = (after else before).split(',').list().map(name => unicode.trim(name))
+  members = names.filter(name => not name.is_empty()).map(name => Person { name })
+  var household = new_household(if after is none { "" } else { before }, members, :undecided)
+  household.members[0].circles.push(circle)
+  household
+}
+
+fn set_members(edit party: Party, circle: CircleId, members: [Guest]) {
+  for household in party.households.keys() {
+    for position, edit person in party.household(household).members {
+      if not members.has(Guest { household, position }) {
+        person.circles.retain(other => other != circle)
+      } else if not person.circles.has(circle) {
+        person.circles.push(circle)
+      }
+    }
+  }
+}
+
+pub fn remove_circle(edit party: Party, id: CircleId) {
+  set_members(edit party, id, [])
+  party.circles.retain((other, _) => other != id)
+}
+
+// The names that an edit has repeated. Someone who's typed in twice would be counted twice, and
+// only the parents know whether that's one person or two.
+pub fn new_namesakes(before: Party, after: Party) -> List<Text> {
+  earlier = spellings(before)
+  spellings(after)
+    .filter((key, names) => names.size > (earlier.get(key)?.size else 1))
+    .map((_, names) => copy names[0])
+}
+
+fn spellings(party: Party) -> Map<Text, List<Text>> {
+  var found = Map<Text, List<Text>>()
+  for _, household in party.households {
+    for person in household.members {
+      found.get_or_insert(unicode.name_key(person.name), []).push(person.name)
+    }
+  }
+
+  found
+}

@@ -1,0 +1,55 @@
+import ./fixtures { add_circle, ids, party_of, tie }
+
+fn member(name: Str, circles: List<Text> = []) -> MemberForm { MemberForm { name, circles } }
+
+test "a circle is the same one however its name is typed" {
+  members = [member(" Jiho ", ["Cousins", "COUSINS "]), member(""), member("Nari", ["cousins"])]
+  party = with_household(party_of([]), none, HouseholdForm { members })
+  expect party.circles.size == 1
+  expect household_form(party, HouseholdId(0)) == HouseholdForm {
+    name: "Jiho and Nari",
+    members: [member("Jiho", ["Cousins"]), member("Nari", ["Cousins"])],
+  }
+}
+
+test "a household needs people with names, and a name of its own" {
+  form = each(
+    HouseholdForm { name: "Empty", members: [member("\u{3000}")] },
+    HouseholdForm { members: [member("Jiho"), member("", ["Cousins"])] },
+    HouseholdForm { name: "house 0", members: [member("Jiho")] },
+  )
+  expect with_household(party_of([(1, :wanted)]), none, form) fails Refusal { .. }
+}
+
+test "a circle takes people who are listed, and a line for each new household" {
+  members = [Guest { household: HouseholdId(0), position: 1 }]
+  form = CircleForm {
+    name: "Office",
+    members,
+    new_households: "민지\n\nThe boss: Han, Lee,\nA, B, C\n",
+  }
+
+  party = with_circle(party_of([(2, :wanted), (1, :wanted)]), none, form)
+  expect party.households_in(CircleId(0)) == ids([0, 2, 3, 4])
+  expect party.households.map((_, it) => "{it.name} {it.members.size}")[2..]
+    == ["민지 1", "The boss 2", "A's family 3"]
+  expect with_circle(party, none, CircleForm { name: "office" }) fails Refusal { .. }
+}
+
+test "a new household or circle inherits nothing from one that was removed" {
+  var party = Party { ..party_of([(1, :wanted); 3]), ties: [tie(0, 1), tie(0, 2), tie(2, 1)] }
+  party.denied_ties = [tie(1, 2)]
+  add_circle(edit party, :all_or_none, [(0, 0), (1, 0)])
+  remove_household(edit party, HouseholdId(2))
+  remove_circle(edit party, CircleId(0))
+  party = with_household(party, none, HouseholdForm { members: [member("New", ["Neighbors"])] })
+  expect party.ties == [tie(0, 1)] and party.denied_ties.is_empty()
+  expect party.households_in(CircleId(0)) == ids([2])
+}
+
+test "a repeated name is reported only by the edit that repeats it" {
+  before = party_of([(1, :wanted)])
+  after =
+    with_household(before, none, HouseholdForm { members: [member("person 0.0"), member("Bo")] })
+  expect new_namesakes(before, after) == ["Person 0.0"] and new_namesakes(after, after).is_empty()
+}
