@@ -1,13 +1,18 @@
 // A guest list interview for a dol, a Korean baby's first birthday.
+import widgets/dialog
+import widgets/toasts
 import widgets/tooltips
 import ./state
 import ./views/interview { Interview }
 import ./views/recommendation { Recommendation }
+import ./views/toolbar { Toolbar }
 import ./views/welcome { Welcome }
 
 view Page() {
   <div class="page">
     if state.has_started { <Planner/> } else { <Welcome/> }
+    <dialog.ConfirmDialog/>
+    <toasts.ToastList/>
     <tooltips.Tooltips/>
   </div>
 }
@@ -21,6 +26,7 @@ view Planner() {
     <h1>
       if @baby.is_empty() { "Who comes to the dol" } else { "Who comes to {@baby}'s dol" }
     </h1>
+    <Toolbar/>
   </header>
   <main>
     <div class="stack panel"><Interview/></div>

@@ -1,3 +1,5 @@
+.whole-page:not(.dropping) { border: 0; padding: 0; background: none }
+
 main {
   display: grid;
   grid-template-columns: 1fr 1fr;

@@ -1,0 +1,5 @@
+.toolbar { --gap: 0.1rem; flex-wrap: nowrap }
+
+@media print {
+  .toolbar { display: none }
+}
