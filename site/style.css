@@ -53,3 +53,6 @@ h1, h2, h3, p, li { margin-block: 0; overflow-wrap: anywhere }
 [data-color="6"] { --color: var(--pink) }
 [data-color="7"] { --color: #e2793a }
 [data-color="8"] { --color: #45b2c4 }
+
+.section-header { display: flex; flex-wrap: wrap; align-items: center; gap: 0.6rem }
+.section-header hgroup { flex: 1 1 14rem }

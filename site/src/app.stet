@@ -1,9 +1,12 @@
 // A guest list interview for a dol, a Korean baby's first birthday.
 import widgets/dialog
+import widgets/tabs
 import widgets/toasts
 import widgets/tooltips
 import ./state
+import ./views/households { Households }
 import ./views/interview { Interview }
+import ./views/navigation { Section }
 import ./views/recommendation { Recommendation }
 import ./views/toolbar { Toolbar }
 import ./views/welcome { Welcome }
@@ -19,7 +22,10 @@ view Page() {
 
 view Planner() {
   live baby = state.current.baby
-  live considered = interview.queue.first()?.households else []
+  live considered = match navigation.section {
+    :interview => interview.queue.first()?.households else []
+    else => []
+  }
 
   <header>
     <img src="/seal.svg" alt="" width="40" height="40"/>
@@ -29,7 +35,28 @@ view Planner() {
     <Toolbar/>
   </header>
   <main>
-    <div class="stack panel"><Interview/></div>
+    <Sections/>
     <Recommendation considered={@considered}/>
   </main>
+}
+
+view Sections() {
+  <div class="sections">
+    <tabs.Tabs
+      id="sections"
+      class="section-tabs"
+      aria-label="Planner"
+      items={Section.all}
+      selected={navigation.section}
+      on.select={navigation.show(value)}
+    >
+      view label(section) { {section.label} }
+    </tabs.Tabs>
+    <tabs.Panel id="sections" class="stack panel">
+      match navigation.section {
+        :people => <Households/>
+        :interview => <Interview/>
+      }
+    </tabs.Panel>
+  </div>
 }

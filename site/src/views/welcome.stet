@@ -6,13 +6,19 @@ import widgets/toasts
 import ../rules/party { Party }
 import ../rules/starts
 import ../state
+import ./navigation { Section }
+
+fn begin(take opened: Party, first_section: Section) {
+  navigation.show(first_section)
+  state.open(opened)
+}
 
 action open_file(files: List<File>) {
   skip if running
 
   file = files.first() else return
   if await Files.read_text(file) is some(text) and json.try_decode<Party>(text) is some(saved) {
-    state.open(saved)
+    begin(saved, :interview)
   } else {
     toasts.show("That file isn't a list that was saved from this page.", kind: :error)
   }
@@ -59,12 +65,14 @@ pub view Welcome() {
 view StartForm() {
   var baby = ""
 
-  <form on.submit={state.open(starts.blank(unicode.trim(@baby)))}>
+  <form on.submit={begin(starts.blank(unicode.trim(@baby)), :people)}>
     <label>
       "Baby's name" <input value={edit @baby} placeholder="Optional" autocomplete="off"/>
     </label>
     <button class="primary">"Start our list"</button>
-    <button type="button" on.click={state.open(starts.sample())}>"Try a sample family"</button>
+    <button type="button" on.click={begin(starts.sample(), :interview)}>
+      "Try a sample family"
+    </button>
   </form>
 }
 

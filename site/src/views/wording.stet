@@ -1,10 +1,14 @@
 // Phrases that several views use.
-import ../rules/party { HouseholdId, Party }
+import ../rules/party { Household, HouseholdId, Party }
 import ../rules/plan { Plan }
 import ../rules/reasons { Reason }
 
 pub fn people(count: Int) -> Text { count.with_noun("person", "people") }
 pub fn seats(count: Int) -> Text { count.with_noun("seat", "seats") }
+
+pub fn member_names(household: Household) -> Text {
+  household.members.map(person => copy person.name).join(", ")
+}
 
 // Lists up to three names, or else two of them and how many more there are.
 pub fn few_names(names: [Text]) -> Text {

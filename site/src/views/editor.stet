@@ -1,0 +1,70 @@
+// The dialog round every form that edits the party.
+import widgets/dialog
+import widgets/toasts
+import ../rules/editing { new_namesakes }
+import ../rules/party { Party }
+import ../state
+
+// What saving a form would lead to.
+pub type Outcome = edited(Party) | refused(Text)
+
+pub view Editor(title: Str, outcome: Outcome, children: view(), other_buttons: view(), on.close) {
+  var opened_on = copy state.current
+  var has_tried = false
+  var confirmed: List<Text> = []
+  live namesakes = if outcome is :edited(edited) {
+    new_namesakes(state.current, edited)
+  } else {
+    []
+  }
+
+  live problem: Text? = match outcome {
+    _ if state.current != @opened_on =>
+      "The list has changed in another tab. Cancel, and open this again."
+    :refused(message) => message
+    :edited(_) if @namesakes.all(name => @confirmed.has(name)) => none
+    :edited(_) => "Say whether these are different people, so that nobody is counted twice."
+  }
+
+  fn save() {
+    @has_tried = true
+    if @problem is none and outcome is :edited(edited) {
+      state.change(it => it = copy edited)
+      on.close()
+    }
+  }
+
+  // A stray click outside would lose what was typed, so only Cancel and Escape close it.
+  <dialog.AlertDialog class="editor" aria-label={title} on.close={on.close()}>
+    <form on.submit={save()}>
+      <h2>{title}</h2>
+      children()
+      if not @namesakes.is_empty() {
+        <div class="stack namesakes">
+          <p>
+            <strong>"Listed more than once: {@namesakes.join(", ")}. "</strong>
+            "If that's the same person, list them once and put them in both circles."
+          </p>
+          <label>
+            <input
+              type="checkbox"
+              checked={@namesakes.all(name => @confirmed.has(name))}
+              on.change={@confirmed = if checked { @namesakes } else { [] }}
+            />
+            "They're different people"
+          </label>
+        </div>
+      }
+      if @has_tried and @problem is some(message) {
+        <p class="alert danger" role="alert">{message}</p>
+      }
+      <footer>
+        <span class="other-buttons">other_buttons()</span>
+        <button type="button" on.click={on.close()}>"Cancel"</button>
+        <button class="primary">"Save"</button>
+      </footer>
+    </form>
+  </dialog.AlertDialog>
+}
+
+pub fn announce_removal(name: Str) { toasts.show("Removed {name}. Undo brings it back.") }

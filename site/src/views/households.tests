@@ -1,0 +1,77 @@
+import test_tabs { BrowserTab, css, open_tab, role }
+import ./steps { answer, open_sample, verdict }
+
+with test_tabs
+
+fn add_a_household() -> BrowserTab {
+  tab = open_tab("/")
+  tab.click("Start our list")
+  tab.click("Add a household")
+  tab
+}
+
+test "a new household is listed, and then asked about" {
+  tab = add_a_household()
+  tab.type("Person 1", "Typo")
+  tab.click("Add a person")
+  tab.type("Person 2", "Jiho")
+  tab.type("Circles of person 2", "Cousins")
+  tab.click("Add a person")
+  tab.type("Person 3", "Nari")
+  tab.click("Remove person 1")
+  tab.click("Save")
+  expect tab.is_visible("5 people in 2 households")
+  expect tab.texts(css("td .members")) == ["Mom, Dad, Baby", "Jiho, Nari"]
+  expect tab.is_visible(css("td", text: "Cousins"))
+  tab.click(role(:tab, "Interview"))
+  expect tab.is_visible("How much do you want Jiho and Nari there?")
+  answer(tab, "They're essential")
+  expect verdict(tab) == "Family meal: 5 people, 12 seats"
+}
+
+test "an empty form is refused, and a half-filled one that's canceled leaves no trace" {
+  tab = add_a_household()
+  tab.click("Save")
+  expect tab.is_visible("A household needs at least one person.")
+  tab.type("Person 1", "Jiho")
+  tab.click("Cancel")
+  expect tab.is_visible("3 people in 1 household")
+  tab.click("Add a household")
+  expect tab.value("Person 1") == ""
+}
+
+test "a name that's already listed is only saved once it's said to be someone else" {
+  tab = add_a_household()
+  tab.type("Person 1", "mom")
+  tab.click("Save")
+  expect tab.has_text(css("dialog"), "Listed more than once: Mom.")
+  tab.click("They're different people")
+  tab.click("Save")
+  expect tab.is_visible("4 people in 2 households")
+}
+
+test "editing or removing a household changes the count" {
+  tab = open_sample()
+  tab.click(role(:tab, "People"))
+  tab.click("Edit Aunt Eunsook")
+  tab.click("Remove person 3")
+  tab.click("Save")
+  expect verdict(tab) == "Family meal: 9 people, 12 seats"
+  tab.click("Edit Aunt Eunsook")
+  tab.click("Remove")
+  expect verdict(tab) == "Family meal: 7 people, 12 seats"
+}
+
+test "a form that's out of date doesn't overwrite another tab's change" {
+  first = open_sample()
+  second = open_tab("/")
+  for tab in [first, second] {
+    tab.click(role(:tab, "People"))
+    tab.click("Edit Aunt Eunsook")
+  }
+
+  second.click("Remove")
+  first.click("Save")
+  expect first.has_text(css("dialog"), "The list has changed in another tab.")
+  expect verdict(second) == "Family meal: 7 people, 12 seats"
+}

@@ -1,0 +1,10 @@
+// Which part of the planner is showing.
+
+pub table Section | label: Str {
+  people          | "People"
+  interview       | "Interview"
+}
+
+pub var section = Section.interview
+
+pub fn show(chosen: Section) { @section = chosen }
