@@ -56,3 +56,4 @@ h1, h2, h3, p, li { margin-block: 0; overflow-wrap: anywhere }
 
 .section-header { display: flex; flex-wrap: wrap; align-items: center; gap: 0.6rem }
 .section-header hgroup { flex: 1 1 14rem }
+.hint { padding: 1.25rem; border: 1px dashed var(--input); border-radius: var(--radius); color: var(--muted-foreground) }

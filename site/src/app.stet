@@ -4,6 +4,7 @@ import widgets/tabs
 import widgets/toasts
 import widgets/tooltips
 import ./state
+import ./views/circles { Circles }
 import ./views/households { Households }
 import ./views/interview { Interview }
 import ./views/navigation { Section }
@@ -54,7 +55,10 @@ view Sections() {
     </tabs.Tabs>
     <tabs.Panel id="sections" class="stack panel">
       match navigation.section {
-        :people => <Households/>
+        :people => {
+          <Circles/>
+          <Households/>
+        }
         :interview => <Interview/>
       }
     </tabs.Panel>

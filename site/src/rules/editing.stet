@@ -1,6 +1,6 @@
 // Adds, changes and removes households and circles, from what the parents type.
 import unicode
-import ./guests { Guest }
+import ./guests { Guest, circle_members }
 import ./party { Circle, CircleId, CircleRule, Household, HouseholdId, Party, Person, Wish }
 
 // Why a form can't be saved, in words for the person who filled it in.
@@ -95,6 +95,11 @@ pub data CircleForm {
   new_households: Text = "",
 }
 
+pub fn circle_form(party: Party, id: CircleId) -> CircleForm {
+  circle = party.circle(id)
+  CircleForm { name: circle.name, rule: circle.rule, members: circle_members(party, id) }
+}
+
 pub fn with_circle(take party: Party, id: CircleId?, form: CircleForm) -> Party {
   name = unicode.trim(form.name)
   if name.is_empty() { fail Refusal { message: "Give the circle a name." } }
@@ -103,8 +108,8 @@ pub fn with_circle(take party: Party, id: CircleId?, form: CircleForm) -> Party 
   }
 
   circle = id else find_or_add_circle(edit party, name)
-  party.circle(circle).name = name
-  party.circle(circle).rule = form.rule
+  edit saved = party.circles.get_or_insert(circle, Circle { name })
+  (saved.name, saved.rule) = (name, form.rule)
   set_members(edit party, circle, form.members)
   for line in form.new_households.lines() {
     if not unicode.trim(line).is_empty() {

@@ -1,6 +1,6 @@
 // Turns a list of households into the people who need seats.
 import ./obligations { Invited }
-import ./party { HouseholdId, Party, Person }
+import ./party { CircleId, HouseholdId, Party, Person }
 
 // A person, known by their household and their position in it.
 pub data Guest { household: HouseholdId, position: Int }
@@ -45,7 +45,13 @@ pub fn guests(party: Party, invited: Invited) -> List<Guest> {
   found
 }
 
-pub fn members(party: Party, household: HouseholdId) -> List<Guest> {
+pub fn everyone(party: Party) -> List<Guest> { guests(party, Set.of(party.households.keys())) }
+
+pub fn circle_members(party: Party, circle: CircleId) -> List<Guest> {
+  everyone(party).filter(guest => person(party, guest).circles.has(circle))
+}
+
+fn members(party: Party, household: HouseholdId) -> List<Guest> {
   claim result.size == household_size(party, household)
   claim has_no_repeats(result)
   claim every guest: Guest {

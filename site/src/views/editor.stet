@@ -12,6 +12,7 @@ pub view Editor(title: Str, outcome: Outcome, children: view(), other_buttons: v
   var opened_on = copy state.current
   var has_tried = false
   var confirmed: List<Text> = []
+  live is_stale = state.current != @opened_on
   live namesakes = if outcome is :edited(edited) {
     new_namesakes(state.current, edited)
   } else {
@@ -19,8 +20,7 @@ pub view Editor(title: Str, outcome: Outcome, children: view(), other_buttons: v
   }
 
   live problem: Text? = match outcome {
-    _ if state.current != @opened_on =>
-      "The list has changed in another tab. Cancel, and open this again."
+    _ if @is_stale => "The list has changed in another tab. Cancel, and open this again."
     :refused(message) => message
     :edited(_) if @namesakes.all(name => @confirmed.has(name)) => none
     :edited(_) => "Say whether these are different people, so that nobody is counted twice."
@@ -59,7 +59,9 @@ pub view Editor(title: Str, outcome: Outcome, children: view(), other_buttons: v
         <p class="alert danger" role="alert">{message}</p>
       }
       <footer>
-        <span class="other-buttons">other_buttons()</span>
+        <span class="other-buttons">
+          if not @is_stale { other_buttons() }
+        </span>
         <button type="button" on.click={on.close()}>"Cancel"</button>
         <button class="primary">"Save"</button>
       </footer>

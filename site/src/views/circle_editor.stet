@@ -1,0 +1,83 @@
+import text_search
+import widgets/combobox
+import ../rules/editing { CircleForm, circle_form, remove_circle, with_circle }
+import ../rules/guests { Guest, everyone, person }
+import ../rules/party { CircleId, CircleRule }
+import ../state
+import ./editor { Editor, Outcome, announce_removal }
+
+// With no id, this adds a circle.
+pub view CircleEditor(id: CircleId?, on.close) {
+  var draft = if id is some(existing) {
+    circle_form(state.current, existing)
+  } else {
+    CircleForm {}
+  }
+
+  live outcome = (Outcome.edited(with_circle(state.current, id, @draft))) catch refusal {
+    :refused(refusal.message)
+  }
+
+  fn remove(existing: CircleId) {
+    state.change(it => remove_circle(edit it, existing))
+    announce_removal("the circle, but not its people")
+    on.close()
+  }
+
+  <Editor
+    title={if id is none { "Add a circle" } else { "Edit circle" }}
+    outcome={@outcome}
+    on.close={on.close()}
+  >
+    view other_buttons() {
+      if id is some(existing) {
+        <button type="button" class="ghost danger" on.click={remove(existing)}>"Remove"</button>
+      }
+    }
+    <label>
+      "Name of the circle"
+      <input value={edit @draft.name} placeholder="Such as Cousins" autocomplete="off"/>
+    </label>
+    <label>
+      "New households, one on each line"
+      <textarea
+        rows="3"
+        value={edit @draft.new_households}
+        placeholder={"Cousin Jiho: Jiho, Nari, Doyun\nMina, Daniel"}
+      ></textarea>
+      <small>"The first person on a line joins the circle, and the others come with them."</small>
+    </label>
+    <MemberPicker members={edit @draft.members}/>
+    <label>
+      "If you invite one of them"
+      <select value={edit @draft.rule}>
+        for rule in CircleRule.all { <option value={rule.name}>{rule.label}</option> }
+      </select>
+    </label>
+  </Editor>
+}
+
+view MemberPicker(edit members: List<Guest>) {
+  var search = ""
+  live options = Map.of(everyone(state.current), guest => (guest, option(guest)))
+
+  <div class="stack" style.gap="0.3rem">
+    <label for="circle-members">"People you've already listed"</label>
+    <combobox.MultiSelect
+      id="circle-members"
+      placeholder="Search by name"
+      no_options="Nobody has that name."
+      chosen={@members.filter_map(guest => copy @options.get(guest))}
+      options={@options.values().filter(it => text_search.contains(it.label, @search))}
+      on.search={@search = value}
+      on.change={@members = @options.filter((_, it) => value.has(it)).keys()}
+    />
+  </div>
+}
+
+fn option(guest: Guest) -> combobox.Option {
+  combobox.Option {
+    value: "{Int(guest.household)}/{guest.position}",
+    label: "{person(state.current, guest).name} ({state.current.household(guest.household).name})",
+  }
+}
