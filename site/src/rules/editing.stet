@@ -1,7 +1,9 @@
-// Adds, changes and removes households and circles, from what the parents type.
+// Adds, changes and removes households, circles and rooms, from what the parents type.
 import unicode
 import ./guests { Guest, circle_members }
-import ./party { Circle, CircleId, CircleRule, Household, HouseholdId, Party, Person, Wish }
+import ./party {
+  Circle, CircleId, CircleRule, Household, HouseholdId, Party, Person, Room, Seats, Wish,
+}
 
 // Why a form can't be saved, in words for the person who filled it in.
 pub data Refusal { message: Text }
@@ -145,6 +147,28 @@ fn set_members(edit party: Party, circle: CircleId, members: [Guest]) {
 pub fn remove_circle(edit party: Party, id: CircleId) {
   set_members(edit party, id, [])
   party.circles.retain((other, _) => other != id)
+}
+
+pub data RoomForm { name: Text = "", seats: Seats? = none }
+
+pub fn with_rooms(take party: Party, forms: [RoomForm]) -> Party {
+  var rooms = List<Room>()
+  for form in forms {
+    name = unicode.trim(form.name)
+    if name.is_empty() and form.seats is none { continue }
+    if name.is_empty() { fail Refusal { message: "Each room needs a name." } }
+    seats = form.seats else fail Refusal { message: "Each room needs a number of seats." }
+    if rooms.any(room => is_same_name(room.name, name)) {
+      fail Refusal { message: "There are two rooms called {name}." }
+    }
+
+    rooms.push(Room { name, seats })
+  }
+
+  if rooms.is_empty() { fail Refusal { message: "You need at least one room." } }
+  if not rooms.any(room => party.chosen_room == room.name) { party.chosen_room = none }
+  party.rooms = rooms
+  party
 }
 
 // The names that an edit has repeated. Someone who's typed in twice would be counted twice, and

@@ -4,6 +4,7 @@ aside { --gap: 0.8rem }
 .count { font-weight: 600 }
 .why { font-size: 0.875rem }
 
+.rooms-heading { padding-top: 0.7rem; border-top: 1px solid var(--border); font-size: 0.875rem }
 .rooms { display: grid; gap: 2px }
 
 .room {

@@ -4,6 +4,7 @@ import ../rules/party { HouseholdId, Room }
 import ../rules/plan
 import ../state
 import ./floor_plan { FloorPlan }
+import ./rooms_editor { RoomsEditor }
 import ./wording { people, seats }
 
 live essential_count = headcount(state.current, plan.down_to(state.current, :essential))
@@ -11,6 +12,8 @@ live wanted = plan.down_to(state.current, :wanted)
 live wanted_count = headcount(state.current, @wanted)
 
 pub view Recommendation(considered: [HouseholdId]) {
+  var is_editing = false
+
   <aside class="card stack" aria-label="Recommendation">
     <div class="stack verdict" aria-live="polite">
       if state.proposal.recommended is some(recommended) {
@@ -20,12 +23,17 @@ pub view Recommendation(considered: [HouseholdId]) {
       }
     </div>
     <FloorPlan considered={considered}/>
+    <div class="row rooms-heading">
+      <strong>"Try another room"</strong>
+      <button class="link end" on.click={@is_editing = true}>"Edit rooms"</button>
+    </div>
     <div class="rooms" role="group" aria-label="Try another room">
       for room in state.current.rooms.sorted_by(room => room.seats) key room.name {
         <RoomButton room={room}/>
       }
     </div>
   </aside>
+  if @is_editing { <RoomsEditor on.close={@is_editing = false}/> }
 }
 
 view Verdict(recommended: Room) {
