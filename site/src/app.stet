@@ -8,6 +8,7 @@ import ./views/circles { Circles }
 import ./views/households { Households }
 import ./views/interview { Interview }
 import ./views/navigation { Section }
+import ./views/obligations { Groups, Ties }
 import ./views/recommendation { Recommendation }
 import ./views/toolbar { Toolbar }
 import ./views/welcome { Welcome }
@@ -60,6 +61,10 @@ view Sections() {
           <Households/>
         }
         :interview => <Interview/>
+        :obligations => {
+          <Groups/>
+          <Ties/>
+        }
       }
     </tabs.Panel>
   </div>

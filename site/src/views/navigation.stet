@@ -3,6 +3,7 @@
 pub table Section | label: Str {
   people          | "People"
   interview       | "Interview"
+  obligations     | "Obligations"
 }
 
 pub var section = Section.interview
