@@ -5,6 +5,7 @@ import widgets/toasts
 import widgets/tooltips
 import ./state
 import ./views/circles { Circles }
+import ./views/extras { Extras }
 import ./views/households { Households }
 import ./views/interview { Interview }
 import ./views/navigation { Section }
@@ -26,6 +27,7 @@ view Planner() {
   live baby = state.current.baby
   live considered = match navigation.section {
     :interview => interview.queue.first()?.households else []
+    :extras => extras.previewed
     else => []
   }
 
@@ -65,6 +67,7 @@ view Sections() {
           <Groups/>
           <Ties/>
         }
+        :extras => <Extras/>
       }
     </tabs.Panel>
   </div>

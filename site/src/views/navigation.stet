@@ -4,6 +4,7 @@ pub table Section | label: Str {
   people          | "People"
   interview       | "Interview"
   obligations     | "Obligations"
+  extras          | "One more?"
 }
 
 pub var section = Section.interview

@@ -1,0 +1,84 @@
+// Everyone who's off the list, and what inviting them would bring.
+import widgets/toasts
+import ../rules/extras { Extra, extras, invite_extra }
+import ../rules/groups { Group }
+import ../rules/guests { headcount }
+import ../rules/party { Room }
+import ../state
+import ./arrivals { Arrivals, Dots }
+import ./wording { group_name, outcome_text, people }
+
+// The group under the pointer or the focus, which the floor plan sketches in.
+pub var previewed: Group = []
+
+fn invite(take group: Group, take room: Room) {
+  before = copy state.proposal.invited
+  state.change(it => invite_extra(edit it, group, room))
+  @previewed = []
+  news =
+    "Invited {group_name(state.current, group)}. It now comes to {outcome_text(state.proposal)}."
+  displaced = headcount(state.current, before.difference(state.proposal.invited))
+  if displaced == 0 {
+    toasts.show(news, kind: :success)
+  } else {
+    toasts.show("{news} That took {people(displaced)} off the list.", kind: :warning, duration: 12s)
+  }
+}
+
+pub view Extras() {
+  live left_out = extras(state.current, state.proposal)
+
+  <section class="stack">
+    <hgroup>
+      <h2>"Just one more?"</h2>
+      <p>
+        "Here's what each extra invitation would add to your {people(state.proposal.headcount)}."
+      </p>
+    </hgroup>
+    if @left_out.is_empty() {
+      <p class="hint">"Everyone you've listed is already invited."</p>
+    }
+    <div class="stack extras" tabindex="-1">
+      for extra in @left_out key Int(extra.group[0]) { <ExtraCard extra={extra}/> }
+    </div>
+  </section>
+}
+
+view ExtraCard(extra: Extra) {
+  name = group_name(state.current, extra.group)
+  first = state.current.household(extra.group[0])
+  comes_alone = extra.added == first.members.size
+
+  <article
+    class="card extra"
+    class.fits={extra.room == state.proposal.room}
+    on.pointerenter={@previewed = extra.group}
+    on.focusin={@previewed = extra.group}
+    on.pointerleave={@previewed = []}
+    on.focusout={@previewed = []}
+  >
+    <span class="added">"+{extra.added}"</span>
+    <div>
+      <h3>
+        "{name} " if comes_alone { <Dots household={first}/> }
+      </h3>
+      <p class="effect">"Makes {state.proposal.headcount + extra.added}, {effect(extra)}"</p>
+    </div>
+    if extra.room is some(room) {
+      <button
+        aria-label="Invite {name}"
+        on.click={if event.click_count < 2 { invite(extra.group, room) }}
+      >
+        "Invite"
+      </button>
+    }
+    if not comes_alone {
+      <div class="chain"><Arrivals added={extra.group[..1]}/></div>
+    }
+  </article>
+}
+
+fn effect(extra: Extra) -> Text {
+  room = extra.room else return "which no room holds"
+  if room == state.proposal.room { "which still fits" } else { "which needs {room.name}" }
+}
