@@ -6,6 +6,7 @@ import widgets/tooltips
 import ./state
 import ./views/circles { Circles }
 import ./views/extras { Extras }
+import ./views/guest_list { GuestList }
 import ./views/households { Households }
 import ./views/interview { Interview }
 import ./views/navigation { Section }
@@ -68,6 +69,7 @@ view Sections() {
           <Ties/>
         }
         :extras => <Extras/>
+        :guest_list => <GuestList/>
       }
     </tabs.Panel>
   </div>

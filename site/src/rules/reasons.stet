@@ -1,7 +1,7 @@
 // Explains why one invitation leads to another.
 import graph
 import ./obligations { Invited, obliged_by }
-import ./party { CircleId, HouseholdId, Party, Tie }
+import ./party { CircleId, HouseholdId, Party, Tie, Wish }
 
 pub type Reason = own_sake | tie(from: HouseholdId) | circle(circle: CircleId, from: HouseholdId)
 
@@ -25,6 +25,18 @@ pub fn arrivals(party: Party, already: Invited, added: [HouseholdId]) -> List<Ar
     household,
     reason: reasons.get(household) else panic("every newcomer was added or obliged"),
   })
+}
+
+// Every household on a proposed list, each with the strongest reason that it's there.
+pub fn explain(party: Party, invited: Invited) -> List<Arrival> {
+  var explained = List<Arrival>()
+  for wish in [Wish.essential, :wanted, :if_space] {
+    chosen =
+      party.households_where(household => household.wish == wish).filter(id => invited.has(id))
+    explained.append(arrivals(party, Set.of(explained.map(arrival => arrival.household)), chosen))
+  }
+
+  explained
 }
 
 fn reason_for(party: Party, step: Tie) -> Reason {

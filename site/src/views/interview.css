@@ -1,5 +1,6 @@
 .question { --gap: 1rem; padding: clamp(1rem, 3vw, 1.75rem) }
-.question h2 { margin-top: -0.5rem; font-size: clamp(1.5rem, 3vw, 2.1rem); outline: none }
+.finished { display: flex; align-items: center; justify-content: space-between; gap: 1.5rem; padding: 1.75rem }
+h2 { margin-top: -0.5rem; font-size: clamp(1.5rem, 3vw, 2.1rem); outline: none }
 
 .choices { display: grid; grid-template-columns: repeat(auto-fit, minmax(min(16rem, 100%), 1fr)); gap: 0.6rem; margin-top: 0.4rem }
 

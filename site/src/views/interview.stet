@@ -4,6 +4,7 @@ import ../rules/plan { Plan, plan }
 import ../state
 import ./arrivals { Arrivals }
 import ./line { Line }
+import ./navigation
 import ./prompts { Choice, choices, prompt }
 import ./wording { outcome_text, people }
 
@@ -72,9 +73,35 @@ view ChoiceButton(choice: Choice) {
 }
 
 view Finished() {
-  <section class="card stack question">
-    <p class="eyebrow">"No more questions"</p>
-    <h2 id="question" tabindex="-1">"You've drawn your line"</h2>
-    <p class="result">"It comes to {outcome_text(state.proposal)}."</p>
+  <section class="card finished">
+    <div class="stack">
+      if state.current.households.size < 2 {
+        <h2 id="question" tabindex="-1">"Who might come?"</h2>
+        <p>"List some households and circles, and the questions will start."</p>
+        <div>
+          <button class="primary" on.click={navigation.show(:people)}>"List your people"</button>
+        </div>
+      } else {
+        <p class="eyebrow">"No more questions"</p>
+        <h2 id="question" tabindex="-1">"You've drawn your line"</h2>
+        <p class="result">{conclusion()}</p>
+        <div class="row">
+          <button class="primary" on.click={navigation.show(:guest_list)}>
+            "See the guest list"
+          </button>
+          <button on.click={navigation.show(:extras)}>"Try one more"</button>
+        </div>
+      }
+    </div>
+    <img class="wide-only" src="/dol-table.svg" alt="" width="260" height="200"/>
   </section>
+}
+
+fn conclusion() -> Text {
+  count = people(state.proposal.headcount)
+  if state.proposal.recommended is none {
+    return "It's a dol for {count}, and you'll need a bigger room."
+  }
+
+  "It's a dol for {count}. {state.proposal.room.name} has a seat for everyone."
 }

@@ -44,6 +44,9 @@ test "a whole interview goes from the largest stakes to the smallest" {
   answer(tab, "We'd book a bigger room for them")
   expect asked(tab) == "You've drawn your line"
   expect verdict(tab) == "Small hall: 31 people, 40 seats"
+  expect tab.is_visible("It's a dol for 31 people. Small hall has a seat for everyone.")
+  tab.click("See the guest list")
+  expect tab.is_visible("13 invitations, 31 people, Small hall")
 }
 
 test "a question that's put off comes back after the others" {

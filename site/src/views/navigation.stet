@@ -5,6 +5,7 @@ pub table Section | label: Str {
   interview       | "Interview"
   obligations     | "Obligations"
   extras          | "One more?"
+  guest_list      | "Guest list"
 }
 
 pub var section = Section.interview

@@ -1,0 +1,57 @@
+// The proposed list, with the reason that each household is on it.
+import fields
+import icons { Icon }
+import extra/data_table
+import widgets/toasts
+import ../rules/reasons { explain }
+import ../state
+import ./wording { member_names, outcome_text, reason_text }
+
+data Row { id: Int, name: Text, members: Text, why: Text, size: Int }
+pub Row is fields.Fields
+
+live rows = explain(state.current, state.proposal.invited).map(arrival => {
+  household = state.current.household(arrival.household)
+  Row {
+    id: Int(arrival.household),
+    name: household.name,
+    members: member_names(household),
+    why: reason_text(state.current, arrival.reason) else household.wish.label,
+    size: household.members.size,
+  }
+})
+
+// The reasons are left out, since the list may well be pasted into the family's group chat.
+action copy_list() {
+  skip if running
+
+  lines = @rows.sorted_by(row => row.id).map(row => "{row.name} ({row.size}): {row.members}")
+  if await Clipboard.write("Guest list: {outcome_text(state.proposal)}\n\n{lines.join("\n")}") {
+    toasts.show("Copied, without your reasons.", kind: :success)
+  } else {
+    toasts.show("This browser wouldn't copy the list.", kind: :error)
+  }
+}
+
+pub view GuestList() {
+  live columns = [
+    data_table.column("name", "Household", cell_class: "wrap"),
+    data_table.column("members", "Who", cell_class: "wrap"),
+    data_table.column("why", "Why", cell_class: "wrap"),
+    data_table.column("size", "Seats"),
+  ]
+  live table = data_table.table(@rows, row => "{row.id}", @columns, is_paged: false)
+
+  <section class="stack">
+    <header class="section-header">
+      <hgroup>
+        <h2>"Guest list"</h2>
+        <p>"{@rows.size.with_noun("invitation", "invitations")}, {outcome_text(state.proposal)}"</p>
+      </hgroup>
+      <button class="primary" on.click={copy_list()}>
+        <Icon name={icons.clipboard_list}/>"Copy the list"
+      </button>
+    </header>
+    <data_table.Table table={@table} label="Guest list" empty="Nobody is invited yet."/>
+  </section>
+}
