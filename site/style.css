@@ -6,7 +6,7 @@
   --radius: 12px;
   --font-size: 15px;
   --font-heading: "Iowan Old Style", "Palatino Linotype", Palatino, Georgia, "Liberation Serif", serif;
-  --paper: light-dark(#fbf6ec, #191514);
+  --background: light-dark(#fbf6ec, #141110);
 
   /* The colors of saekdong, the striped silk of a baby's sleeves. */
   --red: #cf4a4e;
@@ -17,7 +17,7 @@
   --pink: #e88bab;
 }
 
-html, body { background: var(--paper) }
+html, body { background: var(--background) }
 
 body::before {
   content: "";

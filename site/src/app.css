@@ -5,8 +5,13 @@ h1 { flex: 1; font-size: clamp(1.1rem, 3vw, 1.7rem); line-height: 1.1 }
 
 main { display: grid; grid-template-columns: minmax(0, 1fr) 25rem; gap: 2rem; align-items: start }
 
-.panel { --gap: 1.75rem }
+.panel { --gap: 2rem; padding-top: 1.25rem }
 
 @media (max-width: 60rem) {
   main { grid-template-columns: minmax(0, 1fr) }
+}
+
+@media (max-width: 30rem) {
+  .section-tabs { justify-content: space-between; gap: 0.4rem }
+  .section-tabs :global([role="tab"]) { font-size: 0.8rem }
 }

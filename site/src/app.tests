@@ -1,4 +1,4 @@
-import test_tabs { css, open_tab }
+import test_tabs { css, open_tab, role }
 import ./views/steps { open_sample, verdict }
 
 with test_tabs
@@ -21,4 +21,16 @@ test "a saved list that's damaged is reported" {
   tab.store(:local, "dol", `{"party":{"rooms":[]}}`)
   tab.reload()
   expect tab.is_visible("The list that was saved in this browser couldn't be read.")
+}
+
+test "every section fits a phone, which always shows the count and the room" {
+  tab = open_sample()
+  tab.resize(360, 740)
+  for section in Section.all {
+    tab.click(role(:tab, section.label))
+    expect not tab.overflows_horizontally(css("html"))
+  }
+
+  expect not tab.overflows_horizontally(css("[role=tablist]"))
+  expect tab.texts(css(".gist")) == ["10 people, Family meal"]
 }

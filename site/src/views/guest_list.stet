@@ -38,7 +38,7 @@ pub view GuestList() {
     data_table.column("name", "Household", cell_class: "wrap"),
     data_table.column("members", "Who", cell_class: "wrap"),
     data_table.column("why", "Why", cell_class: "wrap"),
-    data_table.column("size", "Seats"),
+    data_table.column("size", "Seats", width: 80),
   ]
   live table = data_table.table(@rows, row => "{row.id}", @columns, is_paged: false)
 

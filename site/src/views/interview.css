@@ -1,3 +1,4 @@
+.card { border: 1px solid var(--border) }
 .question { --gap: 1rem; padding: clamp(1rem, 3vw, 1.75rem) }
 .finished { display: flex; align-items: center; justify-content: space-between; gap: 1.5rem; padding: 1.75rem }
 h2 { margin-top: -0.5rem; font-size: clamp(1.5rem, 3vw, 2.1rem); outline: none }
@@ -15,6 +16,10 @@ h2 { margin-top: -0.5rem; font-size: clamp(1.5rem, 3vw, 2.1rem); outline: none }
   text-align: start;
 }
 
-.choice:hover { border-color: var(--primary); background: var(--selected) }
 .choice small { color: var(--muted-foreground) }
 .choice .changes-room { color: var(--primary-text); font-weight: 600 }
+
+/* On a touch screen, the highlight would stay on an answer to the next question. */
+@media (hover: hover) {
+  .choice:hover { border-color: var(--primary); background: var(--selected) }
+}

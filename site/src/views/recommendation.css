@@ -25,6 +25,9 @@ aside { --gap: 0.8rem }
 .star { color: var(--primary-text) }
 .outcome { color: var(--muted-foreground); font-size: 0.82rem }
 
+.gist { position: fixed; inset: auto 0 0; z-index: 5; min-height: 2.75rem; border-radius: 0; white-space: normal }
+
 @media screen and (min-width: 60.01rem) {
+  .gist { display: none }
   aside { position: sticky; top: 1rem; max-height: calc(100dvh - 2rem); overflow-y: auto }
 }

@@ -5,7 +5,7 @@ import ../rules/plan
 import ../state
 import ./floor_plan { FloorPlan }
 import ./rooms_editor { RoomsEditor }
-import ./wording { people, seats }
+import ./wording { outcome_text, people, seats }
 
 live essential_count = headcount(state.current, plan.down_to(state.current, :essential))
 live wanted = plan.down_to(state.current, :wanted)
@@ -14,7 +14,7 @@ live wanted_count = headcount(state.current, @wanted)
 pub view Recommendation(considered: [HouseholdId]) {
   var is_editing = false
 
-  <aside class="card stack" aria-label="Recommendation">
+  <aside id="recommendation" class="card stack" aria-label="Recommendation">
     <div class="stack verdict" aria-live="polite">
       if state.proposal.recommended is some(recommended) {
         <Verdict recommended={recommended}/>
@@ -33,6 +33,11 @@ pub view Recommendation(considered: [HouseholdId]) {
       }
     </div>
   </aside>
+
+  // On a narrow screen the panel is far down the page, so its gist stays in sight.
+  <button class="primary gist" on.click={Window.scroll_to("recommendation")}>
+    {outcome_text(state.proposal)}
+  </button>
   if @is_editing { <RoomsEditor on.close={@is_editing = false}/> }
 }
 
