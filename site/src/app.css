@@ -1,7 +1,8 @@
 .page { max-width: 78rem; margin-inline: auto; padding: 0 clamp(0.75rem, 3vw, 2rem) 4rem }
 
 header { display: flex; align-items: center; gap: 0.75rem; padding-block: 1.1rem }
-h1 { flex: 1; font-size: clamp(1.1rem, 3vw, 1.7rem); line-height: 1.1 }
+.title { flex: 1 }
+h1 { font-size: clamp(1.1rem, 3vw, 1.7rem); line-height: 1.1 }
 
 main { display: grid; grid-template-columns: minmax(0, 1fr) 25rem; gap: 2rem; align-items: start }
 

@@ -12,7 +12,7 @@ import ./views/interview { Interview }
 import ./views/navigation { Section }
 import ./views/obligations { Groups, Ties }
 import ./views/recommendation { Recommendation }
-import ./views/toolbar { Toolbar }
+import ./views/toolbar { SampleNotice, Toolbar }
 import ./views/welcome { Welcome }
 
 view Page() {
@@ -34,9 +34,12 @@ view Planner() {
 
   <header>
     <img src="/seal.svg" alt="" width="40" height="40"/>
-    <h1>
-      if @baby.is_empty() { "Who comes to the dol" } else { "Who comes to {@baby}'s dol" }
-    </h1>
+    <div class="title">
+      <h1>
+        if @baby.is_empty() { "Who comes to the dol" } else { "Who comes to {@baby}'s dol" }
+      </h1>
+      if state.current.is_sample { <SampleNotice/> }
+    </div>
     <Toolbar/>
   </header>
   <main>

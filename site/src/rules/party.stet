@@ -44,6 +44,7 @@ pub type Rooms = List<Room> where it.size > 0
 
 pub data Party {
   baby: Text = "",
+  is_sample: Bool = false,
   households: Map<HouseholdId, Household> = Map(),
   circles: Map<CircleId, Circle> = Map(),
   ties: List<Tie> = [],

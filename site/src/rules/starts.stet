@@ -35,7 +35,7 @@ table SampleCircle | title: Str        | rule: CircleRule {
 
 // Sora is in two circles, and three of Mom's relatives oblige each other in a ring.
 pub fn sample() -> Party {
-  var party = blank("Haneul")
+  var party = Party { ..blank("Haneul"), is_sample: true }
   for circle in SampleCircle.all {
     party.circles[CircleId(Int(circle))] = Circle { name: circle.title, rule: circle.rule }
   }

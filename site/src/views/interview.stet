@@ -14,6 +14,13 @@ var postponed: List<Topic> = []
 live open_questions = questions(state.current, state.proposal.invited)
 pub live queue = @open_questions.sorted_by(question => @postponed.find(question.topic) else -1)
 
+// The next party's questions would have the same topics.
+task forget_postponed {
+  restart on state.has_started
+
+  @postponed = []
+}
+
 fn postpone(topic: Topic) {
   @postponed.retain(other => other != topic)
   @postponed.push(topic)
@@ -68,7 +75,13 @@ view ChoiceButton(choice: Choice) {
   // The second half of a double click would land on the next question, which nobody has read.
   <button class="plain choice" on.click={if event.click_count < 2 { give(choice.answer) }}>
     <strong>{choice.label}</strong>
-    <small class.changes-room={@changes_room}>"→ {outcome_text(@outcome)}"</small>
+    <small class.changes-room={@changes_room}>
+      if outcome_text(@outcome) == outcome_text(state.proposal) {
+        "Still {people(@outcome.headcount)}"
+      } else {
+        "→ {outcome_text(@outcome)}"
+      }
+    </small>
   </button>
 }
 

@@ -12,10 +12,11 @@ test "the first question shows who's at stake, and what each answer would do" {
     == ["Aunt Eunhee", "Cousin Jiho", "Cousin Seoyeon", "Cousin Hyunwoo", "Cousin Mina"]
   expect tab.texts(css(".arrivals small"))[..2]
     == ["Comes with Aunt Eunhee", "Cousins: all or none"]
+  expect tab.is_visible("Recommended so far")
   expect tab.count(css(".maybe")) == 13 and tab.is_visible("13 in question")
   expect tab.texts(css(".choice small")) == [
     "→ 23 people, Private dining room", "→ 23 people, Private dining room",
-    "→ 10 people, Family meal", "→ 10 people, Family meal",
+    "Still 10 people", "Still 10 people",
   ]
   answer(tab, "Yes, it does")
   expect verdict(tab) == "Private dining room: 23 people, 24 seats"

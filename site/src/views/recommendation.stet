@@ -4,6 +4,7 @@ import ../rules/party { HouseholdId, Room }
 import ../rules/plan
 import ../state
 import ./floor_plan { FloorPlan }
+import ./interview
 import ./rooms_editor { RoomsEditor }
 import ./wording { outcome_text, people, seats }
 
@@ -45,7 +46,13 @@ view Verdict(recommended: Room) {
   live room = state.proposal.room
 
   <p class="eyebrow">
-    if @room == recommended { "Recommended" } else { "Your choice" }
+    if @room != recommended {
+      "Your choice"
+    } else if interview.queue.is_empty() {
+      "Recommended"
+    } else {
+      "Recommended so far"
+    }
   </p>
   <div class="headline">
     <h2>{@room.name}</h2>

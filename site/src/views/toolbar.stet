@@ -2,9 +2,12 @@
 import browser
 import icons { Icon }
 import json
+import unicode
 import widgets/dialog
 import widgets/menus
+import ../rules/party { Party }
 import ../state
+import ./editor { Editor }
 
 action start_over() {
   skip if running
@@ -23,6 +26,8 @@ fn download() {
 }
 
 pub view Toolbar() {
+  var is_renaming = false
+
   <div class="row toolbar">
     <button
       class="ghost"
@@ -43,8 +48,26 @@ pub view Toolbar() {
     </button>
     <menus.Menu class="ghost icon" aria-label="More">
       view label() { <Icon name={icons.ellipsis}/> }
+      <menus.MenuItem on.click={@is_renaming = true}>"Change the baby's name"</menus.MenuItem>
       <menus.MenuItem on.click={download()}>"Save to a file"</menus.MenuItem>
       <menus.MenuItem on.click={start_over()}>"Start over"</menus.MenuItem>
     </menus.Menu>
   </div>
+  if @is_renaming { <BabyEditor on.close={@is_renaming = false}/> }
+}
+
+view BabyEditor(on.close) {
+  var name = copy state.current.baby
+  live renamed = Party { ..state.current, baby: unicode.trim(@name) }
+
+  <Editor title="Whose dol is it?" outcome={:edited(@renamed)} on.close={on.close()}>
+    <label>"Baby's name" <input value={edit @name} autocomplete="off"/></label>
+  </Editor>
+}
+
+pub view SampleNotice() {
+  <p class="sample muted">
+    "This family is made up. "
+    <button class="link" on.click={start_over()}>"Start your own list"</button>
+  </p>
 }

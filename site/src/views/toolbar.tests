@@ -53,3 +53,21 @@ test "a saved file opens in another browser, and any other file is refused" {
   phone.drop_files(css("h1"), ["dol.json"])
   expect verdict(phone) == with_cousins
 }
+
+test "leaving the sample forgets which of its questions were put off" {
+  tab = open_sample()
+  tab.click("Ask me later")
+  tab.click("Start your own list")
+  tab.click("Clear everything")
+  tab.click("Try a sample family")
+  expect tab.is_visible("Does inviting Aunt Eunsook mean inviting Aunt Eunhee?")
+}
+
+test "the baby's name can be corrected" {
+  tab = open_sample()
+  tab.click("More")
+  tab.click("Change the baby's name")
+  tab.type("Baby's name", "하늘")
+  tab.click("Save")
+  expect tab.texts(css("h1")) == ["Who comes to 하늘's dol"]
+}
