@@ -10,8 +10,11 @@ pub fn bands(party: Party) -> List<Band> {
   reaches = [Wish.essential, :wanted, :if_space].map(wish => (wish, down_to(party, wish)))
   Wish.all.map(wish => {
     households = party.households.keys().filter(id => {
-      strongest = reaches.first_where(((_, reach)) => reach.has(id))
-      (strongest?.0 else party.household(id).wish) == wish
+      for (strongest, reach) in reaches {
+        if reach.has(id) { return strongest == wish }
+      }
+
+      party.household(id).wish == wish
     })
 
     Band { wish, headcount: headcount(party, Set.of(households)), households }

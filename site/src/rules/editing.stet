@@ -20,7 +20,7 @@ pub fn household_form(party: Party, id: HouseholdId?) -> HouseholdForm {
   household = party.household(id else return HouseholdForm { members: [MemberForm {}] })
   members = household.members.map(person => MemberForm {
     name: person.name,
-    circles: person.circles.map(circle => copy party.circle(circle).name),
+    circles: person.circles.filter_map(circle => copy party.circles.get(circle)?.name),
   })
 
   HouseholdForm { name: household.name, members, wish: household.wish }

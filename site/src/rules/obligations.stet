@@ -70,7 +70,7 @@ pub fn invite(party: Party, already: Invited, added: [HouseholdId]) -> Invited {
   invited
 }
 
-pub spec fn would_do(party: Party, list: Invited, already: Invited, added: [HouseholdId]) -> Bool {
+spec fn would_do(party: Party, list: Invited, already: Invited, added: [HouseholdId]) -> Bool {
   honors_obligations(party, list)
     and every id in already { list.has(id) }
     and every id in added { list.has(id) }

@@ -1,5 +1,7 @@
 figure { margin: 0; --floor: light-dark(#fbf1dd, #2c2520); --wood: light-dark(#c9a77c, #77604a) }
-svg { display: block; width: 100%; max-height: 22rem }
+
+/* The height is fixed, so that a preview doesn't move the buttons below it during a click. */
+svg { display: block; width: 100%; height: 16rem }
 
 .walls { fill: var(--floor); stroke: var(--wood); stroke-width: 2.5 }
 .door { fill: var(--floor) }

@@ -14,7 +14,7 @@ pub view Line() {
   <section class="stack line">
     <hgroup>
       <h3>"Where you draw the line"</h3>
-      <p>"The room is sized for everyone above it. Pick a household to change your mind."</p>
+      <p>"The recommendation goes by who's above it. Pick a household to change your mind."</p>
     </hgroup>
     for band in @above { <BandRow band={band}/> }
     <p class="rule">"{people(@above.sum(band => band.headcount))} above the line"</p>

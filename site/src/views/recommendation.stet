@@ -29,7 +29,7 @@ pub view Recommendation(considered: [HouseholdId]) {
       <button class="link end" on.click={@is_editing = true}>"Edit rooms"</button>
     </div>
     <div class="rooms" role="group" aria-label="Try another room">
-      for room in state.current.rooms.sorted_by(room => room.seats) key room.name {
+      for index, room in state.current.rooms.sorted_by(room => room.seats) key index {
         <RoomButton room={room}/>
       }
     </div>

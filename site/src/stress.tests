@@ -1,0 +1,41 @@
+// Harder use than the page is likely to get.
+import test_tabs { css, role }
+import ./rules/fixtures { add_circle, party_of, tie }
+import ./rules/party { CircleRule, Party, Wish }
+import ./views/steps { open_party, open_sample, verdict }
+
+with test_tabs
+
+// It has 450 people in ten circles. The first 45 households are a ring, of which one is essential.
+fn large_party() -> Party {
+  wishes = [Wish.if_space, :undecided, :if_obliged]
+  var party = party_of(
+    List.filled_by(150, n => (3, if n == 0 { Wish.essential } else { wishes[n % 3] })),
+    rooms: [20, 135, 250, 500],
+  )
+  party.ties = List.filled_by(45, n => tie(n, (n + 1) % 45))
+  for circle in 0..10 {
+    add_circle(
+      edit party,
+      CircleRule.all[circle % 3],
+      List.filled_by(15, n => (circle * 15 + n, 0)),
+    )
+  }
+
+  party
+}
+
+test "a very large party can be interviewed" {
+  set_time_limit(120s)
+  tab = open_party(large_party())
+  for _ in 0..5 { tab.click(css(".choice:last-child")) }
+  tab.click(role(:tab, "One more?"))
+  expect verdict(tab) == "Room for 135: 135 people, 135 seats"
+}
+
+test "clicking and typing at random breaks nothing" {
+  set_time_limit(120s)
+  tab = open_sample()
+  tab.click(role(:tab, each("People", "Interview", "Obligations", "One more?")))
+  tab.run_random_steps(60)
+}
