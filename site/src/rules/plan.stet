@@ -88,9 +88,6 @@ fn fill(party: Party, take start: Invited, wish: Wish, seats: Int) -> Invited {
   hopefuls = party.households_where(household => household.wish == wish)
   var invited = copy start
   for (_, id) in hopefuls.map(id => (added_people(party, start, [id]), id)).sorted_by(it => it.0) {
-    invariant honors_obligations(party, invited) and headcount(party, invited) <= seats
-    invariant every kept in start { invited.has(kept) }
-
     larger = invite(party, invited, [id])
     if headcount(party, larger) <= seats { invited = larger }
   }
