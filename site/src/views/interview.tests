@@ -1,4 +1,4 @@
-import test_tabs { BrowserTab, css }
+import test_tabs { BrowserTab, css, role }
 import ./steps { answer, open_sample, verdict }
 
 with test_tabs
@@ -68,4 +68,25 @@ test "a double click answers one question" {
   answer(tab, "Yes, it does")
   tab.double_click(css(".choice strong", text: "Yes, it's all or none"))
   expect asked(tab).contains("College friends, must you")
+}
+
+test "a tie only goes both ways if the answer says so" {
+  (reply, group_count) = each(("Yes, it does", 2), ("Yes, and the other way too", 3))
+  tab = open_sample()
+  answer(tab, reply)
+  tab.click(role(:tab, "Obligations"))
+  expect tab.count(css(".group")) == group_count
+}
+
+test "each wish puts a household in its own band" {
+  (reply, band) = each(
+    ("They're essential", "essential"),
+    ("We'd book a bigger room for them", "wanted"),
+    ("Only if there's space", "if_space"),
+    ("Only if we have to", "if_obliged"),
+  )
+  tab = open_sample()
+  answer(tab, "No, it doesn't")
+  answer(tab, reply)
+  expect tab.texts(css("[data-wish={band}] .name")).has("Aunt Eunhee")
 }

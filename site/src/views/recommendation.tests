@@ -1,6 +1,6 @@
 import test_tabs { css }
 import ../rules/fixtures { party_of }
-import ./steps { open_party, verdict }
+import ./steps { answer, open_party, verdict }
 
 with test_tabs
 
@@ -34,4 +34,12 @@ test "the page says so when the essential guests exceed every room" {
     css(".why"),
     "come to 23 people. Your largest room, Room for 20, is 3 seats short.",
   )
+}
+
+test "a room that the essential guests just fill can be picked, and picking doesn't pin it" {
+  tab = open_party(party_of([(10, :essential), (1, :undecided)]))
+  expect tab.texts(css(".room .outcome")) == ["10 invited", "10 invited"]
+  tab.click(css(".room:nth-child(1)"))
+  answer(tab, "We'd book a bigger room for them")
+  expect verdict(tab) == "Room for 20: 11 people, 20 seats"
 }
