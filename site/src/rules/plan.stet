@@ -110,6 +110,10 @@ pub fn plan(party: Party) -> Plan {
   claim result.headcount == headcount(party, result.invited)
   claim party.rooms.has(result.room)
 
+  // What's proved of these two functions is then true of the plan that the page shows.
+  claim result.recommended == recommended_room(party)
+  claim identical(result.invited, propose(party, result.room.seats))
+
   // Nobody is left without a seat unless the parents are told that no room will do.
   claim result.recommended is none or result.headcount <= result.room.seats
   claim (result.recommended is none)
