@@ -1,7 +1,7 @@
 import test_tabs { BrowserTab, css, role }
 import ../rules/fixtures { party_of, tie }
 import ../rules/party { Party }
-import ./steps { open_party, verdict }
+import ./steps { answer, open_party, open_sample, verdict }
 
 with test_tabs
 
@@ -9,6 +9,23 @@ fn open_extras(party: Party) -> BrowserTab {
   tab = open_party(party)
   tab.click(role(:tab, "One more?"))
   tab
+}
+
+// The sample family, after an interview in which nobody was worth a bigger room.
+fn open_cautious_sample() -> BrowserTab {
+  replies = ["Only if there's space", "No, it doesn't", "No, we can pick and choose"]
+  tab = open_sample()
+  while replies.first_where(it => tab.is_visible(css(".choice strong", text: it))) is some(reply) {
+    answer(tab, reply)
+  }
+
+  tab.click(role(:tab, "One more?"))
+  tab
+}
+
+// Reads a part of the card whose button invites `name`.
+fn on_card(tab: BrowserTab, name: Str, part: Str) -> List<Text> {
+  tab.texts(css(".extra:has([aria-label=\"Invite {name}\"]) {part}"))
 }
 
 test "each invitation shows whom it adds and the room that takes, and does just that" {
@@ -28,6 +45,26 @@ test "each invitation shows whom it adds and the room that takes, and does just 
   tab.click("Invite House 1")
   expect verdict(tab) == "Room for 20: 11 people, 20 seats"
   expect tab.texts(css(".added")) == ["+15"]
+}
+
+test "a card's total counts those who would get the bigger room's spare seats" {
+  tab = open_cautious_sample()
+  expect verdict(tab) == "Family meal: 11 people, 12 seats"
+  expect on_card(tab, "Hana and Kevin", ".added") == ["+2"]
+  expect on_card(tab, "Hana and Kevin", ".effect") == ["Makes 23, which needs Private dining room"]
+  tab.click("Invite Hana and Kevin")
+  expect verdict(tab) == "Private dining room: 23 people, 24 seats"
+}
+
+test "a card's total leaves out those who would lose their seats" {
+  var party = party_of([(3, :essential), (3, :if_space), (2, :if_space), (3, :undecided)])
+  party.ties = [tie(2, 3)]
+  tab = open_extras(party)
+  expect verdict(tab) == "Room for 10: 6 people, 10 seats"
+  expect on_card(tab, "House 3", ".added") == ["+3"]
+  expect on_card(tab, "House 3", ".effect") == ["Makes 8, which still fits"]
+  tab.click("Invite House 3")
+  expect verdict(tab) == "Room for 10: 8 people, 10 seats"
 }
 
 test "the parents are told if an invitation costs someone else their seat" {
