@@ -1,7 +1,8 @@
 import test_tabs { BrowserTab, css, role }
-import ../rules/fixtures { party_of, tie }
+import ../rules/fixtures { Few, Sketch, party_of, tie }
 import ../rules/party { Party }
 import ./steps { answer, open_party, open_sample, verdict }
+import ./wording { people }
 
 with test_tabs
 
@@ -65,6 +66,52 @@ test "a card's total leaves out those who would lose their seats" {
   expect on_card(tab, "House 3", ".effect") == ["Makes 8, which still fits"]
   tab.click("Invite House 3")
   expect verdict(tab) == "Room for 10: 8 people, 10 seats"
+}
+
+// The households that the floor plan has given seats to.
+fn seated(tab: BrowserTab, party: Party) -> Set<Text> {
+  names = party.households.map((_, household) => copy household.name)
+  Set.of(names.filter(name => tab.count(css(".guest[data-tip$=\"({name})\"]")) > 0))
+}
+
+// What a card has to say of these households, which is nothing if there are none.
+fn tally(party: Party, names: Set<Text>, words: Str) -> List<Text> {
+  size = party.households.values().filter(it => names.has(it.name)).sum(it => it.members.size)
+  if size == 0 { [] } else { ["{people(size)} {words}"] }
+}
+
+test "after Invite, the list is exactly what the card said" (
+  sketch: Sketch,
+  room_choice: Few,
+  card_choice: Few,
+) {
+  set_time_limit(120s)
+  var party = sketch.party()
+  party.chosen_room = party.rooms.get(room_choice)?.name
+  tab = open_extras(party)
+  before = seated(tab, party)
+  room_before = tab.texts(css(".verdict h2"))
+
+  offered = tab.count(css(".extra button"))
+  if offered == 0 { return }
+  card = ".extra:nth-child({card_choice % offered + 1})"
+  chain = tab.texts(css("{card} .chain strong"))
+  brought = Set.of(if chain.is_empty() { tab.texts(css("{card} h3")) } else { chain })
+  joining = Set.of(tab.texts(css("{card} .joining li")))
+  leaving = Set.of(tab.texts(css("{card} .leaving li")))
+  expect tab.texts(css("{card} .tally"))
+    == tally(party, joining, "would also come, through spare seats")
+      + tally(party, leaving, "would lose their place")
+  promise = tab.texts(css("{card} .effect"))
+
+  tab.click(css("{card} button"))
+  room = tab.texts(css(".verdict h2"))
+  fit = if room == room_before { "still fits" } else { "needs {room[0]}" }
+  expect promise == ["Makes {tab.count(css(".guest"))}, which {fit}"]
+  after = seated(tab, party)
+  expect after.has_all(brought)
+  expect after.difference(before).difference(brought) == joining
+  expect before.difference(after) == leaving
 }
 
 test "the parents are told if an invitation costs someone else their seat" {
