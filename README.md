@@ -16,7 +16,7 @@ Start your own list, or try the sample family.
 1. **People.** List households, and circles such as cousins or coworkers. A circle takes all of its households at once, one on each line.
 2. **Interview.** Say whether this aunt means that one, whether a circle is all or none, and how much you want each group. The question that could add the most people comes first, and each answer shows what it would do before you give it.
 3. **Obligations.** See the groups that must come together, and add or remove a tie by hand.
-4. **One more?** See whom each extra invitation brings, why, and which room that would take.
+4. **One more?** See whom each extra invitation brings, why, which room that would take, and who else would gain or lose a seat.
 5. **Guest list.** See why each household is on it, and copy it without the reasons.
 
 The recommended room is always alongside, with a dot for each guest. You can try the other rooms there, or give your own. The ⋯ menu saves everything to a file, which the first screen opens.
@@ -38,6 +38,7 @@ The brief left these open, so they were decided here.
 - The interview only asks about a pair who share a circle, when the list has one and not the other. So trying another room can raise new questions.
 - A room that you pick is kept until the essential guests outgrow it.
 - Invite, under "One more?", marks a group as worth a bigger room, and moves to the room that it named. If others would still take the seats, it marks the group as essential. It says if anyone lost a seat.
+- A card under "One more?" gives the total and the room that Invite leads to. Its "+2" and its chain, like the outlines on the floor plan, are the group and whom it obliges. Apart from those, it counts and names any who would come on through spare seats, and any who would lose their seats. A list of more than four households is folded. A card that no room holds gives today's total plus its own.
 - The page can't know that two entries are one person. When a name is repeated, it won't save until you say that they're different people. It won't notice one person under two spellings.
 
 ## What's proved

@@ -1,5 +1,6 @@
 // What one more invitation would bring.
 import ./groups { Group, groups }
+import ./obligations { Invited, invite }
 import ./party { Party, Room }
 import ./plan { Plan, added_people, plan, recommended_room, smallest_room_for }
 
@@ -32,5 +33,22 @@ pub fn invite_extra(edit party: Party, group: Group, room: Room) {
   party.chosen_room = if recommended_room(party) == room { none } else { room.name }
   if not plan(party).invited.has(group[0]) {
     for id in group { party.household(id).wish = :essential }
+  }
+}
+
+// The list once a group is invited. Spare seats are then given out afresh, so besides the group and
+// whom it obliges, other households may be `joining` the list or `leaving` it.
+pub data Forecast { room: Room, headcount: Int, joining: Invited, leaving: Invited }
+
+// Tries the invitation on a copy of the party.
+pub fn forecast(party: Party, current: Plan, group: Group, room: Room) -> Forecast {
+  var imagined = copy party
+  invite_extra(edit imagined, group, room)
+  after = plan(imagined)
+  Forecast {
+    room: after.room,
+    headcount: after.headcount,
+    joining: after.invited.difference(invite(party, current.invited, group)),
+    leaving: current.invited.difference(after.invited),
   }
 }

@@ -5,8 +5,15 @@
 .added { padding: 0.45rem 0; border-radius: 10px; background: var(--warning-soft); color: var(--warning); font-size: 1.15rem; font-weight: 700; text-align: center }
 .fits .added { background: var(--success-soft); color: var(--success) }
 .effect { color: var(--muted-foreground); font-size: 0.875rem }
-.chain { grid-column: 2 / -1 }
+.chain, .seat-changes { grid-column: 2 / -1 }
+
+.seat-changes { font-size: 0.82rem }
+.tally { font-weight: 600 }
+.joining .tally { color: var(--warning) }
+.leaving .tally { color: var(--danger) }
+.names { display: flex; flex-wrap: wrap; gap: 0.25rem; margin-top: 0.25rem }
+.names li { padding: 0.1rem 0.45rem; border-radius: 6px; background: var(--muted) }
 
 @media (max-width: 36rem) {
-  .chain { grid-column: 1 / -1 }
+  .chain, .seat-changes { grid-column: 1 / -1 }
 }

@@ -1,12 +1,15 @@
 // Everyone who's off the list, and what inviting them would bring.
 import widgets/toasts
-import ../rules/extras { Extra, extras, invite_extra }
+import ../rules/extras { Extra, Forecast, extras, forecast, invite_extra }
 import ../rules/groups { Group }
 import ../rules/guests { headcount }
+import ../rules/obligations { Invited }
 import ../rules/party { Room }
 import ../state
 import ./arrivals { Arrivals, Dots }
 import ./wording { group_name, outcome_text, people }
+
+const most_unfolded_names = 4
 
 // The group under the pointer or the focus, which the floor plan sketches in.
 pub var previewed: Group = []
@@ -45,6 +48,8 @@ pub view Extras() {
 }
 
 view ExtraCard(extra: Extra) {
+  live outcome = extra.room.map(room => forecast(state.current, state.proposal, extra.group, room))
+
   name = group_name(state.current, extra.group)
   first = state.current.household(extra.group[0])
   comes_alone = extra.added == first.members.size
@@ -62,7 +67,7 @@ view ExtraCard(extra: Extra) {
       <h3>
         "{name} " if comes_alone { <Dots household={first}/> }
       </h3>
-      <p class="effect">"Makes {state.proposal.headcount + extra.added}, {effect(extra)}"</p>
+      <p class="effect">{effect(extra, @outcome)}</p>
     </div>
     if extra.room is some(room) {
       <button
@@ -75,10 +80,45 @@ view ExtraCard(extra: Extra) {
     if not comes_alone {
       <div class="chain"><Arrivals added={extra.group[..1]}/></div>
     }
+    if @outcome is some(after) {
+      <SeatChanges
+        kind="joining"
+        households={after.joining}
+        words="would also come, through spare seats"
+      />
+      <SeatChanges kind="leaving" households={after.leaving} words="would lose their place"/>
+    }
   </article>
 }
 
-fn effect(extra: Extra) -> Text {
-  room = extra.room else return "which no room holds"
-  if room == state.proposal.room { "which still fits" } else { "which needs {room.name}" }
+view SeatChanges(kind: Literal, households: Invited, words: Str) {
+  if households.is_empty() { return }
+
+  tally = "{people(headcount(state.current, households))} {words}"
+
+  if households.size <= most_unfolded_names {
+    <div class="seat-changes {kind}">
+      <p class="tally">{tally}</p>
+      <Names households={households}/>
+    </div>
+  } else {
+    <details class="seat-changes {kind}">
+      <summary class="tally">{tally}</summary>
+      <Names households={households}/>
+    </details>
+  }
+}
+
+view Names(households: Invited) {
+  <ul class="bare names">
+    for id in households.keys().sorted_by(it => Int(it)) key Int(id) {
+      <li>{state.current.household(id).name}</li>
+    }
+  </ul>
+}
+
+fn effect(extra: Extra, outcome: Forecast?) -> Text {
+  after = outcome else return "Makes {state.proposal.headcount + extra.added}, which no room holds"
+  fit = if after.room == state.proposal.room { "still fits" } else { "needs {after.room.name}" }
+  "Makes {after.headcount}, which {fit}"
 }

@@ -1,6 +1,6 @@
 import test_tabs { BrowserTab, css, role }
 import ../rules/fixtures { Few, Sketch, party_of, tie }
-import ../rules/party { Party }
+import ../rules/party { Party, Wish }
 import ./steps { answer, open_party, open_sample, verdict }
 import ./wording { people }
 
@@ -53,6 +53,10 @@ test "a card's total counts those who would get the bigger room's spare seats" {
   expect verdict(tab) == "Family meal: 11 people, 12 seats"
   expect on_card(tab, "Hana and Kevin", ".added") == ["+2"]
   expect on_card(tab, "Hana and Kevin", ".effect") == ["Makes 23, which needs Private dining room"]
+  expect on_card(tab, "Hana and Kevin", ".tally")
+    == ["10 people would also come, through spare seats"]
+  expect on_card(tab, "Hana and Kevin", ".joining li")
+    == ["Sora's family", "Director Han", "Minseok and Yuri", "Jiwoo's family"]
   tab.click("Invite Hana and Kevin")
   expect verdict(tab) == "Private dining room: 23 people, 24 seats"
 }
@@ -64,8 +68,32 @@ test "a card's total leaves out those who would lose their seats" {
   expect verdict(tab) == "Room for 10: 6 people, 10 seats"
   expect on_card(tab, "House 3", ".added") == ["+3"]
   expect on_card(tab, "House 3", ".effect") == ["Makes 8, which still fits"]
+  expect on_card(tab, "House 3", ".seat-changes") == [
+    "2 people would also come, through spare seats House 2",
+    "3 people would lose their place House 1",
+  ]
   tab.click("Invite House 3")
   expect verdict(tab) == "Room for 10: 8 people, 10 seats"
+}
+
+test "a card says nothing of spare or lost seats when there are none" {
+  tab = open_sample()
+  tab.click(role(:tab, "One more?"))
+  parts = ":is(.added, .effect, .seat-changes)"
+  expect on_card(tab, "Dongwook", parts) == ["+1", "Makes 11, which still fits"]
+  expect on_card(tab, "Aunt Eunhee", parts) == ["+13", "Makes 23, which needs Private dining room"]
+}
+
+test "a long list of names is folded, and opens within a phone's screen" {
+  party =
+    party_of(List.filled_by(9, n => if n == 0 { (10, Wish.essential) } else { (1, Wish.if_space) }))
+  tab = open_extras(party)
+  tab.resize(360, 740)
+  expect on_card(tab, "House 1", ".tally") == ["7 people would also come, through spare seats"]
+  expect on_card(tab, "House 1", "li").is_empty()
+  tab.click(css(".extra:first-child summary"))
+  expect on_card(tab, "House 1", "li") == [2, 3, 4, 5, 6, 7, 8].map(n => "House {n}")
+  expect not tab.overflows_horizontally(css("html"))
 }
 
 // The households that the floor plan has given seats to.
@@ -95,6 +123,10 @@ test "after Invite, the list is exactly what the card said" (
   offered = tab.count(css(".extra button"))
   if offered == 0 { return }
   card = ".extra:nth-child({card_choice % offered + 1})"
+  for fold in [css("{card} .joining summary"), css("{card} .leaving summary")] {
+    if tab.is_visible(fold) { tab.click(fold) }
+  }
+
   chain = tab.texts(css("{card} .chain strong"))
   brought = Set.of(if chain.is_empty() { tab.texts(css("{card} h3")) } else { chain })
   joining = Set.of(tab.texts(css("{card} .joining li")))
