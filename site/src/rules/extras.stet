@@ -27,13 +27,16 @@ pub fn extras(party: Party, current: Plan) -> List<Extra> {
 }
 
 // Puts a group on the list, in the room that the parents were told it would need. It's only made
-// essential if other guests would otherwise take its seats.
-pub fn invite_extra(edit party: Party, group: Group, room: Room) {
+// essential if other guests would otherwise take its seats. Returns the plan that results.
+pub fn invite_extra(edit party: Party, group: Group, room: Room) -> ignorable Plan {
+  claim identical(result, plan(party))
+
   for id in group { party.household(id).wish = :wanted }
   party.chosen_room = if recommended_room(party) == room { none } else { room.name }
-  if not plan(party).invited.has(group[0]) {
-    for id in group { party.household(id).wish = :essential }
-  }
+  as_wanted = plan(party)
+  if as_wanted.invited.has(group[0]) { return as_wanted }
+  for id in group { party.household(id).wish = :essential }
+  plan(party)
 }
 
 // The list once a group is invited. Spare seats are then given out afresh, so besides the group and
@@ -43,8 +46,7 @@ pub data Forecast { room: Room, headcount: Int, joining: Invited, leaving: Invit
 // Tries the invitation on a copy of the party.
 pub fn forecast(party: Party, current: Plan, group: Group, room: Room) -> Forecast {
   var imagined = copy party
-  invite_extra(edit imagined, group, room)
-  after = plan(imagined)
+  after = invite_extra(edit imagined, group, room)
   Forecast {
     room: after.room,
     headcount: after.headcount,

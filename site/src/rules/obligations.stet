@@ -29,6 +29,7 @@ pub fn obliged_by(party: Party, from: HouseholdId) -> List<HouseholdId> {
   first = party.households.get(from) else return []
   ties = party.ties.filter(tie => tie.from == from)
   circles = party.circles.filter((id, circle) => circle.rule == :all_or_none and first.is_in(id))
+  if ties.is_empty() and circles.is_empty() { return [] }
   var found = List<HouseholdId>()
   for to, second in party.households {
     if ties.has(Tie { from, to }) or circles.any((id, _) => second.is_in(id)) { found.push(to) }

@@ -1,4 +1,5 @@
 // Recommends a room, and proposes a guest list for each room.
+import ./groups { groups }
 import ./guests { headcount }
 import ./obligations { Invited, honors_obligations, invite }
 import ./party { HouseholdId, Party, Room, Wish }
@@ -85,7 +86,10 @@ fn fill(party: Party, take start: Invited, wish: Wish, seats: Int) -> Invited {
   claim honors_obligations(party, result) and headcount(party, result) <= seats
   claim every id in start { result.has(id) }
 
-  hopefuls = party.households_where(household => household.wish == wish)
+  // A group's households all bring the same people, so its first hopeful stands for the rest.
+  hopefuls = groups(party)
+    .filter_map(group => copy group.first_where(id => party.household(id).wish == wish))
+    .sorted_by(id => Int(id))
   var invited = copy start
   for (_, id) in hopefuls.map(id => (added_people(party, start, [id]), id)).sorted_by(it => it.0) {
     larger = invite(party, invited, [id])
