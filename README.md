@@ -51,6 +51,7 @@ These hold for any households, circles, ties and rooms. The claims are in site/s
 - A list only overflows its room if the essential guests do, and then it has them and nobody else (plan.stet).
 - No room is recommended just when the essential guests exceed every room. Otherwise, everyone on the list has a seat (plan.stet).
 - If some room holds everyone above the line, the smallest such room is recommended, and its list has them all (plan.stet).
+- The forecast behind a "One more?" card has the total and the room that Invite leads to. It has just the households that would go off the list, and just those that would come on besides the group and whom it obliges (extras.stet). Drawing the card and its chain is only tested.
 - The questions are in order of their stakes (interview.stet). Choosing the questions and working out the stakes are only tested.
 - Adding a tie keeps the others, and removing a household takes only its own ties with it (party.stet, editing.stet).
 
@@ -58,7 +59,7 @@ The claims and the code share `Household.is_in`, the one line that says whether 
 
 ## What's only tested
 
-- On generated parties: that the obligations agree with a slow model, that groups are the households that bring each other, that an interview ends without repeating itself, that no hoped-for group is left out while it would fit, that each household on a list gets a reason, and that an extra invitation lands in the room that was named.
+- On generated parties: that the obligations and the spare seats agree with slow models, that groups are the households that bring each other, that an interview ends without repeating itself, that no hoped-for group is left out while it would fit, that each household on a list gets a reason, that an extra invitation lands in the room that was named, and that the page after Invite shows what the card said.
 - By examples: who gets spare seats, and how the forms are read.
 - By page tests: what the page shows, and how answers get recorded. They also cover undo, saving, two tabs at once, a phone's screen, a party of 450 and random clicking.
 

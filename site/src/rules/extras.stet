@@ -1,7 +1,7 @@
 // What one more invitation would bring.
 import ./groups { Group, groups }
 import ./obligations { Invited, invite }
-import ./party { Party, Room }
+import ./party { HouseholdId, Party, Room }
 import ./plan { Plan, added_people, plan, recommended_room, smallest_room_for }
 
 // `room` would hold the list with the `added` people on it, and is none if no room would.
@@ -45,6 +45,16 @@ pub data Forecast { room: Room, headcount: Int, joining: Invited, leaving: Invit
 
 // Tries the invitation on a copy of the party.
 pub fn forecast(party: Party, current: Plan, group: Group, room: Room) -> Forecast {
+  spec promised = plan(with_extra(party, group, room))
+  claim result.room == promised.room and result.headcount == promised.headcount
+
+  // Nobody comes on or goes off without being named, and nobody else is named.
+  spec expected = invite(party, current.invited, group)
+  claim every id: HouseholdId {
+    result.joining.has(id) == (promised.invited.has(id) and not expected.has(id))
+      and result.leaving.has(id) == (current.invited.has(id) and not promised.invited.has(id))
+  }
+
   var imagined = copy party
   after = invite_extra(edit imagined, group, room)
   Forecast {
@@ -53,4 +63,11 @@ pub fn forecast(party: Party, current: Plan, group: Group, room: Room) -> Foreca
     joining: after.invited.difference(invite(party, current.invited, group)),
     leaving: current.invited.difference(after.invited),
   }
+}
+
+// The party as the Invite button leaves it.
+spec fn with_extra(party: Party, group: Group, room: Room) -> Party {
+  var changed = party
+  invite_extra(edit changed, group, room)
+  changed
 }
