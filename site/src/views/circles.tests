@@ -1,4 +1,4 @@
-import test_tabs { css, open_tab, role }
+import test_tabs { BrowserTab, css, open_tab, role }
 import ./steps { open_sample, verdict }
 
 with test_tabs
@@ -29,6 +29,45 @@ test "a circle is made from typed lines and someone who's listed, who still has 
   tab.click("Remove")
   expect verdict(tab) == "Family meal: 10 people, 12 seats"
   expect tab.is_visible("54 people in 23 households")
+}
+
+// Starts a new list, and tries to save a circle with these new households.
+fn add_friends(lines: Str) -> BrowserTab {
+  tab = open_tab("/")
+  tab.click("Start our list")
+  tab.click("Add a circle")
+  tab.type("Name of the circle", "Friends")
+  tab.type(css("textarea"), lines)
+  tab.click("Save")
+  tab
+}
+
+test "a comma, an ampersand or the word and separates people" {
+  tab = add_friends(
+    "Hana and Kevin\nJiho & Nari, AND Doyun\nSandy, Andrew\nKim and Lee: Insook, Child 1"
+  )
+  expect tab.texts(css(".households .members"))[1..]
+    == ["Hana, Kevin", "Jiho, Nari, Doyun", "Sandy, Andrew", "Insook, Child 1"]
+  expect tab.is_visible("12 people in 5 households") and tab.is_visible("Edit Kim and Lee")
+  tab.click(css(".circle strong", text: "Friends"))
+  for member in [
+    "Hana (Hana and Kevin)",
+    "Jiho (Jiho's family)",
+    "Sandy (Sandy and Andrew)",
+    "Insook (Kim and Lee)",
+  ] {
+    expect tab.has_text(css("dialog"), member)
+  }
+}
+
+test "a line that counts people without naming them is refused, and stays in the form" {
+  line = each("Minsu +1", "The Parks (4)")
+  tab = add_friends("Sora, Woojin\n{line}")
+  expect tab.texts(css("dialog .alert"))
+    == ["In \"{line}\", give each person a name, even one such as \"Minsu's guest\"."]
+  expect tab.value(css("textarea")) == "Sora, Woojin\n{line}"
+  tab.click("Cancel")
+  expect tab.is_visible("3 people in 1 household") and tab.count(css(".circle")) == 0
 }
 
 test "a circle that another tab removes while it's being edited stays removed" {
