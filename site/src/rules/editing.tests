@@ -53,3 +53,62 @@ test "a repeated name is reported only by the edit that repeats it" {
     with_household(before, none, HouseholdForm { members: [member("person 0.0"), member("Bo")] })
   expect new_namesakes(before, after) == ["Person 0.0"] and new_namesakes(after, after).is_empty()
 }
+
+// Most of these have something in them that's nearly a separator, or nearly a count.
+table TypedName | text: Str {
+  hangul        | "민지"
+  two_words     | "Choi  Yejin"
+  and_within    | "Sandy"
+  and_first     | "Andrew"
+  and_last      | "Uncle Roland"
+  and_joined    | "Jo-and-Ann"
+  numbered      | "Child 1"
+  with_note     | "Mina (2nd cousin)"
+}
+
+table Separator  | text: Str {
+  comma          | ","
+  ampersand      | "&"
+  spaced         | " & "
+  word           | " and "
+  capitals       | "\tAND\u{3000}"
+  comma_word     | ",And "
+  doubled        | " and and& "
+  wide_comma     | "，"
+  wide_ampersand | "＆"
+}
+
+fn circle_with(line: Str) -> Party {
+  with_circle(party_of([]), none, CircleForm { name: "Friends", new_households: line })
+}
+
+fn joined(people: [(TypedName, Separator)]) -> Text {
+  people.map(((name, separator)) => "{name.text}{separator.text}").join("")
+}
+
+test "each person on a line gets a seat, however they're separated" (
+  others: List<(TypedName, Separator)>,
+  last: TypedName,
+) {
+  title = each("", "Kim and Lee & co, +1 (4):")
+  household = copy circle_with("{title}{joined(others)}{last.text}").households.values()[0]
+  expect household.members.map(person => copy person.name)
+    == others.map(((name, _)) => "{name.text}") + ["{last.text}"]
+  expect title.is_empty() or "{household.name}:" == title
+}
+
+test "a count is refused wherever it stands among the people on a line" (
+  before: List<(TypedName, Separator)>,
+  after: List<(TypedName, Separator)>,
+) {
+  for counted in [
+    "Minsu +1", "Minsu+wife", "+", "Minsu ＋1", "The Parks (4)", "( 12 ) Parks", "Parks（４）",
+    "Parks (next door) (4)", "Parks (family of 4)", "Parks (2 adults and 2 children)",
+  ] {
+    expect circle_with("{joined(before)}{counted}, {joined(after)}") fails Refusal { .. }
+  }
+}
+
+test "a line of separators alone has nobody on it" {
+  expect circle_with(each("and", "The Kims: &, AND")) fails Refusal { .. }
+}
