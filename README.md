@@ -39,6 +39,8 @@ The brief left these open, so they were decided here.
 - A room that you pick is kept until the essential guests outgrow it.
 - Invite, under "One more?", marks a group as worth a bigger room, and moves to the room that it named. If others would still take the seats, it marks the group as essential. It says if anyone lost a seat.
 - A card under "One more?" gives the total and the room that Invite leads to. Its "+2" and its chain, like the outlines on the floor plan, are the group and whom it obliges. Apart from those, it counts and names any who would come on through spare seats, and any who would lose their seats. A list of more than four households is folded. A card that no room holds gives today's total plus its own.
+- On a circle's lines of new households, people are separated by a comma, by "&", or by the word "and" standing alone, in capitals or not. A household's name before a colon is kept as typed. If the people on a line have a "+" among them, or a number in round brackets, as in "(4)" or "(family of 4)", nothing is saved, and the page quotes the line and asks for each person's name. Full-width forms of the separators, "+" and the brackets count too.
+- That rule has a limit: the page doesn't know what words mean. "The Parks", "Minsu with his wife" and "하나와 케빈" each get one seat. The form for a single household takes each name as typed, so use it for a name that really has "and" or "+" in it. Lists that are already saved aren't read again.
 - The page can't know that two entries are one person. When a name is repeated, it won't save until you say that they're different people. It won't notice one person under two spellings.
 
 ## What's proved
@@ -60,6 +62,7 @@ The claims and the code share `Household.is_in`, the one line that says whether 
 ## What's only tested
 
 - On generated parties: that the obligations and the spare seats agree with slow models, that groups are the households that bring each other, that an interview ends without repeating itself, that no hoped-for group is left out while it would fit, that each household on a list gets a reason, that an extra invitation lands in the room that was named, and that the page after Invite shows what the card said.
+- On generated lines: that each person gets a seat however they're separated, and that a count is refused.
 - By examples: who gets spare seats, and how the forms are read.
 - By page tests: what the page shows, and how answers get recorded. They also cover undo, saving, two tabs at once, a phone's screen, a party of 450 and random clicking.
 

@@ -122,14 +122,54 @@ pub fn with_circle(take party: Party, id: CircleId?, form: CircleForm) -> Party 
   party
 }
 
-// Reads "Jiho, Nari" or "Cousin Jiho: Jiho, Nari". The first person is the one in the circle.
+// Reads "Jiho and Nari" or "Cousin Jiho: Jiho, Nari". The first person is the one in the circle.
 fn read_household(line: Str, circle: CircleId) -> Household {
   (before, after) = line.cut(':')
-  names = (after else before).split(',').list().map(name => unicode.trim(name))
-  members = names.filter(name => not name.is_empty()).map(name => Person { name })
+  people = after else before
+  if has_count(people) {
+    fail Refusal {
+      message: "In \"{unicode.trim(line)}\", give each person a name, even one such as \"Minsu's guest\".",
+    }
+  }
+
+  members = read_names(people).map(name => Person { name })
   var household = new_household(if after is none { "" } else { before }, members, :undecided)
   household.members[0].circles.push(circle)
   household
+}
+
+// People are separated by a comma, by "&", or by the word "and" standing alone.
+fn read_names(people: Str) -> List<Text> {
+  var names = List<Text>()
+  for part in unicode.split_where(people, c => c is ',' | '&' | '，' | '＆') {
+    var name = "", rest = part
+    while not rest.is_empty() {
+      (word, after_word) = unicode.split_prefix_where(rest, c => not c.is_space())
+      (gap, after_gap) = unicode.split_prefix_where(after_word, c => c.is_space())
+      if word.equals_no_case_ascii("and") {
+        names.push(replace(edit name, ""))
+      } else {
+        name += word + gap
+      }
+
+      rest = after_gap
+    }
+
+    names.push(name)
+  }
+
+  names.map(name => "{unicode.trim(name)}").filter(name => not name.is_empty())
+}
+
+// Whether some people are counted and not named, as in "Minsu +1" or "The Parks (4)".
+fn has_count(people: Str) -> Bool {
+  plain = unicode.nfkc(people)  // This turns full-width signs and digits into the usual ones.
+  plain.has('+') or plain.split('(').list()[1..].any(opened => {
+    (inside, after) = opened.cut(')')
+    words = unicode.split_where(inside, c => not unicode.is_word_char(c))
+    after is not none
+      and words.any(word => not word.is_empty() and word.char_list().all(unicode.is_digit))
+  })
 }
 
 fn set_members(edit party: Party, circle: CircleId, members: [Guest]) {

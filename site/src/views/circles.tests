@@ -66,6 +66,7 @@ test "a line that counts people without naming them is refused, and stays in the
   expect tab.texts(css("dialog .alert"))
     == ["In \"{line}\", give each person a name, even one such as \"Minsu's guest\"."]
   expect tab.value(css("textarea")) == "Sora, Woojin\n{line}"
+  expect tab.has_text(css("textarea + small"), `Separate people with a comma, "&" or "and"`)
   tab.click("Cancel")
   expect tab.is_visible("3 people in 1 household") and tab.count(css(".circle")) == 0
 }
