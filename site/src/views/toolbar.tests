@@ -1,4 +1,4 @@
-import test_tabs { css, open_tab, wait }
+import test_tabs { BrowserTab, css, open_tab, role, wait }
 import ./steps { answer, open_sample, verdict }
 
 with test_tabs
@@ -63,11 +63,72 @@ test "leaving the sample forgets which of its questions were put off" {
   expect tab.is_visible("Does inviting Aunt Eunsook mean inviting Aunt Eunhee?")
 }
 
-test "the baby's name can be corrected" {
-  tab = open_sample()
+fn start_list(baby: Str) -> BrowserTab {
+  tab = open_tab("/")
+  tab.type("Baby's name", baby)
+  tab.click("Start our list")
+  tab
+}
+
+fn rename_baby(tab: BrowserTab, name: Str) {
   tab.click("More")
   tab.click("Change the baby's name")
-  tab.type("Baby's name", "하늘")
+  tab.type("Baby's name", name)
   tab.click("Save")
+}
+
+// The heading, and then each household's line of the copied list.
+fn heading_and_list(tab: BrowserTab) -> List<Text> {
+  tab.click(role(:tab, "Guest list"))
+  tab.click("Copy the list")
+  copied = tab.copied() else panic("nothing was copied")
+  tab.texts(css("h1")) + copied.lines()[2..].map(line => "{line}")
+}
+
+test "the baby's name can be corrected" {
+  tab = open_sample()
+  rename_baby(tab, "하늘")
   expect tab.texts(css("h1")) == ["Who comes to 하늘's dol"]
+}
+
+test "the baby's new name reaches the list, and one Undo takes it back" {
+  tab = start_list(each("", "Bomm"))
+  rename_baby(tab, " Bom ")
+  expect heading_and_list(tab) == ["Who comes to Bom's dol", "Our family (3): Mom, Dad, Bom"]
+  rename_baby(tab, "")
+  expect heading_and_list(tab) == ["Who comes to the dol", "Our family (3): Mom, Dad, Baby"]
+  tab.click("Undo")
+  expect heading_and_list(tab) == ["Who comes to Bom's dol", "Our family (3): Mom, Dad, Bom"]
+}
+
+test "only the heading changes if nobody at home has the baby's old name" {
+  tab = start_list("Bomm")
+  tab.click("Edit Our family")
+  tab.type("Person 3", "Little one")
+  tab.click("Save")
+  rename_baby(tab, "Bom")
+  expect heading_and_list(tab) == ["Who comes to Bom's dol", "Our family (3): Mom, Dad, Little one"]
+}
+
+test "a baby's name that repeats a guest's has to be confirmed" {
+  tab = open_sample()
+  rename_baby(tab, "Yuna")
+  expect tab.has_text(css("dialog"), "Listed more than once: Yuna.")
+  expect tab.has_text(css("dialog"), "Say whether these are different people")
+  tab.click("They're different people")
+  tab.click("Save")
+  expect heading_and_list(tab)[..2] == ["Who comes to Yuna's dol", "Our family (3): Mom, Dad, Yuna"]
+}
+
+test "a household that's added after the parents' own was removed isn't taken for theirs" {
+  tab = start_list("")
+  tab.click("Edit Our family")
+  tab.click("Remove")
+  tab.click("Add a household")
+  tab.type("Person 1", "Baby")
+  tab.type("What you call them", "Next door")
+  tab.type("How much you want them", "essential")
+  tab.click("Save")
+  rename_baby(tab, "Bom")
+  expect heading_and_list(tab) == ["Who comes to Bom's dol", "Next door (1): Baby"]
 }
