@@ -3,6 +3,7 @@ import unicode
 import ./guests { Guest, circle_members }
 import ./party {
   Circle, CircleId, CircleRule, Household, HouseholdId, Party, Person, Room, Seats, Wish,
+  listed_name, own_household,
 }
 
 // Why a form can't be saved, in words for the person who filled it in.
@@ -209,6 +210,36 @@ pub fn with_rooms(take party: Party, forms: [RoomForm]) -> Party {
   if not rooms.any(room => party.chosen_room == room.name) { party.chosen_room = none }
   party.rooms = rooms
   party
+}
+
+pub fn with_baby(party: Party, baby: Str) -> Party {
+  claim identical(result, Party { ..party, baby, households: result.households })
+  claim result.households.keys() == party.households.keys()
+
+  // The baby's name changes on the list too, and that's all that changes in any household.
+  claim every id, before in party.households {
+    result.households.get(id) is some(after)
+      and (after.name, after.wish, after.members.size)
+        == (before.name, before.wish, before.members.size)
+      and every position in 0..before.members.size {
+        after.members[position].circles == before.members[position].circles
+          and after.members[position].name
+            == if id == own_household
+                and is_last_called(before.members, position, listed_name(party.baby)) {
+                  listed_name(baby)
+                } else {
+                  before.members[position].name
+                }
+      }
+  }
+
+  Party { ..party, baby }
+}
+
+spec fn is_last_called(members: [Person], position: Int, name: Str) -> Bool {
+  every other in position..members.size {
+    is_same_name(members[other].name, name) == (other == position)
+  }
 }
 
 // The names that an edit has repeated. Someone who's typed in twice would be counted twice, and

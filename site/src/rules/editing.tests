@@ -1,4 +1,5 @@
-import ./fixtures { add_circle, ids, party_of, tie }
+import ./fixtures { Sketch, add_circle, ids, party_of, tie }
+import ./plan { plan }
 
 fn member(name: Str, circles: List<Text> = []) -> MemberForm { MemberForm { name, circles } }
 
@@ -111,4 +112,21 @@ test "a count is refused wherever it stands among the people on a line" (
 
 test "a line of separators alone has nobody on it" {
   expect circle_with(each("and", "The Kims: &, AND")) fails Refusal { .. }
+}
+
+test "the last at home with the baby's old name is renamed, and nobody elsewhere" {
+  var party = Party { ..party_of([(1, :essential), (1, :wanted)]), baby: "Bomm" }
+  party.household(own_household).members = ["Bomm", "BOMM", "Dad"].map(name => Person { name })
+  party.household(HouseholdId(1)).members[0].name = "Bomm"
+  names = with_baby(party, "Bom").households
+    .map((_, it) => it.members.map(person => copy person.name).join(", "))
+  expect names == ["Bomm, Bom, Dad", "Bomm"]
+}
+
+test "changing the baby's name never changes who's invited, or how many" (
+  sketch: Sketch,
+  name: Text,
+) {
+  party = Party { ..sketch.party(), baby: each("", "Person 0.0", "Person 1.0") }
+  expect plan(with_baby(party, name)) == plan(party)
 }

@@ -57,6 +57,14 @@ pub data Party {
 
 pub Party is Json
 
+// Every party starts with the parents' own household, which keeps this id whatever it's called.
+pub const own_household = HouseholdId(0)
+
+// What the baby is called as a member of that household.
+pub fn listed_name(baby: Str) -> Text {
+  if baby.is_empty() { "Baby" } else { baby }
+}
+
 pub fn Household.is_in(self, circle: CircleId) -> Bool {
   @members.any(person => person.circles.has(circle))
 }

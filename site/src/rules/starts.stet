@@ -1,10 +1,11 @@
 // The two parties that someone can start from: their own, and a made-up family to try.
 import ./party {
-  Circle, CircleId, CircleRule, Household, HouseholdId, Party, Person, Room, Tie, Wish,
+  Circle, CircleId, CircleRule, Household, HouseholdId, Party, Person, Room, Tie, Wish, listed_name,
+  own_household,
 }
 
 pub fn blank(baby: Str) -> Party {
-  hosts = ["Mom", "Dad", if baby.is_empty() { "Baby" } else { baby }].map(name => Person { name })
+  hosts = ["Mom", "Dad", listed_name(baby)].map(name => Person { name })
   var party = Party {
     baby,
     rooms: [
@@ -15,7 +16,7 @@ pub fn blank(baby: Str) -> Party {
     ],
   }
 
-  party.households[HouseholdId(0)] = Household {
+  party.households[own_household] = Household {
     name: "Our family",
     members: hosts,
     wish: :essential,

@@ -45,7 +45,9 @@ pub view CircleEditor(id: CircleId?, on.close) {
         value={edit @draft.new_households}
         placeholder={"Cousin Jiho: Jiho, Nari, Doyun\nMina, Daniel"}
       ></textarea>
-      <small>"Separate people with a comma, \"&\" or \"and\", and give each one a name. The first person on a line joins the circle, and the others come with them."</small>
+      <small>
+        "Separate people with a comma, \"&\" or \"and\", and give each one a name. The first person on a line joins the circle, and the others come with them."
+      </small>
     </label>
     <MemberPicker members={edit @draft.members}/>
     <label>

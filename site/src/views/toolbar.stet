@@ -5,7 +5,7 @@ import json
 import unicode
 import widgets/dialog
 import widgets/menus
-import ../rules/party { Party }
+import ../rules/editing { with_baby }
 import ../state
 import ./editor { Editor }
 
@@ -58,7 +58,7 @@ pub view Toolbar() {
 
 view BabyEditor(on.close) {
   var name = copy state.current.baby
-  live renamed = Party { ..state.current, baby: unicode.trim(@name) }
+  live renamed = with_baby(state.current, unicode.trim(@name))
 
   <Editor title="Whose dol is it?" outcome={:edited(@renamed)} on.close={on.close()}>
     <label>"Baby's name" <input value={edit @name} autocomplete="off"/></label>
