@@ -41,6 +41,7 @@ The brief left these open, so they were decided here.
 - A card under "One more?" gives the total and the room that Invite leads to. Its "+2" and its chain, like the outlines on the floor plan, are the group and whom it obliges. Apart from those, it counts and names any who would come on through spare seats, and any who would lose their seats. A list of more than four households is folded. A card that no room holds gives today's total plus its own.
 - On a circle's lines of new households, people are separated by a comma, by "&", or by the word "and" standing alone, in capitals or not. A household's name before a colon is kept as typed. If the people on a line have a "+" among them, or a number in round brackets, as in "(4)" or "(family of 4)", nothing is saved, and the page quotes the line and asks for each person's name. Full-width forms of the separators, "+" and the brackets count too.
 - That rule has a limit: the page doesn't know what words mean. "The Parks", "Minsu with his wife" and "하나와 케빈" each get one seat. The form for a single household takes each name as typed, so use it for a name that really has "and" or "+" in it. Lists that are already saved aren't read again.
+- Changing the baby's name also renames the last member of the parents' own household who has the old name, in capitals or not. That name is "Baby" while none is given. Nobody else is renamed, and nor is any household. The parents' own household is the one that the list started with, whatever it's called now. If it's removed, no other takes its place.
 - The page can't know that two entries are one person. When a name is repeated, it won't save until you say that they're different people. It won't notice one person under two spellings.
 
 ## What's proved
@@ -56,12 +57,13 @@ These hold for any households, circles, ties and rooms. The claims are in site/s
 - The forecast behind a "One more?" card has the total and the room that Invite leads to. It has just the households that would go off the list, and just those that would come on besides the group and whom it obliges (extras.stet). Drawing the card and its chain is only tested.
 - The questions are in order of their stakes (interview.stet). Choosing the questions and working out the stakes are only tested.
 - Adding a tie keeps the others, and removing a household takes only its own ties with it (party.stet, editing.stet).
+- Changing the baby's name renames just the member that the rule above says. Every other name, and every household's size, wish and circles, stay as they were, as do the ties and the rooms (editing.stet). That the same people are then invited is only tested.
 
-The claims and the code share `Household.is_in`, the one line that says whether a household has someone in a circle. That's only tested.
+The claims and the code share `Household.is_in`, the one line that says whether a household has someone in a circle. They also share `is_same_name`, and `listed_name`, which gives "Baby" for no name. Those are only tested.
 
 ## What's only tested
 
-- On generated parties: that the obligations and the spare seats agree with slow models, that groups are the households that bring each other, that an interview ends without repeating itself, that no hoped-for group is left out while it would fit, that each household on a list gets a reason, that an extra invitation lands in the room that was named, and that the page after Invite shows what the card said.
+- On generated parties: that the obligations and the spare seats agree with slow models, that groups are the households that bring each other, that an interview ends without repeating itself, that no hoped-for group is left out while it would fit, that each household on a list gets a reason, that an extra invitation lands in the room that was named, that the page after Invite shows what the card said, and that the baby's name doesn't change who's invited.
 - On generated lines: that each person gets a seat however they're separated, and that a count is refused.
 - By examples: who gets spare seats, and how the forms are read.
 - By page tests: what the page shows, and how answers get recorded. They also cover undo, saving, two tabs at once, a phone's screen, a party of 450 and random clicking.

@@ -64,7 +64,9 @@ fn put_household(edit party: Party, id: HouseholdId?, take household: Household)
     fail Refusal { message: "There's already a household called {household.name}." }
   }
 
-  place = id else HouseholdId(unused_number(party.households.map((other, _) => Int(other))))
+  // The parents' id isn't given out again, or a guest's household would be taken for theirs.
+  used = party.households.map((other, _) => Int(other)) + [Int(own_household)]
+  place = id else HouseholdId(unused_number(used))
   party.households[place] = household
 }
 
@@ -233,7 +235,13 @@ pub fn with_baby(party: Party, baby: Str) -> Party {
       }
   }
 
-  Party { ..party, baby }
+  var renamed = Party { ..party, baby }
+  if edit renamed.households.get(own_household) is some(home) {
+    found = home.members.find_last_where(person => is_same_name(person.name, listed_name(party.baby)))
+    if found is some(position) { home.members[position].name = listed_name(baby) }
+  }
+
+  renamed
 }
 
 spec fn is_last_called(members: [Person], position: Int, name: Str) -> Bool {

@@ -7,7 +7,7 @@ test "a circle is the same one however its name is typed" {
   members = [member(" Jiho ", ["Cousins", "COUSINS "]), member(""), member("Nari", ["cousins"])]
   party = with_household(party_of([]), none, HouseholdForm { members })
   expect party.circles.size == 1
-  expect household_form(party, HouseholdId(0)) == HouseholdForm {
+  expect household_form(party, HouseholdId(1)) == HouseholdForm {
     name: "Jiho and Nari",
     members: [member("Jiho", ["Cousins"]), member("Nari", ["Cousins"])],
   }
