@@ -237,7 +237,8 @@ pub fn with_baby(party: Party, baby: Str) -> Party {
 
   var renamed = Party { ..party, baby }
   if edit renamed.households.get(own_household) is some(home) {
-    found = home.members.find_last_where(person => is_same_name(person.name, listed_name(party.baby)))
+    found =
+      home.members.find_last_where(person => is_same_name(person.name, listed_name(party.baby)))
     if found is some(position) { home.members[position].name = listed_name(baby) }
   }
 

@@ -84,9 +84,9 @@ view ExtraCard(extra: Extra) {
       <SeatChanges
         kind="joining"
         households={after.joining}
-        words="would also come, through spare seats"
+        words="would join through spare seats"
       />
-      <SeatChanges kind="leaving" households={after.leaving} words="would lose their place"/>
+      <SeatChanges kind="leaving" households={after.leaving} words="would lose a seat"/>
     }
   </article>
 }

@@ -53,8 +53,7 @@ test "a card's total counts those who would get the bigger room's spare seats" {
   expect verdict(tab) == "Family meal: 11 people, 12 seats"
   expect on_card(tab, "Hana and Kevin", ".added") == ["+2"]
   expect on_card(tab, "Hana and Kevin", ".effect") == ["Makes 23, which needs Private dining room"]
-  expect on_card(tab, "Hana and Kevin", ".tally")
-    == ["10 people would also come, through spare seats"]
+  expect on_card(tab, "Hana and Kevin", ".tally") == ["10 people would join through spare seats"]
   expect on_card(tab, "Hana and Kevin", ".joining li")
     == ["Sora's family", "Director Han", "Minseok and Yuri", "Jiwoo's family"]
   tab.click("Invite Hana and Kevin")
@@ -68,10 +67,8 @@ test "a card's total leaves out those who would lose their seats" {
   expect verdict(tab) == "Room for 10: 6 people, 10 seats"
   expect on_card(tab, "House 3", ".added") == ["+3"]
   expect on_card(tab, "House 3", ".effect") == ["Makes 8, which still fits"]
-  expect on_card(tab, "House 3", ".seat-changes") == [
-    "2 people would also come, through spare seats House 2",
-    "3 people would lose their place House 1",
-  ]
+  expect on_card(tab, "House 3", ".seat-changes")
+    == ["2 people would join through spare seats House 2", "3 people would lose a seat House 1"]
   tab.click("Invite House 3")
   expect verdict(tab) == "Room for 10: 8 people, 10 seats"
 }
@@ -89,7 +86,7 @@ test "a long list of names is folded, and opens within a phone's screen" {
     party_of(List.filled_by(9, n => if n == 0 { (10, Wish.essential) } else { (1, Wish.if_space) }))
   tab = open_extras(party)
   tab.resize(360, 740)
-  expect on_card(tab, "House 1", ".tally") == ["7 people would also come, through spare seats"]
+  expect on_card(tab, "House 1", ".tally") == ["7 people would join through spare seats"]
   expect on_card(tab, "House 1", "li").is_empty()
   tab.click(css(".extra:first-child summary"))
   expect on_card(tab, "House 1", "li") == [2, 3, 4, 5, 6, 7, 8].map(n => "House {n}")
@@ -132,8 +129,8 @@ test "after Invite, the list is exactly what the card said" (
   joining = Set.of(tab.texts(css("{card} .joining li")))
   leaving = Set.of(tab.texts(css("{card} .leaving li")))
   expect tab.texts(css("{card} .tally"))
-    == tally(party, joining, "would also come, through spare seats")
-      + tally(party, leaving, "would lose their place")
+    == tally(party, joining, "would join through spare seats")
+      + tally(party, leaving, "would lose a seat")
   promise = tab.texts(css("{card} .effect"))
 
   tab.click(css("{card} button"))
