@@ -1,5 +1,5 @@
 // Follows the obligations from one household to the next.
-import ./party { HouseholdId, Party, Tie }
+import ./party { HouseholdId, Party, Tie, has_someone_in }
 
 // A guest list is a set of households, so there's no way to write one that splits a household.
 pub type Invited = Set<HouseholdId>
@@ -10,7 +10,7 @@ pub spec fn obliges(party: Party, from: HouseholdId, to: HouseholdId) -> Bool {
   first = party.households.get(from) else return false
   second = party.households.get(to) else return false
   party.ties.has(Tie { from, to }) or any id, circle in party.circles {
-    circle.rule == :all_or_none and first.is_in(id) and second.is_in(id)
+    circle.rule == :all_or_none and has_someone_in(first, id) and has_someone_in(second, id)
   }
 }
 

@@ -62,11 +62,22 @@ pub const own_household = HouseholdId(0)
 
 // What the baby is called as a member of that household.
 pub fn listed_name(baby: Str) -> Text {
+  claim if baby == "" { result == "Baby" } else { result == baby }
+
   if baby.is_empty() { "Baby" } else { baby }
 }
 
 pub fn Household.is_in(self, circle: CircleId) -> Bool {
+  claim result == has_someone_in(self, circle)
+
   @members.any(person => person.circles.has(circle))
+}
+
+// The claims use this and never `is_in`, so that a slip in the code can't change them too.
+pub spec fn has_someone_in(household: Household, circle: CircleId) -> Bool {
+  any person in household.members {
+    any joined in person.circles { joined == circle }
+  }
 }
 
 pub fn Party.household(self, id: HouseholdId) -> edit Household {
@@ -83,6 +94,10 @@ pub fn Party.households_where(self, is_match: pure fn(Household) -> Bool) -> Lis
 
 // The households that have at least one member in a circle.
 pub fn Party.households_in(self, circle: CircleId) -> List<HouseholdId> {
+  claim every id: HouseholdId {
+    result.has(id) == (@households.get(id) is some(household) and has_someone_in(household, circle))
+  }
+
   @households_where(household => household.is_in(circle))
 }
 

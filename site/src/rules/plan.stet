@@ -19,7 +19,18 @@ pub fn down_to(party: Party, weakest: Wish) -> Invited {
 
 spec fn has_all_down_to(party: Party, invited: Invited, weakest: Wish) -> Bool {
   every id, household in party.households {
-    if Int(household.wish) <= Int(weakest) { invited.has(id) }
+    if is_at_least(household.wish, weakest) { invited.has(id) }
+  }
+}
+
+// The code goes by the order of Wish's rows, so the claims spell that order out for themselves.
+spec fn is_at_least(wish: Wish, weakest: Wish) -> Bool {
+  match weakest {
+    :essential => wish is :essential
+    :wanted => wish is :essential | :wanted
+    :if_space => wish is :essential | :wanted | :if_space
+    :undecided => wish is not :if_obliged
+    :if_obliged => true
   }
 }
 
