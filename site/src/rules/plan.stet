@@ -63,6 +63,11 @@ pub fn recommended_room(party: Party) -> Room? {
     if other.seats >= needed { result is some(room) and needed <= room.seats <= other.seats }
   }
 
+  // A room that's too small for some of them is only recommended if there's none larger.
+  claim if result is some(room) and room.seats < needed {
+    every other in party.rooms { other.seats <= room.seats }
+  }
+
   essential = headcount(party, down_to(party, :essential))
   if essential > largest_room(party).seats { return none }
   wanted = max(essential, headcount(party, down_to(party, :wanted)))
@@ -134,10 +139,24 @@ pub fn plan(party: Party) -> Plan {
   claim (result.recommended is none)
     == every room in party.rooms { room.seats < headcount(party, down_to(party, :essential)) }
 
+  // A picked room is kept while it holds the essential guests. Without one, the plan follows the
+  // recommendation, or else overflows by as little as it can.
+  claim if any room in party.rooms { is_usable_pick(party, room) } {
+    is_usable_pick(party, result.room)
+  } else if result.recommended is some(room) {
+    result.room == room
+  } else {
+    every room in party.rooms { room.seats <= result.room.seats }
+  }
+
   recommended = recommended_room(party)
   room = chosen_room(party) else recommended else largest_room(party)
   invited = propose(party, room.seats)
   Plan { recommended, room, headcount: headcount(party, invited), invited }
+}
+
+spec fn is_usable_pick(party: Party, room: Room) -> Bool {
+  party.chosen_room == room.name and headcount(party, down_to(party, :essential)) <= room.seats
 }
 
 // The parents' own choice only counts while it holds the essential guests.
