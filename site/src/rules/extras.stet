@@ -1,6 +1,7 @@
 // What one more invitation would bring.
 import ./groups { Group, groups }
-import ./obligations { Invited, invite }
+import ./guests { people_brought }
+import ./obligations { Invited, honors_obligations, invite }
 import ./party { HouseholdId, Party, Room }
 import ./plan { Plan, added_people, plan, recommended_room, smallest_room_for }
 
@@ -9,6 +10,15 @@ pub data Extra { group: Group, added: Int, room: Room? }
 
 // Each group that's off the list, with those that bring the fewest people first.
 pub fn extras(party: Party, current: Plan) -> List<Extra> {
+  claim if honors_obligations(party, current.invited) {
+    every extra in result {
+      extra.added == people_brought(party, current.invited, extra.group)
+    }
+  }
+
+  claim every extra in result { names_the_right_room(party, current, extra) }
+  claim every i in 1..result.size { result[i - 1].added <= result[i].added }
+
   var found = List<Extra>()
   for group in groups(party) {
     if current.invited.has(group[0]) { continue }
@@ -24,6 +34,16 @@ pub fn extras(party: Party, current: Plan) -> List<Extra> {
   }
 
   found.sorted_by(extra => extra.added)
+}
+
+// It's today's room if the added people fit there, or else the smallest that they do fit in.
+spec fn names_the_right_room(party: Party, current: Plan, extra: Extra) -> Bool {
+  total = current.headcount + extra.added
+  if total <= current.room.seats { return extra.room == current.room }
+  named = extra.room else return every room in party.rooms { room.seats < total }
+  party.rooms.has(named)
+    and total <= named.seats
+    and every room in party.rooms { room.seats < total or named.seats <= room.seats }
 }
 
 // Puts a group on the list, in the room that the parents were told it would need. It's only made

@@ -1,5 +1,5 @@
 // Turns a list of households into the people who need seats.
-import ./obligations { Invited }
+import ./obligations { Invited, is_newcomer }
 import ./party { CircleId, HouseholdId, Party, Person }
 
 // A person, known by their household and their position in it.
@@ -14,7 +14,58 @@ fn household_size(party: Party, id: HouseholdId) -> Int {
 }
 
 pub fn headcount(party: Party, invited: Invited) -> Int {
+  claim result == people_on(party, invited)
+
+  proof sums_in_any_order(party, invited.keys())
   invited.keys().sum(id => household_size(party, id))
+}
+
+// The same count, made by going through the party's households and not the list's.
+pub spec fn people_on(party: Party, invited: Invited) -> Int {
+  party.households.keys().sum(id => if invited.has(id) { size_of(party, id) } else { 0 })
+}
+
+// How many people aren't on a list, and would have to be if these households were invited.
+pub spec fn people_brought(party: Party, already: Invited, added: [HouseholdId]) -> Int {
+  party.households.keys()
+    .sum(id => if is_newcomer(party, already, added, id) { size_of(party, id) } else { 0 })
+}
+
+spec fn size_of(party: Party, id: HouseholdId) -> Int {
+  household = party.households.get(id) else return 0
+  household.members.size
+}
+
+proof fn sums_in_any_order(party: Party, ids: [HouseholdId]) {
+  require ids.all_distinct(id => id)
+  claim ids.sum(id => household_size(party, id))
+    == party.households.keys().sum(id => if ids.has(id) { size_of(party, id) } else { 0 })
+
+  if ids.last() is some(last) {
+    rest = ids[..ids.size - 1]
+    sums_in_any_order(party, rest)
+    if party.households.keys().find(last) is some(at) {
+      sum_differs_at(
+        party.households.keys(),
+        at,
+        id => if ids.has(id) { size_of(party, id) } else { 0 },
+        id => if rest.has(id) { size_of(party, id) } else { 0 },
+      )
+    }
+  }
+}
+
+pub proof fn longer_list_has_more_people(party: Party, shorter: Invited, longer: Invited) {
+  require every id in shorter { longer.has(id) }
+  claim people_on(party, shorter) <= people_on(party, longer)
+}
+
+pub proof fn newcomers_add_up(party: Party, before: Invited, added: [HouseholdId], after: Invited) {
+  require every id: HouseholdId {
+    after.has(id) == (before.has(id) or is_newcomer(party, before, added, id))
+  }
+
+  claim people_on(party, after) == people_on(party, before) + people_brought(party, before, added)
 }
 
 pub fn guests(party: Party, invited: Invited) -> List<Guest> {

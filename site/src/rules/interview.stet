@@ -1,6 +1,7 @@
 // Chooses what to ask the parents next, and records their answers.
 import ./groups { Group, groups }
-import ./obligations { Invited }
+import ./guests { people_brought }
+import ./obligations { Invited, honors_obligations }
 import ./party { CircleId, CircleRule, HouseholdId, Party, Tie, Wish }
 import ./plan { added_people }
 
@@ -16,6 +17,11 @@ pub data Question { topic: Topic, households: List<HouseholdId>, stake: Int }
 // The open questions about a list, with those that could add the most people first.
 pub fn questions(party: Party, invited: Invited) -> List<Question> {
   claim every i in 1..result.size { result[i - 1].stake >= result[i].stake }
+  claim if honors_obligations(party, invited) {
+    every question in result {
+      question.stake == people_brought(party, invited, question.households)
+    }
+  }
 
   all_groups = groups(party)
 

@@ -22,6 +22,23 @@ pub spec fn honors_obligations(party: Party, invited: Invited) -> Bool {
   }
 }
 
+// Whether there's no way to invite `from` without `to`, however long the chain between them.
+pub spec fn brings(party: Party, from: HouseholdId, to: HouseholdId) -> Bool {
+  every list: Invited {
+    if honors_obligations(party, list) and list.has(from) { list.has(to) }
+  }
+}
+
+// Whether inviting `added` would put a household on a list that doesn't have it yet.
+pub spec fn is_newcomer(
+  party: Party,
+  already: Invited,
+  added: [HouseholdId],
+  id: HouseholdId,
+) -> Bool {
+  not already.has(id) and any from in added { brings(party, from, id) }
+}
+
 // The households that inviting `from` brings in a single step.
 pub fn obliged_by(party: Party, from: HouseholdId) -> List<HouseholdId> {
   claim every to: HouseholdId { result.has(to) == obliges(party, from, to) }
@@ -51,6 +68,8 @@ pub fn invite(party: Party, already: Invited, added: [HouseholdId]) -> Invited {
     }
   }
 
+  claim every id in result { already.has(id) or is_newcomer(party, already, added, id) }
+
   var invited = copy already
   var waiting: List<HouseholdId> = copy added
   while waiting.pop() is some(id) {
@@ -63,6 +82,14 @@ pub fn invite(party: Party, already: Invited, added: [HouseholdId]) -> Invited {
 
     invariant every other: Invited {
       if would_do(party, other, already, added) { would_do(party, other, invited, waiting) }
+    }
+
+    invariant every kept in invited {
+      already.has(kept) or is_newcomer(party, already, added, kept)
+    }
+
+    invariant every next in waiting {
+      any from in added { brings(party, from, next) }
     }
 
     if invited.add(id) { waiting.extend(obliged_by(party, id)) }

@@ -1,6 +1,6 @@
 // Recommends a room, and proposes a guest list for each room.
 import ./groups { groups }
-import ./guests { headcount }
+import ./guests { headcount, newcomers_add_up, people_brought }
 import ./obligations { Invited, honors_obligations, invite }
 import ./party { HouseholdId, Party, Room, Wish }
 
@@ -117,6 +117,12 @@ fn fill(party: Party, take start: Invited, wish: Wish, seats: Int) -> Invited {
 
 // How many people would join a list if these households were invited.
 pub fn added_people(party: Party, invited: Invited, added: [HouseholdId]) -> Int {
+  claim if honors_obligations(party, invited) {
+    result == people_brought(party, invited, added)
+  } by {
+    newcomers_add_up(party, invited, added, invite(party, invited, added))
+  }
+
   headcount(party, invite(party, invited, added)) - headcount(party, invited)
 }
 
