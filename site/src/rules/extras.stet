@@ -1,9 +1,9 @@
 // What one more invitation would bring.
 import ./groups { Group, groups }
-import ./guests { people_brought }
+import ./guests { added_people, people_brought }
 import ./obligations { Invited, honors_obligations, invite }
 import ./party { HouseholdId, Party, Room }
-import ./plan { Plan, added_people, plan, recommended_room, smallest_room_for }
+import ./plan { Plan, plan, recommended_room, smallest_room_for }
 
 // `room` would hold the list with the `added` people on it, and is none if no room would.
 pub data Extra { group: Group, added: Int, room: Room? }

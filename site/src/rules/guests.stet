@@ -1,5 +1,5 @@
 // Turns a list of households into the people who need seats.
-import ./obligations { Invited, is_newcomer }
+import ./obligations { Invited, honors_obligations, invite, is_newcomer }
 import ./party { CircleId, HouseholdId, Party, Person }
 
 // A person, known by their household and their position in it.
@@ -20,7 +20,18 @@ pub fn headcount(party: Party, invited: Invited) -> Int {
   invited.keys().sum(id => household_size(party, id))
 }
 
-// The same count, made by going through the party's households and not the list's.
+// How many people would join a list if these households were invited.
+pub fn added_people(party: Party, invited: Invited, added: [HouseholdId]) -> Int {
+  claim if honors_obligations(party, invited) {
+    result == people_brought(party, invited, added)
+  } by {
+    newcomers_add_up(party, invited, added, invite(party, invited, added))
+  }
+
+  headcount(party, invite(party, invited, added)) - headcount(party, invited)
+}
+
+// A headcount that's made by going through the party's households and not the list's.
 pub spec fn people_on(party: Party, invited: Invited) -> Int {
   party.households.keys().sum(id => if invited.has(id) { size_of(party, id) } else { 0 })
 }
@@ -60,7 +71,7 @@ pub proof fn longer_list_has_more_people(party: Party, shorter: Invited, longer:
   claim people_on(party, shorter) <= people_on(party, longer)
 }
 
-pub proof fn newcomers_add_up(party: Party, before: Invited, added: [HouseholdId], after: Invited) {
+proof fn newcomers_add_up(party: Party, before: Invited, added: [HouseholdId], after: Invited) {
   require every id: HouseholdId {
     after.has(id) == (before.has(id) or is_newcomer(party, before, added, id))
   }

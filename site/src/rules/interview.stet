@@ -1,9 +1,8 @@
 // Chooses what to ask the parents next, and records their answers.
 import ./groups { Group, groups }
-import ./guests { people_brought }
+import ./guests { added_people, people_brought }
 import ./obligations { Invited, honors_obligations }
 import ./party { CircleId, CircleRule, HouseholdId, Party, Tie, Wish }
-import ./plan { added_people }
 
 pub type Topic =
   | circle_rule(CircleId)    // Does inviting one of this circle mean inviting them all?

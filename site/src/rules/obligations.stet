@@ -69,6 +69,7 @@ pub fn invite(party: Party, already: Invited, added: [HouseholdId]) -> Invited {
   }
 
   claim every id in result { already.has(id) or is_newcomer(party, already, added, id) }
+  claim every id in result { already.has(id) or added.has(id) or party.households.has(id) }
 
   var invited = copy already
   var waiting: List<HouseholdId> = copy added
@@ -91,6 +92,8 @@ pub fn invite(party: Party, already: Invited, added: [HouseholdId]) -> Invited {
     invariant every next in waiting {
       any from in added { brings(party, from, next) }
     }
+
+    invariant every next in waiting { added.has(next) or party.households.has(next) }
 
     if invited.add(id) { waiting.extend(obliged_by(party, id)) }
   }

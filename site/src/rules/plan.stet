@@ -1,13 +1,16 @@
 // Recommends a room, and proposes a guest list for each room.
-import ./groups { groups }
-import ./guests { headcount, newcomers_add_up, people_brought }
-import ./obligations { Invited, honors_obligations, invite }
+import ./guests { headcount }
+import ./obligations { Invited, brings, honors_obligations, invite }
 import ./party { HouseholdId, Party, Room, Wish }
+import ./spare_seats {
+  fill, has_no_space, is_filled_in_turn, left_out_for_lack_of_space, adds_only_hopefuls,
+}
 
 // The households that are wanted at least as much as `weakest`, and all that they oblige.
 pub fn down_to(party: Party, weakest: Wish) -> Invited {
   claim honors_obligations(party, result)
   claim has_all_down_to(party, result, weakest)
+  claim has_only_down_to(party, result, weakest)
   claim every other: Invited {
     if honors_obligations(party, other) and has_all_down_to(party, other, weakest) {
       every id in result { other.has(id) }
@@ -20,6 +23,15 @@ pub fn down_to(party: Party, weakest: Wish) -> Invited {
 spec fn has_all_down_to(party: Party, invited: Invited, weakest: Wish) -> Bool {
   every id, household in party.households {
     if is_at_least(household.wish, weakest) { invited.has(id) }
+  }
+}
+
+// Each household on the list is wanted at least this much, or is brought by one there that is.
+pub spec fn has_only_down_to(party: Party, invited: Invited, weakest: Wish) -> Bool {
+  every id in invited {
+    party.households.has(id) and any from, household in party.households {
+      is_at_least(household.wish, weakest) and invited.has(from) and brings(party, from, id)
+    }
   }
 }
 
@@ -87,43 +99,62 @@ pub fn propose(party: Party, seats: Int) -> Invited {
     has_all_down_to(party, result, :wanted)
   }
 
-  wanted = down_to(party, :wanted)
-  if headcount(party, wanted) <= seats { return fill(party, wanted, :if_space, seats) }
+  // An undecided or "only if we have to" household comes only by obligation.
+  claim has_only_down_to(party, result, :if_space)
 
-  essential = down_to(party, :essential)
-  if headcount(party, essential) > seats { return essential }
-  fill(party, fill(party, essential, :wanted, seats), :if_space, seats)
-}
+  // "If there's space" gets only the seats that those above the line leave over.
+  spec above = seated_above_line(party, seats)
+  claim every id in above { result.has(id) }
+  claim is_filled_in_turn(party, above, :if_space, seats, result)
 
-// Gives spare seats to the households that have this wish. Those that bring the fewest people go
-// first, so that one large group doesn't use up the seats of several small ones.
-fn fill(party: Party, take start: Invited, wish: Wish, seats: Int) -> Invited {
-  proved require honors_obligations(party, start) and headcount(party, start) <= seats
-  claim honors_obligations(party, result) and headcount(party, result) <= seats
-  claim every id in start { result.has(id) }
-
-  // A group's households all bring the same people, so its first hopeful stands for the rest.
-  hopefuls = groups(party)
-    .filter_map(group => copy group.first_where(id => party.household(id).wish == wish))
-    .sorted_by(id => Int(id))
-  var invited = copy start
-  for (_, id) in hopefuls.map(id => (added_people(party, start, [id]), id)).sorted_by(it => it.0) {
-    larger = invite(party, invited, [id])
-    if headcount(party, larger) <= seats { invited = larger }
+  // Nobody who's hoped for stays at home while there are seats for them and all that they bring.
+  claim every id, household in party.households {
+    if household.wish is :wanted | :if_space and not result.has(id) {
+      has_no_space(party, result, id, seats)
+    }
   }
 
+  seated = seated_above_line(party, seats)
+  invited = fill(party, seated, :if_space, seats)
+  proof fill_adds_only_hopefuls(party, seated, :wanted, invited, :if_space)
+  proof left_out_for_lack_of_space(
+    party,
+    down_to(party, :essential),
+    :wanted,
+    seats,
+    seated,
+    invited,
+  )
+  proof left_out_for_lack_of_space(party, seated, :if_space, seats, invited, invited)
   invited
 }
 
-// How many people would join a list if these households were invited.
-pub fn added_people(party: Party, invited: Invited, added: [HouseholdId]) -> Int {
-  claim if honors_obligations(party, invited) {
-    result == people_brought(party, invited, added)
-  } by {
-    newcomers_add_up(party, invited, added, invite(party, invited, added))
-  }
+// As many of those above the line as this many seats allow.
+fn seated_above_line(party: Party, seats: Int) -> Invited {
+  claim honors_obligations(party, result)
+  claim has_all_down_to(party, result, :essential) and has_only_down_to(party, result, :wanted)
+  claim headcount(party, result) <= seats or identical(result, down_to(party, :essential))
+  claim is_filled_in_turn(party, down_to(party, :essential), :wanted, seats, result)
 
-  headcount(party, invite(party, invited, added)) - headcount(party, invited)
+  wanted = down_to(party, :wanted)
+  if headcount(party, wanted) <= seats { return wanted }
+  essential = down_to(party, :essential)
+  invited = fill(party, essential, :wanted, seats)
+  proof fill_adds_only_hopefuls(party, essential, :essential, invited, :wanted)
+  invited
+}
+
+proof fn fill_adds_only_hopefuls(
+  party: Party,
+  start: Invited,
+  stronger: Wish,
+  filled: Invited,
+  wish: Wish,
+) {
+  require has_only_down_to(party, start, stronger) and is_at_least(stronger, wish)
+  require every id in start { filled.has(id) }
+  require adds_only_hopefuls(party, start, wish, filled)
+  claim has_only_down_to(party, filled, wish)
 }
 
 // The room that the parents are planning for, and its list. When no room can be recommended, `room`
