@@ -52,7 +52,10 @@ pub fn invite_extra(edit party: Party, group: Group, room: Room) -> ignorable Pl
   claim identical(result, plan(party))
 
   for id in group { party.household(id).wish = :wanted }
-  party.chosen_room = if recommended_room(party) == room { none } else { room.name }
+  if party.chosen_room != room.name {
+    party.chosen_room = if recommended_room(party) == room { none } else { room.name }
+  }
+
   as_wanted = plan(party)
   if as_wanted.invited.has(group[0]) { return as_wanted }
   for id in group { party.household(id).wish = :essential }

@@ -151,6 +151,17 @@ test "the parents are told if an invitation costs someone else their seat" {
   expect tab.has_text(css(".toast"), "20 people, Room for 20. That took 3 people off the list.")
 }
 
+test "an invitation that still fits the picked room leaves it picked" {
+  var party = party_of([(8, :essential), (4, :if_obliged), (15, :undecided)], rooms: [10, 20, 40])
+  party.chosen_room = "Room for 20"
+  tab = open_extras(party)
+  expect on_card(tab, "House 1", ".effect") == ["Makes 12, which still fits"]
+  tab.click("Invite House 1")
+  tab.click(role(:tab, "Interview"))
+  answer(tab, "We'd book a bigger room for them")
+  expect verdict(tab) == "Room for 20: 12 people, 20 seats"
+}
+
 test "there's nobody to add when everyone's invited" {
   expect open_extras(party_of([(3, :essential)]))
     .is_visible("Everyone you've listed is already invited.")
