@@ -1,39 +1,81 @@
 // What one more invitation would bring.
-import ./groups { Group, groups }
-import ./guests { added_people, people_brought }
-import ./obligations { Invited, honors_obligations, invite }
-import ./party { HouseholdId, Party, Room }
-import ./plan { Plan, plan, recommended_room, smallest_room_for }
+import ./groups { Group, groups, is_group }
+import ./guests { added_people, longer_list_has_more_people, people_brought, people_on }
+import ./obligations { Invited, honors_obligations, invite, obliges }
+import ./party { HouseholdId, Party, Room, Wish, has_set_wish, names_tell_rooms_apart }
+import ./plan {
+  Plan, down_to, has_all_down_to, is_plan_of, largest_room, plan, recommended_room,
+  smallest_room_for,
+}
+
+part proofs/extras
 
 // `room` would hold the list with the `added` people on it, and is none if no room would.
 pub data Extra { group: Group, added: Int, room: Room? }
 
 // Each group that's off the list, with those that bring the fewest people first.
 pub fn extras(party: Party, current: Plan) -> List<Extra> {
-  claim if honors_obligations(party, current.invited) {
+  claim if is_plan_of(party, current) {
     every extra in result {
-      extra.added == people_brought(party, current.invited, extra.group)
+      is_group(party, extra.group) and is_right(party, current, extra)
     }
   }
 
-  claim every extra in result { names_the_right_room(party, current, extra) }
+  // Every household that's off the list is on one card, and no other is on any.
+  claim if is_plan_of(party, current) {
+    every id, _ in party.households {
+      result.count(extra => extra.group.has(id)) == if current.invited.has(id) { 0 } else { 1 }
+    }
+  }
+
   claim every i in 1..result.size { result[i - 1].added <= result[i].added }
 
   var found = List<Extra>()
-  for group in groups(party) {
-    if current.invited.has(group[0]) { continue }
-    added = added_people(party, current.invited, group)
-    total = current.headcount + added
-    room = if total <= current.room.seats {
-      some(current.room)
-    } else {
-      smallest_room_for(party, total)
+  all_groups = groups(party)
+  for done, group in all_groups {
+    invariant if is_plan_of(party, current) {
+      every extra in found {
+        is_group(party, extra.group) and is_right(party, current, extra)
+      }
     }
 
-    found.push(Extra { group, added, room })
+    invariant if is_plan_of(party, current) {
+      every id: HouseholdId {
+        found.count(extra => extra.group.has(id))
+          == if current.invited.has(id) { 0 } else { all_groups[..done].count(it => it.has(id)) }
+      }
+    }
+
+    if not current.invited.has(group[0]) { found.push(extra_for(party, current, group)) }
   }
 
   found.sorted_by(extra => extra.added)
+}
+
+fn extra_for(party: Party, current: Plan, group: Group) -> Extra {
+  claim result.group == group
+  claim if is_plan_of(party, current) { is_right(party, current, result) }
+
+  added = added_people(party, current.invited, group)
+  total = current.headcount + added
+  room = if total <= current.room.seats {
+    some(current.room)
+  } else {
+    smallest_room_for(party, total)
+  }
+
+  prove if is_plan_of(party, current) and room is some(named) {
+    seats_both(party, group, named, invite(party, current.invited, group))
+  }
+
+  Extra { group, added, room }
+}
+
+// The last line means that a card only has an Invite button where that's proved to do as it says.
+spec fn is_right(party: Party, current: Plan, extra: Extra) -> Bool {
+  extra.added == people_brought(party, current.invited, extra.group)
+    and names_the_right_room(party, current, extra)
+    and if extra.room is some(room) { can_seat(party, extra.group, room) }
 }
 
 // It's today's room if the added people fit there, or else the smallest that they do fit in.
@@ -50,16 +92,76 @@ spec fn names_the_right_room(party: Party, current: Plan, extra: Extra) -> Bool 
 // essential if other guests would otherwise take its seats. Returns the plan that results.
 pub fn invite_extra(edit party: Party, group: Group, room: Room) -> ignorable Plan {
   claim identical(result, plan(party))
-
-  for id in group { party.household(id).wish = :wanted }
-  if party.chosen_room != room.name {
-    party.chosen_room = if recommended_room(party) == room { none } else { room.name }
+  claim if can_seat(old party, group, room) {
+    every id in group { result.invited.has(id) }
+      and if names_tell_rooms_apart(old party) { result.room == room }
   }
 
+  // All that changes is the group's wish and the pick, which stays if it's already this room.
+  claim identical(party, Party {
+    ..old party,
+    households: party.households,
+    chosen_room: party.chosen_room,
+  })
+
+  claim if (old party).chosen_room == room.name { party.chosen_room == room.name }
+  spec if_wanted = plan(with_wanted(old party, group, room)).invited
+  spec gets_seats = every id in group { if_wanted.has(id) }
+  claim has_set_wish(old party, party, group, if gets_seats { :wanted } else { :essential })
+
+  spec before = party
+  party = with_wanted(party, group, room)
+  proof room_still_holds(before, party, group, :wanted, room)
+  proof lands_in_room(party, room)
   as_wanted = plan(party)
-  if as_wanted.invited.has(group[0]) { return as_wanted }
-  for id in group { party.household(id).wish = :essential }
-  plan(party)
+  if group.all(id => as_wanted.invited.has(id)) { return as_wanted }
+  prove not gets_seats
+  proof wish_gives_seats(before, party, group, :wanted)
+
+  spec hoped = party
+  party.set_wish(group, :essential)
+  proof room_still_holds(before, party, group, :essential, room)
+  proof wish_is_replaced(before, hoped, party, group)
+  proof recommendation_stays(hoped, party, group, room)
+  proof lands_in_room(party, room)
+  as_essential = plan(party)
+  proof wish_gives_seats(hoped, party, group, :essential)
+  prove every id in group { as_essential.invited.has(id) }
+  as_essential
+}
+
+fn with_wanted(take party: Party, group: Group, room: Room) -> Party {
+  claim identical(result, Party {
+    ..party,
+    households: result.households,
+    chosen_room: result.chosen_room,
+  })
+
+  claim has_set_wish(party, result, group, :wanted)
+  claim result.chosen_room == room.name
+    or (party.chosen_room != room.name
+      and result.chosen_room is none
+      and recommended_room(result) == room)
+
+  var changed = Party { ..party, chosen_room: none }
+  changed.set_wish(group, :wanted)
+  if party.chosen_room == room.name or recommended_room(changed) != room {
+    changed.chosen_room = room.name
+  }
+
+  changed
+}
+
+// Whether one of the party's rooms holds a group, the essential guests and all that they oblige.
+spec fn can_seat(party: Party, group: Group, room: Room) -> Bool {
+  party.rooms.has(room) and any list: Invited { seats_both(party, group, room, list) }
+}
+
+spec fn seats_both(party: Party, group: Group, room: Room, list: Invited) -> Bool {
+  honors_obligations(party, list)
+    and has_all_down_to(party, list, :essential)
+    and every id in group { list.has(id) }
+    and people_on(party, list) <= room.seats
 }
 
 // The list once a group is invited. Spare seats are then given out afresh, so besides the group and

@@ -109,3 +109,25 @@ pub fn Party.add_tie(edit self, tie: Tie) {
   if not @ties.has(tie) { @ties.push(tie) }
   @denied_ties.retain(other => other != tie)
 }
+
+pub fn Party.set_wish(edit self, ids: [HouseholdId], wish: Wish) {
+  claim identical(self, Party { ..old self, households: @households })
+  claim has_set_wish(old self, self, ids, wish)
+
+  for id in ids { @household(id).wish = wish }
+}
+
+// These households have the wish, and nothing else about any household has changed.
+pub spec fn has_set_wish(before: Party, after: Party, ids: [HouseholdId], wish: Wish) -> Bool {
+  after.households.keys() == before.households.keys()
+    and every id in ids { before.households.has(id) }
+    and every id, household in before.households {
+      after.households.get(id)
+        == Household { ..household, wish: if ids.has(id) { wish } else { household.wish } }
+    }
+}
+
+// A pick is kept by its name, so it could mean either of two rooms that shared one.
+pub spec fn names_tell_rooms_apart(party: Party) -> Bool {
+  party.rooms.all_distinct(room => room.name)
+}

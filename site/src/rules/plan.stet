@@ -1,5 +1,5 @@
 // Recommends a room, and proposes a guest list for each room.
-import ./guests { headcount }
+import ./guests { headcount, people_on }
 import ./obligations { Invited, brings, honors_obligations, invite }
 import ./party { HouseholdId, Party, Room, Wish }
 import ./spare_seats {
@@ -20,7 +20,7 @@ pub fn down_to(party: Party, weakest: Wish) -> Invited {
   invite(party, Set(), party.households_where(household => Int(household.wish) <= Int(weakest)))
 }
 
-spec fn has_all_down_to(party: Party, invited: Invited, weakest: Wish) -> Bool {
+pub spec fn has_all_down_to(party: Party, invited: Invited, weakest: Wish) -> Bool {
   every id, household in party.households {
     if is_at_least(household.wish, weakest) { invited.has(id) }
   }
@@ -77,7 +77,7 @@ pub fn recommended_room(party: Party) -> Room? {
 
   // A room that's too small for some of them is only recommended if there's none larger.
   claim if result is some(room) and room.seats < needed {
-    every other in party.rooms { other.seats <= room.seats }
+    room == largest_room(party) and every other in party.rooms { other.seats <= room.seats }
   }
 
   essential = headcount(party, down_to(party, :essential))
@@ -166,6 +166,7 @@ pub fn plan(party: Party) -> Plan {
   claim has_all_down_to(party, result.invited, :essential)
   claim result.headcount == headcount(party, result.invited)
   claim party.rooms.has(result.room)
+  claim is_plan_of(party, result)
 
   // What's proved of these two functions is then true of the plan that the page shows.
   claim result.recommended == recommended_room(party)
@@ -190,6 +191,15 @@ pub fn plan(party: Party) -> Plan {
   room = chosen_room(party) else recommended else largest_room(party)
   invited = propose(party, room.seats)
   Plan { recommended, room, headcount: headcount(party, invited), invited }
+}
+
+// What other claims need to know of a plan that they're given.
+pub spec fn is_plan_of(party: Party, given: Plan) -> Bool {
+  honors_obligations(party, given.invited)
+    and has_all_down_to(party, given.invited, :essential)
+    and has_only_down_to(party, given.invited, :if_space)
+    and given.headcount == people_on(party, given.invited)
+    and party.rooms.has(given.room)
 }
 
 spec fn is_usable_pick(party: Party, room: Room) -> Bool {

@@ -1,0 +1,90 @@
+// The lemmas behind Invite's claims.
+part of extras
+
+proof fn room_still_holds(before: Party, after: Party, group: Group, wish: Wish, room: Room) {
+  require has_set_wish(before, after, group, wish)
+  require after.ties == before.ties and identical(after.circles, before.circles)
+
+  spec essential = down_to(after, :essential)
+  claim every list: Invited {
+    if seats_both(before, group, room, list) { people_on(after, essential) <= room.seats }
+  } by {
+    wishes_change_no_list(before, after, group, wish)
+    prove has_all_down_to(after, list, :essential)
+    longer_list_has_more_people(after, essential, list)
+  }
+}
+
+proof fn lands_in_room(party: Party, room: Room) {
+  claim if plan(party) returns found
+      and names_tell_rooms_apart(party)
+      and party.rooms.has(room)
+      and people_on(party, down_to(party, :essential)) <= room.seats
+      and (party.chosen_room == room.name
+        or (party.chosen_room is none and recommended_room(party) == room)) {
+    found.room == room
+  }
+}
+
+proof fn wish_gives_seats(before: Party, after: Party, group: Group, wish: Wish) {
+  require has_set_wish(before, after, group, wish)
+  claim every list: Invited {
+    if has_all_down_to(after, list, wish) {
+      every id in group { list.has(id) }
+    }
+  }
+
+  prove every id in group { after.households.get(id)?.wish == wish }
+}
+
+proof fn wish_is_replaced(first: Party, second: Party, third: Party, group: Group) {
+  require has_set_wish(first, second, group, :wanted)
+    and has_set_wish(second, third, group, :essential)
+  claim has_set_wish(first, third, group, :essential)
+}
+
+// If the recommended room had no seats for the group then it's the largest, and it still is once
+// the group is essential.
+proof fn recommendation_stays(before: Party, after: Party, group: Group, room: Room) {
+  require identical(after, Party { ..before, households: after.households })
+  require has_set_wish(before, after, group, :essential)
+  require not has_all_down_to(before, plan(before).invited, :wanted)
+  claim if before.chosen_room is none
+      and recommended_room(before) == room
+      and people_on(after, down_to(after, :essential)) <= room.seats {
+    recommended_room(after) == room
+  } by {
+    prove plan(before).room == room
+    prove people_on(before, down_to(before, :wanted)) > room.seats
+    prove room == largest_room(before)
+    prove largest_room(after) == largest_room(before)
+    prove every other in after.rooms { other.seats <= room.seats }
+    line_holds_as_many(before, after, group)
+  }
+}
+
+proof fn line_holds_as_many(before: Party, after: Party, group: Group) {
+  require has_set_wish(before, after, group, :essential)
+  require after.ties == before.ties and identical(after.circles, before.circles)
+
+  spec (earlier, later) = (down_to(before, :wanted), down_to(after, :wanted))
+  claim people_on(before, earlier) <= people_on(after, later)
+
+  wishes_change_no_list(before, after, group, :essential)
+  prove has_all_down_to(before, later, :wanted)
+  longer_list_has_more_people(before, earlier, later)
+}
+
+proof fn wishes_change_no_list(before: Party, after: Party, group: Group, wish: Wish) {
+  require has_set_wish(before, after, group, wish)
+  require after.ties == before.ties and identical(after.circles, before.circles)
+  claim every list: Invited {
+    honors_obligations(after, list) == honors_obligations(before, list)
+  }
+
+  claim every list: Invited { people_on(after, list) == people_on(before, list) }
+
+  prove every from: HouseholdId {
+    every to: HouseholdId { obliges(after, from, to) == obliges(before, from, to) }
+  }
+}
