@@ -3,7 +3,7 @@ import unicode
 import ./guests { Guest, circle_members }
 import ./party {
   Circle, CircleId, CircleRule, Household, HouseholdId, Party, Person, Room, Seats, Wish,
-  listed_name, own_household,
+  listed_name, names_tell_rooms_apart, own_household,
 }
 
 // Why a form can't be saved, in words for the person who filled it in.
@@ -195,6 +195,16 @@ pub fn remove_circle(edit party: Party, id: CircleId) {
 pub data RoomForm { name: Text = "", seats: Seats? = none }
 
 pub fn with_rooms(take party: Party, forms: [RoomForm]) -> Party {
+  claim if succeeds { names_tell_rooms_apart(result) }
+  claim if succeeds {
+    identical(result, Party { ..old party, rooms: result.rooms, chosen_room: result.chosen_room })
+  }
+
+  // A pick lasts for as long as some room has its name.
+  claim if succeeds and any room in result.rooms { old party.chosen_room == room.name } {
+    result.chosen_room == old party.chosen_room
+  }
+
   var rooms = List<Room>()
   for form in forms {
     name = unicode.trim(form.name)

@@ -1,10 +1,13 @@
-// The two parties that someone can start from: their own, and a made-up family to try.
+// The parties that someone can start from: a new one, a saved one, and a made-up family to try.
+import json
 import ./party {
   Circle, CircleId, CircleRule, Household, HouseholdId, Party, Person, Room, Tie, Wish, listed_name,
-  own_household,
+  names_tell_rooms_apart, own_household,
 }
 
 pub fn blank(baby: Str) -> Party {
+  claim names_tell_rooms_apart(result)
+
   hosts = ["Mom", "Dad", listed_name(baby)].map(name => Person { name })
   var party = Party {
     baby,
@@ -20,6 +23,18 @@ pub fn blank(baby: Str) -> Party {
     name: "Our family",
     members: hosts,
     wish: :essential,
+  }
+
+  party
+}
+
+// The page never saves two rooms with one name, but a file can be edited by hand.
+pub fn from_file(text: Str) -> Party? {
+  claim if result is some(opened) { names_tell_rooms_apart(opened) }
+
+  party = try json.try_decode<Party>(text)
+  for done, room in party.rooms {
+    if party.rooms[..done].any(earlier => earlier.name == room.name) { return none }
   }
 
   party

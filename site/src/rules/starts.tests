@@ -1,3 +1,4 @@
+import ./fixtures { Sketch }
 import ./guests { headcount }
 import ./interview { questions }
 import ./plan { plan }
@@ -13,4 +14,17 @@ test "the sample has 51 people, and opens with one aunt who brings all the cousi
   expect first.topic
     == :tie(Tie { from: named(party, "Aunt Eunsook"), to: named(party, "Aunt Eunhee") })
   expect first.stake == 13
+}
+
+test "a saved file opens as the party that was saved" (sketch: Sketch, baby: Text) {
+  drawn = sketch.party()
+  party = Party {
+    ..drawn,
+    baby,
+    denied_ties: drawn.ties.map(it => it.reversed()),
+    rooms: sample().rooms,
+    chosen_room: "Small hall",
+  }
+
+  expect from_file(json.encode(party)) == party
 }

@@ -1,5 +1,4 @@
 // The first screen, where a party is started or opened.
-import json
 import unicode
 import uploads
 import widgets/toasts
@@ -17,7 +16,7 @@ action open_file(files: List<File>) {
   skip if running
 
   file = files.first() else return
-  if await Files.read_text(file) is some(text) and json.try_decode<Party>(text) is some(saved) {
+  if await Files.read_text(file) is some(text) and starts.from_file(text) is some(saved) {
     begin(saved, :interview)
   } else {
     toasts.show("That file isn't a list that was saved from this page.", kind: :error)
