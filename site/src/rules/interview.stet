@@ -1,8 +1,10 @@
 // Chooses what to ask the parents next, and records their answers.
-import ./groups { Group, groups }
+import ./groups { Group, groups, is_group }
 import ./guests { added_people, people_brought }
-import ./obligations { Invited, honors_obligations }
-import ./party { CircleId, CircleRule, HouseholdId, Party, Tie, Wish }
+import ./obligations { Invited, honors_obligations, obliges }
+import ./party {
+  Circle, CircleId, CircleRule, HouseholdId, Party, Tie, Wish, has_set_wish, has_someone_in,
+}
 
 pub type Topic =
   | circle_rule(CircleId)    // Does inviting one of this circle mean inviting them all?
@@ -22,6 +24,19 @@ pub fn questions(party: Party, invited: Invited) -> List<Question> {
     }
   }
 
+  claim if honors_obligations(party, invited) {
+    every question in result { is_open(party, invited, question.topic, question.households) }
+  }
+
+  // Nobody is left off the list without the parents being asked.
+  claim if honors_obligations(party, invited) {
+    every id, household in party.households {
+      if household.wish == :undecided and not invited.has(id) {
+        any question in result { question.households.has(id) }
+      }
+    }
+  }
+
   all_groups = groups(party)
 
   // The sort is stable, so where stakes are equal, obligations are settled before wishes.
@@ -38,9 +53,38 @@ pub fn questions(party: Party, invited: Invited) -> List<Question> {
     .sorted_by(question => -question.stake)
 }
 
+// A question is about something that's undecided, and about just the households that it could add.
+spec fn is_open(party: Party, invited: Invited, topic: Topic, asked: [HouseholdId]) -> Bool {
+  match topic {
+    :circle_rule(circle) => party.circles.get(circle)?.rule == :undecided
+      and every id: HouseholdId { asked.has(id) == is_left_out_of(party, invited, circle, id) }
+    :tie(tie) => asked == [tie.to]
+      and invited.has(tie.from)
+      and not invited.has(tie.to)
+      and not party.denied_ties.has(tie)
+    :circle_wish(circle) => every id: HouseholdId {
+      asked.has(id)
+        == (is_left_out_of(party, invited, circle, id)
+          and party.households.get(id)?.wish == :undecided)
+    }
+    :group_wish(first) => party.households.get(first)?.wish == :undecided
+      and asked.has(first)
+      and is_group(party, asked)
+      and every id in asked { not invited.has(id) }
+  }
+}
+
+spec fn is_left_out_of(party: Party, invited: Invited, circle: CircleId, id: HouseholdId) -> Bool {
+  party.households.get(id) is some(household)
+    and has_someone_in(household, circle)
+    and not invited.has(id)
+}
+
 type Topics = List<(Topic, List<HouseholdId>)>
 
 fn left_out_of(party: Party, invited: Invited, circle: CircleId) -> List<HouseholdId> {
+  claim every id: HouseholdId { result.has(id) == is_left_out_of(party, invited, circle, id) }
+
   party.households_in(circle).filter(id => not invited.has(id))
 }
 
@@ -48,6 +92,8 @@ fn is_undecided(party: Party, id: HouseholdId) -> Bool { party.household(id).wis
 
 // A circle's rule matters once the list splits it, or while some of it may yet be invited.
 fn circle_rule_topics(party: Party, invited: Invited) -> Topics {
+  claim every (topic, asked) in result { is_open(party, invited, topic, asked) }
+
   var topics: Topics = []
   for id, circle in party.circles {
     size = party.households_in(id).size
@@ -64,6 +110,8 @@ fn circle_rule_topics(party: Party, invited: Invited) -> Topics {
 // Asking about every pair would take all day, so this only asks where it could be awkward: one
 // household is on the list, and another from the same circle isn't.
 fn tie_topics(party: Party, invited: Invited) -> Topics {
+  claim every (topic, asked) in result { is_open(party, invited, topic, asked) }
+
   var topics: Topics = []
   for to, household in party.households {
     // After one no, it's quicker to ask whether the household is wanted for its own sake.
@@ -78,6 +126,10 @@ fn tie_topics(party: Party, invited: Invited) -> Topics {
 // The ties that could put a household on the list and haven't been ruled out. People list their
 // aunts side by side, so the nearest neighbor comes first.
 pub fn possible_ties(party: Party, invited: Invited, to: HouseholdId) -> List<Tie> {
+  claim every tie in result {
+    tie.to == to and invited.has(tie.from) and not party.denied_ties.has(tie)
+  }
+
   circles = party.circles.filter(
     (id, circle) => circle.rule == :pick_and_choose and party.household(to).is_in(id)
   )
@@ -90,6 +142,8 @@ pub fn possible_ties(party: Party, invited: Invited, to: HouseholdId) -> List<Ti
 
 // One answer may do for a whole circle, which saves asking about each of its groups.
 fn circle_wish_topics(party: Party, invited: Invited, all_groups: [Group]) -> Topics {
+  claim every (topic, asked) in result { is_open(party, invited, topic, asked) }
+
   var topics: Topics = []
   for id, circle in party.circles {
     undecided = left_out_of(party, invited, id).filter(other => is_undecided(party, other))
@@ -103,13 +157,34 @@ fn circle_wish_topics(party: Party, invited: Invited, all_groups: [Group]) -> To
 }
 
 fn group_wish_topics(party: Party, invited: Invited, all_groups: [Group]) -> Topics {
+  proved require every group in all_groups { is_group(party, group) }
+  claim if honors_obligations(party, invited) {
+    every (topic, asked) in result { is_open(party, invited, topic, asked) }
+  }
+
+  claim if honors_obligations(party, invited) {
+    every group in all_groups { is_asked_about(party, invited, group, result) }
+  }
+
   var topics: Topics = []
-  for group in all_groups {
+  for done, group in all_groups {
+    invariant if honors_obligations(party, invited) {
+      every earlier in all_groups[..done] { is_asked_about(party, invited, earlier, topics) }
+    }
+
     undecided = group.first_where(id => is_undecided(party, id)) else continue
     if not invited.has(undecided) { topics.push((:group_wish(undecided), group)) }
   }
 
   topics
+}
+
+spec fn is_asked_about(party: Party, invited: Invited, group: Group, topics: Topics) -> Bool {
+  every id in group {
+    if party.households.get(id)?.wish == :undecided and not invited.has(id) {
+      any (_, asked) in topics { asked.has(id) }
+    }
+  }
 }
 
 pub type Answer =
@@ -120,11 +195,52 @@ pub type Answer =
   | mixed_wishes(CircleId)
 
 pub fn record(edit party: Party, answer: Answer) {
+  claim is_recorded(old party, party, answer)
+
+  // Earlier obligations stand, unless the answer is a new rule for an all-or-none circle, and
+  // `questions` never asks for one of those.
+  claim if not (answer is :rule(id, _) and (old party).circles.get(id)?.rule == :all_or_none) {
+    every from: HouseholdId {
+      every to: HouseholdId {
+        if obliges(old party, from, to) { obliges(party, from, to) }
+      }
+    }
+  }
+
   match answer {
     :rule(circle, rule) => party.circle(circle).rule = rule
     :ties(ties) => for tie in ties { party.add_tie(tie) }
     :no_ties(ties) => party.denied_ties.extend(ties)
-    :wish(households, wish) => for id in households { party.household(id).wish = wish }
+    :wish(households, wish) => party.set_wish(households, wish)
     :mixed_wishes(circle) => party.circle(circle).has_mixed_wishes = true
+  }
+}
+
+// The answer is kept, and nothing else has changed.
+spec fn is_recorded(before: Party, after: Party, answer: Answer) -> Bool {
+  match answer {
+    :rule(id, rule) => before.circles.get(id) is some(circle)
+      and has_set_circle(before, after, id, Circle { ..circle, rule })
+    :mixed_wishes(id) => before.circles.get(id) is some(circle)
+      and has_set_circle(before, after, id, Circle { ..circle, has_mixed_wishes: true })
+    :ties(ties) => identical(after, Party {
+      ..before,
+      ties: after.ties,
+      denied_ties: after.denied_ties,
+    })
+      and every tie: Tie {
+        after.ties.has(tie) == (before.ties.has(tie) or ties.has(tie))
+          and after.denied_ties.has(tie) == (before.denied_ties.has(tie) and not ties.has(tie))
+      }
+    :no_ties(ties) => identical(after, Party { ..before, denied_ties: after.denied_ties })
+      and after.denied_ties == before.denied_ties + ties
+    :wish(households, wish) => identical(after, Party { ..before, households: after.households })
+      and has_set_wish(before, after, households, wish)
+  }
+}
+
+spec fn has_set_circle(before: Party, after: Party, id: CircleId, circle: Circle) -> Bool {
+  identical(after, Party { ..before, circles: after.circles }) and every other: CircleId {
+    after.circles.get(other) == if other == id { some(circle) } else { before.circles.get(other) }
   }
 }

@@ -105,6 +105,12 @@ pub fn Tie.reversed(self) -> Tie { Tie { from: @to, to: @from } }
 
 pub fn Party.add_tie(edit self, tie: Tie) {
   claim @ties.has(tie) and every earlier in old @ties { @ties.has(earlier) }
+  claim every kept in @ties { kept == tie or (old @ties).has(kept) }
+  claim every other: Tie {
+    @denied_ties.has(other) == (other != tie and (old @denied_ties).has(other))
+  }
+
+  claim identical(self, Party { ..old self, ties: @ties, denied_ties: @denied_ties })
 
   if not @ties.has(tie) { @ties.push(tie) }
   @denied_ties.retain(other => other != tie)

@@ -20,6 +20,8 @@ pub fn prompt(party: Party, question: Question) -> Text {
 }
 
 pub fn choices(party: Party, invited: Invited, question: Question) -> List<Choice> {
+  claim result.size > 1 and every choice in result { answers(choice.answer, question) }
+
   match question.topic {
     :circle_rule(circle) => [
       Choice { label: "Yes, it's all or none", answer: :rule(circle, :all_or_none) },
@@ -29,6 +31,19 @@ pub fn choices(party: Party, invited: Invited, question: Question) -> List<Choic
     :circle_wish(circle) => wish_choices(question.households)
       + [Choice { label: "It depends on the household", answer: :mixed_wishes(circle) }]
     :group_wish(_) => wish_choices(question.households)
+  }
+}
+
+// An answer only touches what its question was about.
+spec fn answers(answer: Answer, question: Question) -> Bool {
+  match answer {
+    :rule(circle, rule) => question.topic == :circle_rule(circle) and rule != :undecided
+    :mixed_wishes(circle) => question.topic == :circle_wish(circle)
+    :ties(ties) => question.topic is :tie(asked) and ties.has(asked) and every tie in ties {
+      tie == asked or (tie.from == asked.to and tie.to == asked.from)
+    }
+    :no_ties(ties) => question.topic is :tie(asked) and every tie in ties { tie.to == asked.to }
+    :wish(households, wish) => households == question.households and wish != :undecided
   }
 }
 
