@@ -3,29 +3,28 @@ import fields
 import icons { Icon }
 import extra/data_table
 import widgets/toasts
-import ../rules/reasons { explain }
+import ../rules/invitations { invitations, lines_to_send }
 import ../state
-import ./wording { member_names, outcome_text, reason_text }
+import ./wording { outcome_text, reason_text }
 
 data Row { id: Int, name: Text, members: Text, why: Text, size: Int }
 pub Row is fields.Fields
 
-live rows = explain(state.current, state.proposal.invited).map(arrival => {
-  household = state.current.household(arrival.household)
-  Row {
-    id: Int(arrival.household),
-    name: household.name,
-    members: member_names(household),
-    why: reason_text(state.current, arrival.reason) else household.wish.label,
-    size: household.members.size,
-  }
+live listed = invitations(state.current, state.proposal)
+
+live rows = @listed.map(invitation => Row {
+  id: Int(invitation.id),
+  name: invitation.name,
+  members: invitation.members.join(", "),
+  why: reason_text(state.current, invitation.reason)
+    else state.current.household(invitation.id).wish.label,
+  size: invitation.members.size,
 })
 
-// The reasons are left out, since the list may well be pasted into the family's group chat.
 action copy_list() {
   skip if running
 
-  lines = @rows.sorted_by(row => row.id).map(row => "{row.name} ({row.size}): {row.members}")
+  lines = lines_to_send(@listed)
   if await Clipboard.write("Guest list: {outcome_text(state.proposal)}\n\n{lines.join("\n")}") {
     toasts.show("Copied, without your reasons.", kind: :success)
   } else {

@@ -35,3 +35,24 @@ test "a list that no room holds still has every essential guest" {
   tab.click(role(:tab, "Guest list"))
   expect tab.is_visible("2 invitations, 21 people, no room is big enough")
 }
+
+test "a household with several reasons is listed once, and one that the room cuts isn't sent" {
+  var party =
+    party_of([(2, :if_space), (1, :undecided), (3, :essential), (5, :wanted), (1, :if_obliged)])
+  party.ties = [tie(2, 1), tie(1, 0), tie(0, 2), tie(3, 4)]
+  add_circle(edit party, :all_or_none, [(0, 0), (0, 1), (2, 0)])
+  party.chosen_room = "Room for 10"
+  tab = open_party(party)
+  tab.click(role(:tab, "Guest list"))
+  expect tab.texts(css("td")).filter(text => text.starts_with("House"))
+    == ["House 2", "House 0", "House 1"]
+
+  tab.click("Copy the list")
+  expect tab.copied() == """
+    Guest list: 6 people, Room for 10
+
+    House 0 (2): Person 0.0, Person 0.1
+    House 1 (1): Person 1.0
+    House 2 (3): Person 2.0, Person 2.1, Person 2.2
+    """
+}

@@ -1,0 +1,49 @@
+// The guest list as the parents read it and send it.
+import ./party { Household, HouseholdId, Party }
+import ./plan { Plan, is_plan_of }
+import ./reasons { Reason, explain }
+
+pub data Invitation { id: HouseholdId, name: Text, members: List<Text>, reason: Reason }
+
+// Those with the strongest reasons come first.
+pub fn invitations(party: Party, current: Plan) -> List<Invitation> {
+  claim every invitation in result { is_whole(party, invitation) }
+  claim if is_plan_of(party, current) {
+    result.all_distinct(invitation => invitation.id) and every id: HouseholdId {
+      current.invited.has(id) == any invitation in result { invitation.id == id }
+    }
+  }
+
+  explain(party, current.invited).map(arrival => {
+    household = party.household(arrival.household)
+    Invitation {
+      id: arrival.household,
+      name: household.name,
+      members: household.members.map(person => copy person.name),
+      reason: arrival.reason,
+    }
+  })
+}
+
+spec fn is_whole(party: Party, invitation: Invitation) -> Bool {
+  household = party.households.get(invitation.id) else return false
+  invitation.name == household.name
+    and invitation.members.size == household.members.size
+    and every position, person in household.members { invitation.members[position] == person.name }
+}
+
+// The reasons are left out, since the list may well be pasted into the family's group chat. Their
+// order would give them away too, so the lines are in the order that the households were listed.
+pub fn lines_to_send(listed: [Invitation]) -> List<Text> {
+  claim is_permutation(result, listed.map(line_for))
+
+  in_order = listed.sorted_by(it => Int(it.id))
+  lines = in_order.map(it => "{it.name} ({it.members.size}): {it.members.join(", ")}")
+  prove lines == in_order.map(line_for)
+  proof permutation_map(in_order, listed, line_for)
+  lines
+}
+
+spec fn line_for(invitation: Invitation) -> Text {
+  "{invitation.name} ({invitation.members.size}): {invitation.members.join(", ")}"
+}
