@@ -7,16 +7,29 @@ pub data Band { key wish: Wish, households: List<HouseholdId>, headcount: Int }
 
 // A household is in the band of its own wish, unless one that's hoped for more would bring it.
 pub fn bands(party: Party) -> List<Band> {
-  reaches = [Wish.essential, :wanted, :if_space].map(wish => (wish, down_to(party, wish)))
+  claim result.map(band => band.wish) == Wish.all
+  claim every band in result {
+    every id, _ in party.households { band.households.has(id) == (band.wish == band_of(party, id)) }
+  }
+
+  essential = down_to(party, :essential)
+  wanted = down_to(party, :wanted)
+  hoped_for = down_to(party, :if_space)
   Wish.all.map(wish => {
     households = party.households.keys().filter(id => {
-      for (strongest, reach) in reaches {
-        if reach.has(id) { return strongest == wish }
-      }
-
+      if essential.has(id) { return wish == :essential }
+      if wanted.has(id) { return wish == :wanted }
+      if hoped_for.has(id) { return wish == :if_space }
       party.household(id).wish == wish
     })
 
     Band { wish, headcount: headcount(party, Set.of(households)), households }
   })
+}
+
+spec fn band_of(party: Party, id: HouseholdId) -> Wish? {
+  if down_to(party, :essential).has(id) { return :essential }
+  if down_to(party, :wanted).has(id) { return :wanted }
+  if down_to(party, :if_space).has(id) { return :if_space }
+  party.households.get(id)?.wish
 }

@@ -29,6 +29,14 @@ pub fn household_form(party: Party, id: HouseholdId?) -> HouseholdForm {
 
 // Saves a form over the household that has this id, or as a new one. Blank rows are ignored.
 pub fn with_household(take party: Party, id: HouseholdId?, form: HouseholdForm) -> Party {
+  claim if succeeds {
+    identical(result, Party { ..old party, households: result.households, circles: result.circles })
+      and every other, household in old party.households {
+        other == id or result.households.get(other) == household
+      }
+      and every other, circle in old party.circles { result.circles.get(other) == circle }
+  }
+
   var members = List<Person>()
   for member in form.members {
     name = unicode.trim(member.name)
@@ -60,6 +68,11 @@ fn new_household(typed_name: Str, take members: List<Person>, wish: Wish) -> Hou
 
 // The questions name households, so two with one name couldn't be told apart.
 fn put_household(edit party: Party, id: HouseholdId?, take household: Household) {
+  claim identical(party, Party { ..old party, households: party.households })
+  claim every other, kept in old party.households {
+    other == id or party.households.get(other) == kept
+  }
+
   if party.households.any((other, it) => other != id and is_same_name(it.name, household.name)) {
     fail Refusal { message: "There's already a household called {household.name}." }
   }
@@ -77,6 +90,9 @@ fn find_circle(party: Party, name: Str) -> CircleId? {
 }
 
 fn find_or_add_circle(edit party: Party, name: Str) -> CircleId {
+  claim identical(party, Party { ..old party, circles: party.circles })
+  claim every other, kept in old party.circles { party.circles.get(other) == kept }
+
   if find_circle(party, name) is some(found) { return found }
   id = CircleId(unused_number(party.circles.map((other, _) => Int(other))))
   party.circles[id] = Circle { name: unicode.trim(name) }
@@ -86,6 +102,17 @@ fn find_or_add_circle(edit party: Party, name: Str) -> CircleId {
 // Its ties go too, or a later household that's given the same id would inherit them.
 pub fn remove_household(edit party: Party, id: HouseholdId) {
   claim party.ties == (old party.ties).filter(tie => tie.from != id and tie.to != id)
+  claim every other: HouseholdId {
+    party.households.get(other)
+      == if other == id { none } else { (old party.households).get(other) }
+  }
+
+  claim identical(party, Party {
+    ..old party,
+    households: party.households,
+    ties: party.ties,
+    denied_ties: party.denied_ties,
+  })
 
   party.households.retain((other, _) => other != id)
   party.ties.retain(tie => tie.from != id and tie.to != id)
@@ -106,6 +133,15 @@ pub fn circle_form(party: Party, id: CircleId) -> CircleForm {
 }
 
 pub fn with_circle(take party: Party, id: CircleId?, form: CircleForm) -> Party {
+  claim if succeeds {
+    identical(result, Party { ..old party, households: result.households, circles: result.circles })
+      and any changed: CircleId {
+        (id == changed or (id is none and not (old party.circles).has(changed)))
+          and result.circles.get(changed)?.rule == form.rule
+          and differs_only_in_circle(old party, result, changed)
+      }
+  }
+
   name = unicode.trim(form.name)
   if name.is_empty() { fail Refusal { message: "Give the circle a name." } }
   if find_circle(party, name) is some(other) and other != id {
@@ -123,6 +159,23 @@ pub fn with_circle(take party: Party, id: CircleId?, form: CircleForm) -> Party 
   }
 
   party
+}
+
+// Everyone is still in their household, with its wish, and the other circles are as they were.
+spec fn differs_only_in_circle(before: Party, after: Party, changed: CircleId) -> Bool {
+  every id, circle in before.circles { id == changed or after.circles.get(id) == circle }
+    and every id, household in before.households {
+      after.households.get(id) is some(kept) and is_same_apart_from(changed, household, kept)
+    }
+}
+
+spec fn is_same_apart_from(changed: CircleId, before: Household, after: Household) -> Bool {
+  (after.name, after.wish, after.members.size) == (before.name, before.wish, before.members.size)
+    and every position, person in before.members {
+      after.members[position].name == person.name and every id: CircleId {
+        id == changed or after.members[position].circles.has(id) == person.circles.has(id)
+      }
+    }
 }
 
 // Reads "Jiho and Nari" or "Cousin Jiho: Jiho, Nari". The first person is the one in the circle.
@@ -176,18 +229,43 @@ fn has_count(people: Str) -> Bool {
 }
 
 fn set_members(edit party: Party, circle: CircleId, members: [Guest]) {
-  for household in party.households.keys() {
-    for position, edit person in party.household(household).members {
-      if not members.has(Guest { household, position }) {
-        person.circles.retain(other => other != circle)
-      } else if not person.circles.has(circle) {
-        person.circles.push(circle)
-      }
-    }
+  claim identical(party, Party { ..old party, households: party.households })
+  claim differs_only_in_circle(old party, party, circle)
+
+  for id in party.households.keys() {
+    set_members_at(edit party.household(id), id, circle, members)
+  }
+}
+
+fn set_members_at(edit home: Household, id: HouseholdId, circle: CircleId, members: [Guest]) {
+  claim is_same_apart_from(circle, old home, home)
+
+  for position, edit person in home.members {
+    set_membership(edit person, circle, members.has(Guest { household: id, position }))
+  }
+}
+
+fn set_membership(edit person: Person, circle: CircleId, is_member: Bool) {
+  claim person.name == old person.name and every id: CircleId {
+    person.circles.has(id) == if id == circle { is_member } else { (old person.circles).has(id) }
+  }
+
+  if not is_member {
+    person.circles.retain(other => other != circle)
+  } else if not person.circles.has(circle) {
+    person.circles.push(circle)
   }
 }
 
 pub fn remove_circle(edit party: Party, id: CircleId) {
+  claim identical(party, Party {
+    ..old party,
+    households: party.households,
+    circles: party.circles,
+  })
+
+  claim not party.circles.has(id) and differs_only_in_circle(old party, party, id)
+
   set_members(edit party, id, [])
   party.circles.retain((other, _) => other != id)
 }

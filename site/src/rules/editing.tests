@@ -3,6 +3,14 @@ import ./plan { plan }
 
 fn member(name: Str, circles: List<Text> = []) -> MemberForm { MemberForm { name, circles } }
 
+// The claims share this function with the code. The third case is Hangul typed as separate letters.
+test is_same_name {
+  "Bomm", "BOMM"                   => true
+  "Bomm", "Bom"                    => false
+  "봄", "\u{1107}\u{1169}\u{11B7}" => true
+  "봄", "봉"                       => false
+}
+
 test "a circle is the same one however its name is typed" {
   members = [member(" Jiho ", ["Cousins", "COUSINS "]), member(""), member("Nari", ["cousins"])]
   party = with_household(party_of([]), none, HouseholdForm { members })
