@@ -2,6 +2,8 @@
 import ./obligations { Invited, honors_obligations, invite, is_newcomer }
 import ./party { CircleId, HouseholdId, Party, Person }
 
+part proofs/guests
+
 // A person, known by their household and their position in it.
 pub data Guest { household: HouseholdId, position: Int }
 
@@ -45,38 +47,6 @@ pub spec fn people_brought(party: Party, already: Invited, added: [HouseholdId])
 spec fn size_of(party: Party, id: HouseholdId) -> Int {
   household = party.households.get(id) else return 0
   household.members.size
-}
-
-proof fn sums_in_any_order(party: Party, ids: [HouseholdId]) {
-  require ids.all_distinct(id => id)
-  claim ids.sum(id => household_size(party, id))
-    == party.households.keys().sum(id => if ids.has(id) { size_of(party, id) } else { 0 })
-
-  if ids.last() is some(last) {
-    rest = ids[..ids.size - 1]
-    sums_in_any_order(party, rest)
-    if party.households.keys().find(last) is some(at) {
-      sum_differs_at(
-        party.households.keys(),
-        at,
-        id => if ids.has(id) { size_of(party, id) } else { 0 },
-        id => if rest.has(id) { size_of(party, id) } else { 0 },
-      )
-    }
-  }
-}
-
-pub proof fn longer_list_has_more_people(party: Party, shorter: Invited, longer: Invited) {
-  require every id in shorter { longer.has(id) }
-  claim people_on(party, shorter) <= people_on(party, longer)
-}
-
-proof fn newcomers_add_up(party: Party, before: Invited, added: [HouseholdId], after: Invited) {
-  require every id: HouseholdId {
-    after.has(id) == (before.has(id) or is_newcomer(party, before, added, id))
-  }
-
-  claim people_on(party, after) == people_on(party, before) + people_brought(party, before, added)
 }
 
 pub fn guests(party: Party, invited: Invited) -> List<Guest> {

@@ -4,6 +4,8 @@ import ./guests { added_people, headcount, longer_list_has_more_people, people_b
 import ./obligations { Invited, brings, honors_obligations, invite }
 import ./party { HouseholdId, Party, Wish }
 
+part proofs/spare_seats
+
 // Gives spare seats to the households that have this wish. Those that bring the fewest people go
 // first, so that one large group doesn't use up the seats of several small ones.
 pub fn fill(party: Party, start: Invited, wish: Wish, seats: Int) -> Invited {
@@ -158,38 +160,6 @@ spec fn has_those_ahead(
   }
 }
 
-proof fn overflow_leaves_no_turn(party: Party, start: Invited, wish: Wish, seats: Int) {
-  require people_on(party, start) > seats
-  claim is_filled_in_turn(party, start, wish, seats, start)
-
-  prove every list: Invited {
-    if every id in start { list.has(id) } { people_on(party, list) > seats }
-  } by {
-    longer_list_has_more_people(party, start, list)
-  }
-}
-
-proof fn group_shares_its_turn(
-  party: Party,
-  start: Invited,
-  wish: Wish,
-  seats: Int,
-  invited: Invited,
-  first: HouseholdId,
-) {
-  require honors_obligations(party, invited)
-    and has_had_turn(party, start, wish, seats, invited, first)
-  claim every id: HouseholdId {
-    if come_together(party, first, id) { has_had_turn(party, start, wish, seats, invited, id) }
-  }
-
-  prove every id: HouseholdId {
-    if come_together(party, first, id) {
-      people_brought(party, start, [id]) == people_brought(party, start, [first])
-    }
-  }
-}
-
 // Any list that has all of `invited` and this household too would overflow.
 pub spec fn has_no_space(party: Party, invited: Invited, id: HouseholdId, seats: Int) -> Bool {
   every list: Invited {
@@ -198,23 +168,5 @@ pub spec fn has_no_space(party: Party, invited: Invited, id: HouseholdId, seats:
         and every kept in invited { list.has(kept) } {
       people_on(party, list) > seats
     }
-  }
-}
-
-pub proof fn left_out_for_lack_of_space(
-  party: Party,
-  start: Invited,
-  wish: Wish,
-  seats: Int,
-  filled: Invited,
-  final: Invited,
-) {
-  require is_filled_in_turn(party, start, wish, seats, filled)
-  require every id in start { final.has(id) }
-  require every id in filled { final.has(id) }
-  claim every id, household in party.households {
-    if household.wish == wish and not final.has(id) { has_no_space(party, final, id, seats) }
-  } by {
-    prove has_had_turn(party, start, wish, seats, filled, id)
   }
 }
