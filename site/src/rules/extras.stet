@@ -121,7 +121,6 @@ pub fn invite_extra(edit party: Party, group: Group, room: Room) -> ignorable Pl
   spec hoped = party
   party.set_wish(group, :essential)
   proof room_still_holds(before, party, group, :essential, room)
-  proof wish_is_replaced(before, hoped, party, group)
   proof recommendation_stays(hoped, party, group, room)
   proof lands_in_room(party, room)
   as_essential = plan(party)

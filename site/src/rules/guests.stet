@@ -24,11 +24,7 @@ pub fn headcount(party: Party, invited: Invited) -> Int {
 
 // How many people would join a list if these households were invited.
 pub fn added_people(party: Party, invited: Invited, added: [HouseholdId]) -> Int {
-  claim if honors_obligations(party, invited) {
-    result == people_brought(party, invited, added)
-  } by {
-    newcomers_add_up(party, invited, added, invite(party, invited, added))
-  }
+  claim if honors_obligations(party, invited) { result == people_brought(party, invited, added) }
 
   headcount(party, invite(party, invited, added)) - headcount(party, invited)
 }

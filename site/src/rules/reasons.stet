@@ -39,7 +39,6 @@ pub fn arrivals(party: Party, already: Invited, added: [HouseholdId]) -> List<Ar
 
   var next = 0
   while next < found.size {
-    invariant 0 <= next <= found.size
     invariant is_explained(party, already, added, seen, found)
     invariant every at in 0..next {
       every to: HouseholdId {
@@ -48,13 +47,9 @@ pub fn arrivals(party: Party, already: Invited, added: [HouseholdId]) -> List<Ar
     }
 
     from = found[next].household
-    spec (found_before, seen_before) = (found, seen)
     obliged = obliged_by(party, from)
     for done, to in obliged {
       invariant is_explained(party, already, added, seen, found)
-      invariant found.size >= found_before.size
-        and every at, kept in found_before { found[at] == kept }
-      invariant every id in seen_before { seen.has(id) }
       invariant every id in obliged[..done] { seen.has(id) }
 
       if seen.add(to) {

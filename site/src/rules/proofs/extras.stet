@@ -33,14 +33,6 @@ proof fn wish_gives_seats(before: Party, after: Party, group: Group, wish: Wish)
       every id in group { list.has(id) }
     }
   }
-
-  prove every id in group { after.households.get(id)?.wish == wish }
-}
-
-proof fn wish_is_replaced(first: Party, second: Party, third: Party, group: Group) {
-  require has_set_wish(first, second, group, :wanted)
-    and has_set_wish(second, third, group, :essential)
-  claim has_set_wish(first, third, group, :essential)
 }
 
 // If the recommended room had no seats for the group then it's the largest, and it still is once
@@ -54,11 +46,7 @@ proof fn recommendation_stays(before: Party, after: Party, group: Group, room: R
       and people_on(after, down_to(after, :essential)) <= room.seats {
     recommended_room(after) == room
   } by {
-    prove plan(before).room == room
     prove people_on(before, down_to(before, :wanted)) > room.seats
-    prove room == largest_room(before)
-    prove largest_room(after) == largest_room(before)
-    prove every other in after.rooms { other.seats <= room.seats }
     line_holds_as_many(before, after, group)
   }
 }
@@ -83,8 +71,4 @@ proof fn wishes_change_no_list(before: Party, after: Party, group: Group, wish: 
   }
 
   claim every list: Invited { people_on(after, list) == people_on(before, list) }
-
-  prove every from: HouseholdId {
-    every to: HouseholdId { obliges(after, from, to) == obliges(before, from, to) }
-  }
 }

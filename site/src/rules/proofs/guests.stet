@@ -24,11 +24,3 @@ pub proof fn longer_list_has_more_people(party: Party, shorter: Invited, longer:
   require every id in shorter { longer.has(id) }
   claim people_on(party, shorter) <= people_on(party, longer)
 }
-
-proof fn newcomers_add_up(party: Party, before: Invited, added: [HouseholdId], after: Invited) {
-  require every id: HouseholdId {
-    after.has(id) == (before.has(id) or is_newcomer(party, before, added, id))
-  }
-
-  claim people_on(party, after) == people_on(party, before) + people_brought(party, before, added)
-}

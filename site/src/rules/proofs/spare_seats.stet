@@ -4,12 +4,6 @@ part of spare_seats
 proof fn overflow_leaves_no_turn(party: Party, start: Invited, wish: Wish, seats: Int) {
   require people_on(party, start) > seats
   claim is_filled_in_turn(party, start, wish, seats, start)
-
-  prove every list: Invited {
-    if every id in start { list.has(id) } { people_on(party, list) > seats }
-  } by {
-    longer_list_has_more_people(party, start, list)
-  }
 }
 
 proof fn group_shares_its_turn(
