@@ -1,4 +1,4 @@
-import ./fixtures { Few, Sketch }
+import ./fixtures { Few, Sketch, ids, party_of }
 
 test "an extra invitation always lands on the list, in the room that was named" (
   sketch: Sketch,
@@ -13,4 +13,11 @@ test "an extra invitation always lands on the list, in the room that was named" 
     after = plan(changed)
     expect after.room == room and extra.group.all(id => after.invited.has(id))
   }
+}
+
+test "an invitation only picks a room if that isn't the recommended one" {
+  (wish, picked) = each<(Wish, Text?)>((:wanted, none), (:if_space, "Room for 20"))
+  var party = party_of([(4, :essential), (5, wish), (3, :undecided)])
+  invite_extra(edit party, ids([2]), party.rooms[1])
+  expect party.chosen_room == picked
 }
