@@ -270,7 +270,7 @@ pub fn remove_circle(edit party: Party, id: CircleId) {
   party.circles.retain((other, _) => other != id)
 }
 
-pub data RoomForm { name: Text = "", seats: Seats? = none }
+pub data RoomForm { name: Text = "", seats: Seats? = none, is_picked: Bool = false }
 
 pub fn with_rooms(take party: Party, forms: [RoomForm]) -> Party {
   claim if succeeds { names_tell_rooms_apart(result) }
@@ -278,13 +278,13 @@ pub fn with_rooms(take party: Party, forms: [RoomForm]) -> Party {
     identical(result, Party { ..old party, rooms: result.rooms, chosen_room: result.chosen_room })
   }
 
-  // A pick lasts for as long as some room has its name.
-  claim if succeeds and any room in result.rooms { old party.chosen_room == room.name } {
-    result.chosen_room == old party.chosen_room
-  }
+  // The pick follows its row, whatever that's called now, and goes if the row is removed or blank.
+  claim if succeeds { is_pick_among(forms, result.chosen_room) }
 
-  var rooms = List<Room>()
-  for form in forms {
+  var rooms = List<Room>(), picked: Text? = none
+  for done, form in forms {
+    invariant is_pick_among(forms[..done], picked)
+
     name = unicode.trim(form.name)
     if name.is_empty() and form.seats is none { continue }
     if name.is_empty() { fail Refusal { message: "Each room needs a name." } }
@@ -293,13 +293,19 @@ pub fn with_rooms(take party: Party, forms: [RoomForm]) -> Party {
       fail Refusal { message: "There are two rooms called {name}." }
     }
 
+    if form.is_picked { picked = "{name}" }
     rooms.push(Room { name, seats })
   }
 
   if rooms.is_empty() { fail Refusal { message: "You need at least one room." } }
-  if not rooms.any(room => party.chosen_room == room.name) { party.chosen_room = none }
   party.rooms = rooms
+  party.chosen_room = picked
   party
+}
+
+spec fn is_pick_among(forms: [RoomForm], pick: Text?) -> Bool {
+  name = pick else return every form in forms { not form.is_picked or form.seats is none }
+  any form in forms { form.is_picked and unicode.trim(form.name) == name }
 }
 
 pub fn with_baby(party: Party, baby: Str) -> Party {

@@ -10,7 +10,11 @@ fn current_rows() -> List<RoomRow> {
   rooms = state.current.rooms.sorted_by(room => room.seats)
   List.filled_by(rooms.size, number => RoomRow {
     number,
-    room: RoomForm { name: rooms[number].name, seats: rooms[number].seats },
+    room: RoomForm {
+      name: rooms[number].name,
+      seats: rooms[number].seats,
+      is_picked: state.current.chosen_room == rooms[number].name,
+    },
   })
 }
 

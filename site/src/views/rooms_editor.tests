@@ -37,3 +37,13 @@ test "removing the chosen room goes back to the recommendation, and the last roo
   tab.click("Save")
   expect verdict(tab) == "Room for 10: 3 people, 10 seats"
 }
+
+test "the picked room stays picked when it's renamed, even if another takes its old name" {
+  tab = open_party(party_of([(3, :essential)]))
+  tab.click(css(".room:nth-child(2)"))
+  tab.click("Edit rooms")
+  tab.type("Room 1", each("Room for 10", "Room for 20"))
+  tab.type("Room 2", "Hanok")
+  tab.click("Save")
+  expect verdict(tab) == "Hanok: 3 people, 20 seats"
+}
