@@ -36,8 +36,9 @@ The brief left these open, so they were decided here.
 - Those who are essential or worth a bigger room, and all whom they bring, are *above the line*. The recommendation is the smallest room that holds them, or else the largest, as long as that holds the essential guests.
 - Spare seats go first to those who are worth a bigger room, and then to "if there's space". Within each, those who bring the fewest people go first. An undecided household only comes by obligation.
 - The interview only asks about a pair who share a circle, when the list has one and not the other. So trying another room can raise new questions.
-- A room that you pick is kept until the essential guests outgrow it.
-- Invite, under "One more?", marks a group as worth a bigger room, and moves to the room that it named. If others would still take the seats, it marks the group as essential. It says if anyone lost a seat.
+- A room that you pick is kept while it holds the essential guests, even if you rename it. Picking the recommended room goes back to following the recommendation.
+- No two rooms share a name. A file in which they do is refused.
+- Invite, under "One more?", marks a group as worth a bigger room, and moves to the room that it named. That room becomes your pick, unless it's the recommended one and you hadn't picked it. If others would still take the seats, it marks the group as essential. It says if anyone lost a seat.
 - A card under "One more?" gives the total and the room that Invite leads to. Its "+2" and its chain, like the outlines on the floor plan, are the group and whom it obliges. Apart from those, it counts and names any who would come on through spare seats, and any who would lose their seats. A list of more than four households is folded. A card that no room holds gives today's total plus its own.
 - On a circle's lines of new households, people are separated by a comma, by "&", or by the word "and" standing alone, in capitals or not. A household's name before a colon is kept as typed. If the people on a line have a "+" among them, or a number in round brackets, as in "(4)" or "(family of 4)", nothing is saved, and the page quotes the line and asks for each person's name. Full-width forms of the separators, "+" and the brackets count too.
 - That rule has a limit: the page doesn't know what words mean. "The Parks", "Minsu with his wife" and "하나와 케빈" each get one seat. The form for a single household takes each name as typed, so use it for a name that really has "and" or "+" in it. Lists that are already saved aren't read again.
@@ -46,31 +47,65 @@ The brief left these open, so they were decided here.
 
 ## What's proved
 
-These hold for any households, circles, ties and rooms. The claims are in site/src/rules, and are about calls that return, so they don't rule out a panic or a hang.
+These hold for any households, circles, ties and rooms. The claims are in site/src/rules, and are about calls that return, so they don't rule out a panic or a hang. None of them says what a view draws, or what a button passes to a rule.
+
+### The list
 
 - The list for any room has every essential household, and honors every tie and every all-or-none circle (obligations.stet, plan.stet).
 - Following the obligations adds nobody who could have been left out (obligations.stet).
+- An undecided or "only if we have to" household is only on a list if it's brought by one there that's essential, worth a bigger room or "if there's space" (plan.stet).
 - Each member of a household is a guest just when the household is invited. Nobody is a guest twice, and the headcount is the number of guests (guests.stet).
 - A list only overflows its room if the essential guests do, and then it has them and nobody else (plan.stet).
-- No room is recommended just when the essential guests exceed every room. Otherwise, everyone on the list has a seat (plan.stet).
-- If some room holds everyone above the line, the smallest such room is recommended, and its list has them all (plan.stet).
-- The forecast behind a "One more?" card has the total and the room that Invite leads to. It has just the households that would go off the list, and just those that would come on besides the group and whom it obliges (extras.stet). Drawing the card and its chain is only tested.
-- The questions are in order of their stakes (interview.stet). Choosing the questions and working out the stakes are only tested.
-- Adding a tie keeps the others, and removing a household takes only its own ties with it (party.stet, editing.stet).
+- Spare seats go to those who are worth a bigger room, and then to "if there's space". Such a household is only left out if it doesn't fit beside the guests of the stronger wishes, and those of its own wish who bring no more people than it does (plan.stet, spare_seats.stet). Who goes first of two that bring equally many is only tested.
+- The guest list has each invited household once, with all of its members, and no other household. Its copy has one line for each, with no reason in it (invitations.stet). The copy's heading and the order of its lines are only tested.
+- A tie or a circle that's given as a reason was really stated, and comes from a household earlier on the list (reasons.stet). That it's the strongest reason is only tested.
+- Each household is in one band: the strongest that brings it, or else that of its own wish (bands.stet). A band's count is only tested.
+
+### The room
+
+- No room is recommended just when the essential guests exceed every room, and the plan is then for the largest. Otherwise, everyone on the list has a seat (plan.stet).
+- If some room holds everyone above the line, the smallest such room is recommended, and its list has them all. If none does, the largest is, as long as it holds the essential guests (plan.stet).
+- The plan is for the picked room while that holds the essential guests, and otherwise for the recommended one (plan.stet).
+
+### The interview
+
+- An answer is kept, and changes nothing else, except that yes to a tie takes back an earlier no. Every earlier obligation stands, unless the answer is a new rule for an all-or-none circle, and no question asks for one (interview.stet).
+- The answers that a question offers are about that question (views/prompts.stet). That their labels say what they do is only tested.
+- A question's stake is the number of people who are off the list and would have to come if its households were invited. The questions are in order of their stakes (interview.stet).
+- Each question is about something that's still undecided, and every undecided household that's off the list is in some question (interview.stet). Which ties and circles get asked about is only tested, as is that the interview ends.
+
+### One more?
+
+- Every household that's off the list is on one card, with its whole group, and no other is on any. The card's "+2" is the number of people who are off the list and would have to come. Its room is today's if they fit, or else the smallest that holds the list with them (extras.stet).
+- Invite puts the whole group on the list, in the room that the card named. It changes only that group's wish and the pick, and keeps the pick if that's the named room. It only makes the group essential if it would otherwise be left off (extras.stet).
+- Landing in the named room needs the rooms' names to differ. That's proved of a new list, the rooms' form and an opened file (starts.stet, editing.stet). A list that's already in the browser isn't checked again.
+- The forecast behind a card has the total and the room that Invite leads to. It has just the households that would go off the list, and just those that would come on besides the group and whom it obliges (extras.stet).
+- The chain behind a card or a question has just the households that would have to come, each once (reasons.stet).
+
+### Editing
+
+- Adding a tie keeps the others, and adds no other. Removing a household takes only itself and its own ties (party.stet, editing.stet).
+- Saving a household changes no other household, and no tie, room or circle that was there. Saving or removing a circle drops nobody, and changes no wish, tie or other circle. Saving the rooms changes only them and the pick, which follows its row (editing.stet). That a form is saved as it was typed is only tested.
 - Changing the baby's name renames just the member that the rule above says. Every other name, and every household's size, wish and circles, stay as they were, as do the ties and the rooms (editing.stet). That the same people are then invited is only tested.
 
-The claims and the code share `Household.is_in`, the one line that says whether a household has someone in a circle. They also share `is_same_name`, and `listed_name`, which gives "Baby" for no name. Those are only tested.
+The claims have their own definitions of being in a circle and of the order of wishes, and the code is proved to match them. They share `is_same_name` with the code, and that's only tested.
+
+## What's checked on every call
+
+The groups come from a library's search, which isn't proved. Its answer has to pass a check, or the page panics. The check is proved to pass only if each household is in one group, with just those that it brings and that bring it (groups.stet). That the search always passes is only tested.
 
 ## What's only tested
 
-- On generated parties: that the obligations and the spare seats agree with slow models, that groups are the households that bring each other, that an interview ends without repeating itself, that no hoped-for group is left out while it would fit, that each household on a list gets a reason, that an extra invitation lands in the room that was named, that the page after Invite shows what the card said, and that the baby's name doesn't change who's invited.
+Besides what's named above:
+
+- On generated parties: that the obligations and the spare seats agree with slow models, that an interview ends without repeating itself, that a saved file opens as the same party, and that the baby's name doesn't change who's invited. Plans, groups, reasons and Invite are run on these too, which would show a panic or a hang.
 - On generated lines: that each person gets a seat however they're separated, and that a count is refused.
-- By examples: who gets spare seats, and how the forms are read.
-- By page tests: what the page shows, and how answers get recorded. They also cover undo, saving, two tabs at once, a phone's screen, a party of 450 and random clicking.
+- By examples: how the forms are read, that a repeated name is noticed, and that Invite only picks a room when it has to.
+- By page tests: what the page shows and what its buttons do, including that the page after Invite shows what the card said. They also cover undo, saving, two tabs at once, a phone's screen, a party of 450 and random clicking.
 
 ## The code
 
-site/src/rules has the rules, with no vars or views. state.stet keeps the party, views/ draws it, and app.stet puts the views together.
+site/src/rules has the rules, with no vars or views, and its proofs/ has most of their lemmas. state.stet keeps the party, views/ draws it, and app.stet puts the views together.
 
 The page uses Stet's look, data_table, tabs, dialog, menus, toasts, tooltips, combobox, uploads, icons and undo. It leaves out these, which might have fitted:
 
