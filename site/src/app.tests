@@ -21,6 +21,9 @@ test "a saved list that's damaged is reported" {
   tab.store(:local, "dol", `{"party":{"rooms":[]}}`)
   tab.reload()
   expect tab.is_visible("The list that was saved in this browser couldn't be read.")
+  tab.click("Start our list")
+  expect verdict(tab) == "Family meal: 3 people, 12 seats"
+  expect tab.stored(:local, "dol.unread") == `{"party":{"rooms":[]}}`
 }
 
 test "every section fits a phone, which always shows the count and the room" {
