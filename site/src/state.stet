@@ -2,6 +2,7 @@
 import json { Json }
 import storage
 import extra/undo
+import widgets/toasts
 import ./rules/party { Party }
 import ./rules/plan
 import ./rules/starts
@@ -22,25 +23,44 @@ pub live proposal = plan.plan(@current)
 pub live can_undo = @history.can_undo()
 pub live can_redo = @history.can_redo()
 
-pub fn open(take opened: Party?) {
-  @history.clear()
-  @store.set(Saved { party: opened })
+// A tab that was asleep, or whose last save failed, may not have heard another's. So a party only
+// replaces the one that this tab was showing. Otherwise this returns false, and says why.
+fn save(take party: Party?) -> ignorable Bool {
+  shown = copy @store.value
+  was_current = @store.change(newest => {
+    if newest != shown { return false }
+    newest.party = copy party
+    true
+  })
+
+  if not was_current {
+    @history.clear()
+    toasts.show("The list has changed in another tab, so that wasn't done.", kind: :warning)
+  }
+
+  was_current
 }
 
-pub fn change(make_change: fn(edit Party)) {
+pub fn open(take opened: Party?) {
+  @history.clear()
+  save(opened)
+}
+
+// Returns false if another tab got there first.
+pub fn change(make_change: fn(edit Party)) -> ignorable Bool {
   var changed = copy @current
   make_change(edit changed)
-  if changed == @current { return }
+  if changed == @current { return true }
   @history.record(@current)
-  @store.set(Saved { party: changed })
+  save(changed)
 }
 
 pub fn go_back() {
   var earlier = copy @current
-  if @history.undo(edit earlier) { @store.set(Saved { party: earlier }) }
+  if @history.undo(edit earlier) { save(earlier) }
 }
 
 pub fn go_forward() {
   var later = copy @current
-  if @history.redo(edit later) { @store.set(Saved { party: later }) }
+  if @history.redo(edit later) { save(later) }
 }

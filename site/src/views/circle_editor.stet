@@ -19,8 +19,9 @@ pub view CircleEditor(id: CircleId?, on.close) {
   }
 
   fn remove(existing: CircleId) {
-    state.change(it => remove_circle(edit it, existing))
-    announce_removal("the circle, but not its people")
+    if state.change(it => remove_circle(edit it, existing)) {
+      announce_removal("the circle, but not its people")
+    }
     on.close()
   }
 

@@ -29,8 +29,7 @@ pub view Editor(title: Str, outcome: Outcome, children: view(), other_buttons: v
   fn save() {
     @has_tried = true
     if @problem is none and outcome is :edited(edited) {
-      state.change(it => it = copy edited)
-      on.close()
+      if state.change(it => it = copy edited) { on.close() }
     }
   }
 

@@ -16,7 +16,7 @@ pub var previewed: Group = []
 
 fn invite(take group: Group, take room: Room) {
   before = copy state.proposal.invited
-  state.change(it => invite_extra(edit it, group, room))
+  if not state.change(it => invite_extra(edit it, group, room)) { return }
   @previewed = []
   news =
     "Invited {group_name(state.current, group)}. It now comes to {outcome_text(state.proposal)}."

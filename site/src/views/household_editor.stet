@@ -29,8 +29,7 @@ pub view HouseholdEditor(id: HouseholdId?, on.close) {
   }
 
   fn remove(existing: HouseholdId) {
-    state.change(it => remove_household(edit it, existing))
-    announce_removal("the household")
+    if state.change(it => remove_household(edit it, existing)) { announce_removal("the household") }
     on.close()
   }
 
