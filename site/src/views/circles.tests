@@ -71,6 +71,16 @@ test "a line that counts people without naming them is refused, and stays in the
   expect tab.is_visible("3 people in 1 household") and tab.count(css(".circle")) == 0
 }
 
+test "someone who's pasted in again is noticed, though the space in their name differs" {
+  tab = add_friends("Choi Yejin, Junho\nThe boss: Choi{each("  ", "\u{A0}")}Yejin")
+  expect tab.texts(css(".namesakes strong")) == ["Listed more than once: Choi Yejin."]
+}
+
+test "a pasted line that only looks blank gets no seat" {
+  tab = add_friends("Sora\n{each("\u{3164}", "\u{200B}")}\nMina")
+  expect tab.texts(css(".households hgroup p")) == ["5 people in 3 households"]
+}
+
 test "a circle that another tab removes while it's being edited stays removed" {
   first = open_sample()
   second = open_tab("/")
