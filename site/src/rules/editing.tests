@@ -63,6 +63,61 @@ test "a repeated name is reported only by the edit that repeats it" {
   expect new_namesakes(before, after) == ["Person 0.0"] and new_namesakes(after, after).is_empty()
 }
 
+// What a pasted name can have where a space shows, and where nothing does.
+table Gap  | text: Str {
+  space    | " "
+  doubled  | "  "
+  tab      | "\t"
+  no_break | "\u{A0}"
+  wide     | "\u{3000}"
+}
+
+table Unseen  | text: Str {
+  nothing     | ""
+  zero_width  | "\u{200B}"
+  direction   | "\u{202A}"
+  soft_hyphen | "\u{AD}"
+  order_mark  | "\u{FEFF}"
+  filler      | "\u{3164}"
+}
+
+test "names that read the same are one name, for a person, a household, a circle or a room" (
+  gap: Gap,
+  unseen: [Unseen; 3],
+) {
+  plain = "Choi 예진"
+  pasted =
+    "{unseen[0].text}{each("CHOI", "Ｃｈｏｉ")}{gap.text}예{unseen[1].text}진 {unseen[2].text}"
+  before = with_household(party_of([]), none, HouseholdForm { members: [member(plain, [plain])] })
+  again = HouseholdForm { members: [member(pasted, [pasted])] }
+  after = with_household(before, none, HouseholdForm { ..again, name: "The boss" })
+  expect new_namesakes(before, after) == [plain] and after.circles.size == 1
+  expect with_household(before, none, again) fails Refusal { .. }
+  expect with_circle(before, none, CircleForm { name: pasted }) fails Refusal { .. }
+  rooms = [RoomForm { name: plain, seats: 10 }, RoomForm { name: pasted, seats: 20 }]
+  expect with_rooms(before, rooms) fails Refusal { .. }
+}
+
+test "a name with nothing to see is no name, in any form" (gap: Gap, unseen: Unseen) {
+  name = "{unseen.text}{gap.text}{unseen.text}"
+  expect circle_with("{name}\n{name}: Sora,{name}") == circle_with("Sora")
+  form = HouseholdForm { name, members: [member(name), member("Sora")] }
+  expect household_form(with_household(party_of([]), none, form), HouseholdId(1))
+    == HouseholdForm { name: "Sora", members: [member("Sora")] }
+  expect with_circle(party_of([]), none, CircleForm { name }) fails Refusal { .. }
+  expect with_rooms(party_of([]), [RoomForm { name, seats: 10 }]) fails Refusal { .. }
+}
+
+// A list may have been saved with such circles, though the forms now refuse them.
+test "saving a household leaves its people in the right one of two circles that read the same" {
+  var party = party_of([(1, :wanted), (1, :wanted)])
+  add_circle(edit party, :all_or_none, [(0, 0)])
+  add_circle(edit party, :all_or_none, [(1, 0)])
+  party.circle(CircleId(1)).name = each("Circle  0", "CIRCLE 0")
+  id = HouseholdId(each(0, 1))
+  expect with_household(party, id, household_form(party, id)) == party
+}
+
 // Most of these have something in them that's nearly a separator, or nearly a count.
 table TypedName | text: Str {
   hangul        | "민지"
