@@ -13,9 +13,16 @@ pub data Refusal { message: Text }
 pub data MemberForm { name: Text = "", circles: List<Text> = [] }
 pub data HouseholdForm { name: Text = "", members: List<MemberForm>, wish: Wish = :undecided }
 
-pub fn is_same_name(first: Str, second: Str) -> Bool {
-  unicode.name_key(first) == unicode.name_key(second)
+// A name as it reads, whatever its capitals, the width of its letters and its gaps, and any
+// characters that don't show. Pasted text often has those.
+fn name_key(name: Str) -> Text {
+  shown = unicode.split_where(name, unicode.is_default_ignorable).join("")
+  unicode.name_key(unicode.words(unicode.nfkc(shown)).join(" "))
 }
+
+pub fn is_same_name(first: Str, second: Str) -> Bool { name_key(first) == name_key(second) }
+
+fn looks_blank(typed: Str) -> Bool { name_key(typed).is_empty() }
 
 pub fn household_form(party: Party, id: HouseholdId?) -> HouseholdForm {
   household = party.household(id else return HouseholdForm { members: [MemberForm {}] })
@@ -40,8 +47,8 @@ pub fn with_household(take party: Party, id: HouseholdId?, form: HouseholdForm) 
   var members = List<Person>()
   for member in form.members {
     name = unicode.trim(member.name)
-    if name.is_empty() and member.circles.is_empty() { continue }
-    if name.is_empty() {
+    if looks_blank(name) and member.circles.is_empty() { continue }
+    if looks_blank(name) {
       fail Refusal { message: "Someone has a circle but no name." }
     }
 
@@ -63,7 +70,7 @@ fn new_household(typed_name: Str, take members: List<Person>, wish: Wish) -> Hou
   }
 
   name = unicode.trim(typed_name)
-  Household { name: if name.is_empty() { fallback } else { name }, members, wish }
+  Household { name: if looks_blank(name) { fallback } else { name }, members, wish }
 }
 
 // The questions name households, so two with one name couldn't be told apart.
@@ -85,8 +92,11 @@ fn put_household(edit party: Party, id: HouseholdId?, take household: Household)
 
 fn unused_number(used: [Int]) -> Int { (used.max() else -1) + 1 }
 
+// A saved list can have two circles that read the same, so the exact spelling comes first.
 fn find_circle(party: Party, name: Str) -> CircleId? {
-  party.circles.keys().first_where(id => is_same_name(party.circle(id).name, name))
+  ids = party.circles.keys()
+  if ids.first_where(id => party.circle(id).name == name) is some(exact) { return exact }
+  ids.first_where(id => is_same_name(party.circle(id).name, name))
 }
 
 fn find_or_add_circle(edit party: Party, name: Str) -> CircleId {
@@ -143,7 +153,7 @@ pub fn with_circle(take party: Party, id: CircleId?, form: CircleForm) -> Party 
   }
 
   name = unicode.trim(form.name)
-  if name.is_empty() { fail Refusal { message: "Give the circle a name." } }
+  if looks_blank(name) { fail Refusal { message: "Give the circle a name." } }
   if find_circle(party, name) is some(other) and other != id {
     fail Refusal { message: "There's already a circle called {name}." }
   }
@@ -153,7 +163,7 @@ pub fn with_circle(take party: Party, id: CircleId?, form: CircleForm) -> Party 
   (saved.name, saved.rule) = (name, form.rule)
   set_members(edit party, circle, form.members)
   for line in form.new_households.lines() {
-    if not unicode.trim(line).is_empty() {
+    if not looks_blank(line) {
       put_household(edit party, none, read_household(line, circle))
     }
   }
@@ -214,7 +224,7 @@ fn read_names(people: Str) -> List<Text> {
     names.push(name)
   }
 
-  names.map(name => "{unicode.trim(name)}").filter(name => not name.is_empty())
+  names.map(name => "{unicode.trim(name)}").filter(name => not looks_blank(name))
 }
 
 // Whether some people are counted and not named, as in "Minsu +1" or "The Parks (4)".
@@ -286,8 +296,8 @@ pub fn with_rooms(take party: Party, forms: [RoomForm]) -> Party {
     invariant is_pick_among(forms[..done], picked)
 
     name = unicode.trim(form.name)
-    if name.is_empty() and form.seats is none { continue }
-    if name.is_empty() { fail Refusal { message: "Each room needs a name." } }
+    if looks_blank(name) and form.seats is none { continue }
+    if looks_blank(name) { fail Refusal { message: "Each room needs a name." } }
     seats = form.seats else fail Refusal { message: "Each room needs a number of seats." }
     if rooms.any(room => is_same_name(room.name, name)) {
       fail Refusal { message: "There are two rooms called {name}." }
@@ -358,7 +368,7 @@ fn spellings(party: Party) -> Map<Text, List<Text>> {
   var found = Map<Text, List<Text>>()
   for _, household in party.households {
     for person in household.members {
-      found.get_or_insert(unicode.name_key(person.name), []).push(person.name)
+      found.get_or_insert(name_key(person.name), []).push(person.name)
     }
   }
 
