@@ -60,8 +60,13 @@ test "a comma, an ampersand or the word and separates people" {
   }
 }
 
+test "a line with East Asian punctuation has the same people as any other" {
+  tab = add_friends("Kim and Lee：Insook, Chulsoo\n하나、케빈")
+  expect tab.texts(css(".households .members"))[1..] == ["Insook, Chulsoo", "하나, 케빈"]
+}
+
 test "a line that counts people without naming them is refused, and stays in the form" {
-  line = each("Minsu +1", "The Parks (4)")
+  line = each("Minsu +1", "The Parks (4)", "박씨네 (4명)")
   tab = add_friends("Sora, Woojin\n{line}")
   expect tab.texts(css("dialog .alert"))
     == ["In \"{line}\", give each person a name, even one such as \"Minsu's guest\"."]
