@@ -140,6 +140,9 @@ table Separator  | text: Str {
   doubled        | " and and& "
   wide_comma     | "，"
   wide_ampersand | "＆"
+  wide_word      | "\u{3000}ａｎｄ\u{3000}"
+  list_comma     | "、"
+  narrow_comma   | "､"
 }
 
 fn circle_with(line: Str) -> Party {
@@ -154,11 +157,12 @@ test "each person on a line gets a seat, however they're separated" (
   others: List<(TypedName, Separator)>,
   last: TypedName,
 ) {
-  title = each("", "Kim and Lee & co, +1 (4):")
+  colon = each("", ":", "：")
+  title = if colon.is_empty() { "" } else { "Kim and Lee & co, +1 (4){colon}" }
   household = copy circle_with("{title}{joined(others)}{last.text}").households.values()[0]
   expect household.members.map(person => copy person.name)
     == others.map(((name, _)) => "{name.text}") + ["{last.text}"]
-  expect title.is_empty() or "{household.name}:" == title
+  expect title.is_empty() or "{household.name}{colon}" == title
 }
 
 test "a count is refused wherever it stands among the people on a line" (
@@ -171,6 +175,17 @@ test "a count is refused wherever it stands among the people on a line" (
   ] {
     expect circle_with("{joined(before)}{counted}, {joined(after)}") fails Refusal { .. }
   }
+}
+
+test "a number in brackets is a count, whatever word it touches" (count: u8) {
+  before = each("", "x", "총", "어른 ")
+  after = each("", "명", "인 가족", "ppl", "people", "students")
+  expect circle_with("The Parks ({before}{count}{after})") fails Refusal { .. }
+}
+
+test "an ordinal in brackets is a note about one person" {
+  line = "Mina ({each("1st", "2nd", "3RD", "12th")} floor)"
+  expect circle_with(line).households.values()[0].name == line
 }
 
 test "a line of separators alone has nobody on it" {
