@@ -190,7 +190,8 @@ spec fn is_same_apart_from(changed: CircleId, before: Household, after: Househol
 
 // Reads "Jiho and Nari" or "Cousin Jiho: Jiho, Nari". The first person is the one in the circle.
 fn read_household(line: Str, circle: CircleId) -> Household {
-  (before, after) = line.cut(':')
+  with_plain_colons = line.replace("：", ":")
+  (before, after) = with_plain_colons.cut(':')
   people = after else before
   if has_count(people) {
     fail Refusal {
@@ -207,12 +208,12 @@ fn read_household(line: Str, circle: CircleId) -> Household {
 // People are separated by a comma, by "&", or by the word "and" standing alone.
 fn read_names(people: Str) -> List<Text> {
   var names = List<Text>()
-  for part in unicode.split_where(people, c => c is ',' | '&' | '，' | '＆') {
+  for part in unicode.split_where(people, c => c is ',' | '&' | '，' | '＆' | '、' | '､') {
     var name = "", rest = part
     while not rest.is_empty() {
       (word, after_word) = unicode.split_prefix_where(rest, c => not c.is_space())
       (gap, after_gap) = unicode.split_prefix_where(after_word, c => c.is_space())
-      if word.equals_no_case_ascii("and") {
+      if is_same_name(word, "and") {
         names.push(replace(edit name, ""))
       } else {
         name += word + gap
@@ -234,8 +235,13 @@ fn has_count(people: Str) -> Bool {
     (inside, after) = opened.cut(')')
     words = unicode.split_where(inside, c => not unicode.is_word_char(c))
     after is not none
-      and words.any(word => not word.is_empty() and word.char_list().all(unicode.is_digit))
+      and words.any(word => word.char_list().any(unicode.is_digit) and not is_ordinal(word))
   })
+}
+
+fn is_ordinal(word: Str) -> Bool {
+  (_, ending) = unicode.split_prefix_where(word, unicode.is_digit)
+  ["st", "nd", "rd", "th"].any(it => ending.equals_no_case_ascii(it))
 }
 
 fn set_members(edit party: Party, circle: CircleId, members: [Guest]) {
