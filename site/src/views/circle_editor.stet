@@ -22,6 +22,7 @@ pub view CircleEditor(id: CircleId?, on.close) {
     if state.change(it => remove_circle(edit it, existing)) {
       announce_removal("the circle, but not its people")
     }
+
     on.close()
   }
 

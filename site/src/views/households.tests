@@ -1,5 +1,7 @@
 import test_tabs { BrowserTab, css, open_tab, role }
-import ./steps { answer, open_sample, verdict }
+import ../rules/fixtures { party_of, tie }
+import ../rules/party { CircleId, HouseholdId, own_household }
+import ./steps { answer, open_file, open_sample, verdict }
 
 with test_tabs
 
@@ -74,4 +76,31 @@ test "a form that's out of date doesn't overwrite another tab's change" {
   first.click("Save")
   expect first.has_text(css("dialog"), "The list has changed in another tab.")
   expect verdict(second) == "Family meal: 7 people, 12 seats"
+}
+
+fn add_stranger(tab: BrowserTab) {
+  tab.click(role(:tab, "People"))
+  tab.click("Add a household")
+  tab.type("Person 1", "Stranger")
+  tab.type("Circles of person 1", "Gym")
+  tab.click("Save")
+}
+
+test "a newcomer inherits nothing from a household or circle that was cut out of a file" {
+  var party = party_of([(3, :essential)])
+  party.ties = [tie(0, each(1, Int.max_value()))]
+  party.household(own_household).members[0].circles = [CircleId(0)]
+  tab = open_file(party)
+  add_stranger(tab)
+  expect verdict(tab) == "Room for 10: 3 people, 10 seats"
+  expect tab.texts(css(".circle .names")) == ["Stranger"]
+}
+
+test "a household can be added to a file that has the largest id" {
+  var party = party_of([])
+  party.households[HouseholdId(Int.max_value())] =
+    party_of([(3, :essential)]).household(own_household)
+  tab = open_file(party)
+  add_stranger(tab)
+  expect tab.is_visible("4 people in 2 households")
 }

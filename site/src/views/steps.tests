@@ -1,6 +1,6 @@
 // Steps that the page tests share.
 import json
-import test_tabs { BrowserTab, css, open_blank_tab, open_tab }
+import test_tabs { BrowserTab, css, open_blank_tab, open_tab, wait }
 import ../rules/party { Party }
 
 pub fn open_sample() -> BrowserTab {
@@ -13,6 +13,14 @@ pub fn open_party(party: Party) -> BrowserTab {
   tab = open_blank_tab()
   tab.store(:local, "dol", "\{\"party\":{json.encode(party)}}")
   tab.visit("/")
+  tab
+}
+
+pub fn open_file(party: Party) -> BrowserTab {
+  tab = open_tab("/")
+  tab.add_file("dol.json", "application/json", json.encode(party).bytes)
+  tab.drop_files(css("h1"), ["dol.json"])
+  wait(1s)
   tab
 }
 

@@ -1,7 +1,6 @@
-import json
 import test_tabs { BrowserTab, css, open_tab, role, wait }
 import ../rules/fixtures { party_of }
-import ./steps { answer, open_sample, verdict }
+import ./steps { answer, open_file, open_sample, verdict }
 
 with test_tabs
 
@@ -59,10 +58,7 @@ test "a saved file opens in another browser, and any other file is refused" {
 test "a file is refused if two of its rooms share a name, since a pick couldn't tell them apart" {
   var party = party_of([(3, :essential)])
   party.rooms[1].name = party.rooms[0].name
-  tab = open_tab("/")
-  tab.add_file("dol.json", "application/json", json.encode(party).bytes)
-  tab.drop_files(css("h1"), ["dol.json"])
-  wait(1s)
+  tab = open_file(party)
   expect tab.has_text(css(".toast"), "That file isn't a list that was saved from this page.")
 }
 
