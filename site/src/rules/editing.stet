@@ -3,7 +3,7 @@ import unicode
 import ./guests { Guest, circle_members }
 import ./party {
   Circle, CircleId, CircleRule, Household, HouseholdId, Party, Person, Room, Seats, Wish,
-  listed_name, names_tell_rooms_apart, own_household,
+  has_someone_in, listed_name, names_tell_rooms_apart, own_household,
 }
 
 // Why a form can't be saved, in words for the person who filled it in.
@@ -80,6 +80,13 @@ fn put_household(edit party: Party, id: HouseholdId?, take household: Household)
     other == id or party.households.get(other) == kept
   }
 
+  // A new household starts with no ties, and none ruled out.
+  claim if id is none {
+    every added, _ in party.households {
+      (old party.households).has(added) or not is_in_a_tie(party, added)
+    }
+  }
+
   if party.households.any((other, it) => other != id and is_same_name(it.name, household.name)) {
     fail Refusal { message: "There's already a household called {household.name}." }
   }
@@ -88,6 +95,10 @@ fn put_household(edit party: Party, id: HouseholdId?, take household: Household)
   used = party.households.map((other, _) => Int(other)) + [Int(own_household)]
   place = id else HouseholdId(unused_number(used))
   party.households[place] = household
+}
+
+spec fn is_in_a_tie(party: Party, id: HouseholdId) -> Bool {
+  any tie in party.ties + party.denied_ties { tie.from == id or tie.to == id }
 }
 
 fn unused_number(used: [Int]) -> Int { (used.max() else -1) + 1 }
@@ -102,6 +113,10 @@ fn find_circle(party: Party, name: Str) -> CircleId? {
 fn find_or_add_circle(edit party: Party, name: Str) -> CircleId {
   claim identical(party, Party { ..old party, circles: party.circles })
   claim every other, kept in old party.circles { party.circles.get(other) == kept }
+
+  // A new circle starts with nobody in it.
+  claim (old party.circles).has(result)
+    or every _, household in party.households { not has_someone_in(household, result) }
 
   if find_circle(party, name) is some(found) { return found }
   id = CircleId(unused_number(party.circles.map((other, _) => Int(other))))
