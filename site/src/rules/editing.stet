@@ -91,17 +91,41 @@ fn put_household(edit party: Party, id: HouseholdId?, take household: Household)
     fail Refusal { message: "There's already a household called {household.name}." }
   }
 
-  // The parents' id isn't given out again, or a guest's household would be taken for theirs.
-  used = party.households.map((other, _) => Int(other)) + [Int(own_household)]
-  place = id else HouseholdId(unused_number(used))
+  place = id else unused_household_id(party)
   party.households[place] = household
+}
+
+// In a file that was edited by hand, a tie may outlast its household. The parents' id isn't given
+// out again either, or a guest's household would be taken for theirs.
+fn unused_household_id(party: Party) -> HouseholdId {
+  claim result != own_household and not party.households.has(result)
+  claim not is_in_a_tie(party, result)
+
+  ties = party.ties + party.denied_ties
+  used = party.households.keys() + [own_household] + ties.map(it => it.from) + ties.map(it => it.to)
+  HouseholdId(unused_number(used.map(id => Int(id))))
+}
+
+fn unused_circle_id(party: Party) -> CircleId {
+  claim not party.circles.has(result)
+  claim every _, household in party.households { not has_someone_in(household, result) }
+
+  joined = party.households.values().flat_map(it => it.members.flat_map(person => copy person.circles))
+  CircleId(unused_number((party.circles.keys() + joined).map(id => Int(id))))
 }
 
 spec fn is_in_a_tie(party: Party, id: HouseholdId) -> Bool {
   any tie in party.ties + party.denied_ties { tie.from == id or tie.to == id }
 }
 
-fn unused_number(used: [Int]) -> Int { (used.max() else -1) + 1 }
+// Ids give the order in which things were listed, so this is above them all if it can be.
+fn unused_number(used: [Int]) -> Int {
+  claim not used.has(result)
+
+  var number = (used.max() else -1).checked_add(1) else 0
+  while used.has(number) { number += 1 }
+  number
+}
 
 // A saved list can have two circles that read the same, so the exact spelling comes first.
 fn find_circle(party: Party, name: Str) -> CircleId? {
@@ -119,7 +143,7 @@ fn find_or_add_circle(edit party: Party, name: Str) -> CircleId {
     or every _, household in party.households { not has_someone_in(household, result) }
 
   if find_circle(party, name) is some(found) { return found }
-  id = CircleId(unused_number(party.circles.map((other, _) => Int(other))))
+  id = unused_circle_id(party)
   party.circles[id] = Circle { name: unicode.trim(name) }
   id
 }
