@@ -1,5 +1,6 @@
 import test_tabs { BrowserTab, css, open_tab, role, wait }
-import ../rules/fixtures { party_of }
+import ../rules/fixtures { add_circle, party_of }
+import ../rules/party { CircleId }
 import ./steps { answer, open_file, open_sample, verdict }
 
 with test_tabs
@@ -60,6 +61,14 @@ test "a file is refused if two of its rooms share a name, since a pick couldn't 
   party.rooms[1].name = party.rooms[0].name
   tab = open_file(party)
   expect tab.has_text(css(".toast"), "That file isn't a list that was saved from this page.")
+}
+
+test "a file is refused if two of its circles share a name, since a form couldn't tell them apart" {
+  var party = party_of([(3, :essential), (2, :undecided)])
+  add_circle(edit party, :pick_and_choose, [])
+  add_circle(edit party, :all_or_none, [(0, 0), (1, 0)])
+  party.circle(CircleId(1)).name = "Circle 0"
+  expect open_file(party).is_visible("That file isn't a list that was saved from this page.")
 }
 
 test "leaving the sample forgets which of its questions were put off" {
