@@ -110,7 +110,8 @@ fn unused_circle_id(party: Party) -> CircleId {
   claim not party.circles.has(result)
   claim every _, household in party.households { not has_someone_in(household, result) }
 
-  joined = party.households.values().flat_map(it => it.members.flat_map(person => copy person.circles))
+  joined =
+    party.households.values().flat_map(it => it.members.flat_map(person => copy person.circles))
   CircleId(unused_number((party.circles.keys() + joined).map(id => Int(id))))
 }
 

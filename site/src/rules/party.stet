@@ -137,3 +137,10 @@ pub spec fn has_set_wish(before: Party, after: Party, ids: [HouseholdId], wish: 
 pub spec fn names_tell_rooms_apart(party: Party) -> Bool {
   party.rooms.all_distinct(room => room.name)
 }
+
+// A household's form gives its circles by name.
+pub spec fn names_tell_circles_apart(party: Party) -> Bool {
+  every id, circle in party.circles {
+    every other_id, other in party.circles { id == other_id or circle.name != other.name }
+  }
+}

@@ -2,7 +2,7 @@
 import json
 import ./party {
   Circle, CircleId, CircleRule, Household, HouseholdId, Party, Person, Room, Tie, Wish, listed_name,
-  names_tell_rooms_apart, own_household,
+  names_tell_circles_apart, names_tell_rooms_apart, own_household,
 }
 
 pub fn blank(baby: Str) -> Party {
@@ -30,7 +30,9 @@ pub fn blank(baby: Str) -> Party {
 
 // The page never saves two rooms with one name, but a file can be edited by hand.
 pub fn from_file(text: Str) -> Party? {
-  claim if result is some(opened) { names_tell_rooms_apart(opened) }
+  claim if result is some(opened) {
+    names_tell_rooms_apart(opened) and names_tell_circles_apart(opened)
+  }
 
   party = try json.try_decode<Party>(text)
   for done, room in party.rooms {
