@@ -28,7 +28,7 @@ pub fn blank(baby: Str) -> Party {
   party
 }
 
-// The page never saves two rooms with one name, but a file can be edited by hand.
+// The page never saves two rooms or circles with one name, but a file can be edited by hand.
 pub fn from_file(text: Str) -> Party? {
   claim if result is some(opened) {
     names_tell_rooms_apart(opened) and names_tell_circles_apart(opened)
@@ -37,6 +37,10 @@ pub fn from_file(text: Str) -> Party? {
   party = try json.try_decode<Party>(text)
   for done, room in party.rooms {
     if party.rooms[..done].any(earlier => earlier.name == room.name) { return none }
+  }
+
+  for id, circle in party.circles {
+    if party.circles.any((other, it) => other != id and it.name == circle.name) { return none }
   }
 
   party
