@@ -31,6 +31,21 @@ test "a circle is made from typed lines and someone who's listed, who still has 
   expect tab.is_visible("54 people in 23 households")
 }
 
+test "a name that's typed among a circle's people, but not picked, isn't dropped by Save" {
+  tab = open_sample()
+  tab.click(role(:tab, "People"))
+  tab.click(css(".circle strong", text: "Cousins"))
+  tab.type("People you've already listed", "Yuna")
+  tab.press_in("Name of the circle", "enter")
+  expect tab.texts(css("dialog .alert"))
+    == [`"Yuna" hasn't been added. Pick someone from the list, or clear that search.`]
+
+  tab.type("People you've already listed", "Yuna")
+  tab.click(role(:option, "Yuna (Aunt Eunsook)"))
+  tab.press_in("Name of the circle", "enter")
+  expect verdict(tab) == "Private dining room: 21 people, 24 seats"
+}
+
 // Starts a new list, and tries to save a circle with these new households.
 fn add_friends(lines: Str) -> BrowserTab {
   tab = open_tab("/")
