@@ -174,6 +174,8 @@ pub data CircleForm {
   name: Text = "",
   rule: CircleRule = :undecided,
   members: List<Guest> = [],
+  // What's been typed to find another member, who hasn't been picked yet.
+  search: Text = "",
   new_households: Text = "",
 }
 
@@ -196,6 +198,12 @@ pub fn with_circle(take party: Party, id: CircleId?, form: CircleForm) -> Party 
   if looks_blank(name) { fail Refusal { message: "Give the circle a name." } }
   if find_circle(party, name) is some(other) and other != id {
     fail Refusal { message: "There's already a circle called {name}." }
+  }
+
+  if not looks_blank(form.search) {
+    fail Refusal {
+      message: "\"{unicode.trim(form.search)}\" hasn't been added. Pick someone from the list, or clear that search.",
+    }
   }
 
   circle = id else find_or_add_circle(edit party, name)

@@ -51,7 +51,7 @@ pub view CircleEditor(id: CircleId?, on.close) {
         "Separate people with a comma, \"&\" or \"and\", and give each one a name. The first person on a line joins the circle, and the others come with them."
       </small>
     </label>
-    <MemberPicker members={edit @draft.members}/>
+    <MemberPicker members={edit @draft.members} search={edit @draft.search}/>
     <label>
       "If you invite one of them"
       <select value={edit @draft.rule}>
@@ -61,8 +61,7 @@ pub view CircleEditor(id: CircleId?, on.close) {
   </Editor>
 }
 
-view MemberPicker(edit members: List<Guest>) {
-  var search = ""
+view MemberPicker(edit members: List<Guest>, edit search: Text) {
   live options = Map.of(everyone(state.current), guest => (guest, option(guest)))
 
   <div class="stack" style.gap="0.3rem">
