@@ -51,3 +51,11 @@ test "Save keeps what's typed in any field, or else stays open and quotes it" {
 
   expect tab.count(css("dialog")) == 0
 }
+
+test "Escape doesn't throw away a household while one of its circles is being typed" {
+  tab = open_form_with(:person)
+  tab.type("Person 1", "Boksoon")
+  tab.type("Circles of person 1", "Hiking")
+  tab.press("escape")
+  expect tab.count(css("dialog.editor")) == 1
+}
