@@ -59,3 +59,39 @@ test "Escape doesn't throw away a household while one of its circles is being ty
   tab.press("escape")
   expect tab.count(css("dialog.editor")) == 1
 }
+
+test "Escape and a reload both ask before they lose what's typed in any field" {
+  set_time_limit(120s)
+  field = Field.all[each(0..Field.all.size)]
+  tab = open_form_with(field)
+  tab.type(field.target(), "Bo")
+
+  // Of three presses, one may close some suggestions, and one the question.
+  for _ in 0..3 { tab.press("escape") }
+  if tab.is_visible("Keep editing") { tab.click("Keep editing") }
+  expect tab.value(field.target()) == "Bo" or tab.has_text(css("dialog.editor"), "Bo")
+  tab.reload()
+  expect tab.browser_messages() == ["Leave site?"]
+}
+
+test "Escape asks about a change that wasn't typed too, and can then discard it" {
+  tab = open_form_with(:person)
+  tab.click("Remove person 2")
+  tab.press_in("Person 1", "escape")
+  tab.click("Discard")
+  expect tab.count(css("dialog")) == 0 and tab.is_visible("2 people in 1 household")
+}
+
+test "nothing is asked about a form that's untouched, saved or canceled" {
+  tab = open_form_with(:room)
+  tab.press("escape")
+  for button in ["Save", "Cancel"] {
+    expect tab.count(css("dialog")) == 0
+    tab.click("Edit rooms")
+    tab.type("Room 1", "Hanok")
+    tab.click(button)
+  }
+
+  tab.reload()
+  expect tab.browser_messages().is_empty()
+}
