@@ -1,4 +1,5 @@
 // The dialog round every form that edits the party.
+import router
 import widgets/dialog
 import widgets/toasts
 import ../rules/editing { new_namesakes }
@@ -10,8 +11,11 @@ pub type Outcome = edited(Party) | refused(Text)
 
 pub view Editor(title: Str, outcome: Outcome, children: view(), other_buttons: view(), on.close) {
   var opened_on = copy state.current
+  var first_outcome = copy outcome
+  var has_typed = false
   var has_tried = false
   var confirmed: List<Text> = []
+  live has_changes = @has_typed or outcome != @first_outcome
   live is_stale = state.current != @opened_on
   live namesakes = if outcome is :edited(edited) {
     new_namesakes(state.current, edited)
@@ -33,9 +37,29 @@ pub view Editor(title: Str, outcome: Outcome, children: view(), other_buttons: v
     }
   }
 
+  // Escape also closes a field's suggestions, so it may not have been meant for the form.
+  action escape() {
+    skip if running
+
+    is_sure = not @has_changes
+      or await dialog.confirm(
+        "Discard your changes?",
+        accept: "Discard",
+        decline: "Keep editing",
+        is_destructive: true,
+      )
+    if is_sure { await on.close() }
+  }
+
+  task guard_changes {
+    run while @has_changes
+
+    await router.ask_before_leaving("Discard your changes?")
+  }
+
   // A stray click outside would lose what was typed, so only Cancel and Escape close it.
-  <dialog.AlertDialog class="editor" aria-label={title} on.close={on.close()}>
-    <form on.submit={save()}>
+  <dialog.AlertDialog class="editor" aria-label={title} on.close={escape()}>
+    <form on.input={@has_typed = true} on.submit={save()}>
       <h2>{title}</h2>
       children()
       if not @namesakes.is_empty() {
