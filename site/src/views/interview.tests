@@ -1,5 +1,6 @@
 import test_tabs { BrowserTab, css, role }
-import ./steps { answer, open_sample, verdict }
+import ../rules/fixtures { party_of }
+import ./steps { answer, open_party, open_sample, verdict }
 
 with test_tabs
 
@@ -89,4 +90,10 @@ test "each wish puts a household in its own band" {
   answer(tab, "No, it doesn't")
   answer(tab, reply)
   expect tab.texts(css("[data-wish={band}] .name")).has("Aunt Eunhee")
+}
+
+test "the interview doesn't end with a seat for everyone when the room cuts a wanted family" {
+  tab = open_party(party_of([(18, :essential), (6, :wanted)]))
+  expect tab.texts(css(".result"))
+    == ["It's a dol for 18 people. Room for 20 leaves out 6 people above your line."]
 }
