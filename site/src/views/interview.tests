@@ -1,5 +1,6 @@
 import test_tabs { BrowserTab, css, role }
-import ../rules/fixtures { party_of }
+import ../rules/fixtures { Few, party_of, tie }
+import ../rules/party { Wish }
 import ./steps { answer, open_party, open_sample, verdict }
 
 with test_tabs
@@ -96,4 +97,33 @@ test "the interview doesn't end with a seat for everyone when the room cuts a wa
   tab = open_party(party_of([(18, :essential), (6, :wanted)]))
   expect tab.texts(css(".result"))
     == ["It's a dol for 18 people. Room for 20 leaves out 6 people above your line."]
+}
+
+test "a picked room's last word counts a cut family and whom it brings" {
+  var party = party_of([(2, :essential), (5, :wanted), (1, :if_obliged)], rooms: [7, 12])
+  (party.ties, party.chosen_room) = ([tie(1, 2)], "Room for 7")
+  expect open_party(party).texts(css(".result"))
+    == ["It's a dol for 2 people. Room for 7 leaves out 6 people above your line."]
+}
+
+test "the last word counts those above the line who have no seat, in any room" (
+  sizes: [Few; 5],
+  room_choice: Few,
+) {
+  set_time_limit(120s)
+  wishes = [Wish.essential, :wanted, :wanted, :if_obliged, :if_space]
+  var party = party_of(List.filled_by(5, n => (sizes[n] + 1, wishes[n])), rooms: [7, 12, 18])
+  party.ties = [tie(2, 3)]
+  party.chosen_room = party.rooms.get(room_choice)?.name
+  tab = open_party(party)
+
+  unseated =
+    [0, 1, 2, 3].sum(n => sizes[n] + 1 - tab.count(css(".guest[data-tip$=\"(House {n})\"]")))
+  ending = if unseated == 0 {
+    "has a seat for everyone."
+  } else {
+    "leaves out {people(unseated)} above your line."
+  }
+
+  expect tab.has_text(css(".result"), ending)
 }
