@@ -46,6 +46,11 @@ spec fn is_at_least(wish: Wish, weakest: Wish) -> Bool {
   }
 }
 
+// How many of the people above the line a list leaves out.
+pub fn people_cut(party: Party, invited: Invited) -> Int {
+  headcount(party, down_to(party, :wanted).difference(invited))
+}
+
 pub fn smallest_room_for(party: Party, people: Int) -> Room? {
   claim (result is none) == every room in party.rooms { room.seats < people }
   claim if result is some(found) {

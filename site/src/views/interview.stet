@@ -1,6 +1,6 @@
 // Asks one question at a time, and shows what each answer would do.
 import ../rules/interview { Answer, Question, Topic, questions, record }
-import ../rules/plan { Plan, plan }
+import ../rules/plan { Plan, people_cut, plan }
 import ../state
 import ./arrivals { Arrivals }
 import ./line { Line }
@@ -116,5 +116,12 @@ fn conclusion() -> Text {
     return "It's a dol for {count}, and you'll need a bigger room."
   }
 
-  "It's a dol for {count}. {state.proposal.room.name} has a seat for everyone."
+  cut = people_cut(state.current, state.proposal.invited)
+  fit = if cut == 0 {
+    "has a seat for everyone"
+  } else {
+    "leaves out {people(cut)} above your line"
+  }
+
+  "It's a dol for {count}. {state.proposal.room.name} {fit}."
 }

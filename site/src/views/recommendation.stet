@@ -9,8 +9,7 @@ import ./rooms_editor { RoomsEditor }
 import ./wording { outcome_text, people, seats }
 
 live essential_count = headcount(state.current, plan.down_to(state.current, :essential))
-live wanted = plan.down_to(state.current, :wanted)
-live wanted_count = headcount(state.current, @wanted)
+live wanted_count = headcount(state.current, plan.down_to(state.current, :wanted))
 
 pub view Recommendation(considered: [HouseholdId]) {
   var is_editing = false
@@ -83,7 +82,7 @@ view RoomButton(room: Room) {
   live is_recommended = state.proposal.recommended == room
   live is_too_small = room.seats < @essential_count
   live invited = plan.propose(state.current, room.seats)
-  live left_out = headcount(state.current, @wanted.difference(@invited))
+  live left_out = plan.people_cut(state.current, @invited)
 
   // Picking the recommended room goes back to following the recommendation as it changes.
   fn choose() {
