@@ -166,3 +166,12 @@ test "there's nobody to add when everyone's invited" {
   expect open_extras(party_of([(3, :essential)]))
     .is_visible("Everyone you've listed is already invited.")
 }
+
+test "a card's outlines don't come back to the floor plan after its section was left" {
+  tab = open_extras(party_of([(3, :essential), (4, :undecided)]))
+  tab.hover("Invite House 1")
+  expect tab.count(css(".maybe")) == 4
+  tab.press_in(role(:tab, "One more?"), "left")
+  tab.click(role(:tab, "One more?"))
+  expect tab.count(css(".maybe")) == 0
+}
