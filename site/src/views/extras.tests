@@ -1,4 +1,4 @@
-import test_tabs { BrowserTab, css, role }
+import test_tabs { BrowserTab, css, open_tab, role }
 import ../rules/fixtures { Few, Sketch, party_of, tie }
 import ../rules/party { Party, Wish }
 import ./steps { answer, open_party, open_sample, verdict }
@@ -174,4 +174,22 @@ test "a card's outlines don't come back to the floor plan after its section was 
   tab.press_in(role(:tab, "One more?"), "left")
   tab.click(role(:tab, "One more?"))
   expect tab.count(css(".maybe")) == 0
+}
+
+test "a card's outlines go with it, whatever takes it away" {
+  tab = open_extras(party_of([(3, :essential), (4, :undecided)]))
+  saved = tab.stored(:local, "dol")
+  tab.hover("Invite House 1")
+  other = open_tab("/")
+  for target in each<List<Text>>(
+    ["Move House 1", role(:menuitemradio, "Essential")],
+    [role(:tab, "People"), "Edit House 1", "Remove"],
+    ["More", "Start over", "Clear everything"],
+  ) {
+    other.click(target)
+  }
+
+  tab.hover(css("h1"))
+  tab.store(:local, "dol", saved)
+  expect tab.is_visible("Invite House 1") and tab.count(css(".maybe")) == 0
 }
