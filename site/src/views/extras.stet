@@ -7,6 +7,7 @@ import ../rules/obligations { Invited }
 import ../rules/party { Room }
 import ../state
 import ./arrivals { Arrivals, Dots }
+import ./navigation
 import ./wording { group_name, outcome_text, people }
 
 const most_unfolded_names = 4
@@ -14,10 +15,16 @@ const most_unfolded_names = 4
 // The group under the pointer or the focus, which the floor plan sketches in.
 pub var previewed: Group = []
 
+// A card that's taken away isn't told that the pointer has left it.
+task forget_preview {
+  restart on navigation.section, state.current
+
+  @previewed = []
+}
+
 fn invite(take group: Group, take room: Room) {
   before = copy state.proposal.invited
   if not state.change(it => invite_extra(edit it, group, room)) { return }
-  @previewed = []
   news =
     "Invited {group_name(state.current, group)}. It now comes to {outcome_text(state.proposal)}."
   displaced = headcount(state.current, before.difference(state.proposal.invited))
