@@ -1,4 +1,4 @@
-import test_tabs { css, role }
+import test_tabs { css, role, wait }
 import ./steps { answer, open_sample, verdict }
 
 with test_tabs
@@ -22,4 +22,16 @@ test "moving one household of a ring across the line moves the ring" {
     == ["Aunt Misook", "Uncle Sangmin", "Great-aunt Okja"]
   expect verdict(tab) == "Private dining room: 16 people, 24 seats"
   expect tab.is_focused("Move Great-aunt Okja")
+}
+
+test "the keyboard can find out what a household's link means, as the pointer can" {
+  tab = open_sample()
+  answer(tab, "Yes, it does")
+  tab.press_in("Move Aunt Eunsook", "tab")
+  wait(1s)
+  expect tab.is_focused("Move Aunt Eunhee")
+  expect tab.texts(role(:tooltip)) == ["Here because of an obligation"]
+  tab.press("shift+tab")
+  wait(1s)
+  expect tab.texts(role(:tooltip)).is_empty()
 }
