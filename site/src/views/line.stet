@@ -38,14 +38,16 @@ view HouseholdMenu(id: HouseholdId, band: Wish) {
   }
 
   household = state.current.household(id)
+  is_obliged = household.wish != band
 
-  <menus.Menu id="household-{Int(id)}" class="plain household" aria-label="Move {household.name}">
+  <menus.Menu
+    id="household-{Int(id)}"
+    class="plain household"
+    aria-label="Move {household.name}"
+    data-tip={if is_obliged { some("Here because of an obligation") } else { none }}
+  >
     view label() {
-      if household.wish != band {
-        <span class="obliged" data-tip="Here because of an obligation">
-          <Icon name={icons.link}/>
-        </span>
-      }
+      if is_obliged { <span class="obliged"><Icon name={icons.link}/></span> }
       <span class="name">{household.name}</span>
       <Dots household={household}/>
     }
