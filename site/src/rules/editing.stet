@@ -44,8 +44,21 @@ pub fn with_household(take party: Party, id: HouseholdId?, form: HouseholdForm) 
       and every other, circle in old party.circles { result.circles.get(other) == circle }
   }
 
+  // The household is saved, with its wish and a member for each name on the form.
+  claim if succeeds {
+    any place, saved in result.households {
+      (id == place or (id is none and not (old party.households).has(place)))
+        and saved.wish == form.wish
+        and saved.members.size
+          == form.members.count(member => not looks_blank(unicode.trim(member.name)))
+    }
+  }
+
   var members = List<Person>()
-  for member in form.members {
+  for done, member in form.members {
+    invariant members.size
+      == form.members[..done].count(row => not looks_blank(unicode.trim(row.name)))
+
     name = unicode.trim(member.name)
     if looks_blank(name) and member.circles.is_empty() { continue }
     if looks_blank(name) {
@@ -152,6 +165,7 @@ fn find_or_add_circle(edit party: Party, name: Str) -> CircleId {
 // Its ties go too, or a later household that's given the same id would inherit them.
 pub fn remove_household(edit party: Party, id: HouseholdId) {
   claim party.ties == (old party.ties).filter(tie => tie.from != id and tie.to != id)
+  claim party.denied_ties == (old party.denied_ties).filter(tie => tie.from != id and tie.to != id)
   claim every other: HouseholdId {
     party.households.get(other)
       == if other == id { none } else { (old party.households).get(other) }
@@ -191,6 +205,7 @@ pub fn with_circle(take party: Party, id: CircleId?, form: CircleForm) -> Party 
         (id == changed or (id is none and not (old party.circles).has(changed)))
           and result.circles.get(changed)?.rule == form.rule
           and differs_only_in_circle(old party, result, changed)
+          and has_just(form.members, old party, result, changed)
       }
   }
 
@@ -225,6 +240,19 @@ spec fn differs_only_in_circle(before: Party, after: Party, changed: CircleId) -
     and every id, household in before.households {
       after.households.get(id) is some(kept) and is_same_apart_from(changed, household, kept)
     }
+}
+
+// Of the people who were already listed, the circle has these and no others.
+spec fn has_just(members: [Guest], before: Party, after: Party, circle: CircleId) -> Bool {
+  every id, _ in before.households {
+    after.households.get(id) is some(household) and has_just_at(members, id, household, circle)
+  }
+}
+
+spec fn has_just_at(members: [Guest], id: HouseholdId, home: Household, circle: CircleId) -> Bool {
+  every position, person in home.members {
+    person.circles.has(circle) == members.has(Guest { household: id, position })
+  }
 }
 
 spec fn is_same_apart_from(changed: CircleId, before: Household, after: Household) -> Bool {
@@ -295,6 +323,7 @@ fn is_ordinal(word: Str) -> Bool {
 fn set_members(edit party: Party, circle: CircleId, members: [Guest]) {
   claim identical(party, Party { ..old party, households: party.households })
   claim differs_only_in_circle(old party, party, circle)
+  claim has_just(members, old party, party, circle)
 
   for id in party.households.keys() {
     set_members_at(edit party.household(id), id, circle, members)
@@ -303,6 +332,7 @@ fn set_members(edit party: Party, circle: CircleId, members: [Guest]) {
 
 fn set_members_at(edit home: Household, id: HouseholdId, circle: CircleId, members: [Guest]) {
   claim is_same_apart_from(circle, old home, home)
+  claim has_just_at(members, id, home, circle)
 
   for position, edit person in home.members {
     set_membership(edit person, circle, members.has(Guest { household: id, position }))

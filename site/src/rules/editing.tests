@@ -208,3 +208,14 @@ test "changing the baby's name never changes who's invited, or how many" (
   party = Party { ..sketch.party(), baby: each("", "Person 0.0", "Person 1.0") }
   expect plan(with_baby(party, name)) == plan(party)
 }
+
+// The fixture can put someone in a circle twice, which a form tidies up.
+test "saving any form unchanged leaves every circle with the same people" (sketch: Sketch) {
+  party = sketch.party()
+  var saved = copy party
+  for id, _ in party.households { saved = with_household(saved, id, household_form(saved, id)) }
+  for id, _ in party.circles { saved = with_circle(saved, id, circle_form(saved, id)) }
+
+  expect party.circles.all((id, _) => circle_form(saved, id) == circle_form(party, id))
+  expect plan(saved) == plan(party) and spellings(saved) == spellings(party)
+}
