@@ -130,14 +130,33 @@ pub fn possible_ties(party: Party, invited: Invited, to: HouseholdId) -> List<Ti
     tie.to == to and invited.has(tie.from) and not party.denied_ties.has(tie)
   }
 
+  claim every from in invited {
+    if not party.denied_ties.has(Tie { from, to }) {
+      result.has(Tie { from, to }) == is_within_a_circle(party, Tie { from, to })
+    }
+  }
+
   circles = party.circles.filter(
     (id, circle) => circle.rule == :pick_and_choose and party.household(to).is_in(id)
   )
-  party
+  ties = party
     .households_where(household => circles.any((id, _) => household.is_in(id)))
     .map(from => Tie { from, to })
+  prove every from: HouseholdId {
+    ties.has(Tie { from, to }) == is_within_a_circle(party, Tie { from, to })
+  }
+
+  ties
     .filter(tie => invited.has(tie.from) and not party.denied_ties.has(tie))
     .sorted_by(tie => (Int(tie.from) - Int(to)).abs())
+}
+
+spec fn is_within_a_circle(party: Party, tie: Tie) -> Bool {
+  first = party.households.get(tie.from) else return false
+  second = party.households.get(tie.to) else return false
+  any id, circle in party.circles {
+    circle.rule == :pick_and_choose and has_someone_in(first, id) and has_someone_in(second, id)
+  }
 }
 
 // One answer may do for a whole circle, which saves asking about each of its groups.

@@ -1,7 +1,7 @@
 // The guest list as the parents read it and send it.
 import ./party { Household, HouseholdId, Party }
 import ./plan { Plan, is_plan_of }
-import ./reasons { Reason, explain }
+import ./reasons { Arrival, Reason, explain }
 
 pub data Invitation { id: HouseholdId, name: Text, members: List<Text>, reason: Reason }
 
@@ -13,6 +13,10 @@ pub fn invitations(party: Party, current: Plan) -> List<Invitation> {
       current.invited.has(id) == any invitation in result { invitation.id == id }
     }
   }
+
+  // What's proved of the reasons is then true of those that the page shows.
+  claim result.map(it => Arrival { household: it.id, reason: it.reason })
+    == explain(party, current.invited)
 
   explain(party, current.invited).map(arrival => {
     household = party.household(arrival.household)
