@@ -27,3 +27,14 @@ test "the check passes the true groups, and none that are split, joined, repeate
   expect not passes_check(party, links, [ids([2]), ids([0, 1]), ids([2])])
   expect not passes_check(party, links, [ids([2])])
 }
+
+test "the search passes its check on large parties too" (links: [(u8, u8); 90], count: u8) {
+  ties = links[..count % 91].map(((from, to)) => tie(from % 60, to % 60))
+  expect groups(Party { ..party_of([(1, :undecided); 60]), ties }).sum(group => group.size) == 60
+}
+
+test "a chain of a thousand households is one group only once it's closed" {
+  (links, count) = each((999, 1000), (1000, 1))
+  ties = List.filled_by(links, n => tie(n, (n + 1) % 1000))
+  expect groups(Party { ..party_of([(1, :undecided); 1000]), ties }).size == count
+}
