@@ -38,6 +38,17 @@ test "a group that gains an undecided household is a new question, about that ho
   expect asked(party) == [(about(1), 5)]
 }
 
+test "a tie is asked about however far apart a file has put the two ids" {
+  var party = party_of([(2, :essential), (1, :essential)])
+  add_circle(edit party, :pick_and_choose, [(0, 0), (1, 0)])
+  party.households[HouseholdId(Int.min_value())] = party.Household {
+    ..party.household(HouseholdId(0)),
+    wish: :if_obliged,
+  }
+
+  expect asked(party) == [(:tie(tie(0, Int.min_value())), 2)]
+}
+
 fn some_answer(question: Question, choice: Int) -> Answer {
   wish = [Wish.essential, :wanted, :if_space, :if_obliged][choice % 4]
   match question.topic {
