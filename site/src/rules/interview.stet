@@ -148,7 +148,7 @@ pub fn possible_ties(party: Party, invited: Invited, to: HouseholdId) -> List<Ti
 
   ties
     .filter(tie => invited.has(tie.from) and not party.denied_ties.has(tie))
-    .sorted_by(tie => (Int(tie.from) - Int(to)).abs())
+    .sorted_by(tie => (i128(Int(tie.from)) - Int(to)).abs())
 }
 
 spec fn is_within_a_circle(party: Party, tie: Tie) -> Bool {
