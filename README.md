@@ -9,6 +9,19 @@ It's written in Stet, whose pages are experimental. This one has only been tried
     stet prove          # proves the claims
     stet release        # writes the site to site/dist
 
+## Questions for the owner
+
+The brief doesn't settle these, and each can mislead the parents or lose some of their work.
+
+1. **Should an answer in the interview say who'd lose a seat?** It gives only the total and the room, so "Still 10 people" can mean that one family of three replaces another. It could name them, as a card under "One more?" does.
+2. **Should picking the recommended room pin it?** It doesn't, so parents who've booked that room can be moved out of it by a later answer. Pinning would need another way back to following the recommendation.
+3. **Should more lines be refused or split?** "The Parks: 4", "The Parks (4): Insook", "Hana; Kevin" and "Hana/Kevin" each get one seat, with no warning.
+4. **Should a household that's named after its members follow their names?** Correct Dongwook to Donguk, and the copied list says "Dongwook (1): Donguk" until the household is renamed too.
+5. **Should "They're different people" be asked again for a third Sora?** One tick covers that name for as long as the form is open.
+6. **Should an open form survive another tab's change?** It can't be saved, and has to be filled in again. If the other tab starts over, it's closed.
+7. **Should the list survive a killed browser?** Its storage can then lose the last minute of answers. Safer storage would mean moving the lists that are already saved.
+8. **Should a list that's already in the browser be repaired?** One from a hand-edited file may have two rooms or circles with one name. A pick, or a household's form, then takes the first of them. Refusing the list would lose it, and repairing it would change a name.
+
 ## Using it
 
 Start your own list, or try the sample family.
@@ -37,13 +50,17 @@ The brief left these open, so they were decided here.
 - Spare seats go first to those who are worth a bigger room, and then to "if there's space". Within each, those who bring the fewest people go first. An undecided household only comes by obligation.
 - The interview only asks about a pair who share a circle, when the list has one and not the other. So trying another room can raise new questions.
 - A room that you pick is kept while it holds the essential guests, even if you rename it. Picking the recommended room goes back to following the recommendation.
-- No two rooms share a name. A file in which they do is refused.
+- No form gives two rooms, two circles or two households the same name. A file is refused if two rooms or two circles are spelled exactly alike.
+- Names are the same if they differ only in capitals, the width of their letters or gaps, or characters that don't show. A name with nothing to see is blank.
 - Invite, under "One more?", marks a group as worth a bigger room, and moves to the room that it named. That room becomes your pick, unless it's the recommended one and you hadn't picked it. If others would still take the seats, it marks the group as essential. It says if anyone lost a seat.
 - A card under "One more?" gives the total and the room that Invite leads to. Its "+2" and its chain, like the outlines on the floor plan, are the group and whom it obliges. Apart from those, it counts and names any who would come on through spare seats, and any who would lose their seats. A list of more than four households is folded. A card that no room holds gives today's total plus its own.
-- On a circle's lines of new households, people are separated by a comma, by "&", or by the word "and" standing alone, in capitals or not. A household's name before a colon is kept as typed. If the people on a line have a "+" among them, or a number in round brackets, as in "(4)" or "(family of 4)", nothing is saved, and the page quotes the line and asks for each person's name. Full-width forms of the separators, "+" and the brackets count too.
+- On a circle's lines of new households, people are separated by a comma, by "&", or by the word "and" standing alone, in capitals or not. A household's name before a colon is kept as typed. If the people on a line have a "+" among them, or a number in round brackets, as in "(4)", "(4명)" or "(family of 4)", nothing is saved, and the page quotes the line and asks for each person's name. An ordinal, as in "(2nd cousin)", isn't a count. Full-width forms of the separators, the colon, "+" and the brackets count too, and "、" is a comma.
 - That rule has a limit: the page doesn't know what words mean. "The Parks", "Minsu with his wife" and "하나와 케빈" each get one seat. The form for a single household takes each name as typed, so use it for a name that really has "and" or "+" in it. Lists that are already saved aren't read again.
 - Changing the baby's name also renames the last member of the parents' own household who has the old name, in capitals or not. That name is "Baby" while none is given. Nobody else is renamed, and nor is any household. The parents' own household is the one that the list started with, whatever it's called now. If it's removed, no other takes its place.
 - The page can't know that two entries are one person. When a name is repeated, it won't save until you say that they're different people. It won't notice one person under two spellings.
+- A circle isn't saved while a name has been typed in its search and not picked.
+- Escape and a reload ask before they discard a form's changes, though a phone may not ask at a reload. Cancel doesn't ask.
+- A tab that has missed another's save doesn't save over it, and says so. Two tabs that save within a few milliseconds can still lose one change, since the browser has no lock.
 
 ## What's proved
 
@@ -72,7 +89,7 @@ These hold for any households, circles, ties and rooms. The claims are in site/s
 - An answer is kept, and changes nothing else, except that yes to a tie takes back an earlier no. Every earlier obligation stands, unless the answer is a new rule for an all-or-none circle, and no question asks for one (interview.stet).
 - The answers that a question offers are about that question (views/prompts.stet). That their labels say what they do is only tested.
 - A question's stake is the number of people who are off the list and would have to come if its households were invited. The questions are in order of their stakes (interview.stet).
-- Each question is about something that's still undecided, and every undecided household that's off the list is in some question (interview.stet). Which ties and circles get asked about is only tested, as is that the interview ends.
+- Each question is about something that's still undecided, and every undecided household that's off the list is in some question. The possible ties to a household are just those from the invited households of its pick-and-choose circles that haven't been ruled out (interview.stet). Which of those ties, and which circles, get asked about is only tested, as is that the interview ends.
 
 ### One more?
 
@@ -85,10 +102,12 @@ These hold for any households, circles, ties and rooms. The claims are in site/s
 ### Editing
 
 - Adding a tie keeps the others, and adds no other. Removing a household takes only itself and its own ties (party.stet, editing.stet).
-- Saving a household changes no other household, and no tie, room or circle that was there. Saving or removing a circle drops nobody, and changes no wish, tie or other circle. Saving the rooms changes only them and the pick, which follows its row (editing.stet). That a form is saved as it was typed is only tested.
+- Saving a household changes no other household, and no tie, room or circle that was there. Saving or removing a circle drops nobody, and changes no wish, tie or other circle. Saving the rooms changes only them and the pick, which follows its row (editing.stet).
+- A saved household has its form's wish, and a member for each name on it. Of the people who were already listed, a saved circle has just those on its form (editing.stet). The names themselves, the circles on a household's form, a circle's new lines, a room's seats and when a form is refused are only tested.
+- A new household's id is in no tie, and a new circle's id has nobody in it. An opened file's circles have different names (editing.stet, starts.stet). That a good file opens is only tested.
 - Changing the baby's name renames just the member that the rule above says. Every other name, and every household's size, wish and circles, stay as they were, as do the ties and the rooms (editing.stet). That the same people are then invited is only tested.
 
-The claims have their own definitions of being in a circle and of the order of wishes, and the code is proved to match them. They share `is_same_name` with the code, and that's only tested.
+The claims have their own definitions of being in a circle and of the order of wishes, and the code is proved to match them. They share `is_same_name` and `looks_blank` with the code, and those are only tested.
 
 ## What's checked on every call
 
@@ -98,10 +117,11 @@ The groups come from a library's search, which isn't proved. Its answer has to p
 
 Besides what's named above:
 
-- On generated parties: that the obligations and the spare seats agree with slow models, that an interview ends without repeating itself, that a saved file opens as the same party, and that the baby's name doesn't change who's invited. Plans, groups, reasons and Invite are run on these too, which would show a panic or a hang.
+- On generated parties: that the obligations and the spare seats agree with slow models, that an interview ends without repeating itself, that a saved file opens as the same party, that saving an unchanged form changes no circle or plan, and that the baby's name doesn't change who's invited. Plans, groups, reasons and Invite are run on these too, which would show a panic or a hang.
 - On generated lines: that each person gets a seat however they're separated, and that a count is refused.
-- By examples: how the forms are read, that a repeated name is noticed, and that Invite only picks a room when it has to.
-- By page tests: what the page shows and what its buttons do, including that the page after Invite shows what the card said. They also cover undo, saving, two tabs at once, a phone's screen, a party of 450 and random clicking.
+- On generated names: that a repeated name is noticed. The proofs count each entry once, so this is all that stops someone who's typed in twice from getting two seats.
+- By examples: how the forms are read, and that Invite only picks a room when it has to.
+- By page tests: what the page shows and what its buttons do, including that the page after Invite shows what the card said. They also cover undo, saving, two tabs at once, leaving a form, a phone's screen, a party of 450 and random clicking.
 
 ## The code
 
