@@ -1,5 +1,5 @@
 // The dialog round every form that edits the party.
-import router
+import browser
 import widgets/dialog
 import widgets/toasts
 import ../rules/editing { new_namesakes }
@@ -51,10 +51,11 @@ pub view Editor(title: Str, outcome: Outcome, children: view(), other_buttons: v
     if is_sure { await on.close() }
   }
 
+  // This has the browser ask before a reload. The router could too, but it takes over scrolling.
   task guard_changes {
     run while @has_changes
 
-    await router.ask_before_leaving("Discard your changes?")
+    window.on_beforeunload(event => event.prevent_default())
   }
 
   // A stray click outside would lose what was typed, so only Cancel and Escape close it.
