@@ -162,7 +162,6 @@ fn find_or_add_circle(edit party: Party, name: Str) -> CircleId {
   id
 }
 
-// Its ties go too, or a later household that's given the same id would inherit them.
 pub fn remove_household(edit party: Party, id: HouseholdId) {
   claim party.ties == (old party.ties).filter(tie => tie.from != id and tie.to != id)
   claim party.denied_ties == (old party.denied_ties).filter(tie => tie.from != id and tie.to != id)
