@@ -9,19 +9,6 @@ It's written in Stet, whose pages are experimental. This one has only been tried
     stet prove          # proves the claims
     stet release        # writes the site to site/dist
 
-## Questions for the owner
-
-The brief doesn't settle these, and each can mislead the parents or lose some of their work.
-
-1. **Should an answer in the interview say who'd lose a seat?** It gives only the total and the room, so "Still 10 people" can mean that one family of three replaces another. It could name them, as a card under "One more?" does.
-2. **Should picking the recommended room pin it?** It doesn't, so parents who've booked that room can be moved out of it by a later answer. Pinning would need another way back to following the recommendation.
-3. **Should more lines be refused or split?** "The Parks: 4", "The Parks (4): Insook", "Hana; Kevin" and "Hana/Kevin" each get one seat, with no warning.
-4. **Should a household that's named after its members follow their names?** Correct Dongwook to Donguk, and the copied list says "Dongwook (1): Donguk" until the household is renamed too.
-5. **Should "They're different people" be asked again for a third Sora?** One tick covers that name for as long as the form is open.
-6. **Should an open form survive another tab's change?** It can't be saved, and has to be filled in again. If the other tab starts over, it's closed.
-7. **Should the list survive a killed browser?** Its storage can then lose the last minute of answers. Safer storage would mean moving the lists that are already saved.
-8. **Should a list that's already in the browser be repaired?** One from a hand-edited file may have two rooms or circles with one name. A pick, or a household's form, then takes the first of them. Refusing the list would lose it, and repairing it would change a name.
-
 ## Using it
 
 Start your own list, or try the sample family.
@@ -40,6 +27,9 @@ The recommended room is always alongside, with a dot for each guest. You can try
 - A household is never split.
 - A person in several circles is counted once.
 - If the essential guests exceed every room, the page says so and drops nobody.
+- After an answer, the total and the room are those that it showed, and just the households that it named have lost their seats.
+- No answer moves you out of a room that you picked while it holds your essential guests.
+- Saving a circle adds exactly the new households and people that its form showed.
 
 The brief left these open, so they were decided here.
 
@@ -49,18 +39,29 @@ The brief left these open, so they were decided here.
 - Those who are essential or worth a bigger room, and all whom they bring, are *above the line*. The recommendation is the smallest room that holds them, or else the largest, as long as that holds the essential guests.
 - Spare seats go first to those who are worth a bigger room, and then to "if there's space". Within each, those who bring the fewest people go first. An undecided household only comes by obligation.
 - The interview only asks about a pair who share a circle, when the list has one and not the other. So trying another room can raise new questions.
-- A room that you pick is kept while it holds the essential guests, even if you rename it. Picking the recommended room goes back to following the recommendation.
+- Before it's given, an answer shows the total and the room that it leads to, and counts and names any who would lose their seats. A list of more than four households is folded, and opens without giving the answer. "Still" means the same households in the same room.
+- Pressing a room makes it your pick, even if it's the recommended one, and it stays so if you rename it. The panel then says "Your choice", and which room is recommended. Whenever there's a pick, "Follow the recommendation" clears it.
+- A pick that's too small for the essential guests gives way to the recommendation, and returns when they fit again. Meanwhile the panel says how many seats short it is, even if no room is big enough. A room that's already too small can't be pressed.
 - No form gives two rooms, two circles or two households the same name. A file is refused if two rooms or two circles are spelled exactly alike.
 - Names are the same if they differ only in capitals, the width of their letters or gaps, or characters that don't show. A name with nothing to see is blank.
 - Invite, under "One more?", marks a group as worth a bigger room, and moves to the room that it named. That room becomes your pick, unless it's the recommended one and you hadn't picked it. If others would still take the seats, it marks the group as essential. It says if anyone lost a seat.
 - A card under "One more?" gives the total and the room that Invite leads to. Its "+2" and its chain, like the outlines on the floor plan, are the group and whom it obliges. Apart from those, it counts and names any who would come on through spare seats, and any who would lose their seats. A list of more than four households is folded. A card that no room holds gives today's total plus its own.
 - On a circle's lines of new households, people are separated by a comma, by "&", or by the word "and" standing alone, in capitals or not. A household's name before a colon is kept as typed. If the people on a line have a "+" among them, or a number in round brackets, as in "(4)", "(4명)" or "(family of 4)", nothing is saved, and the page quotes the line and asks for each person's name. An ordinal, as in "(2nd cousin)", isn't a count. Full-width forms of the separators, the colon, "+" and the brackets count too, and "、" is a comma.
-- That rule has a limit: the page doesn't know what words mean. "The Parks", "Minsu with his wife" and "하나와 케빈" each get one seat. The form for a single household takes each name as typed, so use it for a name that really has "and" or "+" in it. Lists that are already saved aren't read again.
-- Changing the baby's name also renames the last member of the parents' own household who has the old name, in capitals or not. That name is "Baby" while none is given. Nobody else is renamed, and nor is any household. The parents' own household is the one that the list started with, whatever it's called now. If it's removed, no other takes its place.
+- That rule has a limit: the page doesn't know what words mean. "The Parks", "The Parks: 4", "The Parks (4): Insook", "Hana; Kevin", "Hana/Kevin", "Minsu with his wife" and "하나와 케빈" each get one seat. The form for a single household takes each name as typed, so use it for a name that really has "and" or "+" in it. Lists that are already saved aren't read again.
+- As you type, a circle's form shows the household that each line makes, its people and how many they are, and then their total. A line that can't be read is marked, and adds nothing. A line whose name is already taken can be read, so it's counted, though Save refuses it.
+- A household that's given no name is called after its members, as "Hana", "Hana and Kevin" or, from three people on, "Hana's family". If it has exactly that name when its form opens, the name follows the members, and the form shows it. Once you type in that field, what you typed wins, even if it's the old name. Any other name stays.
+- Changing the baby's name from the menu also renames the last member of the parents' own household who has the old name, in capitals or not. That name is "Baby" while none is given. Nobody else is renamed, and nor is any household. The parents' own household is the one that the list started with, whatever it's called now. If it's removed, no other takes its place.
 - The page can't know that two entries are one person. When a name is repeated, it won't save until you say that they're different people. It won't notice one person under two spellings.
 - A circle isn't saved while a name has been typed in its search and not picked.
 - Escape and a reload ask before they discard a form's changes, though a phone may not ask at a reload. Cancel doesn't ask.
 - A tab that has missed another's save doesn't save over it, and says so. Two tabs that save within a few milliseconds can still lose one change, since the browser has no lock.
+
+## Known limits
+
+- One tick of "They're different people" covers that name for as long as the form is open, so a third Sora isn't asked about.
+- Another tab's change ends an open form. It can't be saved, and has to be filled in again. If the other tab starts over, it's closed.
+- A browser that's killed can lose the last minute of answers. "Save to a file" is the backup.
+- A hand-edited list that's already in the browser isn't repaired. If it has two rooms or circles with one name, a pick or a household's form takes the first of them.
 
 ## What's proved
 
