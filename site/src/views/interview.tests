@@ -1,6 +1,6 @@
 import test_tabs { BrowserTab, css, role }
 import ../rules/fixtures { Few, party_of, tie }
-import ../rules/party { Wish }
+import ../rules/party { HouseholdId, Party, Wish }
 import ./steps { answer, open_party, open_sample, verdict }
 
 with test_tabs
@@ -22,6 +22,32 @@ test "the first question shows who's at stake, and what each answer would do" {
   ]
   answer(tab, "Yes, it does")
   expect verdict(tab) == "Private dining room: 23 people, 24 seats"
+}
+
+// The Parks have a spare seat, and the Lees are being asked about.
+fn parks_and_lees(our_size: Int, lees_size: Int) -> Party {
+  var party = party_of([(our_size, :essential), (3, :if_space), (lees_size, :undecided)])
+  party.household(HouseholdId(1)).name = "The Parks"
+  party.household(HouseholdId(2)).name = "The Lees"
+  party
+}
+
+test "an answer that swaps one family for another names them, and doesn't say Still" {
+  tab = open_party(parks_and_lees(7, 3))
+  swap = "→ 10 people, Room for 10 3 people would lose a seat The Parks"
+  expect tab.texts(css(".choice")) == [
+    "They're essential {swap}",
+    "We'd book a bigger room for them {swap}",
+    "Only if there's space Still 10 people",
+    "Only if we have to Still 10 people",
+  ]
+}
+
+test "an answer names who'd lose a seat even though the total grows" {
+  offered = open_party(parks_and_lees(4, 5)).texts(css(".choice"))
+  expect offered[0]
+    == "They're essential → 9 people, Room for 10 3 people would lose a seat The Parks"
+  expect offered[2] == "Only if there's space Still 7 people"
 }
 
 test "a whole interview goes from the largest stakes to the smallest" {
