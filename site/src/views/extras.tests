@@ -1,8 +1,7 @@
 import test_tabs { BrowserTab, css, open_tab, role }
 import ../rules/fixtures { Few, Sketch, party_of, tie }
 import ../rules/party { Party, Wish }
-import ./steps { answer, open_party, open_sample, verdict }
-import ./wording { people }
+import ./steps { answer, open_party, open_sample, seated, tally, verdict }
 
 with test_tabs
 
@@ -91,18 +90,6 @@ test "a long list of names is folded, and opens within a phone's screen" {
   tab.click(css(".extra:first-child summary"))
   expect on_card(tab, "House 1", "li") == [2, 3, 4, 5, 6, 7, 8].map(n => "House {n}")
   expect not tab.overflows_horizontally(css("html"))
-}
-
-// The households that the floor plan has given seats to.
-fn seated(tab: BrowserTab, party: Party) -> Set<Text> {
-  names = party.households.map((_, household) => copy household.name)
-  Set.of(names.filter(name => tab.count(css(".guest[data-tip$=\"({name})\"]")) > 0))
-}
-
-// What a card has to say of these households, which is nothing if there are none.
-fn tally(party: Party, names: Set<Text>, words: Str) -> List<Text> {
-  size = party.households.values().filter(it => names.has(it.name)).sum(it => it.members.size)
-  if size == 0 { [] } else { ["{people(size)} {words}"] }
 }
 
 test "after Invite, the list is exactly what the card said" (

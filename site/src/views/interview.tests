@@ -1,7 +1,7 @@
 import test_tabs { BrowserTab, css, role }
-import ../rules/fixtures { Few, party_of, tie }
-import ../rules/party { HouseholdId, Party, Wish }
-import ./steps { answer, open_party, open_sample, verdict }
+import ../rules/fixtures { Few, add_circle, party_of, tie }
+import ../rules/party { CircleRule, HouseholdId, Party, Wish }
+import ./steps { answer, open_party, open_sample, seated, tally, verdict }
 
 with test_tabs
 
@@ -48,6 +48,53 @@ test "an answer names who'd lose a seat even though the total grows" {
   expect offered[0]
     == "They're essential → 9 people, Room for 10 3 people would lose a seat The Parks"
   expect offered[2] == "Only if there's space Still 7 people"
+}
+
+// Gives the answer in this place, and compares the floor plan with what the answer said.
+fn give_and_compare(tab: BrowserTab, party: Party, place: Int) {
+  choice = ".choice:nth-child({place})"
+  if tab.is_visible(css("{choice} summary")) { tab.click(css("{choice} summary")) }
+  named = Set.of(tab.texts(css("{choice} li")))
+  expect tab.texts(css("{choice} .tally")) == tally(party, named, "would lose a seat")
+  promise = tab.texts(css("{choice} small"))
+  (before, room_before) = (seated(tab, party), tab.texts(css(".verdict h2"))[0])
+
+  tab.click(css("{choice} strong"))
+  (after, room) = (seated(tab, party), tab.texts(css(".verdict h2"))[0])
+  total = people(tab.count(css(".guest")))
+  expect before.difference(after) == named
+  if (after, room) == (before, room_before) {
+    expect promise == ["Still {total}"]
+  } else {
+    expect promise == ["→ {total}, {room.replace("No room", "no room")}"]
+  }
+}
+
+// The rooms are tight, so that an answer often has to take someone's seat.
+test "after any answer, the total, the room and who has lost a seat are what it said" (
+  sizes: [Few; 7],
+  rule: CircleRule,
+  room_choice: Few,
+  path: [u8; 3],
+) {
+  set_time_limit(120s)
+  wishes = [Wish.essential, :wanted, :if_space, :if_space, :undecided, :undecided, :if_obliged]
+  var party = party_of(List.filled_by(7, n => (sizes[n] % 4 + 1, wishes[n])), rooms: [5, 8, 12])
+  party.ties = [tie(5, 6)]
+  add_circle(edit party, rule, [(1, 0), (4, 0)])
+  party.chosen_room = party.rooms.get(room_choice)?.name
+  tab = open_party(party)
+
+  for turn in path {
+    offered = tab.count(css(".choice"))
+    if offered == 0 { return }
+    for place in 1..=offered {
+      give_and_compare(tab, party, place)
+      tab.click("Undo")
+    }
+
+    tab.click(css(".choice:nth-child({Int(turn) % offered + 1}) strong"))
+  }
 }
 
 test "a whole interview goes from the largest stakes to the smallest" {

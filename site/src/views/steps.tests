@@ -2,6 +2,7 @@
 import json
 import test_tabs { BrowserTab, css, open_blank_tab, open_tab, wait }
 import ../rules/party { Party }
+import ./wording { people }
 
 pub fn open_sample() -> BrowserTab {
   tab = open_tab("/")
@@ -30,3 +31,15 @@ pub fn verdict(tab: BrowserTab) -> Text {
 }
 
 pub fn answer(tab: BrowserTab, label: Str) { tab.click(css(".choice strong", text: label)) }
+
+// The households that the floor plan has given seats to.
+pub fn seated(tab: BrowserTab, party: Party) -> Set<Text> {
+  names = party.households.map((_, household) => copy household.name)
+  Set.of(names.filter(name => tab.count(css(".guest[data-tip$=\"({name})\"]")) > 0))
+}
+
+// What a card or an answer has to say of these households, which is nothing if there are none.
+pub fn tally(party: Party, names: Set<Text>, words: Str) -> List<Text> {
+  size = party.households.values().filter(it => names.has(it.name)).sum(it => it.members.size)
+  if size == 0 { [] } else { ["{people(size)} {words}"] }
+}
