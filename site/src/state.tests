@@ -50,7 +50,7 @@ type Control =
 fn reach(tab: BrowserTab, control: Control) -> Text {
   answer(tab, "No, it doesn't")
   clicks: List<Text> = match control {
-    :answer => [css(".choice:first-child")]
+    :answer => [css(".choice:first-child button")]
     :move => ["Move Dongwook", role(:menuitemradio, "Essential")]
     :room => [css(".room:last-child")]
     :invite => [role(:tab, "One more?"), "Invite Dongwook"]

@@ -28,7 +28,7 @@ fn large_party() -> Party {
 test "a very large party can be interviewed" {
   set_time_limit(120s)
   tab = open_party(large_party())
-  for _ in 0..5 { tab.click(css(".choice:last-child")) }
+  for _ in 0..5 { tab.click(css(".choice:last-child button")) }
   tab.click(role(:tab, "One more?"))
   expect verdict(tab) == "Room for 135: 135 people, 135 seats"
 }

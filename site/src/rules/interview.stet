@@ -1,10 +1,11 @@
-// Chooses what to ask the parents next, and records their answers.
+// Chooses what to ask the parents next, tries their answers out, and records them.
 import ./groups { Group, groups, is_group }
 import ./guests { added_people, people_brought }
 import ./obligations { Invited, honors_obligations, obliges }
 import ./party {
   Circle, CircleId, CircleRule, HouseholdId, Party, Tie, Wish, has_set_wish, has_someone_in,
 }
+import ./plan { Plan, plan }
 
 pub type Topic =
   | circle_rule(CircleId)    // Does inviting one of this circle mean inviting them all?
@@ -262,4 +263,39 @@ spec fn has_set_circle(before: Party, after: Party, id: CircleId, circle: Circle
   identical(after, Party { ..before, circles: after.circles }) and every other: CircleId {
     after.circles.get(other) == if other == id { some(circle) } else { before.circles.get(other) }
   }
+}
+
+// The plan that an answer leads to, and the households that would be `leaving` today's list.
+pub data Preview { plan: Plan, leaving: Invited, keeps_list_and_room: Bool }
+
+// Tries an answer on a copy of the party.
+pub fn preview(party: Party, current: Plan, answer: Answer) -> Preview {
+  spec promised = plan(with_answer(party, answer))
+  claim identical(result.plan, promised)
+
+  // Nobody loses a seat without being named, and nobody else is named.
+  claim every id: HouseholdId {
+    result.leaving.has(id) == (current.invited.has(id) and not promised.invited.has(id))
+  }
+
+  // An equal total isn't enough, since one family may have taken another's seats.
+  claim result.keeps_list_and_room
+    == (promised.room == current.room
+      and every id: HouseholdId { promised.invited.has(id) == current.invited.has(id) })
+
+  var imagined = copy party
+  record(edit imagined, answer)
+  after = plan(imagined)
+  Preview {
+    leaving: current.invited.difference(after.invited),
+    keeps_list_and_room: after.room == current.room and after.invited == current.invited,
+    plan: after,
+  }
+}
+
+// The party as an answer's button leaves it.
+spec fn with_answer(party: Party, answer: Answer) -> Party {
+  var changed = party
+  record(edit changed, answer)
+  changed
 }

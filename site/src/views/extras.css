@@ -5,16 +5,8 @@
 .added { padding: 0.45rem 0; border-radius: 10px; background: var(--warning-soft); color: var(--warning); font-size: 1.15rem; font-weight: 700; text-align: center }
 .fits .added { background: var(--success-soft); color: var(--success) }
 .effect { color: var(--muted-foreground); font-size: 0.875rem }
-.chain, .seat-changes { grid-column: 2 / -1 }
-
-.seat-changes { padding: 0; border: none; font-size: 0.82rem }
-.tally { font-weight: 600 }
-summary.tally { padding-block: 0.25rem }
-.joining .tally { color: var(--warning) }
-.leaving .tally { color: var(--destructive) }
-.names { display: flex; flex-wrap: wrap; gap: 0.25rem; margin-top: 0.25rem }
-.names li { padding: 0.1rem 0.45rem; border-radius: 6px; background: var(--muted) }
+.chain, .extra :global(.seat-changes) { grid-column: 2 / -1 }
 
 @media (max-width: 36rem) {
-  .chain, .seat-changes { grid-column: 1 / -1 }
+  .chain, .extra :global(.seat-changes) { grid-column: 1 / -1 }
 }

@@ -3,14 +3,12 @@ import widgets/toasts
 import ../rules/extras { Extra, Forecast, extras, forecast, invite_extra }
 import ../rules/groups { Group }
 import ../rules/guests { headcount }
-import ../rules/obligations { Invited }
 import ../rules/party { Room }
 import ../state
 import ./arrivals { Arrivals, Dots }
 import ./navigation
+import ./seat_changes { SeatChanges }
 import ./wording { group_name, outcome_text, people }
-
-const most_unfolded_names = 4
 
 // The group under the pointer or the focus, which the floor plan sketches in.
 pub var previewed: Group = []
@@ -88,40 +86,10 @@ view ExtraCard(extra: Extra) {
       <div class="chain"><Arrivals added={extra.group[..1]}/></div>
     }
     if @outcome is some(after) {
-      <SeatChanges
-        kind="joining"
-        households={after.joining}
-        words="would join through spare seats"
-      />
-      <SeatChanges kind="leaving" households={after.leaving} words="would lose a seat"/>
+      <SeatChanges change={:joining} households={after.joining}/>
+      <SeatChanges change={:leaving} households={after.leaving}/>
     }
   </article>
-}
-
-view SeatChanges(kind: Literal, households: Invited, words: Str) {
-  if households.is_empty() { return }
-
-  tally = "{people(headcount(state.current, households))} {words}"
-
-  if households.size <= most_unfolded_names {
-    <div class="seat-changes {kind}">
-      <p class="tally">{tally}</p>
-      <Names households={households}/>
-    </div>
-  } else {
-    <details class="seat-changes {kind}">
-      <summary class="tally">{tally}</summary>
-      <Names households={households}/>
-    </details>
-  }
-}
-
-view Names(households: Invited) {
-  <ul class="bare names">
-    for id in households.keys().sorted_by(it => Int(it)) key Int(id) {
-      <li>{state.current.household(id).name}</li>
-    }
-  </ul>
 }
 
 fn effect(extra: Extra, outcome: Forecast?) -> Text {

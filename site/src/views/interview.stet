@@ -1,11 +1,12 @@
 // Asks one question at a time, and shows what each answer would do.
-import ../rules/interview { Answer, Question, Topic, questions, record }
-import ../rules/plan { Plan, people_cut, plan }
+import ../rules/interview { Answer, Question, Topic, preview, questions, record }
+import ../rules/plan { people_cut }
 import ../state
 import ./arrivals { Arrivals }
 import ./line { Line }
 import ./navigation
 import ./prompts { Choice, choices, prompt }
+import ./seat_changes { SeatChanges }
 import ./wording { outcome_text, people }
 
 // The questions that have been put off, in the order that they'll come back.
@@ -32,12 +33,6 @@ fn give(answer: Answer) {
   Window.focus("question")
 }
 
-fn plan_after(answer: Answer) -> Plan {
-  var imagined = copy state.current
-  record(edit imagined, answer)
-  plan(imagined)
-}
-
 pub view Interview() {
   if @queue.first() is some(question) {
     <QuestionCard question={question}/>
@@ -53,8 +48,8 @@ view QuestionCard(question: Question) {
     <h2 id="question" tabindex="-1">{prompt(state.current, question)}</h2>
     <Arrivals added={question.households}/>
     <div class="choices">
-      for choice in choices(state.current, state.proposal.invited, question) {
-        <ChoiceButton choice={choice}/>
+      for index, choice in choices(state.current, state.proposal.invited, question) {
+        <ChoiceCard index={index} choice={choice}/>
       }
     </div>
     <footer class="row">
@@ -68,21 +63,36 @@ view QuestionCard(question: Question) {
   </section>
 }
 
-view ChoiceButton(choice: Choice) {
-  live outcome = plan_after(choice.answer)
-  live changes_room = @outcome.room != state.proposal.room or @outcome.recommended is none
+view ChoiceCard(index: Int, choice: Choice) {
+  live outcome = preview(state.current, state.proposal, choice.answer)
+  live after = @outcome.plan
+  live changes_room = @after.room != state.proposal.room or @after.recommended is none
+  live costs_seats = not @outcome.leaving.is_empty()
 
-  // The second half of a double click would land on the next question, which nobody has read.
-  <button class="plain choice" on.click={if event.click_count < 2 { give(choice.answer) }}>
-    <strong>{choice.label}</strong>
-    <small class.changes-room={@changes_room}>
-      if outcome_text(@outcome) == outcome_text(state.proposal) {
-        "Still {people(@outcome.headcount)}"
-      } else {
-        "→ {outcome_text(@outcome)}"
-      }
-    </small>
-  </button>
+  <div class="choice">
+    // The second half of a double click would land on the next question, which nobody has read.
+    <button
+      class="plain"
+      aria-describedby={if @costs_seats { some("losses-{index}") } else { none }}
+      on.click={if event.click_count < 2 { give(choice.answer) }}
+    >
+      <strong>{choice.label}</strong>
+      <small class.changes-room={@changes_room}>
+        if @outcome.keeps_list_and_room {
+          "Still {people(@after.headcount)}"
+        } else {
+          "→ {outcome_text(@after)}"
+        }
+      </small>
+    </button>
+
+    // This is outside the button, so that a long list opens without giving the answer.
+    if @costs_seats {
+      <div id="losses-{index}" class="losses">
+        <SeatChanges key={choice.answer} change={:leaving} households={@outcome.leaving}/>
+      </div>
+    }
+  </div>
 }
 
 view Finished() {

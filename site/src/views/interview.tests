@@ -50,6 +50,29 @@ test "an answer names who'd lose a seat even though the total grows" {
   expect offered[2] == "Only if there's space Still 7 people"
 }
 
+test "an obligation names whom it pushes out too" {
+  var party = party_of([(7, :essential), (3, :if_space), (3, :undecided)])
+  add_circle(edit party, :undecided, [(0, 0), (2, 0)])
+  expect open_party(party).texts(css(".choice")) == [
+    "Yes, it's all or none → 10 people, Room for 10 3 people would lose a seat House 1",
+    "No, we can pick and choose Still 10 people",
+  ]
+}
+
+test "a long list of lost seats is folded, and opens on a phone without giving the answer" {
+  tab = open_party(
+    party_of([(4, :essential), (6, :undecided)] + List.filled(6, (1, Wish.if_space)))
+  )
+  tab.resize(360, 740)
+  first = ".choice:first-child"
+  expect tab.texts(css(first))
+    == ["They're essential → 10 people, Room for 10 6 people would lose a seat"]
+  tab.click(css("{first} summary"))
+  expect tab.texts(css("{first} li")) == [2, 3, 4, 5, 6, 7].map(n => "House {n}")
+  expect asked(tab) == "6 people at stake: How much do you want House 1 there?"
+  expect tab.is_disabled("Undo") and not tab.overflows_horizontally(css("html"))
+}
+
 // Gives the answer in this place, and compares the floor plan with what the answer said.
 fn give_and_compare(tab: BrowserTab, party: Party, place: Int) {
   choice = ".choice:nth-child({place})"
