@@ -34,6 +34,7 @@ type Control =
   | answer
   | move
   | room
+  | follow
   | invite
   | add_tie
   | remove_tie
@@ -53,6 +54,7 @@ fn reach(tab: BrowserTab, control: Control) -> Text {
     :answer => [css(".choice:first-child button")]
     :move => ["Move Dongwook", role(:menuitemradio, "Essential")]
     :room => [css(".room:last-child")]
+    :follow => [css(".room:last-child"), "Follow the recommendation"]
     :invite => [role(:tab, "One more?"), "Invite Dongwook"]
     :add_tie => [role(:tab, "Obligations"), "Add tie"]
     :remove_tie => [role(:tab, "Obligations"), css(".ties li:first-child button")]

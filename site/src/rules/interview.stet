@@ -1,11 +1,11 @@
 // Chooses what to ask the parents next, tries their answers out, and records them.
 import ./groups { Group, groups, is_group }
-import ./guests { added_people, people_brought }
+import ./guests { added_people, people_brought, people_on }
 import ./obligations { Invited, honors_obligations, obliges }
 import ./party {
-  Circle, CircleId, CircleRule, HouseholdId, Party, Tie, Wish, has_set_wish, has_someone_in,
+  Circle, CircleId, CircleRule, HouseholdId, Party, Tie, Wish, has_set_wish, has_someone_in, names_tell_rooms_apart,
 }
-import ./plan { Plan, plan }
+import ./plan { Plan, down_to, plan }
 
 pub type Topic =
   | circle_rule(CircleId)    // Does inviting one of this circle mean inviting them all?
@@ -270,7 +270,8 @@ pub data Preview { plan: Plan, leaving: Invited, keeps_list_and_room: Bool }
 
 // Tries an answer on a copy of the party.
 pub fn preview(party: Party, current: Plan, answer: Answer) -> Preview {
-  spec promised = plan(with_answer(party, answer))
+  spec answered = with_answer(party, answer)
+  spec promised = plan(answered)
   claim identical(result.plan, promised)
 
   // Nobody loses a seat without being named, and nobody else is named.
@@ -282,6 +283,15 @@ pub fn preview(party: Party, current: Plan, answer: Answer) -> Preview {
   claim result.keeps_list_and_room
     == (promised.room == current.room
       and every id: HouseholdId { promised.invited.has(id) == current.invited.has(id) })
+
+  // No answer moves the party out of a picked room while that holds the essential guests.
+  spec essential_count = people_on(answered, down_to(answered, :essential))
+  claim every room in party.rooms {
+    if party.chosen_room == room.name and essential_count <= room.seats {
+      promised.room.name == room.name
+        and if names_tell_rooms_apart(party) { promised.room == room }
+    }
+  }
 
   var imagined = copy party
   record(edit imagined, answer)

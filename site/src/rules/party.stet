@@ -51,7 +51,7 @@ pub data Party {
   // The ties that the parents have said no to, so that they aren't asked again.
   denied_ties: List<Tie> = [],
   rooms: Rooms,
-  // The name of a room that the parents have picked in place of the recommended one.
+  // The name of a room that the parents have picked, which may be the recommended one.
   chosen_room: Text? = none,
 }
 

@@ -216,3 +216,21 @@ fn chosen_room(party: Party) -> Room? {
   essential = headcount(party, down_to(party, :essential))
   party.rooms.first_where(room => party.chosen_room == room.name and room.seats >= essential)
 }
+
+// How the parents' pick stands. One that's outgrown is remembered, in case the guests fit again.
+pub type Pick = unpicked | kept | outgrown(room: Room, seats_short: Int)
+
+pub fn pick_of(party: Party) -> Pick {
+  claim (result is :unpicked) == every room in party.rooms { party.chosen_room != room.name }
+  claim (result is :kept) == any room in party.rooms { is_usable_pick(party, room) }
+  claim if result is :outgrown(room, seats_short) {
+    party.rooms.has(room)
+      and party.chosen_room == room.name
+      and seats_short > 0
+      and room.seats + seats_short == people_on(party, down_to(party, :essential))
+  }
+
+  picked = party.rooms.first_where(room => party.chosen_room == room.name) else return :unpicked
+  if chosen_room(party) is not none { return :kept }
+  :outgrown(picked, headcount(party, down_to(party, :essential)) - picked.seats)
+}

@@ -1,8 +1,9 @@
 aside { --gap: 0.8rem }
-.verdict { --gap: 0.3rem }
+.verdict { --gap: 0.3rem; outline: none }
 .headline { display: flex; flex-wrap: wrap; align-items: baseline; justify-content: space-between; gap: 0 0.75rem }
 .count { font-weight: 600 }
-.why { font-size: 0.875rem }
+.why, .outgrown, .follow { font-size: 0.875rem }
+.follow { align-self: start; justify-self: start }
 
 .rooms-heading { padding-top: 0.7rem; border-top: 1px solid var(--border); font-size: 0.875rem }
 .rooms { display: grid; gap: 2px }

@@ -10,16 +10,27 @@ import ./wording { outcome_text, people, seats }
 
 live essential_count = headcount(state.current, plan.down_to(state.current, :essential))
 live wanted_count = headcount(state.current, plan.down_to(state.current, :wanted))
+live pick = plan.pick_of(state.current)
+
+fn set_pick(name: Text?) { state.change(it => it.chosen_room = copy name) }
 
 pub view Recommendation(considered: [HouseholdId]) {
   var is_editing = false
 
   <aside id="recommendation" class="card stack" aria-label="Recommendation">
-    <div class="stack verdict" aria-live="polite">
+    <div class="stack verdict" aria-live="polite" tabindex="-1">
       if state.proposal.recommended is some(recommended) {
         <Verdict recommended={recommended}/>
       } else {
         <NoRoom/>
+      }
+      if @pick is :outgrown(room, seats_short) {
+        <p class="outgrown alert warning">
+          "You picked {room.name}, but it's {seats(seats_short)} short for your {@essential_count} essential guests."
+        </p>
+      }
+      if @pick != :unpicked {
+        <button class="link follow" on.click={set_pick(none)}>"Follow the recommendation"</button>
       }
     </div>
     <FloorPlan considered={considered}/>
@@ -45,7 +56,7 @@ view Verdict(recommended: Room) {
   live room = state.proposal.room
 
   <p class="eyebrow">
-    if @room != recommended {
+    if @pick == :kept {
       "Your choice"
     } else if interview.queue.is_empty() {
       "Recommended"
@@ -58,6 +69,7 @@ view Verdict(recommended: Room) {
     <p class="count">"{people(state.proposal.headcount)}, {seats(@room.seats)}"</p>
   </div>
   <p class="why muted">
+    if @pick == :kept and @room == recommended { "It's the recommended room too. " }
     if @room != recommended {
       "We'd recommend {recommended.name}. This is the list that fits here."
     } else if @wanted_count <= @room.seats {
@@ -84,17 +96,11 @@ view RoomButton(room: Room) {
   live invited = plan.propose(state.current, room.seats)
   live left_out = plan.people_cut(state.current, @invited)
 
-  // Picking the recommended room goes back to following the recommendation as it changes.
-  fn choose() {
-    choice: Text? = if @is_recommended { none } else { room.name }
-    state.change(it => it.chosen_room = copy choice)
-  }
-
   <button
     class="plain room"
     aria-pressed={state.proposal.room == room and not @is_too_small}
     disabled={@is_too_small}
-    on.click={choose()}
+    on.click={set_pick(room.name)}
   >
     <span class="size">"{room.seats}"<span class="sr-only">" seats"</span></span>
     <span class="name">
