@@ -208,6 +208,11 @@ pub fn with_circle(take party: Party, id: CircleId?, form: CircleForm) -> Party 
       }
   }
 
+  // It adds the households that the form showed, and no others.
+  claim if succeeds {
+    has_added(read_lines(form.new_households), old party, result)
+  }
+
   name = unicode.trim(form.name)
   if looks_blank(name) { fail Refusal { message: "Give the circle a name." } }
   if find_circle(party, name) is some(other) and other != id {
@@ -224,13 +229,35 @@ pub fn with_circle(take party: Party, id: CircleId?, form: CircleForm) -> Party 
   edit saved = party.circles.get_or_insert(circle, Circle { name })
   (saved.name, saved.rule) = (name, form.rule)
   set_members(edit party, circle, form.members)
-  for line in form.new_households.lines() {
-    if not looks_blank(line) {
-      put_household(edit party, none, read_household(line, circle))
-    }
+  for line in read_lines(form.new_households) {
+    put_household(edit party, none, household_in(circle, line))
   }
 
   party
+}
+
+// The first person on a line is the one in the circle.
+fn household_in(circle: CircleId, line: Line) -> Household {
+  var household = match line {
+    :household(found) => copy found
+    :unreadable(_, refusal) => fail copy refusal
+  }
+
+  household.members[0].circles.push(circle)
+  household
+}
+
+// After the households that were there comes one for each line, with its name and its people.
+spec fn has_added(lines: [Line], before: Party, after: Party) -> Bool {
+  after.households.size == before.households.size + lines.size and every index, line in lines {
+    line is :household(shown)
+      and reads_the_same(shown, after.households.values()[before.households.size + index])
+  }
+}
+
+spec fn reads_the_same(shown: Household, saved: Household) -> Bool {
+  (saved.name, saved.members.size) == (shown.name, shown.members.size)
+    and every position, person in shown.members { saved.members[position].name == person.name }
 }
 
 // Everyone is still in their household, with its wish, and the other circles are as they were.
@@ -263,8 +290,21 @@ spec fn is_same_apart_from(changed: CircleId, before: Household, after: Househol
     }
 }
 
-// Reads "Jiho and Nari" or "Cousin Jiho: Jiho, Nari". The first person is the one in the circle.
-fn read_household(line: Str, circle: CircleId) -> Household {
+// What a line of a circle's form would make. The form shows these, and saving it adds them.
+pub type Line = household(Household) | unreadable(typed: Text, refusal: Refusal)
+
+pub fn read_lines(typed: Str) -> List<Line> {
+  typed.lines().filter(line => not looks_blank(line)).map(line => {
+    Line.household(read_household(line)) catch refusal { :unreadable(unicode.trim(line), refusal) }
+  })
+}
+
+pub fn people_on_lines(lines: [Line]) -> Int {
+  lines.sum(line => if line is :household(household) { household.members.size } else { 0 })
+}
+
+// Reads "Jiho and Nari" or "Cousin Jiho: Jiho, Nari".
+fn read_household(line: Str) -> Household {
   with_plain_colons = line.replace("：", ":")
   (before, after) = with_plain_colons.cut(':')
   people = after else before
@@ -275,9 +315,7 @@ fn read_household(line: Str, circle: CircleId) -> Household {
   }
 
   members = read_names(people).map(name => Person { name })
-  var household = new_household(if after is none { "" } else { before }, members, :undecided)
-  household.members[0].circles.push(circle)
-  household
+  new_household(if after is none { "" } else { before }, members, :undecided)
 }
 
 // People are separated by a comma, by "&", or by the word "and" standing alone.

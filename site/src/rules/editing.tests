@@ -165,6 +165,20 @@ test "each person on a line gets a seat, however they're separated" (
   expect title.is_empty() or "{household.name}{colon}" == title
 }
 
+test "a circle adds the total that its lines showed, and blank lines aren't shown" (
+  rows: List<(List<(TypedName, Separator)>, TypedName, Gap)>,
+) {
+  var typed = ""
+  for index, (others, last, gap) in rows {
+    typed.add("House {index}: {joined(others)}{last.text}\n{gap.text}\n")
+  }
+
+  lines = read_lines(typed)
+  expect lines.size == rows.size
+  expect people_on_lines(lines) == rows.sum(((others, _, _)) => others.size + 1)
+  expect people_on_lines(lines) == guests.everyone(circle_with(typed)).size
+}
+
 test "a count is refused wherever it stands among the people on a line" (
   before: List<(TypedName, Separator)>,
   after: List<(TypedName, Separator)>,

@@ -5,6 +5,7 @@ import ../rules/guests { Guest, everyone, person }
 import ../rules/party { CircleId, CircleRule }
 import ../state
 import ./editor { Editor, Outcome, announce_removal }
+import ./line_preview { LinePreview }
 
 // With no id, this adds a circle.
 pub view CircleEditor(id: CircleId?, on.close) {
@@ -51,6 +52,7 @@ pub view CircleEditor(id: CircleId?, on.close) {
         "Separate people with a comma, \"&\" or \"and\", and give each one a name. The first person on a line joins the circle, and the others come with them."
       </small>
     </label>
+    <LinePreview typed={@draft.new_households}/>
     <MemberPicker members={edit @draft.members} search={edit @draft.search}/>
     <label>
       "If you invite one of them"

@@ -46,15 +46,64 @@ test "a name that's typed among a circle's people, but not picked, isn't dropped
   expect verdict(tab) == "Private dining room: 21 people, 24 seats"
 }
 
-// Starts a new list, and tries to save a circle with these new households.
-fn add_friends(lines: Str) -> BrowserTab {
+// Starts a new list, and fills in a circle with these new households.
+fn type_friends(lines: Str) -> BrowserTab {
   tab = open_tab("/")
   tab.click("Start our list")
   tab.click("Add a circle")
   tab.type("Name of the circle", "Friends")
   tab.type(css("textarea"), lines)
+  tab
+}
+
+fn add_friends(lines: Str) -> BrowserTab {
+  tab = type_friends(lines)
   tab.click("Save")
   tab
+}
+
+fn previewed(tab: BrowserTab, part: Str) -> List<Text> { tab.texts(css(".line-preview {part}")) }
+
+test "the form shows what each line will make, and marks one that can't be read" {
+  lines = "The Parks: 4\nHana; Kevin\n \nJiho and Nari\nKim and Lee: Insook, Child 1"
+  tab = type_friends("\n")
+  expect tab.count(css(".line-preview")) == 0
+  tab.type(css("textarea"), lines)
+  names: List<Text> = ["The Parks", "Hana; Kevin", "Jiho and Nari", "Kim and Lee"]
+  expect previewed(tab, "strong") == names
+  expect previewed(tab, ".size") == ["1 person", "1 person", "2 people", "2 people"]
+  expect previewed(tab, ".person") == ["4", "Hana; Kevin", "Jiho", "Nari", "Insook", "Child 1"]
+  expect previewed(tab, ".total") == ["4 households, 6 people in all"]
+
+  tab.type(css("textarea"), "{lines}\nMinsu +1")
+  refusal = `In "Minsu +1", give each person a name, even one such as "Minsu's guest".`
+  expect previewed(tab, ".unreadable") == ["Minsu +1 Can't be read {refusal}"]
+  expect previewed(tab, ".total") == ["4 households, 6 people in all 1 line can't be read"]
+  tab.click("Save")
+  expect tab.texts(css("dialog .alert")) == [refusal]
+
+  tab.type(css("textarea"), lines)
+  tab.click("Save")
+  expect tab.is_visible("9 people in 5 households")
+  expect names.all(name => tab.is_visible("Edit {name}"))
+  expect tab.texts(css(".households .members"))[1..]
+    == ["4", "Hana; Kevin", "Jiho, Nari", "Insook, Child 1"]
+}
+
+test "lines are shown before the circle has a name, and after one with nobody on it" {
+  tab = type_friends("The Kims:\nSora, Woojin, Arin")
+  tab.type("Name of the circle", "")
+  expect previewed(tab, "li") == [
+    "The Kims: Can't be read A household needs at least one person.",
+    "Sora's family Sora Woojin Arin 3 people",
+  ]
+  expect previewed(tab, ".total") == ["1 household, 3 people in all 1 line can't be read"]
+}
+
+test "a line whose name is taken is counted, and Save gives the first line's refusal" {
+  tab = add_friends("Our family: Bo\nMinsu +1")
+  expect previewed(tab, ".total") == ["1 household, 1 person in all 1 line can't be read"]
+  expect tab.texts(css("dialog .alert")) == ["There's already a household called Our family."]
 }
 
 test "a comma, an ampersand or the word and separates people" {
