@@ -106,6 +106,31 @@ test "a line whose name is taken is counted, and Save gives the first line's ref
   expect tab.texts(css("dialog .alert")) == ["There's already a household called Our family."]
 }
 
+fn is_in_sight(tab: BrowserTab, target: Str, frame: Str) -> Bool {
+  (inner, outer) = (tab.bounding_box(target), tab.bounding_box(css(frame)))
+  outer.y <= inner.y and inner.y + inner.height <= outer.y + outer.height
+}
+
+test "with 30 lines, Save, Cancel and whatever stops a save stay in sight, on a phone too" {
+  set_time_limit(120s)
+  (width, height) = each((1280, 800), (360, 740), (320, 568), (740, 360))
+  tab = type_friends("")
+  tab.resize(width, height)
+  tab.type(css("textarea"), List.filled_by(30, n => "Guest {n}, Mom").join("\n"))
+  expect previewed(tab, ".total") == ["30 households, 60 people in all"]
+  frame = tab.bounding_box(css("dialog"))
+  expect frame.y >= 0.0 and frame.y + frame.height <= F64(height)
+  expect ["Save", "Cancel"].all(button => is_in_sight(tab, button, "dialog"))
+  expect not tab.overflows_horizontally(css("dialog .fields"))
+
+  tab.click("Save")
+  expect ["Save", "Cancel", css("dialog .alert")].all(it => is_in_sight(tab, it, "dialog"))
+  expect is_in_sight(tab, "They're different people", "dialog .fields")
+  tab.click("They're different people")
+  tab.click("Save")
+  expect tab.is_visible("63 people in 31 households")
+}
+
 test "a comma, an ampersand or the word and separates people" {
   tab = add_friends(
     "Hana and Kevin\nJiho & Nari, AND Doyun\nSandy, Andrew\nKim and Lee: Insook, Child 1"

@@ -34,6 +34,8 @@ pub view Editor(title: Str, outcome: Outcome, children: view(), other_buttons: v
     @has_tried = true
     if @problem is none and outcome is :edited(edited) {
       if state.change(it => it = copy edited) { on.close() }
+    } else if not @namesakes.all(name => @confirmed.has(name)) {
+      Window.scroll_into_view("namesakes")
     }
   }
 
@@ -61,28 +63,30 @@ pub view Editor(title: Str, outcome: Outcome, children: view(), other_buttons: v
   // A stray click outside would lose what was typed, so only Cancel and Escape close it.
   <dialog.AlertDialog class="editor" aria-label={title} on.close={escape()}>
     <form on.input={@has_typed = true} on.submit={save()}>
-      <h2>{title}</h2>
-      children()
-      if not @namesakes.is_empty() {
-        <div class="stack namesakes">
-          <p>
-            <strong>"Listed more than once: {@namesakes.join(", ")}. "</strong>
-            "If that's the same person, list them once and put them in both circles."
-          </p>
-          <label>
-            <input
-              type="checkbox"
-              checked={@namesakes.all(name => @confirmed.has(name))}
-              on.change={@confirmed = if checked { @namesakes } else { [] }}
-            />
-            "They're different people"
-          </label>
-        </div>
-      }
-      if @has_tried and @problem is some(message) {
-        <p class="alert danger" role="alert">{message}</p>
-      }
+      <div class="fields">
+        <h2>{title}</h2>
+        children()
+        if not @namesakes.is_empty() {
+          <div id="namesakes" class="stack namesakes">
+            <p>
+              <strong>"Listed more than once: {@namesakes.join(", ")}. "</strong>
+              "If that's the same person, list them once and put them in both circles."
+            </p>
+            <label>
+              <input
+                type="checkbox"
+                checked={@namesakes.all(name => @confirmed.has(name))}
+                on.change={@confirmed = if checked { @namesakes } else { [] }}
+              />
+              "They're different people"
+            </label>
+          </div>
+        }
+      </div>
       <footer>
+        if @has_tried and @problem is some(message) {
+          <p class="alert danger" role="alert">{message}</p>
+        }
         <span class="other-buttons">
           if not @is_stale { other_buttons() }
         </span>
