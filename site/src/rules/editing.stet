@@ -11,7 +11,9 @@ pub data Refusal { message: Text }
 
 // Circles are given by name, since some may not exist yet.
 pub data MemberForm { name: Text = "", circles: List<Text> = [] }
-pub data HouseholdForm { name: Text = "", members: List<MemberForm>, wish: Wish = :undecided }
+
+// `name` is none while it follows the members, which it does until one is typed.
+pub data HouseholdForm { name: Text? = "", members: List<MemberForm>, wish: Wish = :undecided }
 
 // A name as it reads, whatever its capitals, the width of its letters and its gaps, and any
 // characters that don't show. Pasted text often has those.
@@ -24,14 +26,38 @@ pub fn is_same_name(first: Str, second: Str) -> Bool { name_key(first) == name_k
 
 fn looks_blank(typed: Str) -> Bool { name_key(typed).is_empty() }
 
+// The page's own name for a household of these people.
+fn name_after(people: [Text]) -> Text {
+  match people {
+    [] => ""
+    [only] => only
+    [first, second] => "{first} and {second}"
+    [first, ..] => "{first}'s family"
+  }
+}
+
+fn names_on(rows: [MemberForm]) -> List<Text> {
+  rows.map(row => "{unicode.trim(row.name)}").filter(name => not looks_blank(name))
+}
+
+pub fn HouseholdForm.shown_name(self) -> Text { copy @name else name_after(names_on(@members)) }
+
 pub fn household_form(party: Party, id: HouseholdId?) -> HouseholdForm {
+  // A form opens with the household's name, which follows just if it's the page's own.
+  claim if id is some(existing) {
+    party.households.get(existing) is some(opened)
+      and result.shown_name() == opened.name
+      and (result.name is none) == (opened.name == name_after(names_on(result.members)))
+  }
+
   household = party.household(id else return HouseholdForm { members: [MemberForm {}] })
   members = household.members.map(person => MemberForm {
     name: person.name,
     circles: person.circles.filter_map(circle => copy party.circles.get(circle)?.name),
   })
 
-  HouseholdForm { name: household.name, members, wish: household.wish }
+  name: Text? = if household.name == name_after(names_on(members)) { none } else { household.name }
+  HouseholdForm { name, members, wish: household.wish }
 }
 
 // Saves a form over the household that has this id, or as a new one. Blank rows are ignored.
@@ -44,10 +70,11 @@ pub fn with_household(take party: Party, id: HouseholdId?, form: HouseholdForm) 
       and every other, circle in old party.circles { result.circles.get(other) == circle }
   }
 
-  // The household is saved, with its wish and a member for each name on the form.
+  // The household is saved, with its name, its wish and a member for each name on the form.
   claim if succeeds {
     any place, saved in result.households {
       (id == place or (id is none and not (old party.households).has(place)))
+        and is_named_as_on(form, saved)
         and saved.wish == form.wish
         and saved.members.size
           == form.members.count(member => not looks_blank(unicode.trim(member.name)))
@@ -69,19 +96,24 @@ pub fn with_household(take party: Party, id: HouseholdId?, form: HouseholdForm) 
     members.push(Person { name, circles: circles.keys() })
   }
 
-  put_household(edit party, id, new_household(form.name, members, form.wish))
+  put_household(edit party, id, new_household(form.name else "", members, form.wish))
   party
+}
+
+// A name that's typed wins. Any other is the page's own, and one that follows was shown.
+spec fn is_named_as_on(form: HouseholdForm, saved: Household) -> Bool {
+  after_members = name_after(saved.members.map(person => person.name))
+  typed = form.name else return saved.name == after_members and saved.name == form.shown_name()
+  saved.name == if looks_blank(unicode.trim(typed)) { after_members } else { unicode.trim(typed) }
 }
 
 // A household that isn't given a name is called after its members.
 fn new_household(typed_name: Str, take members: List<Person>, wish: Wish) -> Household {
-  fallback = match members[..] {
-    [] => fail Refusal { message: "A household needs at least one person." }
-    [only] => "{only.name}"
-    [first, second] => "{first.name} and {second.name}"
-    [first, ..] => "{first.name}'s family"
+  if members.is_empty() {
+    fail Refusal { message: "A household needs at least one person." }
   }
 
+  fallback = name_after(members.map(person => copy person.name))
   name = unicode.trim(typed_name)
   Household { name: if looks_blank(name) { fallback } else { name }, members, wish }
 }

@@ -15,8 +15,9 @@ test "a circle is the same one however its name is typed" {
   members = [member(" Jiho ", ["Cousins", "COUSINS "]), member(""), member("Nari", ["cousins"])]
   party = with_household(party_of([]), none, HouseholdForm { members })
   expect party.circles.size == 1
+  expect party.household(HouseholdId(1)).name == "Jiho and Nari"
   expect household_form(party, HouseholdId(1)) == HouseholdForm {
-    name: "Jiho and Nari",
+    name: none,
     members: [member("Jiho", ["Cousins"]), member("Nari", ["Cousins"])],
   }
 }
@@ -28,6 +29,36 @@ test "a household needs people with names, and a name of its own" {
     HouseholdForm { name: "house 0", members: [member("Jiho")] },
   )
   expect with_household(party_of([(1, :wanted)]), none, form) fails Refusal { .. }
+}
+
+test "only the page's exact name follows the members, and only the name and the members change" {
+  (name, renamed) = each(
+    ("Hana and Kevin", "Hana's family"),
+    ("hana and kevin", "hana and kevin"),
+    ("Kevin and Hana", "Kevin and Hana"),
+    ("Hana's family", "Hana's family"),
+    ("Hana", "Hana"),
+  )
+  id = HouseholdId(1)
+  var party = Party { ..party_of([(1, :essential), (2, :wanted)]), ties: [tie(0, 1), tie(1, 0)] }
+  party.household(id).name = name
+  party.household(id).members = ["Hana", "Kevin"].map(it => Person { name: it })
+  add_circle(edit party, :all_or_none, [(1, 1)])
+  var form = household_form(party, id)
+  form.members += [member(" "), member(" Bo ")]
+
+  var expected = copy party
+  expected.household(id).name = renamed
+  expected.household(id).members.push(Person { name: "Bo" })
+  expect form.shown_name() == renamed and with_household(party, id, form) == expected
+}
+
+test "the baby's name renames no household, even one that's named after the baby" {
+  var party = party_of([(1, :essential)])
+  party.baby = "Person 0.0"
+  party.household(own_household).name = "Person 0.0"
+  home = copy with_baby(party, "Bom").household(own_household)
+  expect (home.name, home.members[0].name) == ("Person 0.0", "Bom")
 }
 
 test "a circle takes people who are listed, and a line for each new household" {
@@ -102,8 +133,9 @@ test "a name with nothing to see is no name, in any form" (gap: Gap, unseen: Uns
   name = "{unseen.text}{gap.text}{unseen.text}"
   expect circle_with("{name}\n{name}: Sora,{name}") == circle_with("Sora")
   form = HouseholdForm { name, members: [member(name), member("Sora")] }
-  expect household_form(with_household(party_of([]), none, form), HouseholdId(1))
-    == HouseholdForm { name: "Sora", members: [member("Sora")] }
+  saved = household_form(with_household(party_of([]), none, form), HouseholdId(1))
+  expect saved == HouseholdForm { name: none, members: [member("Sora")] }
+  expect saved.shown_name() == "Sora"
   expect with_circle(party_of([]), none, CircleForm { name }) fails Refusal { .. }
   expect with_rooms(party_of([]), [RoomForm { name, seats: 10 }]) fails Refusal { .. }
 }

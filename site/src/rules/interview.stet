@@ -3,7 +3,8 @@ import ./groups { Group, groups, is_group }
 import ./guests { added_people, people_brought, people_on }
 import ./obligations { Invited, honors_obligations, obliges }
 import ./party {
-  Circle, CircleId, CircleRule, HouseholdId, Party, Tie, Wish, has_set_wish, has_someone_in, names_tell_rooms_apart,
+  Circle, CircleId, CircleRule, HouseholdId, Party, Tie, Wish, has_set_wish, has_someone_in,
+  names_tell_rooms_apart,
 }
 import ./plan { Plan, down_to, plan }
 
@@ -288,8 +289,7 @@ pub fn preview(party: Party, current: Plan, answer: Answer) -> Preview {
   spec essential_count = people_on(answered, down_to(answered, :essential))
   claim every room in party.rooms {
     if party.chosen_room == room.name and essential_count <= room.seats {
-      promised.room.name == room.name
-        and if names_tell_rooms_apart(party) { promised.room == room }
+      promised.room.name == room.name and if names_tell_rooms_apart(party) { promised.room == room }
     }
   }
 

@@ -78,7 +78,12 @@ pub view HouseholdEditor(id: HouseholdId?, on.close) {
     <div class="columns details">
       <label>
         "What you call them"
-        <input value={edit @draft.name} placeholder="Such as Aunt Misook" autocomplete="off"/>
+        <input
+          value={@filled.shown_name()}
+          on.input={@draft.name = value}
+          placeholder="Such as Aunt Misook"
+          autocomplete="off"
+        />
       </label>
       <label>
         "How much you want them"

@@ -64,6 +64,62 @@ test "editing or removing a household changes the count" {
   expect verdict(tab) == "Family meal: 7 people, 12 seats"
 }
 
+const name_field = "What you call them"
+
+fn edit_in_sample(household: Str) -> BrowserTab {
+  tab = open_sample()
+  tab.click(role(:tab, "People"))
+  tab.click("Edit {household}")
+  tab
+}
+
+test "a household that's named after its members follows them, and one Undo takes both back" {
+  set_time_limit(120s)
+  (name, first_person, renamed, members) = each<(Text, Text?, Text, Text)>(
+    ("Dongwook", "Donguk", "Donguk", "Donguk"),
+    ("Hana and Kevin", none, "Hana", "Hana"),
+    ("Sora's family", "Sorah", "Sorah's family", "Sorah, Woojin, Arin"),
+    ("Aunt Eunsook", "Eunsuk", "Aunt Eunsook", "Eunsuk, Daeho, Yuna"),
+  )
+  tab = edit_in_sample(name)
+  before = tab.stored(:local, "dol")
+  expect tab.value(name_field) == name
+  if first_person is some(typed) {
+    tab.type("Person 1", typed)
+  } else {
+    tab.click("Remove person 2")
+  }
+
+  expect tab.value(name_field) == renamed
+  tab.click("Save")
+  expect tab.texts(css("td:has([aria-label=\"Edit {renamed}\"]) .members")) == [members]
+  tab.click("Undo")
+  expect tab.stored(:local, "dol") == before
+}
+
+test "a name that's typed wins, even if it's the old one, and whatever the members then become" {
+  set_time_limit(120s)
+  name = each("Mr. Kang", "Dongwook")
+  tab = edit_in_sample("Dongwook")
+  tab.type("Person 1", "Dong")
+  tab.type(name_field, name)
+  tab.type("Person 1", "Donguk")
+  expect tab.value(name_field) == name
+  tab.click("Save")
+  expect tab.texts(css("td:has([aria-label=\"Edit {name}\"]) .members")) == ["Donguk"]
+}
+
+test "a name that would follow its member onto another household's is refused" {
+  set_time_limit(120s)
+  tab = edit_in_sample("Dongwook")
+  tab.type("Person 1", "Director Han")
+  tab.click("Save")
+  expect tab.texts(css("dialog .alert")) == ["There's already a household called Director Han."]
+  tab.type(name_field, "Mr. Kang")
+  tab.click("Save")
+  expect tab.is_visible("Edit Mr. Kang") and tab.is_visible("Edit Director Han")
+}
+
 test "a form that's out of date doesn't overwrite another tab's change" {
   first = open_sample()
   second = open_tab("/")
