@@ -37,15 +37,23 @@ fn name_after(people: [Text]) -> Text {
 }
 
 fn names_on(rows: [MemberForm]) -> List<Text> {
-  rows.map(row => "{unicode.trim(row.name)}").filter(name => not looks_blank(name))
+  claim result == typed_names(rows)
+
+  rows.map(row => Text(unicode.trim(row.name))).filter(name => not looks_blank(name))
+}
+
+spec fn typed_names(rows: [MemberForm]) -> [Text] {
+  rows.map(row => Text(unicode.trim(row.name))).filter(name => not looks_blank(name))
 }
 
 pub fn HouseholdForm.shown_name(self) -> Text { copy @name else name_after(names_on(@members)) }
 
 pub fn household_form(party: Party, id: HouseholdId?) -> HouseholdForm {
-  // A form opens with the household's name, which follows just if it's the page's own.
+  // A form opens with the household's people and its name, which follows just if it's the page's
+  // own.
   claim if id is some(existing) {
     party.households.get(existing) is some(opened)
+      and result.members.map(row => row.name) == opened.members.map(person => person.name)
       and result.shown_name() == opened.name
       and (result.name is none) == (opened.name == name_after(names_on(result.members)))
   }
@@ -81,10 +89,34 @@ pub fn with_household(take party: Party, id: HouseholdId?, form: HouseholdForm) 
     }
   }
 
+  // A name that follows the members is the one that the form showed.
+  claim if succeeds
+      and form.name is none
+      and id is some(place)
+      and form.shown_name() returns shown {
+    result.households.get(place)?.name == shown
+  }
+
+  members = read_members(edit party, form.members)
+  household = new_household(form.name, members, form.wish)
+  prove is_named_as_on(form, household)
+  put_household(edit party, id, household)
+  party
+}
+
+// Adds any circles that don't exist yet.
+fn read_members(edit party: Party, rows: [MemberForm]) -> List<Person> {
+  claim identical(party, Party { ..old party, circles: party.circles })
+  claim every other, kept in old party.circles { party.circles.get(other) == kept }
+  claim if succeeds { result.map(person => person.name) == typed_names(rows) }
+  claim if succeeds {
+    result.size == rows.count(row => not looks_blank(unicode.trim(row.name)))
+  }
+
   var members = List<Person>()
-  for done, member in form.members {
-    invariant members.size
-      == form.members[..done].count(row => not looks_blank(unicode.trim(row.name)))
+  for done, member in rows {
+    invariant members.map(person => person.name) == typed_names(rows[..done])
+    invariant members.size == rows[..done].count(row => not looks_blank(unicode.trim(row.name)))
 
     name = unicode.trim(member.name)
     if looks_blank(name) and member.circles.is_empty() { continue }
@@ -96,26 +128,31 @@ pub fn with_household(take party: Party, id: HouseholdId?, form: HouseholdForm) 
     members.push(Person { name, circles: circles.keys() })
   }
 
-  put_household(edit party, id, new_household(form.name else "", members, form.wish))
-  party
+  members
 }
 
-// A name that's typed wins. Any other is the page's own, and one that follows was shown.
+// It has the form's people. A name that's typed wins, and any other is the page's own.
 spec fn is_named_as_on(form: HouseholdForm, saved: Household) -> Bool {
-  after_members = name_after(saved.members.map(person => person.name))
-  typed = form.name else return saved.name == after_members and saved.name == form.shown_name()
-  saved.name == if looks_blank(unicode.trim(typed)) { after_members } else { unicode.trim(typed) }
+  names = saved.members.map(person => person.name)
+  names == typed_names(form.members)
+    and if form.name is some(typed) and not looks_blank(unicode.trim(typed)) {
+      saved.name == unicode.trim(typed)
+    } else {
+      saved.name == name_after(names)
+    }
 }
 
 // A household that isn't given a name is called after its members.
-fn new_household(typed_name: Str, take members: List<Person>, wish: Wish) -> Household {
+fn new_household(typed_name: Text?, take members: List<Person>, wish: Wish) -> Household {
   if members.is_empty() {
     fail Refusal { message: "A household needs at least one person." }
   }
 
-  fallback = name_after(members.map(person => copy person.name))
-  name = unicode.trim(typed_name)
-  Household { name: if looks_blank(name) { fallback } else { name }, members, wish }
+  if typed_name is some(typed) and not looks_blank(unicode.trim(typed)) {
+    return Household { name: unicode.trim(typed), members, wish }
+  }
+
+  Household { name: name_after(members.map(person => copy person.name)), members, wish }
 }
 
 // The questions name households, so two with one name couldn't be told apart.
@@ -123,6 +160,10 @@ fn put_household(edit party: Party, id: HouseholdId?, take household: Household)
   claim identical(party, Party { ..old party, households: party.households })
   claim every other, kept in old party.households {
     other == id or party.households.get(other) == kept
+  }
+
+  claim if succeeds and id is none {
+    party.households.values() == (old party.households).values() + [household]
   }
 
   // A new household starts with no ties, and none ruled out.
@@ -261,15 +302,26 @@ pub fn with_circle(take party: Party, id: CircleId?, form: CircleForm) -> Party 
   edit saved = party.circles.get_or_insert(circle, Circle { name })
   (saved.name, saved.rule) = (name, form.rule)
   set_members(edit party, circle, form.members)
-  for line in read_lines(form.new_households) {
+  add_households(edit party, read_lines(form.new_households), circle)
+  party
+}
+
+fn add_households(edit party: Party, lines: [Line], circle: CircleId) {
+  claim identical(party, Party { ..old party, households: party.households })
+  claim every id, kept in old party.households { party.households.get(id) == kept }
+  claim if succeeds { has_added(lines, old party, party) }
+
+  for done, line in lines {
+    invariant has_added(lines[..done], old party, party)
+
     put_household(edit party, none, household_in(circle, line))
   }
-
-  party
 }
 
 // The first person on a line is the one in the circle.
 fn household_in(circle: CircleId, line: Line) -> Household {
+  claim if succeeds { line is :household(shown) and reads_the_same(shown, result) }
+
   var household = match line {
     :household(found) => copy found
     :unreadable(_, refusal) => fail copy refusal
@@ -279,12 +331,19 @@ fn household_in(circle: CircleId, line: Line) -> Household {
   household
 }
 
-// After the households that were there comes one for each line, with its name and its people.
+// After the households that were there comes one for each line, with its name and its people, and
+// they come to the form's total.
 spec fn has_added(lines: [Line], before: Party, after: Party) -> Bool {
-  after.households.size == before.households.size + lines.size and every index, line in lines {
-    line is :household(shown)
-      and reads_the_same(shown, after.households.values()[before.households.size + index])
-  }
+  people_listed(after) == people_listed(before) + people_read(lines)
+    and after.households.size == before.households.size + lines.size
+    and every index, line in lines {
+      line is :household(shown)
+        and reads_the_same(shown, after.households.values()[before.households.size + index])
+    }
+}
+
+spec fn people_listed(party: Party) -> Int {
+  party.households.values().sum(household => household.members.size)
 }
 
 spec fn reads_the_same(shown: Household, saved: Household) -> Bool {
@@ -332,6 +391,13 @@ pub fn read_lines(typed: Str) -> List<Line> {
 }
 
 pub fn people_on_lines(lines: [Line]) -> Int {
+  claim result == people_read(lines)
+
+  lines.sum(line => if line is :household(household) { household.members.size } else { 0 })
+}
+
+// The same total, for claims, in which it can't overflow.
+spec fn people_read(lines: [Line]) -> Int {
   lines.sum(line => if line is :household(household) { household.members.size } else { 0 })
 }
 
@@ -347,7 +413,7 @@ fn read_household(line: Str) -> Household {
   }
 
   members = read_names(people).map(name => Person { name })
-  new_household(if after is none { "" } else { before }, members, :undecided)
+  new_household(if after is none { none } else { Text(before) }, members, :undecided)
 }
 
 // People are separated by a comma, by "&", or by the word "and" standing alone.
@@ -391,6 +457,8 @@ fn is_ordinal(word: Str) -> Bool {
 
 fn set_members(edit party: Party, circle: CircleId, members: [Guest]) {
   claim identical(party, Party { ..old party, households: party.households })
+  claim party.households.size == old party.households.size
+  claim people_listed(party) == people_listed(old party)
   claim differs_only_in_circle(old party, party, circle)
   claim has_just(members, old party, party, circle)
 
