@@ -39,7 +39,15 @@ fn name_after(people: [Text]) -> Text {
 fn names_on(rows: [MemberForm]) -> List<Text> {
   claim result == typed_names(rows)
 
-  rows.map(row => Text(unicode.trim(row.name))).filter(name => not looks_blank(name))
+  var names = List<Text>()
+  for done, row in rows {
+    invariant names == typed_names(rows[..done])
+
+    name = unicode.trim(row.name)
+    if not looks_blank(name) { names.push(name) }
+  }
+
+  names
 }
 
 spec fn typed_names(rows: [MemberForm]) -> [Text] {
