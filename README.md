@@ -13,13 +13,13 @@ It's written in Stet, whose pages are experimental. This one has only been tried
 
 Start your own list, or try the sample family.
 
-1. **People.** List households, and circles such as cousins or coworkers. A circle takes all of its households at once, one on each line.
-2. **Interview.** Say whether this aunt means that one, whether a circle is all or none, and how much you want each group. The question that could add the most people comes first, and each answer shows what it would do before you give it.
+1. **People.** List households, and circles such as cousins or coworkers. A circle takes all of its households at once, one on each line, and shows what it makes of them.
+2. **Interview.** Say whether this aunt means that one, whether a circle is all or none, and how much you want each group. The question that could add the most people comes first, and each answer shows what it would do, and who would lose a seat, before you give it.
 3. **Obligations.** See the groups that must come together, and add or remove a tie by hand.
 4. **One more?** See whom each extra invitation brings, why, which room that would take, and who else would gain or lose a seat.
 5. **Guest list.** See why each household is on it, and copy it without the reasons.
 
-The recommended room is always alongside, with a dot for each guest. You can try the other rooms there, or give your own. The ⋯ menu saves everything to a file, which the first screen opens.
+The recommended room is always alongside, with a dot for each guest. You can pick a room there, or give your own. The ⋯ menu saves everything to a file, which the first screen opens.
 
 ## The rules
 
@@ -84,10 +84,13 @@ These hold for any households, circles, ties and rooms. The claims are in site/s
 - No room is recommended just when the essential guests exceed every room, and the plan is then for the largest. Otherwise, everyone on the list has a seat (plan.stet).
 - If some room holds everyone above the line, the smallest such room is recommended, and its list has them all. If none does, the largest is, as long as it holds the essential guests (plan.stet).
 - The plan is for the picked room while that holds the essential guests, and otherwise for the recommended one (plan.stet).
+- A pick counts as kept just while it holds the essential guests. Otherwise its shortfall is their number less its seats (plan.stet).
 
 ### The interview
 
 - An answer is kept, and changes nothing else, except that yes to a tie takes back an earlier no. Every earlier obligation stands, unless the answer is a new rule for an all-or-none circle, and no question asks for one (interview.stet).
+- The preview behind an answer has the total and the room that the answer leads to, and just the households that would go off the list. It allows "Still" just when the households and the room stay the same (interview.stet).
+- After any answer, the plan is for the picked room if that holds the essential guests. In a hand-edited list that has two rooms of that name, it may be for either (interview.stet).
 - The answers that a question offers are about that question (views/prompts.stet). That their labels say what they do is only tested.
 - A question's stake is the number of people who are off the list and would have to come if its households were invited. The questions are in order of their stakes (interview.stet).
 - Each question is about something that's still undecided, and every undecided household that's off the list is in some question. The possible ties to a household are just those from the invited households of its pick-and-choose circles that haven't been ruled out (interview.stet). Which of those ties, and which circles, get asked about is only tested, as is that the interview ends.
@@ -104,7 +107,9 @@ These hold for any households, circles, ties and rooms. The claims are in site/s
 
 - Adding a tie keeps the others, and adds no other. Removing a household takes only itself and its own ties (party.stet, editing.stet).
 - Saving a household changes no other household, and no tie, room or circle that was there. Saving or removing a circle drops nobody, and changes no wish, tie or other circle. Saving the rooms changes only them and the pick, which follows its row (editing.stet).
-- A saved household has its form's wish, and a member for each name on it. Of the people who were already listed, a saved circle has just those on its form (editing.stet). The names themselves, the circles on a household's form, a circle's new lines, a room's seats and when a form is refused are only tested.
+- A saved household has its form's wish, and just the people who are named on it. Of the people who were already listed, a saved circle has just those on its form (editing.stet). The circles on a household's form, a room's seats and when a form is refused are only tested.
+- A household's form opens with its people and its name, which follows them just if it's the page's own name for them. Saving gives it the name that was typed, or else the page's name for its new members, and a name that follows is the one that the form had to show (editing.stet). How the page words its own name, and that typing stops a name from following, are only tested.
+- Saving a circle adds one household for each line that its form read, with that name and those people, and no other household. The list grows by the form's total, and nothing is saved if a line can't be read (editing.stet). How a line is read, and that its first person joins the circle, are only tested.
 - A new household's id is in no tie, and a new circle's id has nobody in it. An opened file's circles have different names (editing.stet, starts.stet). That a good file opens is only tested.
 - Changing the baby's name renames just the member that the rule above says. Every other name, and every household's size, wish and circles, stay as they were, as do the ties and the rooms (editing.stet). That the same people are then invited is only tested.
 
@@ -119,10 +124,10 @@ The groups come from a library's search, which isn't proved. Its answer has to p
 Besides what's named above:
 
 - On generated parties: that the obligations and the spare seats agree with slow models, that an interview ends without repeating itself, that a saved file opens as the same party, that saving an unchanged form changes no circle or plan, and that the baby's name doesn't change who's invited. Plans, groups, reasons and Invite are run on these too, which would show a panic or a hang.
-- On generated lines: that each person gets a seat however they're separated, and that a count is refused.
+- On generated lines: that each person gets a seat however they're separated, that the total counts them all, and that a count is refused.
 - On generated names: that a repeated name is noticed. The proofs count each entry once, so this is all that stops someone who's typed in twice from getting two seats.
 - By examples: how the forms are read, and that Invite only picks a room when it has to.
-- By page tests: what the page shows and what its buttons do, including that the page after Invite shows what the card said. They also cover undo, saving, two tabs at once, leaving a form, a phone's screen, a party of 450 and random clicking.
+- By page tests: what the page shows and what its buttons do, including that the page after an answer or Invite shows what that had said. They also cover undo, saving, two tabs at once, leaving a form, a phone's screen, a party of 450 and random clicking.
 
 ## The code
 
@@ -130,6 +135,7 @@ site/src/rules has the rules, with no vars or views, and its proofs/ has most of
 
 The page uses Stet's look, data_table, tabs, dialog, menus, toasts, tooltips, combobox, uploads, icons and undo. It leaves out these, which might have fitted:
 
+- data_table, for the list under a circle's lines, because that has to keep the order that was typed, and a line that can't be read has no columns.
 - tree_view, because the chain that an invitation brings is short, and should be seen whole, with no branches to open.
 - sortable, because a household's band follows from obligations as well as wishes, so a dropped one might not stay where it was put. A menu sets the wish.
 - zoomable, because the floor plan shows how full a room is, and isn't a seating chart to study.
