@@ -30,13 +30,16 @@ The recommended room is always alongside, with a dot for each guest. You can pic
 - After an answer, the total and the room are those that it showed, and just the households that it named have lost their seats.
 - No answer moves you out of a room that you picked while it holds your essential guests.
 - Saving a circle adds exactly the new households and people that its form showed.
+- No list costs more than the budget unless its essential guests alone do. Then it costs just what they do, says how far over, and drops none of them.
+- Saving money never breaks an obligation or splits a household.
+- After an answer or an invitation, the cost is the one that it showed, and the budget has changed only if the button said so.
 
 The brief left these open, so they were decided here.
 
 - Everyone takes a seat, including the parents and the baby.
 - An obligation outweighs a wish, so "only if we have to" is invited when you have to. Whoever an essential guest brings is essential too.
 - An all-or-none circle is set off by any of its members, even one who's only there as someone's spouse.
-- Those who are essential or worth a bigger room, and all whom they bring, are *above the line*. The recommendation is the smallest room that holds them, or else the largest, as long as that holds the essential guests.
+- Those who are essential or worth a bigger room, and all whom they bring, are *above the line*. Without a budget, the recommendation is the smallest room that holds them, or else the largest, as long as that holds the essential guests.
 - Spare seats go first to those who are worth a bigger room, and then to "if there's space". Within each, those who bring the fewest people go first. An undecided household only comes by obligation.
 - The interview only asks about a pair who share a circle, when the list has one and not the other. So trying another room can raise new questions.
 - Before it's given, an answer shows the total and the room that it leads to, and counts and names any who would lose their seats. A list of more than four households is folded, and opens without giving the answer. "Still" means the same households in the same room.
@@ -55,6 +58,21 @@ The brief left these open, so they were decided here.
 - A circle isn't saved while a name has been typed in its search and not picked.
 - Escape and a reload ask before they discard a form's changes, though a phone may not ask at a reload. Cancel doesn't ask.
 - A tab that has missed another's save doesn't save over it, and says so. Two tabs that save within a few milliseconds can still lose one change, since the browser has no lock.
+
+### Ages, prices and the budget
+
+- Each person is an adult, a child or a baby, as set in their household's form. A new list's own baby is a baby, and anyone else starts as an adult.
+- On a circle's line, "(child)" or "(baby)" after a name sets the age and isn't part of the name. Capitals and full-width brackets don't matter. If a name has both, the last one counts. One with no name before it is refused, like a count.
+- A room may have an adult price, and with it a child price (blank means the adult price), a fee and a minimum number of adults (blank means 0). A list costs the fee, plus the adult price times its adults or the minimum, whichever is more, plus the child price times its children. Babies are free.
+- A room without prices shows no cost. Prices alone change no list or recommendation. While there's a budget, every room needs an adult price.
+- Amounts are whole won from 0. Prices and fees go up to 100,000,000, the budget to 1,000,000,000,000, and a minimum to the room's seats. Commas are optional, but have to be between thousands, since "50,00" is probably a slip. A form or a file that breaks these rules is refused.
+- With a budget, spare seats go in the same order, but a household is passed over if it and those it brings would take the cost above the budget. Where the essential guests alone cost more, that cost is the limit.
+- With a budget, of the rooms that seat the essential guests, the one where they alone are least over budget is recommended, counting anything within it as 0. Ties go to the room whose list cuts the fewest people above the line, then the smallest, then the cheapest for everyone above the line, then the first listed. A pick is kept while it seats the essential guests, even over budget.
+- The panel says what's left or over, and why it recommends its room. If people above the line are cut, and some room seats them all, it gives the least that they'd all cost, and that room. A budget of that much brings them, once the recommendation is followed. With a pick, it may be less than today's budget.
+- A cost shows in the panel and its bar on a phone, on each room that isn't too small, and on each answer and card, and is marked if it's over today's budget. When no room is big enough, the list is priced in the largest. A card that no room holds has no cost.
+- A card chooses its room by seats. It gives the cost that its button leads to, and the change from today's if both rooms have prices. If today's list, with the group and whom it obliges, would exceed the budget there, the button raises the budget to that cost and invites, in one step for Undo. Spare seats are then given out afresh, so the list may end up costing less than that.
+- The guest list shows ages and itemizes the bill, including meals that are only paid for to reach the minimum. Its copy has no money or ages in it.
+- A new list has no prices, and the sample has prices and no budget. An older list opens with the same plan, all adults, and no prices.
 
 ## Known limits
 
