@@ -2,7 +2,7 @@
 import unicode
 import ./guests { Guest, circle_members }
 import ./party {
-  Circle, CircleId, CircleRule, Household, HouseholdId, Party, Person, Room, Seats, Wish,
+  Age, Circle, CircleId, CircleRule, Household, HouseholdId, Party, Person, Room, Seats, Wish,
   has_someone_in, listed_name, names_tell_rooms_apart, own_household,
 }
 
@@ -10,7 +10,7 @@ import ./party {
 pub data Refusal { message: Text }
 
 // Circles are given by name, since some may not exist yet.
-pub data MemberForm { name: Text = "", circles: List<Text> = [] }
+pub data MemberForm { name: Text = "", circles: List<Text> = [], age: Age = :adult }
 
 // `name` is none while it follows the members, which it does until one is typed.
 pub data HouseholdForm { name: Text? = "", members: List<MemberForm>, wish: Wish = :undecided }
@@ -62,6 +62,7 @@ pub fn household_form(party: Party, id: HouseholdId?) -> HouseholdForm {
   claim if id is some(existing) {
     party.households.get(existing) is some(opened)
       and result.members.map(row => row.name) == opened.members.map(person => person.name)
+      and result.members.map(row => row.age) == opened.members.map(person => person.age)
       and result.shown_name() == opened.name
       and (result.name is none) == (opened.name == name_after(names_on(result.members)))
   }
@@ -70,6 +71,7 @@ pub fn household_form(party: Party, id: HouseholdId?) -> HouseholdForm {
   members = household.members.map(person => MemberForm {
     name: person.name,
     circles: person.circles.filter_map(circle => copy party.circles.get(circle)?.name),
+    age: person.age,
   })
 
   name: Text? = if household.name == name_after(names_on(members)) { none } else { household.name }
@@ -133,7 +135,7 @@ fn read_members(edit party: Party, rows: [MemberForm]) -> List<Person> {
     }
 
     circles = Set.of(member.circles.map(circle => find_or_add_circle(edit party, circle)))
-    members.push(Person { name, circles: circles.keys() })
+    members.push(Person { name, circles: circles.keys(), age: member.age })
   }
 
   members
@@ -383,9 +385,11 @@ spec fn has_just_at(members: [Guest], id: HouseholdId, home: Household, circle: 
 spec fn is_same_apart_from(changed: CircleId, before: Household, after: Household) -> Bool {
   (after.name, after.wish, after.members.size) == (before.name, before.wish, before.members.size)
     and every position, person in before.members {
-      after.members[position].name == person.name and every id: CircleId {
-        id == changed or after.members[position].circles.has(id) == person.circles.has(id)
-      }
+      after.members[position].name == person.name
+        and after.members[position].age == person.age
+        and every id: CircleId {
+          id == changed or after.members[position].circles.has(id) == person.circles.has(id)
+        }
     }
 }
 
@@ -485,7 +489,7 @@ fn set_members_at(edit home: Household, id: HouseholdId, circle: CircleId, membe
 }
 
 fn set_membership(edit person: Person, circle: CircleId, is_member: Bool) {
-  claim person.name == old person.name and every id: CircleId {
+  claim person.name == old person.name and person.age == old person.age and every id: CircleId {
     person.circles.has(id) == if id == circle { is_member } else { (old person.circles).has(id) }
   }
 
@@ -558,6 +562,7 @@ pub fn with_baby(party: Party, baby: Str) -> Party {
         == (before.name, before.wish, before.members.size)
       and every position in 0..before.members.size {
         after.members[position].circles == before.members[position].circles
+          and after.members[position].age == before.members[position].age
           and after.members[position].name
             == if id == own_household
                 and is_last_called(before.members, position, listed_name(party.baby)) {

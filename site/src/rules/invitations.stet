@@ -1,9 +1,9 @@
 // The guest list as the parents read it and send it.
-import ./party { Household, HouseholdId, Party }
+import ./party { Household, HouseholdId, Party, Person }
 import ./plan { Plan, is_plan_of }
 import ./reasons { Arrival, Reason, explain }
 
-pub data Invitation { id: HouseholdId, name: Text, members: List<Text>, reason: Reason }
+pub data Invitation { id: HouseholdId, name: Text, members: List<Person>, reason: Reason }
 
 // Those with the strongest reasons come first.
 pub fn invitations(party: Party, current: Plan) -> List<Invitation> {
@@ -23,7 +23,7 @@ pub fn invitations(party: Party, current: Plan) -> List<Invitation> {
     Invitation {
       id: arrival.household,
       name: household.name,
-      members: household.members.map(person => copy person.name),
+      members: household.members,
       reason: arrival.reason,
     }
   })
@@ -31,23 +31,25 @@ pub fn invitations(party: Party, current: Plan) -> List<Invitation> {
 
 spec fn is_whole(party: Party, invitation: Invitation) -> Bool {
   household = party.households.get(invitation.id) else return false
-  invitation.name == household.name
-    and invitation.members.size == household.members.size
-    and every position, person in household.members { invitation.members[position] == person.name }
+  invitation.name == household.name and invitation.members == household.members
 }
 
-// The reasons are left out, since the list may well be pasted into the family's group chat. Their
-// order would give them away too, so the lines are in the order that the households were listed.
+// The reasons and the ages are left out, since the list may well be pasted into the family's group
+// chat. The order would give the reasons away too, so the lines are in the order that the
+// households were listed.
 pub fn lines_to_send(listed: [Invitation]) -> List<Text> {
   claim is_permutation(result, listed.map(line_for))
 
   in_order = listed.sorted_by(it => Int(it.id))
-  lines = in_order.map(it => "{it.name} ({it.members.size}): {it.members.join(", ")}")
+  lines = in_order.map(
+    it => "{it.name} ({it.members.size}): {it.members.map(person => copy person.name).join(", ")}"
+  )
   prove lines == in_order.map(line_for)
   proof permutation_map(in_order, listed, line_for)
   lines
 }
 
 spec fn line_for(invitation: Invitation) -> Text {
-  "{invitation.name} ({invitation.members.size}): {invitation.members.join(", ")}"
+  names = invitation.members.map(person => person.name)
+  "{invitation.name} ({invitation.members.size}): {names.join(", ")}"
 }

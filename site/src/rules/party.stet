@@ -14,9 +14,15 @@ pub table Wish | label: Str {
   if_obliged   | "Only if we have to"
 }
 
+pub table Age | label: Str {
+  adult       | "Adult"
+  child       | "Child"
+  baby        | "Baby"
+}
+
 // A person is kept in their household and only names their circles, so joining a second circle
 // can't make a second person.
-pub data Person { name: Text, circles: List<CircleId> = [] }
+pub data Person { name: Text, circles: List<CircleId> = [], age: Age = :adult }
 
 pub data Household { name: Text, members: List<Person>, wish: Wish = :undecided }
   where members.size > 0

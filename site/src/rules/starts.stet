@@ -1,14 +1,18 @@
 // The parties that someone can start from: a new one, a saved one, and a made-up family to try.
 import json
 import ./party {
-  Circle, CircleId, CircleRule, Household, HouseholdId, Party, Person, Room, Tie, Wish, listed_name,
-  names_tell_circles_apart, names_tell_rooms_apart, own_household,
+  Age, Circle, CircleId, CircleRule, Household, HouseholdId, Party, Person, Room, Tie, Wish,
+  listed_name, names_tell_circles_apart, names_tell_rooms_apart, own_household,
 }
 
 pub fn blank(baby: Str) -> Party {
   claim names_tell_rooms_apart(result)
 
-  hosts = ["Mom", "Dad", listed_name(baby)].map(name => Person { name })
+  hosts = [
+    Person { name: "Mom" },
+    Person { name: "Dad" },
+    Person { name: listed_name(baby), age: :baby },
+  ]
   var party = Party {
     baby,
     rooms: [
@@ -107,7 +111,13 @@ fn sample_households() -> List<Household> {
 
 // The first member is the one who's in the circles, and the others come with them.
 fn home(name: Str, names: [Str], circles: [SampleCircle], wish: Wish = :undecided) -> Household {
-  var members = names.map(member => Person { name: member })
+  var members = names.map(member => Person { name: member, age: sample_age(member) })
   members[0].circles = circles.map(circle => CircleId(Int(circle)))
   Household { name, members, wish }
+}
+
+table sample_age(name: Str) -> Age {
+  "Jiwoo" or "Hajun" or "Seoa" or "Seojun" => :baby
+  "Yuna" or "Dain" or "Doyun" or "Hayoon" or "Siwoo" or "Arin" => :child
+  else                                     => :adult
 }

@@ -28,3 +28,14 @@ test "a saved file opens as the party that was saved" (sketch: Sketch, baby: Tex
 
   expect from_file(json.encode(party)) == party
 }
+
+fn aged(party: Party, age: Age) -> List<Text> {
+  people = party.households.values().flat_map(household => copy household.members)
+  people.filter(person => person.age == age).map(person => copy person.name)
+}
+
+test "a new party has one baby, and the sample has five, and six children" {
+  expect (aged(blank(""), :adult), aged(blank(""), :baby)) == (["Mom", "Dad"], ["Baby"])
+  expect aged(sample(), :baby) == ["Haneul", "Jiwoo", "Hajun", "Seoa", "Seojun"]
+  expect aged(sample(), :child) == ["Yuna", "Dain", "Doyun", "Hayoon", "Siwoo", "Arin"]
+}

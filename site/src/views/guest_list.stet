@@ -5,7 +5,7 @@ import extra/data_table
 import widgets/toasts
 import ../rules/invitations { invitations, lines_to_send }
 import ../state
-import ./wording { outcome_text, reason_text }
+import ./wording { name_and_age, outcome_text, reason_text }
 
 data Row { id: Int, name: Text, members: Text, why: Text, size: Int }
 pub Row is fields.Fields
@@ -15,7 +15,7 @@ live listed = invitations(state.current, state.proposal)
 live rows = @listed.map(invitation => Row {
   id: Int(invitation.id),
   name: invitation.name,
-  members: invitation.members.join(", "),
+  members: invitation.members.map(name_and_age).join(", "),
   why: reason_text(state.current, invitation.reason)
     else state.current.household(invitation.id).wish.label,
   size: invitation.members.size,

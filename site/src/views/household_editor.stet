@@ -2,7 +2,7 @@ import icons { Icon }
 import text_search
 import widgets/combobox
 import ../rules/editing { MemberForm, household_form, remove_household, with_household }
-import ../rules/party { HouseholdId, Wish }
+import ../rules/party { Age, HouseholdId, Wish }
 import ../state
 import ./editor { Editor, Outcome, announce_removal }
 
@@ -54,6 +54,9 @@ pub view HouseholdEditor(id: HouseholdId?, on.close) {
             autocomplete="off"
             value={edit @rows[index].member.name}
           />
+          <select aria-label="Age of person {index + 1}" value={edit @rows[index].member.age}>
+            for age in Age.all { <option value={age.name}>{age.label}</option> }
+          </select>
           <CirclePicker
             label="Circles of person {index + 1}"
             names={edit @rows[index].member.circles}
@@ -99,15 +102,17 @@ view CirclePicker(label: Str, edit names: List<Text>) {
   var search = ""
   live known = state.current.circles.map((_, circle) => copy circle.name)
 
-  <combobox.MultiSelect
-    aria-label={label}
-    placeholder={if @names.is_empty() { "Circles, such as Cousins" } else { "" }}
-    allows_custom={true}
-    chosen={@names.map(name => option(name))}
-    options={@known.filter(name => text_search.contains(name, @search)).map(name => option(name))}
-    on.search={@search = value}
-    on.change={@names = value.map(chosen => copy chosen.value)}
-  />
+  <div class="picker">
+    <combobox.MultiSelect
+      aria-label={label}
+      placeholder={if @names.is_empty() { "Circles, such as Cousins" } else { "" }}
+      allows_custom={true}
+      chosen={@names.map(name => option(name))}
+      options={@known.filter(name => text_search.contains(name, @search)).map(name => option(name))}
+      on.search={@search = value}
+      on.change={@names = value.map(chosen => copy chosen.value)}
+    />
+  </div>
 }
 
 fn option(name: Str) -> combobox.Option { combobox.Option { value: name, label: name } }

@@ -160,3 +160,22 @@ test "a household can be added to a file that has the largest id" {
   add_stranger(tab)
   expect tab.is_visible("4 people in 2 households")
 }
+
+test "an age is set in the household's form, and shows on the guest list but not in its copy" {
+  tab = edit_in_sample("Aunt Eunsook")
+  expect [1, 2, 3].map(n => tab.value("Age of person {n}")) == ["adult", "adult", "child"]
+  tab.click("Remove person 2")
+  tab.click("Add a person")
+  expect tab.value("Age of person 3") == "adult"
+  tab.type("Person 3", "Bom")
+  tab.type("Age of person 3", "baby")
+  tab.click("Save")
+  tab.reload()
+  expect verdict(tab) == "Family meal: 10 people, 12 seats"
+
+  tab.click(role(:tab, "Guest list"))
+  expect tab.is_visible("Mom, Dad, Haneul (baby)")
+  expect tab.is_visible("Eunsook, Yuna (child), Bom (baby)")
+  tab.click("Copy the list")
+  expect tab.copied() is some(list) and list.ends_with("Aunt Eunsook (3): Eunsook, Yuna, Bom")
+}

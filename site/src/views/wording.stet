@@ -1,5 +1,5 @@
 // Phrases that several views use.
-import ../rules/party { Household, HouseholdId, Party }
+import ../rules/party { Household, HouseholdId, Party, Person }
 import ../rules/plan { Plan }
 import ../rules/reasons { Reason }
 
@@ -8,6 +8,11 @@ pub fn seats(count: Int) -> Text { count.with_noun("seat", "seats") }
 
 pub fn member_names(household: Household) -> Text {
   household.members.map(person => copy person.name).join(", ")
+}
+
+// An age is written as it's typed on a circle's line.
+pub fn name_and_age(person: Person) -> Text {
+  if person.age == :adult { person.name } else { "{person.name} ({person.age.name})" }
 }
 
 // Lists up to three names, or else two of them and how many more there are.
