@@ -62,7 +62,7 @@ The brief left these open, so they were decided here.
 ### Ages, prices and the budget
 
 - Each person is an adult, a child or a baby, as set in their household's form. A new list's own baby is a baby, and anyone else starts as an adult.
-- On a circle's line, "(child)" or "(baby)" after a name sets the age and isn't part of the name. Capitals and full-width brackets don't matter. If a name has both, the last one counts. One with no name before it is refused, like a count.
+- On a circle's line, "(child)" or "(baby)" after a name sets the age and isn't part of the name. Capitals and full-width brackets don't matter. If a name has both, the last one counts. One that stands alone is refused, like a count, and one before a name is part of that name.
 - A room may have an adult price, and with it a child price (blank means the adult price), a fee and a minimum number of adults (blank means 0). A list costs the fee, plus the adult price times its adults or the minimum, whichever is more, plus the child price times its children. Babies are free.
 - A room without prices shows no cost. Prices alone change no list or recommendation. While there's a budget, every room needs an adult price.
 - Amounts are whole won from 0. Prices and fees go up to 100,000,000, the budget to 1,000,000,000,000, and a minimum to the room's seats. Commas are optional, but have to be between thousands, since "50,00" is probably a slip. A form or a file that breaks these rules is refused.

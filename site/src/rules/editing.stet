@@ -358,7 +358,9 @@ spec fn people_listed(party: Party) -> Int {
 
 spec fn reads_the_same(shown: Household, saved: Household) -> Bool {
   (saved.name, saved.members.size) == (shown.name, shown.members.size)
-    and every position, person in shown.members { saved.members[position].name == person.name }
+    and every position, person in shown.members {
+      saved.members[position].name == person.name and saved.members[position].age == person.age
+    }
 }
 
 // Everyone is still in their household, with its wish, and the other circles are as they were.
@@ -418,13 +420,13 @@ fn read_household(line: Str) -> Household {
   with_plain_colons = line.replace("：", ":")
   (before, after) = with_plain_colons.cut(':')
   people = after else before
-  if has_count(people) {
+  members = read_names(people).map(name => read_person(name))
+  if has_count(people) or members.any(person => marked_age(person.name) is not none) {
     fail Refusal {
       message: "In \"{unicode.trim(line)}\", give each person a name, even one such as \"Minsu's guest\".",
     }
   }
 
-  members = read_names(people).map(name => Person { name })
   new_household(if after is none { none } else { Text(before) }, members, :undecided)
 }
 
@@ -449,6 +451,30 @@ fn read_names(people: Str) -> List<Text> {
   }
 
   names.map(name => "{unicode.trim(name)}").filter(name => not looks_blank(name))
+}
+
+// Reads "Doyun" or "Doyun (child)". Any other brackets are part of the name.
+fn read_person(typed: Str) -> Person {
+  var name = "", age = Age.adult, bracket = 0
+  for c in typed.chars {
+    if c is '(' | '（' { bracket = name.size }
+    name.push_char(c)
+    if c is ')' | '）'
+        and not looks_blank(name[..bracket])
+        and marked_age(name[bracket..]) is some(marked) {
+      (name, age, bracket) = (Text(unicode.trim(name[..bracket])), marked, 0)
+    }
+  }
+
+  Person { name, age }
+}
+
+fn marked_age(typed: Str) -> Age? {
+  match name_key(typed).replace(" ", "") {
+    "(child)" => :child
+    "(baby)" => :baby
+    else => none
+  }
 }
 
 // Whether some people are counted and not named, as in "Minsu +1" or "The Parks (4)".

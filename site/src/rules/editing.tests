@@ -234,6 +234,40 @@ test "an ordinal in brackets is a note about one person" {
   expect circle_with(line).households.values()[0].name == line
 }
 
+fn name_and_age(typed: Str) -> (Text, Age) { (read_person(typed).name, read_person(typed).age) }
+
+test name_and_age {
+  "Doyun (Child)"             => ("Doyun", :child)
+  "봄(BABY)"                  => ("봄", :baby)
+  "Bom\u{3000}（ｂａｂｙ）"   => ("Bom", :baby)
+  "Bom ( baby )"              => ("Bom", :baby)
+  "Mina (2nd cousin) (child)" => ("Mina (2nd cousin)", :child)
+  "Mina (child) (2nd cousin)" => ("Mina (2nd cousin)", :child)
+  "Bom (child) (baby)"        => ("Bom", :baby)
+  "Mina (babysitter)"         => ("Mina (babysitter)", :adult)
+  "Mina (child"               => ("Mina (child", :adult)
+  "Julia Child"               => ("Julia Child", :adult)
+  "(baby) Bom"                => ("(baby) Bom", :adult)
+}
+
+test "each person on a line has the age that's after their name, and the name is without it" (
+  people: List<(TypedName, Age, Separator)>,
+) {
+  typed = people.map(((name, age, separator)) => {
+    mark = if age == :adult { "" } else { " ({age.label})" }
+    "{name.text}{mark}{separator.text}"
+  })
+
+  household = copy circle_with("Us (baby): Mom, {typed.join("")}").households.values()[0]
+  expect household.name == "Us (baby)"
+  expect household.members[1..] == people.map(((name, age, _)) => Person { name: name.text, age })
+}
+
+test "an age needs a name, and doesn't hide a count" {
+  line = each("Jiho, (baby)", "(Child)", "Jiho and \u{200B}(child) (baby)", "Twins (2) (baby)")
+  expect circle_with(line) fails Refusal { .. }
+}
+
 test "a line of separators alone has nobody on it" {
   expect circle_with(each("and", "The Kims: &, AND")) fails Refusal { .. }
 }

@@ -46,10 +46,10 @@ pub view CircleEditor(id: CircleId?, on.close) {
       <textarea
         rows="3"
         value={edit @draft.new_households}
-        placeholder={"Cousin Jiho: Jiho, Nari, Doyun\nMina, Daniel"}
+        placeholder={"Cousin Jiho: Jiho, Nari, Doyun (child)\nMina, Daniel"}
       ></textarea>
       <small>
-        "Separate people with a comma, \"&\" or \"and\", and give each one a name. The first person on a line joins the circle, and the others come with them."
+        "Separate people with a comma, \"&\" or \"and\", and give each one a name, with \"(child)\" or \"(baby)\" after it if need be. The first person on a line joins the circle, and the others come with them."
       </small>
     </label>
     <LinePreview typed={@draft.new_households}/>

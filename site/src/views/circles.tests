@@ -90,6 +90,15 @@ test "the form shows what each line will make, and marks one that can't be read"
     == ["4", "Hana; Kevin", "Jiho, Nari", "Insook, Child 1"]
 }
 
+test "an age after a name shows in the preview, and isn't part of the name" {
+  tab = type_friends("Jiho, Nari, Doyun (Child), Bom (baby)")
+  expect previewed(tab, "li") == ["Jiho's family Jiho Nari Doyun (child) Bom (baby) 4 people"]
+  tab.click("Save")
+  tab.click("Edit Jiho's family")
+  expect [1, 2, 3, 4].map(n => "{tab.value("Person {n}")}: {tab.value("Age of person {n}")}")
+    == ["Jiho: adult", "Nari: adult", "Doyun: child", "Bom: baby"]
+}
+
 test "lines are shown before the circle has a name, and after one with nobody on it" {
   tab = type_friends("The Kims:\nSora, Woojin, Arin")
   tab.type("Name of the circle", "")

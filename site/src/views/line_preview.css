@@ -9,6 +9,7 @@ li + li, .total { border-top: 1px solid var(--border) }
 .people, small { grid-column: 1 / -1 }
 .people { display: flex; flex-wrap: wrap; gap: 0.25rem }
 .person { padding: 0 0.45rem; border-radius: 6px; background: var(--muted); font-size: 0.82rem }
+.young { background: var(--success-soft) }
 .unreadable { box-shadow: inset 3px 0 var(--destructive) }
 .unreadable .size { color: var(--destructive); font-weight: 600 }
 

@@ -1,6 +1,6 @@
 // Shows the households that a circle's lines will make, before they're saved.
 import ../rules/editing { people_on_lines, read_lines }
-import ./wording { people }
+import ./wording { name_and_age, people }
 
 pub view LinePreview(typed: Str) {
   live lines = read_lines(typed)
@@ -19,7 +19,7 @@ pub view LinePreview(typed: Str) {
               <strong>{household.name}</strong>
               <span class="people">
                 for position, person in household.members key position {
-                  <span class="person">{person.name}</span>
+                  <span class="person" class.young={person.age != :adult}>{name_and_age(person)}</span>
                 }
               </span>
               <span class="size">{people(household.members.size)}</span>
