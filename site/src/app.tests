@@ -26,7 +26,7 @@ test "a saved list that's damaged is reported" {
   expect tab.stored(:local, "dol.unread") == `{"party":{"rooms":[]}}`
 }
 
-test "every section fits a phone, which always shows the count and the room" {
+test "every section fits a phone, which always shows the count, the room and the cost" {
   tab = open_sample()
   tab.resize(360, 740)
   for section in Section.all {
@@ -35,5 +35,5 @@ test "every section fits a phone, which always shows the count and the room" {
   }
 
   expect not tab.overflows_horizontally(css("[role=tablist]"))
-  expect tab.texts(css(".gist")) == ["10 people, Family meal"]
+  expect tab.texts(css(".gist")) == ["10 people, Family meal ₩510,000"]
 }

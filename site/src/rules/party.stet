@@ -45,7 +45,18 @@ pub data Tie { from: HouseholdId, to: HouseholdId }
 
 // The floor plan draws every seat, so there has to be a limit.
 pub type Seats = Int where 1 <= it <= 1000, "A room has from 1 to 1,000 seats."
-pub data Room { name: Text, seats: Seats }
+
+// Amounts are in won.
+pub const max_price = 100_000_000
+pub type Price = Int where 0 <= it <= max_price
+
+// With no price of their own, children pay the adults'.
+pub data Prices { adult: Price, child: Price? = none, fee: Price = 0, minimum_adults: Int = 0 }
+  where minimum_adults >= 0
+
+pub data Room { name: Text, seats: Seats, prices: Prices? = none }
+  where (prices?.minimum_adults else 0) <= seats
+
 pub type Rooms = List<Room> where it.size > 0
 
 pub data Party {

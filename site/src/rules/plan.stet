@@ -1,4 +1,5 @@
 // Recommends a room, and proposes a guest list for each room.
+import ./costs { cost_in, is_cost_in }
 import ./guests { headcount, people_on }
 import ./obligations { Invited, brings, honors_obligations, invite }
 import ./party { HouseholdId, Party, Room, Wish }
@@ -163,13 +164,14 @@ proof fn fill_adds_only_hopefuls(
 }
 
 // The room that the parents are planning for, and its list. When no room can be recommended, `room`
-// is the largest, and the list overflows it.
-pub data Plan { recommended: Room?, room: Room, invited: Invited, headcount: Int }
+// is the largest, and the list overflows it. `cost` is none if the room has no prices.
+pub data Plan { recommended: Room?, room: Room, invited: Invited, headcount: Int, cost: Int? }
 
 pub fn plan(party: Party) -> Plan {
   claim honors_obligations(party, result.invited)
   claim has_all_down_to(party, result.invited, :essential)
   claim result.headcount == headcount(party, result.invited)
+  claim is_cost_in(party, result.room, result.invited, result.cost)
   claim party.rooms.has(result.room)
   claim is_plan_of(party, result)
 
@@ -195,7 +197,13 @@ pub fn plan(party: Party) -> Plan {
   recommended = recommended_room(party)
   room = chosen_room(party) else recommended else largest_room(party)
   invited = propose(party, room.seats)
-  Plan { recommended, room, headcount: headcount(party, invited), invited }
+  Plan {
+    recommended,
+    room,
+    headcount: headcount(party, invited),
+    cost: cost_in(party, room, invited),
+    invited,
+  }
 }
 
 // What other claims need to know of a plan that they're given.

@@ -1,7 +1,7 @@
 // The parties that someone can start from: a new one, a saved one, and a made-up family to try.
 import json
 import ./party {
-  Age, Circle, CircleId, CircleRule, Household, HouseholdId, Party, Person, Room, Tie, Wish,
+  Age, Circle, CircleId, CircleRule, Household, HouseholdId, Party, Person, Prices, Room, Tie, Wish,
   listed_name, names_tell_circles_apart, names_tell_rooms_apart, own_household,
 }
 
@@ -59,9 +59,18 @@ table SampleCircle | title: Str        | rule: CircleRule {
   baby_class       | "Baby class"      | :undecided
 }
 
+// These are for a new party's rooms, in order.
+const sample_prices = [
+  Prices { adult: 60_000, child: 30_000 },
+  Prices { adult: 55_000, child: 25_000, fee: 200_000, minimum_adults: 15 },
+  Prices { adult: 45_000, child: 20_000, fee: 300_000, minimum_adults: 25 },
+  Prices { adult: 50_000, child: 25_000, fee: 500_000, minimum_adults: 50 },
+]
+
 // Sora is in two circles, and three of Mom's relatives oblige each other in a ring.
 pub fn sample() -> Party {
   var party = Party { ..blank("Haneul"), is_sample: true }
+  for index, prices in sample_prices { party.rooms[index].prices = prices }
   for circle in SampleCircle.all {
     party.circles[CircleId(Int(circle))] = Circle { name: circle.title, rule: circle.rule }
   }

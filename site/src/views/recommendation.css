@@ -2,6 +2,8 @@ aside { --gap: 0.8rem }
 .verdict { --gap: 0.3rem; outline: none }
 .headline { display: flex; flex-wrap: wrap; align-items: baseline; justify-content: space-between; gap: 0 0.75rem }
 .count { font-weight: 600 }
+.spending { display: flex; flex-wrap: wrap; align-items: baseline; justify-content: space-between; gap: 0 0.75rem; font-size: 0.875rem }
+.spending strong { font-size: 1.15rem }
 .why, .outgrown, .follow { font-size: 0.875rem }
 .follow { align-self: start; justify-self: start }
 
@@ -12,7 +14,7 @@ aside { --gap: 0.8rem }
   display: grid;
   grid-template-columns: 2.6rem minmax(0, 1fr) auto;
   align-items: center;
-  gap: 0.6rem;
+  gap: 0 0.6rem;
   padding: 0.35rem 0.6rem 0.35rem 0.35rem;
   border-radius: 10px;
   text-align: start;
@@ -25,8 +27,10 @@ aside { --gap: 0.8rem }
 .name { overflow-wrap: anywhere }
 .star { color: var(--primary-text) }
 .outcome { color: var(--muted-foreground); font-size: 0.82rem }
+.room:has(:global(.cost)) .size { grid-row: span 2 }
+.room :global(.cost) { grid-column: 2 / -1; font-size: 0.82rem }
 
-.gist { position: fixed; inset: auto 0 0; z-index: 5; min-height: 2.75rem; border-radius: 0; white-space: normal }
+.gist { position: fixed; inset: auto 0 0; z-index: 5; flex-wrap: wrap; gap: 0 0.75rem; min-height: 2.75rem; border-radius: 0; white-space: normal }
 
 @media screen and (min-width: 60.01rem) {
   .gist { display: none }

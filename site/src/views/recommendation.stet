@@ -1,12 +1,14 @@
 // The panel that names the room, says why, and lets the parents try the others.
+import ../rules/costs { cost_in }
 import ../rules/guests { headcount }
 import ../rules/party { HouseholdId, Room }
 import ../rules/plan
 import ../state
+import ./cost { Cost }
 import ./floor_plan { FloorPlan }
 import ./interview
 import ./rooms_editor { RoomsEditor }
-import ./wording { outcome_text, people, seats }
+import ./wording { outcome_text, people, seats, won }
 
 live essential_count = headcount(state.current, plan.down_to(state.current, :essential))
 live wanted_count = headcount(state.current, plan.down_to(state.current, :wanted))
@@ -47,7 +49,8 @@ pub view Recommendation(considered: [HouseholdId]) {
 
   // On a narrow screen the panel is far down the page, so its gist stays in sight.
   <button class="primary gist" on.click={Window.scroll_to("recommendation")}>
-    {outcome_text(state.proposal)}
+    <span>{outcome_text(state.proposal)}</span>
+    <Cost amount={state.proposal.cost}/>
   </button>
   if @is_editing { <RoomsEditor on.close={@is_editing = false}/> }
 }
@@ -68,6 +71,7 @@ view Verdict(recommended: Room) {
     <h2>{@room.name}</h2>
     <p class="count">"{people(state.proposal.headcount)}, {seats(@room.seats)}"</p>
   </div>
+  <Spending/>
   <p class="why muted">
     if @pick == :kept and @room == recommended { "It's the recommended room too. " }
     if @room != recommended {
@@ -87,6 +91,16 @@ view NoRoom() {
   <h2>"No room is big enough"</h2>
   <p class="why alert danger">
     "Your essential guests and those they bring come to {people(state.proposal.headcount)}. Your largest room, {@room.name}, is {seats(state.proposal.headcount - @room.seats)} short. Add a bigger room, or change an answer."
+  </p>
+  <Spending/>
+}
+
+view Spending() {
+  cost = state.proposal.cost else return
+
+  <p class="spending">
+    <strong>{won(cost)}</strong>
+    if state.proposal.recommended is none { <span>"at {state.proposal.room.name}'s prices"</span> }
   </p>
 }
 
@@ -118,5 +132,6 @@ view RoomButton(room: Room) {
         "{headcount(state.current, @invited)} invited"
       }
     </span>
+    if not @is_too_small { <Cost amount={cost_in(state.current, room, @invited)}/> }
   </button>
 }

@@ -1,7 +1,7 @@
 import test_tabs { BrowserTab, css, role }
 import ../rules/fixtures { party_of }
-import ../rules/party { Party }
-import ./steps { answer, open_party, open_sample, verdict }
+import ../rules/party { Party, Prices }
+import ./steps { answer, open_party, open_sample, spending, verdict }
 
 with test_tabs
 
@@ -126,4 +126,29 @@ test "a saved pick that names no room is no pick" {
   tab = open_party(Party { ..party_of([(3, :essential)]), chosen_room: "Hanok" })
   expect standing(tab) == "Recommended: Room for 10: 3 people, 10 seats"
   expect not tab.is_visible(follow)
+}
+
+test "the panel and each room give the cost of their own list" {
+  tab = open_sample()
+  expect spending(tab) == "₩510,000"
+  expect tab.texts(css(".room .cost")) == ["₩510,000", "₩1,050,000", "₩1,445,000", "₩3,025,000"]
+  answer(tab, "Yes, it does")
+  expect spending(tab) == "₩1,290,000"
+  expect tab.texts(css(".room .cost")) == ["₩360,000", "₩1,290,000", "₩1,505,000", "₩3,100,000"]
+}
+
+test "a room shows no cost if it has no prices, or is too small" {
+  var party = party_of([(11, :essential)], rooms: [10, 20, 30])
+  party.rooms[0].prices = Prices { adult: 1 }
+  party.rooms[2].prices = Prices { adult: 0 }
+  tab = open_party(party)
+  expect tab.texts(css(".room .cost")) == ["₩0"] and spending(tab) == ""
+  press_room(tab, 3)
+  expect spending(tab) == "₩0"
+}
+
+test "a list that no room holds is priced in the largest" {
+  var party = party_of([(21, :essential)])
+  party.rooms[1].prices = Prices { adult: 1000 }
+  expect spending(open_party(party)) == "₩21,000 at Room for 20's prices"
 }

@@ -43,3 +43,6 @@ pub fn tally(party: Party, names: Set<Text>, words: Str) -> List<Text> {
   size = party.households.values().filter(it => names.has(it.name)).sum(it => it.members.size)
   if size == 0 { [] } else { ["{people(size)} {words}"] }
 }
+
+// What the panel says of the cost, and of the budget if there's one.
+pub fn spending(tab: BrowserTab) -> Text { tab.texts(css(".spending")).join("") }

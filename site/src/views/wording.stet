@@ -5,6 +5,7 @@ import ../rules/reasons { Reason }
 
 pub fn people(count: Int) -> Text { count.with_noun("person", "people") }
 pub fn seats(count: Int) -> Text { count.with_noun("seat", "seats") }
+pub fn won(amount: Int) -> Text { "₩{amount.with_commas()}" }
 
 pub fn member_names(household: Household) -> Text {
   household.members.map(person => copy person.name).join(", ")

@@ -1,0 +1,1 @@
+.cost { font-weight: 600; font-variant-numeric: tabular-nums }
