@@ -2,8 +2,8 @@
 import unicode
 import ./guests { Guest, circle_members }
 import ./party {
-  Age, Circle, CircleId, CircleRule, Household, HouseholdId, Party, Person, Room, Seats, Wish,
-  has_someone_in, listed_name, names_tell_rooms_apart, own_household,
+  Age, Circle, CircleId, CircleRule, Household, HouseholdId, Party, Person, Price, Prices, Room,
+  Seats, Wish, max_price, has_someone_in, listed_name, names_tell_rooms_apart, own_household,
 }
 
 // Why a form can't be saved, in words for the person who filled it in.
@@ -539,7 +539,73 @@ pub fn remove_circle(edit party: Party, id: CircleId) {
   party.circles.retain((other, _) => other != id)
 }
 
-pub data RoomForm { name: Text = "", seats: Seats? = none, is_picked: Bool = false }
+pub data PricesForm {
+  adult: Text = "",
+  child: Text = "",
+  fee: Text = "",
+  minimum_adults: Text = "",
+}
+
+fn PricesForm.is_blank(self) -> Bool {
+  looks_blank(@adult) and looks_blank(@child) and looks_blank(@fee) and looks_blank(@minimum_adults)
+}
+
+pub data RoomForm {
+  name: Text = "",
+  seats: Seats? = none,
+  prices: PricesForm = PricesForm {},
+  is_picked: Bool = false,
+}
+
+pub fn room_form(party: Party, room: Room) -> RoomForm {
+  form = RoomForm { name: room.name, seats: room.seats, is_picked: party.chosen_room == room.name }
+  prices = room.prices else return form
+  RoomForm {
+    ..form,
+    prices: PricesForm {
+      adult: prices.adult.with_commas(),
+      child: prices.child?.with_commas() else "",
+      fee: if prices.fee == 0 { "" } else { prices.fee.with_commas() },
+      minimum_adults: if prices.minimum_adults == 0 { "" } else { "{prices.minimum_adults}" },
+    },
+  }
+}
+
+// Reads "50000" or "50,000". A comma anywhere else may mean that a digit is missing.
+fn read_number(typed: Str) -> Int? {
+  digits = unicode.trim(typed)
+  groups = digits.split(',').list()
+  if groups.size > 1 and not (1 <= groups[0].size <= 3 and groups[1..].all(it => it.size == 3)) {
+    return none
+  }
+
+  digits.replace(",", "").parse_digits(10)
+}
+
+// It's none if the field is blank.
+fn read_amount(typed: Str, most: Int, field: Str) -> Int? {
+  claim if succeeds and result is some(amount) { 0 <= amount <= most }
+
+  if looks_blank(typed) { return none }
+  if read_number(typed) is some(amount) and amount <= most { return amount }
+  fail Refusal {
+    message: "{field} has to be a whole number from 0 to {most.with_commas()}, not \"{unicode.trim(typed)}\".",
+  }
+}
+
+fn read_prices(form: PricesForm, room: Str, seats: Seats) -> Prices? {
+  if form.is_blank() { return none }
+  adult = read_amount(form.adult, max_price, "{room}'s adult price") else fail Refusal {
+    message: "{room} needs an adult price, since it has a child price, a fee or a minimum.",
+  }
+
+  Prices {
+    adult,
+    child: read_amount(form.child, max_price, "{room}'s child price"),
+    fee: read_amount(form.fee, max_price, "{room}'s fee") else 0,
+    minimum_adults: read_amount(form.minimum_adults, seats, "{room}'s minimum of adults") else 0,
+  }
+}
 
 pub fn with_rooms(take party: Party, forms: [RoomForm]) -> Party {
   claim if succeeds { names_tell_rooms_apart(result) }
@@ -555,7 +621,7 @@ pub fn with_rooms(take party: Party, forms: [RoomForm]) -> Party {
     invariant is_pick_among(forms[..done], picked)
 
     name = unicode.trim(form.name)
-    if looks_blank(name) and form.seats is none { continue }
+    if looks_blank(name) and form.seats is none and form.prices.is_blank() { continue }
     if looks_blank(name) { fail Refusal { message: "Each room needs a name." } }
     seats = form.seats else fail Refusal { message: "Each room needs a number of seats." }
     if rooms.any(room => is_same_name(room.name, name)) {
@@ -563,7 +629,7 @@ pub fn with_rooms(take party: Party, forms: [RoomForm]) -> Party {
     }
 
     if form.is_picked { picked = "{name}" }
-    rooms.push(Room { name, seats })
+    rooms.push(Room { name, seats, prices: read_prices(form.prices, name, seats) })
   }
 
   if rooms.is_empty() { fail Refusal { message: "You need at least one room." } }

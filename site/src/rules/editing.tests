@@ -299,3 +299,64 @@ test "saving any form unchanged leaves every circle with the same people" (sketc
   expect party.circles.all((id, _) => circle_form(saved, id) == circle_form(party, id))
   expect plan(saved) == plan(party) and spellings(saved) == spellings(party)
 }
+
+test read_number {
+  "0"                    => 0
+  " 50000 "              => 50_000
+  "50,000"               => 50_000
+  "1,000,000,000,000"    => 1_000_000_000_000
+  "5.5"                  => none
+  "50.000"               => none
+  "-1"                   => none
+  "+1"                   => none
+  "5만"                  => none
+  "1e3"                  => none
+  "50 000"               => none
+  "50,00"                => none
+  "5000,000"             => none
+  ",500"                 => none
+  ","                    => none
+  "99999999999999999999" => none
+}
+
+fn with_hanok(prices: PricesForm) -> Party {
+  with_rooms(party_of([]), [RoomForm { name: "Hanok", seats: 12, prices }])
+}
+
+test "prices go up to their limits, and a blank child price isn't 0" {
+  most = "100,000,000"
+  expect with_hanok(PricesForm {
+    adult: most,
+    child: "0",
+    fee: most,
+    minimum_adults: "12",
+  }).rooms[0].prices
+    == Prices { adult: 100_000_000, child: 0, fee: 100_000_000, minimum_adults: 12 }
+  expect with_hanok(PricesForm { adult: "0", child: " " }).rooms[0].prices == Prices { adult: 0 }
+  expect with_hanok(PricesForm { fee: " " }).rooms[0].prices is none
+}
+
+test "prices are refused above their limits, or without an adult price" {
+  too_much = "100,000,001"
+  prices = each(
+    PricesForm { adult: too_much },
+    PricesForm { adult: "1", child: too_much },
+    PricesForm { adult: "1", fee: too_much },
+    PricesForm { adult: "1", minimum_adults: "13" },
+    PricesForm { child: "1" },
+    PricesForm { fee: "1" },
+    PricesForm { minimum_adults: "1" },
+  )
+  expect with_hanok(prices) fails Refusal { .. }
+}
+
+test "a row that has only prices isn't taken for a blank one" {
+  rooms = [RoomForm { name: "Hanok", seats: 12 }, RoomForm { prices: PricesForm { adult: "1" } }]
+  expect with_rooms(party_of([]), rooms) fails Refusal { message: "Each room needs a name." }
+}
+
+test "saving the rooms' form unchanged changes no room" (rooms: [Room; 2]) {
+  var party = Party { rooms }
+  for index, edit room in party.rooms { room.name = "Room {index}" }
+  expect with_rooms(party, party.rooms.map(room => room_form(party, room))) == party
+}

@@ -1,5 +1,5 @@
 import icons { Icon }
-import ../rules/editing { RoomForm, with_rooms }
+import ../rules/editing { PricesForm, RoomForm, room_form, with_rooms }
 import ../state
 import ./editor { Editor, Outcome }
 
@@ -10,11 +10,7 @@ fn current_rows() -> List<RoomRow> {
   rooms = state.current.rooms.sorted_by(room => room.seats)
   List.filled_by(rooms.size, number => RoomRow {
     number,
-    room: RoomForm {
-      name: rooms[number].name,
-      seats: rooms[number].seats,
-      is_picked: state.current.chosen_room == rooms[number].name,
-    },
+    room: room_form(state.current, rooms[number]),
   })
 }
 
@@ -32,7 +28,9 @@ pub view RoomsEditor(on.close) {
   }
 
   <Editor title="Your rooms" outcome={@outcome} on.close={on.close()}>
-    <p class="muted">"Give each place that you could book, and how many people it seats."</p>
+    <p class="muted">
+      "Give each place that you could book, and how many people it seats. Prices are optional, and in won. Babies are free."
+    </p>
     <div class="stack rows">
       for index, row in @rows {
         <div class="room-row">
@@ -58,6 +56,7 @@ pub view RoomsEditor(on.close) {
           >
             <Icon name={icons.x}/>
           </button>
+          <PriceFields place={index + 1} prices={edit @rows[index].room.prices}/>
         </div>
       }
       <div>
@@ -67,4 +66,36 @@ pub view RoomsEditor(on.close) {
       </div>
     </div>
   </Editor>
+}
+
+view PriceFields(place: Int, edit prices: PricesForm) {
+  <div class="prices">
+    <PriceField label="Adult price" place={place} blank_means="None" typed={edit @prices.adult}/>
+    <PriceField
+      label="Child price"
+      place={place}
+      blank_means="As adult"
+      typed={edit @prices.child}
+    />
+    <PriceField label="Fee" place={place} blank_means="0" typed={edit @prices.fee}/>
+    <PriceField
+      label="Minimum adults"
+      place={place}
+      blank_means="0"
+      typed={edit @prices.minimum_adults}
+    />
+  </div>
+}
+
+view PriceField(label: Str, place: Int, blank_means: Str, edit typed: Text) {
+  <label>
+    {label}
+    <input
+      aria-label="{label} in room {place}"
+      placeholder={blank_means}
+      inputmode="numeric"
+      autocomplete="off"
+      value={edit @typed}
+    />
+  </label>
 }

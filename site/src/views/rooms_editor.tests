@@ -1,6 +1,6 @@
-import test_tabs { css }
+import test_tabs { BrowserTab, css, open_tab }
 import ../rules/fixtures { party_of }
-import ./steps { open_party, verdict }
+import ./steps { open_party, spending, verdict }
 
 with test_tabs
 
@@ -46,4 +46,50 @@ test "the picked room stays picked when it's renamed, even if another takes its 
   tab.type("Room 2", "Hanok")
   tab.click("Save")
   expect verdict(tab) == "Hanok: 3 people, 20 seats"
+}
+
+fn edit_new_rooms() -> BrowserTab {
+  tab = open_tab("/")
+  tab.click("Start our list")
+  tab.click("Edit rooms")
+  tab
+}
+
+test "one room can be given a price, with or without commas, and the others show no cost" {
+  set_time_limit(120s)
+  tab = edit_new_rooms()
+  tab.type("Adult price in room 1", each("50000", "50,000"))
+  tab.click("Save")
+  tab.click("Add a circle")
+  tab.type("Name of the circle", "Cousins")
+  tab.type(css("textarea"), "Jiho, Nari, Doyun (Child), Bom (baby)")
+  tab.click("Save")
+  tab.click("Edit Jiho's family")
+  tab.type("How much you want them", "essential")
+  tab.click("Save")
+  expect (verdict(tab), spending(tab)) == ("Family meal: 7 people, 12 seats", "₩250,000")
+  expect tab.texts(css(".room .cost")) == ["₩250,000"]
+}
+
+fn refusal(tab: BrowserTab) -> Text {
+  tab.click("Save")
+  tab.texts(css("dialog .alert")).join("")
+}
+
+test "a price that breaks the rules is refused, and its room is named" {
+  set_time_limit(120s)
+  tab = edit_new_rooms()
+  for typed in ["5.5", "-1", "5만"] {
+    tab.type("Adult price in room 1", typed)
+    expect refusal(tab)
+      == "Family meal's adult price has to be a whole number from 0 to 100,000,000, not \"{typed}\"."
+  }
+
+  tab.type("Adult price in room 1", "50,000")
+  tab.type("Fee in room 2", "200,000")
+  expect refusal(tab)
+    == "Private dining room needs an adult price, since it has a child price, a fee or a minimum."
+  tab.type("Minimum adults in room 1", "13")
+  expect refusal(tab)
+    == `Family meal's minimum of adults has to be a whole number from 0 to 12, not "13".`
 }
