@@ -5,6 +5,7 @@ import extra/data_table
 import widgets/toasts
 import ../rules/invitations { invitations, lines_to_send }
 import ../state
+import ./bill { Bill }
 import ./wording { name_and_age, outcome_text, reason_text }
 
 data Row { id: Int, name: Text, members: Text, why: Text, size: Int }
@@ -53,4 +54,5 @@ pub view GuestList() {
     </header>
     <data_table.Table table={@table} label="Guest list" empty="Nobody is invited yet."/>
   </section>
+  if state.proposal.room.prices is some(prices) { <Bill prices={prices}/> }
 }

@@ -1,6 +1,6 @@
 import test_tabs { css, role }
 import ../rules/fixtures { add_circle, party_of, tie }
-import ./steps { open_party }
+import ./steps { open_party, open_sample }
 
 with test_tabs
 
@@ -12,6 +12,7 @@ test "the list gives each household's strongest reason, and its copy gives none"
   tab = open_party(party)
   tab.click(role(:tab, "Guest list"))
   expect tab.is_visible("4 invitations, 5 people, Room for 10")
+  expect tab.count(css(".bill")) == 0
   expect tab.texts(css("td")).filter(text => not text.is_empty()) == [
     "House 1", "Person 1.0, Person 1.1", "Essential", "2",
     "House 2", "Person 2.0", "Comes with House 1", "1",
@@ -54,5 +55,42 @@ test "a household with several reasons is listed once, and one that the room cut
     House 0 (2): Person 0.0, Person 0.1
     House 1 (1): Person 1.0
     House 2 (3): Person 2.0, Person 2.1, Person 2.2
+    """
+}
+
+test "the bill has each item and any meals to reach the minimum, and the copy has no money or ages" {
+  set_time_limit(120s)
+  tab = open_sample()
+  tab.click(role(:tab, "Guest list"))
+  expect tab.texts(css(".bill :is(td, .total)")).filter(text => not text.is_empty()) == [
+    "8 adults ₩60,000 each", "₩480,000",
+    "1 child ₩30,000 each", "₩30,000",
+    "1 baby", "Free",
+    "Total ₩510,000",
+  ]
+
+  tab.click(css(".room:nth-child(2)"))
+  expect tab.texts(css(".bill :is(td, .total)")).filter(text => not text.is_empty()) == [
+    "Fee",
+    "₩200,000",
+    "8 adults ₩55,000 each",
+    "₩440,000",
+    "7 more meals to reach the minimum ₩55,000 each",
+    "₩385,000",
+    "1 child ₩25,000 each",
+    "₩25,000",
+    "1 baby",
+    "Free",
+    "Total ₩1,050,000",
+  ]
+
+  tab.click("Copy the list")
+  expect tab.copied() == """
+    Guest list: 10 people, Private dining room
+
+    Our family (3): Mom, Dad, Haneul
+    Dad's parents (2): Soonja, Youngsoo
+    Mom's parents (2): Myunghee, Sangchul
+    Aunt Eunsook (3): Eunsook, Daeho, Yuna
     """
 }
