@@ -165,12 +165,13 @@ spec fn seats_both(party: Party, group: Group, room: Room, list: Invited) -> Boo
 
 // The list once a group is invited. Spare seats are then given out afresh, so besides the group and
 // whom it obliges, other households may be `joining` the list or `leaving` it.
-pub data Forecast { room: Room, headcount: Int, joining: Invited, leaving: Invited }
+pub data Forecast { room: Room, headcount: Int, cost: Int?, joining: Invited, leaving: Invited }
 
 // Tries the invitation on a copy of the party.
 pub fn forecast(party: Party, current: Plan, group: Group, room: Room) -> Forecast {
   spec promised = plan(with_extra(party, group, room))
   claim result.room == promised.room and result.headcount == promised.headcount
+  claim result.cost == promised.cost
 
   // Nobody comes on or goes off without being named, and nobody else is named.
   spec expected = invite(party, current.invited, group)
@@ -184,6 +185,7 @@ pub fn forecast(party: Party, current: Plan, group: Group, room: Room) -> Foreca
   Forecast {
     room: after.room,
     headcount: after.headcount,
+    cost: after.cost,
     joining: after.invited.difference(invite(party, current.invited, group)),
     leaving: current.invited.difference(after.invited),
   }

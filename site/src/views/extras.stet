@@ -6,9 +6,10 @@ import ../rules/guests { headcount }
 import ../rules/party { Room }
 import ../state
 import ./arrivals { Arrivals, Dots }
+import ./cost { Cost }
 import ./navigation
 import ./seat_changes { SeatChanges }
-import ./wording { group_name, outcome_text, people }
+import ./wording { group_name, outcome_text, people, won }
 
 // The group under the pointer or the focus, which the floor plan sketches in.
 pub var previewed: Group = []
@@ -73,6 +74,14 @@ view ExtraCard(extra: Extra) {
         "{name} " if comes_alone { <Dots household={first}/> }
       </h3>
       <p class="effect">{effect(extra, @outcome)}</p>
+      if @outcome?.cost is some(cost) {
+        <p class="money">
+          <Cost amount={cost}/>
+          if state.proposal.cost is some(today) {
+            <span class="change">{change_text(cost - today)}</span>
+          }
+        </p>
+      }
     </div>
     if extra.room is some(room) {
       <button
@@ -96,4 +105,9 @@ fn effect(extra: Extra, outcome: Forecast?) -> Text {
   after = outcome else return "Makes {state.proposal.headcount + extra.added}, which no room holds"
   fit = if after.room == state.proposal.room { "still fits" } else { "needs {after.room.name}" }
   "Makes {after.headcount}, which {fit}"
+}
+
+fn change_text(change: Int) -> Text {
+  if change == 0 { return "Same as now" }
+  "{won(change.abs())} {if change > 0 { "more" } else { "less" }} than now"
 }

@@ -1,6 +1,6 @@
 import test_tabs { BrowserTab, css, open_tab, role }
 import ../rules/fixtures { Few, Sketch, party_of, tie }
-import ../rules/party { Party, Wish }
+import ../rules/party { Party, Prices, Wish }
 import ./steps { answer, open_party, open_sample, seated, tally, verdict }
 
 with test_tabs
@@ -78,6 +78,28 @@ test "a card says nothing of spare or lost seats when there are none" {
   parts = ":is(.added, .effect, .seat-changes)"
   expect on_card(tab, "Dongwook", parts) == ["+1", "Makes 11, which still fits"]
   expect on_card(tab, "Aunt Eunhee", parts) == ["+13", "Makes 23, which needs Private dining room"]
+}
+
+test "a card gives the cost that it leads to, and the change from today's" {
+  var party = party_of(
+    [
+      (4, :essential), (1, :undecided), (3, :undecided), (7, :undecided), (17, :undecided),
+      (27, :undecided),
+    ],
+    rooms: [10, 20, 30],
+  )
+  party.rooms[0].prices = Prices { adult: 1000, minimum_adults: 5 }
+  party.rooms[1].prices = Prices { adult: 100 }
+  tab = open_extras(party)
+  expect tab.count(css(".extra")) == 5
+  expect tab.texts(css(".money"))
+    == ["₩5,000 Same as now", "₩7,000 ₩2,000 more than now", "₩1,100 ₩3,900 less than now"]
+}
+
+test "a card gives no change if today's room has no prices" {
+  var party = party_of([(4, :essential), (7, :undecided)])
+  party.rooms[1].prices = Prices { adult: 100 }
+  expect open_extras(party).texts(css(".money")) == ["₩1,100"]
 }
 
 test "a long list of names is folded, and opens within a phone's screen" {

@@ -29,6 +29,7 @@ h2 { margin-top: -0.5rem; font-size: clamp(1.5rem, 3vw, 2.1rem); outline: none }
 .losses > :global(div) { display: flex; flex-wrap: wrap; align-items: baseline; gap: 0 0.5rem }
 
 .choice small { color: var(--muted-foreground) }
+.choice :global(.cost) { font-size: 0.875rem }
 .choice .changes-room { color: var(--primary-text); font-weight: 600 }
 
 /* On a touch screen, the highlight would stay on an answer to the next question. */

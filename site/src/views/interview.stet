@@ -3,6 +3,7 @@ import ../rules/interview { Answer, Question, Topic, preview, questions, record 
 import ../rules/plan { people_cut }
 import ../state
 import ./arrivals { Arrivals }
+import ./cost { Cost }
 import ./line { Line }
 import ./navigation
 import ./prompts { Choice, choices, prompt }
@@ -84,6 +85,7 @@ view ChoiceCard(index: Int, choice: Choice) {
           "→ {outcome_text(@after)}"
         }
       </small>
+      <Cost amount={@after.cost}/>
     </button>
 
     // This is outside the button, so that a long list opens without giving the answer.

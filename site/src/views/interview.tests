@@ -20,6 +20,7 @@ test "the first question shows who's at stake, and what each answer would do" {
     "→ 23 people, Private dining room", "→ 23 people, Private dining room",
     "Still 10 people", "Still 10 people",
   ]
+  expect tab.texts(css(".choice .cost")) == ["₩1,290,000", "₩1,290,000", "₩510,000", "₩510,000"]
   answer(tab, "Yes, it does")
   expect verdict(tab) == "Private dining room: 23 people, 24 seats"
 }

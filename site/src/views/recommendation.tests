@@ -62,7 +62,7 @@ test "the recommended room stays picked through an answer and a reload, until th
     "It's the recommended room too. It's the smallest room that holds the 10 people above your line.",
   ]
   expect tab.texts(css(".choice"))[0]
-    == "Yes, it does → 7 people, Family meal 3 people would lose a seat Aunt Eunsook"
+    == "Yes, it does → 7 people, Family meal ₩360,000 3 people would lose a seat Aunt Eunsook"
 
   answer(tab, "Yes, it does")
   tab.reload()
