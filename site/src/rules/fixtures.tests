@@ -1,7 +1,8 @@
 // Small parties for the tests. A household's id is its position in the list that it's built from.
 import ./obligations { Invited }
 import ./party {
-  Circle, CircleId, CircleRule, Household, HouseholdId, Party, Person, Room, Seats, Tie, Wish,
+  Age, Circle, CircleId, CircleRule, Household, HouseholdId, Party, Person, Prices, Room, Seats,
+  Tie, Wish,
 }
 
 pub fn ids(numbers: [Int]) -> List<HouseholdId> { numbers.map(n => HouseholdId(n)) }
@@ -49,5 +50,33 @@ pub fn Sketch.party(self) -> Party {
     add_circle(edit party, rule, people)
   }
 
+  party
+}
+
+// A generated party with ages, prices and a budget. The amounts are small and the rooms are of few
+// sizes, so that the budget often binds and two rooms often tie.
+pub data PricedSketch {
+  sketch: Sketch,
+  ages: [Age; 5],
+  prices: [(Few, Few?, Few, Few); 3],
+  budget: (Few, Few),
+}
+
+pub fn PricedSketch.party(self) -> Party {
+  var party = @sketch.party()
+  for id, edit household in party.households {
+    household.members.truncate(3)
+    for position, edit person in household.members { person.age = @ages[(Int(id) + position) % 5] }
+  }
+
+  party.ties.truncate(3)
+  party.rooms = List.filled_by(3, n => {
+    (adult, child, fee, minimum) = @prices[n]
+    seats = @sketch.rooms[n] % 3 * 6 + 7
+    prices = Prices { adult: adult % 4, child, fee: fee % 3, minimum_adults: minimum }
+    Room { name: "Room {n}", seats, prices }
+  })
+
+  party.budget = @budget.0 * 7 + @budget.1
   party
 }

@@ -49,6 +49,8 @@ pub type Seats = Int where 1 <= it <= 1000, "A room has from 1 to 1,000 seats."
 // Amounts are in won.
 pub const max_price = 100_000_000
 pub type Price = Int where 0 <= it <= max_price
+pub const max_budget = 1_000_000_000_000
+pub type Budget = Int where 0 <= it <= max_budget
 
 // With no price of their own, children pay the adults'.
 pub data Prices { adult: Price, child: Price? = none, fee: Price = 0, minimum_adults: Int = 0 }
@@ -70,7 +72,8 @@ pub data Party {
   rooms: Rooms,
   // The name of a room that the parents have picked, which may be the recommended one.
   chosen_room: Text? = none,
-}
+  budget: Budget? = none,
+} where budget is none or rooms.all(room => room.prices is not none)
 
 pub Party is Json
 
@@ -104,6 +107,9 @@ pub fn Party.household(self, id: HouseholdId) -> edit Household {
 pub fn Party.circle(self, id: CircleId) -> edit Circle {
   @circles.get(id) else panic("no circle has this id")
 }
+
+// Every room has prices while there's a budget.
+pub fn Room.budgeted_prices(self) -> Prices { @prices else panic("a room has no prices") }
 
 pub fn Party.households_where(self, is_match: pure fn(Household) -> Bool) -> List<HouseholdId> {
   @households.keys().filter(id => is_match(@household(id)))

@@ -1,6 +1,7 @@
 // Recommends a room, and proposes a guest list for each room.
-import ./costs { cost_in, is_cost_in }
+import ./costs { cost, cost_in, cost_of, is_cost_in }
 import ./guests { headcount, people_on }
+import ./limits { Cap, Limits, fits, is_within }
 import ./obligations { Invited, brings, honors_obligations, invite }
 import ./party { HouseholdId, Party, Room, Wish }
 import ./spare_seats {
@@ -92,60 +93,86 @@ pub fn recommended_room(party: Party) -> Room? {
   smallest_room_for(party, wanted) else largest_room(party)
 }
 
-// The guest list for a room with this many seats.
-pub fn propose(party: Party, seats: Int) -> Invited {
+// With a budget, a list may cost that much, or what its essential guests do if that's more.
+pub fn limits_in(party: Party, room: Room) -> Limits {
+  claim result.seats == room.seats
+  claim if party.budget is some(budget) {
+    result.cap is some(cap)
+      and room.prices == cap.prices
+      and cap.most == max(budget, cost_of(party, cap.prices, down_to(party, :essential)))
+  } else {
+    result.cap is none
+  }
+
+  budget = party.budget else return Limits { seats: room.seats }
+  prices = room.budgeted_prices()
+  most = max(budget, cost(party, prices, down_to(party, :essential)))
+  Limits { seats: room.seats, cap: Cap { prices, most } }
+}
+
+// The guest list for a room.
+pub fn propose(party: Party, room: Room) -> Invited {
   claim honors_obligations(party, result)
   claim has_all_down_to(party, result, :essential)
 
   // A list only overflows its room if the essential guests do, and then it has nobody else.
-  claim headcount(party, result) <= seats or identical(result, down_to(party, :essential))
+  claim headcount(party, result) <= room.seats or identical(result, down_to(party, :essential))
+
+  // A list only costs more than the budget if the essential guests do, and then no more than they.
+  claim if party.budget is some(budget) and room.prices is some(prices) {
+    cost_of(party, prices, result) <= budget
+      or cost_of(party, prices, result) == cost_of(party, prices, down_to(party, :essential))
+  }
 
   // If everyone who's worth a bigger room fits, they all come.
-  claim if headcount(party, down_to(party, :wanted)) <= seats {
+  spec allowed = limits_in(party, room)
+  claim if is_within(party, down_to(party, :wanted), allowed) {
     has_all_down_to(party, result, :wanted)
   }
 
   // An undecided or "only if we have to" household comes only by obligation.
   claim has_only_down_to(party, result, :if_space)
 
-  // "If there's space" gets only the seats that those above the line leave over.
-  spec above = seated_above_line(party, seats)
+  // "If there's space" gets only the seats and the money that those above the line leave over.
+  spec above = seated_above_line(party, allowed)
   claim every id in above { result.has(id) }
-  claim is_filled_in_turn(party, above, :if_space, seats, result)
+  claim is_filled_in_turn(party, above, :if_space, allowed, result)
 
-  // Nobody who's hoped for stays at home while there are seats for them and all that they bring.
+  // Nobody who's hoped for stays at home while there are seats and money for them and all that they
+  // bring.
   claim every id, household in party.households {
     if household.wish is :wanted | :if_space and not result.has(id) {
-      has_no_space(party, result, id, seats)
+      has_no_space(party, result, id, allowed)
     }
   }
 
-  seated = seated_above_line(party, seats)
-  invited = fill(party, seated, :if_space, seats)
+  limits = limits_in(party, room)
+  seated = seated_above_line(party, limits)
+  invited = fill(party, seated, :if_space, limits)
   proof fill_adds_only_hopefuls(party, seated, :wanted, invited, :if_space)
   proof left_out_for_lack_of_space(
     party,
     down_to(party, :essential),
     :wanted,
-    seats,
+    limits,
     seated,
     invited,
   )
-  proof left_out_for_lack_of_space(party, seated, :if_space, seats, invited, invited)
+  proof left_out_for_lack_of_space(party, seated, :if_space, limits, invited, invited)
   invited
 }
 
-// As many of those above the line as this many seats allow.
-fn seated_above_line(party: Party, seats: Int) -> Invited {
+// As many of those above the line as the limits allow.
+fn seated_above_line(party: Party, limits: Limits) -> Invited {
   claim honors_obligations(party, result)
   claim has_all_down_to(party, result, :essential) and has_only_down_to(party, result, :wanted)
-  claim headcount(party, result) <= seats or identical(result, down_to(party, :essential))
-  claim is_filled_in_turn(party, down_to(party, :essential), :wanted, seats, result)
+  claim is_within(party, result, limits) or identical(result, down_to(party, :essential))
+  claim is_filled_in_turn(party, down_to(party, :essential), :wanted, limits, result)
 
   wanted = down_to(party, :wanted)
-  if headcount(party, wanted) <= seats { return wanted }
+  if fits(party, wanted, limits) { return wanted }
   essential = down_to(party, :essential)
-  invited = fill(party, essential, :wanted, seats)
+  invited = fill(party, essential, :wanted, limits)
   proof fill_adds_only_hopefuls(party, essential, :essential, invited, :wanted)
   invited
 }
@@ -177,7 +204,7 @@ pub fn plan(party: Party) -> Plan {
 
   // What's proved of these two functions is then true of the plan that the page shows.
   claim result.recommended == recommended_room(party)
-  claim identical(result.invited, propose(party, result.room.seats))
+  claim identical(result.invited, propose(party, result.room))
 
   // Nobody is left without a seat unless the parents are told that no room will do.
   claim result.recommended is none or result.headcount <= result.room.seats
@@ -196,7 +223,7 @@ pub fn plan(party: Party) -> Plan {
 
   recommended = recommended_room(party)
   room = chosen_room(party) else recommended else largest_room(party)
-  invited = propose(party, room.seats)
+  invited = propose(party, room)
   Plan {
     recommended,
     room,

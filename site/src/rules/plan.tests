@@ -1,4 +1,6 @@
-import ./fixtures { Sketch, numbers, party_of, tie }
+import ./fixtures { PricedSketch, Sketch, numbers, party_of, tie }
+import ./model { cost_slowly, list_slowly }
+import ./party { Prices }
 
 test "the smallest room for the wanted guests is recommended, in whatever order rooms are listed" {
   found = plan(party_of([(4, :essential), (8, :wanted), (9, :if_space)], rooms: [40, 11, 12]))
@@ -46,9 +48,44 @@ test "a party with no households has an empty list in the smallest room" {
 test "nobody who's hoped for is left out while their group would still fit" (sketch: Sketch) {
   party = sketch.party()
   for room in party.rooms {
-    invited = propose(party, room.seats)
+    invited = propose(party, room)
     for id in party.households_where(household => household.wish is :wanted | :if_space) {
       expect invited.has(id) or headcount(party, invite(party, invited, [id])) > room.seats
     }
   }
+}
+
+test "with a budget, each room's list and its cost are those of the slow model" (
+  sketch: PricedSketch,
+) {
+  party = sketch.party()
+  for room in party.rooms {
+    invited = propose(party, room)
+    expect invited == list_slowly(party, room)
+    expect cost_in(party, room, invited) == cost_slowly(party, room, invited)
+  }
+}
+
+test "prices and ages alone change no list or recommendation" (sketch: PricedSketch) {
+  priced = Party { ..sketch.party(), budget: none }
+  var plain = copy priced
+  for edit room in plain.rooms { room.prices = none }
+  for _, edit household in plain.households {
+    for edit person in household.members { person.age = :adult }
+  }
+
+  expect plan(priced).recommended?.name == plan(plain).recommended?.name
+  for index, room in priced.rooms {
+    expect propose(priced, room) == propose(plain, plain.rooms[index])
+  }
+}
+
+test "a household that costs too much is passed over with whom it brings, and a later one may come" {
+  var party = party_of([(2, :essential), (1, :wanted), (1, :if_obliged), (3, :wanted)], rooms: [10])
+  party.ties = [tie(1, 2)]
+  for edit person in party.household(HouseholdId(3)).members { person.age = :child }
+  party.rooms[0].prices = Prices { adult: 100, child: 50 }
+  (budget, invited) = each<(Int, List<Int>)>((0, [0]), (349, [0]), (399, [0, 3]), (400, [0, 1, 2]))
+  party.budget = budget
+  expect numbers(plan(party).invited) == invited
 }

@@ -1,29 +1,31 @@
 // Gives out the seats that a list leaves over.
 import ./groups { come_together, groups }
-import ./guests { added_people, headcount, longer_list_has_more_people, people_brought, people_on }
+import ./guests { added_people, people_brought }
+import ./limits { Limits, fits, is_within, shorter_list_fits }
 import ./obligations { Invited, brings, honors_obligations, invite }
 import ./party { HouseholdId, Party, Wish }
 
 part proofs/spare_seats
 
 // Gives spare seats to the households that have this wish. Those that bring the fewest people go
-// first, so that one large group doesn't use up the seats of several small ones.
-pub fn fill(party: Party, start: Invited, wish: Wish, seats: Int) -> Invited {
+// first, so that one large group doesn't use up the seats of several small ones. One that
+// would go over a limit is passed over.
+pub fn fill(party: Party, start: Invited, wish: Wish, limits: Limits) -> Invited {
   proved require honors_obligations(party, start)
   claim honors_obligations(party, result) and every id in start { result.has(id) }
-  claim headcount(party, result) <= seats or identical(result, start)
+  claim is_within(party, result, limits) or identical(result, start)
   claim adds_only_hopefuls(party, start, wish, result)
-  claim is_filled_in_turn(party, start, wish, seats, result)
+  claim is_filled_in_turn(party, start, wish, limits, result)
 
-  if headcount(party, start) > seats {
-    proof overflow_leaves_no_turn(party, start, wish, seats)
+  if not fits(party, start, limits) {
+    proof overflow_leaves_no_turn(party, start, wish, limits)
     return start
   }
 
   queue = turns(party, start, wish)
   var invited = copy start
   for done, turn in queue {
-    invariant honors_obligations(party, invited) and headcount(party, invited) <= seats
+    invariant honors_obligations(party, invited) and is_within(party, invited, limits)
     invariant every id in start { invited.has(id) }
     invariant every id in invited { start.has(id) or party.households.has(id) }
     invariant every id in invited {
@@ -33,7 +35,7 @@ pub fn fill(party: Party, start: Invited, wish: Wish, seats: Int) -> Invited {
     }
 
     invariant every at in 0..done {
-      has_had_turn(party, start, wish, seats, invited, queue[at].household)
+      has_had_turn(party, start, wish, limits, invited, queue[at].household)
     }
 
     larger = invite(party, invited, [turn.household])
@@ -41,24 +43,24 @@ pub fn fill(party: Party, start: Invited, wish: Wish, seats: Int) -> Invited {
       if honors_obligations(party, list)
           and list.has(turn.household)
           and has_those_ahead(party, start, wish, invited, turn.people, list) {
-        people_on(party, larger) <= people_on(party, list)
+        is_within(party, larger, limits) or not is_within(party, list, limits)
       }
     } by {
       prove every id in invited { list.has(id) }
-      longer_list_has_more_people(party, larger, list)
+      shorter_list_fits(party, larger, list, limits)
     }
 
-    if headcount(party, larger) <= seats { invited = larger }
+    if fits(party, larger, limits) { invited = larger }
   }
 
   prove every turn in queue {
     every id: HouseholdId {
       if come_together(party, turn.household, id) {
-        has_had_turn(party, start, wish, seats, invited, id)
+        has_had_turn(party, start, wish, limits, invited, id)
       }
     }
   } by {
-    group_shares_its_turn(party, start, wish, seats, invited, turn.household)
+    group_shares_its_turn(party, start, wish, limits, invited, turn.household)
   }
 
   invited
@@ -122,11 +124,11 @@ pub spec fn is_filled_in_turn(
   party: Party,
   start: Invited,
   wish: Wish,
-  seats: Int,
+  limits: Limits,
   invited: Invited,
 ) -> Bool {
   every id: HouseholdId {
-    if has_wish(party, id, wish) { has_had_turn(party, start, wish, seats, invited, id) }
+    if has_wish(party, id, wish) { has_had_turn(party, start, wish, limits, invited, id) }
   }
 }
 
@@ -134,7 +136,7 @@ spec fn has_had_turn(
   party: Party,
   start: Invited,
   wish: Wish,
-  seats: Int,
+  limits: Limits,
   invited: Invited,
   id: HouseholdId,
 ) -> Bool {
@@ -142,7 +144,7 @@ spec fn has_had_turn(
     if honors_obligations(party, list)
         and list.has(id)
         and has_those_ahead(party, start, wish, invited, people_brought(party, start, [id]), list) {
-      people_on(party, list) > seats
+      not is_within(party, list, limits)
     }
   }
 }
@@ -160,13 +162,13 @@ spec fn has_those_ahead(
   }
 }
 
-// Any list that has all of `invited` and this household too would overflow.
-pub spec fn has_no_space(party: Party, invited: Invited, id: HouseholdId, seats: Int) -> Bool {
+// Any list that has all of `invited` and this household too would overflow, or cost too much.
+pub spec fn has_no_space(party: Party, invited: Invited, id: HouseholdId, limits: Limits) -> Bool {
   every list: Invited {
     if honors_obligations(party, list)
         and list.has(id)
         and every kept in invited { list.has(kept) } {
-      people_on(party, list) > seats
+      not is_within(party, list, limits)
     }
   }
 }

@@ -1,4 +1,5 @@
 import ./fixtures { Sketch }
+import ./guests { headcount }
 
 // Offers the spare seats to each hopeful household in turn, with no thought of groups.
 fn fill_slowly(party: Party, start: Invited, wish: Wish, seats: Int) -> Invited {
@@ -17,7 +18,7 @@ test "spare seats go where they would if each household were asked" (sketch: Ske
   party = sketch.party()
   for wish in Wish.all {
     for seats in 0..30 by 3 {
-      expect fill(party, Set(), wish, seats) == fill_slowly(party, Set(), wish, seats)
+      expect fill(party, Set(), wish, Limits { seats }) == fill_slowly(party, Set(), wish, seats)
     }
   }
 }

@@ -1,4 +1,4 @@
-import ./fixtures { Sketch }
+import ./fixtures { PricedSketch, Sketch }
 import ./guests { headcount }
 import ./interview { questions }
 import ./plan { plan }
@@ -38,4 +38,37 @@ test "a new party has one baby, and the sample has five, and six children" {
   expect (aged(blank(""), :adult), aged(blank(""), :baby)) == (["Mom", "Dad"], ["Baby"])
   expect aged(sample(), :baby) == ["Haneul", "Jiwoo", "Hajun", "Seoa", "Seojun"]
   expect aged(sample(), :child) == ["Yuna", "Dain", "Doyun", "Hayoon", "Siwoo", "Arin"]
+}
+
+test "a saved file keeps its ages, prices and budget" (sketch: PricedSketch) {
+  expect from_file(json.encode(sketch.party())) == sketch.party()
+}
+
+test "a file from before there were prices opens with adults, and no prices or budget" {
+  older = `{"baby":"Bom","is_sample":true,"households":[[0,{"name":"Our family","members":[{"name":"Mom","circles":[]},{"name":"Bom","circles":[]}],"wish":"essential"}]],"circles":[],"ties":[],"denied_ties":[],"rooms":[{"name":"Hanok","seats":12}],"chosen_room":"Hanok"}`
+  party = from_file(older) else panic("the file was refused")
+  expect aged(party, :adult) == ["Mom", "Bom"] and party.budget is none
+  expect (plan(party).headcount, plan(party).cost) == (2, none)
+}
+
+fn opens(prices: Str, budget: Str) -> Bool {
+  from_file(
+    `{"rooms":[{"name":"Hanok","seats":12,"prices":` + prices + `}],"budget":` + budget + "}"
+  ) is not none
+}
+
+test opens {
+  `{"adult":100000000,"child":0,"fee":100000000,"minimum_adults":12}`, "1000000000000" => true
+  `{"adult":0}`, "0"                        => true
+  "null", "null"                            => true
+  "null", "0"                               => false
+  `{"adult":1}`, "1000000000001"            => false
+  `{"adult":1}`, "-1"                       => false
+  `{"adult":100000001}`, "null"             => false
+  `{"adult":5.5}`, "null"                   => false
+  `{"adult":1,"child":-1}`, "null"          => false
+  `{"adult":1,"fee":100000001}`, "null"     => false
+  `{"adult":1,"minimum_adults":13}`, "null" => false
+  `{"adult":1,"minimum_adults":-1}`, "null" => false
+  `{"fee":1}`, "null"                       => false
 }

@@ -107,7 +107,7 @@ view Spending() {
 view RoomButton(room: Room) {
   live is_recommended = state.proposal.recommended == room
   live is_too_small = room.seats < @essential_count
-  live invited = plan.propose(state.current, room.seats)
+  live invited = plan.propose(state.current, room)
   live left_out = plan.people_cut(state.current, @invited)
 
   <button

@@ -1,23 +1,23 @@
 // The lemmas behind the claims about spare seats.
 part of spare_seats
 
-proof fn overflow_leaves_no_turn(party: Party, start: Invited, wish: Wish, seats: Int) {
-  require people_on(party, start) > seats
-  claim is_filled_in_turn(party, start, wish, seats, start)
+proof fn overflow_leaves_no_turn(party: Party, start: Invited, wish: Wish, limits: Limits) {
+  require not is_within(party, start, limits)
+  claim is_filled_in_turn(party, start, wish, limits, start)
 }
 
 proof fn group_shares_its_turn(
   party: Party,
   start: Invited,
   wish: Wish,
-  seats: Int,
+  limits: Limits,
   invited: Invited,
   first: HouseholdId,
 ) {
   require honors_obligations(party, invited)
-    and has_had_turn(party, start, wish, seats, invited, first)
+    and has_had_turn(party, start, wish, limits, invited, first)
   claim every id: HouseholdId {
-    if come_together(party, first, id) { has_had_turn(party, start, wish, seats, invited, id) }
+    if come_together(party, first, id) { has_had_turn(party, start, wish, limits, invited, id) }
   }
 
   prove every id: HouseholdId {
@@ -31,16 +31,16 @@ pub proof fn left_out_for_lack_of_space(
   party: Party,
   start: Invited,
   wish: Wish,
-  seats: Int,
+  limits: Limits,
   filled: Invited,
   final: Invited,
 ) {
-  require is_filled_in_turn(party, start, wish, seats, filled)
+  require is_filled_in_turn(party, start, wish, limits, filled)
   require every id in start { final.has(id) }
   require every id in filled { final.has(id) }
   claim every id, household in party.households {
-    if household.wish == wish and not final.has(id) { has_no_space(party, final, id, seats) }
+    if household.wish == wish and not final.has(id) { has_no_space(party, final, id, limits) }
   } by {
-    prove has_had_turn(party, start, wish, seats, filled, id)
+    prove has_had_turn(party, start, wish, limits, filled, id)
   }
 }
