@@ -33,3 +33,17 @@ pub fn list_slowly(party: Party, room: Room) -> Invited {
 
   list
 }
+
+// Keeps the rooms that do best by one measure.
+fn best(rooms: [Room], measure: fn(Room) -> Int) -> List<Room> {
+  rooms.filter(room => rooms.all(other => measure(room) <= measure(other)))
+}
+
+pub fn recommend_slowly(party: Party, budget: Int) -> Room? {
+  (essential, above) = (with_wishes(party, [:essential]), with_wishes(party, [:essential, :wanted]))
+  var rooms = party.rooms.filter(room => people_of(party, essential).size <= room.seats)
+  rooms = best(rooms, room => max(cost_slowly(party, room, essential), budget))
+  rooms = best(rooms, room => people_of(party, above.difference(list_slowly(party, room))).size)
+  rooms = best(rooms, room => room.seats)
+  best(rooms, room => cost_slowly(party, room, above)).first()
+}

@@ -3,7 +3,7 @@ import ./costs { cost, cost_in, cost_of, is_cost_in }
 import ./guests { headcount, people_on }
 import ./limits { Cap, Limits, fits, is_within }
 import ./obligations { Invited, brings, honors_obligations, invite }
-import ./party { HouseholdId, Party, Room, Wish }
+import ./party { Budget, HouseholdId, Party, Room, Wish }
 import ./spare_seats {
   fill, has_no_space, is_filled_in_turn, left_out_for_lack_of_space, adds_only_hopefuls,
 }
@@ -70,8 +70,24 @@ pub fn largest_room(party: Party) -> Room {
   party.rooms.max_by(room => room.seats) else panic("a party has at least one room")
 }
 
-// The smallest room for everyone who's worth a bigger room, or failing that the largest. It's none
-// if even the essential guests don't fit anywhere.
+// How a room does against a budget. Less is better, and each field only breaks ties in those
+// before.
+pub data Standing { essentials_over: Int, people_cut: Int, seats: Int, cost_above_line: Int }
+pub Standing is Ordered
+
+pub fn standing(party: Party, room: Room, budget: Budget) -> Standing {
+  prices = room.budgeted_prices()
+  Standing {
+    essentials_over: max(cost(party, prices, down_to(party, :essential)) - budget, 0),
+    people_cut: people_cut(party, propose(party, room)),
+    seats: room.seats,
+    cost_above_line: cost(party, prices, down_to(party, :wanted)),
+  }
+}
+
+// With a budget, it's the first room that has the best standing. Otherwise it's the smallest for
+// everyone who's worth a bigger room, or failing that the largest. It's none if even the essential
+// guests don't fit anywhere.
 pub fn recommended_room(party: Party) -> Room? {
   spec essential_count = headcount(party, down_to(party, :essential))
   claim (result is none) == every room in party.rooms { room.seats < essential_count }
@@ -79,16 +95,24 @@ pub fn recommended_room(party: Party) -> Room? {
 
   spec needed = max(essential_count, headcount(party, down_to(party, :wanted)))
   claim every other in party.rooms {
-    if other.seats >= needed { result is some(room) and needed <= room.seats <= other.seats }
+    if party.budget is none and other.seats >= needed {
+      result is some(room) and needed <= room.seats <= other.seats
+    }
   }
 
   // A room that's too small for some of them is only recommended if there's none larger.
-  claim if result is some(room) and room.seats < needed {
+  claim if party.budget is none and result is some(room) and room.seats < needed {
     room == largest_room(party) and every other in party.rooms { other.seats <= room.seats }
   }
 
   essential = headcount(party, down_to(party, :essential))
   if essential > largest_room(party).seats { return none }
+  if party.budget is some(budget) {
+    return party.rooms
+      .filter(room => room.seats >= essential)
+      .min_by(room => standing(party, room, budget))
+  }
+
   wanted = max(essential, headcount(party, down_to(party, :wanted)))
   smallest_room_for(party, wanted) else largest_room(party)
 }

@@ -1,5 +1,5 @@
 import ./fixtures { PricedSketch, Sketch, numbers, party_of, tie }
-import ./model { cost_slowly, list_slowly }
+import ./model { cost_slowly, list_slowly, recommend_slowly }
 import ./party { Prices }
 
 test "the smallest room for the wanted guests is recommended, in whatever order rooms are listed" {
@@ -88,4 +88,26 @@ test "a household that costs too much is passed over with whom it brings, and a 
   (budget, invited) = each<(Int, List<Int>)>((0, [0]), (349, [0]), (399, [0, 3]), (400, [0, 1, 2]))
   party.budget = budget
   expect numbers(plan(party).invited) == invited
+}
+
+test "with a budget, the recommended room is the slow model's" (sketch: PricedSketch) {
+  for budget in 0..50 by 7 {
+    party = Party { ..sketch.party(), budget }
+    expect recommended_room(party) == recommend_slowly(party, budget)
+  }
+}
+
+test "of two rooms that do equally well, the first listed is recommended" {
+  rooms = ["Hanok", "Garden"].map(name => Room { name, seats: 10, prices: Prices { adult: 100 } })
+  party = Party { ..party_of([(3, :essential), (2, :wanted)]), rooms, budget: each(0, 300, 500) }
+  expect recommended_room(party)?.name == "Hanok"
+}
+
+test "a pick is kept while it seats the essential guests, however far over budget" {
+  var party = party_of([(3, :essential), (2, :wanted)])
+  (party.rooms[0].prices, party.rooms[1].prices) = (Prices { adult: 1 }, Prices { adult: 100 })
+  (party.budget, party.chosen_room) = (5, "Room for 20")
+  found = plan(party)
+  expect (found.recommended?.seats, found.room.seats, found.headcount, found.cost)
+    == (10, 20, 3, 300)
 }
