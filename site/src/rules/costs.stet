@@ -74,3 +74,10 @@ pub spec fn is_cost_in(party: Party, room: Room, invited: Invited, given: Int?) 
   prices = room.prices else return given is none
   given is some(amount) and amount == cost_of(party, prices, invited)
 }
+
+// It's 0 for a cost that's within the budget, and if there's no budget.
+pub fn over_budget(party: Party, amount: Int) -> Int {
+  claim result == if party.budget is some(budget) and amount > budget { amount - budget } else { 0 }
+
+  max(amount - (party.budget else return 0), 0)
+}

@@ -3,7 +3,8 @@ import unicode
 import ./guests { Guest, circle_members }
 import ./party {
   Age, Circle, CircleId, CircleRule, Household, HouseholdId, Party, Person, Price, Prices, Room,
-  Seats, Wish, max_price, has_someone_in, listed_name, names_tell_rooms_apart, own_household,
+  Seats, Wish, max_budget, max_price, has_someone_in, listed_name, names_tell_rooms_apart,
+  own_household,
 }
 
 // Why a form can't be saved, in words for the person who filled it in.
@@ -607,10 +608,15 @@ fn read_prices(form: PricesForm, room: Str, seats: Seats) -> Prices? {
   }
 }
 
-pub fn with_rooms(take party: Party, forms: [RoomForm]) -> Party {
+pub fn with_rooms(party: Party, forms: [RoomForm], typed_budget: Str) -> Party {
   claim if succeeds { names_tell_rooms_apart(result) }
   claim if succeeds {
-    identical(result, Party { ..old party, rooms: result.rooms, chosen_room: result.chosen_room })
+    identical(result, Party {
+      ..party,
+      rooms: result.rooms,
+      chosen_room: result.chosen_room,
+      budget: result.budget,
+    })
   }
 
   // The pick follows its row, whatever that's called now, and goes if the row is removed or blank.
@@ -633,9 +639,14 @@ pub fn with_rooms(take party: Party, forms: [RoomForm]) -> Party {
   }
 
   if rooms.is_empty() { fail Refusal { message: "You need at least one room." } }
-  party.rooms = rooms
-  party.chosen_room = picked
-  party
+  budget = read_amount(typed_budget, max_budget, "The budget")
+  if budget is not none and rooms.first_where(room => room.prices is none) is some(unpriced) {
+    fail Refusal {
+      message: "With a budget, every room needs an adult price, and {unpriced.name} has none.",
+    }
+  }
+
+  Party { ..party, rooms, chosen_room: picked, budget }
 }
 
 spec fn is_pick_among(forms: [RoomForm], pick: Text?) -> Bool {

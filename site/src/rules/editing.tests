@@ -126,7 +126,7 @@ test "names that read the same are one name, for a person, a household, a circle
   expect with_household(before, none, again) fails Refusal { .. }
   expect with_circle(before, none, CircleForm { name: pasted }) fails Refusal { .. }
   rooms = [RoomForm { name: plain, seats: 10 }, RoomForm { name: pasted, seats: 20 }]
-  expect with_rooms(before, rooms) fails Refusal { .. }
+  expect with_rooms(before, rooms, "") fails Refusal { .. }
 }
 
 test "a name with nothing to see is no name, in any form" (gap: Gap, unseen: Unseen) {
@@ -137,7 +137,7 @@ test "a name with nothing to see is no name, in any form" (gap: Gap, unseen: Uns
   expect saved == HouseholdForm { name: none, members: [member("Sora")] }
   expect saved.shown_name() == "Sora"
   expect with_circle(party_of([]), none, CircleForm { name }) fails Refusal { .. }
-  expect with_rooms(party_of([]), [RoomForm { name, seats: 10 }]) fails Refusal { .. }
+  expect with_rooms(party_of([]), [RoomForm { name, seats: 10 }], "") fails Refusal { .. }
 }
 
 // A list may have been saved with such circles, though the forms now refuse them.
@@ -320,7 +320,7 @@ test read_number {
 }
 
 fn with_hanok(prices: PricesForm) -> Party {
-  with_rooms(party_of([]), [RoomForm { name: "Hanok", seats: 12, prices }])
+  with_rooms(party_of([]), [RoomForm { name: "Hanok", seats: 12, prices }], "")
 }
 
 test "prices go up to their limits, and a blank child price isn't 0" {
@@ -352,11 +352,23 @@ test "prices are refused above their limits, or without an adult price" {
 
 test "a row that has only prices isn't taken for a blank one" {
   rooms = [RoomForm { name: "Hanok", seats: 12 }, RoomForm { prices: PricesForm { adult: "1" } }]
-  expect with_rooms(party_of([]), rooms) fails Refusal { message: "Each room needs a name." }
+  expect with_rooms(party_of([]), rooms, "") fails Refusal { message: "Each room needs a name." }
 }
 
 test "saving the rooms' form unchanged changes no room" (rooms: [Room; 2]) {
   var party = Party { rooms }
   for index, edit room in party.rooms { room.name = "Room {index}" }
-  expect with_rooms(party, party.rooms.map(room => room_form(party, room))) == party
+  expect with_rooms(party, party.rooms.map(room => room_form(party, room)), "") == party
+}
+
+test "a budget is from 0 to its limit, or blank, and needs a price for every room" {
+  (priced, unpriced) = (
+    RoomForm { name: "Hanok", seats: 12, prices: PricesForm { adult: "0" } },
+    RoomForm { name: "Garden", seats: 12 },
+  )
+  before = with_rooms(party_of([]), [priced], "1,000,000,000,000")
+  expect before.budget == 1_000_000_000_000 and with_rooms(before, [priced], "0").budget == 0
+  expect with_rooms(before, [unpriced], " ").budget is none
+  expect with_rooms(before, [priced], each("1,000,000,000,001", "-1", "5.5")) fails Refusal { .. }
+  expect with_rooms(before, [priced, unpriced], "0") fails Refusal { .. }
 }

@@ -1,1 +1,1 @@
-.cost { font-weight: 600; font-variant-numeric: tabular-nums }
+.cost { display: inline-flex; flex-wrap: wrap; align-items: baseline; gap: 0 0.4rem; font-weight: 600; font-variant-numeric: tabular-nums }

@@ -4,8 +4,9 @@ aside { --gap: 0.8rem }
 .count { font-weight: 600 }
 .spending { display: flex; flex-wrap: wrap; align-items: baseline; justify-content: space-between; gap: 0 0.75rem; font-size: 0.875rem }
 .spending strong { font-size: 1.15rem }
-.why, .outgrown, .follow { font-size: 0.875rem }
-.follow { align-self: start; justify-self: start }
+.why, .outgrown, .follow, .budget { font-size: 0.875rem }
+.budget { margin-top: -0.5rem }
+.follow, .budget { align-self: start; justify-self: start }
 
 .rooms-heading { padding-top: 0.7rem; border-top: 1px solid var(--border); font-size: 0.875rem }
 .rooms { display: grid; gap: 2px }

@@ -1,5 +1,5 @@
 // The panel that names the room, says why, and lets the parents try the others.
-import ../rules/costs { cost_in }
+import ../rules/costs { cost_in, over_budget }
 import ../rules/guests { headcount }
 import ../rules/party { HouseholdId, Room }
 import ../rules/plan
@@ -16,8 +16,11 @@ live pick = plan.pick_of(state.current)
 
 fn set_pick(name: Text?) { state.change(it => it.chosen_room = copy name) }
 
+// Both are in the rooms' form.
+type Editing = rooms | budget
+
 pub view Recommendation(considered: [HouseholdId]) {
-  var is_editing = false
+  var editing: Editing? = none
 
   <aside id="recommendation" class="card stack" aria-label="Recommendation">
     <div class="stack verdict" aria-live="polite" tabindex="-1">
@@ -35,10 +38,13 @@ pub view Recommendation(considered: [HouseholdId]) {
         <button class="link follow" on.click={set_pick(none)}>"Follow the recommendation"</button>
       }
     </div>
+    <button class="link budget" on.click={@editing = :budget}>
+      if state.current.budget is none { "Set a budget" } else { "Change the budget" }
+    </button>
     <FloorPlan considered={considered}/>
     <div class="row rooms-heading">
       <strong>"Try another room"</strong>
-      <button class="link end" on.click={@is_editing = true}>"Edit rooms"</button>
+      <button class="link end" on.click={@editing = :rooms}>"Edit rooms"</button>
     </div>
     <div class="rooms" role="group" aria-label="Try another room">
       for index, room in state.current.rooms.sorted_by(room => room.seats) key index {
@@ -52,7 +58,7 @@ pub view Recommendation(considered: [HouseholdId]) {
     <span>{outcome_text(state.proposal)}</span>
     <Cost amount={state.proposal.cost}/>
   </button>
-  if @is_editing { <RoomsEditor on.close={@is_editing = false}/> }
+  if @editing is some(part) { <RoomsEditor starts_at_budget={part == :budget} on.close={@editing = none}/> }
 }
 
 view Verdict(recommended: Room) {
@@ -97,10 +103,18 @@ view NoRoom() {
 
 view Spending() {
   cost = state.proposal.cost else return
+  over = over_budget(state.current, cost)
 
   <p class="spending">
     <strong>{won(cost)}</strong>
     if state.proposal.recommended is none { <span>"at {state.proposal.room.name}'s prices"</span> }
+    if state.current.budget is some(budget) {
+      if over > 0 {
+        <span class="danger">"{won(over)} over your {won(budget)} budget"</span>
+      } else {
+        <span class="success">"{won(budget - cost)} left of your {won(budget)} budget"</span>
+      }
+    }
   </p>
 }
 

@@ -14,10 +14,11 @@ fn current_rows() -> List<RoomRow> {
   })
 }
 
-pub view RoomsEditor(on.close) {
+pub view RoomsEditor(starts_at_budget: Bool, on.close) {
   var rows = current_rows()
+  var budget = state.current.budget?.with_commas() else ""
   live forms = @rows.map(row => copy row.room)
-  live outcome = (Outcome.edited(with_rooms(state.current, @forms))) catch refusal {
+  live outcome = (Outcome.edited(with_rooms(state.current, @forms, @budget))) catch refusal {
     :refused(refusal.message)
   }
 
@@ -65,6 +66,20 @@ pub view RoomsEditor(on.close) {
         </button>
       </div>
     </div>
+    <label>
+      "Budget"
+      <input
+        aria-label="Budget"
+        placeholder="None"
+        inputmode="numeric"
+        autocomplete="off"
+        autofocus={starts_at_budget}
+        value={edit @budget}
+      />
+      <small>
+        "The most that you'd spend, in won. With a budget, every room needs an adult price."
+      </small>
+    </label>
   </Editor>
 }
 

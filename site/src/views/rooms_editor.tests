@@ -93,3 +93,23 @@ test "a price that breaks the rules is refused, and its room is named" {
   expect refusal(tab)
     == `Family meal's minimum of adults has to be a whole number from 0 to 12, not "13".`
 }
+
+test "the panel offers to set a budget, which is refused while a room has no adult price" {
+  set_time_limit(120s)
+  tab = open_tab("/")
+  tab.click("Start our list")
+  tab.click("Set a budget")
+  expect tab.is_focused("Budget")
+  tab.type("Adult price in room 1", "50,000")
+  tab.type("Budget", "500,000")
+  expect refusal(tab)
+    == "With a budget, every room needs an adult price, and Private dining room has none."
+  for place in 2..=4 { tab.type("Adult price in room {place}", "60000") }
+  tab.click("Save")
+  expect spending(tab) == "₩100,000 ₩400,000 left of your ₩500,000 budget"
+
+  tab.click("Change the budget")
+  expect tab.value("Budget") == "500,000"
+  tab.type("Adult price in room 3", "")
+  expect refusal(tab) == "With a budget, every room needs an adult price, and Small hall has none."
+}

@@ -46,3 +46,9 @@ pub fn tally(party: Party, names: Set<Text>, words: Str) -> List<Text> {
 
 // What the panel says of the cost, and of the budget if there's one.
 pub fn spending(tab: BrowserTab) -> Text { tab.texts(css(".spending")).join("") }
+
+pub fn set_budget(tab: BrowserTab, typed: Str) {
+  tab.click(css("button.budget"))
+  tab.type("Budget", typed)
+  tab.click("Save")
+}
