@@ -1,6 +1,8 @@
-// The page with a budget, in the sample.
 import test_tabs { BrowserTab, css, role }
-import ./steps { answer, open_sample, set_budget, spending, verdict }
+import ../rules/fixtures { party_of }
+import ../rules/party { HouseholdId, Party, Prices, Room, Seats }
+import ../rules/starts
+import ./steps { answer, open_party, open_sample, set_budget, spending, verdict }
 
 with test_tabs
 
@@ -25,6 +27,8 @@ test "one won less turns an answer that brings the cousins into one that costs a
   answer(tab, "Yes, it does")
   expect verdict(tab) == "Family meal: 7 people, 12 seats"
   expect spending(tab) == "₩360,000 ₩929,999 left of your ₩1,289,999 budget"
+  expect tab.texts(css(".remedy"))
+    == ["₩1,290,000 would bring everyone above the line, in Private dining room."]
 }
 
 test "essential guests who cost more than the budget all stay, and the page says how far over" {
@@ -70,8 +74,83 @@ test "a pick that's over budget takes those whom its minimum already pays for, a
   expect tab.is_visible("Your choice") and verdict(tab) == "Small hall: 8 people, 40 seats"
   expect spending(tab) == "₩1,425,000 ₩825,000 over your ₩600,000 budget"
   expect tab.count(css(`.guest[data-tip="Dongwook (Dongwook)"]`)) == 1
+  expect tab.texts(css(".why, .remedy")) == [
+    "This is the list that fits here. We'd recommend Family meal. It's the smallest room that holds the 10 people above your line within your budget.",
+    "₩510,000 would bring everyone above the line, in Family meal. That's within your budget.",
+  ]
 
   tab.click("Follow the recommendation")
   expect verdict(tab) == "Family meal: 11 people, 12 seats"
   expect spending(tab) == "₩570,000 ₩30,000 left of your ₩600,000 budget"
+}
+
+fn room(name: Str, seats: Seats, adult: Int) -> Room {
+  Room { name, seats, prices: Prices { adult } }
+}
+
+// Mom, Dad and the baby, and the Lees, who are four adults and worth a bigger room.
+fn with_the_lees(rooms: List<Room>) -> Party {
+  var party = Party { ..starts.blank(""), rooms }
+  lees = HouseholdId(1)
+  party.households[lees] = party_of([(1, :essential), (4, :wanted)]).household(lees)
+  party
+}
+
+test "a budget can recommend a larger room that's cheaper, and the panel says why" {
+  set_time_limit(120s)
+  tab = open_party(with_the_lees([
+    room("Hotel", 10, 100_000), room("Buffet", 30, 40_000), room("Garden", 30, 35_000),
+  ]))
+  expect (verdict(tab), spending(tab)) == ("Hotel: 7 people, 10 seats", "₩600,000")
+
+  set_budget(tab, "500,000")
+  expect verdict(tab) == "Garden: 7 people, 30 seats"
+  expect spending(tab) == "₩210,000 ₩290,000 left of your ₩500,000 budget"
+  expect tab.texts(css(".why, .remedy")) == [
+    "It's the smallest room that holds the 7 people above your line within your budget. Of those of its size that do as well, it's the cheapest for everyone above your line.",
+  ]
+
+  set_budget(tab, "50,000")
+  expect verdict(tab) == "Garden: 3 people, 30 seats"
+  expect spending(tab) == "₩70,000 ₩20,000 over your ₩50,000 budget"
+  expect tab.texts(css(".why, .remedy")) == [
+    "It seats your essential guests for the least, and no room seats them within your budget.",
+    "₩210,000 would bring everyone above the line, in Garden.",
+  ]
+  expect tab.texts(css(".result"))
+    == ["It's a dol for 3 people. Garden leaves out 4 people above your line, on your budget."]
+}
+
+test "the panel says what broke a tie, and gives no least budget if no room seats everyone" {
+  cuts = "It cuts the fewest people above your line, of the rooms that seat your essential guests within your budget."
+  over = "It seats your essential guests for the least, and no room seats them within your budget."
+  flat = Prices { adult: 0, fee: 50 }
+  (rooms, budget, why) = each<(List<Room>, Int, Text)>(
+    ([room("B", 2, 1), room("A", 6, 1)], 9, cuts),
+    ([room("B", 6, 1), room("A", 5, 2)], 9, "{cuts} Of those that do as well, it's the smallest."),
+    (
+      [room("A", 6, 1), room("B", 6, 1)],
+      9,
+      "{cuts} Another does just as well, but is listed later.",
+    ),
+    (
+      [Room { name: "B", seats: 6, prices: flat }, Room { name: "A", seats: 7, prices: flat }],
+      0,
+      "{over} Of those that cost the same, it cuts the fewest above your line.",
+    ),
+  )
+  tab = open_party(Party { ..with_the_lees(rooms), budget })
+  expect tab.texts(css(".verdict h2, .why, .remedy")) == ["A", why]
+}
+
+test "a list that no room holds says how far over budget it is too" {
+  party = Party {
+    ..party_of([(21, :essential), (1, :wanted)]),
+    rooms: [room("Hanok", 20, 100)],
+    budget: 2000,
+  }
+
+  tab = open_party(party)
+  expect spending(tab) == "₩2,100 at Hanok's prices ₩100 over your ₩2,000 budget"
+  expect tab.count(css(".guest")) == 21 and tab.count(css(".remedy")) == 0
 }

@@ -131,8 +131,10 @@ fn conclusion() -> Text {
   cut = people_cut(state.current, state.proposal.invited)
   fit = if cut == 0 {
     "has a seat for everyone"
-  } else {
+  } else if state.current.budget is none {
     "leaves out {people(cut)} above your line"
+  } else {
+    "leaves out {people(cut)} above your line, on your budget"
   }
 
   "It's a dol for {count}. {state.proposal.room.name} {fit}."

@@ -1,9 +1,11 @@
 // The panel that names the room, says why, and lets the parents try the others.
+import ../rules/advice { grounds }
 import ../rules/costs { cost_in, over_budget }
 import ../rules/guests { headcount }
 import ../rules/party { HouseholdId, Room }
 import ../rules/plan
 import ../state
+import ./budget { LeastBudget, grounds_text }
 import ./cost { Cost }
 import ./floor_plan { FloorPlan }
 import ./interview
@@ -80,7 +82,10 @@ view Verdict(recommended: Room) {
   <Spending/>
   <p class="why muted">
     if @pick == :kept and @room == recommended { "It's the recommended room too. " }
-    if @room != recommended {
+    if state.current.budget is some(budget) {
+      if @room != recommended { "This is the list that fits here. We'd recommend {recommended.name}. " }
+      {grounds_text(grounds(state.current, recommended, budget), @wanted_count)}
+    } else if @room != recommended {
       "We'd recommend {recommended.name}. This is the list that fits here."
     } else if @wanted_count <= @room.seats {
       "It's the smallest room that holds the {people(@wanted_count)} above your line."
@@ -88,6 +93,7 @@ view Verdict(recommended: Room) {
       "You have {people(@wanted_count)} above your line, and this is your largest room. Everyone essential has a seat."
     }
   </p>
+  if state.current.budget is some(budget) { <LeastBudget budget={budget}/> }
 }
 
 view NoRoom() {
