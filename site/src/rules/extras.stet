@@ -1,17 +1,18 @@
 // What one more invitation would bring.
+import ./costs { cost, cost_of }
 import ./groups { Group, groups, is_group }
 import ./guests { added_people, longer_list_has_more_people, people_brought, people_on }
 import ./obligations { Invited, honors_obligations, invite, obliges }
-import ./party { HouseholdId, Party, Room, Wish, has_set_wish, names_tell_rooms_apart }
+import ./party { Budget, HouseholdId, Party, Room, Wish, has_set_wish, names_tell_rooms_apart }
 import ./plan {
-  Plan, down_to, has_all_down_to, is_plan_of, largest_room, plan, recommended_room,
-  smallest_room_for,
+  Plan, down_to, has_all_down_to, is_plan_of, plan, recommended_room, smallest_room_for,
 }
 
 part proofs/extras
 
 // `room` would hold the list with the `added` people on it, and is none if no room would.
-pub data Extra { group: Group, added: Int, room: Room? }
+// `raised_budget` is what that list would cost there, if it's more than the budget.
+pub data Extra { group: Group, added: Int, room: Room?, raised_budget: Budget? }
 
 // Each group that's off the list, with those that bring the fewest people first.
 pub fn extras(party: Party, current: Plan) -> List<Extra> {
@@ -68,13 +69,30 @@ fn extra_for(party: Party, current: Plan, group: Group) -> Extra {
     seats_both(party, group, named, invite(party, current.invited, group))
   }
 
-  Extra { group, added, room }
+  Extra {
+    group,
+    added,
+    room,
+    raised_budget: if room is some(named) {
+      budget_for(party, current, group, named)
+    } else {
+      none
+    },
+  }
+}
+
+// A list that fits its room costs about a fifth of the largest budget at most.
+fn budget_for(party: Party, current: Plan, group: Group, room: Room) -> Budget? {
+  budget = try party.budget
+  needed = cost(party, room.budgeted_prices(), invite(party, current.invited, group))
+  if needed > budget { Budget(needed) } else { none }
 }
 
 // The last line means that a card only has an Invite button where that's proved to do as it says.
 spec fn is_right(party: Party, current: Plan, extra: Extra) -> Bool {
   extra.added == people_brought(party, current.invited, extra.group)
     and names_the_right_room(party, current, extra)
+    and asks_for_the_right_budget(party, current, extra)
     and if extra.room is some(room) { can_seat(party, extra.group, room) }
 }
 
@@ -88,62 +106,95 @@ spec fn names_the_right_room(party: Party, current: Plan, extra: Extra) -> Bool 
     and every room in party.rooms { room.seats < total or named.seats <= room.seats }
 }
 
-// Puts a group on the list, in the room that the parents were told it would need. It's only made
-// essential if other guests would otherwise take its seats. Returns the plan that results.
-pub fn invite_extra(edit party: Party, group: Group, room: Room) -> ignorable Plan {
+// It's the cost of today's list with the group and whom it obliges, just if that's over budget.
+spec fn asks_for_the_right_budget(party: Party, current: Plan, extra: Extra) -> Bool {
+  budget = party.budget else return extra.raised_budget is none
+  prices = extra.room?.prices else return extra.raised_budget is none
+  needed = cost_of(party, prices, invite(party, current.invited, extra.group))
+  if extra.raised_budget is some(raised) {
+    raised == needed and needed > budget
+  } else {
+    needed <= budget
+  }
+}
+
+// Puts a group on the list, with the room and the budget that the parents were told it would need.
+// It's only made essential if other guests would otherwise take its seats, or the money for them.
+// Returns the plan that results.
+pub fn invite_extra(
+  edit party: Party,
+  group: Group,
+  room: Room,
+  raised_budget: Budget?,
+) -> ignorable Plan {
   claim identical(result, plan(party))
   claim if can_seat(old party, group, room) {
     every id in group { result.invited.has(id) }
       and if names_tell_rooms_apart(old party) { result.room == room }
   }
 
-  // All that changes is the group's wish and the pick, which stays if it's already this room.
+  // All that changes is the group's wish, the budget if the button said so, and the pick, which
+  // stays if it's already this room.
   claim identical(party, Party {
     ..old party,
     households: party.households,
     chosen_room: party.chosen_room,
+    budget: party.budget,
   })
 
+  claim party.budget == if raised_budget is none { old party.budget } else { raised_budget }
   claim if (old party).chosen_room == room.name { party.chosen_room == room.name }
-  spec if_wanted = plan(with_wanted(old party, group, room)).invited
+  spec if_wanted = plan(with_wish(old party, group, :wanted, room, raised_budget)).invited
   spec gets_seats = every id in group { if_wanted.has(id) }
   claim has_set_wish(old party, party, group, if gets_seats { :wanted } else { :essential })
 
   spec before = party
-  party = with_wanted(party, group, room)
-  proof room_still_holds(before, party, group, :wanted, room)
-  proof lands_in_room(party, room)
-  as_wanted = plan(party)
-  if group.all(id => as_wanted.invited.has(id)) { return as_wanted }
-  prove not gets_seats
-  proof wish_gives_seats(before, party, group, :wanted)
+  hoped = with_wish(party, group, :wanted, room, raised_budget)
+  proof room_still_holds(before, hoped, group, :wanted, room)
+  proof lands_in_room(hoped, room)
+  as_wanted = plan(hoped)
+  if group.all(id => as_wanted.invited.has(id)) {
+    party = hoped
+    return as_wanted
+  }
 
-  spec hoped = party
-  party.set_wish(group, :essential)
+  prove not gets_seats
+
+  // With a budget, having more essential guests can change which room is recommended.
+  party = with_wish(party, group, :essential, room, raised_budget)
   proof room_still_holds(before, party, group, :essential, room)
-  proof recommendation_stays(hoped, party, group, room)
   proof lands_in_room(party, room)
   as_essential = plan(party)
-  proof wish_gives_seats(hoped, party, group, :essential)
+  proof wish_gives_seats(before, party, group, :essential)
   prove every id in group { as_essential.invited.has(id) }
   as_essential
 }
 
-fn with_wanted(take party: Party, group: Group, room: Room) -> Party {
+// Picks the room too, unless it's then the recommended one and wasn't picked already.
+fn with_wish(
+  take party: Party,
+  group: Group,
+  wish: Wish,
+  room: Room,
+  raised_budget: Budget?,
+) -> Party {
   claim identical(result, Party {
     ..party,
     households: result.households,
     chosen_room: result.chosen_room,
+    budget: result.budget,
   })
 
-  claim has_set_wish(party, result, group, :wanted)
+  claim result.budget == if raised_budget is none { party.budget } else { raised_budget }
+  claim has_set_wish(party, result, group, wish)
   claim result.chosen_room == room.name
     or (party.chosen_room != room.name
       and result.chosen_room is none
       and recommended_room(result) == room)
 
   var changed = Party { ..party, chosen_room: none }
-  changed.set_wish(group, :wanted)
+  if raised_budget is not none { changed.budget = raised_budget }
+  changed.set_wish(group, wish)
   if party.chosen_room == room.name or recommended_room(changed) != room {
     changed.chosen_room = room.name
   }
@@ -168,8 +219,14 @@ spec fn seats_both(party: Party, group: Group, room: Room, list: Invited) -> Boo
 pub data Forecast { room: Room, headcount: Int, cost: Int?, joining: Invited, leaving: Invited }
 
 // Tries the invitation on a copy of the party.
-pub fn forecast(party: Party, current: Plan, group: Group, room: Room) -> Forecast {
-  spec promised = plan(with_extra(party, group, room))
+pub fn forecast(
+  party: Party,
+  current: Plan,
+  group: Group,
+  room: Room,
+  raised_budget: Budget?,
+) -> Forecast {
+  spec promised = plan(with_extra(party, group, room, raised_budget))
   claim result.room == promised.room and result.headcount == promised.headcount
   claim result.cost == promised.cost
 
@@ -181,7 +238,7 @@ pub fn forecast(party: Party, current: Plan, group: Group, room: Room) -> Foreca
   }
 
   var imagined = copy party
-  after = invite_extra(edit imagined, group, room)
+  after = invite_extra(edit imagined, group, room, raised_budget)
   Forecast {
     room: after.room,
     headcount: after.headcount,
@@ -192,8 +249,8 @@ pub fn forecast(party: Party, current: Plan, group: Group, room: Room) -> Foreca
 }
 
 // The party as the Invite button leaves it.
-spec fn with_extra(party: Party, group: Group, room: Room) -> Party {
+spec fn with_extra(party: Party, group: Group, room: Room, raised_budget: Budget?) -> Party {
   var changed = party
-  invite_extra(edit changed, group, room)
+  invite_extra(edit changed, group, room, raised_budget)
   changed
 }

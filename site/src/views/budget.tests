@@ -84,6 +84,39 @@ test "a pick that's over budget takes those whom its minimum already pays for, a
   expect spending(tab) == "₩570,000 ₩30,000 left of your ₩600,000 budget"
 }
 
+fn on_card(tab: BrowserTab, name: Str) -> List<Text> {
+  tab.texts(css(".extra:has([aria-label$=\"nvite {name}\"]) :is(.effect, .money, button)"))
+}
+
+test "a card that would go over budget offers to raise it, which is one step for Undo" {
+  set_time_limit(120s)
+  tab = sample_with_budget("600,000")
+  tab.click(role(:tab, "One more?"))
+  expect on_card(tab, "Dongwook")
+    == ["Makes 11, which still fits", "₩570,000 ₩60,000 more than now", "Invite"]
+  expect on_card(tab, "Hana and Kevin") == [
+    "Makes 12, which still fits",
+    "₩630,000 ₩30,000 over budget ₩120,000 more than now",
+    "Raise the budget to ₩630,000 and invite",
+  ]
+  expect on_card(tab, "Sora's family") == [
+    "Makes 13, which needs Private dining room",
+    "₩1,075,000 ₩475,000 over budget ₩565,000 more than now",
+    "Raise the budget to ₩1,075,000 and invite",
+  ]
+
+  tab.click("Raise the budget to ₩1,075,000 and invite Sora's family")
+  expect verdict(tab) == "Private dining room: 13 people, 24 seats"
+  expect spending(tab) == "₩1,075,000 ₩0 left of your ₩1,075,000 budget"
+  expect tab.has_text(css(".toast"), "Your budget is now ₩1,075,000.")
+  tab.click("Undo")
+  expect verdict(tab) == "Family meal: 10 people, 12 seats"
+  expect spending(tab) == "₩510,000 ₩90,000 left of your ₩600,000 budget"
+
+  tab.click("Invite Dongwook")
+  expect spending(tab) == "₩570,000 ₩30,000 left of your ₩600,000 budget"
+}
+
 fn room(name: Str, seats: Seats, adult: Int) -> Room {
   Room { name, seats, prices: Prices { adult } }
 }

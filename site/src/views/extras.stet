@@ -3,7 +3,7 @@ import widgets/toasts
 import ../rules/extras { Extra, Forecast, extras, forecast, invite_extra }
 import ../rules/groups { Group }
 import ../rules/guests { headcount }
-import ../rules/party { Room }
+import ../rules/party { Budget, Room }
 import ../state
 import ./arrivals { Arrivals, Dots }
 import ./cost { Cost }
@@ -21,11 +21,12 @@ task forget_preview {
   @previewed = []
 }
 
-fn invite(take group: Group, take room: Room) {
+fn invite(take group: Group, take room: Room, raised_budget: Budget?) {
   before = copy state.proposal.invited
-  if not state.change(it => invite_extra(edit it, group, room)) { return }
-  news =
+  if not state.change(it => invite_extra(edit it, group, room, raised_budget)) { return }
+  var news =
     "Invited {group_name(state.current, group)}. It now comes to {outcome_text(state.proposal)}."
+  if raised_budget is some(budget) { news += " Your budget is now {won(budget)}." }
   displaced = headcount(state.current, before.difference(state.proposal.invited))
   if displaced == 0 {
     toasts.show(news, kind: :success)
@@ -54,7 +55,9 @@ pub view Extras() {
 }
 
 view ExtraCard(extra: Extra) {
-  live outcome = extra.room.map(room => forecast(state.current, state.proposal, extra.group, room))
+  live outcome = extra.room.map(
+    room => forecast(state.current, state.proposal, extra.group, room, extra.raised_budget)
+  )
 
   name = group_name(state.current, extra.group)
   first = state.current.household(extra.group[0])
@@ -62,7 +65,7 @@ view ExtraCard(extra: Extra) {
 
   <article
     class="card extra"
-    class.fits={extra.room == state.proposal.room}
+    class.fits={extra.room == state.proposal.room and extra.raised_budget is none}
     on.pointerenter={@previewed = extra.group}
     on.focusin={@previewed = extra.group}
     on.pointerleave={@previewed = []}
@@ -84,11 +87,14 @@ view ExtraCard(extra: Extra) {
       }
     </div>
     if extra.room is some(room) {
+      label = extra.raised_budget.map(budget => "Raise the budget to {won(budget)} and invite")
+        else "Invite"
       <button
-        aria-label="Invite {name}"
-        on.click={if event.click_count < 2 { invite(extra.group, room) }}
+        class.raise={extra.raised_budget is not none}
+        aria-label="{label} {name}"
+        on.click={if event.click_count < 2 { invite(extra.group, room, extra.raised_budget) }}
       >
-        "Invite"
+        {label}
       </button>
     }
     if not comes_alone {

@@ -35,34 +35,6 @@ proof fn wish_gives_seats(before: Party, after: Party, group: Group, wish: Wish)
   }
 }
 
-// If the recommended room had no seats for the group then it's the largest, and it still is once
-// the group is essential.
-proof fn recommendation_stays(before: Party, after: Party, group: Group, room: Room) {
-  require identical(after, Party { ..before, households: after.households })
-  require has_set_wish(before, after, group, :essential)
-  require not has_all_down_to(before, plan(before).invited, :wanted)
-  claim if before.chosen_room is none
-      and recommended_room(before) == room
-      and people_on(after, down_to(after, :essential)) <= room.seats {
-    recommended_room(after) == room
-  } by {
-    prove people_on(before, down_to(before, :wanted)) > room.seats
-    line_holds_as_many(before, after, group)
-  }
-}
-
-proof fn line_holds_as_many(before: Party, after: Party, group: Group) {
-  require has_set_wish(before, after, group, :essential)
-  require after.ties == before.ties and identical(after.circles, before.circles)
-
-  spec (earlier, later) = (down_to(before, :wanted), down_to(after, :wanted))
-  claim people_on(before, earlier) <= people_on(after, later)
-
-  wishes_change_no_list(before, after, group, :essential)
-  prove has_all_down_to(before, later, :wanted)
-  longer_list_has_more_people(before, earlier, later)
-}
-
 proof fn wishes_change_no_list(before: Party, after: Party, group: Group, wish: Wish) {
   require has_set_wish(before, after, group, wish)
   require after.ties == before.ties and identical(after.circles, before.circles)
