@@ -1,8 +1,8 @@
 // Harder use than the page is likely to get.
 import test_tabs { css, role }
 import ./rules/fixtures { add_circle, party_of, tie }
-import ./rules/party { CircleRule, Party, Wish }
-import ./views/steps { open_party, open_sample, verdict }
+import ./rules/party { CircleRule, Party, Prices, Wish }
+import ./views/steps { open_party, open_sample, set_budget, spending, verdict }
 
 with test_tabs
 
@@ -33,9 +33,22 @@ test "a very large party can be interviewed" {
   expect verdict(tab) == "Room for 135: 135 people, 135 seats"
 }
 
+test "a very large party can be interviewed on a budget" {
+  set_time_limit(120s)
+  var party = large_party()
+  for edit room in party.rooms { room.prices = Prices { adult: 50_000, fee: room.seats * 1000 } }
+  party.budget = 9_000_000
+  tab = open_party(party)
+  for _ in 0..5 { tab.click(css(".choice:last-child button")) }
+  tab.click(role(:tab, "One more?"))
+  expect verdict(tab) == "Room for 135: 135 people, 135 seats"
+  expect spending(tab) == "₩6,885,000 ₩2,115,000 left of your ₩9,000,000 budget"
+}
+
 test "clicking and typing at random breaks nothing" {
   set_time_limit(120s)
   tab = open_sample()
+  if each(false, true) { set_budget(tab, "600,000") }
   tab.click(role(:tab, each("People", "Interview", "Obligations", "One more?")))
   tab.run_random_steps(60)
 }

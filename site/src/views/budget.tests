@@ -84,6 +84,35 @@ test "a pick that's over budget takes those whom its minimum already pays for, a
   expect spending(tab) == "₩570,000 ₩30,000 left of your ₩600,000 budget"
 }
 
+test "a double click picks the room that it began on, though the panel then says more" {
+  set_time_limit(120s)
+  tab = sample_with_budget("600,000")
+  tab.resize(1280, 1200)
+  expect tab.bounding_box(css(".room:nth-child(4)")).height > 0.0
+  tab.double_click(css(".room:nth-child(4)"))
+  expect verdict(tab) == "Banquet hall: 7 people, 80 seats"
+}
+
+test "the largest amounts fit a small phone, in every section and in the rooms' form" {
+  set_time_limit(120s)
+  var party = starts.sample()
+  for edit it in party.rooms {
+    it.prices = Prices { adult: 100_000_000, fee: 100_000_000, minimum_adults: it.seats }
+  }
+
+  party.budget = each(1, 1_000_000_000_000)
+  tab = open_party(party)
+  tab.resize(320, 568)
+  for section in ["Interview", "One more?", "Guest list"] {
+    tab.click(role(:tab, section))
+    expect not tab.overflows_horizontally(css("html"))
+      and not tab.overflows_horizontally(css(".gist"))
+  }
+
+  tab.click("Change the budget")
+  expect not tab.overflows_horizontally(css("dialog .fields"))
+}
+
 fn on_card(tab: BrowserTab, name: Str) -> List<Text> {
   tab.texts(css(".extra:has([aria-label$=\"nvite {name}\"]) :is(.effect, .money, button)"))
 }

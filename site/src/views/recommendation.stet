@@ -130,11 +130,12 @@ view RoomButton(room: Room) {
   live invited = plan.propose(state.current, room)
   live left_out = plan.people_cut(state.current, @invited)
 
+  // A pick can make the panel taller, so the second half of a double click may land on another room.
   <button
     class="plain room"
     aria-pressed={state.proposal.room == room and not @is_too_small}
     disabled={@is_too_small}
-    on.click={set_pick(room.name)}
+    on.click={if event.click_count < 2 { set_pick(room.name) }}
   >
     <span class="size">"{room.seats}"<span class="sr-only">" seats"</span></span>
     <span class="name">

@@ -4,6 +4,7 @@
 
 .prices { grid-column: 1 / -1; display: grid; grid-template-columns: repeat(4, minmax(0, 1fr)); gap: 0.4rem }
 .prices label { gap: 0.15rem; color: var(--muted-foreground); font-size: 0.78rem }
+.prices input { font-size: 1rem }
 
 @media (max-width: 36rem) {
   .prices { grid-template-columns: repeat(2, minmax(0, 1fr)) }
