@@ -1,11 +1,11 @@
 // What one more invitation would bring.
-import ./costs { cost, cost_of }
+import ./costs { cost, cost_in, cost_of }
 import ./groups { Group, groups, is_group }
-import ./guests { added_people, longer_list_has_more_people, people_brought, people_on }
+import ./guests { added_people, headcount, longer_list_has_more_people, people_brought, people_on }
 import ./obligations { Invited, honors_obligations, invite, obliges }
 import ./party { Budget, HouseholdId, Party, Room, Wish, has_set_wish, names_tell_rooms_apart }
 import ./plan {
-  Plan, down_to, has_all_down_to, is_plan_of, plan, recommended_room, smallest_room_for,
+  Plan, down_to, has_all_down_to, is_plan_of, plan, planned_room, propose, smallest_room_for,
 }
 
 part proofs/extras
@@ -144,62 +144,75 @@ pub fn invite_extra(
 
   claim party.budget == if raised_budget is none { old party.budget } else { raised_budget }
   claim if (old party).chosen_room == room.name { party.chosen_room == room.name }
-  spec if_wanted = plan(with_wish(old party, group, :wanted, room, raised_budget)).invited
+  spec if_wanted = with_wish(old party, group, :wanted, room, raised_budget).invited
   spec gets_seats = every id in group { if_wanted.has(id) }
   claim has_set_wish(old party, party, group, if gets_seats { :wanted } else { :essential })
 
-  spec before = party
-  hoped = with_wish(party, group, :wanted, room, raised_budget)
-  proof room_still_holds(before, hoped, group, :wanted, room)
-  proof lands_in_room(hoped, room)
-  as_wanted = plan(hoped)
-  if group.all(id => as_wanted.invited.has(id)) {
-    party = hoped
-    return as_wanted
-  }
+  // It leads to the room and the list that a card works out.
+  spec tried = with_group(old party, group, room, raised_budget)
+  claim result.room == tried.room and result.invited == tried.invited
 
-  prove not gets_seats
+  was_picked = party.chosen_room == room.name
+  party = with_group(party, group, room, raised_budget).party
+  picked = plan(party)
+  if was_picked { return picked }
 
-  // With a budget, having more essential guests can change which room is recommended.
-  party = with_wish(party, group, :essential, room, raised_budget)
-  proof room_still_holds(before, party, group, :essential, room)
-  proof lands_in_room(party, room)
-  as_essential = plan(party)
-  proof wish_gives_seats(before, party, group, :essential)
-  prove every id in group { as_essential.invited.has(id) }
-  as_essential
+  // The pick isn't needed if the recommendation leads to the same plan.
+  unpicked = Party { ..party, chosen_room: none }
+  followed = plan(unpicked)
+  if followed != picked { return picked }
+  party = unpicked
+  followed
 }
 
-// Picks the room too, unless it's then the recommended one and wasn't picked already.
-fn with_wish(
-  take party: Party,
-  group: Group,
-  wish: Wish,
-  room: Room,
-  raised_budget: Budget?,
-) -> Party {
-  claim identical(result, Party {
-    ..party,
-    households: result.households,
-    chosen_room: result.chosen_room,
-    budget: result.budget,
-  })
+// A party with a room picked, and its plan's room and list.
+data Trial { party: Party, room: Room, invited: Invited }
 
-  claim result.budget == if raised_budget is none { party.budget } else { raised_budget }
-  claim has_set_wish(party, result, group, wish)
-  claim result.chosen_room == room.name
-    or (party.chosen_room != room.name
-      and result.chosen_room is none
-      and recommended_room(result) == room)
+fn with_group(party: Party, group: Group, room: Room, raised_budget: Budget?) -> Trial {
+  claim is_trial_of(party, group, room, raised_budget, result)
+  claim every id in group { result.invited.has(id) }
 
-  var changed = Party { ..party, chosen_room: none }
-  if raised_budget is not none { changed.budget = raised_budget }
-  changed.set_wish(group, wish)
-  if party.chosen_room == room.name or recommended_room(changed) != room {
-    changed.chosen_room = room.name
+  as_wanted = with_wish(party, group, :wanted, room, raised_budget)
+  if group.all(id => as_wanted.invited.has(id)) { return as_wanted }
+  with_wish(party, group, :essential, room, raised_budget)
+}
+
+fn with_wish(party: Party, group: Group, wish: Wish, room: Room, raised_budget: Budget?) -> Trial {
+  claim is_trial_of(party, group, room, raised_budget, result)
+  claim has_set_wish(party, result.party, group, wish)
+  claim if wish == :essential {
+    every id in group { result.invited.has(id) }
   }
 
-  changed
+  var changed = Party { ..copy party, chosen_room: room.name }
+  if raised_budget is not none { changed.budget = raised_budget }
+  changed.set_wish(group, wish)
+  planned = planned_room(changed)
+  invited = propose(changed, planned)
+  proof room_still_holds(party, changed, group, wish, room)
+  proof lands_in_room(changed, room)
+  proof wish_gives_seats(party, changed, group, wish)
+  Trial { party: changed, room: planned, invited }
+}
+
+spec fn is_trial_of(
+  before: Party,
+  group: Group,
+  room: Room,
+  raised: Budget?,
+  trial: Trial,
+) -> Bool {
+  identical(trial.party, Party {
+    ..before,
+    households: trial.party.households,
+    chosen_room: trial.party.chosen_room,
+    budget: trial.party.budget,
+  })
+    and trial.party.chosen_room == room.name
+    and trial.party.budget == (if raised is none { before.budget } else { raised })
+    and trial.room == planned_room(trial.party)
+    and identical(trial.invited, propose(trial.party, trial.room))
+    and if can_seat(before, group, room) and names_tell_rooms_apart(before) { trial.room == room }
 }
 
 // Whether one of the party's rooms holds a group, the essential guests and all that they oblige.
@@ -237,12 +250,11 @@ pub fn forecast(
       and result.leaving.has(id) == (current.invited.has(id) and not promised.invited.has(id))
   }
 
-  var imagined = copy party
-  after = invite_extra(edit imagined, group, room, raised_budget)
+  after = with_group(party, group, room, raised_budget)
   Forecast {
     room: after.room,
-    headcount: after.headcount,
-    cost: after.cost,
+    headcount: headcount(after.party, after.invited),
+    cost: cost_in(after.party, after.room, after.invited),
     joining: after.invited.difference(invite(party, current.invited, group)),
     leaving: current.invited.difference(after.invited),
   }

@@ -226,8 +226,9 @@ pub fn plan(party: Party) -> Plan {
   claim party.rooms.has(result.room)
   claim is_plan_of(party, result)
 
-  // What's proved of these two functions is then true of the plan that the page shows.
+  // What's proved of these functions is then true of the plan that the page shows.
   claim result.recommended == recommended_room(party)
+  claim result.room == planned_room(party)
   claim identical(result.invited, propose(party, result.room))
 
   // Nobody is left without a seat unless the parents are told that no room will do.
@@ -255,6 +256,11 @@ pub fn plan(party: Party) -> Plan {
     cost: cost_in(party, room, invited),
     invited,
   }
+}
+
+// The plan's room. With a budget the recommendation is slow to find, and a pick doesn't need it.
+pub fn planned_room(party: Party) -> Room {
+  chosen_room(party) else recommended_room(party) else largest_room(party)
 }
 
 // What other claims need to know of a plan that they're given.

@@ -16,13 +16,12 @@ proof fn room_still_holds(before: Party, after: Party, group: Group, wish: Wish,
 }
 
 proof fn lands_in_room(party: Party, room: Room) {
-  claim if plan(party) returns found
+  claim if planned_room(party) returns found
       and names_tell_rooms_apart(party)
       and party.rooms.has(room)
       and people_on(party, down_to(party, :essential)) <= room.seats
-      and (party.chosen_room == room.name
-        or (party.chosen_room is none and recommended_room(party) == room)) {
-    found.room == room
+      and party.chosen_room == room.name {
+    found == room
   }
 }
 
