@@ -36,7 +36,10 @@ test "a very large party can be interviewed" {
 test "a very large party can be interviewed on a budget" {
   set_time_limit(120s)
   var party = large_party()
-  for edit room in party.rooms { room.prices = Prices { adult: 50_000, fee: room.seats * 1000 } }
+  for edit room in party.rooms {
+    room.prices = Prices { adult: 50_000, fee: room.seats * 1000 }
+  }
+
   party.budget = 9_000_000
   tab = open_party(party)
   for _ in 0..5 { tab.click(css(".choice:last-child button")) }

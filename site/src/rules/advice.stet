@@ -1,6 +1,6 @@
 // What the panel tells parents who have a budget.
-import ./costs { cost }
-import ./guests { headcount }
+import ./costs { cost, cost_of }
+import ./guests { headcount, people_on }
 import ./party { Budget, Party, Room }
 import ./plan { Plan, Standing, down_to, people_cut, standing }
 
@@ -33,6 +33,28 @@ pub data Remedy { budget: Int, room: Room }
 
 // It's none if there's no budget, if nobody above the line is cut, or if no room seats them all.
 pub fn least_budget(party: Party, current: Plan) -> Remedy? {
+  spec above = down_to(party, :wanted)
+  claim (result is none)
+    == (party.budget is none
+      or people_cut(party, current.invited) == 0
+      or every room in party.rooms { room.seats < people_on(party, above) })
+
+  // It's what they'd all cost in a room that seats them, and no such room is cheaper.
+  claim if result is some(remedy) {
+    party.rooms.has(remedy.room)
+      and remedy.room.seats >= people_on(party, above)
+      and remedy.room.prices is some(prices)
+      and remedy.budget == cost_of(party, prices, above)
+  }
+
+  claim every room in party.rooms {
+    if result is some(remedy)
+        and room.seats >= people_on(party, above)
+        and room.prices is some(prices) {
+      remedy.budget <= cost_of(party, prices, above)
+    }
+  }
+
   if party.budget is none or people_cut(party, current.invited) == 0 { return none }
   wanted = down_to(party, :wanted)
   needed = headcount(party, wanted)

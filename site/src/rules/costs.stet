@@ -30,6 +30,25 @@ pub spec fn cost_of(party: Party, prices: Prices, invited: Invited) -> Int {
     + (prices.child else prices.adult) * aged_on(party, invited, :child)
 }
 
+pub proof fn longer_list_costs_more(
+  party: Party,
+  prices: Prices,
+  shorter: Invited,
+  longer: Invited,
+) {
+  require every id in shorter { longer.has(id) }
+  claim cost_of(party, prices, shorter) <= cost_of(party, prices, longer)
+}
+
+pub proof fn wishes_change_no_cost(before: Party, after: Party, prices: Prices, list: Invited) {
+  require after.households.keys() == before.households.keys()
+  require every id, household in before.households {
+    after.households.get(id)?.members == household.members
+  }
+
+  claim cost_of(after, prices, list) == cost_of(before, prices, list)
+}
+
 // `empty_meals` are those that nobody eats, and are only paid for to reach the minimum.
 pub type Item = fee | adults | empty_meals | children | babies
 pub data Charge { item: Item, count: Int, price: Int }

@@ -55,6 +55,10 @@ spec fn typed_names(rows: [MemberForm]) -> [Text] {
   rows.map(row => Text(unicode.trim(row.name))).filter(name => not looks_blank(name))
 }
 
+spec fn typed_ages(rows: [MemberForm]) -> [Age] {
+  rows.filter(row => not looks_blank(unicode.trim(row.name))).map(row => row.age)
+}
+
 pub fn HouseholdForm.shown_name(self) -> Text { copy @name else name_after(names_on(@members)) }
 
 pub fn household_form(party: Party, id: HouseholdId?) -> HouseholdForm {
@@ -120,6 +124,7 @@ fn read_members(edit party: Party, rows: [MemberForm]) -> List<Person> {
   claim identical(party, Party { ..old party, circles: party.circles })
   claim every other, kept in old party.circles { party.circles.get(other) == kept }
   claim if succeeds { result.map(person => person.name) == typed_names(rows) }
+  claim if succeeds { result.map(person => person.age) == typed_ages(rows) }
   claim if succeeds {
     result.size == rows.count(row => not looks_blank(unicode.trim(row.name)))
   }
@@ -127,6 +132,7 @@ fn read_members(edit party: Party, rows: [MemberForm]) -> List<Person> {
   var members = List<Person>()
   for done, member in rows {
     invariant members.map(person => person.name) == typed_names(rows[..done])
+    invariant members.map(person => person.age) == typed_ages(rows[..done])
     invariant members.size == rows[..done].count(row => not looks_blank(unicode.trim(row.name)))
 
     name = unicode.trim(member.name)
@@ -142,10 +148,12 @@ fn read_members(edit party: Party, rows: [MemberForm]) -> List<Person> {
   members
 }
 
-// It has the form's people. A name that's typed wins, and any other is the page's own.
+// It has the form's people, with their ages. A name that's typed wins, and any other is the page's
+// own.
 spec fn is_named_as_on(form: HouseholdForm, saved: Household) -> Bool {
   names = saved.members.map(person => person.name)
   names == typed_names(form.members)
+    and saved.members.map(person => person.age) == typed_ages(form.members)
     and if form.name is some(typed) and not looks_blank(unicode.trim(typed)) {
       saved.name == unicode.trim(typed)
     } else {

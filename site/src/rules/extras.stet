@@ -1,5 +1,5 @@
 // What one more invitation would bring.
-import ./costs { cost, cost_in, cost_of }
+import ./costs { cost, cost_in, cost_of, longer_list_costs_more, wishes_change_no_cost }
 import ./groups { Group, groups, is_group }
 import ./guests { added_people, headcount, longer_list_has_more_people, people_brought, people_on }
 import ./obligations { Invited, honors_obligations, invite, obliges }
@@ -65,20 +65,19 @@ fn extra_for(party: Party, current: Plan, group: Group) -> Extra {
     smallest_room_for(party, total)
   }
 
+  raised_budget = if room is some(named) { budget_for(party, current, group, named) } else { none }
+  spec longer = invite(party, current.invited, group)
   prove if is_plan_of(party, current) and room is some(named) {
-    seats_both(party, group, named, invite(party, current.invited, group))
+    seats_both(party, group, named, longer)
+      and is_paid_for(
+        party,
+        named,
+        if raised_budget is none { party.budget } else { raised_budget },
+        longer,
+      )
   }
 
-  Extra {
-    group,
-    added,
-    room,
-    raised_budget: if room is some(named) {
-      budget_for(party, current, group, named)
-    } else {
-      none
-    },
-  }
+  Extra { group, added, room, raised_budget }
 }
 
 // A list that fits its room costs about a fifth of the largest budget at most.
@@ -93,7 +92,10 @@ spec fn is_right(party: Party, current: Plan, extra: Extra) -> Bool {
   extra.added == people_brought(party, current.invited, extra.group)
     and names_the_right_room(party, current, extra)
     and asks_for_the_right_budget(party, current, extra)
-    and if extra.room is some(room) { can_seat(party, extra.group, room) }
+    and if extra.room is some(room) {
+      can_seat(party, extra.group, room)
+        and can_afford(party, extra.group, room, extra.raised_budget)
+    }
 }
 
 // It's today's room if the added people fit there, or else the smallest that they do fit in.
@@ -133,6 +135,11 @@ pub fn invite_extra(
       and if names_tell_rooms_apart(old party) { result.room == room }
   }
 
+  // An invitation never leaves the parents over budget, even if they were before.
+  claim if can_afford(old party, group, room, raised_budget) and names_tell_rooms_apart(old party) {
+    is_in_budget(party.budget, result.cost)
+  }
+
   // All that changes is the group's wish, the budget if the button said so, and the pick, which
   // stays if it's already this room.
   claim identical(party, Party {
@@ -151,6 +158,8 @@ pub fn invite_extra(
   // It leads to the room and the list that a card works out.
   spec tried = with_group(old party, group, room, raised_budget)
   claim result.room == tried.room and result.invited == tried.invited
+  claim result.headcount == headcount(tried.party, tried.invited)
+  claim result.cost == cost_in(tried.party, tried.room, tried.invited)
 
   was_picked = party.chosen_room == room.name
   party = with_group(party, group, room, raised_budget).party
@@ -171,6 +180,9 @@ data Trial { party: Party, room: Room, invited: Invited }
 fn with_group(party: Party, group: Group, room: Room, raised_budget: Budget?) -> Trial {
   claim is_trial_of(party, group, room, raised_budget, result)
   claim every id in group { result.invited.has(id) }
+  spec if_wanted = with_wish(party, group, :wanted, room, raised_budget).invited
+  spec gets_seats = every id in group { if_wanted.has(id) }
+  claim has_set_wish(party, result.party, group, if gets_seats { :wanted } else { :essential })
 
   as_wanted = with_wish(party, group, :wanted, room, raised_budget)
   if group.all(id => as_wanted.invited.has(id)) { return as_wanted }
@@ -190,6 +202,7 @@ fn with_wish(party: Party, group: Group, wish: Wish, room: Room, raised_budget: 
   planned = planned_room(changed)
   invited = propose(changed, planned)
   proof room_still_holds(party, changed, group, wish, room)
+  proof essentials_cost_no_more(party, changed, group, wish, room)
   proof lands_in_room(changed, room)
   proof wish_gives_seats(party, changed, group, wish)
   Trial { party: changed, room: planned, invited }
@@ -213,11 +226,32 @@ spec fn is_trial_of(
     and trial.room == planned_room(trial.party)
     and identical(trial.invited, propose(trial.party, trial.room))
     and if can_seat(before, group, room) and names_tell_rooms_apart(before) { trial.room == room }
+    and if can_afford(before, group, room, raised) and names_tell_rooms_apart(before) {
+      is_paid_for(trial.party, room, trial.party.budget, trial.invited)
+    }
 }
 
 // Whether one of the party's rooms holds a group, the essential guests and all that they oblige.
 spec fn can_seat(party: Party, group: Group, room: Room) -> Bool {
   party.rooms.has(room) and any list: Invited { seats_both(party, group, room, list) }
+}
+
+// Whether it holds them within the budget that the button leaves.
+spec fn can_afford(party: Party, group: Group, room: Room, raised: Budget?) -> Bool {
+  party.rooms.has(room) and any list: Invited {
+    seats_both(party, group, room, list)
+      and is_paid_for(party, room, if raised is none { party.budget } else { raised }, list)
+  }
+}
+
+spec fn is_paid_for(party: Party, room: Room, budget: Budget?, list: Invited) -> Bool {
+  most = budget else return true
+  room.prices is some(prices) and cost_of(party, prices, list) <= most
+}
+
+spec fn is_in_budget(budget: Budget?, amount: Int?) -> Bool {
+  most = budget else return true
+  amount is some(paid) and paid <= most
 }
 
 spec fn seats_both(party: Party, group: Group, room: Room, list: Invited) -> Bool {
@@ -239,15 +273,19 @@ pub fn forecast(
   room: Room,
   raised_budget: Budget?,
 ) -> Forecast {
-  spec promised = plan(with_extra(party, group, room, raised_budget))
-  claim result.room == promised.room and result.headcount == promised.headcount
-  claim result.cost == promised.cost
+  claim if plan_after_invite(party, group, room, raised_budget) returns promised {
+    result.room == promised.room
+      and result.headcount == promised.headcount
+      and result.cost == promised.cost
+  }
 
   // Nobody comes on or goes off without being named, and nobody else is named.
   spec expected = invite(party, current.invited, group)
-  claim every id: HouseholdId {
-    result.joining.has(id) == (promised.invited.has(id) and not expected.has(id))
-      and result.leaving.has(id) == (current.invited.has(id) and not promised.invited.has(id))
+  claim if plan_after_invite(party, group, room, raised_budget) returns promised {
+    every id: HouseholdId {
+      result.joining.has(id) == (promised.invited.has(id) and not expected.has(id))
+        and result.leaving.has(id) == (current.invited.has(id) and not promised.invited.has(id))
+    }
   }
 
   after = with_group(party, group, room, raised_budget)
@@ -260,9 +298,8 @@ pub fn forecast(
   }
 }
 
-// The party as the Invite button leaves it.
-spec fn with_extra(party: Party, group: Group, room: Room, raised_budget: Budget?) -> Party {
-  var changed = party
+// The plan as the Invite button leaves it. Only claims call this.
+fn plan_after_invite(party: Party, group: Group, room: Room, raised_budget: Budget?) -> Plan {
+  var changed = copy party
   invite_extra(edit changed, group, room, raised_budget)
-  changed
 }

@@ -1,5 +1,5 @@
 // Recommends a room, and proposes a guest list for each room.
-import ./costs { cost, cost_in, cost_of, is_cost_in }
+import ./costs { cost, cost_in, cost_of, is_cost_in, longer_list_costs_more }
 import ./guests { headcount, people_on }
 import ./limits { Cap, Limits, fits, is_within }
 import ./obligations { Invited, brings, honors_obligations, invite }
@@ -50,6 +50,8 @@ spec fn is_at_least(wish: Wish, weakest: Wish) -> Bool {
 
 // How many of the people above the line a list leaves out.
 pub fn people_cut(party: Party, invited: Invited) -> Int {
+  claim result == people_on(party, down_to(party, :wanted).difference(invited))
+
   headcount(party, down_to(party, :wanted).difference(invited))
 }
 
@@ -76,6 +78,13 @@ pub data Standing { essentials_over: Int, people_cut: Int, seats: Int, cost_abov
 pub Standing is Ordered
 
 pub fn standing(party: Party, room: Room, budget: Budget) -> Standing {
+  claim room.prices is some(prices)
+    and result.essentials_over
+      == max(cost_of(party, prices, down_to(party, :essential)) - budget, 0)
+    and result.cost_above_line == cost_of(party, prices, down_to(party, :wanted))
+  claim result.seats == room.seats
+  claim result.people_cut == people_cut(party, propose(party, room))
+
   prices = room.budgeted_prices()
   Standing {
     essentials_over: max(cost(party, prices, down_to(party, :essential)) - budget, 0),
@@ -105,6 +114,13 @@ pub fn recommended_room(party: Party) -> Room? {
     room == largest_room(party) and every other in party.rooms { other.seats <= room.seats }
   }
 
+  claim if party.budget is some(budget) and result is some(room) {
+    every other in party.rooms {
+      other.seats < essential_count
+        or not is_ahead(standing(party, other, budget), standing(party, room, budget))
+    }
+  }
+
   essential = headcount(party, down_to(party, :essential))
   if essential > largest_room(party).seats { return none }
   if party.budget is some(budget) {
@@ -115,6 +131,17 @@ pub fn recommended_room(party: Party) -> Room? {
 
   wanted = max(essential, headcount(party, down_to(party, :wanted)))
   smallest_room_for(party, wanted) else largest_room(party)
+}
+
+// The code goes by the order of Standing's fields, so the claims spell that order out.
+spec fn is_ahead(first: Standing, second: Standing) -> Bool {
+  if first.essentials_over != second.essentials_over {
+    return first.essentials_over < second.essentials_over
+  }
+
+  if first.people_cut != second.people_cut { return first.people_cut < second.people_cut }
+  if first.seats != second.seats { return first.seats < second.seats }
+  first.cost_above_line < second.cost_above_line
 }
 
 // With a budget, a list may cost that much, or what its essential guests do if that's more.
@@ -183,6 +210,12 @@ pub fn propose(party: Party, room: Room) -> Invited {
     invited,
   )
   proof left_out_for_lack_of_space(party, seated, :if_space, limits, invited, invited)
+  proof {
+    if room.prices is some(prices) {
+      longer_list_costs_more(party, prices, down_to(party, :essential), invited)
+    }
+  }
+
   invited
 }
 
@@ -192,6 +225,9 @@ fn seated_above_line(party: Party, limits: Limits) -> Invited {
   claim has_all_down_to(party, result, :essential) and has_only_down_to(party, result, :wanted)
   claim is_within(party, result, limits) or identical(result, down_to(party, :essential))
   claim is_filled_in_turn(party, down_to(party, :essential), :wanted, limits, result)
+  claim if is_within(party, down_to(party, :wanted), limits) {
+    has_all_down_to(party, result, :wanted)
+  }
 
   wanted = down_to(party, :wanted)
   if fits(party, wanted, limits) { return wanted }
@@ -235,6 +271,24 @@ pub fn plan(party: Party) -> Plan {
   claim result.recommended is none or result.headcount <= result.room.seats
   claim (result.recommended is none)
     == every room in party.rooms { room.seats < headcount(party, down_to(party, :essential)) }
+
+  // Parents with a budget are always told a cost, and only the essential guests take it over.
+  claim if party.budget is some(budget) {
+    result.cost is some(amount)
+      and result.room.prices is some(prices)
+      and (amount <= budget or amount == cost_of(party, prices, down_to(party, :essential)))
+  }
+
+  // Unless they've picked a room, they're never over budget while one would keep them within it.
+  claim if party.budget is some(budget) and party.chosen_room is none {
+    every room in party.rooms {
+      if room.seats >= people_on(party, down_to(party, :essential))
+          and room.prices is some(prices)
+          and cost_of(party, prices, down_to(party, :essential)) <= budget {
+        result.cost is some(amount) and amount <= budget
+      }
+    }
+  }
 
   // A picked room is kept while it holds the essential guests. Without one, the plan follows the
   // recommendation, or else overflows by as little as it can.

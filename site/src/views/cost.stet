@@ -9,6 +9,8 @@ pub view Cost(amount: Int?) {
 
   <span class="cost">
     <span>{won(cost)}</span>
-    if over > 0 { <span class="badge danger over">"{won(over)} over budget"</span> }
+    if over > 0 {
+      <span class="badge danger over">"{won(over)} over budget"</span>
+    }
   </span>
 }

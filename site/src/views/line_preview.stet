@@ -19,7 +19,9 @@ pub view LinePreview(typed: Str) {
               <strong>{household.name}</strong>
               <span class="people">
                 for position, person in household.members key position {
-                  <span class="person" class.young={person.age != :adult}>{name_and_age(person)}</span>
+                  <span class="person" class.young={person.age != :adult}>
+                    {name_and_age(person)}
+                  </span>
                 }
               </span>
               <span class="size">{people(household.members.size)}</span>

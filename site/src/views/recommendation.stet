@@ -60,7 +60,9 @@ pub view Recommendation(considered: [HouseholdId]) {
     <span>{outcome_text(state.proposal)}</span>
     <Cost amount={state.proposal.cost}/>
   </button>
-  if @editing is some(part) { <RoomsEditor starts_at_budget={part == :budget} on.close={@editing = none}/> }
+  if @editing is some(part) {
+    <RoomsEditor starts_at_budget={part == :budget} on.close={@editing = none}/>
+  }
 }
 
 view Verdict(recommended: Room) {
@@ -83,7 +85,9 @@ view Verdict(recommended: Room) {
   <p class="why muted">
     if @pick == :kept and @room == recommended { "It's the recommended room too. " }
     if state.current.budget is some(budget) {
-      if @room != recommended { "This is the list that fits here. We'd recommend {recommended.name}. " }
+      if @room != recommended {
+        "This is the list that fits here. We'd recommend {recommended.name}. "
+      }
       {grounds_text(grounds(state.current, recommended, budget), @wanted_count)}
     } else if @room != recommended {
       "We'd recommend {recommended.name}. This is the list that fits here."
@@ -130,7 +134,8 @@ view RoomButton(room: Room) {
   live invited = plan.propose(state.current, room)
   live left_out = plan.people_cut(state.current, @invited)
 
-  // A pick can make the panel taller, so the second half of a double click may land on another room.
+  // A pick can make the panel taller, so the second half of a double click may land on another
+  // room.
   <button
     class="plain room"
     aria-pressed={state.proposal.room == room and not @is_too_small}

@@ -15,6 +15,31 @@ proof fn room_still_holds(before: Party, after: Party, group: Group, wish: Wish,
   }
 }
 
+proof fn essentials_cost_no_more(
+  before: Party,
+  after: Party,
+  group: Group,
+  wish: Wish,
+  room: Room,
+) {
+  require has_set_wish(before, after, group, wish)
+  require after.ties == before.ties and identical(after.circles, before.circles)
+
+  spec essential = down_to(after, :essential)
+  claim every list: Invited {
+    if seats_both(before, group, room, list) and room.prices is some(prices) {
+      cost_of(after, prices, essential) <= cost_of(before, prices, list)
+    }
+  } by {
+    wishes_change_no_list(before, after, group, wish)
+    prove has_all_down_to(after, list, :essential)
+    if room.prices is some(prices) {
+      longer_list_costs_more(after, prices, essential, list)
+      wishes_change_no_cost(before, after, prices, list)
+    }
+  }
+}
+
 proof fn lands_in_room(party: Party, room: Room) {
   claim if planned_room(party) returns found
       and names_tell_rooms_apart(party)
