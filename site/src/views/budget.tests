@@ -3,6 +3,7 @@ import ../rules/fixtures { party_of }
 import ../rules/party { HouseholdId, Party, Prices, Room, Seats }
 import ../rules/starts
 import ./steps { answer, open_party, open_sample, set_budget, spending, verdict }
+import ./wording { won }
 
 with test_tabs
 
@@ -144,6 +145,34 @@ test "a card that would go over budget offers to raise it, which is one step for
 
   tab.click("Invite Dongwook")
   expect spending(tab) == "₩570,000 ₩30,000 left of your ₩600,000 budget"
+}
+
+// Presses a button, and compares the panel with the cost that was shown and the button's own words.
+fn press_and_compare(tab: BrowserTab, holder: Str, budget: Str) {
+  shown = tab.texts(css("{holder} .cost > :first-child"))
+  label = tab.texts(css("{holder} button"))[0]
+  promised = label.strip_prefix("Raise the budget to ")?.strip_suffix(" and invite") else budget
+  tab.click(css("{holder} button"))
+  expect tab.texts(css(".spending strong")) == shown
+  expect spending(tab).ends_with(" your {promised} budget")
+  tab.click("Undo")
+}
+
+test "after an answer or an invitation, the cost is the one shown, and the budget is as it said" {
+  set_time_limit(120s)
+  budget = each(300_000, 1_100_000)
+  var party = Party { ..starts.sample(), budget }
+  for _, edit household in party.households {
+    if household.wish == :undecided and household.members.size == 2 { household.wish = :if_space }
+  }
+
+  tab = open_party(party)
+  (answers, shown) = (tab.count(css(".choice")), won(budget))
+  for place in 1..=answers { press_and_compare(tab, ".choice:nth-child({place})", shown) }
+  tab.click(role(:tab, "One more?"))
+  cards = tab.count(css(".extra"))
+  for place in 1..=cards { press_and_compare(tab, ".extra:nth-child({place})", shown) }
+  expect answers > 1 and cards > 10
 }
 
 fn room(name: Str, seats: Seats, adult: Int) -> Room {
