@@ -13,13 +13,13 @@ It's written in Stet, whose pages are experimental. This one has only been tried
 
 Start your own list, or try the sample family.
 
-1. **People.** List households, and circles such as cousins or coworkers. A circle takes all of its households at once, one on each line, and shows what it makes of them.
-2. **Interview.** Say whether this aunt means that one, whether a circle is all or none, and how much you want each group. The question that could add the most people comes first, and each answer shows what it would do, and who would lose a seat, before you give it.
+1. **People.** List households, with each person's age, and circles such as cousins or coworkers. A circle takes all of its households at once, one on each line, and shows what it makes of them.
+2. **Interview.** Say whether this aunt means that one, whether a circle is all or none, and how much you want each group. The question that could add the most people comes first, and each answer shows what it would do, what it would cost, and who would lose a seat, before you give it.
 3. **Obligations.** See the groups that must come together, and add or remove a tie by hand.
-4. **One more?** See whom each extra invitation brings, why, which room that would take, and who else would gain or lose a seat.
-5. **Guest list.** See why each household is on it, and copy it without the reasons.
+4. **One more?** See whom each extra invitation brings, why, which room that would take, what it would cost, and who else would gain or lose a seat.
+5. **Guest list.** See why each household is on it and what the bill comes to, and copy it without the reasons, ages or money.
 
-The recommended room is always alongside, with a dot for each guest. You can pick a room there, or give your own. The ⋯ menu saves everything to a file, which the first screen opens.
+The recommended room is always alongside, with a dot for each guest. You can pick a room there, give your own rooms and their prices, or set a budget. The ⋯ menu saves everything to a file, which the first screen opens.
 
 ## The rules
 
@@ -47,7 +47,7 @@ The brief left these open, so they were decided here.
 - A pick that's too small for the essential guests gives way to the recommendation, and returns when they fit again. Meanwhile the panel says how many seats short it is, even if no room is big enough. A room that's already too small can't be pressed.
 - No form gives two rooms, two circles or two households the same name. A file is refused if two rooms or two circles are spelled exactly alike.
 - Names are the same if they differ only in capitals, the width of their letters or gaps, or characters that don't show. A name with nothing to see is blank.
-- Invite, under "One more?", marks a group as worth a bigger room, and moves to the room that it named. That room becomes your pick, unless it's the recommended one and you hadn't picked it. If others would still take the seats, it marks the group as essential. It says if anyone lost a seat.
+- Invite, under "One more?", marks a group as worth a bigger room, and moves to the room that it named. That room becomes your pick, unless it's the recommended one and you hadn't picked it. If others would still take the seats or the money, it marks the group as essential. It says if anyone lost a seat.
 - A card under "One more?" gives the total and the room that Invite leads to. Its "+2" and its chain, like the outlines on the floor plan, are the group and whom it obliges. Apart from those, it counts and names any who would come on through spare seats, and any who would lose their seats. A list of more than four households is folded. A card that no room holds gives today's total plus its own.
 - On a circle's lines of new households, people are separated by a comma, by "&", or by the word "and" standing alone, in capitals or not. A household's name before a colon is kept as typed. If the people on a line have a "+" among them, or a number in round brackets, as in "(4)", "(4명)" or "(family of 4)", nothing is saved, and the page quotes the line and asks for each person's name. An ordinal, as in "(2nd cousin)", isn't a count. Full-width forms of the separators, the colon, "+" and the brackets count too, and "、" is a comma.
 - That rule has a limit: the page doesn't know what words mean. "The Parks", "The Parks: 4", "The Parks (4): Insook", "Hana; Kevin", "Hana/Kevin", "Minsu with his wife" and "하나와 케빈" each get one seat. The form for a single household takes each name as typed, so use it for a name that really has "and" or "+" in it. Lists that are already saved aren't read again.
@@ -92,22 +92,32 @@ These hold for any households, circles, ties and rooms. The claims are in site/s
 - An undecided or "only if we have to" household is only on a list if it's brought by one there that's essential, worth a bigger room or "if there's space" (plan.stet).
 - Each member of a household is a guest just when the household is invited. Nobody is a guest twice, and the headcount is the number of guests (guests.stet).
 - A list only overflows its room if the essential guests do, and then it has them and nobody else (plan.stet).
-- Spare seats go to those who are worth a bigger room, and then to "if there's space". Such a household is only left out if it doesn't fit beside the guests of the stronger wishes, and those of its own wish who bring no more people than it does (plan.stet, spare_seats.stet). Who goes first of two that bring equally many is only tested.
-- The guest list has each invited household once, with all of its members, and no other household. Its copy has one line for each, with no reason in it (invitations.stet). The copy's heading and the order of its lines are only tested.
+- Spare seats go to those who are worth a bigger room, and then to "if there's space". Such a household is only left out if it doesn't fit, in the seats or within a budget's limit, beside the guests of the stronger wishes, and those of its own wish who bring no more people than it does (plan.stet, spare_seats.stet). Who goes first of two that bring equally many is only tested.
+- The guest list has each invited household once, with all of its members and their ages, and no other household. Its copy has one line for each, with no reason, age or money in it (invitations.stet). The copy's heading and the order of its lines are only tested.
 - A tie or a circle that's given as a reason was really stated, and comes from a household earlier on the list (reasons.stet). That it's the strongest reason is only tested.
 - Each household is in one band: the strongest that brings it, or else that of its own wish (bands.stet). A band's count is only tested.
 
 ### The room
 
 - No room is recommended just when the essential guests exceed every room, and the plan is then for the largest. Otherwise, everyone on the list has a seat (plan.stet).
-- If some room holds everyone above the line, the smallest such room is recommended, and its list has them all. If none does, the largest is, as long as it holds the essential guests (plan.stet).
+- Without a budget, if some room holds everyone above the line, the smallest such room is recommended, and its list has them all. If none does, the largest is, as long as it holds the essential guests (plan.stet).
 - The plan is for the picked room while that holds the essential guests, and otherwise for the recommended one (plan.stet).
 - A pick counts as kept just while it holds the essential guests. Otherwise its shortfall is their number less its seats (plan.stet).
+
+### Costs and the budget
+
+- A list's cost is what the rule gives for its room's prices, and a room without prices gives none. The bill's items add up to that cost (costs.stet, plan.stet). How it's divided among them is only tested.
+- No room's list costs more than the budget, unless its essential guests alone do, and then it costs just what they do. All that's proved of the list above holds with a budget too, so none of them is dropped, no obligation is broken and no household is split (plan.stet).
+- With a budget, the plan always has a cost. Without a pick, it's within the budget if any room seats the essential guests within it (plan.stet). The amount over is the cost less the budget (costs.stet).
+- If a room has the seats and the budget has the money for everyone above the line, that room's list has them all (plan.stet).
+- With a budget, no room that seats the essential guests does better than the recommended one: by how far over they are, then the people cut, then its seats, then the cost of everyone above the line (plan.stet). That the first listed wins a tie, and the reason that the panel gives, are only tested.
+- The least budget is given just when there's a budget, someone above the line is cut and some room seats them all. It's what they'd all cost in the room that's named, which seats them, and no such room is cheaper (advice.stet). That setting it brings them all to that room, and that no lower budget does, are only tested, with no pick.
+- The limits on amounts, and that a budget needs prices for every room, are part of the types, so they're checked whenever a list is read or changed (party.stet). How an amount is read from a form is only tested.
 
 ### The interview
 
 - An answer is kept, and changes nothing else, except that yes to a tie takes back an earlier no. Every earlier obligation stands, unless the answer is a new rule for an all-or-none circle, and no question asks for one (interview.stet).
-- The preview behind an answer has the total and the room that the answer leads to, and just the households that would go off the list. It allows "Still" just when the households and the room stay the same (interview.stet).
+- The preview behind an answer has the total, the room and the cost that the answer leads to, and just the households that would go off the list. It allows "Still" just when the households and the room stay the same (interview.stet).
 - After any answer, the plan is for the picked room if that holds the essential guests. In a hand-edited list that has two rooms of that name, it may be for either (interview.stet).
 - The answers that a question offers are about that question (views/prompts.stet). That their labels say what they do is only tested.
 - A question's stake is the number of people who are off the list and would have to come if its households were invited. The questions are in order of their stakes (interview.stet).
@@ -116,20 +126,21 @@ These hold for any households, circles, ties and rooms. The claims are in site/s
 ### One more?
 
 - Every household that's off the list is on one card, with its whole group, and no other is on any. The card's "+2" is the number of people who are off the list and would have to come. Its room is today's if they fit, or else the smallest that holds the list with them (extras.stet).
-- Invite puts the whole group on the list, in the room that the card named. It changes only that group's wish and the pick, and keeps the pick if that's the named room. It only makes the group essential if it would otherwise be left off (extras.stet).
-- Landing in the named room needs the rooms' names to differ. That's proved of a new list, the rooms' form and an opened file (starts.stet, editing.stet). A list that's already in the browser isn't checked again.
-- The forecast behind a card has the total and the room that Invite leads to. It has just the households that would go off the list, and just those that would come on besides the group and whom it obliges (extras.stet).
+- Invite puts the whole group on the list, in the room that the card named. It changes only that group's wish, the pick, and the budget if the card asked for that, and keeps the pick if that's the named room. It only makes the group essential if it would otherwise be left off (extras.stet).
+- A card asks to raise the budget just when today's list, with the group and whom it obliges, would exceed it in that room, and asks for exactly that cost. After Invite, the budget is that or else unchanged, and the list is within it (extras.stet).
+- Landing in the named room, and so within the budget, needs the rooms' names to differ. That's proved of a new list, the rooms' form and an opened file (starts.stet, editing.stet). A list that's already in the browser isn't checked again.
+- The forecast behind a card has the total, the room and the cost that Invite leads to. It has just the households that would go off the list, and just those that would come on besides the group and whom it obliges (extras.stet).
 - The chain behind a card or a question has just the households that would have to come, each once (reasons.stet).
 
 ### Editing
 
 - Adding a tie keeps the others, and adds no other. Removing a household takes only itself and its own ties (party.stet, editing.stet).
-- Saving a household changes no other household, and no tie, room or circle that was there. Saving or removing a circle drops nobody, and changes no wish, tie or other circle. Saving the rooms changes only them and the pick, which follows its row (editing.stet).
-- A saved household has its form's wish, and just the people who are named on it. Of the people who were already listed, a saved circle has just those on its form (editing.stet). The circles on a household's form, a room's seats and when a form is refused are only tested.
-- A household's form opens with its people and its name, which follows them just if it's the page's own name for them. Saving gives it the name that was typed, or else the page's name for its new members, and a name that follows is the one that the form had to show (editing.stet). How the page words its own name, and that typing stops a name from following, are only tested.
-- Saving a circle adds one household for each line that its form read, with that name and those people, and no other household. The list grows by the form's total, and nothing is saved if a line can't be read (editing.stet). How a line is read, and that its first person joins the circle, are only tested.
+- Saving a household changes no other household, and no tie, room or circle that was there. Saving or removing a circle drops nobody, and changes no age, wish, tie or other circle. Saving the rooms changes only them, the budget and the pick, which follows its row (editing.stet).
+- A saved household has its form's wish, and just the people who are named on it, with their ages. Of the people who were already listed, a saved circle has just those on its form (editing.stet). The circles on a household's form, a room's seats and prices, the budget and when a form is refused are only tested.
+- A household's form opens with its people, their ages and its name, which follows them just if it's the page's own name for them. Saving gives it the name that was typed, or else the page's name for its new members, and a name that follows is the one that the form had to show (editing.stet). How the page words its own name, and that typing stops a name from following, are only tested.
+- Saving a circle adds one household for each line that its form read, with that name, those people and their ages, and no other household. The list grows by the form's total, and nothing is saved if a line can't be read (editing.stet). How a line is read, and that its first person joins the circle, are only tested.
 - A new household's id is in no tie, and a new circle's id has nobody in it. An opened file's circles have different names (editing.stet, starts.stet). That a good file opens is only tested.
-- Changing the baby's name renames just the member that the rule above says. Every other name, and every household's size, wish and circles, stay as they were, as do the ties and the rooms (editing.stet). That the same people are then invited is only tested.
+- Changing the baby's name renames just the member that the rule above says. Every other name, every age, and every household's size, wish and circles, stay as they were, as do the ties and the rooms (editing.stet). That the same people are then invited is only tested.
 
 The claims have their own definitions of being in a circle and of the order of wishes, and the code is proved to match them. They share `is_same_name` and `looks_blank` with the code, and those are only tested.
 
@@ -141,11 +152,11 @@ The groups come from a library's search, which isn't proved. Its answer has to p
 
 Besides what's named above:
 
-- On generated parties: that the obligations and the spare seats agree with slow models, that an interview ends without repeating itself, that a saved file opens as the same party, that saving an unchanged form changes no circle or plan, and that the baby's name doesn't change who's invited. Plans, groups, reasons and Invite are run on these too, which would show a panic or a hang.
-- On generated lines: that each person gets a seat however they're separated, that the total counts them all, and that a count is refused.
+- On generated parties: that the obligations, the spare seats, and each list, cost and recommendation under a budget agree with slow models, that prices and ages alone change no list or recommendation, that an interview ends without repeating itself, that a saved file opens as the same party, that saving an unchanged form changes no circle or plan, and that the baby's name doesn't change who's invited. Plans, groups, reasons and Invite are run on these too, which would show a panic or a hang.
+- On generated lines: that each person gets a seat however they're separated, and the age that's after their name, that the total counts them all, and that a count is refused.
 - On generated names: that a repeated name is noticed. The proofs count each entry once, so this is all that stops someone who's typed in twice from getting two seats.
-- By examples: how the forms are read, and that Invite only picks a room when it has to.
-- By page tests: what the page shows and what its buttons do, including that the page after an answer or Invite shows what that had said. They also cover undo, saving, two tabs at once, leaving a form, a phone's screen, a party of 450 and random clicking.
+- By examples: how the forms are read, that an older file opens and one with bad amounts doesn't, and that Invite only picks a room when it has to.
+- By page tests: what the page shows and what its buttons do, including that the page after an answer or Invite shows what that had said. They also cover undo, saving, two tabs at once, leaving a form, a phone's screen, a party of 450 with and without a budget, and random clicking.
 
 ## The code
 
