@@ -151,6 +151,7 @@ pub fn invite_extra(
 
   claim party.budget == if raised_budget is none { old party.budget } else { raised_budget }
   claim if (old party).chosen_room == room.name { party.chosen_room == room.name }
+  claim party.chosen_room == room.name or (party.chosen_room is none and result.recommended == room)
   spec if_wanted = with_wish(old party, group, :wanted, room, raised_budget).invited
   spec gets_seats = every id in group { if_wanted.has(id) }
   claim has_set_wish(old party, party, group, if gets_seats { :wanted } else { :essential })
@@ -166,10 +167,10 @@ pub fn invite_extra(
   picked = plan(party)
   if was_picked { return picked }
 
-  // The pick isn't needed if the recommendation leads to the same plan.
+  // The pick isn't needed if this room is recommended, and has the same plan without it.
   unpicked = Party { ..party, chosen_room: none }
   followed = plan(unpicked)
-  if followed != picked { return picked }
+  if followed.recommended != room or followed != picked { return picked }
   party = unpicked
   followed
 }

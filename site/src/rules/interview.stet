@@ -296,6 +296,8 @@ pub fn preview(party: Party, current: Plan, answer: Answer) -> Preview {
   var imagined = copy party
   record(edit imagined, answer)
   after = plan(imagined)
+  prove (after.invited == current.invited)
+    == every id: HouseholdId { after.invited.has(id) == current.invited.has(id) }
   Preview {
     leaving: current.invited.difference(after.invited),
     keeps_list_and_room: after.room == current.room and after.invited == current.invited,
