@@ -17,7 +17,7 @@ Start your own list, or try the sample family.
 2. **Interview.** Say whether this aunt means that one, whether a circle is all or none, and how much you want each group. The question that could add the most people comes first, and each answer shows what it would do, what it would cost, and who would lose a seat, before you give it.
 3. **Obligations.** See the groups that must come together, and add or remove a tie by hand.
 4. **One more?** See whom each extra invitation brings, why, which room that would take, what it would cost, and who else would gain or lose a seat.
-5. **Guest list.** See why each household is on it and what the bill comes to, and copy it without the reasons, ages or money.
+5. **Guest list.** See why each household is on it and what the bill comes to, take a household off once you've seen what that leads to, and copy the list without the reasons, ages or money.
 
 The recommended room is always alongside, with a dot for each guest. You can pick a room there, give your own rooms and their prices, or set a budget. The ⋯ menu saves everything to a file, which the first screen opens.
 
@@ -33,6 +33,7 @@ The recommended room is always alongside, with a dot for each guest. You can pic
 - No list costs more than the budget unless its essential guests alone do. Then it costs just what they do, says how far over, and drops none of them.
 - Saving money never breaks an obligation or splits a household.
 - After an answer or an invitation, the cost is the one that it showed, and the budget has changed only if the button said so.
+- After "Take off", that household is off the list, and the total, the room and the cost are those that it showed. One Undo puts everything back as it was.
 
 The brief left these open, so they were decided here.
 
@@ -73,6 +74,14 @@ The brief left these open, so they were decided here.
 - A card chooses its room by seats. It gives the cost that its button leads to, and the change from today's if both rooms have prices. If today's list, with the group and whom it obliges, would exceed the budget there, the button raises the budget to that cost and invites, in one step for Undo. Spare seats are then given out afresh, so the list may end up costing less than that.
 - The guest list shows ages and itemizes the bill, including meals that are only paid for to reach the minimum. Its copy has no money or ages in it.
 - A new list has no prices, and the sample has prices and no budget. An older list opens with the same plan, all adults, and no prices.
+
+### Taking a household off
+
+- Every row of the guest list has "Take off", except the parents' own. It asks first, in a dialog, so the rows have no figures to read past.
+- The dialog gives the total, the room and the cost, and the change from today's if both rooms have prices. It counts and names any others who would gain or lose a seat. A list of more than four households is folded.
+- The household is marked "Only if we have to", and nothing is deleted. The ties, the circles, the pick and the budget stay, and the room and the spare seats are worked out as after an answer. So the list may grow, or cost more. The page then says what changed.
+- An obligation outweighs a wish, so a household only comes off if those that bring it do. Any that would still bring it back, and are essential, worth a bigger room or "if there's space", are marked "Only if we have to" too. The dialog names each, with the wish that it has now. Nobody else's wish changes, so a household that stays off the list anyway keeps its own, and may bring this one back if it gets a seat later.
+- The parents' own household is never marked. If it would still bring the household, there's no list without them that honors the obligations. The dialog then shows the chain, and changes nothing.
 
 ## Known limits
 
