@@ -1,0 +1,83 @@
+import ./fixtures { Few, PricedSketch, Sketch, add_circle, ids, numbers, party_of, tie }
+import ./model { cost_slowly, list_slowly, recommend_slowly }
+import ./party { Wish }
+
+fn without(party: Party, number: Int) -> Trim {
+  take_off(party, plan(party), HouseholdId(number)) else panic("it couldn't be taken off")
+}
+
+fn wishes(party: Party) -> List<Wish> { party.households.map((_, household) => household.wish) }
+
+test "those who only came with a household go with it, and keep their wishes" {
+  var party = party_of([(3, :essential), (2, :essential), (2, :undecided), (5, :if_space)])
+  party.ties = [tie(1, 2)]
+  trim = without(party, 1)
+  expect wishes(trim.party) == [:essential, :if_obliged, :undecided, :if_space]
+  expect numbers(trim.leaving) == [2] and numbers(trim.gaining) == [3] and trim.bringers.is_empty()
+}
+
+test "whoever brings a household comes off with it, down a chain or round a circle" {
+  var party = party_of([
+    (1, :essential), (1, :essential), (1, :undecided), (1, :wanted), (1, :if_space), (1, :wanted),
+  ])
+  party.ties = [tie(1, 2), tie(2, 3), tie(3, 5)]
+  add_circle(edit party, :all_or_none, [(3, 0), (4, 0)])
+  trim = without(party, 3)
+  expect trim.bringers == ids([1, 4]) and numbers(trim.plan.invited) == [0, 5]
+  expect wishes(trim.party)
+    == [:essential, :if_obliged, :undecided, :if_obliged, :if_obliged, :wanted]
+}
+
+test "a household that's off the list is only marked if the freed seats would let it bring this one" {
+  (size, wish) = each<(Int, Wish)>((5, :if_obliged), (6, :if_space))
+  var party = party_of([(3, :essential), (2, :undecided), (4, :wanted), (size, :if_space)])
+  party.ties = [tie(2, 1), tie(3, 1)]
+  expect numbers(plan(party).invited) == [0, 1, 2]
+  trim = without(party, 1)
+  expect wishes(trim.party) == [:essential, :if_obliged, :if_obliged, wish]
+  expect numbers(trim.plan.invited) == [0] and numbers(trim.leaving) == [2]
+}
+
+test "the parents can't be taken off, and nor can those whom they bring" {
+  var party = party_of([(3, each(Wish.essential, :if_space)), (1, :undecided), (1, :wanted)])
+  party.ties = [tie(0, 1), tie(1, 2)]
+  expect take_off(party, plan(party), HouseholdId(each(0, 1, 2))) is none
+}
+
+test "any household comes off unless the parents bring it, and only its bringers are marked" (
+  sketch: Sketch,
+  choice: Few,
+) {
+  var party = sketch.party()
+  party.chosen_room = party.rooms.get(choice)?.name
+  current = plan(party)
+  for id in current.invited {
+    trim = take_off(party, current, id) else {
+      expect invite(party, Set(), [own_household]).has(id)
+      continue
+    }
+
+    expect not plan(trim.party).invited.has(id)
+    expect Set.of(trim.bringers).size == trim.bringers.size and not trim.bringers.has(id)
+    var restored = copy trim.party
+    for from in [id] + trim.bringers {
+      expect invite(party, Set(), [from]).has(id)
+      restored.household(from).wish = party.household(from).wish
+    }
+
+    expect restored == party
+  }
+}
+
+test "with a budget, what's left is the slow model's room, list and cost" (sketch: PricedSketch) {
+  party = sketch.party()
+  budget = party.budget else panic("the sketch has a budget")
+  current = plan(party)
+  for id in current.invited {
+    trim = take_off(party, current, id) else continue
+    expect trim.plan.recommended == recommend_slowly(trim.party, budget)
+    list = list_slowly(trim.party, trim.plan.room)
+    expect trim.plan.invited == list and not list.has(id)
+    expect trim.plan.cost == cost_slowly(party, trim.plan.room, list)
+  }
+}
