@@ -5,9 +5,8 @@
 .added { padding: 0.45rem 0; border-radius: 10px; background: var(--warning-soft); color: var(--warning); font-size: 1.15rem; font-weight: 700; text-align: center }
 .fits .added { background: var(--success-soft); color: var(--success) }
 .effect { color: var(--muted-foreground); font-size: 0.875rem }
-.money { display: flex; flex-wrap: wrap; align-items: baseline; gap: 0 0.5rem; font-size: 0.875rem }
+.extra :global(.money) { font-size: 0.875rem }
 .raise { max-width: 12.5rem; height: auto; padding-block: 0.35rem; white-space: normal }
-.change { color: var(--muted-foreground) }
 .chain, .extra :global(.seat-changes) { grid-column: 2 / -1 }
 
 @media (max-width: 36rem) {

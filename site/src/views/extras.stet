@@ -6,7 +6,7 @@ import ../rules/guests { headcount }
 import ../rules/party { Budget, Room }
 import ../state
 import ./arrivals { Arrivals, Dots }
-import ./cost { Cost }
+import ./cost { NewCost }
 import ./navigation
 import ./seat_changes { SeatChanges }
 import ./wording { group_name, outcome_text, people, won }
@@ -77,14 +77,7 @@ view ExtraCard(extra: Extra) {
         "{name} " if comes_alone { <Dots household={first}/> }
       </h3>
       <p class="effect">{effect(extra, @outcome)}</p>
-      if @outcome?.cost is some(cost) {
-        <p class="money">
-          <Cost amount={cost}/>
-          if state.proposal.cost is some(today) {
-            <span class="change">{change_text(cost - today)}</span>
-          }
-        </p>
-      }
+      if @outcome?.cost is some(cost) { <NewCost amount={cost}/> }
     </div>
     if extra.room is some(room) {
       label = extra.raised_budget.map(budget => "Raise the budget to {won(budget)} and invite")
@@ -111,9 +104,4 @@ fn effect(extra: Extra, outcome: Forecast?) -> Text {
   after = outcome else return "Makes {state.proposal.headcount + extra.added}, which no room holds"
   fit = if after.room == state.proposal.room { "still fits" } else { "needs {after.room.name}" }
   "Makes {after.headcount}, which {fit}"
-}
-
-fn change_text(change: Int) -> Text {
-  if change == 0 { return "Same as now" }
-  "{won(change.abs())} {if change > 0 { "more" } else { "less" }} than now"
 }

@@ -4,8 +4,10 @@ import icons { Icon }
 import extra/data_table
 import widgets/toasts
 import ../rules/invitations { invitations, lines_to_send }
+import ../rules/party { HouseholdId, own_household }
 import ../state
 import ./bill { Bill }
+import ./take_off { TakeOff }
 import ./wording { name_and_age, outcome_text, reason_text }
 
 data Row { id: Int, name: Text, members: Text, why: Text, size: Int }
@@ -34,11 +36,13 @@ action copy_list() {
 }
 
 pub view GuestList() {
+  var asked_about: HouseholdId? = none
   live columns = [
     data_table.column("name", "Household", cell_class: "wrap"),
     data_table.column("members", "Who", cell_class: "wrap"),
     data_table.column("why", "Why", cell_class: "wrap"),
     data_table.column("size", "Seats", width: 80),
+    data_table.actions_column("Changes", width: 100),
   ]
   live table = data_table.table(@rows, row => "{row.id}", @columns, is_paged: false)
 
@@ -52,7 +56,21 @@ pub view GuestList() {
         <Icon name={icons.clipboard_list}/>"Copy the list"
       </button>
     </header>
-    <data_table.Table table={@table} label="Guest list" empty="Nobody is invited yet."/>
+    <data_table.Table table={@table} label="Guest list" empty="Nobody is invited yet.">
+      view cell(row, field) {
+        id = HouseholdId(row.id)
+        if field != "actions" {
+          {@table.cell_text(row, field)}
+        } else if id != own_household {
+          <button class="small" aria-label="Take off {row.name}" on.click={@asked_about = id}>
+            "Take off"
+          </button>
+        }
+      }
+    </data_table.Table>
   </section>
   if state.proposal.room.prices is some(prices) { <Bill prices={prices}/> }
+  if @asked_about is some(id) and state.proposal.invited.has(id) {
+    <TakeOff id={id} on.close={@asked_about = none}/>
+  }
 }

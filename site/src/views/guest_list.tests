@@ -14,10 +14,10 @@ test "the list gives each household's strongest reason, and its copy gives none"
   expect tab.is_visible("4 invitations, 5 people, Room for 10")
   expect tab.count(css(".bill")) == 0
   expect tab.texts(css("td")).filter(text => not text.is_empty()) == [
-    "House 1", "Person 1.0, Person 1.1", "Essential", "2",
-    "House 2", "Person 2.0", "Comes with House 1", "1",
+    "House 1", "Person 1.0, Person 1.1", "Essential", "2", "Take off",
+    "House 2", "Person 2.0", "Comes with House 1", "1", "Take off",
     "House 0", "Person 0.0", "If there's space", "1",
-    "House 3", "Person 3.0", "Circle 0: all or none", "1",
+    "House 3", "Person 3.0", "Circle 0: all or none", "1", "Take off",
   ]
 
   tab.click("Copy the list")

@@ -8,6 +8,7 @@ const most_unfolded_names = 4
 
 pub table SeatChange | words: Str {
   joining            | "would join through spare seats"
+  gaining            | "would gain a seat"
   leaving            | "would lose a seat"
 }
 

@@ -7,6 +7,10 @@ pub fn people(count: Int) -> Text { count.with_noun("person", "people") }
 pub fn seats(count: Int) -> Text { count.with_noun("seat", "seats") }
 pub fn won(amount: Int) -> Text { "₩{amount.with_commas()}" }
 
+pub fn more_or_less(change: Int) -> Text {
+  "{won(change.abs())} {if change > 0 { "more" } else { "less" }}"
+}
+
 pub fn member_names(household: Household) -> Text {
   household.members.map(person => copy person.name).join(", ")
 }

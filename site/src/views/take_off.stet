@@ -1,0 +1,69 @@
+// Shows what taking a household off the list leads to, and does it if the parents agree.
+import widgets/dialog
+import widgets/toasts
+import ../rules/guests { headcount }
+import ../rules/party { HouseholdId, Wish, own_household }
+import ../rules/trimming { Trim, take_off }
+import ../state
+import ./cost { NewCost }
+import ./seat_changes { SeatChanges }
+import ./wording { more_or_less, outcome_text, people, won }
+
+pub view TakeOff(id: HouseholdId, on.close) {
+  live name = state.current.households.get(id)?.name else ""
+  live outcome = take_off(state.current, state.proposal, id)
+
+  fn agree() {
+    trim = copy @outcome else return
+    message = news(@name, trim, state.proposal.cost)
+    on.close()
+    if state.change(it => it = copy trim.party) {
+      toasts.show(
+        message,
+        kind: if trim.leaving.is_empty() { :success } else { :warning },
+        duration: 12s,
+      )
+    }
+  }
+
+  <dialog.AlertDialog class="take-off" aria-labelledby="take-off-title" on.close={on.close()}>
+    if @outcome is some(trim) {
+      <div class="stack">
+        <h2 id="take-off-title">"Take {@name} off the list?"</h2>
+        <div>
+          <p class="result">"→ {outcome_text(trim.plan)}"</p>
+          if trim.plan.cost is some(cost) { <NewCost amount={cost}/> }
+        </div>
+        <SeatChanges change={:gaining} households={trim.gaining}/>
+        <SeatChanges change={:leaving} households={trim.leaving}/>
+        <p class="muted">"{@name} will stay under People, marked “{Wish.if_obliged.label}”."</p>
+      </div>
+      <footer>
+        <button on.click={on.close()}>"Cancel"</button>
+        <button class="primary" on.click={agree()}>"Take off"</button>
+      </footer>
+    } else {
+      <div class="stack">
+        <h2 id="take-off-title">"{@name} can't be taken off"</h2>
+        <p>"{state.current.household(own_household).name} brings them."</p>
+      </div>
+      <footer><button on.click={on.close()}>"Close"</button></footer>
+    }
+  </dialog.AlertDialog>
+}
+
+fn news(name: Str, trim: Trim, earlier_cost: Int?) -> Text {
+  var text = "Took {name} off the list. It now comes to {outcome_text(trim.plan)}."
+  if trim.plan.cost is some(cost) {
+    text += match earlier_cost {
+      none => " It costs {won(cost)}."
+      some(earlier) if earlier == cost => " It still costs {won(cost)}."
+      some(earlier) => " It costs {won(cost)}, which is {more_or_less(cost - earlier)}."
+    }
+  }
+
+  (gained, lost) = (headcount(trim.party, trim.gaining), headcount(trim.party, trim.leaving))
+  if gained > 0 { text += " {people(gained)} gained a seat." }
+  if lost > 0 { text += " {people(lost)} lost a seat as well." }
+  text
+}
