@@ -107,6 +107,18 @@ spec fn is_stated(party: Party, reason: Reason, step: Tie) -> Bool {
   }
 }
 
+// A shortest chain from one household to another, with both ends. It's empty if there's none.
+pub fn chain(party: Party, first: HouseholdId, last: HouseholdId) -> List<Arrival> {
+  var steps = List<Arrival>(), sought = last
+  for arrival in reverse arrivals(party, Set(), [first]) {
+    if arrival.household != sought { continue }
+    steps.push(arrival)
+    if arrival.reason is :tie(from) | :circle(_, from) { sought = from }
+  }
+
+  steps.reversed()
+}
+
 // Every household on a proposed list, each with the strongest reason that it's there.
 pub fn explain(party: Party, invited: Invited) -> List<Arrival> {
   claim if honors_obligations(party, invited) and has_only_down_to(party, invited, :if_space) {

@@ -3,11 +3,12 @@ import widgets/dialog
 import widgets/toasts
 import ../rules/guests { headcount }
 import ../rules/party { HouseholdId, Wish, own_household }
+import ../rules/reasons { chain }
 import ../rules/trimming { Trim, take_off }
 import ../state
 import ./cost { NewCost }
 import ./seat_changes { SeatChanges }
-import ./wording { more_or_less, outcome_text, people, won }
+import ./wording { few_names, more_or_less, outcome_text, people, reason_text, won }
 
 pub view TakeOff(id: HouseholdId, on.close) {
   live name = state.current.households.get(id)?.name else ""
@@ -36,6 +37,7 @@ pub view TakeOff(id: HouseholdId, on.close) {
         </div>
         <SeatChanges change={:gaining} households={trim.gaining}/>
         <SeatChanges change={:leaving} households={trim.leaving}/>
+        if not trim.bringers.is_empty() { <Bringers name={@name} bringers={trim.bringers}/> }
         <p class="muted">"{@name} will stay under People, marked “{Wish.if_obliged.label}”."</p>
       </div>
       <footer>
@@ -45,11 +47,43 @@ pub view TakeOff(id: HouseholdId, on.close) {
     } else {
       <div class="stack">
         <h2 id="take-off-title">"{@name} can't be taken off"</h2>
-        <p>"{state.current.household(own_household).name} brings them."</p>
+        <p>"They have to come if your own household does."</p>
+        <Chain id={id}/>
+        <p class="muted">
+          "First remove a tie under Obligations, or change a circle's rule under People."
+        </p>
       </div>
       <footer><button on.click={on.close()}>"Close"</button></footer>
     }
   </dialog.AlertDialog>
+}
+
+// This is never folded, since it may have essential guests in it.
+view Bringers(name: Str, bringers: [HouseholdId]) {
+  <div class="stack bringers">
+    <p>
+      "Inviting any of these means inviting {name}, so they'll be marked “{Wish.if_obliged.label}” too."
+    </p>
+    <ul>
+      for id in bringers key Int(id) {
+        household = state.current.household(id)
+        <li><strong>{household.name}</strong>" (now “{household.wish.label}”)"</li>
+      }
+    </ul>
+  </div>
+}
+
+view Chain(id: HouseholdId) {
+  <ol class="chain">
+    for arrival in chain(state.current, own_household, id) {
+      <li>
+        <strong>{state.current.household(arrival.household).name}</strong>
+        if reason_text(state.current, arrival.reason) is some(why) {
+          " " <small class="muted">{why}</small>
+        }
+      </li>
+    }
+  </ol>
 }
 
 fn news(name: Str, trim: Trim, earlier_cost: Int?) -> Text {
@@ -65,5 +99,7 @@ fn news(name: Str, trim: Trim, earlier_cost: Int?) -> Text {
   (gained, lost) = (headcount(trim.party, trim.gaining), headcount(trim.party, trim.leaving))
   if gained > 0 { text += " {people(gained)} gained a seat." }
   if lost > 0 { text += " {people(lost)} lost a seat as well." }
+  names = few_names([name] + trim.bringers.map(id => copy trim.party.household(id).name))
+  if not trim.bringers.is_empty() { text += " {names} are now “{Wish.if_obliged.label}”." }
   text
 }

@@ -1,5 +1,7 @@
 import test_tabs { BrowserTab, css, open_tab, role }
-import ./steps { open_sample, set_budget, spending, verdict }
+import ../rules/fixtures { add_circle, party_of, tie }
+import ../rules/party { Budget, Prices }
+import ./steps { open_party, open_sample, seated, set_budget, spending, tally, verdict }
 
 with test_tabs
 
@@ -142,4 +144,94 @@ test "a list without prices shows no cost, and free seats don't bring a househol
   expect tab.is_visible("Took The Lees off the list. It now comes to 3 people, Family meal.")
   tab.click("Copy the list")
   expect tab.copied() == "Guest list: 3 people, Family meal\n\nOur family (3): Mom, Dad, Baby"
+}
+
+test "a cousin takes the other cousins off, and the aunt who brings them, in one step for Undo" {
+  set_time_limit(120s)
+  tab = open_sample()
+  move(tab, "Aunt Eunhee", "Essential")
+  saved = tab.stored(:local, "dol")
+  expect verdict(tab) == "Private dining room: 23 people, 24 seats"
+  expect ask(tab, "Cousin Mina") == [
+    "→ 10 people, Family meal", "₩510,000 ₩780,000 less than now",
+    "11 people would lose a seat", "Aunt Eunhee", "Cousin Jiho", "Cousin Seoyeon", "Cousin Hyunwoo",
+  ]
+  expect tab.texts(css(".bringers li")) == ["Aunt Eunhee (now “Essential”)"]
+  confirm(tab)
+  expect listed(tab) == ["Our family", "Dad's parents", "Mom's parents", "Aunt Eunsook"]
+  expect tab.has_text(
+    css(".toast"),
+    "11 people lost a seat as well. Cousin Mina and Aunt Eunhee are now “Only if we have to”.",
+  )
+  expect wish_of(tab, "Aunt Eunhee") == "Only if we have to"
+  expect wish_of(tab, "Cousin Jiho") == "Not decided yet"
+  tab.click("Undo")
+  expect tab.stored(:local, "dol") == saved
+}
+
+test "a household that the parents bring can't come off, and the page shows why" {
+  set_time_limit(120s)
+  var party =
+    party_of([(3, :essential), (1, :wanted), (1, :undecided), (1, :undecided), (1, :undecided)])
+  party.ties = [tie(0, 4), tie(0, 3), tie(1, 2)]
+  add_circle(edit party, :all_or_none, [(3, 0), (1, 0)])
+  tab = open_party(party)
+  expect ask(tab, "House 1").is_empty() and tab.is_visible("House 1 can't be taken off")
+  expect tab.texts(css("dialog li"))
+    == ["House 0", "House 3 Comes with House 0", "House 1 Circle 0: all or none"]
+  expect tab.texts(css("dialog button")) == ["Close"]
+  tab.click("Close")
+  expect listed(tab).size == 5 and tab.is_disabled("Undo")
+}
+
+test "a change in cost needs prices in both rooms, and an outgrown pick comes back" {
+  set_time_limit(120s)
+  (priced, money) = each<(Int, List<Text>)>((0, ["₩8,000"]), (1, []))
+  var party = party_of([(8, :essential), (4, :essential)])
+  party.rooms[priced].prices = Prices { adult: 1000 }
+  party.chosen_room = "Room for 10"
+  tab = open_party(party)
+  expect ask(tab, "House 1") == ["→ 8 people, Room for 10"] + money
+  confirm(tab)
+  expect verdict(tab) == "Room for 10: 8 people, 10 seats" and tab.is_visible("Your choice")
+}
+
+test "the page says if no room would be big enough even then" {
+  set_time_limit(120s)
+  tab = open_party(party_of([(3, :essential), (18, :essential), (2, :essential)]))
+  expect ask(tab, "House 2") == ["→ 21 people, no room is big enough"]
+  confirm(tab)
+  expect tab.is_visible("2 invitations, 21 people, no room is big enough")
+}
+
+// The guest list needs Chromium, so the generated parties are left to the rule's tests.
+test "the page after Take off is what its dialog said, and Undo puts it all back" {
+  set_time_limit(120s)
+  var party = party_of([
+    (3, :essential), (2, :essential), (1, :if_obliged), (3, :wanted), (5, :wanted), (1, :if_space),
+    (2, :if_space),
+  ])
+  party.ties = [tie(1, 2), tie(6, 3)]
+  party.rooms[0].prices = Prices { adult: 1000 }
+  party.rooms[1].prices = Prices { adult: 900, fee: 2000 }
+  party.budget = each<Budget?>(none, 11_000)
+  party.chosen_room = each<Text?>(none, "Room for 20")
+  name = "House {each(1, 2, 3, 5)}"
+  tab = open_party(party)
+  (saved, before) = (tab.stored(:local, "dol"), seated(tab, party))
+  _ = ask(tab, name)
+  gaining = Set.of(tab.texts(css(".gaining li")))
+  leaving = Set.of(tab.texts(css(".leaving li")))
+  expect tab.texts(css("dialog .tally"))
+    == tally(party, gaining, "would gain a seat") + tally(party, leaving, "would lose a seat")
+  promise = tab.texts(css("dialog :is(.result, .cost)")).join(" ")
+
+  confirm(tab)
+  heading = tab.texts(css(".section-header p"))[0].cut_text(", ").1 else panic("no total")
+  expect promise == "→ {heading} {tab.texts(css(".total .cost"))[0]}"
+  after = seated(tab, party)
+  expect after.difference(before) == gaining and not leaving.has(name)
+  expect before.difference(after) == leaving.union(Set.of([name]))
+  tab.click("Undo")
+  expect tab.stored(:local, "dol") == saved
 }
