@@ -36,6 +36,7 @@ type Control =
   | room
   | follow
   | invite
+  | take_off
   | add_tie
   | remove_tie
   | ask_again
@@ -56,6 +57,7 @@ fn reach(tab: BrowserTab, control: Control) -> Text {
     :room => [css(".room:last-child")]
     :follow => [css(".room:last-child"), "Follow the recommendation"]
     :invite => [role(:tab, "One more?"), "Invite Dongwook"]
+    :take_off => [role(:tab, "Guest list"), "Take off Aunt Eunsook", css("dialog .primary")]
     :add_tie => [role(:tab, "Obligations"), "Add tie"]
     :remove_tie => [role(:tab, "Obligations"), css(".ties li:first-child button")]
     :ask_again => [role(:tab, "Obligations"), "Ask me again"]

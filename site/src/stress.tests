@@ -1,7 +1,7 @@
 // Harder use than the page is likely to get.
 import test_tabs { css, role }
 import ./rules/fixtures { add_circle, party_of, tie }
-import ./rules/party { CircleRule, Party, Prices, Wish }
+import ./rules/party { CircleRule, HouseholdId, Party, Prices, Wish }
 import ./views/steps { open_party, open_sample, set_budget, spending, verdict }
 
 with test_tabs
@@ -48,10 +48,25 @@ test "a very large party can be interviewed on a budget" {
   expect spending(tab) == "₩6,885,000 ₩2,115,000 left of your ₩9,000,000 budget"
 }
 
+test "a ring of 45 households comes off a very large party together" {
+  set_time_limit(120s)
+  var party = large_party()
+  party.ties = List.filled_by(45, n => tie(n + 1, (n + 1) % 45 + 1))
+  party.circles.retain((_, circle) => circle.rule != :all_or_none)
+  party.household(HouseholdId(1)).wish = :essential
+  tab = open_party(party)
+  tab.click(role(:tab, "Guest list"))
+  tab.click("Take off House 1")
+  expect tab.texts(css(".result, .leaving .tally"))
+    == ["→ 18 people, Room for 20", "219 people would lose a seat"]
+  tab.click(css("dialog .primary"))
+  expect verdict(tab) == "Room for 20: 18 people, 20 seats"
+}
+
 test "clicking and typing at random breaks nothing" {
   set_time_limit(120s)
   tab = open_sample()
   if each(false, true) { set_budget(tab, "600,000") }
-  tab.click(role(:tab, each("People", "Interview", "Obligations", "One more?")))
+  tab.click(role(:tab, each("People", "Interview", "Obligations", "One more?", "Guest list")))
   tab.run_random_steps(60)
 }

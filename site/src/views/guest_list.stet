@@ -46,7 +46,14 @@ pub view GuestList() {
   ]
   live table = data_table.table(@rows, row => "{row.id}", @columns, is_paged: false)
 
-  <section class="stack">
+  // Another tab may take the household off first. It mustn't be asked about again if it returns.
+  task forget_household {
+    run while @asked_about is some(id) and not state.proposal.invited.has(id)
+
+    @asked_about = none
+  }
+
+  <section id="guest-list" class="stack" tabindex="-1">
     <header class="section-header">
       <hgroup>
         <h2>"Guest list"</h2>
@@ -62,7 +69,7 @@ pub view GuestList() {
         if field != "actions" {
           {@table.cell_text(row, field)}
         } else if id != own_household {
-          <button class="small" aria-label="Take off {row.name}" on.click={@asked_about = id}>
+          <button class="small" aria-label="Take off {row.name}" on.click={if event.click_count < 2 { @asked_about = id }}>
             "Take off"
           </button>
         }

@@ -10,26 +10,33 @@ import ./cost { NewCost }
 import ./seat_changes { SeatChanges }
 import ./wording { few_names, more_or_less, outcome_text, people, reason_text, won }
 
+// Unlike a plain toast, this one goes when it's stopped.
+action announce(take message: Text, kind: toasts.Kind) {
+  restart if running
+
+  _ = await toasts.show_with_button(message, "OK", kind: kind, duration: 12s)
+}
+
 pub view TakeOff(id: HouseholdId, on.close) {
   live name = state.current.households.get(id)?.name else ""
   live outcome = take_off(state.current, state.proposal, id)
+
+  // On a phone, the news of the last household could cover this one's buttons.
+  task clear_news { announce.stop() }
 
   fn agree() {
     trim = copy @outcome else return
     message = news(@name, trim, state.proposal.cost)
     on.close()
+    Window.focus("guest-list")
     if state.change(it => it = copy trim.party) {
-      toasts.show(
-        message,
-        kind: if trim.leaving.is_empty() { :success } else { :warning },
-        duration: 12s,
-      )
+      announce(message, if trim.leaving.is_empty() { :success } else { :warning })
     }
   }
 
   <dialog.AlertDialog class="take-off" aria-labelledby="take-off-title" on.close={on.close()}>
     if @outcome is some(trim) {
-      <div class="stack">
+      <div class="stack details">
         <h2 id="take-off-title">"Take {@name} off the list?"</h2>
         <div>
           <p class="result">"→ {outcome_text(trim.plan)}"</p>
@@ -42,10 +49,12 @@ pub view TakeOff(id: HouseholdId, on.close) {
       </div>
       <footer>
         <button on.click={on.close()}>"Cancel"</button>
-        <button class="primary" on.click={agree()}>"Take off"</button>
+        <button class="primary" on.click={if event.click_count < 2 { agree() }}>
+          "Take off"
+        </button>
       </footer>
     } else {
-      <div class="stack">
+      <div class="stack details">
         <h2 id="take-off-title">"{@name} can't be taken off"</h2>
         <p>"They have to come if your own household does."</p>
         <Chain id={id}/>

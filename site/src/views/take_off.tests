@@ -1,6 +1,6 @@
 import test_tabs { BrowserTab, css, open_tab, role }
 import ../rules/fixtures { add_circle, party_of, tie }
-import ../rules/party { Budget, Prices }
+import ../rules/party { Budget, Prices, Wish }
 import ./steps { open_party, open_sample, seated, set_budget, spending, tally, verdict }
 
 with test_tabs
@@ -234,4 +234,66 @@ test "the page after Take off is what its dialog said, and Undo puts it all back
   expect before.difference(after) == leaving.union(Set.of([name]))
   tab.click("Undo")
   expect tab.stored(:local, "dol") == saved
+}
+
+test "an open dialog follows another tab's change, and closes for good if its household goes" {
+  set_time_limit(120s)
+  tab = open_sample()
+  _ = ask(tab, "Aunt Eunsook")
+  other = open_tab("/")
+  move(other, "Dongwook", "Essential")
+  expect tab.texts(css(".result")) == ["→ 8 people, Family meal"]
+  if each(true, false) {
+    confirm(tab)
+    expect verdict(other) == "Family meal: 8 people, 12 seats"
+    return
+  }
+
+  other.click(role(:tab, "People"))
+  other.click("Edit Aunt Eunsook")
+  other.click("Remove")
+  expect tab.count(css("dialog")) == 0
+  other.click("Undo")
+  expect tab.is_visible("Take off Aunt Eunsook") and tab.count(css("dialog")) == 0
+}
+
+test "a double click only asks, or only takes off one household" {
+  set_time_limit(120s)
+  tab = open_sample()
+  tab.resize(360, 740)
+  tab.click(role(:tab, "Guest list"))
+  tab.double_click("Take off Dad's parents")
+  expect tab.is_focused("Cancel") and tab.is_disabled("Undo")
+  tab.double_click(css("dialog .primary"))
+  expect tab.count(css("dialog")) == 0
+  expect listed(tab) == ["Our family", "Mom's parents", "Aunt Eunsook"]
+}
+
+test "the parents keep their place in a long list, and the focus stays on it" {
+  set_time_limit(120s)
+  tab = open_party(party_of(List.filled(40, (1, Wish.essential)), rooms: [40]))
+  tab.resize(each(360, 1280), 740)
+  _ = ask(tab, "House 25")
+  place = tab.bounding_box(css("#guest-list")).y
+  confirm(tab)
+  expect place < 0.0 and tab.bounding_box(css("#guest-list")).y == place
+  expect tab.is_focused(css("#guest-list"))
+}
+
+test "a small phone shows the buttons however many are named, with no old news over them" {
+  set_time_limit(120s)
+  var party = party_of(List.filled(19, (1, Wish.essential)), rooms: [20])
+  add_circle(edit party, :all_or_none, List.filled_by(17, n => (n + 2, 0)))
+  party.rooms[0].prices = Prices { adult: 100_000_000 }
+  party.budget = 1
+  tab = open_party(party)
+  tab.resize(320, 568)
+  _ = ask(tab, "House 1")
+  confirm(tab)
+  expect tab.count(css(".toast")) == 1 and not tab.overflows_horizontally(css("html"))
+  _ = ask(tab, "House 2")
+  expect tab.count(css(".toast")) == 0 and tab.count(css(".bringers li")) == 16
+  button = tab.bounding_box(css("dialog .primary"))
+  expect button.y + button.height <= 568.0
+    and not tab.overflows_horizontally(css("dialog .details"))
 }

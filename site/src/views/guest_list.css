@@ -1,0 +1,1 @@
+#guest-list { outline: none }
