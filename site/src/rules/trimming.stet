@@ -29,6 +29,12 @@ pub fn take_off(party: Party, current: Plan, id: HouseholdId) -> Trim? {
       and every from in trim.bringers { brings(party, from, id) }
   }
 
+  // It's never done while the parents are essential and bring this household.
+  claim if party.households.get(own_household)?.wish == :essential
+      and brings(party, own_household, id) {
+    result is none
+  }
+
   // Nobody comes on or goes off without being named, and nobody else is named.
   claim if result is some(trim) {
     every other: HouseholdId {
@@ -56,6 +62,8 @@ pub fn take_off(party: Party, current: Plan, id: HouseholdId) -> Trim? {
   // Each round frees some seats, which may go to another household that brings this one.
   var bringers = List<HouseholdId>()
   loop {
+    invariant not bringers.has(own_household)
+
     var trimmed = copy party
     trimmed.set_wish([id] + copy bringers, :if_obliged)
     after = plan(trimmed)

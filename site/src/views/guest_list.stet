@@ -69,7 +69,11 @@ pub view GuestList() {
         if field != "actions" {
           {@table.cell_text(row, field)}
         } else if id != own_household {
-          <button class="small" aria-label="Take off {row.name}" on.click={if event.click_count < 2 { @asked_about = id }}>
+          <button
+            class="small"
+            aria-label="Take off {row.name}"
+            on.click={if event.click_count < 2 { @asked_about = id }}
+          >
             "Take off"
           </button>
         }
