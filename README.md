@@ -79,8 +79,9 @@ The brief left these open, so they were decided here.
 
 - Every row of the guest list has "Take off", except the parents' own. It asks first, in a dialog, so the rows have no figures to read past.
 - The dialog gives the total, the room and the cost, and the change from today's if both rooms have prices. It counts and names any others who would gain or lose a seat. A list of more than four households is folded.
-- The household is marked "Only if we have to", and nothing is deleted. The ties, the circles, the pick and the budget stay, and the room and the spare seats are worked out as after an answer. So the list may grow, or cost more. The page then says what changed.
+- The household is marked "Only if we have to", and nothing is deleted. The ties, the circles, the pick and the budget stay, and the room and the spare seats are worked out as after an answer. So the list may grow, or cost more. The page then says what changed, in a notice that the next "Take off" clears.
 - An obligation outweighs a wish, so a household only comes off if those that bring it do. Any that would still bring it back, and are essential, worth a bigger room or "if there's space", are marked "Only if we have to" too. The dialog names each, with the wish that it has now. Nobody else's wish changes, so a household that stays off the list anyway keeps its own, and may bring this one back if it gets a seat later.
+- An open dialog follows another tab's changes, and closes if its household goes off the list.
 - The parents' own household is never marked. If it would still bring the household, there's no list without them that honors the obligations. The dialog then shows the chain, and changes nothing.
 
 ## Known limits
@@ -141,6 +142,13 @@ These hold for any households, circles, ties and rooms. The claims are in site/s
 - The forecast behind a card has the total, the room and the cost that Invite leads to. It has just the households that would go off the list, and just those that would come on besides the group and whom it obliges (extras.stet).
 - The chain behind a card or a question has just the households that would have to come, each once (reasons.stet).
 
+### Take off
+
+- The party that Take off gives has a list without that household, which honors every obligation. The total, the room and the cost behind the dialog are that party's. So are those who'd gain or lose a seat, with nobody missed or added (trimming.stet).
+- It marks that household "Only if we have to", along with the others that it reports, each of which brings it. Nothing else changes, so the members, ages, circles, ties, pick and budget stay (trimming.stet). That it only marks those who would have brought it back is only tested.
+- It never changes the parents' own household, and every essential household that doesn't bring this one keeps its seat (trimming.stet).
+- It's only refused for the parents' own household and those that it brings, and always is if the parents are essential (trimming.stet). The chain that's shown for that is only tested, as are that the search ends, that the button saves that party, and Undo.
+
 ### Editing
 
 - Adding a tie keeps the others, and adds no other. Removing a household takes only itself and its own ties (party.stet, editing.stet).
@@ -161,11 +169,11 @@ The groups come from a library's search, which isn't proved. Its answer has to p
 
 Besides what's named above:
 
-- On generated parties: that the obligations, the spare seats, and each list, cost and recommendation under a budget agree with slow models, that prices and ages alone change no list or recommendation, that an interview ends without repeating itself, that a saved file opens as the same party, that saving an unchanged form changes no circle or plan, and that the baby's name doesn't change who's invited. Plans, groups, reasons and Invite are run on these too, which would show a panic or a hang.
+- On generated parties: that the obligations, the spare seats, and each list, cost and recommendation under a budget agree with slow models, that prices and ages alone change no list or recommendation, that an interview ends without repeating itself, that a saved file opens as the same party, that saving an unchanged form changes no circle or plan, and that the baby's name doesn't change who's invited. Plans, groups, reasons, Invite and Take off are run on these too, which would show a panic or a hang.
 - On generated lines: that each person gets a seat however they're separated, and the age that's after their name, that the total counts them all, and that a count is refused.
 - On generated names: that a repeated name is noticed. The proofs count each entry once, so this is all that stops someone who's typed in twice from getting two seats.
 - By examples: how the forms are read, that an older file opens and one with bad amounts doesn't, and that Invite only picks a room when it has to.
-- By page tests: what the page shows and what its buttons do, including that the page after an answer or Invite shows what that had said. They also cover undo, saving, two tabs at once, leaving a form, a phone's screen, a party of 450 with and without a budget, and random clicking.
+- By page tests: what the page shows and what its buttons do, including that the page after an answer, Invite or Take off shows what that had said. They also cover undo, saving, two tabs at once, leaving a form, a phone's screen, a party of 450 with and without a budget, and random clicking.
 
 ## The code
 
