@@ -93,77 +93,83 @@ The brief left these open, so they were decided here.
 
 ## What's proved
 
-These hold for any households, circles, ties and rooms. The claims are in site/src/rules, and are about calls that return, so they don't rule out a panic or a hang. None of them says what a view draws, or what a button passes to a rule.
+These hold for any households, circles, ties and rooms. The claims are in site/src/rules, in the files that are named below. They all stop at the same places:
+
+- They cover what the page works out. What it draws, what its buttons do with that, saving in the browser and Undo are only tested.
+- They don't rule out a panic or a hang.
+- They take each entry as a different person. Whether two names are the same, and whether a name is blank, are only tested.
 
 ### The list
 
 - The list for any room has every essential household, and honors every tie and every all-or-none circle (obligations.stet, plan.stet).
 - Following the obligations adds nobody who could have been left out (obligations.stet).
 - An undecided or "only if we have to" household is only on a list if it's brought by one there that's essential, worth a bigger room or "if there's space" (plan.stet).
-- Each member of a household is a guest just when the household is invited. Nobody is a guest twice, and the headcount is the number of guests (guests.stet).
+- A household is invited whole or not at all. Each guest is counted once, however many circles they're in (guests.stet).
 - A list only overflows its room if the essential guests do, and then it has them and nobody else (plan.stet).
-- Spare seats go to those who are worth a bigger room, and then to "if there's space". Such a household is only left out if it doesn't fit, in the seats or within a budget's limit, beside the guests of the stronger wishes, and those of its own wish who bring no more people than it does (plan.stet, spare_seats.stet). Who goes first of two that bring equally many is only tested.
+- Spare seats go to those who are worth a bigger room, and then to "if there's space". Within each, those who bring the fewest people go first. A household is only passed over if, at its turn, the seats or the money that are left won't cover it and those it brings (plan.stet, spare_seats.stet). Who goes first of two that bring equally many is only tested.
 - The guest list has each invited household once, with all of its members and their ages, and no other household. Its copy has one line for each, with no reason, age or money in it (invitations.stet). The copy's heading and the order of its lines are only tested.
 - A tie or a circle that's given as a reason was really stated, and comes from a household earlier on the list (reasons.stet). That it's the strongest reason is only tested.
-- Each household is in one band: the strongest that brings it, or else that of its own wish (bands.stet). A band's count is only tested.
+- Under "Where you draw the line", each household is in one band. It's that of the strongest wish among the household and those that bring it, though an undecided one lifts nobody (bands.stet). A band's count is only tested.
 
 ### The room
 
-- No room is recommended just when the essential guests exceed every room, and the plan is then for the largest. Otherwise, everyone on the list has a seat (plan.stet).
+- If the essential guests exceed every room, none is recommended, and the plan is for the largest. Otherwise a room is recommended, and everyone on the list has a seat (plan.stet).
 - Without a budget, if some room holds everyone above the line, the smallest such room is recommended, and its list has them all. If none does, the largest is, as long as it holds the essential guests (plan.stet).
-- The plan is for the picked room while that holds the essential guests, and otherwise for the recommended one (plan.stet).
-- A pick counts as kept just while it holds the essential guests. Otherwise its shortfall is their number less its seats (plan.stet).
+- Your pick is kept while it holds the essential guests. When it doesn't, the plan follows the recommendation, and the pick's shortfall is their number less its seats (plan.stet).
 
 ### Costs and the budget
 
-- A list's cost is what the rule gives for its room's prices, and a room without prices gives none. The bill's items add up to that cost (costs.stet, plan.stet). How it's divided among them is only tested.
-- No room's list costs more than the budget, unless its essential guests alone do, and then it costs just what they do. All that's proved of the list above holds with a budget too, so none of them is dropped, no obligation is broken and no household is split (plan.stet).
+- A list's cost follows the rule under "Ages, prices and the budget", and a room without prices gives none. The bill's items add up to that cost (costs.stet, plan.stet). How it's divided among them is only tested.
+- No room's list costs more than the budget, unless its essential guests alone do, and then it costs just what they do. A budget never drops one of them, breaks an obligation or splits a household (plan.stet).
 - With a budget, the plan always has a cost. Without a pick, it's within the budget if any room seats the essential guests within it (plan.stet). The amount over is the cost less the budget (costs.stet).
 - If a room has the seats and the budget has the money for everyone above the line, that room's list has them all (plan.stet).
-- With a budget, no room that seats the essential guests does better than the recommended one: by how far over they are, then the people cut, then its seats, then the cost of everyone above the line (plan.stet). That the first listed wins a tie, and the reason that the panel gives, are only tested.
-- The least budget is given just when there's a budget, someone above the line is cut and some room seats them all. It's what they'd all cost in the room that's named, which seats them, and no such room is cheaper (advice.stet). That setting it brings them all to that room, and that no lower budget does, are only tested, with no pick.
-- The limits on amounts, and that a budget needs prices for every room, are part of the types, so they're checked whenever a list is read or changed (party.stet). How an amount is read from a form is only tested.
+- With a budget, the recommended room is the best of those that seat the essential guests. Best means that they're least over budget there, then that it cuts the fewest people above the line, then that it's the smallest, and then the cheapest for everyone above the line (plan.stet). That the first listed wins a tie, and the reason that the panel gives, are only tested.
+- The amount that "would bring everyone above the line" is what they'd all cost in the room that's named. That room seats them, and no room that does is cheaper. It's given just when there's a budget, one of them is cut and some room seats them all (advice.stet). That this budget really brings them to that room, and that no lower one does, are only tested, with no pick.
+- No list has an amount outside its limits, or a budget while a room has no prices. That's checked whenever a list is read or changed (party.stet). How an amount is read from a form is only tested.
 
 ### The interview
 
-- An answer is kept, and changes nothing else, except that yes to a tie takes back an earlier no. Every earlier obligation stands, unless the answer is a new rule for an all-or-none circle, and no question asks for one (interview.stet).
-- The preview behind an answer has the total, the room and the cost that the answer leads to, and just the households that would go off the list. It allows "Still" just when the households and the room stay the same (interview.stet).
-- After any answer, the plan is for the picked room if that holds the essential guests. In a hand-edited list that has two rooms of that name, it may be for either (interview.stet).
+- An answer is kept, and changes nothing else, except that yes to a tie takes back an earlier no. No answer that the interview offers removes an obligation (interview.stet).
+- The total, the room and the cost that are worked out for an answer are those that it leads to, and so are the households that would lose their seats. It's only "Still" if the households and the room stay the same (interview.stet).
+- No answer moves you out of your pick while that holds the essential guests (interview.stet).
 - The answers that a question offers are about that question (views/prompts.stet). That their labels say what they do is only tested.
 - A question's stake is the number of people who are off the list and would have to come if its households were invited. The questions are in order of their stakes (interview.stet).
-- Each question is about something that's still undecided, and every undecided household that's off the list is in some question. The possible ties to a household are just those from the invited households of its pick-and-choose circles that haven't been ruled out (interview.stet). Which of those ties, and which circles, get asked about is only tested, as is that the interview ends.
+- Each question is about something that's still undecided, and every undecided household that's off the list is in some question (interview.stet). One undecided household is enough for a question about its whole group, and the answer then replaces the others' wishes too.
+- The ties to a household that could be asked about are just those from invited households in its pick-and-choose circles, less any that you've ruled out (interview.stet). Which of those, and which circles, do get asked about is only tested, as is that the interview ends.
 
 ### One more?
 
 - Every household that's off the list is on one card, with its whole group, and no other is on any. The card's "+2" is the number of people who are off the list and would have to come. Its room is today's if they fit, or else the smallest that holds the list with them (extras.stet).
 - Invite puts the whole group on the list, in the room that the card named. It changes only that group's wish, the pick, and the budget if the card asked for that, and keeps the pick if that's the named room. It only makes the group essential if it would otherwise be left off (extras.stet).
 - A card asks to raise the budget just when today's list, with the group and whom it obliges, would exceed it in that room, and asks for exactly that cost. After Invite, the budget is that or else unchanged, and the list is within it (extras.stet).
-- Landing in the named room, and so within the budget, needs the rooms' names to differ. That's proved of a new list, the rooms' form and an opened file (starts.stet, editing.stet). A list that's already in the browser isn't checked again.
-- The forecast behind a card has the total, the room and the cost that Invite leads to. It has just the households that would go off the list, and just those that would come on besides the group and whom it obliges (extras.stet).
-- The chain behind a card or a question has just the households that would have to come, each once (reasons.stet).
+- The total, the room and the cost that are worked out for a card are those that Invite leads to. So are the households that would lose their seats, and those that would join through spare seats (extras.stet).
+- The chain on a card or a question has just the households that would have to come, each once (reasons.stet).
+
+What's said above of keeping a pick, and of Invite's room and budget, needs the rooms' names to differ. That's proved of a new list, the rooms' form and an opened file (starts.stet, editing.stet). A list that's already in the browser isn't checked again.
 
 ### Take off
 
-- The party that Take off gives has a list without that household, which honors every obligation. The total, the room and the cost behind the dialog are that party's. So are those who'd gain or lose a seat, with nobody missed or added (trimming.stet).
-- It marks that household "Only if we have to", along with the others that it reports, each of which brings it. Nothing else changes, so the members, ages, circles, ties, pick and budget stay (trimming.stet). That it only marks those who would have brought it back is only tested.
-- It never changes the parents' own household, and every essential household that doesn't bring this one keeps its seat (trimming.stet).
-- It's only refused for the parents' own household and those that it brings, and always is if the parents are essential (trimming.stet). The chain that's shown for that is only tested, as are that the search ends, that the button saves that party, and Undo.
+- After Take off, that household is off the list, and the list honors every obligation. The total, the room and the cost that are worked out for the dialog are that list's, and so are the households that would gain or lose a seat (trimming.stet). That's only about that list, and a later change can bring the household back.
+- It marks that household "Only if we have to", along with the others that the dialog names as bringing it, each of which really does. Nothing else changes, so the members, ages, circles, ties, pick and budget stay (trimming.stet). That it marks no more of them than it has to isn't proved, and at times it does mark more (REVIEWS.md).
+- It never marks the parents' own household, and every essential household that doesn't bring this one keeps its seat (trimming.stet).
+- Any household can be taken off, unless it's the parents' own or one that they bring. While the parents are essential, those can't be (trimming.stet). The chain that the dialog then shows is only tested.
 
 ### Editing
 
-- Adding a tie keeps the others, and adds no other. Removing a household takes only itself and its own ties (party.stet, editing.stet).
-- Saving a household changes no other household, and no tie, room or circle that was there. Saving or removing a circle drops nobody, and changes no age, wish, tie or other circle. Saving the rooms changes only them, the budget and the pick, which follows its row (editing.stet).
-- A saved household has its form's wish, and just the people who are named on it, with their ages. Of the people who were already listed, a saved circle has just those on its form (editing.stet). The circles on a household's form, a room's seats and prices, the budget and when a form is refused are only tested.
-- A household's form opens with its people, their ages and its name, which follows them just if it's the page's own name for them. Saving gives it the name that was typed, or else the page's name for its new members, and a name that follows is the one that the form had to show (editing.stet). How the page words its own name, and that typing stops a name from following, are only tested.
-- Saving a circle adds one household for each line that its form read, with that name, those people and their ages, and no other household. The list grows by the form's total, and nothing is saved if a line can't be read (editing.stet). How a line is read, and that its first person joins the circle, are only tested.
-- A new household's id is in no tie, and a new circle's id has nobody in it. An opened file's circles have different names (editing.stet, starts.stet). That a good file opens is only tested.
-- Changing the baby's name renames just the member that the rule above says. Every other name, every age, and every household's size, wish and circles, stay as they were, as do the ties and the rooms (editing.stet). That the same people are then invited is only tested.
+These say what a form does if it's saved. When a form is refused is only tested. So is that it opens with what you last saved, apart from a household's name, people and ages.
 
-The claims have their own definitions of being in a circle and of the order of wishes, and the code is proved to match them. They share `is_same_name` and `looks_blank` with the code, and those are only tested.
+- Adding a tie keeps the others, and adds no other. Removing a household takes only itself and its own ties (party.stet, editing.stet). Removing a tie is only tested.
+- Saving a household changes no other household, and no tie, room or circle that was there. It has its form's wish, and just the people who are named on it, with their ages, so a row with a blank name is dropped (editing.stet). That its people join the circles on the form is only tested.
+- A household's form opens with its people, their ages and its name. The name follows the members only if it's the page's own name for them. Saving gives it the name that was typed, or else the page's name for its new members (editing.stet). How the page words its own name, and that typing stops a name from following, are only tested.
+- Saving or removing a circle drops nobody, and changes no age, wish, tie or other circle. Of the people who were already listed, a saved circle has just those on its form (editing.stet).
+- Saving a circle adds one household for each line that its form read, with that name, those people and their ages, and no other household. The list grows by the form's total, and nothing is saved if a line can't be read (editing.stet). How a line is read, and that its first person joins the circle, are only tested.
+- Saving the rooms changes only them, the budget and the pick, which follows its room to a new name (editing.stet). That the seats, the prices and the budget are saved as typed is only tested.
+- A new household inherits no tie from one that was removed, and a new circle inherits no members. No two circles in an opened file are spelled exactly alike (editing.stet, starts.stet). That a good file opens is only tested.
+- Changing the baby's name renames just the last member of the parents' own household who has the old name. Every other name, every age, and every household's size, wish and circles, stay as they were, as do the ties and the rooms (editing.stet). That the same people are then invited is only tested.
 
 ## What's checked on every call
 
-The groups come from a library's search, which isn't proved. Its answer has to pass a check, or the page panics. The check is proved to pass only if each household is in one group, with just those that it brings and that bring it (groups.stet). That the search always passes is only tested.
+The groups that must come together are found by a library's search, which isn't proved. Its answer has to pass a check, or the page panics. The check is proved to pass only if each household is in one group, with just those that it brings and that bring it (groups.stet). What's proved of spare seats, questions and cards rests on that check. That the search always passes is only tested.
 
 ## What's only tested
 
