@@ -17,7 +17,7 @@ Start your own list, or try the sample family.
 2. **Interview.** Say whether this aunt means that one, whether a circle is all or none, and how much you want each group. The question that could add the most people comes first, and each answer shows what it would do, what it would cost, and who would lose a seat, before you give it.
 3. **Obligations.** See the groups that must come together, and add or remove a tie by hand.
 4. **One more?** See whom each extra invitation brings, why, which room that would take, what it would cost, and who else would gain or lose a seat.
-5. **Guest list.** See why each household is on it and what the bill comes to, take a household off once you've seen what that leads to, and copy the list without the reasons, ages or money.
+5. **Guest list.** See why each household is on it and what the bill comes to, take a household off once you've seen what that leads to, and print the list, or copy it without the reasons, ages or money.
 
 The recommended room is always alongside, with a dot for each guest. You can pick a room there, give your own rooms and their prices, or set a budget. The ⋯ menu saves everything to a file, which the first screen opens.
 
@@ -34,6 +34,7 @@ The recommended room is always alongside, with a dot for each guest. You can pic
 - Saving money never breaks an obligation or splits a household.
 - After an answer or an invitation, the cost is the one that it showed, and the budget has changed only if the button said so.
 - After "Take off", that household is off the list, and the total, the room and the cost are those that it showed. One Undo puts everything back as it was.
+- The printed guest list shows every household that's on the screen's list. Each row is in full, on A4 and Letter, with nothing over it.
 
 The brief left these open, so they were decided here.
 
@@ -89,6 +90,7 @@ The brief left these open, so they were decided here.
 - One tick of "They're different people" covers that name for as long as the form is open, so a third Sora isn't asked about.
 - Another tab's change ends an open form. It can't be saved, and has to be filled in again. If the other tab starts over, it's closed.
 - A browser that's killed can lose the last minute of answers. "Save to a file" is the backup.
+- While a dialog is open, the browser prints that in place of the page.
 - A hand-edited list that's already in the browser isn't repaired. If it has two rooms or circles with one name, a pick or a household's form takes the first of them.
 
 ## What's proved

@@ -37,3 +37,8 @@ aside { --gap: 0.8rem }
   .gist { display: none }
   aside { position: sticky; top: 1rem; max-height: calc(100dvh - 2rem); overflow-y: auto }
 }
+
+/* A sheet is as narrow as a phone, and the bar would cover the rows at the foot of it. */
+@media print {
+  .gist { display: none }
+}
