@@ -169,6 +169,31 @@ test "a cousin takes the other cousins off, and the aunt who brings them, in one
   expect tab.stored(:local, "dol") == saved
 }
 
+test "Dongwook stays off, though those who bring him had no seat when he was taken off" {
+  set_time_limit(120s)
+  tab = open_sample()
+  for name in ["Dongwook", "Hana and Kevin"] { move(tab, name, "If there's space") }
+  tab.click(role(:tab, "Obligations"))
+  tab.type("Inviting", "Hana and Kevin")
+  tab.type("means inviting", "Dongwook")
+  tab.click("Add tie")
+  expect (verdict(tab), spending(tab)) == ("Family meal: 11 people, 12 seats", "₩570,000")
+  expect ask(tab, "Dongwook") == ["→ 10 people, Family meal", "₩510,000 ₩60,000 less than now"]
+  named = tab.texts(css(".bringers li"))
+  confirm(tab)
+
+  tab.click(css(".room:nth-child(2)"))
+  expect (verdict(tab), spending(tab)) == ("Private dining room: 10 people, 24 seats", "₩1,050,000")
+  expect listed(tab) == ["Our family", "Dad's parents", "Mom's parents", "Aunt Eunsook"]
+  expect named == ["Hana and Kevin (now “If there's space”)"]
+
+  tab.click("Follow the recommendation")
+  _ = ask(tab, "Aunt Eunsook")
+  confirm(tab)
+  expect (verdict(tab), spending(tab)) == ("Family meal: 7 people, 12 seats", "₩360,000")
+  expect listed(tab) == ["Our family", "Dad's parents", "Mom's parents"]
+}
+
 test "a household that the parents bring can't come off, and the page shows why" {
   set_time_limit(120s)
   var party =
