@@ -22,6 +22,13 @@ pub fn take_off(party: Party, current: Plan, id: HouseholdId) -> Trim? {
     identical(trim.plan, plan(trim.party)) and not trim.plan.invited.has(id)
   }
 
+  // It stays off, and so do those that were taken off before it.
+  claim if result is some(trim) {
+    is_kept_off(trim.party, id) and every other: HouseholdId {
+      if is_kept_off(party, other) { is_kept_off(trim.party, other) }
+    }
+  }
+
   // All that changes is the wish of this household, and of some that bring it.
   claim if result is some(trim) {
     identical(trim.party, Party { ..party, households: trim.party.households })
@@ -83,6 +90,26 @@ pub fn take_off(party: Party, current: Plan, id: HouseholdId) -> Trim? {
       hoped_for.filter(from => after.invited.has(from) and would_bring(party, from, id))
     )
   }
+}
+
+// Nobody who could be given a seat for their own sake brings this household.
+spec fn is_kept_off(party: Party, id: HouseholdId) -> Bool {
+  every from, household in party.households {
+    not (household.wish is :essential | :wanted | :if_space and brings(party, from, id))
+  }
+}
+
+// No rooms, pick or budget can put such a household back on the list.
+pub proof fn stays_off(party: Party, later: Party, id: HouseholdId) {
+  require is_kept_off(party, id)
+  require identical(later, Party {
+    ..party,
+    rooms: later.rooms,
+    chosen_room: later.chosen_room,
+    budget: later.budget,
+  })
+
+  claim not plan(later).invited.has(id)
 }
 
 fn would_bring(party: Party, from: HouseholdId, to: HouseholdId) -> Bool {

@@ -1,6 +1,6 @@
 import ./fixtures { Few, PricedSketch, Sketch, add_circle, ids, numbers, party_of, tie }
 import ./model { cost_slowly, list_slowly, recommend_slowly }
-import ./party { Wish }
+import ./party { Budget, Wish }
 
 fn without(party: Party, number: Int) -> Trim {
   take_off(party, plan(party), HouseholdId(number)) else panic("it couldn't be taken off")
@@ -79,5 +79,28 @@ test "with a budget, what's left is the slow model's room, list and cost" (sketc
     list = list_slowly(trim.party, trim.plan.room)
     expect trim.plan.invited == list and not list.has(id)
     expect trim.plan.cost == cost_slowly(party, trim.plan.room, list)
+  }
+}
+
+type Step = take_off(Few) | press(Few) | set_budget(Few?)
+
+test "whoever is taken off stays off, through any rooms, budgets and other Take offs" (
+  sketch: PricedSketch,
+  steps: [Step; 8],
+) {
+  var party = sketch.party(), gone = List<HouseholdId>()
+  for step in steps {
+    match step {
+      :take_off(place) => {
+        current = plan(party)
+        id = current.invited.keys().get(place % max(current.invited.size, 1)) else continue
+        party = take_off(party, current, id)?.party else continue
+        gone.push(id)
+      }
+      :press(room) => party.chosen_room = party.rooms.get(room)?.name
+      :set_budget(amount) => party.budget = amount.map(it => Budget(it * 8))
+    }
+
+    expect not gone.any(id => plan(party).invited.has(id))
   }
 }
