@@ -34,6 +34,7 @@ The recommended room is always alongside, with a dot for each guest. You can pic
 - Saving money never breaks an obligation or splits a household.
 - After an answer or an invitation, the cost is the one that it showed, and the budget has changed only if the button said so.
 - After "Take off", that household is off the list, and the total, the room and the cost are those that it showed. One Undo puts everything back as it was.
+- A household that you take off stays off, whatever room you press, budget you set or other household you take off.
 - The printed guest list shows every household that's on the screen's list. Each row is in full, on A4 and Letter, with nothing over it.
 
 The brief left these open, so they were decided here.
@@ -81,9 +82,9 @@ The brief left these open, so they were decided here.
 - Every row of the guest list has "Take off", except the parents' own. It asks first, in a dialog, so the rows have no figures to read past.
 - The dialog gives the total, the room and the cost, and the change from today's if both rooms have prices. It counts and names any others who would gain or lose a seat. A list of more than four households is folded.
 - The household is marked "Only if we have to", and nothing is deleted. The ties, the circles, the pick and the budget stay, and the room and the spare seats are worked out as after an answer. So the list may grow, or cost more. The page then says what changed, in a notice that the next "Take off" clears.
-- An obligation outweighs a wish, so a household only comes off if those that bring it do. Any that would still bring it back, and are essential, worth a bigger room or "if there's space", are marked "Only if we have to" too. The dialog names each, with the wish that it has now. Nobody else's wish changes, so a household that stays off the list anyway keeps its own, and may bring this one back if it gets a seat later.
+- An obligation outweighs a wish, so a household only comes off if those that bring it do. Every household that brings it, directly or through others, and is essential, worth a bigger room or "if there's space", is marked "Only if we have to" too, whether or not it's on today's list. The dialog names each, with the wish that it has now. Nobody else's wish changes. A later answer, Invite, wish, tie or circle can still bring the household back.
 - An open dialog follows another tab's changes, and closes if its household goes off the list.
-- The parents' own household is never marked. If it would still bring the household, there's no list without them that honors the obligations. The dialog then shows the chain, and changes nothing.
+- The parents' own household is never marked. If it brings the household, Take off is refused, whatever the parents' own wish. The dialog then shows the chain, and changes nothing.
 
 ## Known limits
 
@@ -151,10 +152,11 @@ What's said above of keeping a pick, and of Invite's room and budget, needs the 
 
 ### Take off
 
-- After Take off, that household is off the list, and the list honors every obligation. The total, the room and the cost that are worked out for the dialog are that list's, and so are the households that would gain or lose a seat (trimming.stet). That's only about that list, and a later change can bring the household back.
-- It marks that household "Only if we have to", along with the others that the dialog names as bringing it, each of which really does. Nothing else changes, so the members, ages, circles, ties, pick and budget stay (trimming.stet). That it marks no more of them than it has to isn't proved, and at times it does mark more (REVIEWS.md).
+- After Take off, that household is off the list, and the list honors every obligation. The total, the room and the cost that are worked out for the dialog are that list's, and so are the households that would gain or lose a seat (trimming.stet).
+- The household stays off with any rooms, pick and budget, and after any other Take off (trimming.stet).
+- It marks that household "Only if we have to", along with just those that bring it and are essential, worth a bigger room or "if there's space". Those are the ones that the dialog is given to name. Nothing else changes, so the members, ages, circles, ties, pick and budget stay (trimming.stet).
 - It never marks the parents' own household, and every essential household that doesn't bring this one keeps its seat (trimming.stet).
-- Any household can be taken off, unless it's the parents' own or one that they bring. While the parents are essential, those can't be (trimming.stet). The chain that the dialog then shows is only tested.
+- Take off is refused for the parents' own household and any that they bring, and for no other (trimming.stet). The chain that the dialog then shows is only tested.
 
 ### Editing
 

@@ -1,9 +1,9 @@
 // Takes a household off the guest list.
-import ./obligations { Invited, brings, honors_obligations, invite }
+import ./obligations { Invited, brings, honors_obligations, invite, obliges }
 import ./party { HouseholdId, Party, has_set_wish, own_household }
 import ./plan { Plan, plan }
 
-// A party with a household taken off, and its plan. `bringers` would have brought that household
+// A party with a household taken off, and its plan. `bringers` could have brought that household
 // back, so they're "only if we have to" as well. The others that are `gaining` or `leaving` are
 // those that come on today's list, or go off it.
 pub data Trim {
@@ -14,10 +14,10 @@ pub data Trim {
   leaving: Invited,
 }
 
-// The page shows this, and then saves its party. It's none if the parents' own household would have
-// to come off.
+// The page shows this, and then saves its party. It's none for the parents' own household, and for
+// any that they bring.
 pub fn take_off(party: Party, current: Plan, id: HouseholdId) -> Trim? {
-  claim if result is none { brings(party, own_household, id) }
+  claim (result is none) == brings(party, own_household, id)
   claim if result is some(trim) {
     identical(trim.plan, plan(trim.party)) and not trim.plan.invited.has(id)
   }
@@ -29,17 +29,11 @@ pub fn take_off(party: Party, current: Plan, id: HouseholdId) -> Trim? {
     }
   }
 
-  // All that changes is the wish of this household, and of some that bring it.
+  // All that changes is the wish of this household, and of the hoped-for ones that bring it.
   claim if result is some(trim) {
     identical(trim.party, Party { ..party, households: trim.party.households })
       and has_set_wish(party, trim.party, [id] + trim.bringers, :if_obliged)
-      and every from in trim.bringers { brings(party, from, id) }
-  }
-
-  // It's never done while the parents are essential and bring this household.
-  claim if party.households.get(own_household)?.wish == :essential
-      and brings(party, own_household, id) {
-    result is none
+      and are_hopeful_bringers(party, id, trim.bringers)
   }
 
   // Nobody comes on or goes off without being named, and nobody else is named.
@@ -64,39 +58,54 @@ pub fn take_off(party: Party, current: Plan, id: HouseholdId) -> Trim? {
     }
   }
 
-  if id == own_household { return none }
+  if would_bring(party, own_household, id) { return none }
 
-  // Each round frees some seats, which may go to another household that brings this one.
-  var bringers = List<HouseholdId>()
-  loop {
-    invariant not bringers.has(own_household)
-
-    var trimmed = copy party
-    trimmed.set_wish([id] + copy bringers, :if_obliged)
-    after = plan(trimmed)
-    if not after.invited.has(id) {
-      return Trim {
-        gaining: after.invited.difference(current.invited),
-        leaving: current.invited.difference(after.invited).filter(other => other != id),
-        party: trimmed,
-        plan: after,
-        bringers,
-      }
-    }
-
-    if after.invited.has(own_household) and would_bring(party, own_household, id) { return none }
-    hoped_for = trimmed.households_where(it => it.wish is :essential | :wanted | :if_space)
-    bringers.extend(
-      hoped_for.filter(from => after.invited.has(from) and would_bring(party, from, id))
-    )
+  bringers = hopeful_bringers(party, id)
+  prove id != own_household and not bringers.has(own_household)
+  var trimmed = copy party
+  trimmed.set_wish([id] + copy bringers, :if_obliged)
+  proof same_chains(party, trimmed)
+  prove is_kept_off(trimmed, id)
+  after = plan(trimmed)
+  Trim {
+    gaining: after.invited.difference(current.invited),
+    leaving: others_leaving(current.invited, after.invited, id),
+    party: trimmed,
+    plan: after,
+    bringers,
   }
 }
 
-// Nobody who could be given a seat for their own sake brings this household.
-spec fn is_kept_off(party: Party, id: HouseholdId) -> Bool {
-  every from, household in party.households {
-    not (household.wish is :essential | :wanted | :if_space and brings(party, from, id))
+fn others_leaving(before: Invited, after: Invited, id: HouseholdId) -> Invited {
+  claim every other: HouseholdId {
+    result.has(other) == (other != id and before.has(other) and not after.has(other))
   }
+
+  before.difference(after).filter(other => other != id)
+}
+
+// One that's off today's list could get a seat later, so it counts as well.
+fn hopeful_bringers(party: Party, id: HouseholdId) -> List<HouseholdId> {
+  claim are_hopeful_bringers(party, id, result)
+
+  party
+    .households_where(household => household.wish is :essential | :wanted | :if_space)
+    .filter(from => from != id and would_bring(party, from, id))
+}
+
+spec fn are_hopeful_bringers(party: Party, id: HouseholdId, found: [HouseholdId]) -> Bool {
+  every from: HouseholdId {
+    found.has(from) == (from != id and is_hoped_for(party, from) and brings(party, from, id))
+  }
+}
+
+// Only these are ever given a seat for their own sake.
+spec fn is_hoped_for(party: Party, id: HouseholdId) -> Bool {
+  party.households.get(id) is some(household) and household.wish is :essential | :wanted | :if_space
+}
+
+spec fn is_kept_off(party: Party, id: HouseholdId) -> Bool {
+  every from: HouseholdId { not (is_hoped_for(party, from) and brings(party, from, id)) }
 }
 
 // No rooms, pick or budget can put such a household back on the list.
@@ -109,7 +118,30 @@ pub proof fn stays_off(party: Party, later: Party, id: HouseholdId) {
     budget: later.budget,
   })
 
-  claim not plan(later).invited.has(id)
+  claim if plan(later) returns after { not after.invited.has(id) }
+
+  same_chains(party, later)
+  prove is_kept_off(later, id)
+}
+
+// Who brings whom doesn't depend on wishes, rooms or money.
+proof fn same_chains(party: Party, other: Party) {
+  require identical(other.ties, party.ties) and identical(other.circles, party.circles)
+  require every id: HouseholdId {
+    other.households.get(id)?.members == party.households.get(id)?.members
+  }
+
+  claim every from: HouseholdId {
+    every to: HouseholdId { brings(other, from, to) == brings(party, from, to) }
+  }
+
+  prove every from: HouseholdId {
+    every to: HouseholdId { obliges(other, from, to) == obliges(party, from, to) }
+  }
+
+  prove every list: Invited {
+    honors_obligations(other, list) == honors_obligations(party, list)
+  }
 }
 
 fn would_bring(party: Party, from: HouseholdId, to: HouseholdId) -> Bool {

@@ -28,18 +28,18 @@ test "whoever brings a household comes off with it, down a chain or round a circ
     == [:essential, :if_obliged, :undecided, :if_obliged, :if_obliged, :wanted]
 }
 
-test "a household that's off the list is only marked if the freed seats would let it bring this one" {
-  (size, wish) = each<(Int, Wish)>((5, :if_obliged), (6, :if_space))
+test "a household that's off the list is marked too, whether or not the freed seats would hold it" {
+  size = each(5, 6)
   var party = party_of([(3, :essential), (2, :undecided), (4, :wanted), (size, :if_space)])
   party.ties = [tie(2, 1), tie(3, 1)]
   expect numbers(plan(party).invited) == [0, 1, 2]
   trim = without(party, 1)
-  expect wishes(trim.party) == [:essential, :if_obliged, :if_obliged, wish]
+  expect wishes(trim.party) == [:essential, :if_obliged, :if_obliged, :if_obliged]
   expect numbers(trim.plan.invited) == [0] and numbers(trim.leaving) == [2]
 }
 
 test "the parents can't be taken off, and nor can those whom they bring" {
-  var party = party_of([(3, each(Wish.essential, :if_space)), (1, :undecided), (1, :wanted)])
+  var party = party_of([(3, Wish.all[each(0..Wish.all.size)]), (1, :undecided), (1, :wanted)])
   party.ties = [tie(0, 1), tie(1, 2)]
   expect take_off(party, plan(party), HouseholdId(each(0, 1, 2))) is none
 }

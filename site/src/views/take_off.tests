@@ -169,6 +169,29 @@ test "a cousin takes the other cousins off, and the aunt who brings them, in one
   expect tab.stored(:local, "dol") == saved
 }
 
+test "a cousin who's only there if there's space is marked too, and the undecided ones aren't" {
+  set_time_limit(120s)
+  tab = open_sample()
+  move(tab, "Aunt Eunhee", "Essential")
+  move(tab, "Cousin Jiho", "If there's space")
+  expect (verdict(tab), spending(tab)) == ("Private dining room: 23 people, 24 seats", "₩1,290,000")
+  _ = ask(tab, "Cousin Mina")
+  expect tab.texts(css(".bringers li"))
+    == ["Aunt Eunhee (now “Essential”)", "Cousin Jiho (now “If there's space”)"]
+  confirm(tab)
+  expect (verdict(tab), spending(tab)) == ("Family meal: 10 people, 12 seats", "₩510,000")
+  marked = ["Cousin Mina", "Aunt Eunhee", "Cousin Jiho"]
+  for name in marked { expect wish_of(tab, name) == "Only if we have to" }
+  for name in ["Cousin Seoyeon", "Cousin Hyunwoo"] {
+    expect wish_of(tab, name) == "Not decided yet"
+  }
+
+  tab.click("Undo")
+  expect verdict(tab) == "Private dining room: 23 people, 24 seats"
+  expect marked.map(name => wish_of(tab, name))
+    == ["Not decided yet", "Essential", "If there's space"]
+}
+
 test "Dongwook stays off, though those who bring him had no seat when he was taken off" {
   set_time_limit(120s)
   tab = open_sample()
