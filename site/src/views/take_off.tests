@@ -217,6 +217,19 @@ test "Dongwook stays off, though those who bring him had no seat when he was tak
   expect listed(tab) == ["Our family", "Dad's parents", "Mom's parents"]
 }
 
+test "Undo takes away the notice that gave the shorter list's total" {
+  set_time_limit(120s)
+  tab = open_sample()
+  move(tab, "Aunt Eunhee", "Essential")
+  move(tab, "Cousin Jiho", "If there's space")
+  _ = ask(tab, "Cousin Mina")
+  confirm(tab)
+  expect tab.has_text(css(".toast"), "It now comes to 10 people")
+  tab.click("Undo")
+  expect verdict(tab) == "Private dining room: 23 people, 24 seats"
+  expect tab.texts(css(".toast")) == []
+}
+
 test "a household that the parents bring can't come off, and the page shows why" {
   set_time_limit(120s)
   var party =
