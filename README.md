@@ -60,6 +60,7 @@ The brief left these open, so they were decided here.
 - The page can't know that two entries are one person. When a name is repeated, it won't save until you say that they're different people. It won't notice one person under two spellings.
 - A circle isn't saved while a name has been typed in its search and not picked.
 - Escape and a reload ask before they discard a form's changes, though a phone may not ask at a reload. Cancel doesn't ask.
+- The notice after Take off, Invite or Remove goes at the next change to the list, including Undo, Redo and another tab's. Opening a Take off dialog clears it too.
 - A tab that has missed another's save doesn't save over it, and says so. Two tabs that save within a few milliseconds can still lose one change, since the browser has no lock.
 
 ### Ages, prices and the budget
@@ -81,7 +82,7 @@ The brief left these open, so they were decided here.
 
 - Every row of the guest list has "Take off", except the parents' own. It asks first, in a dialog, so the rows have no figures to read past.
 - The dialog gives the total, the room and the cost, and the change from today's if both rooms have prices. It counts and names any others who would gain or lose a seat. A list of more than four households is folded.
-- The household is marked "Only if we have to", and nothing is deleted. The ties, the circles, the pick and the budget stay, and the room and the spare seats are worked out as after an answer. So the list may grow, or cost more. The page then says what changed, in a notice that the next "Take off" clears.
+- The household is marked "Only if we have to", and nothing is deleted. The ties, the circles, the pick and the budget stay, and the room and the spare seats are worked out as after an answer. So the list may grow, or cost more. The page then says what changed, in a notice.
 - An obligation outweighs a wish, so a household only comes off if those that bring it do. Every household that brings it, directly or through others, and is essential, worth a bigger room or "if there's space", is marked "Only if we have to" too, whether or not it's on today's list. The dialog names each, with the wish that it has now. Nobody else's wish changes. A later answer, Invite, wish, tie or circle can still bring the household back.
 - An open dialog follows another tab's changes, and closes if its household goes off the list.
 - The parents' own household is never marked. If it brings the household, Take off is refused, whatever the parents' own wish. The dialog then shows the chain, and changes nothing.

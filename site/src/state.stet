@@ -13,8 +13,13 @@ Saved is Json
 
 var history = undo.History<Party>.new(max_steps: 200)
 
+live store = storage.slot("dol", Saved {}, on.outside_change: hear_other_tab())
+
 // After another tab has saved, an undo here would erase its work.
-live store = storage.slot("dol", Saved {}, on.outside_change: @history.clear())
+fn hear_other_tab() {
+  @history.clear()
+  announce.stop()
+}
 
 pub live has_started = @store.value.party is not none
 pub live is_unreadable = @store.is_unreadable
@@ -23,9 +28,18 @@ pub live proposal = plan.plan(@current)
 pub live can_undo = @history.can_undo()
 pub live can_redo = @history.can_redo()
 
+// Says what a change has just done. The next change would make that untrue, and so takes it away.
+// Unlike a plain toast, one with a button goes when it's stopped.
+pub action announce(take message: Text, kind: toasts.Kind = :info, duration: Duration = 5s) {
+  restart if running
+
+  _ = await toasts.show_with_button(message, "OK", kind: kind, duration: duration)
+}
+
 // A tab that was asleep, or whose last save failed, may not have heard another's. So a party only
 // replaces the one that this tab was showing. Otherwise this returns false, and says why.
 fn save(take party: Party?) -> ignorable Bool {
+  announce.stop()
   shown = copy @store.value
   was_current = @store.change(newest => {
     if newest != shown { return false }

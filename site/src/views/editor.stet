@@ -1,7 +1,6 @@
 // The dialog round every form that edits the party.
 import browser
 import widgets/dialog
-import widgets/toasts
 import ../rules/editing { new_namesakes }
 import ../rules/party { Party }
 import ../state
@@ -97,4 +96,4 @@ pub view Editor(title: Str, outcome: Outcome, children: view(), other_buttons: v
   </dialog.AlertDialog>
 }
 
-pub fn announce_removal(name: Str) { toasts.show("Removed {name}. Undo brings it back.") }
+pub fn announce_removal(name: Str) { state.announce("Removed {name}. Undo brings it back.") }

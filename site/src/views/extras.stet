@@ -1,5 +1,4 @@
 // Everyone who's off the list, and what inviting them would bring.
-import widgets/toasts
 import ../rules/extras { Extra, Forecast, extras, forecast, invite_extra }
 import ../rules/groups { Group }
 import ../rules/guests { headcount }
@@ -29,9 +28,9 @@ fn invite(take group: Group, take room: Room, raised_budget: Budget?) {
   if raised_budget is some(budget) { news += " Your budget is now {won(budget)}." }
   displaced = headcount(state.current, before.difference(state.proposal.invited))
   if displaced == 0 {
-    toasts.show(news, kind: :success)
+    state.announce(news, kind: :success)
   } else {
-    toasts.show("{news} That took {people(displaced)} off the list.", kind: :warning, duration: 12s)
+    state.announce("{news} That took {people(displaced)} off the list.", kind: :warning, duration: 12s)
   }
 }
 

@@ -1,6 +1,5 @@
 // Shows what taking a household off the list leads to, and does it if the parents agree.
 import widgets/dialog
-import widgets/toasts
 import ../rules/guests { headcount }
 import ../rules/party { HouseholdId, Wish, own_household }
 import ../rules/reasons { chain }
@@ -10,19 +9,12 @@ import ./cost { NewCost }
 import ./seat_changes { SeatChanges }
 import ./wording { few_names, more_or_less, outcome_text, people, reason_text, won }
 
-// Unlike a plain toast, this one goes when it's stopped.
-action announce(take message: Text, kind: toasts.Kind) {
-  restart if running
-
-  _ = await toasts.show_with_button(message, "OK", kind: kind, duration: 12s)
-}
-
 pub view TakeOff(id: HouseholdId, on.close) {
   live name = state.current.households.get(id)?.name else ""
   live outcome = take_off(state.current, state.proposal, id)
 
   // On a phone, the news of the last household could cover this one's buttons.
-  task clear_news { announce.stop() }
+  task clear_news { state.announce.stop() }
 
   fn agree() {
     trim = copy @outcome else return
@@ -30,7 +22,11 @@ pub view TakeOff(id: HouseholdId, on.close) {
     on.close()
     Window.focus("guest-list")
     if state.change(it => it = copy trim.party) {
-      announce(message, if trim.leaving.is_empty() { :success } else { :warning })
+      state.announce(
+        message,
+        kind: if trim.leaving.is_empty() { :success } else { :warning },
+        duration: 12s,
+      )
     }
   }
 
