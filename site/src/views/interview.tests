@@ -1,4 +1,4 @@
-import test_tabs { BrowserTab, css, role }
+import test_tabs { BrowserTab, css, open_tab, role }
 import ../rules/fixtures { Few, add_circle, party_of, tie }
 import ../rules/party { CircleRule, HouseholdId, Party, Wish }
 import ./steps { answer, open_party, open_sample, seated, tally, verdict }
@@ -147,6 +147,34 @@ test "a whole interview goes from the largest stakes to the smallest" {
   expect tab.is_visible("It's a dol for 31 people. Small hall has a seat for everyone.")
   tab.click("See the guest list")
   expect tab.is_visible("13 invitations, 31 people, Small hall")
+}
+
+test "wanting every second coworker takes two questions each" {
+  set_time_limit(120s)
+  count = each(10, 20)
+  tab = open_tab("/")
+  for button in ["Start our list", "Add a circle"] { tab.click(button) }
+  tab.type("Name of the circle", "Office")
+  tab.type(css("textarea"), List.filled_by(count, n => "Coworker {n + 1}").join("\n"))
+  tab.type("If you invite one of them", "pick_and_choose")
+  tab.click("Save")
+  tab.click(role(:tab, "Interview"))
+  answer(tab, "It depends on the household")
+
+  var given = 1
+  while tab.count(css(".choice")) > 0 {
+    if any n in 0..count / 2 { asked(tab).ends_with("want Coworker {2 * n + 1} there?") } {
+      answer(tab, "We'd book a bigger room for them")
+    } else {
+      // The last answer is "Only if we have to", or the widest no.
+      tab.click(css(".choice:last-child strong"))
+    }
+
+    given += 1
+  }
+
+  expect given <= 2 * count
+  expect tab.count(css(".guest")) == 3 + count / 2
 }
 
 test "a question that's put off comes back after the others" {
