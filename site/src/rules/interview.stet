@@ -161,6 +161,14 @@ spec fn is_within_a_circle(party: Party, tie: Tie) -> Bool {
   }
 }
 
+// The circle may have any rule, since the parents can change that later.
+pub spec fn shares_a_circle(party: Party, tie: Tie) -> Bool {
+  first = party.households.get(tie.from) else return false
+  second = party.households.get(tie.to) else return false
+  tie.from != tie.to
+    and any id, _ in party.circles { has_someone_in(first, id) and has_someone_in(second, id) }
+}
+
 // One answer may do for a whole circle, which saves asking about each of its groups.
 fn circle_wish_topics(party: Party, invited: Invited, all_groups: [Group]) -> Topics {
   claim every (topic, asked) in result { is_open(party, invited, topic, asked) }

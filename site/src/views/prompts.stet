@@ -1,5 +1,5 @@
 // Puts each question into words, with the answers that it can have.
-import ../rules/interview { Answer, Question, possible_ties }
+import ../rules/interview { Answer, Question, possible_ties, shares_a_circle }
 import ../rules/obligations { Invited }
 import ../rules/party { HouseholdId, Party, Tie }
 import ./wording { group_name }
@@ -22,6 +22,22 @@ pub fn prompt(party: Party, question: Question) -> Text {
 pub fn choices(party: Party, invited: Invited, question: Question) -> List<Choice> {
   claim result.size > 1 and every choice in result { answers(choice.answer, question) }
 
+  // A tie's third answer rules out that pair. There's a fourth just when it would rule out more,
+  // and then it leaves no tie to that household to be asked about from anyone in its circles.
+  claim if question.topic is :tie(asked) {
+    result.size >= 3
+      and result[2].answer == :no_ties([asked])
+      and if any other: Tie {
+        other != asked and is_unruled(party, other, asked.to) and not party.ties.has(other)
+      } {
+        result.size == 4
+          and result[3].answer is :no_ties(ties)
+          and every tie: Tie { ties.has(tie) == is_unruled(party, tie, asked.to) }
+      } else {
+        result.size == 3
+      }
+  }
+
   match question.topic {
     :circle_rule(circle) => [
       Choice { label: "Yes, it's all or none", answer: :rule(circle, :all_or_none) },
@@ -32,6 +48,10 @@ pub fn choices(party: Party, invited: Invited, question: Question) -> List<Choic
       + [Choice { label: "It depends on the household", answer: :mixed_wishes(circle) }]
     :group_wish(_) => wish_choices(question.households)
   }
+}
+
+spec fn is_unruled(party: Party, tie: Tie, to: HouseholdId) -> Bool {
+  tie.to == to and shares_a_circle(party, tie) and not party.denied_ties.has(tie)
 }
 
 // An answer only touches what its question was about.
