@@ -35,6 +35,7 @@ The recommended room is always alongside, with a dot for each guest. You can pic
 - After an answer or an invitation, the cost is the one that it showed, and the budget has changed only if the button said so.
 - After "Take off", that household is off the list, and the total, the room and the cost are those that it showed. One Undo puts everything back as it was.
 - A household that you take off stays off, whatever room you press, budget you set or other household you take off.
+- After "No, and nobody else does", the interview doesn't ask whether anyone then in that household's circles brings it.
 - The printed guest list shows every household that's on the screen's list. Each row is in full, on A4 and Letter, with nothing over it.
 
 The brief left these open, so they were decided here.
@@ -45,6 +46,7 @@ The brief left these open, so they were decided here.
 - Those who are essential or worth a bigger room, and all whom they bring, are *above the line*. Without a budget, the recommendation is the smallest room that holds them, or else the largest, as long as that holds the essential guests.
 - Spare seats go first to those who are worth a bigger room, and then to "if there's space". Within each, those who bring the fewest people go first. An undecided household only comes by obligation.
 - The interview only asks about a pair who share a circle, when the list has one and not the other. So trying another room can raise new questions.
+- "No, it doesn't" rules out one tie. "No, and nobody else does" rules out a tie to that household from every household that then shares a circle with it, on the list or not, and whatever the circle's rule. It's offered whenever that's more than the tie being asked about. Ties that you've stated stay, and a circle's own rule is still asked about. Stating a tie later takes back its no, and "Ask me again", under Obligations, takes back them all.
 - Before it's given, an answer shows the total and the room that it leads to, and counts and names any who would lose their seats. A list of more than four households is folded, and opens without giving the answer. "Still" means the same households in the same room.
 - Pressing a room makes it your pick, even if it's the recommended one, and it stays so if you rename it. The panel then says "Your choice", and which room is recommended. Whenever there's a pick, "Follow the recommendation" clears it.
 - A pick that's too small for the essential guests gives way to the recommendation, and returns when they fit again. Meanwhile the panel says how many seats short it is, even if no room is big enough. A room that's already too small can't be pressed.
@@ -92,6 +94,7 @@ The brief left these open, so they were decided here.
 - One tick of "They're different people" covers that name for as long as the form is open, so a third Sora isn't asked about.
 - Another tab's change ends an open form. It can't be saved, and has to be filled in again. If the other tab starts over, it's closed.
 - A browser that's killed can lose the last minute of answers. "Save to a file" is the backup.
+- Each tie that's ruled out is saved, so "No, and nobody else does" about everyone in a circle of over 450 households would fill the browser's storage.
 - While a dialog is open, the browser prints that in place of the page.
 - A hand-edited list that's already in the browser isn't repaired. If it has two rooms or circles with one name, a pick or a household's form takes the first of them.
 
@@ -137,6 +140,7 @@ These hold for any households, circles, ties and rooms. The claims are in site/s
 - The total, the room and the cost that are worked out for an answer are those that it leads to, and so are the households that would lose their seats. It's only "Still" if the households and the room stay the same (interview.stet).
 - No answer moves you out of your pick while that holds the essential guests (interview.stet).
 - The answers that a question offers are about that question (views/prompts.stet). That their labels say what they do is only tested.
+- A tie's third answer says no to that pair alone. Its fourth says no to every tie to that household from the others in its circles, and is offered just when another of those is neither stated nor ruled out. A tie that has had a no isn't asked about (views/prompts.stet, interview.stet).
 - A question's stake is the number of people who are off the list and would have to come if its households were invited. The questions are in order of their stakes (interview.stet).
 - Each question is about something that's still undecided, and every undecided household that's off the list is in some question (interview.stet). One undecided household is enough for a question about its whole group, and the answer then replaces the others' wishes too.
 - The ties to a household that could be asked about are just those from invited households in its pick-and-choose circles, less any that you've ruled out (interview.stet). Which of those, and which circles, do get asked about is only tested, as is that the interview ends.

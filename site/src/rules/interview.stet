@@ -127,7 +127,7 @@ fn tie_topics(party: Party, invited: Invited) -> Topics {
 
 // The ties that could put a household on the list and haven't been ruled out. People list their
 // aunts side by side, so the nearest neighbor comes first.
-pub fn possible_ties(party: Party, invited: Invited, to: HouseholdId) -> List<Tie> {
+fn possible_ties(party: Party, invited: Invited, to: HouseholdId) -> List<Tie> {
   claim every tie in result {
     tie.to == to and invited.has(tie.from) and not party.denied_ties.has(tie)
   }
@@ -148,8 +148,10 @@ pub fn possible_ties(party: Party, invited: Invited, to: HouseholdId) -> List<Ti
     ties.has(Tie { from, to }) == is_within_a_circle(party, Tie { from, to })
   }
 
+  // A large circle can have a no for every pair, so those are only gone through once.
+  denied = party.denied_ties.filter(tie => tie.to == to)
   ties
-    .filter(tie => invited.has(tie.from) and not party.denied_ties.has(tie))
+    .filter(tie => invited.has(tie.from) and not denied.has(tie))
     .sorted_by(tie => (i128(Int(tie.from)) - Int(to)).abs())
 }
 
@@ -161,11 +163,33 @@ spec fn is_within_a_circle(party: Party, tie: Tie) -> Bool {
   }
 }
 
-// The circle may have any rule, since the parents can change that later.
-pub spec fn shares_a_circle(party: Party, tie: Tie) -> Bool {
+// The ties that "nobody else does" says no to. They're from households on the list or off it, in
+// circles with any rule, since either can change later.
+pub fn ties_from_circles(party: Party, to: HouseholdId) -> List<Tie> {
+  claim every tie: Tie { result.has(tie) == is_from_its_circles(party, tie, to) }
+
+  second = party.households.get(to) else return []
+  circles = party.circles.filter((id, _) => second.is_in(id))
+  var ties = List<Tie>()
+  for from, first in party.households {
+    invariant every tie: Tie {
+      ties.has(tie) == (is_from_its_circles(party, tie, to) and not _rest.has(tie.from))
+    }
+
+    if from == to or not circles.any((id, _) => first.is_in(id)) { continue }
+    if not party.denied_ties.has(Tie { from, to }) { ties.push(Tie { from, to }) }
+  }
+
+  ties
+}
+
+// The tie is to this household, from another in one of its circles, and hasn't had a no.
+pub spec fn is_from_its_circles(party: Party, tie: Tie, to: HouseholdId) -> Bool {
   first = party.households.get(tie.from) else return false
-  second = party.households.get(tie.to) else return false
-  tie.from != tie.to
+  second = party.households.get(to) else return false
+  tie.to == to
+    and tie.from != to
+    and not party.denied_ties.has(tie)
     and any id, _ in party.circles { has_someone_in(first, id) and has_someone_in(second, id) }
 }
 

@@ -67,7 +67,8 @@ pub data Party {
   households: Map<HouseholdId, Household> = Map(),
   circles: Map<CircleId, Circle> = Map(),
   ties: List<Tie> = [],
-  // The ties that the parents have said no to, so that they aren't asked again.
+  // The ties that the parents have said no to, so that they aren't asked again. One that's in
+  // `ties` as well still holds.
   denied_ties: List<Tie> = [],
   rooms: Rooms,
   // The name of a room that the parents have picked, which may be the recommended one.

@@ -30,7 +30,11 @@ fn invite(take group: Group, take room: Room, raised_budget: Budget?) {
   if displaced == 0 {
     state.announce(news, kind: :success)
   } else {
-    state.announce("{news} That took {people(displaced)} off the list.", kind: :warning, duration: 12s)
+    state.announce(
+      "{news} That took {people(displaced)} off the list.",
+      kind: :warning,
+      duration: 12s,
+    )
   }
 }
 

@@ -49,7 +49,7 @@ view QuestionCard(question: Question) {
     <h2 id="question" tabindex="-1">{prompt(state.current, question)}</h2>
     <Arrivals added={question.households}/>
     <div class="choices">
-      for index, choice in choices(state.current, state.proposal.invited, question) {
+      for index, choice in choices(state.current, question) {
         <ChoiceCard index={index} choice={choice}/>
       }
     </div>

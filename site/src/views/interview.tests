@@ -149,6 +149,25 @@ test "a whole interview goes from the largest stakes to the smallest" {
   expect tab.is_visible("13 invitations, 31 people, Small hall")
 }
 
+test "\"nobody else\" covers a household that joins the list later, and \"No\" covers one pair" {
+  (reply, last) = each(
+    ("No, and nobody else does", "You've drawn your line"),
+    ("No, it doesn't", "1 person at stake: Does inviting Chan mean inviting Bo?"),
+  )
+  var party = party_of([(3, :essential), (1, :wanted), (1, :if_obliged), (1, :undecided)])
+  for index, name in ["Ara", "Bo", "Chan"] { party.household(HouseholdId(index + 1)).name = name }
+  add_circle(edit party, :pick_and_choose, [(1, 0), (2, 0), (3, 0)])
+  tab = open_party(party)
+  expect asked(tab) == "1 person at stake: Does inviting Ara mean inviting Bo?"
+  answer(tab, reply)
+  tab.reload()
+  expect asked(tab) == "1 person at stake: Does inviting Ara mean inviting Chan?"
+  answer(tab, "No, it doesn't")
+  expect asked(tab) == "1 person at stake: How much do you want Chan there?"
+  answer(tab, "We'd book a bigger room for them")
+  expect asked(tab) == last
+}
+
 test "wanting every second coworker takes two questions each" {
   set_time_limit(120s)
   count = each(10, 20)

@@ -32,6 +32,8 @@ fn names(tie: Tie) -> (Text, Text)? {
 }
 
 pub view Ties() {
+  live ruled_out = state.current.denied_ties.count(tie => not state.current.ties.has(tie))
+
   <section class="stack">
     <hgroup>
       <h2>"Ties"</h2>
@@ -55,9 +57,9 @@ pub view Ties() {
         </li>
       }
     </ul>
-    if not state.current.denied_ties.is_empty() {
+    if @ruled_out > 0 {
       <p class="muted">
-        "You've ruled out {state.current.denied_ties.size.with_noun("tie", "ties")}. "
+        "You've ruled out {@ruled_out.with_noun("tie", "ties")}. "
         <button class="link" on.click={state.change(it => it.denied_ties.clear())}>
           "Ask me again"
         </button>

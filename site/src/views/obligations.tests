@@ -1,5 +1,6 @@
 import test_tabs { BrowserTab, css, role }
-import ./steps { answer, open_sample, verdict }
+import ../rules/fixtures { add_circle, party_of, tie }
+import ./steps { answer, open_party, open_sample, verdict }
 
 with test_tabs
 
@@ -40,11 +41,32 @@ test "a tie can be added and removed by hand, but not from a household to itself
 
 test "ties that were ruled out can be asked about again" {
   tab = open_sample()
-  answer(tab, "No, and nobody else on the list does")
+  answer(tab, "No, and nobody else does")
   expect tab.is_visible("How much do you want Aunt Eunhee there?")
   tab.click(role(:tab, "Obligations"))
   expect tab.has_text(css(".panel"), "You've ruled out 2 ties.")
   tab.click("Ask me again")
   tab.click(role(:tab, "Interview"))
   expect tab.is_visible("Does inviting Aunt Eunsook mean inviting Aunt Eunhee?")
+}
+
+test "\"nobody else\" leaves a stated tie, and one can still be added by hand" {
+  var party = party_of([(1, :essential), (1, :if_obliged), (1, :if_obliged), (1, :if_obliged)])
+  party.ties = [tie(2, 1)]
+  add_circle(edit party, :pick_and_choose, [(0, 0), (1, 0)])
+  add_circle(edit party, :pick_and_choose, [(1, 0), (2, 0)])
+  expect open_party(party).texts(css(".choice strong")).last() == "No, it doesn't"
+
+  add_circle(edit party, :undecided, [(1, 0), (3, 0)])
+  tab = open_party(party)
+  answer(tab, "No, and nobody else does")
+  tab.click(role(:tab, "Obligations"))
+  expect tab.texts(css(".ties div")) == ["House 2 brings House 1"]
+  expect tab.has_text(css(".panel"), "You've ruled out 2 ties.")
+
+  tab.type("Inviting", "House 0")
+  tab.type("means inviting", "House 1")
+  tab.click("Add tie")
+  expect verdict(tab) == "Room for 10: 2 people, 10 seats"
+  expect tab.has_text(css(".panel"), "You've ruled out 1 tie.")
 }

@@ -1,6 +1,5 @@
 // Puts each question into words, with the answers that it can have.
-import ../rules/interview { Answer, Question, possible_ties, shares_a_circle }
-import ../rules/obligations { Invited }
+import ../rules/interview { Answer, Question, is_from_its_circles, ties_from_circles }
 import ../rules/party { HouseholdId, Party, Tie }
 import ./wording { group_name }
 
@@ -19,7 +18,7 @@ pub fn prompt(party: Party, question: Question) -> Text {
   }
 }
 
-pub fn choices(party: Party, invited: Invited, question: Question) -> List<Choice> {
+pub fn choices(party: Party, question: Question) -> List<Choice> {
   claim result.size > 1 and every choice in result { answers(choice.answer, question) }
 
   // A tie's third answer rules out that pair. There's a fourth just when it would rule out more,
@@ -28,11 +27,11 @@ pub fn choices(party: Party, invited: Invited, question: Question) -> List<Choic
     result.size >= 3
       and result[2].answer == :no_ties([asked])
       and if any other: Tie {
-        other != asked and is_unruled(party, other, asked.to) and not party.ties.has(other)
+        other != asked and is_from_its_circles(party, other, asked.to) and not party.ties.has(other)
       } {
         result.size == 4
           and result[3].answer is :no_ties(ties)
-          and every tie: Tie { ties.has(tie) == is_unruled(party, tie, asked.to) }
+          and every tie: Tie { ties.has(tie) == is_from_its_circles(party, tie, asked.to) }
       } else {
         result.size == 3
       }
@@ -43,15 +42,11 @@ pub fn choices(party: Party, invited: Invited, question: Question) -> List<Choic
       Choice { label: "Yes, it's all or none", answer: :rule(circle, :all_or_none) },
       Choice { label: "No, we can pick and choose", answer: :rule(circle, :pick_and_choose) },
     ]
-    :tie(tie) => tie_choices(tie, possible_ties(party, invited, tie.to))
+    :tie(tie) => tie_choices(party, tie)
     :circle_wish(circle) => wish_choices(question.households)
       + [Choice { label: "It depends on the household", answer: :mixed_wishes(circle) }]
     :group_wish(_) => wish_choices(question.households)
   }
-}
-
-spec fn is_unruled(party: Party, tie: Tie, to: HouseholdId) -> Bool {
-  tie.to == to and shares_a_circle(party, tie) and not party.denied_ties.has(tie)
 }
 
 // An answer only touches what its question was about.
@@ -67,14 +62,17 @@ spec fn answers(answer: Answer, question: Question) -> Bool {
   }
 }
 
-fn tie_choices(tie: Tie, possible: List<Tie>) -> List<Choice> {
+fn tie_choices(party: Party, tie: Tie) -> List<Choice> {
   var found: List<Choice> = [
     Choice { label: "Yes, it does", answer: :ties([tie]) },
     Choice { label: "Yes, and the other way too", answer: :ties([tie, tie.reversed()]) },
     Choice { label: "No, it doesn't", answer: :no_ties([tie]) },
   ]
-  if possible.size > 1 {
-    found.push(Choice { label: "No, and nobody else on the list does", answer: :no_ties(possible) })
+
+  // A tie that's been stated stays. Its no only counts if it's removed later.
+  ties = ties_from_circles(party, tie.to)
+  if ties.any(other => other != tie and not party.ties.has(other)) {
+    found.push(Choice { label: "No, and nobody else does", answer: :no_ties(ties) })
   }
 
   found

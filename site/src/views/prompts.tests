@@ -18,7 +18,7 @@ test "whichever of the offered answers are given, in any room, no question comes
 
     // "Ask me later" can bring any of them to the front.
     question = open[Int(choice) / 5 % open.size]
-    offered = choices(party, invited, question)
+    offered = choices(party, question)
     answered.push(question.topic)
     record(edit party, offered[Int(choice) % offered.size].answer)
   }
@@ -45,11 +45,11 @@ test "after \"nobody else\", no tie to that household is asked about from anyone
     if open.is_empty() { break }
 
     question = open[Int(choice) / 5 % open.size]
-    offered = choices(party, invited, question)
-    given = offered.first_where(it => it.label.starts_with("No, and nobody else"))
+    offered = choices(party, question)
+    given = offered.first_where(it => it.label == "No, and nobody else does")
       else offered[Int(choice) % offered.size]
     record(edit party, given.answer)
-    if question.topic is :tie(asked) and given.label.starts_with("No, and nobody else") {
+    if question.topic is :tie(asked) and given.label == "No, and nobody else does" {
       for circle in party.household(asked.to).members.flat_map(person => copy person.circles) {
         settled.extend(party.households_in(circle).map(from => Tie { from, to: asked.to }))
       }
