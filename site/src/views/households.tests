@@ -31,6 +31,16 @@ test "a new household is listed, and then asked about" {
   expect verdict(tab) == "Family meal: 5 people, 12 seats"
 }
 
+test "a Hangul filler among Yuna's circles makes no circle" {
+  tab = open_sample()
+  saved = tab.stored(:local, "dol")
+  for target in [role(:tab, "People"), "Edit Aunt Eunsook"] { tab.click(target) }
+  tab.type("Circles of person 3", "\u{3164}")
+  tab.press_in("Save", "enter")
+  expect tab.count(css("dialog")) == 0 and tab.count(css(".circle")) == 6
+  expect tab.stored(:local, "dol") == saved
+}
+
 test "an empty form is refused, and a half-filled one that's canceled leaves no trace" {
   tab = add_a_household()
   tab.click("Save")

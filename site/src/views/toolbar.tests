@@ -1,7 +1,7 @@
 import test_tabs { BrowserTab, css, open_tab, role, wait }
 import ../rules/fixtures { add_circle, party_of }
-import ../rules/party { CircleId }
-import ./steps { answer, open_file, open_sample, verdict }
+import ../rules/party { CircleId, Party, own_household }
+import ./steps { answer, open_file, open_party, open_sample, verdict }
 
 with test_tabs
 
@@ -116,6 +116,37 @@ test "the baby's new name reaches the list, and one Undo takes it back" {
   expect heading_and_list(tab) == ["Who comes to the dol", "Our family (3): Mom, Dad, Baby"]
   tab.click("Undo")
   expect heading_and_list(tab) == ["Who comes to Bom's dol", "Our family (3): Mom, Dad, Bom"]
+}
+
+fn save_our_family(tab: BrowserTab) {
+  tab.click(role(:tab, "People"))
+  tab.click("Edit Our family")
+  tab.click("Save")
+}
+
+test "a list that's started with a Hangul filler has a Baby, who keeps a seat" {
+  tab = start_list("\u{3164}")
+  save_our_family(tab)
+  expect heading_and_list(tab) == ["Who comes to the dol", "Our family (3): Mom, Dad, Baby"]
+}
+
+test "a baby who's renamed to a zero-width space is Baby, and keeps a seat" {
+  tab = open_sample()
+  rename_baby(tab, "\u{200B}")
+  save_our_family(tab)
+  expect verdict(tab) == at_first
+  expect heading_and_list(tab)[..2] == ["Who comes to the dol", "Our family (3): Mom, Dad, Baby"]
+}
+
+test "a list that was saved with a baby whose name can't be seen has a Baby too" {
+  var party = Party { ..party_of([(3, :essential)]), baby: "\u{3164}" }
+  party.household(own_household).members[2].name = party.baby
+  tab = if each(true, false) { open_party(party) } else { open_file(party) }
+  tab.click(role(:tab, "People"))
+  tab.click("Edit House 0")
+  tab.click("Save")
+  expect heading_and_list(tab)
+    == ["Who comes to the dol", "House 0 (3): Person 0.0, Person 0.1, Baby"]
 }
 
 test "only the heading changes if nobody at home has the baby's old name" {
