@@ -1,5 +1,6 @@
 import ./fixtures { Sketch, add_circle, ids, party_of, tie }
 import ./plan { plan }
+import ./starts
 
 fn member(name: Str, circles: List<Text> = []) -> MemberForm { MemberForm { name, circles } }
 
@@ -138,6 +139,27 @@ test "a name with nothing to see is no name, in any form" (gap: Gap, unseen: Uns
   expect saved.shown_name() == "Sora"
   expect with_circle(party_of([]), none, CircleForm { name }) fails Refusal { .. }
   expect with_rooms(party_of([]), [RoomForm { name, seats: 10 }], "") fails Refusal { .. }
+}
+
+test "a name with nothing to see is as if nothing was typed, for the baby or a person's circle" (
+  gap: Gap,
+  unseen: [Unseen; 2],
+) {
+  name = "{unseen[0].text}{gap.text}{unseen[1].text}"
+  expect starts.blank(name) == starts.blank("")
+  expect with_baby(starts.blank("Bom"), name) == starts.blank("")
+  form = HouseholdForm { members: [member("Sora", [name, "Office"]), member("", [name])] }
+  expect with_household(party_of([]), none, form)
+    == with_household(party_of([]), none, HouseholdForm { members: [member("Sora", ["Office"])] })
+}
+
+test "whatever the baby is called, saving the family's form unchanged drops nobody" (
+  unseen: Unseen,
+  typed: Text,
+) {
+  name = "{unseen.text}{typed}"
+  party = if each(true, false) { starts.blank(name) } else { with_baby(starts.sample(), name) }
+  expect with_household(party, own_household, household_form(party, own_household)) == party
 }
 
 // A list may have been saved with such circles, though the forms now refuse them.

@@ -52,6 +52,15 @@ test "Save keeps what's typed in any field, or else stays open and quotes it" {
   expect tab.count(css("dialog")) == 0
 }
 
+test "no field saves a name that has nothing to see" {
+  set_time_limit(120s)
+  field = Field.all[each(0..Field.all.size)]
+  tab = open_form_with(field)
+  tab.type(field.target(), "\u{3164}")
+  tab.press_in("Save", "enter")
+  expect tab.stored(:local, "dol") is some(saved) and not saved.contains("\u{3164}")
+}
+
 test "Escape doesn't throw away a household while one of its circles is being typed" {
   tab = open_form_with(:person)
   tab.type("Person 1", "Boksoon")
