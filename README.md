@@ -51,7 +51,7 @@ The brief left these open, so they were decided here.
 - Pressing a room makes it your pick, even if it's the recommended one, and it stays so if you rename it. The panel then says "Your choice", and which room is recommended. Whenever there's a pick, "Follow the recommendation" clears it.
 - A pick that's too small for the essential guests gives way to the recommendation, and returns when they fit again. Meanwhile the panel says how many seats short it is, even if no room is big enough. A room that's already too small can't be pressed.
 - No form gives two rooms, two circles or two households the same name. A file is refused if two rooms or two circles are spelled exactly alike.
-- Names are the same if they differ only in capitals, the width of their letters or gaps, or characters that don't show. A name with nothing to see is blank.
+- Names are the same if they differ only in capitals, the width of their letters or gaps, or characters that don't show. A name with nothing to see is blank wherever it's typed, so the baby is then "Baby", and it makes no circle. That means a name of only gaps and the characters that Unicode calls ignorable, such as a Hangul filler or a zero-width space. A saved list whose baby has such a name opens with "Baby". One that has such a circle keeps it.
 - Invite, under "One more?", marks a group as worth a bigger room, and moves to the room that it named. That room becomes your pick, unless it's the recommended one and you hadn't picked it. If others would still take the seats or the money, it marks the group as essential. It says if anyone lost a seat.
 - A card under "One more?" gives the total and the room that Invite leads to. Its "+2" and its chain, like the outlines on the floor plan, are the group and whom it obliges. Apart from those, it counts and names any who would come on through spare seats, and any who would lose their seats. A list of more than four households is folded. A card that no room holds gives today's total plus its own.
 - On a circle's lines of new households, people are separated by a comma, by "&", or by the word "and" standing alone, in capitals or not. A household's name before a colon is kept as typed. If the people on a line have a "+" among them, or a number in round brackets, as in "(4)", "(4명)" or "(family of 4)", nothing is saved, and the page quotes the line and asks for each person's name. An ordinal, as in "(2nd cousin)", isn't a count. Full-width forms of the separators, the colon, "+" and the brackets count too, and "、" is a comma.
@@ -184,9 +184,9 @@ The groups that must come together are found by a library's search, which isn't 
 
 Besides what's named above:
 
-- On generated parties: that the obligations, the spare seats, and each list, cost and recommendation under a budget agree with slow models, that prices and ages alone change no list or recommendation, that an interview ends without repeating itself, that a saved file opens as the same party, that saving an unchanged form changes no circle or plan, and that the baby's name doesn't change who's invited. Plans, groups, reasons, Invite and Take off are run on these too, which would show a panic or a hang.
+- On generated parties: that the obligations, the spare seats, and each list, cost and recommendation under a budget agree with slow models, that prices and ages alone change no list or recommendation, that an interview ends without repeating itself, that a saved file opens as the same party, that saving an unchanged form changes no circle or plan, and that the baby's name doesn't change who's invited, even once the family's form is saved. Plans, groups, reasons, Invite and Take off are run on these too, which would show a panic or a hang.
 - On generated lines: that each person gets a seat however they're separated, and the age that's after their name, that the total counts them all, and that a count is refused.
-- On generated names: that a repeated name is noticed. The proofs count each entry once, so this is all that stops someone who's typed in twice from getting two seats.
+- On generated names: that one with nothing to see is blank, and that a repeated name is noticed. The proofs count each entry once, so this is all that stops someone who's typed in twice from getting two seats.
 - By examples: how the forms are read, that an older file opens and one with bad amounts doesn't, and that Invite only picks a room when it has to.
 - By page tests: what the page shows and what its buttons do, including that the page after an answer, Invite or Take off shows what that had said. They also cover undo, saving, two tabs at once, leaving a form, a phone's screen, a party of 450 with and without a budget, and random clicking.
 

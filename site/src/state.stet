@@ -3,6 +3,7 @@ import json { Json }
 import storage
 import extra/undo
 import widgets/toasts
+import ./rules/editing { with_unseen_baby_name_cleared }
 import ./rules/party { Party }
 import ./rules/plan
 import ./rules/starts
@@ -23,7 +24,7 @@ fn hear_other_tab() {
 
 pub live has_started = @store.value.party is not none
 pub live is_unreadable = @store.is_unreadable
-pub live current: Party = @store.value.party else starts.blank("")
+pub live current: Party = with_unseen_baby_name_cleared(@store.value.party else starts.blank(""))
 pub live proposal = plan.plan(@current)
 pub live can_undo = @history.can_undo()
 pub live can_redo = @history.can_redo()

@@ -136,16 +136,22 @@ fn read_members(edit party: Party, rows: [MemberForm]) -> List<Person> {
     invariant members.size == rows[..done].count(row => not looks_blank(unicode.trim(row.name)))
 
     name = unicode.trim(member.name)
-    if looks_blank(name) and member.circles.is_empty() { continue }
+    named = member.circles.filter(circle => names_a_circle(party, circle))
+    if looks_blank(name) and named.is_empty() { continue }
     if looks_blank(name) {
       fail Refusal { message: "Someone has a circle but no name." }
     }
 
-    circles = Set.of(member.circles.map(circle => find_or_add_circle(edit party, circle)))
+    circles = Set.of(named.map(circle => find_or_add_circle(edit party, circle)))
     members.push(Person { name, circles: circles.keys(), age: member.age })
   }
 
   members
+}
+
+// A blank name makes no circle. An older list may have such a circle, though, and its people stay.
+fn names_a_circle(party: Party, name: Str) -> Bool {
+  not looks_blank(name) or party.circles.any((_, circle) => circle.name == name)
 }
 
 // It has the form's people, with their ages. A name that's typed wins, and any other is the page's
@@ -662,8 +668,21 @@ spec fn is_pick_among(forms: [RoomForm], pick: Text?) -> Bool {
   any form in forms { form.is_picked and unicode.trim(form.name) == name }
 }
 
-pub fn with_baby(party: Party, baby: Str) -> Party {
-  claim identical(result, Party { ..party, baby, households: result.households })
+// It's empty if there's nothing to see, since a household's form drops anyone with such a name.
+pub fn baby_name(typed: Str) -> Text {
+  claim if looks_blank(unicode.trim(typed)) { result == "" } else { result == unicode.trim(typed) }
+
+  name = unicode.trim(typed)
+  if looks_blank(name) { "" } else { name }
+}
+
+// An older list may have been saved with a baby's name that has nothing to see.
+pub fn with_unseen_baby_name_cleared(take party: Party) -> Party {
+  if party.baby.is_empty() or not looks_blank(party.baby) { party } else { with_baby(party, "") }
+}
+
+pub fn with_baby(party: Party, typed: Str) -> Party {
+  claim identical(result, Party { ..party, baby: baby_name(typed), households: result.households })
   claim result.households.keys() == party.households.keys()
 
   // The baby's name changes on the list too, and that's all that changes in any household.
@@ -677,13 +696,14 @@ pub fn with_baby(party: Party, baby: Str) -> Party {
           and after.members[position].name
             == if id == own_household
                 and is_last_called(before.members, position, listed_name(party.baby)) {
-                  listed_name(baby)
+                  listed_name(baby_name(typed))
                 } else {
                   before.members[position].name
                 }
       }
   }
 
+  baby = baby_name(typed)
   var renamed = Party { ..party, baby }
   if edit renamed.households.get(own_household) is some(home) {
     found =

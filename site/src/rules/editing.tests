@@ -163,11 +163,11 @@ test "whatever the baby is called, saving the family's form unchanged drops nobo
 }
 
 // A list may have been saved with such circles, though the forms now refuse them.
-test "saving a household leaves its people in the right one of two circles that read the same" {
+test "saving a household leaves its people in the right circle, even a blank one or a lookalike" {
   var party = party_of([(1, :wanted), (1, :wanted)])
   add_circle(edit party, :all_or_none, [(0, 0)])
   add_circle(edit party, :all_or_none, [(1, 0)])
-  party.circle(CircleId(1)).name = each("Circle  0", "CIRCLE 0")
+  party.circle(CircleId(1)).name = each("Circle  0", "CIRCLE 0", "\u{3164}")
   id = HouseholdId(each(0, 1))
   expect with_household(party, id, household_form(party, id)) == party
 }

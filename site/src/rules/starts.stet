@@ -1,13 +1,15 @@
 // The parties that someone can start from: a new one, a saved one, and a made-up family to try.
 import json
+import ./editing { baby_name }
 import ./party {
   Age, Circle, CircleId, CircleRule, Household, HouseholdId, Party, Person, Prices, Room, Tie, Wish,
   listed_name, names_tell_circles_apart, names_tell_rooms_apart, own_household,
 }
 
-pub fn blank(baby: Str) -> Party {
+pub fn blank(typed_baby: Str) -> Party {
   claim names_tell_rooms_apart(result)
 
+  baby = baby_name(typed_baby)
   hosts = [
     Person { name: "Mom" },
     Person { name: "Dad" },

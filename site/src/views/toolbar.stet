@@ -2,7 +2,6 @@
 import browser
 import icons { Icon }
 import json
-import unicode
 import widgets/dialog
 import widgets/menus
 import ../rules/editing { with_baby }
@@ -58,7 +57,7 @@ pub view Toolbar() {
 
 view BabyEditor(on.close) {
   var name = copy state.current.baby
-  live renamed = with_baby(state.current, unicode.trim(@name))
+  live renamed = with_baby(state.current, @name)
 
   <Editor title="Whose dol is it?" outcome={:edited(@renamed)} on.close={on.close()}>
     <label>"Baby's name" <input value={edit @name} autocomplete="off"/></label>

@@ -1,5 +1,4 @@
 // The first screen, where a party is started or opened.
-import unicode
 import uploads
 import widgets/toasts
 import ../rules/party { Party }
@@ -64,7 +63,7 @@ pub view Welcome() {
 view StartForm() {
   var baby = ""
 
-  <form on.submit={begin(starts.blank(unicode.trim(@baby)), :people)}>
+  <form on.submit={begin(starts.blank(@baby), :people)}>
     <label>
       "Baby's name" <input value={edit @baby} placeholder="Optional" autocomplete="off"/>
     </label>
