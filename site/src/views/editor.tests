@@ -1,6 +1,6 @@
 import test_tabs { BrowserTab, css, role }
 import ../rules/fixtures { add_circle, party_of }
-import ./steps { open_party }
+import ./steps { open_party, open_sample }
 
 with test_tabs
 
@@ -33,6 +33,12 @@ fn open_form_with(field: Field) -> BrowserTab {
   }
 
   tab
+}
+
+// The first press may only close a field's suggestions.
+fn press_escape_until_heard(tab: BrowserTab) {
+  if tab.is_visible(css("[role=listbox]")) { tab.press("escape") }
+  tab.press("escape")
 }
 
 test "Save keeps what's typed in any field, or else stays open and quotes it" {
@@ -89,6 +95,21 @@ test "Escape asks about a change that wasn't typed too, and can then discard it"
   tab.press_in("Person 1", "escape")
   tab.click("Discard")
   expect tab.count(css("dialog")) == 0 and tab.is_visible("2 people in 1 household")
+}
+
+test "Escape and a reload ask about someone who's been picked for a circle that has no name yet" {
+  tab = open_sample()
+  for target in [role(:tab, "People"), "Add a circle", "People you've already listed"] {
+    tab.click(target)
+  }
+
+  tab.click(role(:option, "Soonja (Dad's parents)"))
+  press_escape_until_heard(tab)
+  expect tab.is_visible("Discard your changes?")
+  tab.click("Keep editing")
+  expect tab.has_text(css("dialog.editor"), "Soonja")
+  tab.reload()
+  expect tab.browser_messages() == ["Leave site?"]
 }
 
 test "nothing is asked about a form that's untouched, saved or canceled" {
