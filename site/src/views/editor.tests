@@ -112,6 +112,58 @@ test "Escape and a reload ask about someone who's been picked for a circle that 
   expect tab.browser_messages() == ["Leave site?"]
 }
 
+// Each form, as it opens for something new and for something that's there.
+type Form = new_household | household | new_circle | circle | rooms | baby
+
+fn open_form(form: Form) -> BrowserTab {
+  var party = party_of([(2, :essential)])
+  add_circle(edit party, :undecided, [(0, 0)])
+  tab = open_party(party)
+  tab.click(role(:tab, "People"))
+  match form {
+    :new_household => tab.click("Add a household")
+    :household => tab.click("Edit House 0")
+    :new_circle => tab.click("Add a circle")
+    :circle => tab.click(css(".circle"))
+    :rooms => tab.click("Edit rooms")
+    :baby => for item in ["More", "Change the baby's name"] { tab.click(item) }
+  }
+
+  tab
+}
+
+test "any change that's made by clicks alone is asked about, whatever Save would make of it" {
+  set_time_limit(120s)
+  picks: List<Text> = ["People you've already listed", role(:option, "Person 0.1 (House 0)")]
+  (form, clicks) = each<(Form, List<Text>)>(
+    (:new_household, ["Add a person"]),
+    (:new_household, ["Circles of person 1", role(:option, "Circle 0")]),
+    (:household, ["Add a person"]),
+    (:household, ["Remove person 1"]),
+    (:household, ["Circles of person 2", role(:option, "Circle 0")]),
+    (:new_circle, picks),
+    (:circle, picks),
+    (:circle, ["Remove Person 0.0 (House 0)"]),
+    (:rooms, ["Add a room"]),
+    (:rooms, ["Remove room 1"]),
+  )
+  tab = open_form(form)
+  for target in clicks { tab.click(target) }
+  press_escape_until_heard(tab)
+  expect tab.is_visible("Discard your changes?")
+  tab.click("Keep editing")
+  tab.reload()
+  expect tab.browser_messages() == ["Leave site?"]
+}
+
+test "Escape closes any form that's untouched, without asking" {
+  set_time_limit(120s)
+  tab = open_form(Form.all[each(0..Form.all.size)])
+  expect tab.count(css("dialog")) == 1
+  press_escape_until_heard(tab)
+  expect tab.count(css("dialog")) == 0
+}
+
 test "nothing is asked about a form that's untouched, saved or canceled" {
   tab = open_form_with(:room)
   tab.press("escape")
