@@ -61,7 +61,7 @@ The brief left these open, so they were decided here.
 - Changing the baby's name from the menu also renames the last member of the parents' own household who has the old name, in capitals or not. That name is "Baby" while none is given. Nobody else is renamed, and nor is any household. The parents' own household is the one that the list started with, whatever it's called now. If it's removed, no other takes its place.
 - The page can't know that two entries are one person. When a name is repeated, it won't save until you say that they're different people. It won't notice one person under two spellings.
 - A circle isn't saved while a name has been typed in its search and not picked.
-- Escape and a reload ask before they discard a form's changes, though a phone may not ask at a reload. Cancel doesn't ask.
+- Escape and a reload ask before they discard any change to a form, even one that can't be saved yet, though a phone may not ask at a reload. Cancel doesn't ask. That's for the forms that open in a dialog, and not the first screen's name or a half-chosen tie.
 - The notice after Take off, Invite or Remove goes at the next change to the list, including Undo, Redo and another tab's. Opening a Take off dialog clears it too.
 - A tab that has missed another's save doesn't save over it, and says so. Two tabs that save within a few milliseconds can still lose one change, since the browser has no lock.
 

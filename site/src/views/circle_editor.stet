@@ -29,6 +29,7 @@ pub view CircleEditor(id: CircleId?, on.close) {
 
   <Editor
     title={if id is none { "Add a circle" } else { "Edit circle" }}
+    draft={@draft}
     outcome={@outcome}
     on.close={on.close()}
   >

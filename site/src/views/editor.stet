@@ -8,13 +8,21 @@ import ../state
 // What saving a form would lead to.
 pub type Outcome = edited(Party) | refused(Text)
 
-pub view Editor(title: Str, outcome: Outcome, children: view(), other_buttons: view(), on.close) {
+// `draft` is all that the form holds, whether or not it can be saved.
+pub view Editor<T: Equal + Copy + Owned>(
+  title: Str,
+  draft: T,
+  outcome: Outcome,
+  children: view(),
+  other_buttons: view(),
+  on.close,
+) {
   var opened_on = copy state.current
-  var first_outcome = copy outcome
-  var has_typed = false
+  var first_draft = copy draft
+  var has_typed = false  // A field can hold text that hasn't reached the draft.
   var has_tried = false
   var confirmed: List<Text> = []
-  live has_changes = @has_typed or outcome != @first_outcome
+  live has_changes = @has_typed or draft != @first_draft
   live is_stale = state.current != @opened_on
   live namesakes = if outcome is :edited(edited) {
     new_namesakes(state.current, edited)

@@ -20,19 +20,33 @@ fn Field.target(self) -> Text {
   }
 }
 
-fn open_form_with(field: Field) -> BrowserTab {
+// Each form, as it opens for something new and for something that's there.
+type Form = new_household | household | new_circle | circle | rooms | baby
+
+fn open_form(form: Form) -> BrowserTab {
   var party = party_of([(2, :essential)])
-  add_circle(edit party, :undecided, [])
+  add_circle(edit party, :undecided, [(0, 0)])
   tab = open_party(party)
   tab.click(role(:tab, "People"))
-  match field {
-    :person | :circles | :household => tab.click("Edit House 0")
-    :circle | :lines | :members => tab.click(css(".circle"))
-    :room => tab.click("Edit rooms")
+  match form {
+    :new_household => tab.click("Add a household")
+    :household => tab.click("Edit House 0")
+    :new_circle => tab.click("Add a circle")
+    :circle => tab.click(css(".circle"))
+    :rooms => tab.click("Edit rooms")
     :baby => for item in ["More", "Change the baby's name"] { tab.click(item) }
   }
 
   tab
+}
+
+fn open_form_with(field: Field) -> BrowserTab {
+  open_form(match field {
+    :person | :circles | :household => :household
+    :circle | :lines | :members => :circle
+    :room => :rooms
+    :baby => :baby
+  })
 }
 
 // The first press may only close a field's suggestions.
@@ -112,26 +126,6 @@ test "Escape and a reload ask about someone who's been picked for a circle that 
   expect tab.browser_messages() == ["Leave site?"]
 }
 
-// Each form, as it opens for something new and for something that's there.
-type Form = new_household | household | new_circle | circle | rooms | baby
-
-fn open_form(form: Form) -> BrowserTab {
-  var party = party_of([(2, :essential)])
-  add_circle(edit party, :undecided, [(0, 0)])
-  tab = open_party(party)
-  tab.click(role(:tab, "People"))
-  match form {
-    :new_household => tab.click("Add a household")
-    :household => tab.click("Edit House 0")
-    :new_circle => tab.click("Add a circle")
-    :circle => tab.click(css(".circle"))
-    :rooms => tab.click("Edit rooms")
-    :baby => for item in ["More", "Change the baby's name"] { tab.click(item) }
-  }
-
-  tab
-}
-
 test "any change that's made by clicks alone is asked about, whatever Save would make of it" {
   set_time_limit(120s)
   picks: List<Text> = ["People you've already listed", role(:option, "Person 0.1 (House 0)")]
@@ -143,7 +137,7 @@ test "any change that's made by clicks alone is asked about, whatever Save would
     (:household, ["Circles of person 2", role(:option, "Circle 0")]),
     (:new_circle, picks),
     (:circle, picks),
-    (:circle, ["Remove Person 0.0 (House 0)"]),
+    (:circle, ["Remove: Person 0.0 (House 0)"]),
     (:rooms, ["Add a room"]),
     (:rooms, ["Remove room 1"]),
   )

@@ -35,6 +35,7 @@ pub view HouseholdEditor(id: HouseholdId?, on.close) {
 
   <Editor
     title={if id is none { "Add a household" } else { "Edit household" }}
+    draft={@filled}
     outcome={@outcome}
     on.close={on.close()}
   >

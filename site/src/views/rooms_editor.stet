@@ -28,7 +28,7 @@ pub view RoomsEditor(starts_at_budget: Bool, on.close) {
     Window.focus("room-{number}")
   }
 
-  <Editor title="Your rooms" outcome={@outcome} on.close={on.close()}>
+  <Editor title="Your rooms" draft={(@forms, @budget)} outcome={@outcome} on.close={on.close()}>
     <p class="muted">
       "Give each place that you could book, and how many people it seats. Prices are optional, and in won. Babies are free."
     </p>

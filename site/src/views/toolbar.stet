@@ -59,7 +59,7 @@ view BabyEditor(on.close) {
   var name = copy state.current.baby
   live renamed = with_baby(state.current, @name)
 
-  <Editor title="Whose dol is it?" outcome={:edited(@renamed)} on.close={on.close()}>
+  <Editor title="Whose dol is it?" draft={@name} outcome={:edited(@renamed)} on.close={on.close()}>
     <label>"Baby's name" <input value={edit @name} autocomplete="off"/></label>
   </Editor>
 }
