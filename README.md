@@ -91,6 +91,13 @@ The brief left these open, so they were decided here.
 
 ## Known limits
 
+- A comma, "and" or colon splits a circle's line even inside brackets, so "Doyun (child, nut allergy)" is two adults. The form shows this first.
+- A count without "+" or brackets is taken for a name, so "Hana, Kevin, 2 kids" gets three seats and "Park 외 2명" gets one.
+- A tab doesn't separate people, so a row that's pasted from a spreadsheet is one person. Only "(child)" and "(baby)" set an age, and "(아기)" and "(babies)" don't.
+- A half-typed name among a person's circles, such as "Cous", makes a new circle on Save. So does a circle's name that's typed with another kind of apostrophe, and one with a comma in it makes two. Pick it from the list instead.
+- Save drops a person's row that has an age and no name, without saying so.
+- An answer about a group replaces the wishes that its households already had, without saying so.
+- If the browser can't save, the page warns once. After that's dismissed, later changes bring no warning, and a reload loses them without asking.
 - One tick of "They're different people" covers that name for as long as the form is open, so a third Sora isn't asked about.
 - Another tab's change ends an open form. It can't be saved, and has to be filled in again. If the other tab starts over, it's closed.
 - A browser that's killed can lose the last minute of answers. "Save to a file" is the backup.
@@ -184,11 +191,12 @@ The groups that must come together are found by a library's search, which isn't 
 
 Besides what's named above:
 
-- On generated parties: that the obligations, the spare seats, and each list, cost and recommendation under a budget agree with slow models, that prices and ages alone change no list or recommendation, that an interview ends without repeating itself, that a saved file opens as the same party, that saving an unchanged form changes no circle or plan, and that the baby's name doesn't change who's invited, even once the family's form is saved. Plans, groups, reasons, Invite and Take off are run on these too, which would show a panic or a hang.
+- On generated parties: that the obligations, the spare seats, and each list, cost and recommendation under a budget agree with slow models, that prices and ages alone change no list or recommendation, that an interview ends without repeating itself or asking what "nobody else" has answered, that a saved file opens as the same party, that saving an unchanged form changes no circle or plan, and that the baby's name doesn't change who's invited, even once the family's form is saved. Plans, groups, reasons, Invite and Take off are run on these too, which would show a panic or a hang.
 - On generated lines: that each person gets a seat however they're separated, and the age that's after their name, that the total counts them all, and that a count is refused.
 - On generated names: that one with nothing to see is blank, and that a repeated name is noticed. The proofs count each entry once, so this is all that stops someone who's typed in twice from getting two seats.
 - By examples: how the forms are read, that an older file opens and one with bad amounts doesn't, and that Invite only picks a room when it has to.
-- By page tests: what the page shows and what its buttons do, including that the page after an answer, Invite or Take off shows what that had said. They also cover undo, saving, two tabs at once, leaving a form, a phone's screen, a party of 450 with and without a budget, and random clicking.
+- By page tests: what the page shows and what its buttons do, including that the page after an answer, Invite or Take off shows what that had said. They also cover undo, saving, two tabs at once, leaving a form, when a notice goes, a phone's screen, a party of 450 with and without a budget, and random clicking.
+- By page tests with the print styles, at the size of A4 and Letter: that every row is there, with nothing over it or cut off. Those can't split the page into sheets, so where the sheets end was only checked by hand, in PDFs.
 
 ## The code
 

@@ -77,3 +77,7 @@ Each of these was seen, and README.md allows it or doesn't say.
 8. **Should typing a circle's whole name always join that circle?** In the sample, rename Cousins to "Cousins, Seoul". Type exactly that in Yuna's circles, in Aunt Eunsook's form, and save. That makes two new circles, "Cousins" and "Seoul", and the list stays at 10, where a name with no comma makes it 21. Likewise, for a circle called "Dad's cousins", typing "Dad’s cousins" with a curly apostrophe and leaving the field makes a second circle that looks the same. Settle this with question 4.
 9. **Should the page go on warning that it can't save?** With the browser's storage blocked, it says "Your changes couldn't be saved on this device." After Dismiss, later answers bring no warning, and a reload loses the whole list without asking.
 10. **Should a tab separate people on a circle's line?** A row that's pasted from a spreadsheet, with Minsu, Yuna and Doha in three cells, is read as one person. So is "Park 외 2명". "Io (아기)" and "Seoa and Seojun (babies)" are read as adults, so they'd be charged for. The form shows each of these first. Settle this with question 3.
+
+## What became of these
+
+All four bugs are settled. The owner's new rule for Take off answers bug 2 and question 1, and "No, and nobody else does" answers question 7. For the other questions, the owner kept the behavior, and README.md gives each under "Known limits".
