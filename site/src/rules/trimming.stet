@@ -1,5 +1,5 @@
 // Takes a household off the guest list.
-import ./obligations { Invited, brings, honors_obligations, invite, obliges }
+import ./obligations { Invited, brings, honors_obligations, invite }
 import ./party { HouseholdId, Party, has_set_wish, own_household }
 import ./plan { Plan, plan }
 
@@ -133,14 +133,6 @@ proof fn same_chains(party: Party, other: Party) {
 
   claim every from: HouseholdId {
     every to: HouseholdId { brings(other, from, to) == brings(party, from, to) }
-  }
-
-  prove every from: HouseholdId {
-    every to: HouseholdId { obliges(other, from, to) == obliges(party, from, to) }
-  }
-
-  prove every list: Invited {
-    honors_obligations(other, list) == honors_obligations(party, list)
   }
 }
 
