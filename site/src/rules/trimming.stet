@@ -88,15 +88,28 @@ fn others_leaving(before: Invited, after: Invited, id: HouseholdId) -> Invited {
 fn hopeful_bringers(party: Party, id: HouseholdId) -> List<HouseholdId> {
   claim are_hopeful_bringers(party, id, result)
 
-  party
-    .households_where(household => household.wish is :essential | :wanted | :if_space)
-    .filter(from => from != id and would_bring(party, from, id))
+  // The chains from those that are `cleared` don't reach this one, and aren't followed again.
+  var found = List<HouseholdId>(), cleared: Invited = Set()
+  for from, household in party.households {
+    invariant honors_obligations(party, cleared) and not cleared.has(id)
+    invariant every other: HouseholdId {
+      found.has(other) == (is_hopeful_bringer(party, other, id) and not _rest.has(other))
+    }
+
+    if from == id or household.wish is :undecided | :if_obliged { continue }
+    reached = invite(party, cleared, [from])
+    if reached.has(id) { found.push(from) } else { cleared = reached }
+  }
+
+  found
 }
 
 spec fn are_hopeful_bringers(party: Party, id: HouseholdId, found: [HouseholdId]) -> Bool {
-  every from: HouseholdId {
-    found.has(from) == (from != id and is_hoped_for(party, from) and brings(party, from, id))
-  }
+  every from: HouseholdId { found.has(from) == is_hopeful_bringer(party, from, id) }
+}
+
+spec fn is_hopeful_bringer(party: Party, from: HouseholdId, id: HouseholdId) -> Bool {
+  from != id and is_hoped_for(party, from) and brings(party, from, id)
 }
 
 // Only these are ever given a seat for their own sake.
