@@ -43,7 +43,7 @@ test "essential guests who cost more than the budget all stay, and the page says
 
   // A yes would make Aunt Eunhee and the cousins essential, in Private dining room.
   (yes, no) = ("₩1,155,000 ₩855,000 over budget", "₩360,000 ₩60,000 over budget")
-  expect tab.texts(css(".choice .cost")) == [yes, yes, no]
+  expect tab.texts(css(".choice .cost")) == [yes, yes, no, no]
   expect tab.texts(css(".room .over"))
     == ["₩60,000", "₩725,000", "₩1,125,000", "₩2,700,000"].map(over => "{over} over budget")
   set_budget(tab, "")
