@@ -1,12 +1,10 @@
 import test_tabs { css, open_tab, role }
-import ./views/steps { open_sample, verdict }
+import ./views/steps { open_sample, start_list, verdict }
 
 with test_tabs
 
 test "a new list has the parents and the baby, and is still there after a reload" {
-  tab = open_tab("/")
-  tab.type("Baby's name", " Bom ")
-  tab.click("Start our list")
+  tab = start_list(baby: " Bom ")
   tab.reload()
   expect tab.texts(css("h1")) == ["Who comes to Bom's dol"]
   expect verdict(tab) == "Family meal: 3 people, 12 seats"

@@ -1,4 +1,5 @@
-// The rules for money, written slowly and plainly from the ticket's words.
+// README.md's rules for costs and the budget, written slowly and plainly. The tests compare the
+// code with these, so they're kept apart from it, however alike the two look.
 import ./obligations { Invited, invite }
 import ./party { Age, Party, Person, Room, Wish }
 

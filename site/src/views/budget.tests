@@ -2,7 +2,10 @@ import test_tabs { BrowserTab, css, role }
 import ../rules/fixtures { party_of }
 import ../rules/party { HouseholdId, Party, Prices, Room, Seats }
 import ../rules/starts
-import ./steps { answer, open_party, open_sample, set_budget, spending, verdict }
+import ./steps {
+  answer, on_card, open_party, open_sample, press_room, room_button, set_budget, set_wish, spending,
+  verdict,
+}
 import ./wording { won }
 
 with test_tabs
@@ -11,11 +14,6 @@ fn sample_with_budget(typed: Str) -> BrowserTab {
   tab = open_sample()
   set_budget(tab, typed)
   tab
-}
-
-fn hope_for(tab: BrowserTab, household: Str) {
-  tab.click("Move {household}")
-  tab.click(role(:menuitemradio, "If there's space"))
 }
 
 test "one won less turns an answer that brings the cousins into one that costs an aunt her seat" {
@@ -54,7 +52,7 @@ test "essential guests who cost more than the budget all stay, and the page says
 test "free seats stay empty if they'd cost too much, and exactly the budget isn't over" {
   set_time_limit(120s)
   tab = sample_with_budget("600,000")
-  hope_for(tab, "Hana and Kevin")
+  set_wish(tab, "Hana and Kevin", "If there's space")
   expect verdict(tab) == "Family meal: 10 people, 12 seats"
   expect spending(tab) == "₩510,000 ₩90,000 left of your ₩600,000 budget"
 
@@ -70,8 +68,8 @@ test "free seats stay empty if they'd cost too much, and exactly the budget isn'
 test "a pick that's over budget takes those whom its minimum already pays for, and nobody else" {
   set_time_limit(120s)
   tab = sample_with_budget("600,000")
-  hope_for(tab, "Dongwook")
-  tab.click(css(".room:nth-child(3)"))
+  set_wish(tab, "Dongwook", "If there's space")
+  press_room(tab, 3)
   expect tab.is_visible("Your choice") and verdict(tab) == "Small hall: 8 people, 40 seats"
   expect spending(tab) == "₩1,425,000 ₩825,000 over your ₩600,000 budget"
   expect tab.count(css(`.guest[data-tip="Dongwook (Dongwook)"]`)) == 1
@@ -89,8 +87,8 @@ test "a double click picks the room that it began on, though the panel then says
   set_time_limit(120s)
   tab = sample_with_budget("600,000")
   tab.resize(1280, 1200)
-  expect tab.bounding_box(css(".room:nth-child(4)")).height > 0.0
-  tab.double_click(css(".room:nth-child(4)"))
+  expect tab.bounding_box(room_button(4)).height > 0.0
+  tab.double_click(room_button(4))
   expect verdict(tab) == "Banquet hall: 7 people, 80 seats"
 }
 
@@ -114,22 +112,19 @@ test "the largest amounts fit a small phone, in every section and in the rooms' 
   expect not tab.overflows_horizontally(css("dialog .fields"))
 }
 
-fn on_card(tab: BrowserTab, name: Str) -> List<Text> {
-  tab.texts(css(".extra:has([aria-label$=\"nvite {name}\"]) :is(.effect, .money, button)"))
-}
-
 test "a card that would go over budget offers to raise it, which is one step for Undo" {
   set_time_limit(120s)
   tab = sample_with_budget("600,000")
   tab.click(role(:tab, "One more?"))
-  expect on_card(tab, "Dongwook")
+  parts = ":is(.effect, .money, button)"
+  expect on_card(tab, "Dongwook", parts)
     == ["Makes 11, which still fits", "₩570,000 ₩60,000 more than now", "Invite"]
-  expect on_card(tab, "Hana and Kevin") == [
+  expect on_card(tab, "Hana and Kevin", parts) == [
     "Makes 12, which still fits",
     "₩630,000 ₩30,000 over budget ₩120,000 more than now",
     "Raise the budget to ₩630,000 and invite",
   ]
-  expect on_card(tab, "Sora's family") == [
+  expect on_card(tab, "Sora's family", parts) == [
     "Makes 13, which needs Private dining room",
     "₩1,075,000 ₩475,000 over budget ₩565,000 more than now",
     "Raise the budget to ₩1,075,000 and invite",

@@ -1,5 +1,5 @@
 import test_tabs { BrowserTab, css, open_tab, role }
-import ./steps { open_sample, verdict }
+import ./steps { open_sample, start_list, type_circle, verdict }
 
 with test_tabs
 
@@ -48,11 +48,8 @@ test "a name that's typed among a circle's people, but not picked, isn't dropped
 
 // Starts a new list, and fills in a circle with these new households.
 fn type_friends(lines: Str) -> BrowserTab {
-  tab = open_tab("/")
-  tab.click("Start our list")
-  tab.click("Add a circle")
-  tab.type("Name of the circle", "Friends")
-  tab.type(css("textarea"), lines)
+  tab = start_list()
+  type_circle(tab, "Friends", lines)
   tab
 }
 

@@ -1,7 +1,7 @@
 import test_tabs { BrowserTab, css, open_tab, role }
 import ../rules/fixtures { Few, Sketch, party_of, tie }
 import ../rules/party { Party, Prices, Wish }
-import ./steps { answer, open_party, open_sample, seated, tally, verdict }
+import ./steps { answer, on_card, open_party, open_sample, seated, tally, verdict }
 
 with test_tabs
 
@@ -21,11 +21,6 @@ fn open_cautious_sample() -> BrowserTab {
 
   tab.click(role(:tab, "One more?"))
   tab
-}
-
-// Reads a part of the card whose button invites `name`.
-fn on_card(tab: BrowserTab, name: Str, part: Str) -> List<Text> {
-  tab.texts(css(".extra:has([aria-label=\"Invite {name}\"]) {part}"))
 }
 
 test "each invitation shows whom it adds and the room that takes, and does just that" {

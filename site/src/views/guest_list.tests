@@ -1,6 +1,6 @@
 import test_tabs { css, role }
 import ../rules/fixtures { add_circle, party_of, tie }
-import ./steps { open_party, open_sample }
+import ./steps { open_party, open_sample, press_room }
 
 with test_tabs
 
@@ -69,7 +69,7 @@ test "the bill has each item and any meals to reach the minimum, and the copy ha
     "Total ₩510,000",
   ]
 
-  tab.click(css(".room:nth-child(2)"))
+  press_room(tab, 2)
   expect tab.texts(css(".bill :is(td, .total)")).filter(text => not text.is_empty()) == [
     "Fee",
     "₩200,000",

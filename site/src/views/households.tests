@@ -1,19 +1,13 @@
 import test_tabs { BrowserTab, css, open_tab, role }
 import ../rules/fixtures { party_of, tie }
 import ../rules/party { CircleId, HouseholdId, own_household }
-import ./steps { answer, open_file, open_sample, verdict }
+import ./steps { answer, open_file, open_sample, start_list, verdict }
 
 with test_tabs
 
-fn add_a_household() -> BrowserTab {
-  tab = open_tab("/")
-  tab.click("Start our list")
-  tab.click("Add a household")
-  tab
-}
-
 test "a new household is listed, and then asked about" {
-  tab = add_a_household()
+  tab = start_list()
+  tab.click("Add a household")
   tab.type("Person 1", "Typo")
   tab.click("Add a person")
   tab.type("Person 2", "Jiho")
@@ -42,7 +36,8 @@ test "a Hangul filler among Yuna's circles makes no circle" {
 }
 
 test "an empty form is refused, and a half-filled one that's canceled leaves no trace" {
-  tab = add_a_household()
+  tab = start_list()
+  tab.click("Add a household")
   tab.click("Save")
   expect tab.is_visible("A household needs at least one person.")
   tab.type("Person 1", "Jiho")
@@ -53,7 +48,8 @@ test "an empty form is refused, and a half-filled one that's canceled leaves no 
 }
 
 test "a name that's already listed is only saved once it's said to be someone else" {
-  tab = add_a_household()
+  tab = start_list()
+  tab.click("Add a household")
   tab.type("Person 1", "mom")
   tab.click("Save")
   expect tab.has_text(css("dialog"), "Listed more than once: Mom.")

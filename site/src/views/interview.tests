@@ -1,7 +1,7 @@
-import test_tabs { BrowserTab, css, open_tab, role }
+import test_tabs { BrowserTab, css, role }
 import ../rules/fixtures { Few, add_circle, party_of, tie }
 import ../rules/party { CircleRule, HouseholdId, Party, Wish }
-import ./steps { answer, open_party, open_sample, seated, tally, verdict }
+import ./steps { answer, open_party, open_sample, seated, start_list, tally, type_circle, verdict }
 
 with test_tabs
 
@@ -171,10 +171,8 @@ test "\"nobody else\" covers a household that joins the list later, and \"No\" c
 test "wanting every second coworker takes two questions each" {
   set_time_limit(120s)
   count = each(10, 20)
-  tab = open_tab("/")
-  for button in ["Start our list", "Add a circle"] { tab.click(button) }
-  tab.type("Name of the circle", "Office")
-  tab.type(css("textarea"), List.filled_by(count, n => "Coworker {n + 1}").join("\n"))
+  tab = start_list()
+  type_circle(tab, "Office", List.filled_by(count, n => "Coworker {n + 1}").join("\n"))
   tab.type("If you invite one of them", "pick_and_choose")
   tab.click("Save")
   tab.click(role(:tab, "Interview"))

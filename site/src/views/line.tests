@@ -1,5 +1,5 @@
 import test_tabs { css, role, wait }
-import ./steps { answer, open_sample, verdict }
+import ./steps { answer, open_sample, set_wish, verdict }
 
 with test_tabs
 
@@ -16,8 +16,7 @@ test "households that are obliged rise to the band of the one that brings them" 
 
 test "moving one household of a ring across the line moves the ring" {
   tab = open_sample()
-  tab.click("Move Great-aunt Okja")
-  tab.click(role(:menuitemradio, "Essential"))
+  set_wish(tab, "Great-aunt Okja", "Essential")
   expect tab.texts(css("[data-wish=essential] .name"))[3..]
     == ["Aunt Misook", "Uncle Sangmin", "Great-aunt Okja"]
   expect verdict(tab) == "Private dining room: 16 people, 24 seats"

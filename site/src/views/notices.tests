@@ -1,19 +1,8 @@
 import test_tabs { BrowserTab, css, open_tab, role, wait }
-import ./steps { open_sample, set_budget }
+import ./controls { Control, reach }
+import ./steps { open_sample, press_room, set_budget }
 
 with test_tabs
-
-// Everything that's followed by a notice of what it did to the list.
-type Announced = take_off | invite | remove_household | remove_circle
-
-fn Announced.clicks(self) -> List<Text> {
-  match self {
-    :take_off => [role(:tab, "Guest list"), "Take off Aunt Eunsook", css("dialog .primary")]
-    :invite => [role(:tab, "One more?"), "Invite Dongwook"]
-    :remove_household => [role(:tab, "People"), "Edit Dongwook", "Remove"]
-    :remove_circle => [role(:tab, "People"), css(".circle strong", text: "Cousins"), "Remove"]
-  }
-}
 
 type Change = undo | undo_and_redo | budget | other_tab | start_over
 
@@ -22,15 +11,18 @@ fn make(tab: BrowserTab, change: Change) {
     :undo => tab.click("Undo")
     :undo_and_redo => for button in ["Undo", "Redo"] { tab.click(button) }
     :budget => set_budget(tab, "400,000")
-    :other_tab => open_tab("/").click(css(".room:nth-child(2)"))
-    :start_over => for button in ["Start your own list", "Clear everything"] { tab.click(button) }
+    :other_tab => press_room(open_tab("/"), 2)
+    :start_over => tab.click(reach(tab, :start_over))
   }
 }
 
 test "a notice of what was done to the list stays until the list next changes" {
   set_time_limit(120s)
   tab = open_sample()
-  for target in Announced.all[each(0..Announced.all.size)].clicks() { tab.click(target) }
+
+  // These are all the controls that are followed by a notice of what they did to the list.
+  announced = each(Control.take_off, :invite, :remove_household, :remove_circle)
+  tab.click(reach(tab, announced))
   tab.click(role(:tab, "Obligations"))
   wait(1s)
   expect tab.count(css(".toast")) == 1

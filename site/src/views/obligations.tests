@@ -1,6 +1,6 @@
 import test_tabs { BrowserTab, css, role }
 import ../rules/fixtures { add_circle, party_of, tie }
-import ./steps { answer, open_party, open_sample, verdict }
+import ./steps { answer, choose_tie, open_party, open_sample, verdict }
 
 with test_tabs
 
@@ -25,8 +25,7 @@ test "a ring of ties and an all-or-none circle are each drawn as a group" {
 
 test "a tie can be added and removed by hand, but not from a household to itself" {
   tab = open_obligations()
-  tab.type("Inviting", "Mom's parents")
-  tab.type("means inviting", "Mom's parents")
+  choose_tie(tab, "Mom's parents", "Mom's parents")
   expect tab.is_disabled("Add tie")
   tab.type("means inviting", "Uncle Sangmin")
   tab.click("Add tie")
@@ -64,8 +63,7 @@ test "\"nobody else\" leaves a stated tie, and one can still be added by hand" {
   expect tab.texts(css(".ties div")) == ["House 2 brings House 1"]
   expect tab.has_text(css(".panel"), "You've ruled out 2 ties.")
 
-  tab.type("Inviting", "House 0")
-  tab.type("means inviting", "House 1")
+  choose_tie(tab, "House 0", "House 1")
   tab.click("Add tie")
   expect verdict(tab) == "Room for 10: 2 people, 10 seats"
   expect tab.has_text(css(".panel"), "You've ruled out 1 tie.")

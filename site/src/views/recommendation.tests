@@ -1,15 +1,13 @@
 import test_tabs { BrowserTab, css, role }
 import ../rules/fixtures { party_of }
 import ../rules/party { Party, Prices }
-import ./steps { answer, open_party, open_sample, spending, verdict }
+import ./steps { answer, open_party, open_sample, press_room, room_button, spending, verdict }
 
 with test_tabs
 
 const follow = "Follow the recommendation"
 
 fn standing(tab: BrowserTab) -> Text { "{tab.texts(css(".verdict .eyebrow"))[0]}: {verdict(tab)}" }
-
-fn press_room(tab: BrowserTab, place: Int) { tab.click(css(".room:nth-child({place})")) }
 
 test "each room says who'd come, and can be tried in place of the recommended one" {
   tab = open_party(party_of([(5, :essential), (2, :wanted), (6, :wanted), (9, :if_space)], rooms: [
@@ -19,12 +17,12 @@ test "each room says who'd come, and can be tried in place of the recommended on
   expect tab.is_visible("It's the smallest room that holds the 13 people above your line.")
   expect tab.texts(css(".room .outcome"))
     == ["Too small", "7 invited, 6 cut", "13 invited", "22 invited"]
-  expect tab.is_disabled(css(".room:nth-child(1)"))
+  expect tab.is_disabled(room_button(1))
 
-  tab.click(css(".room:nth-child(2)"))
+  press_room(tab, 2)
   expect verdict(tab) == "Room for 8: 7 people, 8 seats"
   expect tab.is_visible("We'd recommend Room for 15. This is the list that fits here.")
-  tab.click(css(".room:nth-child(3)"))
+  press_room(tab, 3)
   expect standing(tab) == "Your choice: Room for 15: 13 people, 15 seats"
   tab.click(follow)
   expect standing(tab) == "Recommended: Room for 15: 13 people, 15 seats"
@@ -88,7 +86,7 @@ test "a pick can be undone, and clearing one survives a reload" {
 
 test "a double click picks the room that it began on" {
   tab = open_sample()
-  tab.double_click(css(".room:nth-child(2)"))
+  tab.double_click(room_button(2))
   expect standing(tab) == "Your choice: Private dining room: 10 people, 24 seats"
 }
 

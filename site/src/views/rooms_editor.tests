@@ -1,6 +1,6 @@
-import test_tabs { BrowserTab, css, open_tab }
+import test_tabs { BrowserTab, css }
 import ../rules/fixtures { party_of }
-import ./steps { open_party, spending, verdict }
+import ./steps { open_party, press_room, spending, start_list, type_circle, verdict }
 
 with test_tabs
 
@@ -30,7 +30,7 @@ test "a number of seats that makes no sense isn't saved" {
 
 test "removing the chosen room goes back to the recommendation, and the last room has to stay" {
   tab = open_party(party_of([(3, :essential)]))
-  tab.click(css(".room:nth-child(2)"))
+  press_room(tab, 2)
   tab.click("Edit rooms")
   tab.click("Remove room 2")
   expect tab.is_disabled("Remove room 1")
@@ -40,7 +40,7 @@ test "removing the chosen room goes back to the recommendation, and the last roo
 
 test "the picked room stays picked when it's renamed, even if another takes its old name" {
   tab = open_party(party_of([(3, :essential)]))
-  tab.click(css(".room:nth-child(2)"))
+  press_room(tab, 2)
   tab.click("Edit rooms")
   tab.type("Room 1", each("Room for 10", "Room for 20"))
   tab.type("Room 2", "Hanok")
@@ -48,21 +48,13 @@ test "the picked room stays picked when it's renamed, even if another takes its 
   expect verdict(tab) == "Hanok: 3 people, 20 seats"
 }
 
-fn edit_new_rooms() -> BrowserTab {
-  tab = open_tab("/")
-  tab.click("Start our list")
-  tab.click("Edit rooms")
-  tab
-}
-
 test "one room can be given a price, with or without commas, and the others show no cost" {
   set_time_limit(120s)
-  tab = edit_new_rooms()
+  tab = start_list()
+  tab.click("Edit rooms")
   tab.type("Adult price in room 1", each("50000", "50,000"))
   tab.click("Save")
-  tab.click("Add a circle")
-  tab.type("Name of the circle", "Cousins")
-  tab.type(css("textarea"), "Jiho, Nari, Doyun (Child), Bom (baby)")
+  type_circle(tab, "Cousins", "Jiho, Nari, Doyun (Child), Bom (baby)")
   tab.click("Save")
   tab.click("Edit Jiho's family")
   tab.type("How much you want them", "essential")
@@ -78,7 +70,8 @@ fn refusal(tab: BrowserTab) -> Text {
 
 test "a price that breaks the rules is refused, and its room is named" {
   set_time_limit(120s)
-  tab = edit_new_rooms()
+  tab = start_list()
+  tab.click("Edit rooms")
   for typed in ["5.5", "-1", "5만"] {
     tab.type("Adult price in room 1", typed)
     expect refusal(tab)
@@ -96,8 +89,7 @@ test "a price that breaks the rules is refused, and its room is named" {
 
 test "the panel offers to set a budget, which is refused while a room has no adult price" {
   set_time_limit(120s)
-  tab = open_tab("/")
-  tab.click("Start our list")
+  tab = start_list()
   tab.click("Set a budget")
   expect tab.is_focused("Budget")
   tab.type("Adult price in room 1", "50,000")

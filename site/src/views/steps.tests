@@ -1,8 +1,15 @@
 // Steps that the page tests share.
 import json
-import test_tabs { BrowserTab, css, open_blank_tab, open_tab, wait }
+import test_tabs { BrowserTab, css, open_blank_tab, open_tab, role, wait }
 import ../rules/party { Party }
 import ./wording { people }
+
+pub fn start_list(baby: Str = "") -> BrowserTab {
+  tab = open_tab("/")
+  tab.type("Baby's name", baby)
+  tab.click("Start our list")
+  tab
+}
 
 pub fn open_sample() -> BrowserTab {
   tab = open_tab("/")
@@ -51,4 +58,34 @@ pub fn set_budget(tab: BrowserTab, typed: Str) {
   tab.click(css("button.budget"))
   tab.type("Budget", typed)
   tab.click("Save")
+}
+
+// The Interview section has to be showing.
+pub fn set_wish(tab: BrowserTab, household: Str, wish: Str) {
+  tab.click("Move {household}")
+  tab.click(role(:menuitemradio, wish))
+}
+
+// The panel's rooms are in order of size, and the smallest is in place 1.
+pub fn room_button(place: Int) -> Text { css(".room:nth-child({place})") }
+
+pub fn press_room(tab: BrowserTab, place: Int) { tab.click(room_button(place)) }
+
+// The Obligations section has to be showing. This leaves "Add tie" to be pressed.
+pub fn choose_tie(tab: BrowserTab, from: Str, to: Str) {
+  tab.type("Inviting", from)
+  tab.type("means inviting", to)
+}
+
+// The People section has to be showing. This leaves the form open.
+pub fn type_circle(tab: BrowserTab, name: Str, lines: Str) {
+  tab.click("Add a circle")
+  tab.type("Name of the circle", name)
+  tab.type(css("textarea"), lines)
+}
+
+// Reads a part of the card whose button invites `name`, whether or not it raises the budget too.
+pub fn on_card(tab: BrowserTab, name: Str, part: Str) -> List<Text> {
+  button = ":is([aria-label=\"Invite {name}\"], [aria-label$=\" and invite {name}\"])"
+  tab.texts(css(".extra:has({button}) {part}"))
 }

@@ -1,14 +1,12 @@
 import test_tabs { BrowserTab, css, open_tab, role }
 import ../rules/fixtures { add_circle, party_of, tie }
 import ../rules/party { Budget, Prices, Wish }
-import ./steps { open_party, open_sample, seated, set_budget, spending, tally, verdict }
+import ./steps {
+  choose_tie, on_card, open_party, open_sample, press_room, seated, set_budget, set_wish, spending,
+  start_list, tally, verdict,
+}
 
 with test_tabs
-
-fn move(tab: BrowserTab, household: Str, wish: Str) {
-  tab.click("Move {household}")
-  tab.click(role(:menuitemradio, wish))
-}
 
 // Presses a row's button, and returns the figures and the names that the dialog then shows.
 fn ask(tab: BrowserTab, household: Str) -> List<Text> {
@@ -44,7 +42,7 @@ test "an aunt comes off as shown, keeps her card, and is back after one Undo" {
   )
   expect wish_of(tab, "Aunt Eunsook") == "Only if we have to"
   tab.click(role(:tab, "One more?"))
-  expect tab.texts(css(".extra:has([aria-label=\"Invite Aunt Eunsook\"]) .added")) == ["+3"]
+  expect on_card(tab, "Aunt Eunsook", ".added") == ["+3"]
 
   tab.click("Undo")
   expect (verdict(tab), spending(tab)) == ("Family meal: 10 people, 12 seats", "₩510,000")
@@ -67,7 +65,7 @@ test "the freed seats go to others, who are named, and a reload keeps that" {
   set_time_limit(120s)
   tab = open_sample()
   for name in ["Dongwook", "Hana and Kevin", "Minseok and Yuri"] {
-    move(tab, name, "If there's space")
+    set_wish(tab, name, "If there's space")
   }
 
   expect (verdict(tab), spending(tab)) == ("Family meal: 11 people, 12 seats", "₩570,000")
@@ -101,8 +99,8 @@ test "taking off the family that needed a bigger room goes back to the smaller" 
 test "a pick is kept, and its minimum is paid anyway" {
   set_time_limit(120s)
   tab = open_sample()
-  tab.click(css(".room:nth-child(2)"))
-  move(tab, "Dongwook", "Worth a bigger room")
+  press_room(tab, 2)
+  set_wish(tab, "Dongwook", "Worth a bigger room")
   expect (verdict(tab), spending(tab)) == ("Private dining room: 11 people, 24 seats", "₩1,050,000")
   expect ask(tab, "Dongwook") == ["→ 10 people, Private dining room", "₩1,050,000 Same as now"]
   confirm(tab)
@@ -124,8 +122,7 @@ test "essential guests can come off, and the budget stays as it is" {
 
 test "a list without prices shows no cost, and free seats don't bring a household back" {
   set_time_limit(120s)
-  tab = open_tab("/")
-  tab.click("Start our list")
+  tab = start_list()
   tab.click(role(:tab, "People"))
   tab.click("Add a household")
   tab.type("What you call them", "The Lees")
@@ -136,7 +133,7 @@ test "a list without prices shows no cost, and free seats don't bring a househol
 
   tab.click("Save")
   tab.click(role(:tab, "Interview"))
-  move(tab, "The Lees", "If there's space")
+  set_wish(tab, "The Lees", "If there's space")
   expect verdict(tab) == "Family meal: 7 people, 12 seats"
   expect ask(tab, "The Lees") == ["→ 3 people, Family meal"]
   confirm(tab)
@@ -149,7 +146,7 @@ test "a list without prices shows no cost, and free seats don't bring a househol
 test "a cousin takes the other cousins off, and the aunt who brings them, in one step for Undo" {
   set_time_limit(120s)
   tab = open_sample()
-  move(tab, "Aunt Eunhee", "Essential")
+  set_wish(tab, "Aunt Eunhee", "Essential")
   saved = tab.stored(:local, "dol")
   expect verdict(tab) == "Private dining room: 23 people, 24 seats"
   expect ask(tab, "Cousin Mina") == [
@@ -172,8 +169,8 @@ test "a cousin takes the other cousins off, and the aunt who brings them, in one
 test "a cousin who's only there if there's space is marked too, and the undecided ones aren't" {
   set_time_limit(120s)
   tab = open_sample()
-  move(tab, "Aunt Eunhee", "Essential")
-  move(tab, "Cousin Jiho", "If there's space")
+  set_wish(tab, "Aunt Eunhee", "Essential")
+  set_wish(tab, "Cousin Jiho", "If there's space")
   expect (verdict(tab), spending(tab)) == ("Private dining room: 23 people, 24 seats", "₩1,290,000")
   _ = ask(tab, "Cousin Mina")
   expect tab.texts(css(".bringers li"))
@@ -195,17 +192,16 @@ test "a cousin who's only there if there's space is marked too, and the undecide
 test "Dongwook stays off, though those who bring him had no seat when he was taken off" {
   set_time_limit(120s)
   tab = open_sample()
-  for name in ["Dongwook", "Hana and Kevin"] { move(tab, name, "If there's space") }
+  for name in ["Dongwook", "Hana and Kevin"] { set_wish(tab, name, "If there's space") }
   tab.click(role(:tab, "Obligations"))
-  tab.type("Inviting", "Hana and Kevin")
-  tab.type("means inviting", "Dongwook")
+  choose_tie(tab, "Hana and Kevin", "Dongwook")
   tab.click("Add tie")
   expect (verdict(tab), spending(tab)) == ("Family meal: 11 people, 12 seats", "₩570,000")
   expect ask(tab, "Dongwook") == ["→ 10 people, Family meal", "₩510,000 ₩60,000 less than now"]
   named = tab.texts(css(".bringers li"))
   confirm(tab)
 
-  tab.click(css(".room:nth-child(2)"))
+  press_room(tab, 2)
   expect (verdict(tab), spending(tab)) == ("Private dining room: 10 people, 24 seats", "₩1,050,000")
   expect listed(tab) == ["Our family", "Dad's parents", "Mom's parents", "Aunt Eunsook"]
   expect named == ["Hana and Kevin (now “If there's space”)"]
@@ -220,8 +216,8 @@ test "Dongwook stays off, though those who bring him had no seat when he was tak
 test "Undo takes away the notice that gave the shorter list's total" {
   set_time_limit(120s)
   tab = open_sample()
-  move(tab, "Aunt Eunhee", "Essential")
-  move(tab, "Cousin Jiho", "If there's space")
+  set_wish(tab, "Aunt Eunhee", "Essential")
+  set_wish(tab, "Cousin Jiho", "If there's space")
   _ = ask(tab, "Cousin Mina")
   confirm(tab)
   expect tab.has_text(css(".toast"), "It now comes to 10 people")
@@ -302,7 +298,7 @@ test "an open dialog follows another tab's change, and closes for good if its ho
   tab = open_sample()
   _ = ask(tab, "Aunt Eunsook")
   other = open_tab("/")
-  move(other, "Dongwook", "Essential")
+  set_wish(other, "Dongwook", "Essential")
   expect tab.texts(css(".result")) == ["→ 8 people, Family meal"]
   if each(true, false) {
     confirm(tab)

@@ -1,7 +1,7 @@
 import test_tabs { BrowserTab, css, open_tab, role, wait }
 import ../rules/fixtures { add_circle, party_of }
 import ../rules/party { CircleId, Party, own_household }
-import ./steps { answer, open_file, open_party, open_sample, verdict }
+import ./steps { answer, open_file, open_party, open_sample, start_list, verdict }
 
 with test_tabs
 
@@ -80,13 +80,6 @@ test "leaving the sample forgets which of its questions were put off" {
   expect tab.is_visible("Does inviting Aunt Eunsook mean inviting Aunt Eunhee?")
 }
 
-fn start_list(baby: Str) -> BrowserTab {
-  tab = open_tab("/")
-  tab.type("Baby's name", baby)
-  tab.click("Start our list")
-  tab
-}
-
 fn rename_baby(tab: BrowserTab, name: Str) {
   tab.click("More")
   tab.click("Change the baby's name")
@@ -109,7 +102,7 @@ test "the baby's name can be corrected" {
 }
 
 test "the baby's new name reaches the list, and one Undo takes it back" {
-  tab = start_list(each("", "Bomm"))
+  tab = start_list(baby: each("", "Bomm"))
   rename_baby(tab, " Bom ")
   expect heading_and_list(tab) == ["Who comes to Bom's dol", "Our family (3): Mom, Dad, Bom"]
   rename_baby(tab, "")
@@ -125,7 +118,7 @@ fn save_our_family(tab: BrowserTab) {
 }
 
 test "a list that's started with a Hangul filler has a Baby, who keeps a seat" {
-  tab = start_list("\u{3164}")
+  tab = start_list(baby: "\u{3164}")
   save_our_family(tab)
   expect heading_and_list(tab) == ["Who comes to the dol", "Our family (3): Mom, Dad, Baby"]
 }
@@ -150,7 +143,7 @@ test "a list that was saved with a baby whose name can't be seen has a Baby too"
 }
 
 test "only the heading changes if nobody at home has the baby's old name" {
-  tab = start_list("Bomm")
+  tab = start_list(baby: "Bomm")
   tab.click("Edit Our family")
   tab.type("Person 3", "Little one")
   tab.click("Save")
@@ -169,7 +162,7 @@ test "a baby's name that repeats a guest's has to be confirmed" {
 }
 
 test "a household that's added after the parents' own was removed isn't taken for theirs" {
-  tab = start_list("")
+  tab = start_list()
   tab.click("Edit Our family")
   tab.click("Remove")
   tab.click("Add a household")
