@@ -72,3 +72,11 @@ test opens {
   `{"adult":1,"minimum_adults":-1}`, "null" => false
   `{"fee":1}`, "null"                       => false
 }
+
+// Parents already have files like this one, so the code's names can change and these can't.
+test "a file that has every field is read, and written back the same" {
+  saved = `{"baby":"Bom","is_sample":false,"households":[[0,{"name":"Us","members":[{"name":"Bom","circles":[0],"age":"baby"}],"wish":"essential"}],[1,{"name":"Ara","members":[{"name":"Ara","circles":[0],"age":"adult"}],"wish":"wanted"}]],"circles":[[0,{"name":"Friends","rule":"pick_and_choose","has_mixed_wishes":true}]],"ties":[{"from":1,"to":0}],"denied_ties":[{"from":0,"to":1}],"rooms":[{"name":"Home","seats":4,"prices":{"adult":1,"fee":0,"minimum_adults":0}},{"name":"Hanok","seats":12,"prices":{"adult":5,"child":3,"fee":7,"minimum_adults":2}}],"chosen_room":"Hanok","budget":20}`
+  party = from_file(saved) else panic("the file was refused")
+  expect (plan(party).room.name, plan(party).headcount, plan(party).cost) == ("Hanok", 2, 17)
+  expect json.encode(party) == saved
+}

@@ -1,5 +1,6 @@
 import test_tabs { BrowserTab, css, open_tab, role }
-import ./steps { open_sample, start_list, type_circle, verdict }
+import ./controls { reach }
+import ./steps { answer, open_sample, spending, start_list, type_circle, verdict }
 
 with test_tabs
 
@@ -193,4 +194,35 @@ test "a circle that another tab removes while it's being edited stays removed" {
   first.click("Save")
   expect first.has_text(css("dialog"), "The list has changed in another tab.")
   expect second.count(css(".circle")) == 5 and not first.is_visible("Remove")
+}
+
+test "a circle that's removed leaves its people, who no longer bring each other" {
+  set_time_limit(120s)
+  tab = open_sample()
+  answer(tab, "Yes, it does")
+  with_cousins: (Text, Text) = ("Private dining room: 23 people, 24 seats", "₩1,290,000")
+  expect (verdict(tab), spending(tab)) == with_cousins
+  tab.click(reach(tab, :remove_circle))
+  expect tab.is_visible("Removed the circle, but not its people. Undo brings it back.")
+  expect tab.is_visible("51 people in 21 households")
+  expect (verdict(tab), spending(tab)) == ("Private dining room: 15 people, 24 seats", "₩1,075,000")
+  tab.click("Undo")
+  expect (verdict(tab), spending(tab)) == with_cousins
+}
+
+// README.md gives each of these among its known limits.
+test "a line is read by its punctuation, and not by what its words mean" {
+  set_time_limit(120s)
+  tab = start_list()
+  tab.click(role(:tab, "Interview"))
+  expect tab.is_visible("Who might come?")
+  tab.click("List your people")
+  lines = "Jiho, Nari, Doyun (child, nut allergy)\nHana, Kevin, 2 kids\nPark 외 2명\nIo (아기)"
+  type_circle(tab, "Friends", lines)
+  expect previewed(tab, ".size") == ["4 people", "3 people", "1 person", "1 person"]
+  expect previewed(tab, ".person").size == 9 and previewed(tab, ".young").is_empty()
+  expect previewed(tab, ".total") == ["4 households, 9 people in all"]
+  tab.click("Save")
+  expect tab.is_visible("12 people in 5 households")
+  expect verdict(tab) == "Family meal: 3 people, 12 seats"
 }

@@ -1,6 +1,6 @@
 import test_tabs { css, role }
 import ../rules/fixtures { add_circle, party_of, tie }
-import ./steps { open_party, open_sample, press_room }
+import ./steps { listed, open_party, open_sample, press_room, spending, verdict }
 
 with test_tabs
 
@@ -93,4 +93,21 @@ test "the bill has each item and any meals to reach the minimum, and the copy ha
     Mom's parents (2): Myunghee, Sangchul
     Aunt Eunsook (3): Eunsook, Daeho, Yuna
     """
+}
+
+test "sorting the rows doesn't reorder the copy, and Take off takes the row that it's on" {
+  set_time_limit(120s)
+  tab = open_sample()
+  tab.click(role(:tab, "Guest list"))
+  tab.click(css("#guest-list th button", text: "Household"))
+  expect listed(tab) == ["Aunt Eunsook", "Dad's parents", "Mom's parents", "Our family"]
+  tab.click("Copy the list")
+  copied = tab.copied() else panic("nothing was copied")
+  expect copied.lines()[2..].map(line => Text(line.cut_text(" (").0))
+    == ["Our family", "Dad's parents", "Mom's parents", "Aunt Eunsook"]
+
+  tab.click(css(`#guest-list tr[aria-rowindex="2"] button`))
+  tab.click(css("dialog .primary"))
+  expect listed(tab) == ["Dad's parents", "Mom's parents", "Our family"]
+  expect (verdict(tab), spending(tab)) == ("Family meal: 7 people, 12 seats", "₩360,000")
 }

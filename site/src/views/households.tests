@@ -1,7 +1,7 @@
-import test_tabs { BrowserTab, css, open_tab, role }
+import test_tabs { BrowserTab, css, open_tab, role, wait }
 import ../rules/fixtures { party_of, tie }
 import ../rules/party { CircleId, HouseholdId, own_household }
-import ./steps { answer, open_file, open_sample, start_list, verdict }
+import ./steps { answer, open_file, open_sample, spending, start_list, verdict }
 
 with test_tabs
 
@@ -184,4 +184,34 @@ test "an age is set in the household's form, and shows on the guest list but not
   expect tab.is_visible("Eunsook, Yuna (child), Bom (baby)")
   tab.click("Copy the list")
   expect tab.copied() is some(list) and list.ends_with("Aunt Eunsook (3): Eunsook, Yuna, Bom")
+}
+
+test "a search finds households by a member or a circle, and changes nothing" {
+  tab = open_sample()
+  tab.click(role(:tab, "People"))
+  tab.type("Find someone", "doyun")
+  wait(1s)
+  expect tab.texts(css(".households td .link")) == ["Cousin Jiho"]
+  expect tab.is_visible("51 people in 21 households")
+  tab.type("Find someone", "college")
+  wait(1s)
+  expect tab.texts(css(".households td .link")) == ["Sora's family", "Minseok and Yuri"]
+  expect verdict(tab) == "Family meal: 10 people, 12 seats" and tab.is_disabled("Undo")
+}
+
+test "a household that's removed takes its ties with it, and one Undo brings them back" {
+  set_time_limit(120s)
+  tab = open_sample()
+  answer(tab, "Yes, it does")
+  for target in [role(:tab, "People"), "Edit Aunt Eunhee", "Remove"] { tab.click(target) }
+  expect tab.is_visible("Removed the household. Undo brings it back.")
+  expect tab.is_visible("49 people in 20 households")
+  expect (verdict(tab), spending(tab)) == ("Family meal: 10 people, 12 seats", "₩510,000")
+  tab.click(role(:tab, "Obligations"))
+  ties = tab.texts(css(".ties div"))
+  expect ties.size == 4 and not ties.any(text => text.contains("Aunt Eunhee"))
+
+  tab.click("Undo")
+  expect tab.count(css(".ties div")) == 6
+  expect verdict(tab) == "Private dining room: 23 people, 24 seats"
 }

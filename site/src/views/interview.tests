@@ -1,7 +1,9 @@
 import test_tabs { BrowserTab, css, role }
 import ../rules/fixtures { Few, add_circle, party_of, tie }
 import ../rules/party { CircleRule, HouseholdId, Party, Wish }
-import ./steps { answer, open_party, open_sample, seated, start_list, tally, type_circle, verdict }
+import ./steps {
+  answer, open_party, open_sample, seated, set_wish, start_list, tally, type_circle, verdict,
+}
 
 with test_tabs
 
@@ -268,4 +270,20 @@ test "the last word counts those above the line who have no seat, in any room" (
   }
 
   expect tab.has_text(css(".result"), ending)
+}
+
+test "an answer about the rest of a circle leaves a wish that was already given" {
+  set_time_limit(120s)
+  tab = start_list()
+  type_circle(tab, "Friends", "Ara\nBo\nChan\nDami")
+  tab.type("If you invite one of them", "pick_and_choose")
+  tab.click("Save")
+  tab.click(role(:tab, "Interview"))
+  expect asked(tab) == "4 people at stake: How much do you want Friends there?"
+  set_wish(tab, "Ara", "Only if we have to")
+  expect asked(tab) == "3 people at stake: How much do you want the rest of Friends there?"
+  answer(tab, "We'd book a bigger room for them")
+  expect verdict(tab) == "Family meal: 6 people, 12 seats"
+  expect tab.texts(css("[data-wish=if_obliged] .name")) == ["Ara"]
+  expect asked(tab) == "1 person at stake: Does inviting Bo mean inviting Ara?"
 }

@@ -89,3 +89,8 @@ pub fn on_card(tab: BrowserTab, name: Str, part: Str) -> List<Text> {
   button = ":is([aria-label=\"Invite {name}\"], [aria-label$=\" and invite {name}\"])"
   tab.texts(css(".extra:has({button}) {part}"))
 }
+
+// The households on the guest list, in the order shown.
+pub fn listed(tab: BrowserTab) -> List<Text> {
+  tab.texts(css("[aria-label=\"Guest list\"] td:first-child"))
+}

@@ -1,10 +1,7 @@
 import test_tabs { BrowserTab, css, open_tab, role }
 import ../rules/fixtures { add_circle, party_of, tie }
 import ../rules/party { Budget, Prices, Wish }
-import ./steps {
-  choose_tie, on_card, open_party, open_sample, press_room, seated, set_budget, set_wish, spending,
-  start_list, tally, verdict,
-}
+import ./steps { choose_tie, listed, on_card, open_party, open_sample, press_room, seated, set_budget, set_wish, spending, start_list, tally, verdict }
 
 with test_tabs
 
@@ -16,10 +13,6 @@ fn ask(tab: BrowserTab, household: Str) -> List<Text> {
 }
 
 fn confirm(tab: BrowserTab) { tab.click(css("dialog button", text: "Take off")) }
-
-fn listed(tab: BrowserTab) -> List<Text> {
-  tab.texts(css("[aria-label=\"Guest list\"] td:first-child"))
-}
 
 fn wish_of(tab: BrowserTab, household: Str) -> Text {
   tab.click(role(:tab, "Interview"))
