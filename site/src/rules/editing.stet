@@ -1,31 +1,19 @@
 // Adds, changes and removes households, circles and rooms, from what the parents type.
 import unicode
+import ./editing/baby { with_baby }
+import ./editing/names { is_same_name, looks_blank, name_key }
+import ./editing/refusal { Refusal }
 import ./guests { Guest, circle_members }
 import ./party {
-  Age, Circle, CircleId, CircleRule, Household, HouseholdId, Party, Person, Price, Prices, Room,
-  Seats, Wish, max_budget, max_price, has_someone_in, listed_name, names_tell_rooms_apart,
+  Age, Circle, CircleId, CircleRule, Household, HouseholdId, Party, Person, Wish, has_someone_in,
   own_household,
 }
-
-// Why a form can't be saved, in words for the person who filled it in.
-pub data Refusal { message: Text }
 
 // Circles are given by name, since some may not exist yet.
 pub data MemberForm { name: Text = "", circles: List<Text> = [], age: Age = :adult }
 
 // `name` is none while it follows the members, which it does until one is typed.
 pub data HouseholdForm { name: Text? = "", members: List<MemberForm>, wish: Wish = :undecided }
-
-// A name as it reads, whatever its capitals, the width of its letters and its gaps, and any
-// characters that don't show. Pasted text often has those.
-fn name_key(name: Str) -> Text {
-  shown = unicode.split_where(name, unicode.is_default_ignorable).join("")
-  unicode.name_key(unicode.words(unicode.nfkc(shown)).join(" "))
-}
-
-pub fn is_same_name(first: Str, second: Str) -> Bool { name_key(first) == name_key(second) }
-
-fn looks_blank(typed: Str) -> Bool { name_key(typed).is_empty() }
 
 // The page's own name for a household of these people.
 fn name_after(people: [Text]) -> Text {
@@ -554,188 +542,7 @@ pub fn remove_circle(edit party: Party, id: CircleId) {
   party.circles.retain((other, _) => other != id)
 }
 
-pub data PricesForm {
-  adult: Text = "",
-  child: Text = "",
-  fee: Text = "",
-  minimum_adults: Text = "",
-}
-
-fn PricesForm.is_blank(self) -> Bool {
-  looks_blank(@adult) and looks_blank(@child) and looks_blank(@fee) and looks_blank(@minimum_adults)
-}
-
-pub data RoomForm {
-  name: Text = "",
-  seats: Seats? = none,
-  prices: PricesForm = PricesForm {},
-  is_picked: Bool = false,
-}
-
-pub fn room_form(party: Party, room: Room) -> RoomForm {
-  form = RoomForm { name: room.name, seats: room.seats, is_picked: party.chosen_room == room.name }
-  prices = room.prices else return form
-  RoomForm {
-    ..form,
-    prices: PricesForm {
-      adult: prices.adult.with_commas(),
-      child: prices.child?.with_commas() else "",
-      fee: if prices.fee == 0 { "" } else { prices.fee.with_commas() },
-      minimum_adults: if prices.minimum_adults == 0 { "" } else { "{prices.minimum_adults}" },
-    },
-  }
-}
-
-// Reads "50000" or "50,000". A comma anywhere else may mean that a digit is missing.
-fn read_number(typed: Str) -> Int? {
-  digits = unicode.trim(typed)
-  groups = digits.split(',').list()
-  if groups.size > 1 and not (1 <= groups[0].size <= 3 and groups[1..].all(it => it.size == 3)) {
-    return none
-  }
-
-  digits.replace(",", "").parse_digits(10)
-}
-
-// It's none if the field is blank.
-fn read_amount(typed: Str, most: Int, field: Str) -> Int? {
-  claim if succeeds and result is some(amount) { 0 <= amount <= most }
-
-  if looks_blank(typed) { return none }
-  if read_number(typed) is some(amount) and amount <= most { return amount }
-  fail Refusal {
-    message: "{field} has to be a whole number from 0 to {most.with_commas()}, not \"{unicode.trim(typed)}\".",
-  }
-}
-
-fn read_prices(form: PricesForm, room: Str, seats: Seats) -> Prices? {
-  if form.is_blank() { return none }
-  adult = read_amount(form.adult, max_price, "{room}'s adult price") else fail Refusal {
-    message: "{room} needs an adult price, since it has a child price, a fee or a minimum.",
-  }
-
-  Prices {
-    adult,
-    child: read_amount(form.child, max_price, "{room}'s child price"),
-    fee: read_amount(form.fee, max_price, "{room}'s fee") else 0,
-    minimum_adults: read_amount(form.minimum_adults, seats, "{room}'s minimum of adults") else 0,
-  }
-}
-
-pub fn with_rooms(party: Party, forms: [RoomForm], typed_budget: Str) -> Party {
-  claim if succeeds { names_tell_rooms_apart(result) }
-  claim if succeeds {
-    identical(result, Party {
-      ..party,
-      rooms: result.rooms,
-      chosen_room: result.chosen_room,
-      budget: result.budget,
-    })
-  }
-
-  // The pick follows its row, whatever that's called now, and goes if the row is removed or blank.
-  claim if succeeds { is_pick_among(forms, result.chosen_room) }
-
-  var rooms = List<Room>(), picked: Text? = none
-  for done, form in forms {
-    invariant is_pick_among(forms[..done], picked)
-
-    name = unicode.trim(form.name)
-    if looks_blank(name) and form.seats is none and form.prices.is_blank() { continue }
-    if looks_blank(name) { fail Refusal { message: "Each room needs a name." } }
-    seats = form.seats else fail Refusal { message: "Each room needs a number of seats." }
-    if rooms.any(room => is_same_name(room.name, name)) {
-      fail Refusal { message: "There are two rooms called {name}." }
-    }
-
-    if form.is_picked { picked = "{name}" }
-    rooms.push(Room { name, seats, prices: read_prices(form.prices, name, seats) })
-  }
-
-  if rooms.is_empty() { fail Refusal { message: "You need at least one room." } }
-  budget = read_amount(typed_budget, max_budget, "The budget")
-  if budget is not none and rooms.first_where(room => room.prices is none) is some(unpriced) {
-    fail Refusal {
-      message: "With a budget, every room needs an adult price, and {unpriced.name} has none.",
-    }
-  }
-
-  Party { ..party, rooms, chosen_room: picked, budget }
-}
-
-spec fn is_pick_among(forms: [RoomForm], pick: Text?) -> Bool {
-  name = pick else return every form in forms { not form.is_picked or form.seats is none }
-  any form in forms { form.is_picked and unicode.trim(form.name) == name }
-}
-
-// It's empty if there's nothing to see, since a household's form drops anyone with such a name.
-pub fn baby_name(typed: Str) -> Text {
-  claim if looks_blank(unicode.trim(typed)) { result == "" } else { result == unicode.trim(typed) }
-
-  name = unicode.trim(typed)
-  if looks_blank(name) { "" } else { name }
-}
-
 // An older list may have been saved with a baby's name that has nothing to see.
 pub fn with_unseen_baby_name_cleared(take party: Party) -> Party {
   if party.baby.is_empty() or not looks_blank(party.baby) { party } else { with_baby(party, "") }
-}
-
-pub fn with_baby(party: Party, typed: Str) -> Party {
-  claim identical(result, Party { ..party, baby: baby_name(typed), households: result.households })
-  claim result.households.keys() == party.households.keys()
-
-  // The baby's name changes on the list too, and that's all that changes in any household.
-  claim every id, before in party.households {
-    result.households.get(id) is some(after)
-      and (after.name, after.wish, after.members.size)
-        == (before.name, before.wish, before.members.size)
-      and every position in 0..before.members.size {
-        after.members[position].circles == before.members[position].circles
-          and after.members[position].age == before.members[position].age
-          and after.members[position].name
-            == if id == own_household
-                and is_last_called(before.members, position, listed_name(party.baby)) {
-                  listed_name(baby_name(typed))
-                } else {
-                  before.members[position].name
-                }
-      }
-  }
-
-  baby = baby_name(typed)
-  var renamed = Party { ..party, baby }
-  if edit renamed.households.get(own_household) is some(home) {
-    found =
-      home.members.find_last_where(person => is_same_name(person.name, listed_name(party.baby)))
-    if found is some(position) { home.members[position].name = listed_name(baby) }
-  }
-
-  renamed
-}
-
-spec fn is_last_called(members: [Person], position: Int, name: Str) -> Bool {
-  every other in position..members.size {
-    is_same_name(members[other].name, name) == (other == position)
-  }
-}
-
-// The names that an edit has repeated. Someone who's typed in twice would be counted twice, and
-// only the parents know whether that's one person or two.
-pub fn new_namesakes(before: Party, after: Party) -> List<Text> {
-  earlier = spellings(before)
-  spellings(after)
-    .filter((key, names) => names.size > (earlier.get(key)?.size else 1))
-    .map((_, names) => copy names[0])
-}
-
-fn spellings(party: Party) -> Map<Text, List<Text>> {
-  var found = Map<Text, List<Text>>()
-  for _, household in party.households {
-    for person in household.members {
-      found.get_or_insert(name_key(person.name), []).push(person.name)
-    }
-  }
-
-  found
 }

@@ -1,3 +1,5 @@
+import ./editing/names { new_namesakes, spellings }
+import ./editing/rooms_form { RoomForm, with_rooms }
 import ./fixtures { Sketch, add_circle, ids, party_of, tie }
 import ./plan { plan }
 import ./starts
@@ -52,14 +54,6 @@ test "only the page's exact name follows the members, and only the name and the 
   expected.household(id).name = renamed
   expected.household(id).members.push(Person { name: "Bo" })
   expect form.shown_name() == renamed and with_household(party, id, form) == expected
-}
-
-test "the baby's name renames no household, even one that's named after the baby" {
-  var party = party_of([(1, :essential)])
-  party.baby = "Person 0.0"
-  party.household(own_household).name = "Person 0.0"
-  home = copy with_baby(party, "Bom").household(own_household)
-  expect (home.name, home.members[0].name) == ("Person 0.0", "Bom")
 }
 
 test "a circle takes people who are listed, and a line for each new household" {
@@ -294,23 +288,6 @@ test "a line of separators alone has nobody on it" {
   expect circle_with(each("and", "The Kims: &, AND")) fails Refusal { .. }
 }
 
-test "the last at home with the baby's old name is renamed, and nobody elsewhere" {
-  var party = Party { ..party_of([(1, :essential), (1, :wanted)]), baby: "Bomm" }
-  party.household(own_household).members = ["Bomm", "BOMM", "Dad"].map(name => Person { name })
-  party.household(HouseholdId(1)).members[0].name = "Bomm"
-  names = with_baby(party, "Bom").households
-    .map((_, it) => it.members.map(person => copy person.name).join(", "))
-  expect names == ["Bomm, Bom, Dad", "Bomm"]
-}
-
-test "changing the baby's name never changes who's invited, or how many" (
-  sketch: Sketch,
-  name: Text,
-) {
-  party = Party { ..sketch.party(), baby: each("", "Person 0.0", "Person 1.0") }
-  expect plan(with_baby(party, name)) == plan(party)
-}
-
 // The fixture can put someone in a circle twice, which a form tidies up.
 test "saving any form unchanged leaves every circle with the same people" (sketch: Sketch) {
   party = sketch.party()
@@ -320,77 +297,4 @@ test "saving any form unchanged leaves every circle with the same people" (sketc
 
   expect party.circles.all((id, _) => circle_form(saved, id) == circle_form(party, id))
   expect plan(saved) == plan(party) and spellings(saved) == spellings(party)
-}
-
-test read_number {
-  "0"                    => 0
-  " 50000 "              => 50_000
-  "50,000"               => 50_000
-  "1,000,000,000,000"    => 1_000_000_000_000
-  "5.5"                  => none
-  "50.000"               => none
-  "-1"                   => none
-  "+1"                   => none
-  "5만"                  => none
-  "1e3"                  => none
-  "50 000"               => none
-  "50,00"                => none
-  "5000,000"             => none
-  ",500"                 => none
-  ","                    => none
-  "99999999999999999999" => none
-}
-
-fn with_hanok(prices: PricesForm) -> Party {
-  with_rooms(party_of([]), [RoomForm { name: "Hanok", seats: 12, prices }], "")
-}
-
-test "prices go up to their limits, and a blank child price isn't 0" {
-  most = "100,000,000"
-  expect with_hanok(PricesForm {
-    adult: most,
-    child: "0",
-    fee: most,
-    minimum_adults: "12",
-  }).rooms[0].prices
-    == Prices { adult: 100_000_000, child: 0, fee: 100_000_000, minimum_adults: 12 }
-  expect with_hanok(PricesForm { adult: "0", child: " " }).rooms[0].prices == Prices { adult: 0 }
-  expect with_hanok(PricesForm { fee: " " }).rooms[0].prices is none
-}
-
-test "prices are refused above their limits, or without an adult price" {
-  too_much = "100,000,001"
-  prices = each(
-    PricesForm { adult: too_much },
-    PricesForm { adult: "1", child: too_much },
-    PricesForm { adult: "1", fee: too_much },
-    PricesForm { adult: "1", minimum_adults: "13" },
-    PricesForm { child: "1" },
-    PricesForm { fee: "1" },
-    PricesForm { minimum_adults: "1" },
-  )
-  expect with_hanok(prices) fails Refusal { .. }
-}
-
-test "a row that has only prices isn't taken for a blank one" {
-  rooms = [RoomForm { name: "Hanok", seats: 12 }, RoomForm { prices: PricesForm { adult: "1" } }]
-  expect with_rooms(party_of([]), rooms, "") fails Refusal { message: "Each room needs a name." }
-}
-
-test "saving the rooms' form unchanged changes no room" (rooms: [Room; 2]) {
-  var party = Party { rooms }
-  for index, edit room in party.rooms { room.name = "Room {index}" }
-  expect with_rooms(party, party.rooms.map(room => room_form(party, room)), "") == party
-}
-
-test "a budget is from 0 to its limit, or blank, and needs a price for every room" {
-  (priced, unpriced) = (
-    RoomForm { name: "Hanok", seats: 12, prices: PricesForm { adult: "0" } },
-    RoomForm { name: "Garden", seats: 12 },
-  )
-  before = with_rooms(party_of([]), [priced], "1,000,000,000,000")
-  expect before.budget == 1_000_000_000_000 and with_rooms(before, [priced], "0").budget == 0
-  expect with_rooms(before, [unpriced], " ").budget is none
-  expect with_rooms(before, [priced], each("1,000,000,000,001", "-1", "5.5")) fails Refusal { .. }
-  expect with_rooms(before, [priced, unpriced], "0") fails Refusal { .. }
 }

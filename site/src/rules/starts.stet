@@ -1,6 +1,6 @@
 // The parties that someone can start from: a new one, a saved one, and a made-up family to try.
 import json
-import ./editing { baby_name }
+import ./editing/baby { baby_name }
 import ./party {
   Age, Circle, CircleId, CircleRule, Household, HouseholdId, Party, Person, Prices, Room, Tie, Wish,
   listed_name, names_tell_circles_apart, names_tell_rooms_apart, own_household,

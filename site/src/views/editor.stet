@@ -1,7 +1,7 @@
 // The dialog round every form that edits the party.
 import browser
 import widgets/dialog
-import ../rules/editing { new_namesakes }
+import ../rules/editing/names { new_namesakes }
 import ../rules/party { Party }
 import ../state
 

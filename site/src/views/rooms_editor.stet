@@ -1,5 +1,5 @@
 import icons { Icon }
-import ../rules/editing { PricesForm, RoomForm, room_form, with_rooms }
+import ../rules/editing/rooms_form { PricesForm, RoomForm, room_form, with_rooms }
 import ../state
 import ./editor { Editor, Outcome }
 

@@ -1,7 +1,10 @@
 import test_tabs { BrowserTab, css, open_tab, role }
 import ../rules/fixtures { add_circle, party_of, tie }
 import ../rules/party { Budget, Prices, Wish }
-import ./steps { choose_tie, listed, on_card, open_party, open_sample, press_room, seated, set_budget, set_wish, spending, start_list, tally, verdict }
+import ./steps {
+  choose_tie, listed, on_card, open_party, open_sample, press_room, seated, set_budget, set_wish,
+  spending, start_list, tally, verdict,
+}
 
 with test_tabs
 

@@ -4,7 +4,7 @@ import icons { Icon }
 import json
 import widgets/dialog
 import widgets/menus
-import ../rules/editing { with_baby }
+import ../rules/editing/baby { with_baby }
 import ../state
 import ./editor { Editor }
 
