@@ -3,7 +3,7 @@ import json { Json }
 import storage
 import extra/undo
 import widgets/toasts
-import ./rules/editing { with_unseen_baby_name_cleared }
+import ./rules/editing/baby { with_unseen_baby_name_cleared }
 import ./rules/party { Party }
 import ./rules/plan
 import ./rules/starts

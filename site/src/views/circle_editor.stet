@@ -1,11 +1,12 @@
 import text_search
 import widgets/combobox
-import ../rules/editing { CircleForm, circle_form, remove_circle, with_circle }
+import ../rules/editing/circle_form { CircleForm, circle_form, with_circle }
+import ../rules/editing/circles { remove_circle }
 import ../rules/guests { Guest, everyone, person }
 import ../rules/party { CircleId, CircleRule }
 import ../state
 import ./editor { Editor, Outcome, announce_removal }
-import ./line_preview { LinePreview }
+import ./typed_line_preview { TypedLinePreview }
 
 // With no id, this adds a circle.
 pub view CircleEditor(id: CircleId?, on.close) {
@@ -53,7 +54,7 @@ pub view CircleEditor(id: CircleId?, on.close) {
         "Separate people with a comma, \"&\" or \"and\", and give each one a name, with \"(child)\" or \"(baby)\" after it if need be. The first person on a line joins the circle, and the others come with them."
       </small>
     </label>
-    <LinePreview typed={@draft.new_households}/>
+    <TypedLinePreview typed={@draft.new_households}/>
     <MemberPicker members={edit @draft.members} search={edit @draft.search}/>
     <label>
       "If you invite one of them"

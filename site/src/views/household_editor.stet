@@ -1,8 +1,9 @@
 import icons { Icon }
 import text_search
 import widgets/combobox
-import ../rules/editing { MemberForm, household_form, remove_household, with_household }
-import ../rules/party { Age, HouseholdId, Wish }
+import ../rules/editing/household_form { HouseholdForm, MemberForm, household_form, with_household }
+import ../rules/editing/households { remove_household }
+import ../rules/party { Age, HouseholdId, Person, Wish }
 import ../state
 import ./editor { Editor, Outcome, announce_removal }
 
@@ -17,7 +18,7 @@ pub view HouseholdEditor(id: HouseholdId?, on.close) {
     member: @draft.members[number],
   })
 
-  live filled = editing.HouseholdForm { ..@draft, members: @rows.map(row => copy row.member) }
+  live filled = HouseholdForm { ..@draft, members: @rows.map(row => copy row.member) }
   live outcome = (Outcome.edited(with_household(state.current, id, @filled))) catch refusal {
     :refused(refusal.message)
   }

@@ -1,6 +1,9 @@
 import ../fixtures { Sketch, party_of }
 import ../party { HouseholdId }
 import ../plan { plan }
+import ../starts
+import ./household_form { household_form, with_household }
+import ./typing { Unseen }
 
 test "the baby's name renames no household, even one that's named after the baby" {
   var party = party_of([(1, :essential)])
@@ -25,4 +28,13 @@ test "changing the baby's name never changes who's invited, or how many" (
 ) {
   party = Party { ..sketch.party(), baby: each("", "Person 0.0", "Person 1.0") }
   expect plan(with_baby(party, name)) == plan(party)
+}
+
+test "whatever the baby is called, saving the family's form unchanged drops nobody" (
+  unseen: Unseen,
+  typed: Text,
+) {
+  name = "{unseen.text}{typed}"
+  party = if each(true, false) { starts.blank(name) } else { with_baby(starts.sample(), name) }
+  expect with_household(party, own_household, household_form(party, own_household)) == party
 }

@@ -22,7 +22,7 @@ pub fn new_namesakes(before: Party, after: Party) -> List<Text> {
     .map((_, names) => copy names[0])
 }
 
-pub fn spellings(party: Party) -> Map<Text, List<Text>> {
+fn spellings(party: Party) -> Map<Text, List<Text>> {
   var found = Map<Text, List<Text>>()
   for _, household in party.households {
     for person in household.members {

@@ -1,8 +1,8 @@
 // Shows the households that a circle's lines will make, before they're saved.
-import ../rules/editing { people_on_lines, read_lines }
+import ../rules/editing/typed_lines { people_on_lines, read_lines }
 import ./wording { name_and_age, people }
 
-pub view LinePreview(typed: Str) {
+pub view TypedLinePreview(typed: Str) {
   live lines = read_lines(typed)
   live unreadable_count = @lines.count(line => line is :unreadable(_, _))
 
