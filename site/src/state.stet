@@ -3,7 +3,7 @@ import json { Json }
 import storage
 import extra/undo
 import widgets/toasts
-import ./rules/editing/baby { with_unseen_baby_name_cleared }
+import ./rules/older_lists { brought_up_to_date }
 import ./rules/party { Party }
 import ./rules/plan
 import ./rules/starts
@@ -24,7 +24,9 @@ fn hear_other_tab() {
 
 pub live has_started = @store.value.party is not none
 pub live is_unreadable = @store.is_unreadable
-pub live current: Party = with_unseen_baby_name_cleared(@store.value.party else starts.blank(""))
+
+// An older list can come from the browser, a file or another tab, and they all pass through here.
+pub live current: Party = brought_up_to_date(@store.value.party else starts.blank(""))
 pub live proposal = plan.plan(@current)
 pub live can_undo = @history.can_undo()
 pub live can_redo = @history.can_redo()

@@ -49,8 +49,3 @@ spec fn is_last_called(members: [Person], position: Int, name: Str) -> Bool {
     is_same_name(members[other].name, name) == (other == position)
   }
 }
-
-// An older list may have been saved with a baby's name that has nothing to see.
-pub fn with_unseen_baby_name_cleared(take party: Party) -> Party {
-  if party.baby.is_empty() or not looks_blank(party.baby) { party } else { with_baby(party, "") }
-}

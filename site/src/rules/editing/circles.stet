@@ -1,20 +1,21 @@
 // Finds, adds and removes a circle, and sets who's in it.
 import unicode
 import ../guests { Guest }
+import ../older_lists { circle_spelled }
 import ../party { Circle, CircleId, Household, HouseholdId, Party, Person, has_someone_in }
 import ./ids { unused_circle_id }
-import ./names { is_same_name, looks_blank }
+import ./names { looks_blank, name_key }
 
-// A saved list can have two circles that read the same, so the exact spelling comes first.
 pub fn find_circle(party: Party, name: Str) -> CircleId? {
-  ids = party.circles.keys()
-  if ids.first_where(id => party.circle(id).name == name) is some(exact) { return exact }
-  ids.first_where(id => is_same_name(party.circle(id).name, name))
+  if circle_spelled(party, name) is some(exact) { return exact }
+  if looks_blank(name) { return none }
+  key = name_key(name)
+  party.circles.keys().first_where(id => name_key(party.circle(id).name) == key)
 }
 
-// A blank name makes no circle. An older list may have such a circle, though, and its people stay.
+// Whether this name would make a circle, or finds one.
 pub fn names_a_circle(party: Party, name: Str) -> Bool {
-  not looks_blank(name) or party.circles.any((_, circle) => circle.name == name)
+  not looks_blank(name) or find_circle(party, name) is not none
 }
 
 pub fn find_or_add_circle(edit party: Party, name: Str) -> CircleId {

@@ -1,5 +1,4 @@
 import ../fixtures { add_circle, party_of, tie }
-import ../party { CircleId }
 import ./typing { member }
 
 test "a circle is the same one however its name is typed" {
@@ -42,14 +41,4 @@ test "only the page's exact name follows the members, and only the name and the 
   expected.household(id).name = renamed
   expected.household(id).members.push(Person { name: "Bo" })
   expect form.shown_name() == renamed and with_household(party, id, form) == expected
-}
-
-// A list may have been saved with such circles, though the forms now refuse them.
-test "saving a household leaves its people in the right circle, even a blank one or a lookalike" {
-  var party = party_of([(1, :wanted), (1, :wanted)])
-  add_circle(edit party, :all_or_none, [(0, 0)])
-  add_circle(edit party, :all_or_none, [(1, 0)])
-  party.circle(CircleId(1)).name = each("Circle  0", "CIRCLE 0", "\u{3164}")
-  id = HouseholdId(each(0, 1))
-  expect with_household(party, id, household_form(party, id)) == party
 }
