@@ -1,8 +1,10 @@
 // What the panel tells parents who have a budget.
+import ./above_line { down_to, people_cut }
 import ./costs { cost, cost_of }
 import ./guests { headcount, people_on }
 import ./party { Budget, Party, Room }
-import ./plan { Plan, Standing, down_to, people_cut, standing }
+import ./plan { Plan }
+import ./rooms { Standing, standing }
 
 // What put the recommended room ahead of the next best.
 pub type Edge = only_room | essentials_over | people_cut | seats | cost_above_line | listed_first

@@ -1,7 +1,7 @@
 // Sorts the households by how strong their claim to a seat is.
+import ./above_line { down_to }
 import ./guests { headcount }
 import ./party { HouseholdId, Party, Wish }
-import ./plan { down_to }
 
 pub data Band { key wish: Wish, households: List<HouseholdId>, headcount: Int }
 

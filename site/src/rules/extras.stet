@@ -1,12 +1,13 @@
 // What one more invitation would bring.
+import ./above_line { down_to, has_all_down_to }
 import ./costs { cost, cost_in, cost_of, longer_list_costs_more, wishes_change_no_cost }
 import ./groups { Group, groups, is_group }
 import ./guests { added_people, headcount, longer_list_has_more_people, people_brought, people_on }
-import ./obligations { Invited, honors_obligations, invite, obliges }
+import ./obligations { Invited, honors_obligations, invite }
 import ./party { Budget, HouseholdId, Party, Room, Wish, has_set_wish, names_tell_rooms_apart }
-import ./plan {
-  Plan, down_to, has_all_down_to, is_plan_of, plan, planned_room, propose, smallest_room_for,
-}
+import ./plan { Plan, is_plan_of, plan, planned_room }
+import ./proposals { propose }
+import ./rooms { smallest_room_for }
 
 part proofs/extras
 

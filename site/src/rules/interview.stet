@@ -1,4 +1,5 @@
 // Chooses what to ask the parents next, tries their answers out, and records them.
+import ./above_line { down_to }
 import ./groups { Group, groups, is_group }
 import ./guests { added_people, people_brought, people_on }
 import ./obligations { Invited, honors_obligations, obliges }
@@ -6,7 +7,7 @@ import ./party {
   Circle, CircleId, CircleRule, HouseholdId, Party, Tie, Wish, has_set_wish, has_someone_in,
   names_tell_rooms_apart,
 }
-import ./plan { Plan, down_to, plan }
+import ./plan { Plan, plan }
 
 pub type Topic =
   | circle_rule(CircleId)    // Does inviting one of this circle mean inviting them all?

@@ -1,6 +1,5 @@
-import ./fixtures { PricedSketch, Sketch, numbers, party_of, tie }
-import ./model { cost_slowly, list_slowly, recommend_slowly }
-import ./party { Prices }
+import ./fixtures { PricedSketch, numbers, party_of, tie }
+import ./party { HouseholdId, Prices }
 
 test "the smallest room for the wanted guests is recommended, in whatever order rooms are listed" {
   found = plan(party_of([(4, :essential), (8, :wanted), (9, :if_space)], rooms: [40, 11, 12]))
@@ -45,27 +44,6 @@ test "a party with no households has an empty list in the smallest room" {
   expect plan(party_of([])).headcount == 0 and plan(party_of([])).room.seats == 10
 }
 
-test "nobody who's hoped for is left out while their group would still fit" (sketch: Sketch) {
-  party = sketch.party()
-  for room in party.rooms {
-    invited = propose(party, room)
-    for id in party.households_where(household => household.wish is :wanted | :if_space) {
-      expect invited.has(id) or headcount(party, invite(party, invited, [id])) > room.seats
-    }
-  }
-}
-
-test "with a budget, each room's list and its cost are those of the slow model" (
-  sketch: PricedSketch,
-) {
-  party = sketch.party()
-  for room in party.rooms {
-    invited = propose(party, room)
-    expect invited == list_slowly(party, room)
-    expect cost_in(party, room, invited) == cost_slowly(party, room, invited)
-  }
-}
-
 test "prices and ages alone change no list or recommendation" (sketch: PricedSketch) {
   priced = Party { ..sketch.party(), budget: none }
   var plain = copy priced
@@ -88,19 +66,6 @@ test "a household that costs too much is passed over with whom it brings, and a 
   (budget, invited) = each<(Int, List<Int>)>((0, [0]), (349, [0]), (399, [0, 3]), (400, [0, 1, 2]))
   party.budget = budget
   expect numbers(plan(party).invited) == invited
-}
-
-test "with a budget, the recommended room is the slow model's" (sketch: PricedSketch) {
-  for budget in 0..50 by 7 {
-    party = Party { ..sketch.party(), budget }
-    expect recommended_room(party) == recommend_slowly(party, budget)
-  }
-}
-
-test "of two rooms that do equally well, the first listed is recommended" {
-  rooms = ["Hanok", "Garden"].map(name => Room { name, seats: 10, prices: Prices { adult: 100 } })
-  party = Party { ..party_of([(3, :essential), (2, :wanted)]), rooms, budget: each(0, 300, 500) }
-  expect recommended_room(party)?.name == "Hanok"
 }
 
 test "a pick is kept while it seats the essential guests, however far over budget" {

@@ -1,7 +1,7 @@
 // Explains why one invitation leads to another.
+import ./above_line { has_only_down_to }
 import ./obligations { Invited, brings, honors_obligations, is_newcomer, obliged_by, obliges }
 import ./party { CircleId, HouseholdId, Party, Tie, Wish, has_someone_in }
-import ./plan { has_only_down_to }
 
 part proofs/reasons
 

@@ -1,6 +1,6 @@
 // Asks one question at a time, and shows what each answer would do.
+import ../rules/above_line { people_cut }
 import ../rules/interview { Answer, Question, Topic, preview, questions, record }
-import ../rules/plan { people_cut }
 import ../state
 import ./arrivals { Arrivals }
 import ./cost { Cost }

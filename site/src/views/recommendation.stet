@@ -1,9 +1,11 @@
 // The panel that names the room, says why, and lets the parents try the others.
+import ../rules/above_line { down_to, people_cut }
 import ../rules/advice { grounds }
 import ../rules/costs { cost_in, over_budget }
 import ../rules/guests { headcount }
 import ../rules/party { HouseholdId, Room }
-import ../rules/plan
+import ../rules/pick { pick_of }
+import ../rules/proposals { propose }
 import ../state
 import ./budget { LeastBudget, grounds_text }
 import ./cost { Cost }
@@ -12,9 +14,9 @@ import ./interview
 import ./rooms_editor { RoomsEditor }
 import ./wording { outcome_text, people, seats, won }
 
-live essential_count = headcount(state.current, plan.down_to(state.current, :essential))
-live wanted_count = headcount(state.current, plan.down_to(state.current, :wanted))
-live pick = plan.pick_of(state.current)
+live essential_count = headcount(state.current, down_to(state.current, :essential))
+live wanted_count = headcount(state.current, down_to(state.current, :wanted))
+live pick = pick_of(state.current)
 
 fn set_pick(name: Text?) { state.change(it => it.chosen_room = copy name) }
 
@@ -131,8 +133,8 @@ view Spending() {
 view RoomButton(room: Room) {
   live is_recommended = state.proposal.recommended == room
   live is_too_small = room.seats < @essential_count
-  live invited = plan.propose(state.current, room)
-  live left_out = plan.people_cut(state.current, @invited)
+  live invited = propose(state.current, room)
+  live left_out = people_cut(state.current, @invited)
 
   // A pick can make the panel taller, so the second half of a double click may land on another
   // room.
