@@ -1,7 +1,35 @@
 // Where the parents have drawn their line: who's essential, and who else is worth a bigger room.
 import ./guests { headcount, people_on }
 import ./obligations { Invited, brings, honors_obligations, invite }
-import ./party { Party, Wish }
+import ./party { HouseholdId, Party, Wish }
+
+// The essential households, and all that they oblige.
+pub fn essential_guests(party: Party) -> Invited {
+  claim identical(result, down_to(party, :essential))
+
+  down_to(party, :essential)
+}
+
+// How many seats they need. No room with fewer can be recommended, or kept as the pick.
+pub fn essential_count(party: Party) -> Int {
+  claim result == people_on(party, down_to(party, :essential))
+
+  headcount(party, essential_guests(party))
+}
+
+// The households that are essential or worth a bigger room, and all that they oblige.
+pub fn above_line(party: Party) -> Invited {
+  claim identical(result, down_to(party, :wanted))
+
+  down_to(party, :wanted)
+}
+
+// How many of the people above the line a list leaves out.
+pub fn people_cut(party: Party, invited: Invited) -> Int {
+  claim result == people_on(party, above_line(party).difference(invited))
+
+  headcount(party, above_line(party).difference(invited))
+}
 
 // The households that are wanted at least as much as `weakest`, and all that they oblige.
 pub fn down_to(party: Party, weakest: Wish) -> Invited {
@@ -43,9 +71,7 @@ pub spec fn is_at_least(wish: Wish, weakest: Wish) -> Bool {
   }
 }
 
-// How many of the people above the line a list leaves out.
-pub fn people_cut(party: Party, invited: Invited) -> Int {
-  claim result == people_on(party, down_to(party, :wanted).difference(invited))
-
-  headcount(party, down_to(party, :wanted).difference(invited))
+// Only these are ever given a seat for their own sake.
+pub spec fn is_hoped_for(party: Party, id: HouseholdId) -> Bool {
+  party.households.get(id) is some(household) and household.wish is :essential | :wanted | :if_space
 }

@@ -1,10 +1,10 @@
 // What the panel tells parents who have a budget.
-import ./above_line { down_to, people_cut }
+import ./above_line { above_line, people_cut }
 import ./costs { cost, cost_of }
 import ./guests { headcount, people_on }
 import ./party { Budget, Party, Room }
 import ./plan { Plan }
-import ./rooms { Standing, standing }
+import ./rooms { Standing, rooms_for_essentials, standing }
 
 // What put the recommended room ahead of the next best.
 pub type Edge = only_room | essentials_over | people_cut | seats | cost_above_line | listed_first
@@ -12,8 +12,7 @@ pub type Edge = only_room | essentials_over | people_cut | seats | cost_above_li
 pub data Grounds { standing: Standing, edge: Edge }
 
 pub fn grounds(party: Party, recommended: Room, budget: Budget) -> Grounds {
-  essential = headcount(party, down_to(party, :essential))
-  rivals = party.rooms.filter(room => room != recommended and room.seats >= essential)
+  rivals = rooms_for_essentials(party).filter(room => room != recommended)
   best = standing(party, recommended, budget)
   Grounds {
     standing: best,
@@ -35,33 +34,32 @@ pub data Remedy { budget: Int, room: Room }
 
 // It's none if there's no budget, if nobody above the line is cut, or if no room seats them all.
 pub fn least_budget(party: Party, current: Plan) -> Remedy? {
-  spec above = down_to(party, :wanted)
   claim (result is none)
     == (party.budget is none
       or people_cut(party, current.invited) == 0
-      or every room in party.rooms { room.seats < people_on(party, above) })
+      or every room in party.rooms { room.seats < people_on(party, above_line(party)) })
 
   // It's what they'd all cost in a room that seats them, and no such room is cheaper.
   claim if result is some(remedy) {
     party.rooms.has(remedy.room)
-      and remedy.room.seats >= people_on(party, above)
+      and remedy.room.seats >= people_on(party, above_line(party))
       and remedy.room.prices is some(prices)
-      and remedy.budget == cost_of(party, prices, above)
+      and remedy.budget == cost_of(party, prices, above_line(party))
   }
 
   claim every room in party.rooms {
     if result is some(remedy)
-        and room.seats >= people_on(party, above)
+        and room.seats >= people_on(party, above_line(party))
         and room.prices is some(prices) {
-      remedy.budget <= cost_of(party, prices, above)
+      remedy.budget <= cost_of(party, prices, above_line(party))
     }
   }
 
   if party.budget is none or people_cut(party, current.invited) == 0 { return none }
-  wanted = down_to(party, :wanted)
-  needed = headcount(party, wanted)
+  above = above_line(party)
+  needed = headcount(party, above)
   party.rooms
     .filter(room => room.seats >= needed)
-    .map(room => Remedy { budget: cost(party, room.budgeted_prices(), wanted), room })
+    .map(room => Remedy { budget: cost(party, room.budgeted_prices(), above), room })
     .min_by(remedy => (remedy.budget, remedy.room.seats))
 }

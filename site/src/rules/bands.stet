@@ -1,5 +1,5 @@
 // Sorts the households by how strong their claim to a seat is.
-import ./above_line { down_to }
+import ./above_line { above_line, down_to, essential_guests }
 import ./guests { headcount }
 import ./party { HouseholdId, Party, Wish }
 
@@ -12,13 +12,13 @@ pub fn bands(party: Party) -> List<Band> {
     every id, _ in party.households { band.households.has(id) == (band.wish == band_of(party, id)) }
   }
 
-  essential = down_to(party, :essential)
-  wanted = down_to(party, :wanted)
+  essential = essential_guests(party)
+  above = above_line(party)
   hoped_for = down_to(party, :if_space)
   Wish.all.map(wish => {
     households = party.households.keys().filter(id => {
       if essential.has(id) { return wish == :essential }
-      if wanted.has(id) { return wish == :wanted }
+      if above.has(id) { return wish == :wanted }
       if hoped_for.has(id) { return wish == :if_space }
       party.household(id).wish == wish
     })
@@ -28,8 +28,8 @@ pub fn bands(party: Party) -> List<Band> {
 }
 
 spec fn band_of(party: Party, id: HouseholdId) -> Wish? {
-  if down_to(party, :essential).has(id) { return :essential }
-  if down_to(party, :wanted).has(id) { return :wanted }
+  if essential_guests(party).has(id) { return :essential }
+  if above_line(party).has(id) { return :wanted }
   if down_to(party, :if_space).has(id) { return :if_space }
   party.households.get(id)?.wish
 }

@@ -1,5 +1,5 @@
 // What one more invitation would bring.
-import ./above_line { down_to, has_all_down_to }
+import ./above_line { essential_count, essential_guests, has_all_down_to }
 import ./costs { cost, cost_in, cost_of, longer_list_costs_more, wishes_change_no_cost }
 import ./groups { Group, groups, is_group }
 import ./guests { added_people, headcount, longer_list_has_more_people, people_brought, people_on }
@@ -146,13 +146,13 @@ pub fn invite_extra(
   claim identical(party, Party {
     ..old party,
     households: party.households,
-    chosen_room: party.chosen_room,
+    picked_room: party.picked_room,
     budget: party.budget,
   })
 
   claim party.budget == if raised_budget is none { old party.budget } else { raised_budget }
-  claim if (old party).chosen_room == room.name { party.chosen_room == room.name }
-  claim party.chosen_room == room.name or (party.chosen_room is none and result.recommended == room)
+  claim if (old party).picked_room == room.name { party.picked_room == room.name }
+  claim party.picked_room == room.name or (party.picked_room is none and result.recommended == room)
   spec if_wanted = with_wish(old party, group, :wanted, room, raised_budget).invited
   spec gets_seats = every id in group { if_wanted.has(id) }
   claim has_set_wish(old party, party, group, if gets_seats { :wanted } else { :essential })
@@ -163,13 +163,13 @@ pub fn invite_extra(
   claim result.headcount == headcount(tried.party, tried.invited)
   claim result.cost == cost_in(tried.party, tried.room, tried.invited)
 
-  was_picked = party.chosen_room == room.name
+  was_picked = party.picked_room == room.name
   party = with_group(party, group, room, raised_budget).party
   picked = plan(party)
   if was_picked { return picked }
 
   // The pick isn't needed if this room is recommended, and has the same plan without it.
-  unpicked = Party { ..party, chosen_room: none }
+  unpicked = Party { ..party, picked_room: none }
   followed = plan(unpicked)
   if followed.recommended != room or followed != picked { return picked }
   party = unpicked
@@ -198,7 +198,7 @@ fn with_wish(party: Party, group: Group, wish: Wish, room: Room, raised_budget: 
     every id in group { result.invited.has(id) }
   }
 
-  var changed = Party { ..copy party, chosen_room: room.name }
+  var changed = Party { ..copy party, picked_room: room.name }
   if raised_budget is not none { changed.budget = raised_budget }
   changed.set_wish(group, wish)
   planned = planned_room(changed)
@@ -220,10 +220,10 @@ spec fn is_trial_of(
   identical(trial.party, Party {
     ..before,
     households: trial.party.households,
-    chosen_room: trial.party.chosen_room,
+    picked_room: trial.party.picked_room,
     budget: trial.party.budget,
   })
-    and trial.party.chosen_room == room.name
+    and trial.party.picked_room == room.name
     and trial.party.budget == (if raised is none { before.budget } else { raised })
     and trial.room == planned_room(trial.party)
     and identical(trial.invited, propose(trial.party, trial.room))

@@ -7,7 +7,7 @@ test "an extra invitation always lands on the list, in the room that was named" 
   choice: Few,
 ) {
   var party = sketch.party()
-  party.chosen_room = party.rooms.get(choice)?.name
+  party.picked_room = party.rooms.get(choice)?.name
   for extra in extras(party, plan(party)) {
     room = extra.room else continue
     var changed = copy party
@@ -21,7 +21,7 @@ test "an invitation only picks a room if that isn't the recommended one" {
   (wish, picked) = each<(Wish, Text?)>((:wanted, none), (:if_space, "Room for 20"))
   var party = party_of([(4, :essential), (5, wish), (3, :undecided)])
   invite_extra(edit party, ids([2]), party.rooms[1], none)
-  expect party.chosen_room == picked
+  expect party.picked_room == picked
 }
 
 test "with a budget, an invitation lands as its card said, and within the budget" (
@@ -29,7 +29,7 @@ test "with a budget, an invitation lands as its card said, and within the budget
   choice: Few,
 ) {
   var party = sketch.party()
-  party.chosen_room = party.rooms.get(choice)?.name
+  party.picked_room = party.rooms.get(choice)?.name
   budget = party.budget else panic("the sketch has a budget")
   current = plan(party)
   for extra in extras(party, current) {

@@ -1,7 +1,7 @@
 // Chooses what to ask the parents next, tries their answers out, and records them.
-import ./above_line { down_to }
+import ./above_line { essential_count }
 import ./groups { Group, groups, is_group }
-import ./guests { added_people, people_brought, people_on }
+import ./guests { added_people, people_brought }
 import ./obligations { Invited, honors_obligations, obliges }
 import ./party {
   Circle, CircleId, CircleRule, HouseholdId, Party, Tie, Wish, has_set_wish, has_someone_in,
@@ -319,9 +319,8 @@ pub fn preview(party: Party, current: Plan, answer: Answer) -> Preview {
       and every id: HouseholdId { promised.invited.has(id) == current.invited.has(id) })
 
   // No answer moves the party out of a picked room while that holds the essential guests.
-  spec essential_count = people_on(answered, down_to(answered, :essential))
   claim every room in party.rooms {
-    if party.chosen_room == room.name and essential_count <= room.seats {
+    if party.picked_room == room.name and essential_count(answered) <= room.seats {
       promised.room.name == room.name and if names_tell_rooms_apart(party) { promised.room == room }
     }
   }

@@ -71,12 +71,13 @@ pub data Party {
   // `ties` as well still holds.
   denied_ties: List<Tie> = [],
   rooms: Rooms,
-  // The name of a room that the parents have picked, which may be the recommended one.
-  chosen_room: Text? = none,
+  // The pick, by its room's name. It may be the recommended room.
+  picked_room: Text? = none,
   budget: Budget? = none,
 } where budget is none or rooms.all(room => room.prices is not none)
 
-pub Party is Json
+// Saved lists and files have the pick under its older name.
+pub Party is Json { picked_room as "chosen_room" }
 
 // Every party starts with the parents' own household, which keeps this id whatever it's called.
 pub const own_household = HouseholdId(0)

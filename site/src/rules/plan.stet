@@ -1,10 +1,10 @@
 // Puts the pick, the recommendation and a room's list together, as the plan that the page shows.
-import ./above_line { down_to, has_all_down_to, has_only_down_to }
+import ./above_line { essential_count, essential_guests, has_all_down_to, has_only_down_to }
 import ./costs { cost_in, cost_of, is_cost_in }
 import ./guests { headcount, people_on }
 import ./obligations { Invited, honors_obligations }
 import ./party { Party, Room }
-import ./pick { chosen_room, is_usable_pick }
+import ./pick { is_usable_pick, pick_of }
 import ./proposals { propose }
 import ./rooms { largest_room, recommended_room }
 
@@ -28,21 +28,21 @@ pub fn plan(party: Party) -> Plan {
   // Nobody is left without a seat unless the parents are told that no room will do.
   claim result.recommended is none or result.headcount <= result.room.seats
   claim (result.recommended is none)
-    == every room in party.rooms { room.seats < headcount(party, down_to(party, :essential)) }
+    == every room in party.rooms { room.seats < essential_count(party) }
 
   // Parents with a budget are always told a cost, and only the essential guests take it over.
   claim if party.budget is some(budget) {
     result.cost is some(amount)
       and result.room.prices is some(prices)
-      and (amount <= budget or amount == cost_of(party, prices, down_to(party, :essential)))
+      and (amount <= budget or amount == cost_of(party, prices, essential_guests(party)))
   }
 
   // Unless they've picked a room, they're never over budget while one would keep them within it.
-  claim if party.budget is some(budget) and party.chosen_room is none {
+  claim if party.budget is some(budget) and party.picked_room is none {
     every room in party.rooms {
-      if room.seats >= people_on(party, down_to(party, :essential))
+      if room.seats >= essential_count(party)
           and room.prices is some(prices)
-          and cost_of(party, prices, down_to(party, :essential)) <= budget {
+          and cost_of(party, prices, essential_guests(party)) <= budget {
         result.cost is some(amount) and amount <= budget
       }
     }
@@ -59,7 +59,7 @@ pub fn plan(party: Party) -> Plan {
   }
 
   recommended = recommended_room(party)
-  room = chosen_room(party) else recommended else largest_room(party)
+  room = if pick_of(party) is :kept(picked) { picked } else { recommended else largest_room(party) }
   invited = propose(party, room)
   Plan {
     recommended,
@@ -72,7 +72,8 @@ pub fn plan(party: Party) -> Plan {
 
 // The plan's room. With a budget the recommendation is slow to find, and a pick doesn't need it.
 pub fn planned_room(party: Party) -> Room {
-  chosen_room(party) else recommended_room(party) else largest_room(party)
+  if pick_of(party) is :kept(room) { return room }
+  recommended_room(party) else largest_room(party)
 }
 
 // What other claims need to know of a plan that they're given.

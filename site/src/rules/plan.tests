@@ -34,7 +34,7 @@ test "when the essential guests exceed every room, none is recommended and nobod
 }
 
 test "a chosen room is used until the essential guests outgrow it" {
-  var party = Party { ..party_of([(10, :essential), (3, :wanted)]), chosen_room: "Room for 10" }
+  var party = Party { ..party_of([(10, :essential), (3, :wanted)]), picked_room: "Room for 10" }
   expect plan(party).room.seats == 10 and plan(party).recommended?.seats == 20
   party.ties = [tie(0, 1)]
   expect plan(party).room.seats == 20
@@ -71,7 +71,7 @@ test "a household that costs too much is passed over with whom it brings, and a 
 test "a pick is kept while it seats the essential guests, however far over budget" {
   var party = party_of([(3, :essential), (2, :wanted)])
   (party.rooms[0].prices, party.rooms[1].prices) = (Prices { adult: 1 }, Prices { adult: 100 })
-  (party.budget, party.chosen_room) = (5, "Room for 20")
+  (party.budget, party.picked_room) = (5, "Room for 20")
   found = plan(party)
   expect (found.recommended?.seats, found.room.seats, found.headcount, found.cost)
     == (10, 20, 3, 300)

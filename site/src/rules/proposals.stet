@@ -1,5 +1,5 @@
 // Proposes a guest list for a room.
-import ./above_line { down_to, has_all_down_to, has_only_down_to, is_at_least }
+import ./above_line { above_line, essential_guests, has_all_down_to, has_only_down_to, is_at_least }
 import ./costs { cost, cost_of, longer_list_costs_more }
 import ./guests { headcount }
 import ./limits { Cap, Limits, fits, is_within }
@@ -14,27 +14,25 @@ pub fn propose(party: Party, room: Room) -> Invited {
   claim has_all_down_to(party, result, :essential)
 
   // A list only overflows its room if the essential guests do, and then it has nobody else.
-  claim headcount(party, result) <= room.seats or identical(result, down_to(party, :essential))
+  claim headcount(party, result) <= room.seats or identical(result, essential_guests(party))
 
   // A list only costs more than the budget if the essential guests do, and then no more than they.
   claim if party.budget is some(budget) and room.prices is some(prices) {
     cost_of(party, prices, result) <= budget
-      or cost_of(party, prices, result) == cost_of(party, prices, down_to(party, :essential))
+      or cost_of(party, prices, result) == cost_of(party, prices, essential_guests(party))
   }
 
-  // If everyone who's worth a bigger room fits, they all come.
+  // If everyone above the line fits, they all come.
   spec allowed = limits_in(party, room)
-  claim if is_within(party, down_to(party, :wanted), allowed) {
-    has_all_down_to(party, result, :wanted)
-  }
+  claim if is_within(party, above_line(party), allowed) { has_all_down_to(party, result, :wanted) }
 
   // An undecided or "only if we have to" household comes only by obligation.
   claim has_only_down_to(party, result, :if_space)
 
   // "If there's space" gets only the seats and the money that those above the line leave over.
-  spec above = seated_above_line(party, allowed)
-  claim every id in above { result.has(id) }
-  claim is_filled_in_turn(party, above, :if_space, allowed, result)
+  spec seated_first = seated_above_line(party, allowed)
+  claim every id in seated_first { result.has(id) }
+  claim is_filled_in_turn(party, seated_first, :if_space, allowed, result)
 
   // Nobody who's hoped for stays at home while there are seats and money for them and all that they
   // bring.
@@ -48,18 +46,11 @@ pub fn propose(party: Party, room: Room) -> Invited {
   seated = seated_above_line(party, limits)
   invited = fill(party, seated, :if_space, limits)
   proof fill_adds_only_hopefuls(party, seated, :wanted, invited, :if_space)
-  proof left_out_for_lack_of_space(
-    party,
-    down_to(party, :essential),
-    :wanted,
-    limits,
-    seated,
-    invited,
-  )
+  proof left_out_for_lack_of_space(party, essential_guests(party), :wanted, limits, seated, invited)
   proof left_out_for_lack_of_space(party, seated, :if_space, limits, invited, invited)
   proof {
     if room.prices is some(prices) {
-      longer_list_costs_more(party, prices, down_to(party, :essential), invited)
+      longer_list_costs_more(party, prices, essential_guests(party), invited)
     }
   }
 
@@ -72,14 +63,14 @@ pub fn limits_in(party: Party, room: Room) -> Limits {
   claim if party.budget is some(budget) {
     result.cap is some(cap)
       and room.prices == cap.prices
-      and cap.most == max(budget, cost_of(party, cap.prices, down_to(party, :essential)))
+      and cap.most == max(budget, cost_of(party, cap.prices, essential_guests(party)))
   } else {
     result.cap is none
   }
 
   budget = party.budget else return Limits { seats: room.seats }
   prices = room.budgeted_prices()
-  most = max(budget, cost(party, prices, down_to(party, :essential)))
+  most = max(budget, cost(party, prices, essential_guests(party)))
   Limits { seats: room.seats, cap: Cap { prices, most } }
 }
 
@@ -87,15 +78,13 @@ pub fn limits_in(party: Party, room: Room) -> Limits {
 fn seated_above_line(party: Party, limits: Limits) -> Invited {
   claim honors_obligations(party, result)
   claim has_all_down_to(party, result, :essential) and has_only_down_to(party, result, :wanted)
-  claim is_within(party, result, limits) or identical(result, down_to(party, :essential))
-  claim is_filled_in_turn(party, down_to(party, :essential), :wanted, limits, result)
-  claim if is_within(party, down_to(party, :wanted), limits) {
-    has_all_down_to(party, result, :wanted)
-  }
+  claim is_within(party, result, limits) or identical(result, essential_guests(party))
+  claim is_filled_in_turn(party, essential_guests(party), :wanted, limits, result)
+  claim if is_within(party, above_line(party), limits) { has_all_down_to(party, result, :wanted) }
 
-  wanted = down_to(party, :wanted)
-  if fits(party, wanted, limits) { return wanted }
-  essential = down_to(party, :essential)
+  above = above_line(party)
+  if fits(party, above, limits) { return above }
+  essential = essential_guests(party)
   invited = fill(party, essential, :wanted, limits)
   proof fill_adds_only_hopefuls(party, essential, :essential, invited, :wanted)
   invited

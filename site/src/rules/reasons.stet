@@ -1,5 +1,5 @@
 // Explains why one invitation leads to another.
-import ./above_line { has_only_down_to }
+import ./above_line { has_only_down_to, is_hoped_for }
 import ./obligations { Invited, brings, honors_obligations, is_newcomer, obliged_by, obliges }
 import ./party { CircleId, HouseholdId, Party, Tie, Wish, has_someone_in }
 
@@ -164,19 +164,13 @@ fn explain_wish(party: Party, invited: Invited, wish: Wish, edit explained: List
   explained.append(more)
 }
 
-spec fn is_hoped_for(party: Party, id: HouseholdId) -> Bool {
-  party.households.get(id)?.wish is some(:essential | :wanted | :if_space)
-}
-
 // Each household here is invited, appears once, has a true reason, and has all that it obliges.
 spec fn is_part_of_list(party: Party, invited: Invited, explained: [Arrival]) -> Bool {
   explained.all_distinct(arrival => arrival.household)
     and every at, arrival in explained { is_true(party, arrival, explained[..at]) }
     and every arrival in explained {
       invited.has(arrival.household)
-        and (arrival.reason != :own_sake
-          or party.households.get(arrival.household)?.wish
-            is some(:essential | :wanted | :if_space))
+        and (arrival.reason != :own_sake or is_hoped_for(party, arrival.household))
         and every to: HouseholdId {
           if obliges(party, arrival.household, to) { lists(explained, to) }
         }

@@ -1,19 +1,19 @@
 // Ranks the rooms, and recommends one.
-import ./above_line { down_to, people_cut }
+import ./above_line { above_line, essential_count, essential_guests, people_cut }
 import ./costs { cost, cost_of }
-import ./guests { headcount }
+import ./guests { headcount, longer_list_has_more_people }
 import ./party { Budget, Party, Room }
 import ./proposals { propose }
 
 // With a budget, it's the first room that has the best standing. Otherwise it's the smallest for
-// everyone who's worth a bigger room, or failing that the largest. It's none if even the essential
-// guests don't fit anywhere.
+// everyone above the line, or failing that the largest. It's none if even the essential guests
+// don't fit anywhere.
 pub fn recommended_room(party: Party) -> Room? {
-  spec essential_count = headcount(party, down_to(party, :essential))
-  claim (result is none) == every room in party.rooms { room.seats < essential_count }
-  claim if result is some(room) { party.rooms.has(room) and room.seats >= essential_count }
+  spec essential = essential_count(party)
+  claim (result is none) == every room in party.rooms { room.seats < essential }
+  claim if result is some(room) { party.rooms.has(room) and room.seats >= essential }
 
-  spec needed = max(essential_count, headcount(party, down_to(party, :wanted)))
+  spec needed = max(essential, headcount(party, above_line(party)))
   claim every other in party.rooms {
     if party.budget is none and other.seats >= needed {
       result is some(room) and needed <= room.seats <= other.seats
@@ -27,21 +27,25 @@ pub fn recommended_room(party: Party) -> Room? {
 
   claim if party.budget is some(budget) and result is some(room) {
     every other in party.rooms {
-      other.seats < essential_count
+      other.seats < essential
         or not is_ahead(standing(party, other, budget), standing(party, room, budget))
     }
   }
 
-  essential = headcount(party, down_to(party, :essential))
-  if essential > largest_room(party).seats { return none }
+  candidates = rooms_for_essentials(party)
+  if candidates.is_empty() { return none }
   if party.budget is some(budget) {
-    return party.rooms
-      .filter(room => room.seats >= essential)
-      .min_by(room => standing(party, room, budget))
+    return candidates.min_by(room => standing(party, room, budget))
   }
 
-  wanted = max(essential, headcount(party, down_to(party, :wanted)))
-  smallest_room_for(party, wanted) else largest_room(party)
+  proof longer_list_has_more_people(party, essential_guests(party), above_line(party))
+  smallest_room_for(party, headcount(party, above_line(party))) else largest_room(party)
+}
+
+// The rooms that seat the essential guests, in the order that they're listed.
+pub fn rooms_for_essentials(party: Party) -> List<Room> {
+  needed = essential_count(party)
+  party.rooms.filter(room => room.seats >= needed)
 }
 
 pub fn smallest_room_for(party: Party, people: Int) -> Room? {
@@ -68,18 +72,17 @@ pub Standing is Ordered
 
 pub fn standing(party: Party, room: Room, budget: Budget) -> Standing {
   claim room.prices is some(prices)
-    and result.essentials_over
-      == max(cost_of(party, prices, down_to(party, :essential)) - budget, 0)
-    and result.cost_above_line == cost_of(party, prices, down_to(party, :wanted))
+    and result.essentials_over == max(cost_of(party, prices, essential_guests(party)) - budget, 0)
+    and result.cost_above_line == cost_of(party, prices, above_line(party))
   claim result.seats == room.seats
   claim result.people_cut == people_cut(party, propose(party, room))
 
   prices = room.budgeted_prices()
   Standing {
-    essentials_over: max(cost(party, prices, down_to(party, :essential)) - budget, 0),
+    essentials_over: max(cost(party, prices, essential_guests(party)) - budget, 0),
     people_cut: people_cut(party, propose(party, room)),
     seats: room.seats,
-    cost_above_line: cost(party, prices, down_to(party, :wanted)),
+    cost_above_line: cost(party, prices, above_line(party)),
   }
 }
 

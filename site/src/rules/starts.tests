@@ -23,7 +23,7 @@ test "a saved file opens as the party that was saved" (sketch: Sketch, baby: Tex
     baby,
     denied_ties: drawn.ties.map(it => it.reversed()),
     rooms: sample().rooms,
-    chosen_room: "Small hall",
+    picked_room: "Small hall",
   }
 
   expect from_file(json.encode(party)) == party

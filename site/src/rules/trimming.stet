@@ -1,4 +1,5 @@
 // Takes a household off the guest list.
+import ./above_line { is_hoped_for }
 import ./obligations { Invited, brings, honors_obligations, invite }
 import ./party { HouseholdId, Party, has_set_wish, own_household }
 import ./plan { Plan, plan }
@@ -112,11 +113,6 @@ spec fn is_hopeful_bringer(party: Party, from: HouseholdId, id: HouseholdId) -> 
   from != id and is_hoped_for(party, from) and brings(party, from, id)
 }
 
-// Only these are ever given a seat for their own sake.
-spec fn is_hoped_for(party: Party, id: HouseholdId) -> Bool {
-  party.households.get(id) is some(household) and household.wish is :essential | :wanted | :if_space
-}
-
 spec fn is_kept_off(party: Party, id: HouseholdId) -> Bool {
   every from: HouseholdId { not (is_hoped_for(party, from) and brings(party, from, id)) }
 }
@@ -127,7 +123,7 @@ pub proof fn stays_off(party: Party, later: Party, id: HouseholdId) {
   require identical(later, Party {
     ..party,
     rooms: later.rooms,
-    chosen_room: later.chosen_room,
+    picked_room: later.picked_room,
     budget: later.budget,
   })
 

@@ -49,7 +49,7 @@ test "any household comes off unless the parents bring it, and only its bringers
   choice: Few,
 ) {
   var party = sketch.party()
-  party.chosen_room = party.rooms.get(choice)?.name
+  party.picked_room = party.rooms.get(choice)?.name
   current = plan(party)
   for id in current.invited {
     trim = take_off(party, current, id) else {
@@ -97,7 +97,7 @@ test "whoever is taken off stays off, through any rooms, budgets and other Take 
         party = take_off(party, current, id)?.party else continue
         gone.push(id)
       }
-      :press(room) => party.chosen_room = party.rooms.get(room)?.name
+      :press(room) => party.picked_room = party.rooms.get(room)?.name
       :set_budget(amount) => party.budget = amount.map(it => Budget(it * 8))
     }
 

@@ -5,13 +5,13 @@ import ../state
 import ./wording { people, won }
 
 // Says why a room is recommended, when this many people are above the line.
-pub fn grounds_text(grounds: Grounds, above_line: Int) -> Text {
+pub fn grounds_text(grounds: Grounds, above_line_headcount: Int) -> Text {
   is_over = grounds.standing.essentials_over > 0
   seats_all = not is_over and grounds.standing.people_cut == 0
   reason = if is_over {
     "It seats your essential guests for the least, and no room seats them within your budget."
   } else if seats_all {
-    "It's the smallest room that holds the {people(above_line)} above your line within your budget."
+    "It's the smallest room that holds the {people(above_line_headcount)} above your line within your budget."
   } else {
     "It cuts the fewest people above your line, of the rooms that seat your essential guests within your budget."
   }

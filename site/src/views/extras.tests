@@ -116,7 +116,7 @@ test "after Invite, the list is exactly what the card said" (
 ) {
   set_time_limit(120s)
   var party = sketch.party()
-  party.chosen_room = party.rooms.get(room_choice)?.name
+  party.picked_room = party.rooms.get(room_choice)?.name
   tab = open_extras(party)
   before = seated(tab, party)
   room_before = tab.texts(css(".verdict h2"))
@@ -149,7 +149,7 @@ test "after Invite, the list is exactly what the card said" (
 
 test "the parents are told if an invitation costs someone else their seat" {
   var party = party_of([(6, :essential), (3, :if_space), (9, :wanted), (5, :undecided)])
-  party.chosen_room = "Room for 10"
+  party.picked_room = "Room for 10"
   tab = open_extras(party)
   tab.click("Invite House 3")
   expect tab.has_text(css(".toast"), "20 people, Room for 20. That took 3 people off the list.")
@@ -157,7 +157,7 @@ test "the parents are told if an invitation costs someone else their seat" {
 
 test "an invitation that still fits the picked room leaves it picked" {
   var party = party_of([(8, :essential), (4, :if_obliged), (15, :undecided)], rooms: [10, 20, 40])
-  party.chosen_room = "Room for 20"
+  party.picked_room = "Room for 20"
   tab = open_extras(party)
   expect on_card(tab, "House 1", ".effect") == ["Makes 12, which still fits"]
   tab.click("Invite House 1")

@@ -42,7 +42,7 @@ test "a household with several reasons is listed once, and one that the room cut
     party_of([(2, :if_space), (1, :undecided), (3, :essential), (5, :wanted), (1, :if_obliged)])
   party.ties = [tie(2, 1), tie(1, 0), tie(0, 2), tie(3, 4)]
   add_circle(edit party, :all_or_none, [(0, 0), (0, 1), (2, 0)])
-  party.chosen_room = "Room for 10"
+  party.picked_room = "Room for 10"
   tab = open_party(party)
   tab.click(role(:tab, "Guest list"))
   expect tab.texts(css("td")).filter(text => text.starts_with("House"))

@@ -108,7 +108,7 @@ test "after any answer, the total, the room and who has lost a seat are what it 
   var party = party_of(List.filled_by(7, n => (sizes[n] % 4 + 1, wishes[n])), rooms: [5, 8, 12])
   party.ties = [tie(5, 6)]
   add_circle(edit party, rule, [(1, 0), (4, 0)])
-  party.chosen_room = party.rooms.get(room_choice)?.name
+  party.picked_room = party.rooms.get(room_choice)?.name
   tab = open_party(party)
 
   for turn in path {
@@ -245,7 +245,7 @@ test "the interview doesn't end with a seat for everyone when the room cuts a wa
 
 test "a picked room's last word counts a cut family and whom it brings" {
   var party = party_of([(2, :essential), (5, :wanted), (1, :if_obliged)], rooms: [7, 12])
-  (party.ties, party.chosen_room) = ([tie(1, 2)], "Room for 7")
+  (party.ties, party.picked_room) = ([tie(1, 2)], "Room for 7")
   expect open_party(party).texts(css(".result"))
     == ["It's a dol for 2 people. Room for 7 leaves out 6 people above your line."]
 }
@@ -258,7 +258,7 @@ test "the last word counts those above the line who have no seat, in any room" (
   wishes = [Wish.essential, :wanted, :wanted, :if_obliged, :if_space]
   var party = party_of(List.filled_by(5, n => (sizes[n] + 1, wishes[n])), rooms: [7, 12, 18])
   party.ties = [tie(2, 3)]
-  party.chosen_room = party.rooms.get(room_choice)?.name
+  party.picked_room = party.rooms.get(room_choice)?.name
   tab = open_party(party)
 
   unseated =

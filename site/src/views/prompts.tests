@@ -10,7 +10,7 @@ test "whichever of the offered answers are given, in any room, no question comes
   var answered = List<Topic>()
   loop {
     (choice, room) = steps[answered.size % 11]
-    party.chosen_room = party.rooms.get(room)?.name
+    party.picked_room = party.rooms.get(room)?.name
     invited = plan(party).invited
     open = questions(party, invited)
     expect open.all(question => not answered.has(question.topic))
@@ -38,7 +38,7 @@ test "after \"nobody else\", no tie to that household is asked about from anyone
   loop {
     (choice, room) = steps[turn % 11]
     turn += 1
-    party.chosen_room = party.rooms.get(room)?.name
+    party.picked_room = party.rooms.get(room)?.name
     invited = plan(party).invited
     open = questions(party, invited)
     expect not settled.any(tie => open.any(question => question.topic == :tie(tie)))

@@ -1,5 +1,5 @@
 // The panel that names the room, says why, and lets the parents try the others.
-import ../rules/above_line { down_to, people_cut }
+import ../rules/above_line { above_line, essential_count, people_cut }
 import ../rules/advice { grounds }
 import ../rules/costs { cost_in, over_budget }
 import ../rules/guests { headcount }
@@ -14,11 +14,11 @@ import ./interview
 import ./rooms_editor { RoomsEditor }
 import ./wording { outcome_text, people, seats, won }
 
-live essential_count = headcount(state.current, down_to(state.current, :essential))
-live wanted_count = headcount(state.current, down_to(state.current, :wanted))
+live essential_headcount = essential_count(state.current)
+live above_line_headcount = headcount(state.current, above_line(state.current))
 live pick = pick_of(state.current)
 
-fn set_pick(name: Text?) { state.change(it => it.chosen_room = copy name) }
+fn set_pick(name: Text?) { state.change(it => it.picked_room = copy name) }
 
 // Both are in the rooms' form.
 type Editing = rooms | budget
@@ -35,7 +35,7 @@ pub view Recommendation(considered: [HouseholdId]) {
       }
       if @pick is :outgrown(room, seats_short) {
         <p class="outgrown alert warning">
-          "You picked {room.name}, but it's {seats(seats_short)} short for your {@essential_count} essential guests."
+          "You picked {room.name}, but it's {seats(seats_short)} short for your {@essential_headcount} essential guests."
         </p>
       }
       if @pick != :unpicked {
@@ -71,7 +71,7 @@ view Verdict(recommended: Room) {
   live room = state.proposal.room
 
   <p class="eyebrow">
-    if @pick == :kept {
+    if @pick is :kept(_) {
       "Your choice"
     } else if interview.queue.is_empty() {
       "Recommended"
@@ -85,18 +85,18 @@ view Verdict(recommended: Room) {
   </div>
   <Spending/>
   <p class="why muted">
-    if @pick == :kept and @room == recommended { "It's the recommended room too. " }
+    if @pick is :kept(_) and @room == recommended { "It's the recommended room too. " }
     if state.current.budget is some(budget) {
       if @room != recommended {
         "This is the list that fits here. We'd recommend {recommended.name}. "
       }
-      {grounds_text(grounds(state.current, recommended, budget), @wanted_count)}
+      {grounds_text(grounds(state.current, recommended, budget), @above_line_headcount)}
     } else if @room != recommended {
       "We'd recommend {recommended.name}. This is the list that fits here."
-    } else if @wanted_count <= @room.seats {
-      "It's the smallest room that holds the {people(@wanted_count)} above your line."
+    } else if @above_line_headcount <= @room.seats {
+      "It's the smallest room that holds the {people(@above_line_headcount)} above your line."
     } else {
-      "You have {people(@wanted_count)} above your line, and this is your largest room. Everyone essential has a seat."
+      "You have {people(@above_line_headcount)} above your line, and this is your largest room. Everyone essential has a seat."
     }
   </p>
   if state.current.budget is some(budget) { <LeastBudget budget={budget}/> }
@@ -132,7 +132,7 @@ view Spending() {
 
 view RoomButton(room: Room) {
   live is_recommended = state.proposal.recommended == room
-  live is_too_small = room.seats < @essential_count
+  live is_too_small = room.seats < @essential_headcount
   live invited = propose(state.current, room)
   live left_out = people_cut(state.current, @invited)
 

@@ -112,7 +112,7 @@ test "a pick that's too small is named with its shortfall, and returns when the 
 }
 
 test "a pick is still named, and can be cleared, when no room is big enough" {
-  tab = open_party(Party { ..party_of([(21, :essential)]), chosen_room: "Room for 10" })
+  tab = open_party(Party { ..party_of([(21, :essential)]), picked_room: "Room for 10" })
   message = "Your essential guests and those they bring come to 21 people. Your largest room, Room for 20, is 1 seat short. Add a bigger room, or change an answer."
   expect tab.texts(css(".why, .outgrown"))
     == [message, "You picked Room for 10, but it's 11 seats short for your 21 essential guests."]
@@ -121,7 +121,7 @@ test "a pick is still named, and can be cleared, when no room is big enough" {
 }
 
 test "a saved pick that names no room is no pick" {
-  tab = open_party(Party { ..party_of([(3, :essential)]), chosen_room: "Hanok" })
+  tab = open_party(Party { ..party_of([(3, :essential)]), picked_room: "Hanok" })
   expect standing(tab) == "Recommended: Room for 10: 3 people, 10 seats"
   expect not tab.is_visible(follow)
 }

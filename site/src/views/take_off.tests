@@ -242,7 +242,7 @@ test "a change in cost needs prices in both rooms, and an outgrown pick comes ba
   (priced, money) = each<(Int, List<Text>)>((0, ["₩8,000"]), (1, []))
   var party = party_of([(8, :essential), (4, :essential)])
   party.rooms[priced].prices = Prices { adult: 1000 }
-  party.chosen_room = "Room for 10"
+  party.picked_room = "Room for 10"
   tab = open_party(party)
   expect ask(tab, "House 1") == ["→ 8 people, Room for 10"] + money
   confirm(tab)
@@ -268,7 +268,7 @@ test "the page after Take off is what its dialog said, and Undo puts it all back
   party.rooms[0].prices = Prices { adult: 1000 }
   party.rooms[1].prices = Prices { adult: 900, fee: 2000 }
   party.budget = each<Budget?>(none, 11_000)
-  party.chosen_room = each<Text?>(none, "Room for 20")
+  party.picked_room = each<Text?>(none, "Room for 20")
   name = "House {each(1, 2, 3, 5)}"
   tab = open_party(party)
   (saved, before) = (tab.stored(:local, "dol"), seated(tab, party))

@@ -24,7 +24,7 @@ pub data RoomForm {
 }
 
 pub fn room_form(party: Party, room: Room) -> RoomForm {
-  form = RoomForm { name: room.name, seats: room.seats, is_picked: party.chosen_room == room.name }
+  form = RoomForm { name: room.name, seats: room.seats, is_picked: party.picked_room == room.name }
   prices = room.prices else return form
   RoomForm {
     ..form,
@@ -43,13 +43,13 @@ pub fn with_rooms(party: Party, forms: [RoomForm], typed_budget: Str) -> Party {
     identical(result, Party {
       ..party,
       rooms: result.rooms,
-      chosen_room: result.chosen_room,
+      picked_room: result.picked_room,
       budget: result.budget,
     })
   }
 
   // The pick follows its row, whatever that's called now, and goes if the row is removed or blank.
-  claim if succeeds { is_pick_among(forms, result.chosen_room) }
+  claim if succeeds { is_pick_among(forms, result.picked_room) }
 
   var rooms = List<Room>(), picked: Text? = none
   for done, form in forms {
@@ -75,7 +75,7 @@ pub fn with_rooms(party: Party, forms: [RoomForm], typed_budget: Str) -> Party {
     }
   }
 
-  Party { ..party, rooms, chosen_room: picked, budget }
+  Party { ..party, rooms, picked_room: picked, budget }
 }
 
 spec fn is_pick_among(forms: [RoomForm], pick: Text?) -> Bool {

@@ -5,7 +5,7 @@ proof fn room_still_holds(before: Party, after: Party, group: Group, wish: Wish,
   require has_set_wish(before, after, group, wish)
   require after.ties == before.ties and identical(after.circles, before.circles)
 
-  spec essential = down_to(after, :essential)
+  spec essential = essential_guests(after)
   claim every list: Invited {
     if seats_both(before, group, room, list) { people_on(after, essential) <= room.seats }
   } by {
@@ -25,7 +25,7 @@ proof fn essentials_cost_no_more(
   require has_set_wish(before, after, group, wish)
   require after.ties == before.ties and identical(after.circles, before.circles)
 
-  spec essential = down_to(after, :essential)
+  spec essential = essential_guests(after)
   claim every list: Invited {
     if seats_both(before, group, room, list) and room.prices is some(prices) {
       cost_of(after, prices, essential) <= cost_of(before, prices, list)
@@ -44,8 +44,8 @@ proof fn lands_in_room(party: Party, room: Room) {
   claim if planned_room(party) returns found
       and names_tell_rooms_apart(party)
       and party.rooms.has(room)
-      and people_on(party, down_to(party, :essential)) <= room.seats
-      and party.chosen_room == room.name {
+      and essential_count(party) <= room.seats
+      and party.picked_room == room.name {
     found == room
   }
 }
