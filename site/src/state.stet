@@ -28,6 +28,7 @@ pub live is_unreadable = @store.is_unreadable
 // An older list can come from the browser, a file or another tab, and they all pass through here.
 pub live current: Party = brought_up_to_date(@store.value.party else starts.blank(""))
 pub live proposal = plan.plan(@current)
+pub live recommended = plan.recommendation(@current, @proposal)
 pub live can_undo = @history.can_undo()
 pub live can_redo = @history.can_redo()
 

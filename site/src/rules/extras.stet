@@ -5,9 +5,9 @@ import ./groups { Group, groups, is_group }
 import ./guests { added_people, headcount, longer_list_has_more_people, people_brought, people_on }
 import ./obligations { Invited, honors_obligations, invite }
 import ./party { Budget, HouseholdId, Party, Room, Wish, has_set_wish, names_tell_rooms_apart }
-import ./plan { Plan, is_plan_of, plan, planned_room }
+import ./plan { Plan, is_plan_of, plan, planned_room, recommendation }
 import ./proposals { propose }
-import ./rooms { smallest_room_for }
+import ./rooms { recommended_room, smallest_room_for }
 
 part proofs/extras
 
@@ -152,7 +152,8 @@ pub fn invite_extra(
 
   claim party.budget == if raised_budget is none { old party.budget } else { raised_budget }
   claim if (old party).picked_room == room.name { party.picked_room == room.name }
-  claim party.picked_room == room.name or (party.picked_room is none and result.recommended == room)
+  claim party.picked_room == room.name
+    or (party.picked_room is none and recommended_room(party) == room)
   spec if_wanted = with_wish(old party, group, :wanted, room, raised_budget).invited
   spec gets_seats = every id in group { if_wanted.has(id) }
   claim has_set_wish(old party, party, group, if gets_seats { :wanted } else { :essential })
@@ -171,7 +172,7 @@ pub fn invite_extra(
   // The pick isn't needed if this room is recommended, and has the same plan without it.
   unpicked = Party { ..party, picked_room: none }
   followed = plan(unpicked)
-  if followed.recommended != room or followed != picked { return picked }
+  if recommendation(unpicked, followed) != room or followed != picked { return picked }
   party = unpicked
   followed
 }

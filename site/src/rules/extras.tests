@@ -61,7 +61,9 @@ test "an invitation stays in its room when making the group essential would reco
   party.budget = 8
   room = copy party.rooms[0]
   after = invite_extra(edit party, ids([3]), room, none)
-  expect after.room == room and after.recommended != room and after.invited.has(HouseholdId(3))
+  expect after.room == room
+    and recommendation(party, after) != room
+    and after.invited.has(HouseholdId(3))
 }
 
 test "the dearest list that a room can hold is within the largest budget" {

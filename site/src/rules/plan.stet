@@ -1,16 +1,24 @@
 // Puts the pick, the recommendation and a room's list together, as the plan that the page shows.
 import ./above_line { essential_count, essential_guests, has_all_down_to, has_only_down_to }
 import ./costs { cost_in, cost_of, is_cost_in }
-import ./guests { headcount, people_on }
+import ./guests { headcount, longer_list_has_more_people, people_on }
 import ./obligations { Invited, honors_obligations }
 import ./party { Party, Room }
 import ./pick { is_usable_pick, pick_of }
 import ./proposals { propose }
 import ./rooms { largest_room, recommended_room }
 
-// The room that the parents are planning for, and its list. When no room can be recommended, `room`
-// is the largest, and the list overflows it. `cost` is none if the room has no prices.
-pub data Plan { recommended: Room?, room: Room, invited: Invited, headcount: Int, cost: Int? }
+// The room that the parents are planning for, and its list. `cost` is none if the room has no
+// prices. The recommendation is left out for speed: every answer and card needs a plan of its own,
+// and with a pick that takes one room's list, where ranking the rooms on a budget takes them all.
+pub data Plan { room: Room, invited: Invited, headcount: Int, cost: Int? }
+
+// This is true just when no room is big enough, and the plan is then for the largest.
+pub fn Plan.overflows(self) -> Bool {
+  claim result == (@headcount > @room.seats)
+
+  @headcount > @room.seats
+}
 
 pub fn plan(party: Party) -> Plan {
   claim honors_obligations(party, result.invited)
@@ -21,14 +29,12 @@ pub fn plan(party: Party) -> Plan {
   claim is_plan_of(party, result)
 
   // What's proved of these functions is then true of the plan that the page shows.
-  claim result.recommended == recommended_room(party)
   claim result.room == planned_room(party)
   claim identical(result.invited, propose(party, result.room))
 
   // Nobody is left without a seat unless the parents are told that no room will do.
-  claim result.recommended is none or result.headcount <= result.room.seats
-  claim (result.recommended is none)
-    == every room in party.rooms { room.seats < essential_count(party) }
+  claim result.overflows() == (recommended_room(party) is none)
+  claim result.overflows() == every room in party.rooms { room.seats < essential_count(party) }
 
   // Parents with a budget are always told a cost, and only the essential guests take it over.
   claim if party.budget is some(budget) {
@@ -52,28 +58,30 @@ pub fn plan(party: Party) -> Plan {
   // recommendation, or else overflows by as little as it can.
   claim if any room in party.rooms { is_usable_pick(party, room) } {
     is_usable_pick(party, result.room)
-  } else if result.recommended is some(room) {
+  } else if recommended_room(party) is some(room) {
     result.room == room
   } else {
     every room in party.rooms { room.seats <= result.room.seats }
   }
 
-  recommended = recommended_room(party)
-  room = if pick_of(party) is :kept(picked) { picked } else { recommended else largest_room(party) }
+  room = planned_room(party)
   invited = propose(party, room)
-  Plan {
-    recommended,
-    room,
-    headcount: headcount(party, invited),
-    cost: cost_in(party, room, invited),
-    invited,
-  }
+  proof longer_list_has_more_people(party, essential_guests(party), invited)
+  Plan { room, headcount: headcount(party, invited), cost: cost_in(party, room, invited), invited }
 }
 
-// The plan's room. With a budget the recommendation is slow to find, and a pick doesn't need it.
 pub fn planned_room(party: Party) -> Room {
   if pick_of(party) is :kept(room) { return room }
   recommended_room(party) else largest_room(party)
+}
+
+// The recommended room, given the party's plan. Unless a pick is kept, the rooms were ranked to
+// make that plan, and needn't be again.
+pub fn recommendation(party: Party, current: Plan) -> Room? {
+  claim if plan(party) returns own and identical(current, own) { result == recommended_room(party) }
+
+  if pick_of(party) is :kept(_) { return recommended_room(party) }
+  if current.overflows() { none } else { current.room }
 }
 
 // What other claims need to know of a plan that they're given.

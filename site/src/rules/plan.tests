@@ -1,9 +1,12 @@
 import ./fixtures { PricedSketch, numbers, party_of, tie }
 import ./party { HouseholdId, Prices }
 
+fn recommended(party: Party) -> Room? { recommendation(party, plan(party)) }
+
 test "the smallest room for the wanted guests is recommended, in whatever order rooms are listed" {
-  found = plan(party_of([(4, :essential), (8, :wanted), (9, :if_space)], rooms: [40, 11, 12]))
-  expect found.recommended?.seats == 12
+  party = party_of([(4, :essential), (8, :wanted), (9, :if_space)], rooms: [40, 11, 12])
+  found = plan(party)
+  expect recommended(party)?.seats == 12
   expect numbers(found.invited) == [0, 1] and found.headcount == 12
 }
 
@@ -18,7 +21,7 @@ test "spare seats go to the smallest groups, and never to the undecided or the u
 
 test "in a room that's too small for everyone, the wanted come before the others" {
   party = party_of([(4, :essential), (1, :if_space), (6, :wanted), (7, :wanted)], rooms: [5, 10])
-  expect plan(party).recommended?.seats == 10
+  expect recommended(party)?.seats == 10
   expect numbers(plan(party).invited) == [0, 2]
 }
 
@@ -29,13 +32,13 @@ test "an obligation outweighs a wish" {
 
 test "when the essential guests exceed every room, none is recommended and nobody is dropped" {
   party = Party { ..party_of([(12, :essential), (9, :undecided), (1, :wanted)]), ties: [tie(0, 1)] }
-  expect plan(party).recommended is none
+  expect recommended(party) is none and plan(party).overflows()
   expect numbers(plan(party).invited) == [0, 1] and plan(party).headcount == 21
 }
 
 test "a chosen room is used until the essential guests outgrow it" {
   var party = Party { ..party_of([(10, :essential), (3, :wanted)]), picked_room: "Room for 10" }
-  expect plan(party).room.seats == 10 and plan(party).recommended?.seats == 20
+  expect plan(party).room.seats == 10 and recommended(party)?.seats == 20
   party.ties = [tie(0, 1)]
   expect plan(party).room.seats == 20
 }
@@ -52,7 +55,7 @@ test "prices and ages alone change no list or recommendation" (sketch: PricedSke
     for edit person in household.members { person.age = :adult }
   }
 
-  expect plan(priced).recommended?.name == plan(plain).recommended?.name
+  expect recommended(priced)?.name == recommended(plain)?.name
   for index, room in priced.rooms {
     expect propose(priced, room) == propose(plain, plain.rooms[index])
   }
@@ -73,6 +76,6 @@ test "a pick is kept while it seats the essential guests, however far over budge
   (party.rooms[0].prices, party.rooms[1].prices) = (Prices { adult: 1 }, Prices { adult: 100 })
   (party.budget, party.picked_room) = (5, "Room for 20")
   found = plan(party)
-  expect (found.recommended?.seats, found.room.seats, found.headcount, found.cost)
+  expect (recommended(party)?.seats, found.room.seats, found.headcount, found.cost)
     == (10, 20, 3, 300)
 }

@@ -1,6 +1,7 @@
 import ./fixtures { Few, PricedSketch, Sketch, add_circle, ids, numbers, party_of, tie }
 import ./model { cost_slowly, list_slowly, recommend_slowly }
 import ./party { Budget, Wish }
+import ./plan { recommendation }
 
 fn without(party: Party, number: Int) -> Trim {
   take_off(party, plan(party), HouseholdId(number)) else panic("it couldn't be taken off")
@@ -75,7 +76,7 @@ test "with a budget, what's left is the slow model's room, list and cost" (sketc
   current = plan(party)
   for id in current.invited {
     trim = take_off(party, current, id) else continue
-    expect trim.plan.recommended == recommend_slowly(trim.party, budget)
+    expect recommendation(trim.party, trim.plan) == recommend_slowly(trim.party, budget)
     list = list_slowly(trim.party, trim.plan.room)
     expect trim.plan.invited == list and not list.has(id)
     expect trim.plan.cost == cost_slowly(party, trim.plan.room, list)

@@ -67,7 +67,7 @@ view QuestionCard(question: Question) {
 view ChoiceCard(index: Int, choice: Choice) {
   live outcome = preview(state.current, state.proposal, choice.answer)
   live after = @outcome.plan
-  live changes_room = @after.room != state.proposal.room or @after.recommended is none
+  live changes_room = @after.room != state.proposal.room or @after.overflows()
   live costs_seats = not @outcome.leaving.is_empty()
 
   <div class="choice">
@@ -124,7 +124,7 @@ view Finished() {
 
 fn conclusion() -> Text {
   count = people(state.proposal.headcount)
-  if state.proposal.recommended is none {
+  if state.proposal.overflows() {
     return "It's a dol for {count}, and you'll need a bigger room."
   }
 

@@ -28,7 +28,7 @@ pub view Recommendation(considered: [HouseholdId]) {
 
   <aside id="recommendation" class="card stack" aria-label="Recommendation">
     <div class="stack verdict" aria-live="polite" tabindex="-1">
-      if state.proposal.recommended is some(recommended) {
+      if state.recommended is some(recommended) {
         <Verdict recommended={recommended}/>
       } else {
         <NoRoom/>
@@ -119,7 +119,7 @@ view Spending() {
 
   <p class="spending">
     <strong>{won(cost)}</strong>
-    if state.proposal.recommended is none { <span>"at {state.proposal.room.name}'s prices"</span> }
+    if state.proposal.overflows() { <span>"at {state.proposal.room.name}'s prices"</span> }
     if state.current.budget is some(budget) {
       if over > 0 {
         <span class="danger">"{won(over)} over your {won(budget)} budget"</span>
@@ -131,7 +131,7 @@ view Spending() {
 }
 
 view RoomButton(room: Room) {
-  live is_recommended = state.proposal.recommended == room
+  live is_recommended = state.recommended == room
   live is_too_small = room.seats < @essential_headcount
   live invited = propose(state.current, room)
   live left_out = people_cut(state.current, @invited)

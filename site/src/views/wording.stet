@@ -57,6 +57,6 @@ pub fn reason_text(party: Party, reason: Reason) -> Text? {
 }
 
 pub fn outcome_text(plan: Plan) -> Text {
-  room = if plan.recommended is none { "no room is big enough" } else { plan.room.name[..] }
+  room = if plan.overflows() { "no room is big enough" } else { plan.room.name[..] }
   "{people(plan.headcount)}, {room}"
 }
