@@ -11,15 +11,23 @@ import ./rooms { recommended_room, smallest_room_for }
 
 part proofs/extras
 
-// `room` would hold the list with the `added` people on it, and is none if no room would.
-// `raised_budget` is what that list would cost there, if it's more than the budget.
-pub data Extra { group: Group, added: Int, room: Room?, raised_budget: Budget? }
+// A group that's off the list, and the number of people that inviting it would add. There's no
+// offer if no room would hold them.
+pub data Extra { group: Group, added: Int, offer: Offer? }
+
+// What an Invite button offers to do. `room` would hold today's list with the group and whom it
+// obliges, and `raised_budget` is what that list would cost there, if it's more than the budget.
+pub data Offer { group: Group, room: Room, raised_budget: Budget? }
+
+spec fn budget_after(party: Party, offer: Offer) -> Budget? {
+  if offer.raised_budget is none { party.budget } else { offer.raised_budget }
+}
 
 // Each group that's off the list, with those that bring the fewest people first.
 pub fn extras(party: Party, current: Plan) -> List<Extra> {
   claim if is_plan_of(party, current) {
     every extra in result {
-      is_group(party, extra.group) and is_right(party, current, extra)
+      is_group(party, extra.group) and shows_what_inviting_takes(party, current, extra)
     }
   }
 
@@ -37,7 +45,7 @@ pub fn extras(party: Party, current: Plan) -> List<Extra> {
   for done, group in all_groups {
     invariant if is_plan_of(party, current) {
       every extra in found {
-        is_group(party, extra.group) and is_right(party, current, extra)
+        is_group(party, extra.group) and shows_what_inviting_takes(party, current, extra)
       }
     }
 
@@ -56,29 +64,24 @@ pub fn extras(party: Party, current: Plan) -> List<Extra> {
 
 fn extra_for(party: Party, current: Plan, group: Group) -> Extra {
   claim result.group == group
-  claim if is_plan_of(party, current) { is_right(party, current, result) }
+  claim if is_plan_of(party, current) { shows_what_inviting_takes(party, current, result) }
 
   added = added_people(party, current.invited, group)
   total = current.headcount + added
   room = if total <= current.room.seats {
-    some(current.room)
+    current.room
   } else {
-    smallest_room_for(party, total)
+    smallest_room_for(party, total) else return Extra { group, added, offer: none }
   }
 
-  raised_budget = if room is some(named) { budget_for(party, current, group, named) } else { none }
+  offer = Offer { group, room, raised_budget: budget_for(party, current, group, room) }
   spec longer = invite(party, current.invited, group)
-  prove if is_plan_of(party, current) and room is some(named) {
-    seats_both(party, group, named, longer)
-      and is_paid_for(
-        party,
-        named,
-        if raised_budget is none { party.budget } else { raised_budget },
-        longer,
-      )
+  prove if is_plan_of(party, current) {
+    seats_both(party, offer, longer)
+      and is_paid_for(party, room, budget_after(party, offer), longer)
   }
 
-  Extra { group, added, room, raised_budget }
+  Extra { group, added, offer }
 }
 
 // A list that fits its room costs about a fifth of the largest budget at most.
@@ -88,33 +91,34 @@ fn budget_for(party: Party, current: Plan, group: Group, room: Room) -> Budget? 
   if needed > budget { Budget(needed) } else { none }
 }
 
-// The last line means that a card only has an Invite button where that's proved to do as it says.
-spec fn is_right(party: Party, current: Plan, extra: Extra) -> Bool {
+// The last lines mean that a card only has an Invite button where that's proved to do as it says.
+spec fn shows_what_inviting_takes(party: Party, current: Plan, extra: Extra) -> Bool {
   extra.added == people_brought(party, current.invited, extra.group)
     and names_the_right_room(party, current, extra)
-    and asks_for_the_right_budget(party, current, extra)
-    and if extra.room is some(room) {
-      can_seat(party, extra.group, room)
-        and can_afford(party, extra.group, room, extra.raised_budget)
+    and if extra.offer is some(offer) {
+      offer.group == extra.group
+        and asks_for_the_right_budget(party, current, offer)
+        and can_seat(party, offer)
+        and can_afford(party, offer)
     }
 }
 
 // It's today's room if the added people fit there, or else the smallest that they do fit in.
 spec fn names_the_right_room(party: Party, current: Plan, extra: Extra) -> Bool {
   total = current.headcount + extra.added
-  if total <= current.room.seats { return extra.room == current.room }
-  named = extra.room else return every room in party.rooms { room.seats < total }
+  if total <= current.room.seats { return extra.offer?.room == current.room }
+  named = extra.offer?.room else return every room in party.rooms { room.seats < total }
   party.rooms.has(named)
     and total <= named.seats
     and every room in party.rooms { room.seats < total or named.seats <= room.seats }
 }
 
 // It's the cost of today's list with the group and whom it obliges, just if that's over budget.
-spec fn asks_for_the_right_budget(party: Party, current: Plan, extra: Extra) -> Bool {
-  budget = party.budget else return extra.raised_budget is none
-  prices = extra.room?.prices else return extra.raised_budget is none
-  needed = cost_of(party, prices, invite(party, current.invited, extra.group))
-  if extra.raised_budget is some(raised) {
+spec fn asks_for_the_right_budget(party: Party, current: Plan, offer: Offer) -> Bool {
+  budget = party.budget else return offer.raised_budget is none
+  prices = offer.room.prices else return offer.raised_budget is none
+  needed = cost_of(party, prices, invite(party, current.invited, offer.group))
+  if offer.raised_budget is some(raised) {
     raised == needed and needed > budget
   } else {
     needed <= budget
@@ -124,20 +128,15 @@ spec fn asks_for_the_right_budget(party: Party, current: Plan, extra: Extra) -> 
 // Puts a group on the list, with the room and the budget that the parents were told it would need.
 // It's only made essential if other guests would otherwise take its seats, or the money for them.
 // Returns the plan that results.
-pub fn invite_extra(
-  edit party: Party,
-  group: Group,
-  room: Room,
-  raised_budget: Budget?,
-) -> ignorable Plan {
+pub fn invite_extra(edit party: Party, offer: Offer) -> ignorable Plan {
   claim identical(result, plan(party))
-  claim if can_seat(old party, group, room) {
-    every id in group { result.invited.has(id) }
-      and if names_tell_rooms_apart(old party) { result.room == room }
+  claim if can_seat(old party, offer) {
+    every id in offer.group { result.invited.has(id) }
+      and if names_tell_rooms_apart(old party) { result.room == offer.room }
   }
 
   // An invitation never leaves the parents over budget, even if they were before.
-  claim if can_afford(old party, group, room, raised_budget) and names_tell_rooms_apart(old party) {
+  claim if can_afford(old party, offer) and names_tell_rooms_apart(old party) {
     is_in_budget(party.budget, result.cost)
   }
 
@@ -150,29 +149,29 @@ pub fn invite_extra(
     budget: party.budget,
   })
 
-  claim party.budget == if raised_budget is none { old party.budget } else { raised_budget }
-  claim if (old party).picked_room == room.name { party.picked_room == room.name }
-  claim party.picked_room == room.name
-    or (party.picked_room is none and recommended_room(party) == room)
-  spec if_wanted = with_wish(old party, group, :wanted, room, raised_budget).invited
-  spec gets_seats = every id in group { if_wanted.has(id) }
-  claim has_set_wish(old party, party, group, if gets_seats { :wanted } else { :essential })
+  claim party.budget == budget_after(old party, offer)
+  claim if (old party).picked_room == offer.room.name { party.picked_room == offer.room.name }
+  claim party.picked_room == offer.room.name
+    or (party.picked_room is none and recommended_room(party) == offer.room)
+  spec if_wanted = with_wish(old party, offer, :wanted).invited
+  spec gets_seats = every id in offer.group { if_wanted.has(id) }
+  claim has_set_wish(old party, party, offer.group, if gets_seats { :wanted } else { :essential })
 
   // It leads to the room and the list that a card works out.
-  spec tried = with_group(old party, group, room, raised_budget)
+  spec tried = with_group(old party, offer)
   claim result.room == tried.room and result.invited == tried.invited
   claim result.headcount == headcount(tried.party, tried.invited)
   claim result.cost == cost_in(tried.party, tried.room, tried.invited)
 
-  was_picked = party.picked_room == room.name
-  party = with_group(party, group, room, raised_budget).party
+  was_picked = party.picked_room == offer.room.name
+  party = with_group(party, offer).party
   picked = plan(party)
   if was_picked { return picked }
 
   // The pick isn't needed if this room is recommended, and has the same plan without it.
   unpicked = Party { ..party, picked_room: none }
   followed = plan(unpicked)
-  if recommendation(unpicked, followed) != room or followed != picked { return picked }
+  if recommendation(unpicked, followed) != offer.room or followed != picked { return picked }
   party = unpicked
   followed
 }
@@ -180,70 +179,69 @@ pub fn invite_extra(
 // A party with a room picked, and its plan's room and list.
 data Trial { party: Party, room: Room, invited: Invited }
 
-fn with_group(party: Party, group: Group, room: Room, raised_budget: Budget?) -> Trial {
-  claim is_trial_of(party, group, room, raised_budget, result)
-  claim every id in group { result.invited.has(id) }
-  spec if_wanted = with_wish(party, group, :wanted, room, raised_budget).invited
-  spec gets_seats = every id in group { if_wanted.has(id) }
-  claim has_set_wish(party, result.party, group, if gets_seats { :wanted } else { :essential })
+fn with_group(party: Party, offer: Offer) -> Trial {
+  claim is_trial_of(party, offer, result)
+  claim every id in offer.group { result.invited.has(id) }
+  spec if_wanted = with_wish(party, offer, :wanted).invited
+  spec gets_seats = every id in offer.group { if_wanted.has(id) }
+  claim has_set_wish(
+    party,
+    result.party,
+    offer.group,
+    if gets_seats { :wanted } else { :essential },
+  )
 
-  as_wanted = with_wish(party, group, :wanted, room, raised_budget)
-  if group.all(id => as_wanted.invited.has(id)) { return as_wanted }
-  with_wish(party, group, :essential, room, raised_budget)
+  as_wanted = with_wish(party, offer, :wanted)
+  if offer.group.all(id => as_wanted.invited.has(id)) { return as_wanted }
+  with_wish(party, offer, :essential)
 }
 
-fn with_wish(party: Party, group: Group, wish: Wish, room: Room, raised_budget: Budget?) -> Trial {
-  claim is_trial_of(party, group, room, raised_budget, result)
-  claim has_set_wish(party, result.party, group, wish)
+fn with_wish(party: Party, offer: Offer, wish: Wish) -> Trial {
+  claim is_trial_of(party, offer, result)
+  claim has_set_wish(party, result.party, offer.group, wish)
   claim if wish == :essential {
-    every id in group { result.invited.has(id) }
+    every id in offer.group { result.invited.has(id) }
   }
 
-  var changed = Party { ..copy party, picked_room: room.name }
-  if raised_budget is not none { changed.budget = raised_budget }
-  changed.set_wish(group, wish)
+  var changed = Party { ..copy party, picked_room: offer.room.name }
+  if offer.raised_budget is not none { changed.budget = offer.raised_budget }
+  changed.set_wish(offer.group, wish)
   planned = planned_room(changed)
   invited = propose(changed, planned)
-  proof room_still_holds(party, changed, group, wish, room)
-  proof essentials_cost_no_more(party, changed, group, wish, room)
-  proof lands_in_room(changed, room)
-  proof wish_gives_seats(party, changed, group, wish)
+  proof room_still_holds(party, changed, offer, wish)
+  proof essentials_cost_no_more(party, changed, offer, wish)
+  proof lands_in_room(changed, offer.room)
+  proof wish_gives_seats(party, changed, offer.group, wish)
   Trial { party: changed, room: planned, invited }
 }
 
-spec fn is_trial_of(
-  before: Party,
-  group: Group,
-  room: Room,
-  raised: Budget?,
-  trial: Trial,
-) -> Bool {
+spec fn is_trial_of(before: Party, offer: Offer, trial: Trial) -> Bool {
   identical(trial.party, Party {
     ..before,
     households: trial.party.households,
     picked_room: trial.party.picked_room,
     budget: trial.party.budget,
   })
-    and trial.party.picked_room == room.name
-    and trial.party.budget == (if raised is none { before.budget } else { raised })
+    and trial.party.picked_room == offer.room.name
+    and trial.party.budget == budget_after(before, offer)
     and trial.room == planned_room(trial.party)
     and identical(trial.invited, propose(trial.party, trial.room))
-    and if can_seat(before, group, room) and names_tell_rooms_apart(before) { trial.room == room }
-    and if can_afford(before, group, room, raised) and names_tell_rooms_apart(before) {
-      is_paid_for(trial.party, room, trial.party.budget, trial.invited)
+    and if can_seat(before, offer) and names_tell_rooms_apart(before) { trial.room == offer.room }
+    and if can_afford(before, offer) and names_tell_rooms_apart(before) {
+      is_paid_for(trial.party, offer.room, trial.party.budget, trial.invited)
     }
 }
 
 // Whether one of the party's rooms holds a group, the essential guests and all that they oblige.
-spec fn can_seat(party: Party, group: Group, room: Room) -> Bool {
-  party.rooms.has(room) and any list: Invited { seats_both(party, group, room, list) }
+spec fn can_seat(party: Party, offer: Offer) -> Bool {
+  party.rooms.has(offer.room) and any list: Invited { seats_both(party, offer, list) }
 }
 
 // Whether it holds them within the budget that the button leaves.
-spec fn can_afford(party: Party, group: Group, room: Room, raised: Budget?) -> Bool {
-  party.rooms.has(room) and any list: Invited {
-    seats_both(party, group, room, list)
-      and is_paid_for(party, room, if raised is none { party.budget } else { raised }, list)
+spec fn can_afford(party: Party, offer: Offer) -> Bool {
+  party.rooms.has(offer.room) and any list: Invited {
+    seats_both(party, offer, list)
+      and is_paid_for(party, offer.room, budget_after(party, offer), list)
   }
 }
 
@@ -257,11 +255,11 @@ spec fn is_in_budget(budget: Budget?, amount: Int?) -> Bool {
   amount is some(paid) and paid <= most
 }
 
-spec fn seats_both(party: Party, group: Group, room: Room, list: Invited) -> Bool {
+spec fn seats_both(party: Party, offer: Offer, list: Invited) -> Bool {
   honors_obligations(party, list)
     and has_all_down_to(party, list, :essential)
-    and every id in group { list.has(id) }
-    and people_on(party, list) <= room.seats
+    and every id in offer.group { list.has(id) }
+    and people_on(party, list) <= offer.room.seats
 }
 
 // The list once a group is invited. Spare seats are then given out afresh, so besides the group and
@@ -269,40 +267,34 @@ spec fn seats_both(party: Party, group: Group, room: Room, list: Invited) -> Boo
 pub data Forecast { room: Room, headcount: Int, cost: Int?, joining: Invited, leaving: Invited }
 
 // Tries the invitation on a copy of the party.
-pub fn forecast(
-  party: Party,
-  current: Plan,
-  group: Group,
-  room: Room,
-  raised_budget: Budget?,
-) -> Forecast {
-  claim if plan_after_invite(party, group, room, raised_budget) returns promised {
+pub fn forecast(party: Party, current: Plan, offer: Offer) -> Forecast {
+  claim if plan_after_invite(party, offer) returns promised {
     result.room == promised.room
       and result.headcount == promised.headcount
       and result.cost == promised.cost
   }
 
   // Nobody comes on or goes off without being named, and nobody else is named.
-  spec expected = invite(party, current.invited, group)
-  claim if plan_after_invite(party, group, room, raised_budget) returns promised {
+  spec expected = invite(party, current.invited, offer.group)
+  claim if plan_after_invite(party, offer) returns promised {
     every id: HouseholdId {
       result.joining.has(id) == (promised.invited.has(id) and not expected.has(id))
         and result.leaving.has(id) == (current.invited.has(id) and not promised.invited.has(id))
     }
   }
 
-  after = with_group(party, group, room, raised_budget)
+  after = with_group(party, offer)
   Forecast {
     room: after.room,
     headcount: headcount(after.party, after.invited),
     cost: cost_in(after.party, after.room, after.invited),
-    joining: after.invited.difference(invite(party, current.invited, group)),
+    joining: after.invited.difference(invite(party, current.invited, offer.group)),
     leaving: current.invited.difference(after.invited),
   }
 }
 
 // The plan as the Invite button leaves it. Only claims call this.
-fn plan_after_invite(party: Party, group: Group, room: Room, raised_budget: Budget?) -> Plan {
+fn plan_after_invite(party: Party, offer: Offer) -> Plan {
   var changed = copy party
-  invite_extra(edit changed, group, room, raised_budget)
+  invite_extra(edit changed, offer)
 }

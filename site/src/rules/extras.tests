@@ -9,18 +9,19 @@ test "an extra invitation always lands on the list, in the room that was named" 
   var party = sketch.party()
   party.picked_room = party.rooms.get(choice)?.name
   for extra in extras(party, plan(party)) {
-    room = extra.room else continue
+    offer = extra.offer else continue
     var changed = copy party
-    invite_extra(edit changed, extra.group, room, extra.raised_budget)
+    invite_extra(edit changed, offer)
     after = plan(changed)
-    expect after.room == room and extra.group.all(id => after.invited.has(id))
+    expect after.room == offer.room and extra.group.all(id => after.invited.has(id))
   }
 }
 
 test "an invitation only picks a room if that isn't the recommended one" {
   (wish, picked) = each<(Wish, Text?)>((:wanted, none), (:if_space, "Room for 20"))
   var party = party_of([(4, :essential), (5, wish), (3, :undecided)])
-  invite_extra(edit party, ids([2]), party.rooms[1], none)
+  offer = Offer { group: ids([2]), room: party.rooms[1], raised_budget: none }
+  invite_extra(edit party, offer)
   expect party.picked_room == picked
 }
 
@@ -33,17 +34,17 @@ test "with a budget, an invitation lands as its card said, and within the budget
   budget = party.budget else panic("the sketch has a budget")
   current = plan(party)
   for extra in extras(party, current) {
-    room = extra.room else continue
-    needed = cost_slowly(party, room, invite(party, current.invited, extra.group))
-    expect extra.raised_budget == if needed > budget { Budget.of(needed) } else { none }
+    offer = extra.offer else continue
+    needed = cost_slowly(party, offer.room, invite(party, current.invited, extra.group))
+    expect offer.raised_budget == if needed > budget { Budget.of(needed) } else { none }
 
     var changed = copy party
-    invite_extra(edit changed, extra.group, room, extra.raised_budget)
+    invite_extra(edit changed, offer)
     after = plan(changed)
-    paid = cost_slowly(changed, room, after.invited)
-    expect after.room == room and extra.group.all(id => after.invited.has(id))
+    paid = cost_slowly(changed, offer.room, after.invited)
+    expect after.room == offer.room and extra.group.all(id => after.invited.has(id))
     expect changed.budget == max(budget, needed) and paid <= max(budget, needed)
-    expect forecast(party, current, extra.group, room, extra.raised_budget).cost == paid
+    expect forecast(party, current, offer).cost == paid
   }
 }
 
@@ -60,7 +61,7 @@ test "an invitation stays in its room when making the group essential would reco
   party.rooms[1].prices = Prices { adult: 1, child: 2 }
   party.budget = 8
   room = copy party.rooms[0]
-  after = invite_extra(edit party, ids([3]), room, none)
+  after = invite_extra(edit party, Offer { group: ids([3]), room, raised_budget: none })
   expect after.room == room
     and recommendation(party, after) != room
     and after.invited.has(HouseholdId(3))
@@ -71,5 +72,5 @@ test "the dearest list that a room can hold is within the largest budget" {
   party.rooms[0].prices = Prices { adult: 100_000_000, fee: 100_000_000, minimum_adults: 1000 }
   for edit person in party.household(HouseholdId(1)).members { person.age = :child }
   party.budget = 0
-  expect extras(party, plan(party))[0].raised_budget == 200_000_000_000
+  expect extras(party, plan(party))[0].offer?.raised_budget == 200_000_000_000
 }

@@ -1,8 +1,7 @@
 // Everyone who's off the list, and what inviting them would bring.
-import ../rules/extras { Extra, Forecast, extras, forecast, invite_extra }
+import ../rules/extras { Extra, Forecast, Offer, extras, forecast, invite_extra }
 import ../rules/groups { Group }
 import ../rules/guests { headcount }
-import ../rules/party { Budget, Room }
 import ../state
 import ./arrivals { Arrivals, Dots }
 import ./cost { NewCost }
@@ -20,12 +19,12 @@ task forget_preview {
   @previewed = []
 }
 
-fn invite(take group: Group, take room: Room, raised_budget: Budget?) {
+fn invite(take offer: Offer) {
   before = copy state.proposal.invited
-  if not state.change(it => invite_extra(edit it, group, room, raised_budget)) { return }
-  var news =
-    "Invited {group_name(state.current, group)}. It now comes to {outcome_text(state.proposal)}."
-  if raised_budget is some(budget) { news += " Your budget is now {won(budget)}." }
+  if not state.change(it => invite_extra(edit it, offer)) { return }
+  name = group_name(state.current, offer.group)
+  var news = "Invited {name}. It now comes to {outcome_text(state.proposal)}."
+  if offer.raised_budget is some(budget) { news += " Your budget is now {won(budget)}." }
   displaced = headcount(state.current, before.difference(state.proposal.invited))
   if displaced == 0 {
     state.announce(news, kind: :success)
@@ -58,9 +57,7 @@ pub view Extras() {
 }
 
 view ExtraCard(extra: Extra) {
-  live outcome = extra.room.map(
-    room => forecast(state.current, state.proposal, extra.group, room, extra.raised_budget)
-  )
+  live outcome = extra.offer.map(offer => forecast(state.current, state.proposal, offer))
 
   name = group_name(state.current, extra.group)
   first = state.current.household(extra.group[0])
@@ -68,7 +65,7 @@ view ExtraCard(extra: Extra) {
 
   <article
     class="card extra"
-    class.fits={extra.room == state.proposal.room and extra.raised_budget is none}
+    class.fits={extra.offer?.room == state.proposal.room and extra.offer?.raised_budget is none}
     on.pointerenter={@previewed = extra.group}
     on.focusin={@previewed = extra.group}
     on.pointerleave={@previewed = []}
@@ -82,13 +79,13 @@ view ExtraCard(extra: Extra) {
       <p class="effect">{effect(extra, @outcome)}</p>
       if @outcome?.cost is some(cost) { <NewCost amount={cost}/> }
     </div>
-    if extra.room is some(room) {
-      label = extra.raised_budget.map(budget => "Raise the budget to {won(budget)} and invite")
+    if extra.offer is some(offer) {
+      label = offer.raised_budget.map(budget => "Raise the budget to {won(budget)} and invite")
         else "Invite"
       <button
-        class.raise={extra.raised_budget is not none}
+        class.raise={offer.raised_budget is not none}
         aria-label="{label} {name}"
-        on.click={if event.click_count < 2 { invite(extra.group, room, extra.raised_budget) }}
+        on.click={if event.click_count < 2 { invite(offer) }}
       >
         {label}
       </button>

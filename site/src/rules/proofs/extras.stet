@@ -1,39 +1,33 @@
 // The lemmas behind Invite's claims.
 part of extras
 
-proof fn room_still_holds(before: Party, after: Party, group: Group, wish: Wish, room: Room) {
-  require has_set_wish(before, after, group, wish)
+proof fn room_still_holds(before: Party, after: Party, offer: Offer, wish: Wish) {
+  require has_set_wish(before, after, offer.group, wish)
   require after.ties == before.ties and identical(after.circles, before.circles)
 
   spec essential = essential_guests(after)
   claim every list: Invited {
-    if seats_both(before, group, room, list) { people_on(after, essential) <= room.seats }
+    if seats_both(before, offer, list) { people_on(after, essential) <= offer.room.seats }
   } by {
-    wishes_change_no_list(before, after, group, wish)
+    wishes_change_no_list(before, after, offer.group, wish)
     prove has_all_down_to(after, list, :essential)
     longer_list_has_more_people(after, essential, list)
   }
 }
 
-proof fn essentials_cost_no_more(
-  before: Party,
-  after: Party,
-  group: Group,
-  wish: Wish,
-  room: Room,
-) {
-  require has_set_wish(before, after, group, wish)
+proof fn essentials_cost_no_more(before: Party, after: Party, offer: Offer, wish: Wish) {
+  require has_set_wish(before, after, offer.group, wish)
   require after.ties == before.ties and identical(after.circles, before.circles)
 
   spec essential = essential_guests(after)
   claim every list: Invited {
-    if seats_both(before, group, room, list) and room.prices is some(prices) {
+    if seats_both(before, offer, list) and offer.room.prices is some(prices) {
       cost_of(after, prices, essential) <= cost_of(before, prices, list)
     }
   } by {
-    wishes_change_no_list(before, after, group, wish)
+    wishes_change_no_list(before, after, offer.group, wish)
     prove has_all_down_to(after, list, :essential)
-    if room.prices is some(prices) {
+    if offer.room.prices is some(prices) {
       longer_list_costs_more(after, prices, essential, list)
       wishes_change_no_cost(before, after, prices, list)
     }
