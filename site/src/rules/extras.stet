@@ -1,12 +1,12 @@
 // What one more invitation would bring.
 import ./above_line { essential_count, essential_guests, has_all_down_to }
-import ./costs { cost, cost_in, cost_of, longer_list_costs_more, wishes_change_no_cost }
+import ./costs { cost, cost_of, longer_list_costs_more, wishes_change_no_cost }
 import ./groups { Group, groups, is_group }
-import ./guests { added_people, headcount, longer_list_has_more_people, people_brought, people_on }
+import ./guests { added_people, longer_list_has_more_people, people_brought, people_on }
 import ./obligations { Invited, honors_obligations, invite }
 import ./party { Budget, HouseholdId, Party, Room, Wish, has_set_wish, names_tell_rooms_apart }
 import ./plan { Plan, is_plan_of, plan, planned_room, recommendation }
-import ./proposals { propose }
+import ./previews { Preview }
 import ./rooms { recommended_room, smallest_room_for }
 
 part proofs/extras
@@ -153,19 +153,16 @@ pub fn invite_extra(edit party: Party, offer: Offer) -> ignorable Plan {
   claim if (old party).picked_room == offer.room.name { party.picked_room == offer.room.name }
   claim party.picked_room == offer.room.name
     or (party.picked_room is none and recommended_room(party) == offer.room)
-  spec if_wanted = with_wish(old party, offer, :wanted).invited
+  spec if_wanted = plan(with_wish(old party, offer, :wanted)).invited
   spec gets_seats = every id in offer.group { if_wanted.has(id) }
   claim has_set_wish(old party, party, offer.group, if gets_seats { :wanted } else { :essential })
 
-  // It leads to the room and the list that a card works out.
-  spec tried = with_group(old party, offer)
-  claim result.room == tried.room and result.invited == tried.invited
-  claim result.headcount == headcount(tried.party, tried.invited)
-  claim result.cost == cost_in(tried.party, tried.room, tried.invited)
+  // It leads to the plan that a card works out.
+  claim result == with_group(old party, offer).1
 
   was_picked = party.picked_room == offer.room.name
-  party = with_group(party, offer).party
-  picked = plan(party)
+  (changed, picked) = with_group(party, offer)
+  party = changed
   if was_picked { return picked }
 
   // The pick isn't needed if this room is recommended, and has the same plan without it.
@@ -176,60 +173,89 @@ pub fn invite_extra(edit party: Party, offer: Offer) -> ignorable Plan {
   followed
 }
 
-// A party with a room picked, and its plan's room and list.
-data Trial { party: Party, room: Room, invited: Invited }
+// Tries the invitation on a copy of the party. Whether the pick is needed doesn't change the plan,
+// and takes the slow ranking of the rooms, so a card leaves that to its button.
+pub fn preview_invite(party: Party, current: Plan, offer: Offer) -> Preview {
+  claim if plan_after_invite(party, offer) returns promised { result.plan == promised }
 
-fn with_group(party: Party, offer: Offer) -> Trial {
-  claim is_trial_of(party, offer, result)
-  claim every id in offer.group { result.invited.has(id) }
-  spec if_wanted = with_wish(party, offer, :wanted).invited
-  spec gets_seats = every id in offer.group { if_wanted.has(id) }
-  claim has_set_wish(
-    party,
-    result.party,
-    offer.group,
-    if gets_seats { :wanted } else { :essential },
-  )
+  // Nobody comes on or goes off without being named, and nobody else is named.
+  spec expected = invite(party, current.invited, offer.group)
+  claim if plan_after_invite(party, offer) returns promised {
+    every id: HouseholdId {
+      result.gaining.has(id) == (promised.invited.has(id) and not expected.has(id))
+        and result.leaving.has(id) == (current.invited.has(id) and not promised.invited.has(id))
+    }
+  }
 
-  as_wanted = with_wish(party, offer, :wanted)
-  if offer.group.all(id => as_wanted.invited.has(id)) { return as_wanted }
-  with_wish(party, offer, :essential)
+  (_, after) = with_group(party, offer)
+  Preview(after, invite(party, current.invited, offer.group))
 }
 
-fn with_wish(party: Party, offer: Offer, wish: Wish) -> Trial {
-  claim is_trial_of(party, offer, result)
-  claim has_set_wish(party, result.party, offer.group, wish)
-  claim if wish == :essential {
-    every id in offer.group { result.invited.has(id) }
+// The plan as the Invite button leaves it. Only claims call this.
+fn plan_after_invite(party: Party, offer: Offer) -> Plan {
+  var changed = copy party
+  invite_extra(edit changed, offer)
+}
+
+// The party with the group on its list and the offer's room picked, and its plan.
+fn with_group(party: Party, offer: Offer) -> (Party, Plan) {
+  spec changed = result.0
+  spec after = result.1
+  claim identical(after, plan(changed))
+  claim has_room_and_budget_of(offer, party, changed) and is_as_offered(party, offer, after)
+  claim every id in offer.group { after.invited.has(id) }
+  claim honors_obligations(party, after.invited)
+  spec if_wanted = plan(with_wish(party, offer, :wanted)).invited
+  spec gets_seats = every id in offer.group { if_wanted.has(id) }
+  claim has_set_wish(party, changed, offer.group, if gets_seats { :wanted } else { :essential })
+
+  as_wanted = with_wish(party, offer, :wanted)
+  tried = plan(as_wanted)
+  if offer.group.all(id => tried.invited.has(id)) { return (as_wanted, tried) }
+  as_essential = with_wish(party, offer, :essential)
+  seated = plan(as_essential)
+  (as_essential, seated)
+}
+
+fn with_wish(party: Party, offer: Offer, wish: Wish) -> Party {
+  claim has_room_and_budget_of(offer, party, result)
+  claim has_set_wish(party, result, offer.group, wish)
+  claim if plan(result) returns after {
+    is_as_offered(party, offer, after)
+      and honors_obligations(party, after.invited)
+      and if wish == :essential {
+        every id in offer.group { after.invited.has(id) }
+      }
   }
 
   var changed = Party { ..copy party, picked_room: offer.room.name }
   if offer.raised_budget is not none { changed.budget = offer.raised_budget }
   changed.set_wish(offer.group, wish)
-  planned = planned_room(changed)
-  invited = propose(changed, planned)
   proof room_still_holds(party, changed, offer, wish)
   proof essentials_cost_no_more(party, changed, offer, wish)
   proof lands_in_room(changed, offer.room)
   proof wish_gives_seats(party, changed, offer.group, wish)
-  Trial { party: changed, room: planned, invited }
+  proof wishes_change_no_list(party, changed, offer.group, wish)
+  changed
 }
 
-spec fn is_trial_of(before: Party, offer: Offer, trial: Trial) -> Bool {
-  identical(trial.party, Party {
+// Apart from the households, those two are all that has changed.
+spec fn has_room_and_budget_of(offer: Offer, before: Party, after: Party) -> Bool {
+  identical(after, Party {
     ..before,
-    households: trial.party.households,
-    picked_room: trial.party.picked_room,
-    budget: trial.party.budget,
+    households: after.households,
+    picked_room: after.picked_room,
+    budget: after.budget,
   })
-    and trial.party.picked_room == offer.room.name
-    and trial.party.budget == budget_after(before, offer)
-    and trial.room == planned_room(trial.party)
-    and identical(trial.invited, propose(trial.party, trial.room))
-    and if can_seat(before, offer) and names_tell_rooms_apart(before) { trial.room == offer.room }
-    and if can_afford(before, offer) and names_tell_rooms_apart(before) {
-      is_paid_for(trial.party, offer.room, trial.party.budget, trial.invited)
-    }
+    and after.picked_room == offer.room.name
+    and after.budget == budget_after(before, offer)
+}
+
+// The plan is in the offer's room and within its budget, if that can be done.
+spec fn is_as_offered(party: Party, offer: Offer, after: Plan) -> Bool {
+  if not names_tell_rooms_apart(party) { return true }
+  (not can_seat(party, offer) or after.room == offer.room)
+    and (not can_afford(party, offer) or is_in_budget(budget_after(party, offer), after.cost))
 }
 
 // Whether one of the party's rooms holds a group, the essential guests and all that they oblige.
@@ -260,41 +286,4 @@ spec fn seats_both(party: Party, offer: Offer, list: Invited) -> Bool {
     and has_all_down_to(party, list, :essential)
     and every id in offer.group { list.has(id) }
     and people_on(party, list) <= offer.room.seats
-}
-
-// The list once a group is invited. Spare seats are then given out afresh, so besides the group and
-// whom it obliges, other households may be `joining` the list or `leaving` it.
-pub data Forecast { room: Room, headcount: Int, cost: Int?, joining: Invited, leaving: Invited }
-
-// Tries the invitation on a copy of the party.
-pub fn forecast(party: Party, current: Plan, offer: Offer) -> Forecast {
-  claim if plan_after_invite(party, offer) returns promised {
-    result.room == promised.room
-      and result.headcount == promised.headcount
-      and result.cost == promised.cost
-  }
-
-  // Nobody comes on or goes off without being named, and nobody else is named.
-  spec expected = invite(party, current.invited, offer.group)
-  claim if plan_after_invite(party, offer) returns promised {
-    every id: HouseholdId {
-      result.joining.has(id) == (promised.invited.has(id) and not expected.has(id))
-        and result.leaving.has(id) == (current.invited.has(id) and not promised.invited.has(id))
-    }
-  }
-
-  after = with_group(party, offer)
-  Forecast {
-    room: after.room,
-    headcount: headcount(after.party, after.invited),
-    cost: cost_in(after.party, after.room, after.invited),
-    joining: after.invited.difference(invite(party, current.invited, offer.group)),
-    leaving: current.invited.difference(after.invited),
-  }
-}
-
-// The plan as the Invite button leaves it. Only claims call this.
-fn plan_after_invite(party: Party, offer: Offer) -> Plan {
-  var changed = copy party
-  invite_extra(edit changed, offer)
 }

@@ -44,7 +44,7 @@ test "with a budget, an invitation lands as its card said, and within the budget
     paid = cost_slowly(changed, offer.room, after.invited)
     expect after.room == offer.room and extra.group.all(id => after.invited.has(id))
     expect changed.budget == max(budget, needed) and paid <= max(budget, needed)
-    expect forecast(party, current, offer).cost == paid
+    expect preview_invite(party, current, offer).plan.cost == paid
   }
 }
 

@@ -8,6 +8,7 @@ import ./party {
   names_tell_rooms_apart,
 }
 import ./plan { Plan, plan }
+import ./previews { Preview }
 
 pub type Topic =
   | circle_rule(CircleId)    // Does inviting one of this circle mean inviting them all?
@@ -299,11 +300,8 @@ spec fn has_set_circle(before: Party, after: Party, id: CircleId, circle: Circle
   }
 }
 
-// The plan that an answer leads to, and the households that would be `leaving` today's list.
-pub data Preview { plan: Plan, leaving: Invited, keeps_list_and_room: Bool }
-
 // Tries an answer on a copy of the party.
-pub fn preview(party: Party, current: Plan, answer: Answer) -> Preview {
+pub fn preview_answer(party: Party, current: Plan, answer: Answer) -> Preview {
   spec answered = with_answer(party, answer)
   spec promised = plan(answered)
   claim identical(result.plan, promised)
@@ -312,11 +310,6 @@ pub fn preview(party: Party, current: Plan, answer: Answer) -> Preview {
   claim every id: HouseholdId {
     result.leaving.has(id) == (current.invited.has(id) and not promised.invited.has(id))
   }
-
-  // An equal total isn't enough, since one family may have taken another's seats.
-  claim result.keeps_list_and_room
-    == (promised.room == current.room
-      and every id: HouseholdId { promised.invited.has(id) == current.invited.has(id) })
 
   // No answer moves the party out of a picked room while that holds the essential guests.
   claim every room in party.rooms {
@@ -327,14 +320,7 @@ pub fn preview(party: Party, current: Plan, answer: Answer) -> Preview {
 
   var imagined = copy party
   record(edit imagined, answer)
-  after = plan(imagined)
-  prove (after.invited == current.invited)
-    == every id: HouseholdId { after.invited.has(id) == current.invited.has(id) }
-  Preview {
-    leaving: current.invited.difference(after.invited),
-    keeps_list_and_room: after.room == current.room and after.invited == current.invited,
-    plan: after,
-  }
+  Preview(plan(imagined), current.invited)
 }
 
 // The party as an answer's button leaves it.

@@ -3,7 +3,7 @@ import ./above_line { essential_count, essential_guests, has_all_down_to, has_on
 import ./costs { cost_in, cost_of, is_cost_in }
 import ./guests { headcount, longer_list_has_more_people, people_on }
 import ./obligations { Invited, honors_obligations }
-import ./party { Party, Room }
+import ./party { HouseholdId, Party, Room }
 import ./pick { is_usable_pick, pick_of }
 import ./proposals { propose }
 import ./rooms { largest_room, recommended_room }
@@ -18,6 +18,15 @@ pub fn Plan.overflows(self) -> Bool {
   claim result == (@headcount > @room.seats)
 
   @headcount > @room.seats
+}
+
+// An equal total isn't enough, since one family may have taken another's seats.
+pub fn Plan.keeps_list_and_room(self, earlier: Plan) -> Bool {
+  claim result
+    == (@room == earlier.room
+      and every id: HouseholdId { @invited.has(id) == earlier.invited.has(id) })
+
+  @room == earlier.room and @invited == earlier.invited
 }
 
 pub fn plan(party: Party) -> Plan {

@@ -3,24 +3,18 @@ import ./above_line { is_hoped_for }
 import ./obligations { Invited, brings, honors_obligations, invite }
 import ./party { HouseholdId, Party, has_set_wish, own_household }
 import ./plan { Plan, plan }
+import ./previews { Preview }
 
-// A party with a household taken off, and its plan. `bringers` could have brought that household
-// back, so they're "only if we have to" as well. The others that are `gaining` or `leaving` are
-// those that come on today's list, or go off it.
-pub data Trim {
-  party: Party,
-  plan: Plan,
-  bringers: List<HouseholdId>,
-  gaining: Invited,
-  leaving: Invited,
-}
+// A party with a household taken off. `bringers` could have brought that household back, so they're
+// "only if we have to" as well.
+pub data Trim { party: Party, bringers: List<HouseholdId>, preview: Preview }
 
 // The page shows this, and then saves its party. It's none for the parents' own household, and for
 // any that they bring.
 pub fn take_off(party: Party, current: Plan, id: HouseholdId) -> Trim? {
   claim (result is none) == brings(party, own_household, id)
   claim if result is some(trim) {
-    identical(trim.plan, plan(trim.party)) and not trim.plan.invited.has(id)
+    identical(trim.preview.plan, plan(trim.party)) and not trim.preview.plan.invited.has(id)
   }
 
   // It stays off, and so do those that were taken off before it.
@@ -39,23 +33,24 @@ pub fn take_off(party: Party, current: Plan, id: HouseholdId) -> Trim? {
 
   // Nobody comes on or goes off without being named, and nobody else is named.
   claim if result is some(trim) {
+    after = trim.preview.plan.invited
     every other: HouseholdId {
-      trim.gaining.has(other) == (trim.plan.invited.has(other) and not current.invited.has(other))
-        and trim.leaving.has(other)
-          == (other != id and current.invited.has(other) and not trim.plan.invited.has(other))
+      trim.preview.gaining.has(other) == (after.has(other) and not current.invited.has(other))
+        and trim.preview.leaving.has(other)
+          == (other != id and current.invited.has(other) and not after.has(other))
     }
   }
 
   // Trimming never breaks an obligation, changes the parents' own household, or drops an essential
   // guest who could have come without this one.
-  claim if result is some(trim) { honors_obligations(party, trim.plan.invited) }
+  claim if result is some(trim) { honors_obligations(party, trim.preview.plan.invited) }
   claim if result is some(trim) {
     trim.party.households.get(own_household) == party.households.get(own_household)
   }
 
   claim every other, household in party.households {
     if result is some(trim) and household.wish == :essential and not brings(party, other, id) {
-      trim.plan.invited.has(other)
+      trim.preview.plan.invited.has(other)
     }
   }
 
@@ -67,22 +62,8 @@ pub fn take_off(party: Party, current: Plan, id: HouseholdId) -> Trim? {
   trimmed.set_wish([id] + copy bringers, :if_obliged)
   proof same_chains(party, trimmed)
   prove is_kept_off(trimmed, id)
-  after = plan(trimmed)
-  Trim {
-    gaining: after.invited.difference(current.invited),
-    leaving: others_leaving(current.invited, after.invited, id),
-    party: trimmed,
-    plan: after,
-    bringers,
-  }
-}
-
-fn others_leaving(before: Invited, after: Invited, id: HouseholdId) -> Invited {
-  claim every other: HouseholdId {
-    result.has(other) == (other != id and before.has(other) and not after.has(other))
-  }
-
-  before.difference(after).filter(other => other != id)
+  preview = Preview(plan(trimmed), current.invited.filter(other => other != id))
+  Trim { party: trimmed, bringers, preview }
 }
 
 // One that's off today's list could get a seat later, so it counts as well.

@@ -14,7 +14,9 @@ test "those who only came with a household go with it, and keep their wishes" {
   party.ties = [tie(1, 2)]
   trim = without(party, 1)
   expect wishes(trim.party) == [:essential, :if_obliged, :undecided, :if_space]
-  expect numbers(trim.leaving) == [2] and numbers(trim.gaining) == [3] and trim.bringers.is_empty()
+  expect numbers(trim.preview.leaving) == [2]
+    and numbers(trim.preview.gaining) == [3]
+    and trim.bringers.is_empty()
 }
 
 test "whoever brings a household comes off with it, down a chain or round a circle" {
@@ -24,7 +26,7 @@ test "whoever brings a household comes off with it, down a chain or round a circ
   party.ties = [tie(1, 2), tie(2, 3), tie(3, 5)]
   add_circle(edit party, :all_or_none, [(3, 0), (4, 0)])
   trim = without(party, 3)
-  expect trim.bringers == ids([1, 4]) and numbers(trim.plan.invited) == [0, 5]
+  expect trim.bringers == ids([1, 4]) and numbers(trim.preview.plan.invited) == [0, 5]
   expect wishes(trim.party)
     == [:essential, :if_obliged, :undecided, :if_obliged, :if_obliged, :wanted]
 }
@@ -36,7 +38,7 @@ test "a household that's off the list is marked too, whether or not the freed se
   expect numbers(plan(party).invited) == [0, 1, 2]
   trim = without(party, 1)
   expect wishes(trim.party) == [:essential, :if_obliged, :if_obliged, :if_obliged]
-  expect numbers(trim.plan.invited) == [0] and numbers(trim.leaving) == [2]
+  expect numbers(trim.preview.plan.invited) == [0] and numbers(trim.preview.leaving) == [2]
 }
 
 test "the parents can't be taken off, and nor can those whom they bring" {
@@ -76,10 +78,10 @@ test "with a budget, what's left is the slow model's room, list and cost" (sketc
   current = plan(party)
   for id in current.invited {
     trim = take_off(party, current, id) else continue
-    expect recommendation(trim.party, trim.plan) == recommend_slowly(trim.party, budget)
-    list = list_slowly(trim.party, trim.plan.room)
-    expect trim.plan.invited == list and not list.has(id)
-    expect trim.plan.cost == cost_slowly(party, trim.plan.room, list)
+    expect recommendation(trim.party, trim.preview.plan) == recommend_slowly(trim.party, budget)
+    list = list_slowly(trim.party, trim.preview.plan.room)
+    expect trim.preview.plan.invited == list and not list.has(id)
+    expect trim.preview.plan.cost == cost_slowly(party, trim.preview.plan.room, list)
   }
 }
 

@@ -1,7 +1,8 @@
 // Everyone who's off the list, and what inviting them would bring.
-import ../rules/extras { Extra, Forecast, Offer, extras, forecast, invite_extra }
+import ../rules/extras { Extra, Offer, extras, invite_extra, preview_invite }
 import ../rules/groups { Group }
 import ../rules/guests { headcount }
+import ../rules/previews { Preview }
 import ../state
 import ./arrivals { Arrivals, Dots }
 import ./cost { NewCost }
@@ -57,7 +58,7 @@ pub view Extras() {
 }
 
 view ExtraCard(extra: Extra) {
-  live outcome = extra.offer.map(offer => forecast(state.current, state.proposal, offer))
+  live preview = extra.offer.map(offer => preview_invite(state.current, state.proposal, offer))
 
   name = group_name(state.current, extra.group)
   first = state.current.household(extra.group[0])
@@ -76,8 +77,8 @@ view ExtraCard(extra: Extra) {
       <h3>
         "{name} " if comes_alone { <Dots household={first}/> }
       </h3>
-      <p class="effect">{effect(extra, @outcome)}</p>
-      if @outcome?.cost is some(cost) { <NewCost amount={cost}/> }
+      <p class="effect">{effect(extra, @preview)}</p>
+      if @preview?.plan.cost is some(cost) { <NewCost amount={cost}/> }
     </div>
     if extra.offer is some(offer) {
       label = offer.raised_budget.map(budget => "Raise the budget to {won(budget)} and invite")
@@ -93,15 +94,16 @@ view ExtraCard(extra: Extra) {
     if not comes_alone {
       <div class="chain"><Arrivals added={extra.group[..1]}/></div>
     }
-    if @outcome is some(after) {
-      <SeatChanges change={:joining} households={after.joining}/>
-      <SeatChanges change={:leaving} households={after.leaving}/>
+    if @preview is some(shown) {
+      <SeatChanges change={:joining} households={shown.gaining}/>
+      <SeatChanges change={:leaving} households={shown.leaving}/>
     }
   </article>
 }
 
-fn effect(extra: Extra, outcome: Forecast?) -> Text {
-  after = outcome else return "Makes {state.proposal.headcount + extra.added}, which no room holds"
+fn effect(extra: Extra, preview: Preview?) -> Text {
+  after =
+    preview?.plan else return "Makes {state.proposal.headcount + extra.added}, which no room holds"
   fit = if after.room == state.proposal.room { "still fits" } else { "needs {after.room.name}" }
   "Makes {after.headcount}, which {fit}"
 }

@@ -1,6 +1,6 @@
 // Asks one question at a time, and shows what each answer would do.
 import ../rules/above_line { people_cut }
-import ../rules/interview { Answer, Question, Topic, preview, questions, record }
+import ../rules/interview { Answer, Question, Topic, preview_answer, questions, record }
 import ../state
 import ./arrivals { Arrivals }
 import ./cost { Cost }
@@ -65,10 +65,10 @@ view QuestionCard(question: Question) {
 }
 
 view ChoiceCard(index: Int, choice: Choice) {
-  live outcome = preview(state.current, state.proposal, choice.answer)
-  live after = @outcome.plan
+  live preview = preview_answer(state.current, state.proposal, choice.answer)
+  live after = @preview.plan
   live changes_room = @after.room != state.proposal.room or @after.overflows()
-  live costs_seats = not @outcome.leaving.is_empty()
+  live costs_seats = not @preview.leaving.is_empty()
 
   <div class="choice">
     // The second half of a double click would land on the next question, which nobody has read.
@@ -79,7 +79,7 @@ view ChoiceCard(index: Int, choice: Choice) {
     >
       <strong>{choice.label}</strong>
       <small class.changes-room={@changes_room}>
-        if @outcome.keeps_list_and_room {
+        if @after.keeps_list_and_room(state.proposal) {
           "Still {people(@after.headcount)}"
         } else {
           "→ {outcome_text(@after)}"
@@ -91,7 +91,7 @@ view ChoiceCard(index: Int, choice: Choice) {
     // This is outside the button, so that a long list opens without giving the answer.
     if @costs_seats {
       <div id="losses-{index}" class="losses">
-        <SeatChanges key={choice.answer} change={:leaving} households={@outcome.leaving}/>
+        <SeatChanges key={choice.answer} change={:leaving} households={@preview.leaving}/>
       </div>
     }
   </div>

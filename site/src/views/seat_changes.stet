@@ -6,6 +6,8 @@ import ./wording { people }
 
 const most_unfolded_names = 4
 
+// `joining` is only a card's words for a preview's `gaining`, to tell them from the card's own
+// group.
 pub table SeatChange | words: Str {
   joining            | "would join through spare seats"
   gaining            | "would gain a seat"

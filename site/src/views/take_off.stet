@@ -2,6 +2,7 @@
 import widgets/dialog
 import ../rules/guests { headcount }
 import ../rules/party { HouseholdId, Wish, own_household }
+import ../rules/previews { Preview }
 import ../rules/reasons { chain }
 import ../rules/trimming { Trim, take_off }
 import ../state
@@ -24,7 +25,7 @@ pub view TakeOff(id: HouseholdId, on.close) {
     if state.change(it => it = copy trim.party) {
       state.announce(
         message,
-        kind: if trim.leaving.is_empty() { :success } else { :warning },
+        kind: if trim.preview.leaving.is_empty() { :success } else { :warning },
         duration: 12s,
       )
     }
@@ -35,11 +36,11 @@ pub view TakeOff(id: HouseholdId, on.close) {
       <div class="stack details">
         <h2 id="take-off-title">"Take {@name} off the list?"</h2>
         <div>
-          <p class="result">"→ {outcome_text(trim.plan)}"</p>
-          if trim.plan.cost is some(cost) { <NewCost amount={cost}/> }
+          <p class="result">"→ {outcome_text(trim.preview.plan)}"</p>
+          if trim.preview.plan.cost is some(cost) { <NewCost amount={cost}/> }
         </div>
-        <SeatChanges change={:gaining} households={trim.gaining}/>
-        <SeatChanges change={:leaving} households={trim.leaving}/>
+        <SeatChanges change={:gaining} households={trim.preview.gaining}/>
+        <SeatChanges change={:leaving} households={trim.preview.leaving}/>
         if not trim.bringers.is_empty() { <Bringers name={@name} bringers={trim.bringers}/> }
         <p class="muted">"{@name} will stay under People, marked “{Wish.if_obliged.label}”."</p>
       </div>
@@ -92,8 +93,9 @@ view Chain(id: HouseholdId) {
 }
 
 fn news(name: Str, trim: Trim, earlier_cost: Int?) -> Text {
-  var text = "Took {name} off the list. It now comes to {outcome_text(trim.plan)}."
-  if trim.plan.cost is some(cost) {
+  Preview { plan, gaining, leaving } = trim.preview
+  var text = "Took {name} off the list. It now comes to {outcome_text(plan)}."
+  if plan.cost is some(cost) {
     text += match earlier_cost {
       none => " It costs {won(cost)}."
       some(earlier) if earlier == cost => " It still costs {won(cost)}."
@@ -101,7 +103,7 @@ fn news(name: Str, trim: Trim, earlier_cost: Int?) -> Text {
     }
   }
 
-  (gained, lost) = (headcount(trim.party, trim.gaining), headcount(trim.party, trim.leaving))
+  (gained, lost) = (headcount(trim.party, gaining), headcount(trim.party, leaving))
   if gained > 0 { text += " {people(gained)} gained a seat." }
   if lost > 0 { text += " {people(lost)} lost a seat as well." }
   names = few_names([name] + trim.bringers.map(id => copy trim.party.household(id).name))
