@@ -1,3 +1,4 @@
+// The dialog that adds, changes or removes a circle.
 import text_search
 import widgets/combobox
 import ../rules/editing/circle_form { CircleForm, circle_form, with_circle }
@@ -5,7 +6,7 @@ import ../rules/editing/circles { remove_circle }
 import ../rules/guests { Guest, everyone, person }
 import ../rules/party { CircleId, CircleRule }
 import ../state
-import ./editor { Editor, Outcome, announce_removal }
+import ./editor { Editor, RemoveButton, outcome_of }
 import ./typed_line_preview { TypedLinePreview }
 
 // With no id, this adds a circle.
@@ -16,17 +17,7 @@ pub view CircleEditor(id: CircleId?, on.close) {
     CircleForm {}
   }
 
-  live outcome = (Outcome.edited(with_circle(state.current, id, @draft))) catch refusal {
-    :refused(refusal.message)
-  }
-
-  fn remove(existing: CircleId) {
-    if state.change(it => remove_circle(edit it, existing)) {
-      announce_removal("the circle, but not its people")
-    }
-
-    on.close()
-  }
+  live outcome = outcome_of(() => with_circle(state.current, id, @draft))
 
   <Editor
     title={if id is none { "Add a circle" } else { "Edit circle" }}
@@ -36,7 +27,11 @@ pub view CircleEditor(id: CircleId?, on.close) {
   >
     view other_buttons() {
       if id is some(existing) {
-        <button type="button" class="ghost danger" on.click={remove(existing)}>"Remove"</button>
+        <RemoveButton
+          name="the circle, but not its people"
+          remove={it => remove_circle(edit it, existing)}
+          on.close={on.close()}
+        />
       }
     }
     <label>

@@ -2,11 +2,16 @@
 import browser
 import widgets/dialog
 import ../rules/editing/names { new_namesakes }
+import ../rules/editing/refusal { Refusal }
 import ../rules/party { Party }
 import ../state
 
 // What saving a form would lead to.
 pub type Outcome = edited(Party) | refused(Text)
+
+pub fn outcome_of(save: fn() -> Party fails Refusal) -> Outcome {
+  Outcome.edited(save()) catch refusal { :refused(refusal.message) }
+}
 
 // `draft` is all that the form holds, whether or not it can be saved.
 pub view Editor<T: Equal + Copy + Owned>(
@@ -104,4 +109,15 @@ pub view Editor<T: Equal + Copy + Owned>(
   </dialog.AlertDialog>
 }
 
-pub fn announce_removal(name: Str) { state.announce("Removed {name}. Undo brings it back.") }
+// This goes among an editor's other buttons. `name` is what its notice says was removed.
+pub view RemoveButton(name: Str, remove: fn(edit Party), on.close) {
+  fn press() {
+    if state.change(it => remove(edit it)) {
+      state.announce("Removed {name}. Undo brings it back.")
+    }
+
+    on.close()
+  }
+
+  <button type="button" class="ghost danger" on.click={press()}>"Remove"</button>
+}

@@ -171,3 +171,15 @@ test "nothing is asked about a form that's untouched, saved or canceled" {
   tab.reload()
   expect tab.browser_messages().is_empty()
 }
+
+test "a row that's added has the focus, and the others keep their text when one is removed" {
+  set_time_limit(120s)
+  (form, noun, field) = each((Form.household, "person", "Person"), (Form.rooms, "room", "Room"))
+  tab = open_form(form)
+  second = tab.value("{field} 2")
+  tab.click("Add a {noun}")
+  expect tab.is_focused("{field} 3")
+  tab.type("{field} 3", "Bo")
+  tab.click("Remove {noun} 1")
+  expect [1, 2].map(place => tab.value("{field} {place}")) == [second, "Bo"]
+}

@@ -1,38 +1,19 @@
-import icons { Icon }
+// The dialog that adds, changes or removes a household.
 import text_search
 import widgets/combobox
 import ../rules/editing/household_form { HouseholdForm, MemberForm, household_form, with_household }
 import ../rules/editing/households { remove_household }
-import ../rules/party { Age, HouseholdId, Person, Wish }
+import ../rules/party { Age, HouseholdId, Wish }
 import ../state
-import ./editor { Editor, Outcome, announce_removal }
-
-// Rows can be removed, so each needs a number of its own to keep its fields' state.
-data MemberRow { key number: Int, member: MemberForm }
+import ./editor { Editor, RemoveButton, outcome_of }
+import ./rows { AddRow, RemoveRow, numbered }
 
 // With no id, this adds a household.
 pub view HouseholdEditor(id: HouseholdId?, on.close) {
   var draft = household_form(state.current, id)
-  var rows = List.filled_by(@draft.members.size, number => MemberRow {
-    number,
-    member: @draft.members[number],
-  })
-
-  live filled = HouseholdForm { ..@draft, members: @rows.map(row => copy row.member) }
-  live outcome = (Outcome.edited(with_household(state.current, id, @filled))) catch refusal {
-    :refused(refusal.message)
-  }
-
-  fn add_row() {
-    number = (@rows.last()?.number else 0) + 1
-    @rows.push(MemberRow { number, member: MemberForm {} })
-    Window.focus("member-{number}")
-  }
-
-  fn remove(existing: HouseholdId) {
-    if state.change(it => remove_household(edit it, existing)) { announce_removal("the household") }
-    on.close()
-  }
+  var rows = numbered(@draft.members)
+  live filled = HouseholdForm { ..@draft, members: @rows.map(row => copy row.form) }
+  live outcome = outcome_of(() => with_household(state.current, id, @filled))
 
   <Editor
     title={if id is none { "Add a household" } else { "Edit household" }}
@@ -42,7 +23,11 @@ pub view HouseholdEditor(id: HouseholdId?, on.close) {
   >
     view other_buttons() {
       if id is some(existing) {
-        <button type="button" class="ghost danger" on.click={remove(existing)}>"Remove"</button>
+        <RemoveButton
+          name="the household"
+          remove={it => remove_household(edit it, existing)}
+          on.close={on.close()}
+        />
       }
     }
     <p class="muted">"These people are invited together or not at all. Each takes a seat."</p>
@@ -54,31 +39,24 @@ pub view HouseholdEditor(id: HouseholdId?, on.close) {
             aria-label="Person {index + 1}"
             placeholder="Name"
             autocomplete="off"
-            value={edit @rows[index].member.name}
+            value={edit @rows[index].form.name}
           />
-          <select aria-label="Age of person {index + 1}" value={edit @rows[index].member.age}>
+          <select aria-label="Age of person {index + 1}" value={edit @rows[index].form.age}>
             for age in Age.all { <option value={age.name}>{age.label}</option> }
           </select>
           <CirclePicker
             label="Circles of person {index + 1}"
-            names={edit @rows[index].member.circles}
+            names={edit @rows[index].form.circles}
           />
-          <button
-            type="button"
-            class="ghost icon"
-            aria-label="Remove person {index + 1}"
-            disabled={@rows.size == 1}
-            on.click={@rows.retain(other => other.number != row.number)}
-          >
-            <Icon name={icons.x}/>
-          </button>
+          <RemoveRow label="Remove person {index + 1}" rows={edit @rows} number={row.number}/>
         </div>
       }
-      <div>
-        <button type="button" class="small" on.click={add_row()}>
-          <Icon name={icons.plus}/>"Add a person"
-        </button>
-      </div>
+      <AddRow
+        label="Add a person"
+        rows={edit @rows}
+        blank={MemberForm {}}
+        on.add={Window.focus("member-{value}")}
+      />
     </div>
     <div class="columns details">
       <label>

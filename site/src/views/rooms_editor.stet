@@ -1,32 +1,16 @@
-import icons { Icon }
+// The dialog that has the rooms, their prices and the budget.
 import ../rules/editing/rooms_form { PricesForm, RoomForm, room_form, with_rooms }
 import ../state
-import ./editor { Editor, Outcome }
-
-// Rows can be removed, so each needs a number of its own to keep its fields' state.
-data RoomRow { key number: Int, room: RoomForm }
-
-fn current_rows() -> List<RoomRow> {
-  rooms = state.current.rooms.sorted_by(room => room.seats)
-  List.filled_by(rooms.size, number => RoomRow {
-    number,
-    room: room_form(state.current, rooms[number]),
-  })
-}
+import ./editor { Editor, outcome_of }
+import ./rows { AddRow, RemoveRow, numbered }
 
 pub view RoomsEditor(starts_at_budget: Bool, on.close) {
-  var rows = current_rows()
+  var rows = numbered(
+    state.current.rooms.sorted_by(room => room.seats).map(room => room_form(state.current, room))
+  )
   var budget = state.current.budget?.with_commas() else ""
-  live forms = @rows.map(row => copy row.room)
-  live outcome = (Outcome.edited(with_rooms(state.current, @forms, @budget))) catch refusal {
-    :refused(refusal.message)
-  }
-
-  fn add_row() {
-    number = (@rows.last()?.number else 0) + 1
-    @rows.push(RoomRow { number, room: RoomForm {} })
-    Window.focus("room-{number}")
-  }
+  live forms = @rows.map(row => copy row.form)
+  live outcome = outcome_of(() => with_rooms(state.current, @forms, @budget))
 
   <Editor title="Your rooms" draft={(@forms, @budget)} outcome={@outcome} on.close={on.close()}>
     <p class="muted">
@@ -40,31 +24,24 @@ pub view RoomsEditor(starts_at_budget: Bool, on.close) {
             aria-label="Room {index + 1}"
             placeholder="Name"
             autocomplete="off"
-            value={edit @rows[index].room.name}
+            value={edit @rows[index].form.name}
           />
           <input
             aria-label="Seats in room {index + 1}"
             placeholder="Seats"
             inputmode="numeric"
-            value={edit @rows[index].room.seats}
+            value={edit @rows[index].form.seats}
           />
-          <button
-            type="button"
-            class="ghost icon"
-            aria-label="Remove room {index + 1}"
-            disabled={@rows.size == 1}
-            on.click={@rows.retain(other => other.number != row.number)}
-          >
-            <Icon name={icons.x}/>
-          </button>
-          <PriceFields place={index + 1} prices={edit @rows[index].room.prices}/>
+          <RemoveRow label="Remove room {index + 1}" rows={edit @rows} number={row.number}/>
+          <PriceFields place={index + 1} prices={edit @rows[index].form.prices}/>
         </div>
       }
-      <div>
-        <button type="button" class="small" on.click={add_row()}>
-          <Icon name={icons.plus}/>"Add a room"
-        </button>
-      </div>
+      <AddRow
+        label="Add a room"
+        rows={edit @rows}
+        blank={RoomForm {}}
+        on.add={Window.focus("room-{value}")}
+      />
     </div>
     <label>
       "Budget"
