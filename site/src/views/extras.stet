@@ -5,6 +5,7 @@ import ../rules/guests { headcount }
 import ../rules/previews { Preview }
 import ../state
 import ./arrivals { Arrivals, Dots }
+import ./clicks { is_first_click }
 import ./cost { NewCost }
 import ./navigation
 import ./seat_changes { SeatChanges }
@@ -86,7 +87,7 @@ view ExtraCard(extra: Extra) {
       <button
         class.raise={offer.raised_budget is not none}
         aria-label="{label} {name}"
-        on.click={if event.click_count < 2 { invite(offer) }}
+        on.click={if is_first_click(event) { invite(offer) }}
       >
         {label}
       </button>

@@ -7,6 +7,7 @@ import ../rules/invitations { invitations, lines_to_send }
 import ../rules/party { HouseholdId, own_household }
 import ../state
 import ./bill { Bill }
+import ./clicks { is_first_click }
 import ./take_off { TakeOff }
 import ./wording { name_and_age, outcome_text, reason_text }
 
@@ -72,7 +73,7 @@ pub view GuestList() {
           <button
             class="small"
             aria-label="Take off {row.name}"
-            on.click={if event.click_count < 2 { @asked_about = id }}
+            on.click={if is_first_click(event) { @asked_about = id }}
           >
             "Take off"
           </button>

@@ -3,6 +3,7 @@ import ../rules/above_line { people_cut }
 import ../rules/interview { Answer, Question, Topic, preview_answer, questions, record }
 import ../state
 import ./arrivals { Arrivals }
+import ./clicks { is_first_click }
 import ./cost { Cost }
 import ./line { Line }
 import ./navigation
@@ -71,11 +72,10 @@ view ChoiceCard(index: Int, choice: Choice) {
   live costs_seats = not @preview.leaving.is_empty()
 
   <div class="choice">
-    // The second half of a double click would land on the next question, which nobody has read.
     <button
       class="plain"
       aria-describedby={if @costs_seats { some("losses-{index}") } else { none }}
-      on.click={if event.click_count < 2 { give(choice.answer) }}
+      on.click={if is_first_click(event) { give(choice.answer) }}
     >
       <strong>{choice.label}</strong>
       <small class.changes-room={@changes_room}>

@@ -3,6 +3,7 @@ import icons { Icon }
 import ../rules/groups { groups }
 import ../rules/party { HouseholdId, Tie }
 import ../state
+import ./clicks { is_first_click }
 import ./group_card { GroupCard }
 
 pub view Groups() {
@@ -49,7 +50,7 @@ pub view Ties() {
             class="ghost icon small"
             aria-label="Remove the tie from {from} to {to}"
             on.click={
-              if event.click_count < 2 { state.change(it => it.ties.retain(other => other != tie)) }
+              if is_first_click(event) { state.change(it => it.ties.retain(other => other != tie)) }
             }
           >
             <Icon name={icons.x}/>

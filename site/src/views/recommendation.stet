@@ -8,6 +8,7 @@ import ../rules/pick { pick_of }
 import ../rules/proposals { propose }
 import ../state
 import ./budget { LeastBudget, grounds_text }
+import ./clicks { is_first_click }
 import ./cost { Cost }
 import ./floor_plan { FloorPlan }
 import ./interview
@@ -136,13 +137,11 @@ view RoomButton(room: Room) {
   live invited = propose(state.current, room)
   live left_out = people_cut(state.current, @invited)
 
-  // A pick can make the panel taller, so the second half of a double click may land on another
-  // room.
   <button
     class="plain room"
     aria-pressed={state.proposal.room == room and not @is_too_small}
     disabled={@is_too_small}
-    on.click={if event.click_count < 2 { set_pick(room.name) }}
+    on.click={if is_first_click(event) { set_pick(room.name) }}
   >
     <span class="size">"{room.seats}"<span class="sr-only">" seats"</span></span>
     <span class="name">

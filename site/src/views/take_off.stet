@@ -6,6 +6,7 @@ import ../rules/previews { Preview }
 import ../rules/reasons { chain }
 import ../rules/trimming { Trim, take_off }
 import ../state
+import ./clicks { is_first_click }
 import ./cost { NewCost }
 import ./seat_changes { SeatChanges }
 import ./wording { few_names, more_or_less, outcome_text, people, reason_text, won }
@@ -46,7 +47,7 @@ pub view TakeOff(id: HouseholdId, on.close) {
       </div>
       <footer>
         <button on.click={on.close()}>"Cancel"</button>
-        <button class="primary" on.click={if event.click_count < 2 { agree() }}>
+        <button class="primary" on.click={if is_first_click(event) { agree() }}>
           "Take off"
         </button>
       </footer>
