@@ -141,6 +141,20 @@ pub fn Party.add_tie(edit self, tie: Tie) {
   @denied_ties.retain(other => other != tie)
 }
 
+pub fn Party.remove_tie(edit self, tie: Tie) {
+  claim every other: Tie { @ties.has(other) == (other != tie and (old @ties).has(other)) }
+  claim identical(self, Party { ..old self, ties: @ties })
+
+  @ties.retain(other => other != tie)
+}
+
+// The interview can then ask about any of them again.
+pub fn Party.forget_denied_ties(edit self) {
+  claim @denied_ties.is_empty() and identical(self, Party { ..old self, denied_ties: @denied_ties })
+
+  @denied_ties.clear()
+}
+
 pub fn Party.set_wish(edit self, ids: [HouseholdId], wish: Wish) {
   claim identical(self, Party { ..old self, households: @households })
   claim has_set_wish(old self, self, ids, wish)

@@ -33,7 +33,7 @@ view BandRow(band: Band) {
 
 view HouseholdMenu(id: HouseholdId, band: Wish) {
   fn move_to(wish: Wish) {
-    state.change(it => it.household(id).wish = wish)
+    state.change(it => it.set_wish([id], wish))
     Window.focus("household-{Int(id)}")
   }
 

@@ -49,9 +49,7 @@ pub view Ties() {
           <button
             class="ghost icon small"
             aria-label="Remove the tie from {from} to {to}"
-            on.click={
-              if is_first_click(event) { state.change(it => it.ties.retain(other => other != tie)) }
-            }
+            on.click={if is_first_click(event) { state.change(it => it.remove_tie(tie)) }}
           >
             <Icon name={icons.x}/>
           </button>
@@ -61,7 +59,7 @@ pub view Ties() {
     if @ruled_out > 0 {
       <p class="muted">
         "You've ruled out {@ruled_out.with_noun("tie", "ties")}. "
-        <button class="link" on.click={state.change(it => it.denied_ties.clear())}>
+        <button class="link" on.click={state.change(it => it.forget_denied_ties())}>
           "Ask me again"
         </button>
       </p>
