@@ -1,5 +1,5 @@
 // The guest list as the parents read it and send it.
-import ./party { Household, HouseholdId, Party, Person }
+import ./party { HouseholdId, Party, Person }
 import ./plan { Plan, is_plan_of }
 import ./reasons { Arrival, Reason, explain }
 

@@ -142,7 +142,10 @@ pub fn Party.add_tie(edit self, tie: Tie) {
 }
 
 pub fn Party.remove_tie(edit self, tie: Tie) {
-  claim every other: Tie { @ties.has(other) == (other != tie and (old @ties).has(other)) }
+  claim every other: Tie {
+    @ties.has(other) == (other != tie and (old @ties).has(other))
+  }
+
   claim identical(self, Party { ..old self, ties: @ties })
 
   @ties.retain(other => other != tie)

@@ -14,11 +14,7 @@ import ./rooms { largest_room, recommended_room }
 pub data Plan { room: Room, invited: Invited, headcount: Int, cost: Int? }
 
 // This is true just when no room is big enough, and the plan is then for the largest.
-pub fn Plan.overflows(self) -> Bool {
-  claim result == (@headcount > @room.seats)
-
-  @headcount > @room.seats
-}
+pub fn Plan.overflows(self) -> Bool { @headcount > @room.seats }
 
 // An equal total isn't enough, since one family may have taken another's seats.
 pub fn Plan.keeps_list_and_room(self, earlier: Plan) -> Bool {
@@ -42,8 +38,12 @@ pub fn plan(party: Party) -> Plan {
   claim identical(result.invited, propose(party, result.room))
 
   // Nobody is left without a seat unless the parents are told that no room will do.
-  claim result.overflows() == (recommended_room(party) is none)
-  claim result.overflows() == every room in party.rooms { room.seats < essential_count(party) }
+  spec no_room_will_do = every room in party.rooms { room.seats < essential_count(party) }
+  claim no_room_will_do or result.headcount <= result.room.seats
+  claim result.overflows() == no_room_will_do
+  claim if recommended_room(party) returns recommended {
+    result.overflows() == (recommended is none)
+  }
 
   // Parents with a budget are always told a cost, and only the essential guests take it over.
   claim if party.budget is some(budget) {

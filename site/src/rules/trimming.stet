@@ -62,8 +62,16 @@ pub fn take_off(party: Party, current: Plan, id: HouseholdId) -> Trim? {
   trimmed.set_wish([id] + copy bringers, :if_obliged)
   proof same_chains(party, trimmed)
   prove is_kept_off(trimmed, id)
-  preview = Preview(plan(trimmed), current.invited.filter(other => other != id))
-  Trim { party: trimmed, bringers, preview }
+  proof kept_off_still(party, trimmed, [id] + bringers)
+  after = plan(trimmed)
+  prove not after.invited.has(id)
+  Trim { party: trimmed, bringers, preview: Preview(after, all_but(current.invited, id)) }
+}
+
+fn all_but(invited: Invited, id: HouseholdId) -> Invited {
+  claim every other: HouseholdId { result.has(other) == (other != id and invited.has(other)) }
+
+  invited.filter(other => other != id)
 }
 
 // One that's off today's list could get a seat later, so it counts as well.
@@ -112,6 +120,20 @@ pub proof fn stays_off(party: Party, later: Party, id: HouseholdId) {
 
   same_chains(party, later)
   prove is_kept_off(later, id)
+}
+
+// Marking households "only if we have to" brings back none that was kept off.
+proof fn kept_off_still(before: Party, after: Party, marked: [HouseholdId]) {
+  require has_set_wish(before, after, marked, :if_obliged)
+  require identical(after.ties, before.ties) and identical(after.circles, before.circles)
+  claim every id: HouseholdId {
+    if is_kept_off(before, id) { is_kept_off(after, id) }
+  }
+
+  same_chains(before, after)
+  prove every from: HouseholdId {
+    if is_hoped_for(after, from) { is_hoped_for(before, from) }
+  }
 }
 
 // Who brings whom doesn't depend on wishes, rooms or money.
