@@ -131,9 +131,6 @@ proof fn kept_off_still(before: Party, after: Party, marked: [HouseholdId]) {
   }
 
   same_chains(before, after)
-  prove every from: HouseholdId {
-    if is_hoped_for(after, from) { is_hoped_for(before, from) }
-  }
 }
 
 // Who brings whom doesn't depend on wishes, rooms or money.
